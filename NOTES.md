@@ -1,0 +1,16 @@
+# Notes
+
+## Open questions about the spec
+- **What can a selection say?** SPEC.md doesn't define one. Here it counts particles or pairs that pass cuts, joins such counts with all, any and not, or calls a function of the user's.
+- **What is the tolerance?** Each requested mass has its own: an absolute part plus a fraction of the original mass.
+- **Where do rest masses come from?** Events don't hold them. A request gives one for each side of its pairs.
+- **How close is "too close to a threshold"?** Either no finer code is both safe and shorter than the exact value, or a calculated quantity is so near the threshold that another 64-bit formula could land on its other side. Analyses that calculate in 32-bit floats aren't allowed for.
+- **Must a particle that no request mentions be accurate?** It keeps the coarse precision, which the plan sets.
+
+## Rules that must always hold
+1. I get back the same number of particles, in the same order, with the same types and charges.
+2. Every pair mass that I asked for is within its tolerance, and is of the same two particles.
+3. Each of my selections accepts exactly the events that it accepted before packing.
+4. A value that's too close to a threshold to round safely comes back bit for bit.
+5. I can read any packed event from its own bytes alone, and damaged bytes never crash my reader.
+6. The breakdown accounts for every bit that was written.

@@ -1,0 +1,102 @@
+// The quantities that physicists calculate from one particle or two.
+
+import math { tau }
+import ./particle { Field, Particle }
+
+// About 450 times the precision of an F64. The usual formulas for a quantity agree far better than
+// this, relative to the largest number that they handle.
+const formula_error = 1e-13
+
+// A calculated value. Another formula for it gives an answer within `noise` of `value`.
+internal data Measurement { value: F64, noise: F64 }
+
+// A particle's momentum, with the slow functions of its angles already worked out. `p` is its size.
+internal data Track { eta: F64, phi: F64, px: F64, py: F64, pz: F64, p: F64 }
+
+internal fn Track.of(particle: Particle) -> Track {
+  Particle { pt, eta, phi, .. } = particle
+  forward = eta.exp()
+  backward = 1.0 / forward
+  Track {
+    eta,
+    phi,
+    px: pt * phi.cos(),
+    py: pt * phi.sin(),
+    pz: 0.5 * pt * (forward - backward),
+    p: 0.5 * pt * (forward + backward),
+  }
+}
+
+internal fn Track.energy(self, rest_mass: F64) -> F64 { (@p * @p + rest_mass * rest_mass).sqrt() }
+
+// `momentum` is the size of the whole momentum, along the beam as well as across it.
+pub type Quantity = pt | eta | abs_eta | phi | momentum
+
+internal table Quantity.depends_on(self, field: Field) -> Bool {
+  :pt or :momentum              | :pt  => true
+  :eta or :abs_eta or :momentum | :eta => true
+  :phi                          | :phi => true
+  _                             | _    => false
+}
+
+internal inline fn Quantity.measure(self, particle: Particle) -> Measurement {
+  match self {
+    :pt => Measurement { value: particle.pt, noise: 0.0 }
+    :eta => Measurement { value: particle.eta, noise: 0.0 }
+    :abs_eta => Measurement { value: particle.eta.abs(), noise: 0.0 }
+    :phi => Measurement { value: particle.phi, noise: 0.0 }
+    :momentum => {
+      value = particle.pt * particle.eta.cosh()
+      Measurement { value, noise: formula_error * value }
+    }
+  }
+}
+
+// `mass` and `pt` are those of the two particles combined. `delta_phi` is the angle between them
+// around the beam, from 0 to pi, and `delta_r` is their distance in eta and phi.
+pub type PairQuantity = mass | pt | delta_phi | delta_r
+
+internal table PairQuantity.depends_on(self, field: Field) -> Bool {
+  :mass    | _    => true
+  :pt      | :pt  => true
+  :delta_r | :eta => true
+  _        | :phi => true
+  _        | _    => false
+}
+
+// The rest masses of a pair's first and second particles.
+internal type RestMasses = (F64, F64)
+
+internal fn PairQuantity.measure(self, a: Track, b: Track, rest_masses: RestMasses) -> Measurement {
+  match self {
+    :mass => pair_mass(a, b, rest_masses)
+    :pt => Measurement {
+      value: length(a.px + b.px, a.py + b.py),
+      noise: formula_error * (a.px.abs() + a.py.abs() + b.px.abs() + b.py.abs()),
+    }
+    :delta_phi => Measurement { value: delta_phi(a, b), noise: angle_noise(a.phi, b.phi) }
+    :delta_r => Measurement {
+      value: length(a.eta - b.eta, delta_phi(a, b)),
+      noise: angle_noise(a.eta, b.eta) + angle_noise(a.phi, b.phi),
+    }
+  }
+}
+
+internal inline fn pair_mass(a: Track, b: Track, rest_masses: RestMasses) -> Measurement {
+  energy = a.energy(rest_masses.0) + b.energy(rest_masses.1)
+  (px, py, pz) = (a.px + b.px, a.py + b.py, a.pz + b.pz)
+  mass = max(energy * energy - (px * px + py * py + pz * pz), 0.0).sqrt()
+
+  // The subtraction cancels, so the noise in the mass's square goes by the energy's.
+  square_noise = formula_error * energy * energy
+  Measurement { value: mass, noise: square_noise / max(mass, formula_error.sqrt() * energy) }
+}
+
+fn delta_phi(a: Track, b: Track) -> F64 {
+  difference = a.phi - b.phi
+  (difference - tau * (difference / tau).round_half_even()).abs()
+}
+
+fn angle_noise(a: F64, b: F64) -> F64 { formula_error * (1.0 + a.abs() + b.abs()) }
+
+fn length(x: F64, y: F64) -> F64 { (x * x + y * y).sqrt() }

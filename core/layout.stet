@@ -1,0 +1,47 @@
+// The format of a packed event. It needs no plan to read, and is padded to a whole byte.
+//
+//   Bits  The event, with the lowest bit of each byte first
+//   1     0. A later format will start with 1
+//   4     the coarse level: how many bits of its code's fraction every value has
+//   3x9   a frame for each of pt, eta and phi: 6 bits for the lowest whole part plus 32, and 3 for
+//         the width of a whole part once that lowest one is subtracted
+//   *     the number of particles
+//
+//   Bits  Each particle
+//   4     its species, or 15 followed by its kind (*) and charge (*), both in zigzag form
+//   1     whether it's refined
+//   3x5   if so, how many extra bits each field has, or 31 for an exact value
+//   then, for each of pt, eta and phi:
+//         its cell, counted from the frame's start, in width + coarse level + extra bits
+//         or if it's exact, a 0 and an F32, or else a 1 and an F64
+//
+// A * is a number in Elias's gamma code.
+
+must not panic
+
+import ./codes { whole_limit }
+
+pub type CoarseBits = Int where 0 <= it <= 15
+
+internal const coarse_level_bits = 4
+internal const lowest_bits = 6
+internal const width_bits = 3
+internal const extra_bits = 5
+
+// How many bits a value has beyond the coarse ones, or else `exact`.
+internal type Extra = u8 where it <= exact
+
+internal const exact = 31
+
+// The whole parts of one field, throughout an event.
+internal data Frame {
+  lowest: Int where -whole_limit <= it < whole_limit,
+  width: Int where 0 <= it < 1 << width_bits,
+}
+
+// Most experiments keep their values as F32s, which can be stored exactly in half the space.
+internal inline fn fits_f32(value: F64) -> Bool { F64(F32(value)) == value }
+
+internal inline fn exact_size(value: F64) -> Int {
+  if fits_f32(value) { 1 + 32 } else { 1 + 64 }
+}

@@ -1,0 +1,132 @@
+import ./draft { Draft }
+import ./writing
+
+fn written(draft: Draft) -> List<u8> {
+  var buffer = List<u8>()
+  size = writing.write(draft, edit buffer)
+  copy buffer[..size]
+}
+
+fn read_all(bytes: [u8]) -> List<Particle> {
+  var event = List<Particle>()
+  size = read_event(bytes, edit event)
+  expect size == bytes.size
+  event
+}
+
+// Packs numbers, each with its width, one bit at a time.
+fn by_hand(fields: [(Int, Int)]) -> List<u8> {
+  bits = fields.flat_map(((value, width)) => List.filled_by(width, i => (value >> i) & 1))
+  var bytes = List.filled(bits.size.ceil_div(8), u8(0))
+  for i, bit in bits { bytes[i / 8] |= u8(bit << (i % 8)) }
+  bytes
+}
+
+// This has each part of the format.
+fn sample() -> Draft {
+  var draft = Draft(2)
+  draft.start([
+    Particle { kind: 13, charge: -1, pt: 5.2, eta: -1.3, phi: 0.1 },
+    Particle { kind: 2, charge: -1, pt: 20.0, eta: 0.1, phi: 0.7 },
+  ])
+  draft.refine(1, :pt, exact)
+  draft.refine(1, :eta, exact)
+  draft.refine(1, :phi, 1)
+  draft
+}
+
+test "the format, worked by hand" {
+  expected = by_hand([
+    // the format and the coarse level
+    (0, 1),
+    (2, 4),
+    // the frames
+    (34, 6),
+    (2, 3),
+    (30, 6),
+    (2, 3),
+    (32, 6),
+    (0, 3),
+    // two particles
+    (0b10, 2),
+    (1, 1),
+    // a coarse muon
+    (3, 4),
+    (0, 1),
+    (1, 4),
+    (2, 4),
+    (0, 2),
+    // kind 2 and charge -1
+    (15, 4),
+    (0b100, 3),
+    (1, 2),
+    (0b10, 2),
+    (0, 1),
+    // its extra bits
+    (1, 1),
+    (31, 5),
+    (31, 5),
+    (1, 5),
+    // its values
+    (0, 1),
+    (0x41a0_0000, 32),
+    (1, 1),
+    (0x3fb9_9999_9999_999a, 64),
+    (7, 3),
+  ])
+  expect written(sample()) == expected
+  expect read_all(expected) == sample().entries.map(entry => entry.decoded)
+}
+
+test "a reader gets just what the draft says it will" (
+  drawn: List<(Particle, u8, u8, u8)>,
+  coarse_bits: CoarseBits,
+) {
+  valid = drawn.filter(each => each.0.is_valid())
+  var draft = Draft(coarse_bits)
+  draft.start(valid.map(each => each.0))
+  for at, (_, pt, eta, phi) in valid {
+    for k, bits in [pt, eta, phi] { draft.refine(at, Field.all[k], bits % 32) }
+  }
+
+  expect read_all(written(draft)) == draft.entries.map(entry => entry.decoded)
+}
+
+test "the longest particles fit the writer's buffer" {
+  event = List.filled(100, Particle {
+    kind: i32.min_value(),
+    charge: -128,
+    pt: 1e300,
+    eta: 1e300,
+    phi: 1e300,
+  })
+
+  var draft = Draft(15)
+  draft.start(event)
+  expect read_all(written(draft)) == event
+}
+
+test "an event that's cut short anywhere is refused" {
+  bytes = written(sample())
+  for size in 0..bytes.size { expect read_all(bytes[..size]) fails :truncated }
+}
+
+test "impossible events are refused" {
+  header: List<(Int, Int)> = [(0, 5), (63, 6), (1, 3), (32, 9), (32, 9)]
+  one_particle = header + [(0b10, 2), (0, 1)]
+  expect read_all(by_hand(one_particle + [(0, 5), (0, 1)])).size == 1
+  expect read_all([1, 0, 0, 0, 1]) fails :unknown_format
+
+  // It has 2^40 - 1 particles.
+  expect read_all(by_hand(header + [(1 << 40, 41), (0, 40)])) fails :truncated
+
+  bad_particles: List<List<(Int, Int)>> = [
+    [(0, 5), (1, 1)],                                       // a pt past the last code
+    [(0, 4), (1, 1), (31, 15), (0, 1), (0x7fc0_0000, 32)],  // a pt of NaN
+    [(0, 4), (1, 1), (31, 15), (0, 1), (0xbf80_0000, 32)],  // a pt of -1
+    [(15, 4), (1, 1), (1 << 9, 10), (0, 9), (0, 2)],        // a charge of -256
+  ]
+  for particle in bad_particles {
+    expect read_all(by_hand(one_particle + particle)) fails :impossible_value
+  }
+}

@@ -1,0 +1,66 @@
+// Writes a draft in the format that layout.stet describes.
+
+import leb128
+import ./bit_writer { BitWriter, spare_bytes }
+import ./codes { fraction_bits, whole_limit }
+import ./draft { Draft }
+import ./layout { coarse_level_bits, exact, extra_bits, fits_f32, lowest_bits, width_bits }
+import ./particle { Field }
+import ./species { species_bits, uncommon }
+
+// The header takes 32 bits and a count of up to 113. A particle takes 20 bits, a kind of up to 65,
+// a charge of up to 17, and three values of up to 65.
+const max_header_bytes = 19
+const max_particle_bytes = 38
+
+// Writes the event at the start of the buffer, which grows if it has to. Returns its size in bytes.
+internal fn write(draft: Draft, edit buffer: List<u8>) -> Int {
+  buffer.grow_to(max_header_bytes + max_particle_bytes * draft.entries.size + spare_bytes, 0)
+  write_into(draft, edit buffer)
+}
+
+fn write_into(draft: Draft, edit buffer: [u8]) -> Int {
+  var writer = BitWriter()
+  writer.put(edit buffer, draft.coarse_bits << 1, 1 + coarse_level_bits)
+  for frame in draft.frames {
+    writer.put(edit buffer, frame.lowest + whole_limit, lowest_bits)
+    writer.put(edit buffer, frame.width, width_bits)
+  }
+
+  writer.put_number(edit buffer, draft.entries.size)
+
+  for entry in draft.entries {
+    writer.put(edit buffer, entry.species, species_bits)
+    if entry.species == uncommon {
+      writer.put_number(edit buffer, Int(leb128.zigzag(entry.original.kind)))
+      writer.put_number(edit buffer, Int(leb128.zigzag(entry.original.charge)))
+    }
+
+    var extras = 0
+    for k in 0..3 { extras |= Int(entry.extras[k]) << (k * extra_bits) }
+    is_refined = Int(extras != 0)
+    writer.put(edit buffer, (extras << 1) | is_refined, 1 + is_refined * 3 * extra_bits)
+
+    for k, field in Field.all {
+      if entry.extras[k] == exact {
+        put_exact(edit writer, edit buffer, entry.original.get(field))
+      } else {
+        frame = draft.frames[k]
+        level = draft.coarse_bits + entry.extras[k]
+        cell = (entry.codes[k] - (frame.lowest << fraction_bits)) >> (fraction_bits - level)
+        writer.put(edit buffer, cell, frame.width + level)
+      }
+    }
+  }
+
+  writer.bits_written().ceil_div(8)
+}
+
+inline fn put_exact(edit writer: BitWriter, edit buffer: [u8], value: F64) {
+  if fits_f32(value) {
+    writer.put(edit buffer, Int(F32(value).bits()) << 1, 1 + 32)
+  } else {
+    writer.put(edit buffer, (Int(u32.wrap(value.bits())) << 1) | 1, 1 + 32)
+    writer.put(edit buffer, Int(value.bits() >> 32), 32)
+  }
+}

@@ -4,8 +4,20 @@ pub module
 
 import ./core/kinematics
 import ./core/particle
+import ./core/selection
 
 pub type Particle = particle.Particle
 pub type Field = particle.Field
 pub type Quantity = kinematics.Quantity
 pub type PairQuantity = kinematics.PairQuantity
+
+pub type Comparison = selection.Comparison
+pub type Cut = selection.Cut
+pub type PairCut = selection.PairCut
+pub type Charge = selection.Charge
+pub type Group = selection.Group
+pub type Signs = selection.Signs
+pub type Pairs = selection.Pairs
+pub type Pair = selection.Pair
+pub type Condition = selection.Condition
+pub type Selection = selection.Selection

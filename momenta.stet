@@ -3,7 +3,9 @@
 pub module
 
 import ./core/kinematics
+import ./core/layout
 import ./core/particle
+import ./core/plan
 import ./core/selection
 
 pub type Particle = particle.Particle
@@ -21,3 +23,10 @@ pub type Pairs = selection.Pairs
 pub type Pair = selection.Pair
 pub type Condition = selection.Condition
 pub type Selection = selection.Selection
+
+pub type CoarseBits = layout.CoarseBits
+pub type Tolerance = plan.Tolerance
+pub type MassRequest = plan.MassRequest
+pub type Plan = plan.Plan
+pub type BadPlan = plan.BadPlan
+pub type PlanProblem = plan.PlanProblem

@@ -2,10 +2,13 @@
 
 pub module
 
+import ./core/bit_reader
 import ./core/kinematics
 import ./core/layout
+import ./core/packer
 import ./core/particle
 import ./core/plan
+import ./core/reading
 import ./core/selection
 
 pub type Particle = particle.Particle
@@ -30,3 +33,24 @@ pub type MassRequest = plan.MassRequest
 pub type Plan = plan.Plan
 pub type BadPlan = plan.BadPlan
 pub type PlanProblem = plan.PlanProblem
+
+pub type Packer = packer.Packer
+pub type BadParticle = packer.BadParticle
+pub type Damaged = bit_reader.Damaged
+
+// Reads one packed event, which has to fill `bytes`.
+pub fn unpack(bytes: [u8]) -> List<Particle> fails Damaged {
+  claim never panics
+
+  var event = List<Particle>()
+  if unpack_first(bytes, edit event) < bytes.size { fail :trailing_bytes }
+  event
+}
+
+// Reads the first of a run of packed events into `event`, and returns how many bytes it took. After
+// a failure, `event` may hold some of its particles.
+pub fn unpack_first(bytes: [u8], edit event: List<Particle>) -> Size fails Damaged {
+  claim never panics
+
+  reading.read_event(bytes, edit event)
+}

@@ -14,7 +14,7 @@ import ./species { common_species, species_bits, uncommon }
 const min_particle_bits = species_bits + 1
 
 // Replaces `event` with the one at the start of the bytes, and returns how many bytes that took.
-internal fn read_event(bytes: [u8], edit event: List<Particle>) -> Size fails Damaged {
+pub fn read_event(bytes: [u8], edit event: List<Particle>) -> Size fails Damaged {
   claim if succeeds { result <= bytes.size }
   claim every particle in event { particle.is_valid() }
 

@@ -1,0 +1,36 @@
+// Packing one event after another.
+
+import ./draft { Draft }
+import ./particle { Particle }
+import ./plan { Plan }
+import ./writing
+
+// A particle has a negative pt, or a number that isn't finite. `position` is its place in the
+// event.
+pub data BadParticle { position: Int }
+
+pub BadParticle is Shown {
+  fn text(self) -> Text {
+    "particle {@position} has a negative pt, or a number that isn't finite"
+  }
+}
+
+// A packer reuses its working space, so that it seldom allocates. An event's bytes depend only on
+// that event and the plan.
+pub type Packer { plan: Plan, draft: Draft, buffer: List<u8> = [] }
+
+pub fn Packer.new(take plan: Plan) -> Packer { Packer { draft: Draft(plan.coarse_bits), plan } }
+
+// Adds the packed event to the end of `output`. If it fails, nothing has changed.
+pub fn Packer.pack(edit self, event: [Particle], edit output: List<u8>) fails BadParticle {
+  claim fails == event.any(particle => not particle.is_valid())
+  claim if fails { output == old output and identical(self, old self) }
+
+  if event.find_where(particle => not particle.is_valid()) is some(position) {
+    fail BadParticle { position }
+  }
+
+  @draft.start(event)
+  size = writing.write(@draft, edit @buffer)
+  output.extend(@buffer[..size])
+}

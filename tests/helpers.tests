@@ -1,0 +1,15 @@
+import momenta { Packer, Particle, Plan }
+
+pub fn packed(plan: Plan, event: [Particle]) -> List<u8> {
+  var packer = Packer(plan), bytes = List<u8>()
+  packer.pack(event, edit bytes)
+  bytes
+}
+
+pub fn round_trip(plan: Plan, event: [Particle]) -> List<Particle> {
+  momenta.unpack(packed(plan, event))
+}
+
+pub fn muon(charge: i8, pt: F64, eta: F64, phi: F64) -> Particle {
+  Particle { kind: -13 * i32(charge), charge, pt, eta, phi }
+}

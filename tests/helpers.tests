@@ -1,4 +1,5 @@
-import momenta { Packer, Particle, Plan }
+import momenta { Condition, Cut, Group, Packer, Particle, Plan, Selection }
+import ../demo/collisions { muon_mass }
 
 pub fn packed(plan: Plan, event: [Particle]) -> List<u8> {
   var packer = Packer(plan), bytes = List<u8>()
@@ -13,3 +14,9 @@ pub fn round_trip(plan: Plan, event: [Particle]) -> List<Particle> {
 pub fn muon(charge: i8, pt: F64, eta: F64, phi: F64) -> Particle {
   Particle { kind: -13 * i32(charge), charge, pt, eta, phi }
 }
+
+pub fn selecting(condition: Condition) -> Plan {
+  Plan(selections: [Selection { name: "selection", condition }])
+}
+
+pub fn muons(cuts: [Cut] = []) -> Group { Group { kinds: [13, -13], rest_mass: muon_mass, cuts } }

@@ -1,0 +1,48 @@
+// A plan, flattened into the things that the allocator has to protect.
+//
+// A selection only counts particles and pairs. So if each group keeps its members, and each set of
+// pairs keeps its pairs, the selection keeps its answer, however its counts are combined.
+
+import ./particle { Particle }
+import ./plan { Plan }
+import ./selection { Condition, Group }
+import ./species { Species, common_species, uncommon }
+
+// `species` has a bit for each common species that the group allows.
+internal data GroupTarget { group: Group, species: u16 }
+
+internal inline fn GroupTarget.allows(self, species: Species, particle: Particle) -> Bool {
+  if species == uncommon { return @group.allows(particle.kind, particle.charge) }
+  (@species >> Int(species)) & 1 == 1
+}
+
+internal data Targets { groups: List<GroupTarget> = [] }
+
+internal fn Targets.of(plan: Plan) -> Targets {
+  var targets = Targets {}
+  for selection in plan.selections { targets.add_condition(selection.condition) }
+  targets
+}
+
+fn Targets.add_condition(edit self, condition: Condition) {
+  match condition {
+    :particles(_, group) => _ = @add_group(group)
+    :pairs(_, _) => {}
+    :all_of(parts) | :any_of(parts) | :none_of(parts) => {
+      for part in parts { @add_condition(part) }
+    }
+  }
+}
+
+// Returns the group's index. A group that's named twice is only protected once.
+fn Targets.add_group(edit self, group: Group) -> Int {
+  if @groups.find_where(target => target.group == group) is some(index) { return index }
+
+  var species = u16(0)
+  for code, (kind, charge) in common_species {
+    if group.allows(kind, charge) { species |= u16(1) << code }
+  }
+
+  @groups.push(GroupTarget { group, species })
+  @groups.size - 1
+}

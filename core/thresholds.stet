@@ -1,0 +1,96 @@
+// Keeps particles on their own side of each cut.
+
+import ./allocation { Allocation }
+import ./kinematics { Measurement }
+import ./particle { Field, Particle }
+import ./selection { Comparison, Cut }
+
+// A value is `too_close` if another formula for it could give the other answer.
+type Verdict = passes | misses | too_close
+
+inline fn verdict(measured: Measurement, comparison: Comparison, threshold: F64) -> Verdict {
+  low = measured.value - measured.noise
+  high = measured.value + measured.noise
+  passes = comparison.holds(low, threshold)
+
+  // The first test is for a calculation that overflowed.
+  if not (low <= high) or passes != comparison.holds(high, threshold) { return :too_close }
+  if passes { :passes } else { :misses }
+}
+
+// Adds bits to a particle until it passes all the cuts just if the original does.
+internal inline fn protect_cuts(edit allocation: Allocation, at: Int, cuts: [Cut]) {
+  original = allocation.draft.entries[at].original
+  loop {
+    decoded = allocation.draft.entries[at].decoded
+    index = cut_at_risk(
+      cuts,
+      cut => verdict(cut.quantity.measure(original), cut.comparison, cut.threshold),
+      cut => verdict(cut.quantity.measure(decoded), cut.comparison, cut.threshold),
+      cut => allocation.are_exact([at], field => cut.quantity.depends_on(field)),
+    ) else return
+
+    Cut { quantity, comparison, threshold } = cuts[index]
+    measured = quantity.measure(original)
+    refine_for_cut(
+      edit allocation,
+      [at],
+      verdict(measured, comparison, threshold),
+      field => quantity.depends_on(field),
+      (_, trial) => quantity.measure(trial).value - measured.value,
+    )
+  }
+}
+
+// Returns a cut that needs more bits, if there is one. What passes every cut has to go on passing
+// each of them, but what misses only has to go on missing one.
+inline fn cut_at_risk<C>(
+  cuts: [C],
+  original: fn(C) -> Verdict,
+  decoded: fn(C) -> Verdict,
+  is_exact: fn(C) -> Bool,
+) -> Int? {
+  var missed: Int? = none, other: Int? = none
+  for index, cut in cuts {
+    before = original(cut)
+    is_safe = (before != :too_close and before == decoded(cut)) or is_exact(cut)
+    if before == :misses {
+      if is_safe { return none }
+      missed = missed else index
+    } else if not is_safe {
+      other = other else index
+    }
+  }
+
+  missed else other
+}
+
+// Gives a bit to the input whose rounding moves the cut's quantity most. `shift` says how far it
+// moves if the particle at a position is replaced. At least one input has to be inexact.
+fn refine_for_cut(
+  edit allocation: Allocation,
+  positions: [Int],
+  original: Verdict,
+  inputs: fn(Field) -> Bool,
+  shift: fn(Int, Particle) -> F64,
+) {
+  if original == :too_close {
+    allocation.make_exact(positions, inputs)
+    return
+  }
+
+  var chosen: (Int, Field)? = none, largest = 0.0
+  for at in positions {
+    entry = allocation.draft.entries[at]
+    for field in Field.all {
+      if not inputs(field) or entry.is_exact(field) { continue }
+      var trial = copy entry.original
+      trial.set(field, entry.decoded.get(field))
+      effect = shift(at, trial).abs()
+      if chosen is none or effect > largest { (chosen, largest) = ((at, field), effect) }
+    }
+  }
+
+  (at, field) = chosen else panic("a cut whose inputs are all exact isn't at risk")
+  allocation.refine(at, field, 1)
+}

@@ -1,0 +1,71 @@
+import momenta { Comparison, Cut, Group, Particle, Plan, Quantity }
+import ./helpers { muon, muons, packed, round_trip, selecting }
+
+fn decoded_under(cuts: [Cut], particle: Particle) -> Particle {
+  round_trip(selecting(:particles(1, muons(cuts))), [particle])[0]
+}
+
+fn value_of(quantity: Quantity, particle: Particle) -> F64 {
+  match quantity {
+    :pt => particle.pt
+    :eta => particle.eta
+    :abs_eta => particle.eta.abs()
+    :phi => particle.phi
+    :momentum => particle.pt * particle.eta.cosh()
+  }
+}
+
+test "a value stays on its side of a threshold, however near it is" {
+  particle = muon(1, 23.7, -1.234, 2.1)
+  quantity = each(Quantity.all)
+  comparison = each(Comparison.all)
+  for offset in List.filled_by(56, n => 0.5.powi(n)).flat_map(x => [x, -x]) {
+    cuts = [Cut(quantity, comparison, value_of(quantity, particle) * (1.0 + offset))]
+    expect muons(cuts).has(decoded_under(cuts, particle)) == muons(cuts).has(particle)
+  }
+}
+
+test "only the field that's near a threshold gets more bits" {
+  particle = muon(1, 20.29, 1.0, 1.0)
+  coarse = decoded_under([], particle)
+  expect coarse.pt == 20.5
+  expect decoded_under([Cut(:pt, :above, 20.3)], particle) == Particle { ..coarse, pt: 20.25 }
+  expect decoded_under([Cut(:pt, :above, 20.1)], particle) == coarse
+}
+
+test "a value that no code keeps on its side is stored exactly" {
+  expect decoded_under([Cut(:pt, :above, 20.0)], muon(1, 20.0, 1.0, 1.0)).pt == 20.0
+
+  // Only one float passes both cuts.
+  eta = 2.4.nextafter(0.0)
+  cuts = [Cut(:eta, :below, 2.4), Cut(:eta, :at_least, eta)]
+  expect decoded_under(cuts, muon(1, 20.0, eta, 1.0)).eta == eta
+}
+
+test "a momentum that another formula could put on the other side is stored exactly" {
+  particle = muon(1, 23.7, -1.234, 2.1)
+  threshold = value_of(:momentum, particle) * each(1.0 - 1e-15, 1.0 + 1e-15)
+  decoded = decoded_under([Cut(:momentum, :above, threshold)], particle)
+  expect decoded.pt == particle.pt and decoded.eta == particle.eta and decoded.phi != particle.phi
+}
+
+test "no bits go to a particle that plainly misses another cut, or is of another kind" {
+  plan = selecting(:particles(1, muons([Cut(:pt, :above, 20.0), Cut(:abs_eta, :below, 2.4)])))
+  event = [muon(1, 20.0, 3.0, 1.0), Particle { kind: 22, charge: 0, pt: 20.0, eta: 0.0, phi: 0.0 }]
+  expect packed(plan, event) == packed(Plan(), event)
+}
+
+test "a cut protects an uncommon kind too" {
+  group = Group { kinds: [15], rest_mass: 1.777, cuts: [Cut(:pt, :above, 20.0)] }
+  event = [Particle { kind: 15, charge: -1, pt: 20.0, eta: 0.0, phi: 0.0 }]
+  expect round_trip(selecting(:particles(1, group)), event)[0].pt == 20.0
+}
+
+// The coarse pt is 20.5, which the first cut accepts. The second moves it to 20.25, which it
+// doesn't.
+test "bits that one cut adds don't break another" {
+  first = muons([Cut(:pt, :above, 20.4)])
+  second = muons([Cut(:pt, :below, 20.48)])
+  plan = selecting(:all_of([:particles(1, first), :particles(1, second)]))
+  expect 20.4 < round_trip(plan, [muon(1, 20.45, 0.0, 0.0)])[0].pt < 20.48
+}

@@ -1,15 +1,24 @@
 // The allocator's work on one event.
 
 import ./draft { Draft }
+import ./kinematics { Track }
 import ./layout { CoarseBits, exact }
 import ./particle { Field, Particle }
 
-// `round` is the last round in which the particle was given bits, or 0.
-type Progress { round: Int = 0 }
+// `round` is the last round in which the particle was given bits, or 0. The other two say whether
+// its tracks are up to date.
+type Progress { round: Int = 0, has_original: Bool = false, has_decoded: Bool = false }
+
+const unused_track = Track { eta: 0.0, phi: 0.0, px: 0.0, py: 0.0, pz: 0.0, p: 0.0 }
 
 internal type Allocation {
   internal readonly draft: Draft,
   progress: List<Progress> = [],
+
+  // Tracks are slow to work out, and most particles never need theirs.
+  original_tracks: List<Track> = [],
+  decoded_tracks: List<Track> = [],
+
   round: Int = 0,
   has_changed: Bool = true,
 }
@@ -22,6 +31,8 @@ internal fn Allocation.start(edit self, event: [Particle]) {
   @draft.start(event)
   @progress.clear()
   @progress.grow_to(event.size, Progress {})
+  @original_tracks.grow_to(event.size, unused_track)
+  @decoded_tracks.grow_to(event.size, unused_track)
   @round = 0
   @has_changed = true
 }
@@ -37,10 +48,27 @@ internal inline fn Allocation.needs_check(self, at: Int) -> Bool {
   @progress[at].round >= @round - 1
 }
 
+internal inline fn Allocation.original_track(edit self, at: Int) -> Track {
+  if not replace(edit @progress[at].has_original, true) {
+    @original_tracks[at] = Track.of(@draft.entries[at].original)
+  }
+
+  @original_tracks[at]
+}
+
+internal inline fn Allocation.decoded_track(edit self, at: Int) -> Track {
+  if not replace(edit @progress[at].has_decoded, true) {
+    @decoded_tracks[at] = Track.of(@draft.entries[at].decoded)
+  }
+
+  @decoded_tracks[at]
+}
+
 internal fn Allocation.refine(edit self, at: Int, field: Field, bits: Size) {
   if bits == 0 or @draft.entries[at].is_exact(field) { return }
   @draft.refine(at, field, bits)
   @progress[at].round = @round
+  @progress[at].has_decoded = false
   @has_changed = true
 }
 

@@ -7,13 +7,60 @@
 
 import ./allocation { Allocation }
 import ./particle { Particle }
-import ./targets { GroupTarget, Targets }
+import ./plan { Plan }
+import ./targets { GroupTarget, PairTarget, Targets }
 import ./thresholds
 
-internal fn allocate(targets: Targets, event: [Particle], edit allocation: Allocation) {
-  allocation.start(event)
-  while allocation.next_round() {
-    for target in targets.groups { protect_group(target, edit allocation) }
+internal type Allocator {
+  internal readonly allocation: Allocation,
+  targets: Targets,
+
+  // For each group, the positions of its members in the original event.
+  members: List<List<Int>>,
+}
+
+internal fn Allocator.new(plan: Plan) -> Allocator {
+  targets = Targets.of(plan)
+  members = List.filled(targets.groups.size, List<Int>())
+  Allocator { allocation: Allocation(plan.coarse_bits), targets, members }
+}
+
+internal fn Allocator.allocate(edit self, event: [Particle]) {
+  @allocation.start(event)
+  for index, target in @targets.groups { find_members(target, @allocation, edit @members[index]) }
+
+  while @allocation.next_round() {
+    for target in @targets.pairs { protect_pairs(target, @members, edit @allocation) }
+    for target in @targets.groups { protect_group(target, edit @allocation) }
+  }
+}
+
+fn find_members(target: GroupTarget, allocation: Allocation, edit members: List<Int>) {
+  members.clear()
+  for at, entry in allocation.draft.entries {
+    if target.allows(entry.species, entry.original)
+        and target.group.cuts.all(cut => cut.passes(entry.original)) {
+      members.push(at)
+    }
+  }
+}
+
+fn protect_pairs(target: PairTarget, members: [List<Int>], edit allocation: Allocation) {
+  for i, first in members[target.first] {
+    // Within one group, a pair is the same either way round.
+    start = if target.first == target.second { i + 1 } else { 0 }
+    charge = allocation.draft.entries[first].original.charge
+    for second in members[target.second][start..] {
+      if first == second or not (allocation.needs_check(first) or allocation.needs_check(second)) {
+        continue
+      }
+
+      if not target.pairs.signs.allow(charge, allocation.draft.entries[second].original.charge) {
+        continue
+      }
+
+      _ = thresholds.protect_pair_cuts(edit allocation, first, second, target.pairs)
+    }
   }
 }
 

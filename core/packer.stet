@@ -1,10 +1,8 @@
 // Packing one event after another.
 
-import ./allocation { Allocation }
-import ./allocator
+import ./allocator { Allocator }
 import ./particle { Particle }
 import ./plan { Plan }
-import ./targets { Targets }
 import ./writing
 
 // A particle has a negative pt, or a number that isn't finite. `position` is its place in the
@@ -19,11 +17,9 @@ pub BadParticle is Shown {
 
 // A packer reuses its working space, so that it seldom allocates. An event's bytes depend only on
 // that event and the plan.
-pub type Packer { targets: Targets, allocation: Allocation, buffer: List<u8> = [] }
+pub type Packer { allocator: Allocator, buffer: List<u8> = [] }
 
-pub fn Packer.new(plan: Plan) -> Packer {
-  Packer { targets: Targets.of(plan), allocation: Allocation(plan.coarse_bits) }
-}
+pub fn Packer.new(plan: Plan) -> Packer { Packer { allocator: Allocator(plan) } }
 
 // Adds the packed event to the end of `output`. If it fails, nothing has changed.
 pub fn Packer.pack(edit self, event: [Particle], edit output: List<u8>) fails BadParticle {
@@ -34,7 +30,7 @@ pub fn Packer.pack(edit self, event: [Particle], edit output: List<u8>) fails Ba
     fail BadParticle { position }
   }
 
-  allocator.allocate(@targets, event, edit @allocation)
-  size = writing.write(@allocation.draft, edit @buffer)
+  @allocator.allocate(event)
+  size = writing.write(@allocator.allocation.draft, edit @buffer)
   output.extend(@buffer[..size])
 }

@@ -77,6 +77,12 @@ pub data Pair { first: Int, second: Int, mass: F64 }
 
 internal inline fn Pairs.rest_masses(self) -> RestMasses { (@first.rest_mass, @second.rest_mass) }
 
+internal inline fn Pairs.passes_cuts(self, a: Track, b: Track) -> Bool {
+  @cuts.all(
+    cut => cut.comparison.holds(cut.quantity.measure(a, b, @rest_masses()).value, cut.threshold)
+  )
+}
+
 // Returns an event's pairs, in order. Two particles that could each take either side are one pair
 // if the sides have the same rest mass, and two if they don't.
 pub fn Pairs.find(self, event: [Particle]) -> List<Pair> {
@@ -92,14 +98,7 @@ pub fn Pairs.find(self, event: [Particle]) -> List<Pair> {
       if is_repeat { continue }
 
       (track_a, track_b) = (Track.of(a), Track.of(b))
-      passes = @cuts.all(cut => {
-        cut.comparison.holds(
-          cut.quantity.measure(track_a, track_b, @rest_masses()).value,
-          cut.threshold,
-        )
-      })
-
-      if passes {
+      if @passes_cuts(track_a, track_b) {
         mass = kinematics.pair_mass(track_a, track_b, @rest_masses()).value
         pairs.push(Pair { first, second, mass })
       }

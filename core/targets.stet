@@ -5,7 +5,7 @@
 
 import ./particle { Particle }
 import ./plan { Plan }
-import ./selection { Condition, Group }
+import ./selection { Condition, Group, Pairs }
 import ./species { Species, common_species, uncommon }
 
 // `species` has a bit for each common species that the group allows.
@@ -16,7 +16,10 @@ internal inline fn GroupTarget.allows(self, species: Species, particle: Particle
   (@species >> Int(species)) & 1 == 1
 }
 
-internal data Targets { groups: List<GroupTarget> = [] }
+// `first` and `second` are indexes of groups.
+internal data PairTarget { pairs: Pairs, first: Int, second: Int }
+
+internal data Targets { groups: List<GroupTarget> = [], pairs: List<PairTarget> = [] }
 
 internal fn Targets.of(plan: Plan) -> Targets {
   var targets = Targets {}
@@ -27,11 +30,18 @@ internal fn Targets.of(plan: Plan) -> Targets {
 fn Targets.add_condition(edit self, condition: Condition) {
   match condition {
     :particles(_, group) => _ = @add_group(group)
-    :pairs(_, _) => {}
+    :pairs(_, pairs) => @add_pairs(pairs)
     :all_of(parts) | :any_of(parts) | :none_of(parts) => {
       for part in parts { @add_condition(part) }
     }
   }
+}
+
+fn Targets.add_pairs(edit self, pairs: Pairs) {
+  first = @add_group(pairs.first)
+  second = @add_group(pairs.second)
+  if pairs.cuts.is_empty() or @pairs.any(target => target.pairs == pairs) { return }
+  @pairs.push(PairTarget { pairs, first, second })
 }
 
 // Returns the group's index. A group that's named twice is only protected once.

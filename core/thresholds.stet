@@ -1,9 +1,9 @@
-// Keeps particles on their own side of each cut.
+// Keeps particles and pairs on their own side of each cut.
 
 import ./allocation { Allocation }
-import ./kinematics { Measurement }
+import ./kinematics { Measurement, Track }
 import ./particle { Field, Particle }
-import ./selection { Comparison, Cut }
+import ./selection { Comparison, Cut, PairCut, Pairs }
 
 // A value is `too_close` if another formula for it could give the other answer.
 type Verdict = passes | misses | too_close
@@ -38,6 +38,45 @@ internal inline fn protect_cuts(edit allocation: Allocation, at: Int, cuts: [Cut
       verdict(measured, comparison, threshold),
       field => quantity.depends_on(field),
       (_, trial) => quantity.measure(trial).value - measured.value,
+    )
+  }
+}
+
+// Does the same for the particles at two positions, and returns whether they pass all the cuts.
+internal inline fn protect_pair_cuts(
+  edit allocation: Allocation,
+  first: Int,
+  second: Int,
+  pairs: Pairs,
+) -> Bool {
+  rest_masses = pairs.rest_masses()
+  a = allocation.original_track(first)
+  b = allocation.original_track(second)
+  loop {
+    decoded_a = allocation.decoded_track(first)
+    decoded_b = allocation.decoded_track(second)
+    index = cut_at_risk(
+      pairs.cuts,
+      cut => verdict(cut.quantity.measure(a, b, rest_masses), cut.comparison, cut.threshold),
+      cut => verdict(
+        cut.quantity.measure(decoded_a, decoded_b, rest_masses),
+        cut.comparison,
+        cut.threshold,
+      ),
+      cut => allocation.are_exact([first, second], field => cut.quantity.depends_on(field)),
+    ) else return pairs.passes_cuts(a, b)
+
+    PairCut { quantity, comparison, threshold } = pairs.cuts[index]
+    measured = quantity.measure(a, b, rest_masses)
+    refine_for_cut(
+      edit allocation,
+      [first, second],
+      verdict(measured, comparison, threshold),
+      field => quantity.depends_on(field),
+      (at, trial) => {
+        (trial_a, trial_b) = if at == first { (Track.of(trial), b) } else { (a, Track.of(trial)) }
+        quantity.measure(trial_a, trial_b, rest_masses).value - measured.value
+      },
     )
   }
 }

@@ -1,18 +1,10 @@
-import momenta { Comparison, Cut, Group, Particle, Plan, Quantity }
+import momenta { Comparison, Cut, Group, PairCut, PairQuantity, Pairs, Particle, Plan, Quantity }
 import ./helpers { muon, muons, packed, round_trip, selecting }
+import ./plain { pair_value, particle_value }
+import ../demo/collisions { muon_mass }
 
 fn decoded_under(cuts: [Cut], particle: Particle) -> Particle {
   round_trip(selecting(:particles(1, muons(cuts))), [particle])[0]
-}
-
-fn value_of(quantity: Quantity, particle: Particle) -> F64 {
-  match quantity {
-    :pt => particle.pt
-    :eta => particle.eta
-    :abs_eta => particle.eta.abs()
-    :phi => particle.phi
-    :momentum => particle.pt * particle.eta.cosh()
-  }
 }
 
 test "a value stays on its side of a threshold, however near it is" {
@@ -20,7 +12,7 @@ test "a value stays on its side of a threshold, however near it is" {
   quantity = each(Quantity.all)
   comparison = each(Comparison.all)
   for offset in List.filled_by(56, n => 0.5.powi(n)).flat_map(x => [x, -x]) {
-    cuts = [Cut(quantity, comparison, value_of(quantity, particle) * (1.0 + offset))]
+    cuts = [Cut(quantity, comparison, particle_value(quantity, particle) * (1.0 + offset))]
     expect muons(cuts).has(decoded_under(cuts, particle)) == muons(cuts).has(particle)
   }
 }
@@ -44,7 +36,7 @@ test "a value that no code keeps on its side is stored exactly" {
 
 test "a momentum that another formula could put on the other side is stored exactly" {
   particle = muon(1, 23.7, -1.234, 2.1)
-  threshold = value_of(:momentum, particle) * each(1.0 - 1e-15, 1.0 + 1e-15)
+  threshold = particle_value(:momentum, particle) * each(1.0 - 1e-15, 1.0 + 1e-15)
   decoded = decoded_under([Cut(:momentum, :above, threshold)], particle)
   expect decoded.pt == particle.pt and decoded.eta == particle.eta and decoded.phi != particle.phi
 }
@@ -68,4 +60,41 @@ test "bits that one cut adds don't break another" {
   second = muons([Cut(:pt, :below, 20.48)])
   plan = selecting(:all_of([:particles(1, first), :particles(1, second)]))
   expect 20.4 < round_trip(plan, [muon(1, 20.45, 0.0, 0.0)])[0].pt < 20.48
+}
+
+fn pair_under(cut: PairCut, event: [Particle]) -> List<Particle> {
+  round_trip(selecting(:pairs(1, Pairs { first: muons(), second: muons(), cuts: [cut] })), event)
+}
+
+fn dimuon_value(quantity: PairQuantity, event: [Particle]) -> F64 {
+  pair_value(quantity, event[0], muon_mass, event[1], muon_mass)
+}
+
+test "a pair stays on its side of a threshold by another formula, however near it is" {
+  // The second pair is narrow, and the third straddles phi = pi.
+  event = [
+    muon(1, 23.7, -1.234, 3.1),
+    each(muon(-1, 41.3, 0.3, -0.7), muon(-1, 900.1, -1.235, 3.101), muon(-1, 5.0, 2.0, -3.1)),
+  ]
+  quantity = each(PairQuantity.all)
+  value = dimuon_value(quantity, event)
+  for offset in List.filled_by(56, n => 0.5.powi(n)).flat_map(x => [x, -x]) {
+    threshold = value * (1.0 + offset)
+    decoded = pair_under(PairCut(quantity, :above, threshold), event)
+    expect (dimuon_value(quantity, decoded) > threshold) == (value > threshold)
+  }
+}
+
+test "a pair that's on a threshold has just that quantity's inputs stored exactly" {
+  event = [muon(1, 23.7, -1.234, 2.1), muon(-1, 41.3, 0.3, -0.7)]
+  (quantity, expected) = each(
+    (PairQuantity.mass, [true, true, true]),
+    (PairQuantity.pt, [true, false, true]),
+    (PairQuantity.delta_r, [false, true, true]),
+    (PairQuantity.delta_phi, [false, false, true]),
+  )
+  for i, decoded in pair_under(PairCut(quantity, :below, dimuon_value(quantity, event)), event) {
+    expect [decoded.pt == event[i].pt, decoded.eta == event[i].eta, decoded.phi == event[i].phi]
+      == expected
+  }
 }

@@ -6,6 +6,7 @@
 // has to come, since bits are never taken away and exact values satisfy every target.
 
 import ./allocation { Allocation }
+import ./masses
 import ./particle { Particle }
 import ./plan { Plan }
 import ./targets { GroupTarget, PairTarget, Targets }
@@ -29,6 +30,7 @@ internal fn Allocator.allocate(edit self, event: [Particle]) {
   @allocation.start(event)
   for index, target in @targets.groups { find_members(target, @allocation, edit @members[index]) }
 
+  // Masses come first, since the bits that they need usually settle the cuts too.
   while @allocation.next_round() {
     for target in @targets.pairs { protect_pairs(target, @members, edit @allocation) }
     for target in @targets.groups { protect_group(target, edit @allocation) }
@@ -59,7 +61,10 @@ fn protect_pairs(target: PairTarget, members: [List<Int>], edit allocation: Allo
         continue
       }
 
-      _ = thresholds.protect_pair_cuts(edit allocation, first, second, target.pairs)
+      passes = thresholds.protect_pair_cuts(edit allocation, first, second, target.pairs)
+      if passes and target.tolerance is some(tolerance) {
+        masses.protect_mass(edit allocation, first, second, target.pairs.rest_masses(), tolerance)
+      }
     }
   }
 }

@@ -45,11 +45,26 @@ inline fn from_scaled(scaled: F64) -> Code? {
 // Returns the middle of the code's cell. The bits below the level make no difference.
 internal inline fn decode(field: Field, code: Code, level: Level) -> F64 {
   // This counts half codes, since the finest cells are only one code wide.
-  half_cell = 1 << (fraction_bits - level)
-  middle = ((2 * code) & -half_cell) | half_cell
+  half = 1 << (fraction_bits - level)
+  middle = ((2 * code) & -half) | half
   match field {
     :pt => F64.from_bits(u64.wrap(middle <<% (mantissa_bits - fraction_bits - 1)) +% bits_of_one)
     :eta => F64(middle) * (0.5 / codes_per_unit)
     :phi => F64(middle) * (0.5 / codes_per_radian)
   }
+}
+
+// Returns how far the edges of the code's cell are from its middle.
+internal inline fn half_cell(field: Field, code: Code, level: Level) -> F64 {
+  match field {
+    :pt => power_of_two((code >> fraction_bits) - level - 1)
+    :eta => power_of_two(-level - 1)
+    :phi => power_of_two(-level - 1) * (pi / 4.0)
+  }
+}
+
+inline fn power_of_two(exponent: Int) -> F64 {
+  require -1022 <= exponent <= 1023
+
+  F64.from_bits(u64(1023 + exponent) << mantissa_bits)
 }

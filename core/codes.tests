@@ -10,10 +10,10 @@ test "each bit halves the cell" {
 
 test "a value moves by at most half a cell" (number: i32, level: Level) {
   x = F64(number) / 1e8
-  half_cell = 0.5.powi(level + 1)
-  expect (rounded(:eta, x, level) - x).abs() <= half_cell
-  expect (rounded(:phi, x, level) - x).abs() <= half_cell * pi / 4.0 + 1e-14
-  expect (rounded(:pt, x.exp(), level) - x.exp()).abs() <= half_cell * x.exp()
+  limit = 0.5.powi(level + 1)
+  expect (rounded(:eta, x, level) - x).abs() <= limit
+  expect (rounded(:phi, x, level) - x).abs() <= limit * pi / 4.0 + 1e-14
+  expect (rounded(:pt, x.exp(), level) - x.exp()).abs() <= limit * x.exp()
 }
 
 test "phi stays in its range, by either convention" {
@@ -27,4 +27,13 @@ test "the ends of the codes' range" {
   expect encode(:pt, each(0.0, -0.0, 1e-10, 2.0.powi(32), 1e300)) is none
   expect encode(:eta, each(32.0, -32.001, 1e300)) is none
   expect encode(:phi, each(26.0, -26.0)) is none
+}
+
+test "another bit moves the middle by half of the new cell" {
+  field = each(Field.all)
+  code = encode(field, 5.3) else panic("it's in range")
+  for level in 0..20 {
+    step = (decode(field, code, level + 1) - decode(field, code, level)).abs()
+    expect step.is_near(half_cell(field, code, level + 1), 1e-14)
+  }
 }

@@ -4,7 +4,7 @@
 // pairs keeps its pairs, the selection keeps its answer, however its counts are combined.
 
 import ./particle { Particle }
-import ./plan { Plan }
+import ./plan { Plan, Tolerance }
 import ./selection { Condition, Group, Pairs }
 import ./species { Species, common_species, uncommon }
 
@@ -16,13 +16,14 @@ internal inline fn GroupTarget.allows(self, species: Species, particle: Particle
   (@species >> Int(species)) & 1 == 1
 }
 
-// `first` and `second` are indexes of groups.
-internal data PairTarget { pairs: Pairs, first: Int, second: Int }
+// `first` and `second` are indexes of groups. Pairs that are only counted have no tolerance.
+internal data PairTarget { pairs: Pairs, first: Int, second: Int, tolerance: Tolerance? }
 
 internal data Targets { groups: List<GroupTarget> = [], pairs: List<PairTarget> = [] }
 
 internal fn Targets.of(plan: Plan) -> Targets {
   var targets = Targets {}
+  for request in plan.masses { targets.add_pairs(request.pairs, request.tolerance) }
   for selection in plan.selections { targets.add_condition(selection.condition) }
   targets
 }
@@ -30,18 +31,19 @@ internal fn Targets.of(plan: Plan) -> Targets {
 fn Targets.add_condition(edit self, condition: Condition) {
   match condition {
     :particles(_, group) => _ = @add_group(group)
-    :pairs(_, pairs) => @add_pairs(pairs)
+    :pairs(_, pairs) => @add_pairs(pairs, none)
     :all_of(parts) | :any_of(parts) | :none_of(parts) => {
       for part in parts { @add_condition(part) }
     }
   }
 }
 
-fn Targets.add_pairs(edit self, pairs: Pairs) {
+fn Targets.add_pairs(edit self, pairs: Pairs, tolerance: Tolerance?) {
   first = @add_group(pairs.first)
   second = @add_group(pairs.second)
-  if pairs.cuts.is_empty() or @pairs.any(target => target.pairs == pairs) { return }
-  @pairs.push(PairTarget { pairs, first, second })
+  is_protected = pairs.cuts.is_empty() or @pairs.any(target => target.pairs == pairs)
+  if tolerance is none and is_protected { return }
+  @pairs.push(PairTarget { pairs, first, second, tolerance })
 }
 
 // Returns the group's index. A group that's named twice is only protected once.

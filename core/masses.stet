@@ -1,0 +1,129 @@
+// Keeps pair masses within their tolerance.
+//
+// Working out a mass afresh for every bit would be slow. So a model of the error chooses the bits,
+// and the real mass is only worked out to see whether they were enough. A poor model would cost
+// bits and time, but it couldn't let a bad mass through.
+
+import arrays
+import ./allocation { Allocation }
+import ./codes
+import ./kinematics { RestMasses, Track, pair_mass }
+import ./layout { exact }
+import ./particle { Field }
+import ./plan { Tolerance }
+
+internal inline fn protect_mass(
+  edit allocation: Allocation,
+  first: Int,
+  second: Int,
+  rest_masses: RestMasses,
+  tolerance: Tolerance,
+) {
+  original =
+    pair_mass(allocation.original_track(first), allocation.original_track(second), rest_masses)
+  allowed = tolerance.at(original.value) - original.noise
+  loop {
+    decoded =
+      pair_mass(allocation.decoded_track(first), allocation.decoded_track(second), rest_masses)
+    if (decoded.value - original.value).abs() + decoded.noise <= allowed { return }
+    if allocation.are_exact([first, second], _ => true) { return }
+
+    // This is NaN if the mass overflowed.
+    room = allowed - original.noise
+    if room > 0.0 {
+      refine_pair(edit allocation, first, second, rest_masses, original.value, room)
+    } else {
+      allocation.make_exact([first, second], _ => true)
+    }
+  }
+}
+
+// One of a pair's six values. An error of e in it moves the square of the mass by `slope * e`, give
+// or take `bend * e * e`. The bend matters where the slope is flat, as it is in phi for particles
+// that are back to back.
+data Input {
+  slope: F64,
+  bend: F64,
+  error: F64,
+  half_cell: F64,
+  bits_to_exact: Int,
+  added: Size = 0,
+}
+
+// Adds bits until the model has the mass within `room` of the original. It always adds at least
+// one.
+fn refine_pair(
+  edit allocation: Allocation,
+  first: Int,
+  second: Int,
+  rest_masses: RestMasses,
+  mass: F64,
+  room: F64,
+) {
+  a = allocation.original_track(first)
+  b = allocation.original_track(second)
+  energy_ratio = b.energy(rest_masses.1) / a.energy(rest_masses.0)
+  [pt_a, eta_a, phi_a] = inputs_of(allocation, first, a, b, energy_ratio)
+  [pt_b, eta_b, phi_b] = inputs_of(allocation, second, b, a, 1.0 / energy_ratio)
+  var inputs = [pt_a, eta_a, phi_a, pt_b, eta_b, phi_b]
+
+  highest = room * (2.0 * mass + room)
+  lowest = if room < mass { room * (room - 2.0 * mass) } else { -F64.infinity() }
+  var is_first = true
+  loop {
+    var shift = 0.0, doubt = 0.0, chosen: Int? = none, largest = 0.0
+    for k, input in inputs {
+      if input.added >= input.bits_to_exact { continue }
+      linear = input.slope * input.error
+      curved = input.bend * input.error * input.error
+      shift += linear
+      doubt += curved
+      if chosen is none or linear.abs() + curved > largest {
+        (chosen, largest) = (k, linear.abs() + curved)
+      }
+    }
+
+    if not is_first and shift - doubt >= lowest and shift + doubt <= highest { break }
+    is_first = false
+    edit input = inputs[chosen else break]
+    input.half_cell *= 0.5
+    input.error -= input.half_cell.copysign(input.error)
+    input.added += 1
+  }
+
+  for k, field in Field.all {
+    allocation.refine(first, field, inputs[k].added)
+    allocation.refine(second, field, inputs[3 + k].added)
+  }
+}
+
+// The square of the mass is a constant plus 2 (E E' - p . p'), and these slopes are its
+// derivatives. `energy_ratio` is E' / E.
+inline fn inputs_of(
+  allocation: Allocation,
+  at: Int,
+  own: Track,
+  other: Track,
+  energy_ratio: F64,
+) -> [Input; 3] {
+  entry = allocation.draft.entries[at]
+  dot = own.px * other.px + own.py * other.py + own.pz * other.pz
+  slopes = [
+    2.0 * (energy_ratio * own.p * own.p - dot) / entry.original.pt,
+    2.0 * own.p * (energy_ratio * own.pz - other.pz),
+    2.0 * (own.py * other.px - own.px * other.py),
+  ]
+
+  bend = own.p * other.p - own.pz * other.pz
+  arrays.map(Field.all, field => Input {
+    slope: slopes[Int(field)],
+    bend: if field == :pt { 0.0 } else { bend },
+    error: entry.decoded.get(field) - entry.original.get(field),
+    half_cell: if entry.is_exact(field) {
+      0.0
+    } else {
+      codes.half_cell(field, entry.codes[Int(field)], allocation.draft.level(at, field))
+    },
+    bits_to_exact: exact - entry.extras[Int(field)],
+  })
+}

@@ -1,0 +1,83 @@
+import math { pi }
+import momenta { Group, MassRequest, PairCut, Pairs, Particle, Plan, Tolerance }
+import ../demo/collisions { kaon_mass, muon_mass, pion_mass, simulate_events }
+import ./helpers { muon, muons, packed, round_trip }
+import ./plain { pair_value }
+
+fn dimuon_plan(tolerance: Tolerance, cuts: [PairCut] = []) -> Plan {
+  Plan([
+    MassRequest {
+      name: "dimuon",
+      pairs: Pairs { first: muons(), second: muons(), cuts },
+      tolerance,
+    },
+  ])
+}
+
+fn dimuon_mass(event: [Particle]) -> F64 {
+  pair_value(:mass, event[0], muon_mass, event[1], muon_mass)
+}
+
+test "a mass is within its tolerance, from loose to tighter than any code" {
+  partner = each(
+    muon(-1, 41.3, 0.3, -0.7),
+    muon(-1, 23.7, -1.234, 2.1 - pi),  // back to back
+    muon(-1, 900.1, -1.2341, 2.1001),  // nearly collinear
+    muon(-1, 23.7, -1.234, 2.1),       // the same momentum
+    muon(-1, 0.001, 7.0, 6.0),
+    muon(-1, 0.0, 0.0, 0.0),
+  )
+  event = [muon(1, 23.7, -1.234, 2.1), partner]
+  mass = dimuon_mass(event)
+  for digits in -1..=17 {
+    limit = 0.1.powi(digits)
+    expect (dimuon_mass(round_trip(dimuon_plan(Tolerance { relative: limit }), event)) - mass).abs()
+      <= limit * mass
+    expect (dimuon_mass(round_trip(dimuon_plan(Tolerance { absolute: limit }), event)) - mass).abs()
+      <= limit
+  }
+}
+
+test "a tolerance of 0, or a mass that overflows, keeps the pair exactly" {
+  (tolerance, eta) = each((Tolerance {}, 0.3), (Tolerance { relative: 0.1 }, 1e10))
+  event = [muon(1, 23.7, -1.234, 2.1), muon(-1, 41.3, eta, -0.7)]
+  expect round_trip(dimuon_plan(tolerance), event) == event
+}
+
+test "bits go to the angle of a narrow pair, and to the momenta of a back-to-back one" {
+  plan = dimuon_plan(Tolerance { relative: 1e-3 })
+  narrow = [muon(1, 50.3, 0.2001, 1.0), muon(-1, 50.3, 0.2001, 1.01)]
+  [a, b] = round_trip(plan, narrow) else panic("there are two")
+  expect (b.phi - a.phi).is_near(0.01, 1e-4) and (a.pt - 50.3).abs() > 1e-3
+
+  wide = [muon(1, 50.3, 0.2001, 1.0), muon(-1, 50.3, 0.2001, 1.0 - pi)]
+  [c, d] = round_trip(plan, wide) else panic("there are two")
+  coarse = round_trip(Plan(), wide)
+  expect c.pt != coarse[0].pt
+    and (c.eta, c.phi, d.phi) == (coarse[0].eta, coarse[0].phi, coarse[1].phi)
+}
+
+test "a pair that's far outside the requested window costs nothing" {
+  plan = dimuon_plan(Tolerance {}, [PairCut(:mass, :below, 5.0)])
+  event = [muon(1, 23.7, -1.234, 2.1), muon(-1, 41.3, 0.3, -0.7)]
+  expect packed(plan, event) == packed(Plan(), event)
+}
+
+test "every pair is within tolerance when each particle is in many, as a kaon and as a pion" {
+  pairs = Pairs { first: Group { rest_mass: kaon_mass }, second: Group { rest_mass: pion_mass } }
+  plan = Plan(
+    [MassRequest { name: "all", pairs, tolerance: Tolerance { absolute: 0.001 } }],
+    coarse_bits: each(0, 4),
+  )
+  for event in simulate_events(20, 5) {
+    decoded = round_trip(plan, event)
+    for i in 0..event.size {
+      for j in 0..event.size {
+        if i == j { continue }
+        before = pair_value(:mass, event[i], kaon_mass, event[j], pion_mass)
+        expect (pair_value(:mass, decoded[i], kaon_mass, decoded[j], pion_mass) - before).abs()
+          <= 0.001
+      }
+    }
+  }
+}

@@ -6,6 +6,7 @@
 // has to come, since bits are never taken away and exact values satisfy every target.
 
 import ./allocation { Allocation }
+import ./custom
 import ./masses
 import ./particle { Particle }
 import ./plan { Plan }
@@ -18,6 +19,10 @@ internal type Allocator {
 
   // For each group, the positions of its members in the original event.
   members: List<List<Int>>,
+
+  // For each of the user's functions, what it says of the original event.
+  answers: List<Bool> = [],
+  trial: List<Particle> = [],
 }
 
 internal fn Allocator.new(plan: Plan) -> Allocator {
@@ -29,11 +34,16 @@ internal fn Allocator.new(plan: Plan) -> Allocator {
 internal fn Allocator.allocate(edit self, event: [Particle]) {
   @allocation.start(event)
   for index, target in @targets.groups { find_members(target, @allocation, edit @members[index]) }
+  @answers.clear()
+  for target in @targets.customs { @answers.push(target.accepts(event)) }
 
   // Masses come first, since the bits that they need usually settle the cuts too.
   while @allocation.next_round() {
     for target in @targets.pairs { protect_pairs(target, @members, edit @allocation) }
     for target in @targets.groups { protect_group(target, edit @allocation) }
+    for index, target in @targets.customs {
+      custom.protect_answer(edit @allocation, target.accepts, @answers[index], edit @trial)
+    }
   }
 }
 

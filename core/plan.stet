@@ -89,6 +89,7 @@ fn problem_in_condition(condition: Condition) -> PlanProblem? {
   match condition {
     :particles(_, group) => problem_in_group(group)
     :pairs(_, pairs) => problem_in_pairs(pairs)
+    :custom(_) => none
     :all_of(parts) | :any_of(parts) | :none_of(parts) =>
       parts.filter_map(problem_in_condition).first()
   }

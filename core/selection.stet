@@ -109,9 +109,11 @@ pub fn Pairs.find(self, event: [Particle]) -> List<Pair> {
 }
 
 // A test of an event. `:particles(2, muons)` asks for at least two muons, and `:pairs` likewise.
+// `:custom` holds a function of your own, for anything that the other cases can't say.
 pub type Condition =
   | particles(Size, Group)
   | pairs(Size, Pairs)
+  | custom(fn([Particle]) -> Bool)
   | all_of(List<Condition>)
   | any_of(List<Condition>)
   | none_of(List<Condition>)
@@ -124,6 +126,7 @@ fn Condition.holds(self, event: [Particle]) -> Bool {
   match self {
     :particles(least, group) => event.count(particle => group.has(particle)) >= least
     :pairs(least, pairs) => pairs.find(event).size >= least
+    :custom(accepts) => accepts(event)
     :all_of(parts) => parts.all(part => part.holds(event))
     :any_of(parts) => parts.any(part => part.holds(event))
     :none_of(parts) => not parts.any(part => part.holds(event))

@@ -1,7 +1,7 @@
 // A plan, flattened into the things that the allocator has to protect.
 //
-// A selection only counts particles and pairs. So if each group keeps its members, and each set of
-// pairs keeps its pairs, the selection keeps its answer, however its counts are combined.
+// If each group keeps its members, each set of pairs keeps its pairs, and each of the user's
+// functions keeps its answer, then so does a selection, however it combines them.
 
 import ./particle { Particle }
 import ./plan { Plan, Tolerance }
@@ -19,7 +19,13 @@ internal inline fn GroupTarget.allows(self, species: Species, particle: Particle
 // `first` and `second` are indexes of groups. Pairs that are only counted have no tolerance.
 internal data PairTarget { pairs: Pairs, first: Int, second: Int, tolerance: Tolerance? }
 
-internal data Targets { groups: List<GroupTarget> = [], pairs: List<PairTarget> = [] }
+internal data CustomTarget { accepts: fn([Particle]) -> Bool }
+
+internal data Targets {
+  groups: List<GroupTarget> = [],
+  pairs: List<PairTarget> = [],
+  customs: List<CustomTarget> = [],
+}
 
 internal fn Targets.of(plan: Plan) -> Targets {
   var targets = Targets {}
@@ -32,6 +38,7 @@ fn Targets.add_condition(edit self, condition: Condition) {
   match condition {
     :particles(_, group) => _ = @add_group(group)
     :pairs(_, pairs) => @add_pairs(pairs, none)
+    :custom(accepts) => @customs.push(CustomTarget { accepts })
     :all_of(parts) | :any_of(parts) | :none_of(parts) => {
       for part in parts { @add_condition(part) }
     }

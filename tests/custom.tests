@@ -1,0 +1,34 @@
+import momenta { Particle, Plan }
+import ../demo/collisions { simulate_events }
+import ./helpers { muon, packed, round_trip, selecting }
+
+fn total_pt(event: [Particle]) -> F64 { event.sum(particle => particle.pt) }
+
+fn has_total_pt_above(event: [Particle], threshold: F64) -> Bool { total_pt(event) > threshold }
+
+fn has_total_pt_of(event: [Particle], total: F64) -> Bool { total_pt(event) == total }
+
+fn first_leads(event: [Particle]) -> Bool { event[0].pt > event[1].pt }
+
+test "a function of the user's keeps its answer, however near its threshold is" {
+  offset = each(0.0, 1e-15, -1e-15, 1e-6, -1e-6, 0.01, -0.01)
+  for event in simulate_events(20, 6) {
+    threshold = total_pt(event) * (1.0 + offset)
+    decoded = round_trip(selecting(:custom(has_total_pt_above(_, threshold))), event)
+    expect (total_pt(decoded) > threshold) == (total_pt(event) > threshold)
+  }
+}
+
+test "only the fields that the function needs get bits" {
+  event = [muon(1, 20.3, 0.1, 0.2), muon(-1, 7.7, 0.3, 0.4)]
+  coarse = round_trip(Plan(), event)
+  decoded = round_trip(selecting(:custom(has_total_pt_of(_, total_pt(event)))), event)
+  expect decoded == [Particle { ..coarse[0], pt: 20.3 }, Particle { ..coarse[1], pt: 7.7 }]
+  expect packed(selecting(:custom(first_leads)), event) == packed(Plan(), event)
+}
+
+test "a function can keep two particles in order, where the coarse codes would tie them" {
+  event = [muon(1, 20.3, 0.1, 0.2), muon(-1, 20.2, 0.3, 0.4)]
+  expect not first_leads(round_trip(Plan(), event))
+  expect first_leads(round_trip(selecting(:custom(first_leads)), event))
+}

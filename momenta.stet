@@ -38,13 +38,16 @@ pub type Packer = packer.Packer
 pub type BadParticle = packer.BadParticle
 pub type Damaged = bit_reader.Damaged
 
+// Packs a single event. For many, a Packer is faster.
+pub fn pack(plan: Plan, event: [Particle]) -> List<u8> fails BadParticle {
+  packer.pack(plan, event)
+}
+
 // Reads one packed event, which has to fill `bytes`.
 pub fn unpack(bytes: [u8]) -> List<Particle> fails Damaged {
   claim never panics
 
-  var event = List<Particle>()
-  if unpack_first(bytes, edit event) < bytes.size { fail :trailing_bytes }
-  event
+  reading.read_whole(bytes)
 }
 
 // Reads the first of a run of packed events into `event`, and returns how many bytes it took. After

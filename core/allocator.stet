@@ -51,7 +51,7 @@ fn find_members(target: GroupTarget, allocation: Allocation, edit members: List<
   members.clear()
   for at, entry in allocation.draft.entries {
     if target.allows(entry.species, entry.original)
-        and target.group.cuts.all(cut => cut.passes(entry.original)) {
+        and thresholds.may_pass(entry.original, target.group.cuts) {
       members.push(at)
     }
   }

@@ -3,6 +3,7 @@
 import ./allocator { Allocator }
 import ./particle { Particle }
 import ./plan { Plan }
+import ./reading
 import ./writing
 
 // A particle has a negative pt, or a number that isn't finite. `position` is its place in the
@@ -33,4 +34,13 @@ pub fn Packer.pack(edit self, event: [Particle], edit output: List<u8>) fails Ba
   @allocator.allocate(event)
   size = writing.write(@allocator.allocation.draft, edit @buffer)
   output.extend(@buffer[..size])
+}
+
+// Packs a single event. For many, a Packer is faster.
+pub fn pack(plan: Plan, event: [Particle]) -> List<u8> fails BadParticle {
+  tested claim if succeeds { plan.is_faithful(event, reading.read_whole(result)) }
+
+  var packer = Packer(plan), bytes = List<u8>()
+  packer.pack(event, edit bytes)
+  bytes
 }

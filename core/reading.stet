@@ -13,6 +13,12 @@ import ./species { common_species, species_bits, uncommon }
 
 const min_particle_bits = species_bits + 1
 
+pub fn read_whole(bytes: [u8]) -> List<Particle> fails Damaged {
+  var event = List<Particle>()
+  if read_event(bytes, edit event) < bytes.size { fail :trailing_bytes }
+  event
+}
+
 // Replaces `event` with the one at the start of the bytes, and returns how many bytes that took.
 pub fn read_event(bytes: [u8], edit event: List<Particle>) -> Size fails Damaged {
   claim if succeeds { result <= bytes.size }

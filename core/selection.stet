@@ -21,7 +21,7 @@ pub fn Cut.new(quantity: Quantity, comparison: Comparison, threshold: F64) -> Cu
   Cut { quantity, comparison, threshold }
 }
 
-internal inline fn Cut.passes(self, particle: Particle) -> Bool {
+fn Cut.passes(self, particle: Particle) -> Bool {
   @comparison.holds(@quantity.measure(particle).value, @threshold)
 }
 
@@ -77,7 +77,7 @@ pub data Pair { first: Int, second: Int, mass: F64 }
 
 internal inline fn Pairs.rest_masses(self) -> RestMasses { (@first.rest_mass, @second.rest_mass) }
 
-internal inline fn Pairs.passes_cuts(self, a: Track, b: Track) -> Bool {
+fn Pairs.passes_cuts(self, a: Track, b: Track) -> Bool {
   @cuts.all(
     cut => cut.comparison.holds(cut.quantity.measure(a, b, @rest_masses()).value, cut.threshold)
   )

@@ -18,6 +18,12 @@ inline fn verdict(measured: Measurement, comparison: Comparison, threshold: F64)
   if passes { :passes } else { :misses }
 }
 
+// Whether a particle passes all the cuts by some formula. The user's may be that one, so a particle
+// or a pair that's too close to call gets the same protection as one that passes.
+internal inline fn may_pass(particle: Particle, cuts: [Cut]) -> Bool {
+  cuts.all(cut => verdict(cut.quantity.measure(particle), cut.comparison, cut.threshold) != :misses)
+}
+
 // Adds bits to a particle until it passes all the cuts just if the original does.
 internal inline fn protect_cuts(edit allocation: Allocation, at: Int, cuts: [Cut]) {
   original = allocation.draft.entries[at].original
@@ -42,7 +48,7 @@ internal inline fn protect_cuts(edit allocation: Allocation, at: Int, cuts: [Cut
   }
 }
 
-// Does the same for the particles at two positions, and returns whether they pass all the cuts.
+// Does the same for the particles at two positions, and returns whether they may pass all the cuts.
 internal inline fn protect_pair_cuts(
   edit allocation: Allocation,
   first: Int,
@@ -64,7 +70,10 @@ internal inline fn protect_pair_cuts(
         cut.threshold,
       ),
       cut => allocation.are_exact([first, second], field => cut.quantity.depends_on(field)),
-    ) else return pairs.passes_cuts(a, b)
+    )
+      else return pairs.cuts.all(cut => {
+        verdict(cut.quantity.measure(a, b, rest_masses), cut.comparison, cut.threshold) != :misses
+      })
 
     PairCut { quantity, comparison, threshold } = pairs.cuts[index]
     measured = quantity.measure(a, b, rest_masses)

@@ -1,6 +1,6 @@
-import momenta { Particle, Plan }
+import momenta { Particle, Plan, pack }
 import ../demo/collisions { simulate_events }
-import ./helpers { muon, packed, round_trip, selecting }
+import ./helpers { muon, round_trip, selecting }
 
 fn total_pt(event: [Particle]) -> F64 { event.sum(particle => particle.pt) }
 
@@ -24,7 +24,7 @@ test "only the fields that the function needs get bits" {
   coarse = round_trip(Plan(), event)
   decoded = round_trip(selecting(:custom(has_total_pt_of(_, total_pt(event)))), event)
   expect decoded == [Particle { ..coarse[0], pt: 20.3 }, Particle { ..coarse[1], pt: 7.7 }]
-  expect packed(selecting(:custom(first_leads)), event) == packed(Plan(), event)
+  expect pack(selecting(:custom(first_leads)), event) == pack(Plan(), event)
 }
 
 test "a function can keep two particles in order, where the coarse codes would tie them" {

@@ -1,5 +1,7 @@
-import momenta { Comparison, Cut, Group, PairCut, PairQuantity, Pairs, Particle, Plan, Quantity }
-import ./helpers { muon, muons, packed, round_trip, selecting }
+import momenta {
+  Comparison, Cut, Group, PairCut, PairQuantity, Pairs, Particle, Plan, Quantity, pack,
+}
+import ./helpers { muon, muons, round_trip, selecting }
 import ./plain { pair_value, particle_value }
 import ../demo/collisions { muon_mass }
 
@@ -44,7 +46,7 @@ test "a momentum that another formula could put on the other side is stored exac
 test "no bits go to a particle that plainly misses another cut, or is of another kind" {
   plan = selecting(:particles(1, muons([Cut(:pt, :above, 20.0), Cut(:abs_eta, :below, 2.4)])))
   event = [muon(1, 20.0, 3.0, 1.0), Particle { kind: 22, charge: 0, pt: 20.0, eta: 0.0, phi: 0.0 }]
-  expect packed(plan, event) == packed(Plan(), event)
+  expect pack(plan, event) == pack(Plan(), event)
 }
 
 test "a cut protects an uncommon kind too" {

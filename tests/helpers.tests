@@ -1,14 +1,8 @@
-import momenta { Condition, Cut, Group, Packer, Particle, Plan, Selection }
+import momenta { Condition, Cut, Group, Particle, Plan, Selection }
 import ../demo/collisions { muon_mass }
 
-pub fn packed(plan: Plan, event: [Particle]) -> List<u8> {
-  var packer = Packer(plan), bytes = List<u8>()
-  packer.pack(event, edit bytes)
-  bytes
-}
-
 pub fn round_trip(plan: Plan, event: [Particle]) -> List<Particle> {
-  momenta.unpack(packed(plan, event))
+  momenta.unpack(momenta.pack(plan, event))
 }
 
 pub fn muon(charge: i8, pt: F64, eta: F64, phi: F64) -> Particle {

@@ -1,8 +1,8 @@
 import math { pi }
-import momenta { Group, MassRequest, PairCut, Pairs, Particle, Plan, Tolerance }
+import momenta { Cut, Group, MassRequest, PairCut, Pairs, Particle, Plan, Tolerance, pack }
 import ../demo/collisions { kaon_mass, muon_mass, pion_mass, simulate_events }
-import ./helpers { muon, muons, packed, round_trip }
-import ./plain { pair_value }
+import ./helpers { muon, muons, round_trip }
+import ./plain { pair_value, particle_value }
 
 fn dimuon_plan(tolerance: Tolerance, cuts: [PairCut] = []) -> Plan {
   Plan([
@@ -60,7 +60,7 @@ test "bits go to the angle of a narrow pair, and to the momenta of a back-to-bac
 test "a pair that's far outside the requested window costs nothing" {
   plan = dimuon_plan(Tolerance {}, [PairCut(:mass, :below, 5.0)])
   event = [muon(1, 23.7, -1.234, 2.1), muon(-1, 41.3, 0.3, -0.7)]
-  expect packed(plan, event) == packed(Plan(), event)
+  expect pack(plan, event) == pack(Plan(), event)
 }
 
 test "every pair is within tolerance when each particle is in many, as a kaon and as a pion" {
@@ -80,4 +80,20 @@ test "every pair is within tolerance when each particle is in many, as a kaon an
       }
     }
   }
+}
+
+// The package's formula may put the pair just outside the cut, where the user's has it just inside.
+test "a pair that's too close to a cut to call still has its mass protected" {
+  event = [
+    muon(1, 2.1383471488952637, -1.745902180671692, 1.6043225526809692),
+    muon(-1, 0.9975893202478018, -1.427268993842928, 1.0069189265608507),
+  ]
+  tolerance = Tolerance { relative: 1e-6 }
+  distance = pair_value(:delta_r, event[0], 0.0, event[1], 0.0)
+  hard = muons([Cut(:momentum, :above, particle_value(:momentum, event[0]) * (1.0 + 1e-15))])
+  plan = each(
+    dimuon_plan(tolerance, [PairCut(:delta_r, :below, distance * (1.0 - 1e-15))]),
+    Plan([MassRequest { name: "hard", pairs: Pairs { first: hard, second: muons() }, tolerance }]),
+  )
+  expect dimuon_mass(round_trip(plan, event)).is_near(dimuon_mass(event), 1e-6 * dimuon_mass(event))
 }

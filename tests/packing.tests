@@ -1,6 +1,6 @@
-import momenta { BadParticle, CoarseBits, Packer, Particle, Plan, unpack, unpack_first }
+import momenta { BadParticle, CoarseBits, Packer, Particle, Plan, pack, unpack, unpack_first }
 import ../demo/collisions { simulate_events }
-import ./helpers { muon, packed, round_trip }
+import ./helpers { muon, round_trip }
 
 test "counts, kinds and charges are exact" (drawn: List<Particle>, coarse_bits: CoarseBits) {
   event = drawn.filter(particle => particle.is_valid())
@@ -44,11 +44,11 @@ test "an impossible particle is refused" {
     muon(1, 1.0, F64.nan(), 0.0),
     muon(1, 1.0, 0.0, -F64.infinity()),
   )
-  expect packed(Plan(), [muon(1, 0.0, 0.0, 0.0), bad]) fails BadParticle { position: 1 }
+  expect pack(Plan(), [muon(1, 0.0, 0.0, 0.0), bad]) fails BadParticle { position: 1 }
 }
 
 test "a flipped bit gives a failure or possible particles" {
-  bytes = packed(
+  bytes = pack(
     Plan(),
     simulate_events(1, 4)[0] + [Particle { kind: 7, charge: 2, pt: 0.0, eta: 1e300, phi: 0.0 }],
   )

@@ -2,7 +2,7 @@
 // rounds differently, as a user's own analysis would.
 
 import math { pi, tau }
-import momenta { PairQuantity, Particle, Quantity }
+import momenta { Comparison, Group, PairQuantity, Pairs, Particle, Quantity }
 
 pub fn particle_value(quantity: Quantity, particle: Particle) -> F64 {
   match quantity {
@@ -32,4 +32,53 @@ pub fn pair_value(
     :delta_phi => delta_phi
     :delta_r => delta_phi.hypot(a.eta - b.eta)
   }
+}
+
+fn holds(comparison: Comparison, value: F64, threshold: F64) -> Bool {
+  match comparison {
+    :above => threshold < value
+    :at_least => threshold <= value
+    :below => threshold > value
+    :at_most => threshold >= value
+  }
+}
+
+pub fn is_member(group: Group, particle: Particle) -> Bool {
+  signs: List<Int> = match group.charge {
+    :any_charge => [-1, 0, 1]
+    :charged => [-1, 1]
+    :neutral => [0]
+    :positive => [1]
+    :negative => [-1]
+  }
+
+  signs.has(Int(particle.charge).sign())
+    and (group.kinds == [] or group.kinds.has(particle.kind))
+    and group.cuts.all(
+      cut => holds(cut.comparison, particle_value(cut.quantity, particle), cut.threshold)
+    )
+}
+
+// Returns each ordered pair's positions and mass.
+pub fn ordered_pairs(pairs: Pairs, event: [Particle]) -> List<((Int, Int), F64)> {
+  var found = List<((Int, Int), F64)>()
+  for i, a in event {
+    for j, b in event {
+      if i == j or not is_member(pairs.first, a) or not is_member(pairs.second, b) { continue }
+      sign = Int(a.charge).sign() * Int(b.charge).sign()
+      if (pairs.signs == :opposite and sign != -1) or (pairs.signs == :same and sign != 1) {
+        continue
+      }
+
+      (mass_a, mass_b) = (pairs.first.rest_mass, pairs.second.rest_mass)
+      passes = pairs.cuts.all(
+        cut => holds(cut.comparison, pair_value(cut.quantity, a, mass_a, b, mass_b), cut.threshold)
+      )
+      if passes {
+        found.push(((i, j), pair_value(:mass, a, mass_a, b, mass_b)))
+      }
+    }
+  }
+
+  found
 }

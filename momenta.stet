@@ -3,6 +3,7 @@
 pub module
 
 import ./core/bit_reader
+import ./core/breakdown
 import ./core/kinematics
 import ./core/layout
 import ./core/packer
@@ -37,6 +38,11 @@ pub type PlanProblem = plan.PlanProblem
 pub type Packer = packer.Packer
 pub type BadParticle = packer.BadParticle
 pub type Damaged = bit_reader.Damaged
+
+pub type Breakdown = breakdown.Breakdown
+pub type Need = breakdown.Need
+pub type Reason = breakdown.Reason
+pub type Refinement = breakdown.Refinement
 
 // Packs a single event. For many, a Packer is faster.
 pub fn pack(plan: Plan, event: [Particle]) -> List<u8> fails BadParticle {

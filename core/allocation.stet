@@ -4,6 +4,10 @@ import ./draft { Draft }
 import ./kinematics { Track }
 import ./layout { CoarseBits, exact }
 import ./particle { Field, Particle }
+import ./targets { Cause, out_of_range }
+
+// Some bits that were given to the particle at a position.
+internal data Grant { at: Int, field: Field, cause: Cause, bits: Int, made_exact: Bool }
 
 // `round` is the last round in which the particle was given bits, or 0. The other two say whether
 // its tracks are up to date.
@@ -13,6 +17,11 @@ const unused_track = Track { eta: 0.0, phi: 0.0, px: 0.0, py: 0.0, pz: 0.0, p: 0
 
 internal type Allocation {
   internal readonly draft: Draft,
+  internal readonly grants: List<Grant> = [],
+
+  // What the next bits will be put down to.
+  internal cause: Cause = out_of_range,
+
   progress: List<Progress> = [],
 
   // Tracks are slow to work out, and most particles never need theirs.
@@ -29,6 +38,16 @@ internal fn Allocation.new(coarse_bits: CoarseBits) -> Allocation {
 
 internal fn Allocation.start(edit self, event: [Particle]) {
   @draft.start(event)
+  @grants.clear()
+  for at, entry in @draft.entries {
+    for field in Field.all {
+      if entry.is_exact(field) {
+        bits = @draft.size(at, field) - @draft.coarse_size(field)
+        @grants.push(Grant { at, field, cause: out_of_range, bits, made_exact: true })
+      }
+    }
+  }
+
   @progress.clear()
   @progress.grow_to(event.size, Progress {})
   @original_tracks.grow_to(event.size, unused_track)
@@ -66,7 +85,17 @@ internal inline fn Allocation.decoded_track(edit self, at: Int) -> Track {
 
 internal fn Allocation.refine(edit self, at: Int, field: Field, bits: Size) {
   if bits == 0 or @draft.entries[at].is_exact(field) { return }
+  size_before = @draft.size(at, field)
   @draft.refine(at, field, bits)
+  made_exact = @draft.entries[at].is_exact(field)
+  @grants.push(Grant {
+    at,
+    field,
+    cause: @cause,
+    bits: @draft.size(at, field) - size_before,
+    made_exact,
+  })
+
   @progress[at].round = @round
   @progress[at].has_decoded = false
   @has_changed = true

@@ -15,7 +15,7 @@ import ./thresholds
 
 internal type Allocator {
   internal readonly allocation: Allocation,
-  targets: Targets,
+  internal readonly targets: Targets,
 
   // For each group, the positions of its members in the original event.
   members: List<List<Int>>,
@@ -42,6 +42,7 @@ internal fn Allocator.allocate(edit self, event: [Particle]) {
     for target in @targets.pairs { protect_pairs(target, @members, edit @allocation) }
     for target in @targets.groups { protect_group(target, edit @allocation) }
     for index, target in @targets.customs {
+      @allocation.cause = target.cause
       custom.protect_answer(edit @allocation, target.accepts, @answers[index], edit @trial)
     }
   }
@@ -58,6 +59,7 @@ fn find_members(target: GroupTarget, allocation: Allocation, edit members: List<
 }
 
 fn protect_pairs(target: PairTarget, members: [List<Int>], edit allocation: Allocation) {
+  allocation.cause = target.cause
   for i, first in members[target.first] {
     // Within one group, a pair is the same either way round.
     start = if target.first == target.second { i + 1 } else { 0 }
@@ -81,6 +83,7 @@ fn protect_pairs(target: PairTarget, members: [List<Int>], edit allocation: Allo
 
 fn protect_group(target: GroupTarget, edit allocation: Allocation) {
   if target.group.cuts.is_empty() { return }
+  allocation.cause = target.cause
   for at in 0..allocation.draft.entries.size {
     entry = allocation.draft.entries[at]
     if target.allows(entry.species, entry.original) and allocation.needs_check(at) {

@@ -1,7 +1,8 @@
 // Packing one event after another.
 
 import ./allocator { Allocator }
-import ./particle { Particle }
+import ./breakdown { Breakdown, Need, Refinement }
+import ./particle { Field, Particle }
 import ./plan { Plan }
 import ./reading
 import ./writing
@@ -18,9 +19,20 @@ pub BadParticle is Shown {
 
 // A packer reuses its working space, so that it seldom allocates. An event's bytes depend only on
 // that event and the plan.
-pub type Packer { allocator: Allocator, buffer: List<u8> = [] }
+pub type Packer {
+  // This covers every event so far. It has a Need for each reason, and within that each field.
+  pub readonly breakdown: Breakdown,
 
-pub fn Packer.new(plan: Plan) -> Packer { Packer { allocator: Allocator(plan) } }
+  allocator: Allocator,
+  buffer: List<u8> = [],
+}
+
+pub fn Packer.new(plan: Plan) -> Packer {
+  allocator = Allocator(plan)
+  needs =
+    allocator.targets.reasons.flat_map(reason => Field.all.map(field => Need { reason, field }))
+  Packer { breakdown: Breakdown { needs }, allocator }
+}
 
 // Adds the packed event to the end of `output`. If it fails, nothing has changed.
 pub fn Packer.pack(edit self, event: [Particle], edit output: List<u8>) fails BadParticle {
@@ -32,8 +44,26 @@ pub fn Packer.pack(edit self, event: [Particle], edit output: List<u8>) fails Ba
   }
 
   @allocator.allocate(event)
-  size = writing.write(@allocator.allocation.draft, edit @buffer)
+  size = writing.write(@allocator.allocation.draft, edit @buffer, edit @breakdown)
   output.extend(@buffer[..size])
+  for grant in @allocator.allocation.grants {
+    edit need = @breakdown.needs[grant.cause * Field.all.size + Int(grant.field)]
+    need.bits += grant.bits
+    need.exact_values += Int(grant.made_exact)
+  }
+}
+
+// Says where the last event that was packed needed precision, in order of position and field.
+pub fn Packer.refinements(self) -> List<Refinement> {
+  grants =
+    @allocator.allocation.grants.sorted_by(grant => (grant.at, Int(grant.field), grant.cause))
+  grants.chunks_by(grant => (grant.at, grant.field, grant.cause)).map(run => Refinement {
+    position: run[0].at,
+    field: run[0].field,
+    reason: @allocator.targets.reasons[run[0].cause],
+    bits: run.sum(grant => grant.bits),
+    made_exact: run.any(grant => grant.made_exact),
+  })
 }
 
 // Packs a single event. For many, a Packer is faster.

@@ -1,9 +1,10 @@
+import ./breakdown { Breakdown }
 import ./draft { Draft }
 import ./writing
 
 fn written(draft: Draft) -> List<u8> {
-  var buffer = List<u8>()
-  size = writing.write(draft, edit buffer)
+  var buffer = List<u8>(), breakdown = Breakdown {}
+  size = writing.write(draft, edit buffer, edit breakdown)
   copy buffer[..size]
 }
 

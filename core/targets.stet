@@ -3,13 +3,19 @@
 // If each group keeps its members, each set of pairs keeps its pairs, and each of the user's
 // functions keeps its answer, then so does a selection, however it combines them.
 
+import ./breakdown { Reason }
 import ./particle { Particle }
 import ./plan { Plan, Tolerance }
 import ./selection { Condition, Group, Pairs }
 import ./species { Species, common_species, uncommon }
 
+// An index into `Targets.reasons`. A target's cause is the first request or selection to name it.
+internal type Cause = Size
+
+internal const out_of_range: Cause = 0
+
 // `species` has a bit for each common species that the group allows.
-internal data GroupTarget { group: Group, species: u16 }
+internal data GroupTarget { group: Group, species: u16, cause: Cause }
 
 internal inline fn GroupTarget.allows(self, species: Species, particle: Particle) -> Bool {
   if species == uncommon { return @group.allows(particle.kind, particle.charge) }
@@ -17,11 +23,18 @@ internal inline fn GroupTarget.allows(self, species: Species, particle: Particle
 }
 
 // `first` and `second` are indexes of groups. Pairs that are only counted have no tolerance.
-internal data PairTarget { pairs: Pairs, first: Int, second: Int, tolerance: Tolerance? }
+internal data PairTarget {
+  pairs: Pairs,
+  first: Int,
+  second: Int,
+  tolerance: Tolerance?,
+  cause: Cause,
+}
 
-internal data CustomTarget { accepts: fn([Particle]) -> Bool }
+internal data CustomTarget { accepts: fn([Particle]) -> Bool, cause: Cause }
 
 internal data Targets {
+  reasons: List<Reason> = [:out_of_range],
   groups: List<GroupTarget> = [],
   pairs: List<PairTarget> = [],
   customs: List<CustomTarget> = [],
@@ -29,32 +42,44 @@ internal data Targets {
 
 internal fn Targets.of(plan: Plan) -> Targets {
   var targets = Targets {}
-  for request in plan.masses { targets.add_pairs(request.pairs, request.tolerance) }
-  for selection in plan.selections { targets.add_condition(selection.condition) }
+  for request in plan.masses {
+    targets.add_pairs(request.pairs, request.tolerance, targets.add_reason(:mass(request.name)))
+  }
+
+  for selection in plan.selections {
+    targets.add_condition(selection.condition, targets.add_reason(:selection(selection.name)))
+  }
+
   targets
 }
 
-fn Targets.add_condition(edit self, condition: Condition) {
+fn Targets.add_reason(edit self, take reason: Reason) -> Cause {
+  if @reasons.find(reason) is some(cause) { return cause }
+  @reasons.push(reason)
+  @reasons.size - 1
+}
+
+fn Targets.add_condition(edit self, condition: Condition, cause: Cause) {
   match condition {
-    :particles(_, group) => _ = @add_group(group)
-    :pairs(_, pairs) => @add_pairs(pairs, none)
-    :custom(accepts) => @customs.push(CustomTarget { accepts })
+    :particles(_, group) => _ = @add_group(group, cause)
+    :pairs(_, pairs) => @add_pairs(pairs, none, cause)
+    :custom(accepts) => @customs.push(CustomTarget { accepts, cause })
     :all_of(parts) | :any_of(parts) | :none_of(parts) => {
-      for part in parts { @add_condition(part) }
+      for part in parts { @add_condition(part, cause) }
     }
   }
 }
 
-fn Targets.add_pairs(edit self, pairs: Pairs, tolerance: Tolerance?) {
-  first = @add_group(pairs.first)
-  second = @add_group(pairs.second)
+fn Targets.add_pairs(edit self, pairs: Pairs, tolerance: Tolerance?, cause: Cause) {
+  first = @add_group(pairs.first, cause)
+  second = @add_group(pairs.second, cause)
   is_protected = pairs.cuts.is_empty() or @pairs.any(target => target.pairs == pairs)
   if tolerance is none and is_protected { return }
-  @pairs.push(PairTarget { pairs, first, second, tolerance })
+  @pairs.push(PairTarget { pairs, first, second, tolerance, cause })
 }
 
 // Returns the group's index. A group that's named twice is only protected once.
-fn Targets.add_group(edit self, group: Group) -> Int {
+fn Targets.add_group(edit self, group: Group, cause: Cause) -> Int {
   if @groups.find_where(target => target.group == group) is some(index) { return index }
 
   var species = u16(0)
@@ -62,6 +87,6 @@ fn Targets.add_group(edit self, group: Group) -> Int {
     if group.allows(kind, charge) { species |= u16(1) << code }
   }
 
-  @groups.push(GroupTarget { group, species })
+  @groups.push(GroupTarget { group, species, cause })
   @groups.size - 1
 }

@@ -2,6 +2,7 @@
 
 import leb128
 import ./bit_writer { BitWriter, spare_bytes }
+import ./breakdown { Breakdown }
 import ./codes { fraction_bits, whole_limit }
 import ./draft { Draft }
 import ./layout { coarse_level_bits, exact, extra_bits, fits_f32, lowest_bits, width_bits }
@@ -13,13 +14,14 @@ import ./species { species_bits, uncommon }
 const max_header_bytes = 19
 const max_particle_bytes = 38
 
-// Writes the event at the start of the buffer, which grows if it has to. Returns its size in bytes.
-internal fn write(draft: Draft, edit buffer: List<u8>) -> Int {
+// Writes the event at the start of the buffer, which grows if it has to, and returns its size in
+// bytes. It adds all but the extra bits to the breakdown, since it doesn't know their reasons.
+internal fn write(draft: Draft, edit buffer: List<u8>, edit breakdown: Breakdown) -> Int {
   buffer.grow_to(max_header_bytes + max_particle_bytes * draft.entries.size + spare_bytes, 0)
-  write_into(draft, edit buffer)
+  write_into(draft, edit buffer, edit breakdown)
 }
 
-fn write_into(draft: Draft, edit buffer: [u8]) -> Int {
+fn write_into(draft: Draft, edit buffer: [u8], edit breakdown: Breakdown) -> Int {
   var writer = BitWriter()
   writer.put(edit buffer, draft.coarse_bits << 1, 1 + coarse_level_bits)
   for frame in draft.frames {
@@ -28,17 +30,22 @@ fn write_into(draft: Draft, edit buffer: [u8]) -> Int {
   }
 
   writer.put_number(edit buffer, draft.entries.size)
+  breakdown.header_bits += writer.bits_written()
 
+  var uncommon_bits = 0, refined = 0
   for entry in draft.entries {
     writer.put(edit buffer, entry.species, species_bits)
     if entry.species == uncommon {
+      start = writer.bits_written()
       writer.put_number(edit buffer, Int(leb128.zigzag(entry.original.kind)))
       writer.put_number(edit buffer, Int(leb128.zigzag(entry.original.charge)))
+      uncommon_bits += writer.bits_written() - start
     }
 
     var extras = 0
     for k in 0..3 { extras |= Int(entry.extras[k]) << (k * extra_bits) }
     is_refined = Int(extras != 0)
+    refined += is_refined
     writer.put(edit buffer, (extras << 1) | is_refined, 1 + is_refined * 3 * extra_bits)
 
     for k, field in Field.all {
@@ -53,7 +60,15 @@ fn write_into(draft: Draft, edit buffer: [u8]) -> Int {
     }
   }
 
-  writer.bits_written().ceil_div(8)
+  count = draft.entries.size
+  size = writer.bits_written().ceil_div(8)
+  breakdown.events += 1
+  breakdown.particles += count
+  breakdown.identity_bits += count * species_bits + uncommon_bits
+  breakdown.coarse_bits += count * Field.all.sum(field => draft.coarse_size(field))
+  breakdown.marker_bits += count + refined * 3 * extra_bits
+  breakdown.padding_bits += 8 * size - writer.bits_written()
+  size
 }
 
 inline fn put_exact(edit writer: BitWriter, edit buffer: [u8], value: F64) {

@@ -1,10 +1,10 @@
 // Random plans, whose thresholds are put on or beside the event's own values, where they're hardest
-// to keep. Every call of `pack` is also held to its tested claim.
+// to keep. Every call of `momenta.pack` is also held to its tested claim.
 
 import math { pi }
 import momenta {
-  Charge, Comparison, Condition, Cut, Group, MassRequest, PairCut, PairQuantity, Pairs, Particle,
-  Plan, Quantity, Selection, Signs, Tolerance,
+  Charge, Comparison, Condition, Cut, Group, MassRequest, Packer, PairCut, PairQuantity, Pairs,
+  Particle, Plan, Quantity, Selection, Signs, Tolerance,
 }
 import random { Rng }
 import ./helpers { round_trip }
@@ -108,7 +108,12 @@ test "random plans keep their promises, by the textbook formulas" {
       Selection { name: "either", condition: :any_of([:pairs(1, pairs), custom]) },
     ]
 
-    decoded = round_trip(Plan([request], selections, rng.below(8)), event)
+    plan = Plan([request], selections, rng.below(8))
+    var packer = Packer(plan), bytes = List<u8>()
+    packer.pack(event, edit bytes)
+    expect packer.breakdown.total_bits() == 8 * bytes.size and bytes == momenta.pack(plan, event)
+
+    decoded = momenta.unpack(bytes)
     expect decoded.map(each => plain.is_member(group, each))
       == event.map(each => plain.is_member(group, each))
     expect plain.ordered_pairs(pairs, decoded).map(each => each.0)

@@ -1,0 +1,65 @@
+import momenta {
+  Breakdown, Cut, MassRequest, Packer, Pairs, Particle, Plan, Refinement, Selection, Tolerance,
+}
+import ../demo/collisions { simulate_events }
+import ./helpers { muon, muons }
+
+fn packer_after(plan: Plan, events: [List<Particle>]) -> Packer {
+  var packer = Packer(plan), bytes = List<u8>()
+  for event in events { packer.pack(event, edit bytes) }
+  expect packer.breakdown.total_bits() == 8 * bytes.size
+  packer
+}
+
+fn plan() -> Plan {
+  pairs = Pairs { first: muons(), second: muons() }
+  Plan(
+    [MassRequest { name: "dimuon", pairs, tolerance: Tolerance { relative: 1e-3 } }],
+    [Selection { name: "trigger", condition: :particles(1, muons([Cut(:pt, :above, 20.0)])) }],
+  )
+}
+
+test "a breakdown, worked by hand" {
+  // Every frame has a width of 0, so a coarse value takes 4 bits, and an exact one 33 or 65.
+  event = [muon(1, 20.0, 0.1, 0.1), Particle { kind: 22, charge: 0, pt: 17.0, eta: 99.9, phi: 0.2 }]
+  packer = packer_after(plan(), [event, event])
+  expect packer.refinements() == [
+    Refinement {
+      position: 0,
+      field: :pt,
+      reason: :selection("trigger"),
+      bits: 29,
+      made_exact: true,
+    },
+    Refinement { position: 1, field: :eta, reason: :out_of_range, bits: 61, made_exact: true },
+  ]
+  expect "{packer.breakdown}".lines() == [
+    "                       bits  per event  exact values",
+    "headers                  70      35.00",
+    "kinds and charges        16       8.00",
+    "coarse codes             48      24.00",
+    "precision markers        64      32.00",
+    "out of range: eta       122      61.00             2",
+    "selection trigger: pt    58      29.00             2",
+    "padding                   6       3.00",
+    "total                   384     192.00",
+  ]
+}
+
+test "a mass's bits go only to its own particles" {
+  for event in simulate_events(50, 7) {
+    for refinement in packer_after(plan(), [event]).refinements() {
+      expect event[refinement.position].kind.abs() == 13 and refinement.bits > 0
+    }
+  }
+}
+
+test "the breakdowns of two runs add up to that of both" {
+  events = simulate_events(50, 8)
+  var sum = Breakdown {}
+  sum.add(packer_after(plan(), events[..20]).breakdown)
+  sum.add(packer_after(plan(), events[20..]).breakdown)
+  expect sum == packer_after(plan(), events).breakdown
+  expect sum.events == 50 and sum.particles == events.sum(event => event.size)
+  expect sum.needs.any(need => need.reason == :mass("dimuon") and need.bits > 0)
+}

@@ -2,6 +2,7 @@
 
 pub module
 
+import ./core/batch
 import ./core/bit_reader
 import ./core/breakdown
 import ./core/kinematics
@@ -37,6 +38,8 @@ pub type PlanProblem = plan.PlanProblem
 
 pub type Packer = packer.Packer
 pub type BadParticle = packer.BadParticle
+pub type Batch = batch.Batch
+pub type BadEvent = batch.BadEvent
 pub type Damaged = bit_reader.Damaged
 
 pub type Breakdown = breakdown.Breakdown
@@ -47,6 +50,11 @@ pub type Refinement = breakdown.Refinement
 // Packs a single event. For many, a Packer is faster.
 pub fn pack(plan: Plan, event: [Particle]) -> List<u8> fails BadParticle {
   packer.pack(plan, event)
+}
+
+// Packs many events, on all cores.
+pub fn pack_all(plan: Plan, events: [List<Particle>]) -> Batch fails BadEvent {
+  batch.pack_all(plan, events)
 }
 
 // Reads one packed event, which has to fill `bytes`.

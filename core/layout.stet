@@ -10,7 +10,7 @@
 //   Bits  Each particle
 //   4     its species, or 15 followed by its kind (*) and charge (*), both in zigzag form
 //   1     whether it's refined
-//   3x5   if so, how many extra bits each field has, or 31 for an exact value
+//   3x*   if so, how many extra bits each field has, or 31 for an exact value
 //   then, for each of pt, eta and phi:
 //         its cell, counted from the frame's start, in width + coarse level + extra bits
 //         or if it's exact, a 0 and an F32, or else a 1 and an F64
@@ -26,7 +26,6 @@ pub type CoarseBits = Int where 0 <= it <= 15
 internal const coarse_level_bits = 4
 internal const lowest_bits = 6
 internal const width_bits = 3
-internal const extra_bits = 5
 
 // How many bits a value has beyond the coarse ones, or else `exact`.
 internal type Extra = u8 where it <= exact

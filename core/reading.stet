@@ -5,9 +5,7 @@ must not panic
 import leb128
 import ./bit_reader { BitReader, Damaged }
 import ./codes { Code, fraction_bits, whole_limit }
-import ./layout {
-  CoarseBits, Extra, Frame, coarse_level_bits, exact, extra_bits, lowest_bits, width_bits,
-}
+import ./layout { CoarseBits, Extra, Frame, coarse_level_bits, exact, lowest_bits, width_bits }
 import ./particle { Field, Particle }
 import ./species { common_species, species_bits, uncommon }
 
@@ -58,12 +56,16 @@ inline fn read_particle(
     common_species[species]
   }
 
-  is_refined = reader.read(1)
-  extras = reader.read(is_refined * 3 * extra_bits)
+  var extras = [Extra(0); 3]
+  if reader.read(1) == 1 {
+    for edit extra in extras {
+      extra = Extra.of(reader.read_number()) else fail :impossible_value
+    }
+  }
 
   var particle = Particle { kind, charge, pt: 0.0, eta: 0.0, phi: 0.0 }
   for k, field in Field.all {
-    extra = Extra((extras >> (k * extra_bits)) % (1 << extra_bits))
+    extra = extras[k]
     if extra == exact {
       particle.set(field, read_exact(edit reader))
     } else {

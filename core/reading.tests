@@ -65,9 +65,9 @@ test "the format, worked by hand" {
     (0, 1),
     // its extra bits
     (1, 1),
-    (31, 5),
-    (31, 5),
-    (1, 5),
+    (1 << 5, 11),
+    (1 << 5, 11),
+    (0b10, 3),
     // its values
     (0, 1),
     (0x41a0_0000, 32),
@@ -122,10 +122,11 @@ test "impossible events are refused" {
   expect read_all(by_hand(header + [(1 << 40, 41), (0, 40)])) fails :truncated
 
   bad_particles: List<List<(Int, Int)>> = [
-    [(0, 5), (1, 1)],                                       // a pt past the last code
-    [(0, 4), (1, 1), (31, 15), (0, 1), (0x7fc0_0000, 32)],  // a pt of NaN
-    [(0, 4), (1, 1), (31, 15), (0, 1), (0xbf80_0000, 32)],  // a pt of -1
-    [(15, 4), (1, 1), (1 << 9, 10), (0, 9), (0, 2)],        // a charge of -256
+    [(0, 5), (1, 1)],  // a pt past the last code
+    [(0, 4), (1, 1), (1 << 5, 11), (0b11, 2), (0, 1), (0x7fc0_0000, 32)],  // a pt of NaN
+    [(0, 4), (1, 1), (1 << 5, 11), (0b11, 2), (0, 1), (0xbf80_0000, 32)],  // a pt of -1
+    [(0, 4), (1, 1), (1 << 5, 6), (1, 5)],  // 32 extra bits
+    [(15, 4), (1, 1), (1 << 9, 10), (0, 9), (0, 2)],  // a charge of -256
   ]
   for particle in bad_particles {
     expect read_all(by_hand(one_particle + particle)) fails :impossible_value

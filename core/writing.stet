@@ -5,14 +5,14 @@ import ./bit_writer { BitWriter, spare_bytes }
 import ./breakdown { Breakdown }
 import ./codes { fraction_bits, whole_limit }
 import ./draft { Draft }
-import ./layout { coarse_level_bits, exact, extra_bits, fits_f32, lowest_bits, width_bits }
+import ./layout { coarse_level_bits, exact, fits_f32, lowest_bits, width_bits }
 import ./particle { Field }
 import ./species { species_bits, uncommon }
 
-// The header takes 32 bits and a count of up to 113. A particle takes 20 bits, a kind of up to 65,
+// The header takes 32 bits and a count of up to 113. A particle takes 38 bits, a kind of up to 65,
 // a charge of up to 17, and three values of up to 65.
 const max_header_bytes = 19
-const max_particle_bytes = 38
+const max_particle_bytes = 40
 
 // Writes the event at the start of the buffer, which grows if it has to, and returns its size in
 // bytes. It adds all but the extra bits to the breakdown, since it doesn't know their reasons.
@@ -32,7 +32,7 @@ fn write_into(draft: Draft, edit buffer: [u8], edit breakdown: Breakdown) -> Int
   writer.put_number(edit buffer, draft.entries.size)
   breakdown.header_bits += writer.bits_written()
 
-  var uncommon_bits = 0, refined = 0
+  var uncommon_bits = 0, marker_bits = 0
   for entry in draft.entries {
     writer.put(edit buffer, entry.species, species_bits)
     if entry.species == uncommon {
@@ -42,11 +42,13 @@ fn write_into(draft: Draft, edit buffer: [u8], edit breakdown: Breakdown) -> Int
       uncommon_bits += writer.bits_written() - start
     }
 
-    var extras = 0
-    for k in 0..3 { extras |= Int(entry.extras[k]) << (k * extra_bits) }
-    is_refined = Int(extras != 0)
-    refined += is_refined
-    writer.put(edit buffer, (extras << 1) | is_refined, 1 + is_refined * 3 * extra_bits)
+    is_refined = (entry.extras[0] | entry.extras[1] | entry.extras[2]) != 0
+    writer.put(edit buffer, Int(is_refined), 1)
+    if is_refined {
+      start = writer.bits_written()
+      for extra in entry.extras { writer.put_number(edit buffer, extra) }
+      marker_bits += writer.bits_written() - start
+    }
 
     for k, field in Field.all {
       if entry.extras[k] == exact {
@@ -66,7 +68,7 @@ fn write_into(draft: Draft, edit buffer: [u8], edit breakdown: Breakdown) -> Int
   breakdown.particles += count
   breakdown.identity_bits += count * species_bits + uncommon_bits
   breakdown.coarse_bits += count * Field.all.sum(field => draft.coarse_size(field))
-  breakdown.marker_bits += count + refined * 3 * extra_bits
+  breakdown.marker_bits += count + marker_bits
   breakdown.padding_bits += 8 * size - writer.bits_written()
   size
 }

@@ -38,10 +38,10 @@ test "a breakdown, worked by hand" {
     "headers                  70      35.00",
     "kinds and charges        16       8.00",
     "coarse codes             48      24.00",
-    "precision markers        64      32.00",
+    "precision markers        56      28.00",
     "out of range: eta       122      61.00             2",
     "selection trigger: pt    58      29.00             2",
-    "padding                   6       3.00",
+    "padding                  14       7.00",
     "total                   384     192.00",
   ]
 }

@@ -10,7 +10,8 @@ import ./custom
 import ./masses
 import ./particle { Particle }
 import ./plan { Plan }
-import ./targets { GroupTarget, PairTarget, Targets }
+import ./screening { block_size }
+import ./targets { PairTarget, Targets }
 import ./thresholds
 
 internal type Allocator {
@@ -19,6 +20,9 @@ internal type Allocator {
 
   // For each group, the positions of its members in the original event.
   members: List<List<Int>>,
+
+  // The index of a group, and the position of a particle that rounding could move in or out of it.
+  borderline: List<(Int, Int)> = [],
 
   // For each of the user's functions, what it says of the original event.
   answers: List<Bool> = [],
@@ -33,14 +37,19 @@ internal fn Allocator.new(plan: Plan) -> Allocator {
 
 internal fn Allocator.allocate(edit self, event: [Particle]) {
   @allocation.start(event)
-  for index, target in @targets.groups { find_members(target, @allocation, edit @members[index]) }
+  @find_members()
   @answers.clear()
   for target in @targets.customs { @answers.push(target.accepts(event)) }
 
   // Masses come first, since the bits that they need usually settle the cuts too.
   while @allocation.next_round() {
     for target in @targets.pairs { protect_pairs(target, @members, edit @allocation) }
-    for target in @targets.groups { protect_group(target, edit @allocation) }
+    for (index, at) in @borderline {
+      if not @allocation.needs_check(at) { continue }
+      @allocation.cause = @targets.groups[index].cause
+      thresholds.protect_cuts(edit @allocation, at, @targets.groups[index].group.cuts)
+    }
+
     for index, target in @targets.customs {
       @allocation.cause = target.cause
       custom.protect_answer(edit @allocation, target.accepts, @answers[index], edit @trial)
@@ -48,12 +57,28 @@ internal fn Allocator.allocate(edit self, event: [Particle]) {
   }
 }
 
-fn find_members(target: GroupTarget, allocation: Allocation, edit members: List<Int>) {
-  members.clear()
-  for at, entry in allocation.draft.entries {
-    if target.allows(entry.species, entry.original)
-        and thresholds.may_pass(entry.original, target.group.cuts) {
-      members.push(at)
+fn Allocator.find_members(edit self) {
+  for edit members in @members { members.clear() }
+  @borderline.clear()
+  entries = @allocation.draft.entries
+  for start in 0..entries.size by block_size {
+    block = entries[start..min(start + block_size, entries.size)]
+    masks = screening.species_masks(block)
+    for index, target in @targets.groups {
+      (safe, doubtful) = target.screen.sort(block, masks)
+      var left = safe | doubtful
+      while left != 0 {
+        i = left.trailing_zeros()
+        left &= left - 1
+        if (doubtful >> i) & 1 == 1 {
+          particle = block[i].original
+          if not target.group.allows(particle.kind, particle.charge) { continue }
+          @borderline.push((index, start + i))
+          if not thresholds.may_pass(particle, target.group.cuts) { continue }
+        }
+
+        @members[index].push(start + i)
+      }
     }
   }
 }
@@ -77,17 +102,6 @@ fn protect_pairs(target: PairTarget, members: [List<Int>], edit allocation: Allo
       if passes and target.tolerance is some(tolerance) {
         masses.protect_mass(edit allocation, first, second, target.pairs.rest_masses(), tolerance)
       }
-    }
-  }
-}
-
-fn protect_group(target: GroupTarget, edit allocation: Allocation) {
-  if target.group.cuts.is_empty() { return }
-  allocation.cause = target.cause
-  for at in 0..allocation.draft.entries.size {
-    entry = allocation.draft.entries[at]
-    if target.allows(entry.species, entry.original) and allocation.needs_check(at) {
-      thresholds.protect_cuts(edit allocation, at, target.group.cuts)
     }
   }
 }

@@ -4,23 +4,18 @@
 // functions keeps its answer, then so does a selection, however it combines them.
 
 import ./breakdown { Reason }
+import ./layout { CoarseBits }
 import ./particle { Particle }
 import ./plan { Plan, Tolerance }
+import ./screening { Screen }
 import ./selection { Condition, Group, Pairs }
-import ./species { Species, common_species, uncommon }
 
 // An index into `Targets.reasons`. A target's cause is the first request or selection to name it.
 internal type Cause = Size
 
 internal const out_of_range: Cause = 0
 
-// `species` has a bit for each common species that the group allows.
-internal data GroupTarget { group: Group, species: u16, cause: Cause }
-
-internal inline fn GroupTarget.allows(self, species: Species, particle: Particle) -> Bool {
-  if species == uncommon { return @group.allows(particle.kind, particle.charge) }
-  (@species >> Int(species)) & 1 == 1
-}
+internal data GroupTarget { group: Group, screen: Screen, cause: Cause }
 
 // `first` and `second` are indexes of groups. Pairs that are only counted have no tolerance.
 internal data PairTarget {
@@ -34,6 +29,7 @@ internal data PairTarget {
 internal data CustomTarget { accepts: fn([Particle]) -> Bool, cause: Cause }
 
 internal data Targets {
+  coarse_bits: CoarseBits,
   reasons: List<Reason> = [:out_of_range],
   groups: List<GroupTarget> = [],
   pairs: List<PairTarget> = [],
@@ -41,7 +37,7 @@ internal data Targets {
 }
 
 internal fn Targets.of(plan: Plan) -> Targets {
-  var targets = Targets {}
+  var targets = Targets { coarse_bits: plan.coarse_bits }
   for request in plan.masses {
     targets.add_pairs(request.pairs, request.tolerance, targets.add_reason(:mass(request.name)))
   }
@@ -81,12 +77,6 @@ fn Targets.add_pairs(edit self, pairs: Pairs, tolerance: Tolerance?, cause: Caus
 // Returns the group's index. A group that's named twice is only protected once.
 fn Targets.add_group(edit self, group: Group, cause: Cause) -> Int {
   if @groups.find_where(target => target.group == group) is some(index) { return index }
-
-  var species = u16(0)
-  for code, (kind, charge) in common_species {
-    if group.allows(kind, charge) { species |= u16(1) << code }
-  }
-
-  @groups.push(GroupTarget { group, species, cause })
+  @groups.push(GroupTarget { group, screen: Screen(group, @coarse_bits), cause })
   @groups.size - 1
 }

@@ -100,3 +100,10 @@ test "a pair that's on a threshold has just that quantity's inputs stored exactl
       == expected
   }
 }
+
+test "cuts protect every particle of a long event" {
+  event = List.filled_by(200, i => muon(1, 20.0 + 0.005 * F64(i % 100), 2.3 + 0.001 * F64(i), 0.0))
+  group = muons([Cut(:pt, :above, 20.25), Cut(:abs_eta, :below, 2.47)])
+  decoded = round_trip(selecting(:particles(1, group)), event)
+  expect decoded.map(each => group.has(each)) == event.map(each => group.has(each))
+}

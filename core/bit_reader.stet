@@ -3,7 +3,9 @@
 must not panic
 
 // The most bits that one 64-bit load or store can reach, wherever in a byte they start.
-internal type Width = Int where 0 <= it <= 56
+internal const max_width = 56
+
+internal type Width = Int where 0 <= it <= max_width
 
 // Why some bytes aren't a packed event.
 pub type Damaged = truncated | unknown_format | impossible_value | trailing_bytes
@@ -48,7 +50,7 @@ internal fn BitReader.read_number(edit self) -> Size fails Damaged {
 
 // Returns at least the next 57 bits, with zeros for any that are past the end.
 inline fn BitReader.peek(self) -> u64 {
-  at = @position / 8
+  at = @position >> 3
   word = if at + 8 <= @bytes.size { @bytes.load_le64(at) } else { @bytes[at..].load_le64_padded() }
-  word >> (@position % 8)
+  word >> (@position & 7)
 }

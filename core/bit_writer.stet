@@ -21,9 +21,9 @@ internal inline fn BitWriter.put(edit self, edit buffer: [u8], value: Int, width
   word = @pending | (u64.wrap(value) <<% @pending_bits)
   bits = @pending_bits + width
   buffer.store_le64(@full_bytes, word)
-  @full_bytes += bits / 8
+  @full_bytes += bits >> 3
   @pending = word >> (bits & 56)
-  @pending_bits = bits % 8
+  @pending_bits = bits & 7
 }
 
 // Writes a number that's usually small, in Elias's gamma code: n zeros, a one, and then the n bits

@@ -6,13 +6,23 @@ import ./layout { CoarseBits, Extra, Frame, exact, exact_size }
 import ./particle { Field, Particle }
 import ./species { Species, species_of }
 
-// Both arrays are indexed by Field.
+// Both arrays are indexed by Field. The code of an exact value means nothing.
 internal data Entry {
   original: Particle,
   decoded: Particle,
   codes: [Code; 3],
   extras: [Extra; 3],
   species: Species,
+}
+
+const blank_particle = Particle { kind: 0, charge: 0, pt: 0.0, eta: 0.0, phi: 0.0 }
+
+const blank_entry = Entry {
+  original: blank_particle,
+  decoded: blank_particle,
+  codes: [0; 3],
+  extras: [0; 3],
+  species: 0,
 }
 
 internal inline fn Entry.is_exact(self, field: Field) -> Bool { @extras[Int(field)] == exact }
@@ -28,28 +38,27 @@ internal fn Draft.new(coarse_bits: CoarseBits) -> Draft { Draft { coarse_bits } 
 // Replaces the draft with a coarse one of this event. A value that has no code starts out exact.
 internal fn Draft.start(edit self, event: [Particle]) {
   var lowest = [whole_limit - 1; 3], highest = [-whole_limit; 3]
-  @entries.clear()
-  for particle in event {
-    var entry = Entry {
-      original: particle,
-      decoded: particle,
-      codes: [0; 3],
-      extras: [0; 3],
-      species: species_of(particle.kind, particle.charge),
-    }
+  coarse_bits = @coarse_bits
 
+  // Filling entries in place is much faster than building each one and pushing it.
+  @entries.truncate(event.size)
+  @entries.grow_to(event.size, blank_entry)
+  for at, particle in event {
+    edit entry = @entries[at]
+    entry.original = particle
+    entry.decoded = particle
+    entry.extras = [0; 3]
+    entry.species = species_of(particle.kind, particle.charge)
     for k, field in Field.all {
       if codes.encode(field, particle.get(field)) is some(code) {
         entry.codes[k] = code
-        entry.decoded.set(field, codes.decode(field, code, @coarse_bits))
+        entry.decoded.set(field, codes.decode(field, code, coarse_bits))
         lowest[k] = min(lowest[k], code >> fraction_bits)
         highest[k] = max(highest[k], code >> fraction_bits)
       } else {
         entry.extras[k] = exact
       }
     }
-
-    @entries.push(entry)
   }
 
   for k in 0..3 {

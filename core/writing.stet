@@ -1,11 +1,12 @@
 // Writes a draft in the format that layout.stet describes.
 
 import leb128
+import ./bit_reader { max_width }
 import ./bit_writer { BitWriter, spare_bytes }
 import ./breakdown { Breakdown }
-import ./codes { fraction_bits, whole_limit }
+import ./codes { Code, Level, fraction_bits, whole_limit }
 import ./draft { Draft }
-import ./layout { coarse_level_bits, exact, fits_f32, lowest_bits, width_bits }
+import ./layout { Frame, coarse_level_bits, exact, fits_f32, lowest_bits, width_bits }
 import ./particle { Field }
 import ./species { species_bits, uncommon }
 
@@ -33,7 +34,24 @@ fn write_into(draft: Draft, edit buffer: [u8], edit breakdown: Breakdown) -> Int
   breakdown.header_bits += writer.bits_written()
 
   var uncommon_bits = 0, marker_bits = 0
+  frames = draft.frames
+  coarse_bits = draft.coarse_bits
+  plain_size = species_bits + 1 + Field.all.sum(field => draft.coarse_size(field))
   for entry in draft.entries {
+    is_refined = (entry.extras[0] | entry.extras[1] | entry.extras[2]) != 0
+
+    // Most particles are common and coarse, and go out in one piece.
+    if plain_size <= max_width and entry.species != uncommon and not is_refined {
+      var word = 0
+      for k in reverse 0..3 {
+        word = (word <<% (frames[k].width + coarse_bits))
+          | cell_of(entry.codes[k], frames[k], coarse_bits)
+      }
+
+      writer.put(edit buffer, (word <<% (species_bits + 1)) | entry.species, plain_size)
+      continue
+    }
+
     writer.put(edit buffer, entry.species, species_bits)
     if entry.species == uncommon {
       start = writer.bits_written()
@@ -42,7 +60,6 @@ fn write_into(draft: Draft, edit buffer: [u8], edit breakdown: Breakdown) -> Int
       uncommon_bits += writer.bits_written() - start
     }
 
-    is_refined = (entry.extras[0] | entry.extras[1] | entry.extras[2]) != 0
     writer.put(edit buffer, Int(is_refined), 1)
     if is_refined {
       start = writer.bits_written()
@@ -54,10 +71,8 @@ fn write_into(draft: Draft, edit buffer: [u8], edit breakdown: Breakdown) -> Int
       if entry.extras[k] == exact {
         put_exact(edit writer, edit buffer, entry.original.get(field))
       } else {
-        frame = draft.frames[k]
-        level = draft.coarse_bits + entry.extras[k]
-        cell = (entry.codes[k] - (frame.lowest << fraction_bits)) >> (fraction_bits - level)
-        writer.put(edit buffer, cell, frame.width + level)
+        level = coarse_bits + entry.extras[k]
+        writer.put(edit buffer, cell_of(entry.codes[k], frames[k], level), frames[k].width + level)
       }
     }
   }
@@ -71,6 +86,10 @@ fn write_into(draft: Draft, edit buffer: [u8], edit breakdown: Breakdown) -> Int
   breakdown.marker_bits += count + marker_bits
   breakdown.padding_bits += 8 * size - writer.bits_written()
   size
+}
+
+inline fn cell_of(code: Code, frame: Frame, level: Level) -> Int {
+  (code - (frame.lowest << fraction_bits)) >> (fraction_bits - level)
 }
 
 inline fn put_exact(edit writer: BitWriter, edit buffer: [u8], value: F64) {

@@ -67,7 +67,12 @@ internal table PairQuantity.depends_on(self, field: Field) -> Bool {
 // The rest masses of a pair's first and second particles.
 internal type RestMasses = (F64, F64)
 
-internal fn PairQuantity.measure(self, a: Track, b: Track, rest_masses: RestMasses) -> Measurement {
+internal inline fn PairQuantity.measure(
+  self,
+  a: Track,
+  b: Track,
+  rest_masses: RestMasses,
+) -> Measurement {
   match self {
     :mass => pair_mass(a, b, rest_masses)
     :pt => Measurement {

@@ -50,6 +50,24 @@ data Input {
   added: Size = 0,
 }
 
+inline fn Input.shift(self) -> F64 { @slope * @error }
+
+inline fn Input.doubt(self) -> F64 { @bend * @error * @error }
+
+// Returns a number that's larger the more this input's error matters, with the input's index in its
+// low bits, so that the best can be found without a branch. It's -1 if the input is exact.
+inline fn Input.rank(self, index: Int) -> Int {
+  effect = (@shift().abs() + @doubt()).abs()
+  if @added < @bits_to_exact { (Int.wrap(effect.bits()) & ~7) | index } else { -1 }
+}
+
+// The value is in one half of its cell, so the middle moves toward it.
+inline fn Input.add_bit(edit self) {
+  @half_cell *= 0.5
+  @added += 1
+  @error = if @added < @bits_to_exact { @error - @half_cell.copysign(@error) } else { 0.0 }
+}
+
 // Adds bits until the model has the mass within `room` of the original. It always adds at least
 // one.
 fn refine_pair(
@@ -69,26 +87,24 @@ fn refine_pair(
 
   highest = room * (2.0 * mass + room)
   lowest = if room < mass { room * (room - 2.0 * mass) } else { -F64.infinity() }
-  var is_first = true
-  loop {
-    var shift = 0.0, doubt = 0.0, chosen: Int? = none, largest = 0.0
-    for k, input in inputs {
-      if input.added >= input.bits_to_exact { continue }
-      linear = input.slope * input.error
-      curved = input.bend * input.error * input.error
-      shift += linear
-      doubt += curved
-      if chosen is none or linear.abs() + curved > largest {
-        (chosen, largest) = (k, linear.abs() + curved)
-      }
-    }
+  var shift = 0.0, doubt = 0.0, ranks = [0; 6]
+  for k, input in inputs {
+    shift += input.shift()
+    doubt += input.doubt()
+    ranks[k] = input.rank(k)
+  }
 
-    if not is_first and shift - doubt >= lowest and shift + doubt <= highest { break }
-    is_first = false
-    edit input = inputs[chosen else break]
-    input.half_cell *= 0.5
-    input.error -= input.half_cell.copysign(input.error)
-    input.added += 1
+  loop {
+    best = max(max(max(ranks[0], ranks[1]), max(ranks[2], ranks[3])), max(ranks[4], ranks[5]))
+    if best < 0 { break }
+    edit input = inputs[best & 7]
+    shift -= input.shift()
+    doubt -= input.doubt()
+    input.add_bit()
+    shift += input.shift()
+    doubt += input.doubt()
+    ranks[best & 7] = input.rank(best & 7)
+    if (shift - doubt >= lowest) & (shift + doubt <= highest) { break }
   }
 
   for k, field in Field.all {
@@ -109,7 +125,11 @@ inline fn inputs_of(
   entry = allocation.draft.entries[at]
   dot = own.px * other.px + own.py * other.py + own.pz * other.pz
   slopes = [
-    2.0 * (energy_ratio * own.p * own.p - dot) / entry.original.pt,
+    if entry.is_exact(:pt) {
+      0.0
+    } else {
+      2.0 * (energy_ratio * own.p * own.p - dot) / entry.original.pt
+    },
     2.0 * own.p * (energy_ratio * own.pz - other.pz),
     2.0 * (own.py * other.px - own.px * other.py),
   ]

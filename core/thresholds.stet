@@ -1,7 +1,7 @@
 // Keeps particles and pairs on their own side of each cut.
 
 import ./allocation { Allocation }
-import ./kinematics { Measurement, Track }
+import ./kinematics { Measurement, PairQuantity, Track }
 import ./particle { Field, Particle }
 import ./selection { Comparison, Cut, PairCut, Pairs }
 
@@ -29,13 +29,16 @@ internal inline fn protect_cuts(edit allocation: Allocation, at: Int, cuts: [Cut
   original = allocation.draft.entries[at].original
   loop {
     decoded = allocation.draft.entries[at].decoded
-    index = cut_at_risk(
+    standing = standing_of(
       cuts,
-      cut => verdict(cut.quantity.measure(original), cut.comparison, cut.threshold),
-      cut => verdict(cut.quantity.measure(decoded), cut.comparison, cut.threshold),
+      cut => (
+        verdict(cut.quantity.measure(original), cut.comparison, cut.threshold),
+        verdict(cut.quantity.measure(decoded), cut.comparison, cut.threshold),
+      ),
       cut => allocation.are_exact([at], field => cut.quantity.depends_on(field)),
-    ) else return
+    )
 
+    :at_risk(index) = standing else return
     Cut { quantity, comparison, threshold } = cuts[index]
     measured = quantity.measure(original)
     refine_for_cut(
@@ -55,26 +58,34 @@ internal inline fn protect_pair_cuts(
   second: Int,
   pairs: Pairs,
 ) -> Bool {
+  if pairs.cuts.is_empty() { return true }
   rest_masses = pairs.rest_masses()
   a = allocation.original_track(first)
   b = allocation.original_track(second)
   loop {
     decoded_a = allocation.decoded_track(first)
     decoded_b = allocation.decoded_track(second)
-    index = cut_at_risk(
+
+    // A window is two cuts on one quantity, which is only worked out once.
+    var known: PairQuantity? = none, before = unmeasured, after = unmeasured
+    standing = standing_of(
       pairs.cuts,
-      cut => verdict(cut.quantity.measure(a, b, rest_masses), cut.comparison, cut.threshold),
-      cut => verdict(
-        cut.quantity.measure(decoded_a, decoded_b, rest_masses),
-        cut.comparison,
-        cut.threshold,
-      ),
+      cut => {
+        if known != cut.quantity {
+          known = cut.quantity
+          before = cut.quantity.measure(a, b, rest_masses)
+          after = cut.quantity.measure(decoded_a, decoded_b, rest_masses)
+        }
+
+        (
+          verdict(before, cut.comparison, cut.threshold),
+          verdict(after, cut.comparison, cut.threshold),
+        )
+      },
       cut => allocation.are_exact([first, second], field => cut.quantity.depends_on(field)),
     )
-      else return pairs.cuts.all(cut => {
-        verdict(cut.quantity.measure(a, b, rest_masses), cut.comparison, cut.threshold) != :misses
-      })
 
+    :at_risk(index) = standing else return standing == :safely_in
     PairCut { quantity, comparison, threshold } = pairs.cuts[index]
     measured = quantity.measure(a, b, rest_masses)
     refine_for_cut(
@@ -90,27 +101,31 @@ internal inline fn protect_pair_cuts(
   }
 }
 
-// Returns a cut that needs more bits, if there is one. What passes every cut has to go on passing
-// each of them, but what misses only has to go on missing one.
-inline fn cut_at_risk<C>(
+const unmeasured = Measurement { value: 0.0, noise: 0.0 }
+
+// `at_risk` has the index of a cut that needs more bits.
+type Standing = safely_in | safely_out | at_risk(Int)
+
+// What passes every cut has to go on passing each of them, but what misses only has to go on
+// missing one. `verdicts` gives a cut's verdicts before and after rounding.
+inline fn standing_of<C>(
   cuts: [C],
-  original: fn(C) -> Verdict,
-  decoded: fn(C) -> Verdict,
+  verdicts: fn(C) -> (Verdict, Verdict),
   is_exact: fn(C) -> Bool,
-) -> Int? {
+) -> Standing {
   var missed: Int? = none, other: Int? = none
   for index, cut in cuts {
-    before = original(cut)
-    is_safe = (before != :too_close and before == decoded(cut)) or is_exact(cut)
+    (before, after) = verdicts(cut)
+    is_safe = (before != :too_close and before == after) or is_exact(cut)
     if before == :misses {
-      if is_safe { return none }
+      if is_safe { return :safely_out }
       missed = missed else index
     } else if not is_safe {
       other = other else index
     }
   }
 
-  missed else other
+  if (missed else other) is some(index) { :at_risk(index) } else { :safely_in }
 }
 
 // Gives a bit to the input whose rounding moves the cut's quantity most. `shift` says how far it

@@ -36,7 +36,7 @@ internal type Draft {
 internal fn Draft.new(coarse_bits: CoarseBits) -> Draft { Draft { coarse_bits } }
 
 // Replaces the draft with a coarse one of this event. A value that has no code starts out exact.
-internal fn Draft.start(edit self, event: [Particle]) {
+internal simd fn Draft.start(edit self, event: [Particle]) {
   var lowest = [whole_limit - 1; 3], highest = [-whole_limit; 3]
   coarse_bits = @coarse_bits
 

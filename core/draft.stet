@@ -86,6 +86,17 @@ internal inline fn Draft.size(self, at: Int, field: Field) -> Int {
 // Adds bits to a value. It becomes exact if no code is that fine, or if that's no longer than the
 // code. So adding `exact` bits always makes it exact.
 internal inline fn Draft.refine(edit self, at: Int, field: Field, bits: Size) {
+  spec before = (old self).entries[at]
+
+  claim identical(@entries[at].original, before.original)
+  claim @entries[at].decoded.kind == before.decoded.kind
+    and @entries[at].decoded.charge == before.decoded.charge
+  claim @entries[at].is_exact(field)
+    or @entries[at].extras[Int(field)] == before.extras[Int(field)] + bits
+  claim if @entries[at].is_exact(field) {
+    identical(@entries[at].decoded.get(field), before.original.get(field))
+  }
+
   k = Int(field)
   coarse_size = @coarse_size(field)
   edit entry = @entries[at]

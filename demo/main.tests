@@ -2,8 +2,11 @@ test "the demo's plan is kept, in fewer bytes than a uniform precision that spoi
   plan = analysis_plan()
   events = simulate_events(2000, 11)
   var uniform_size = 0, size = 0, spoiled = 0
-  for event in events {
+  batch = momenta.pack_all(plan, events)
+  for i, event in events {
+    // A packer that's reused mustn't remember the events before.
     bytes = momenta.pack(plan, event)
+    expect batch.packed(i) == bytes[..]
     expect plan.is_faithful(event, momenta.unpack(bytes))
     size += bytes.size
 

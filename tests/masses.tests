@@ -97,3 +97,11 @@ test "a pair that's too close to a cut to call still has its mass protected" {
   )
   expect dimuon_mass(round_trip(plan, event)).is_near(dimuon_mass(event), 1e-6 * dimuon_mass(event))
 }
+
+test "every pair of a crowded event is within tolerance" {
+  event = simulate_events(25, 12).flat_map(each => each)
+  everything = Group { rest_mass: pion_mass }
+  pairs = Pairs { first: everything, second: everything }
+  plan = Plan([MassRequest { name: "all", pairs, tolerance: Tolerance { relative: 1e-4 } }])
+  expect event.size > 400 and plan.is_faithful(event, round_trip(plan, event))
+}

@@ -4,7 +4,6 @@
 // and the real mass is only worked out to see whether they were enough. A poor model would cost
 // bits and time, but it couldn't let a bad mass through.
 
-import arrays
 import ./allocation { Allocation }
 import ./codes
 import ./kinematics { RestMasses, Track, pair_mass }
@@ -48,6 +47,20 @@ data Input {
   half_cell: F64,
   bits_to_exact: Int,
   added: Size = 0,
+}
+
+const exact_input = Input { slope: 0.0, bend: 0.0, error: 0.0, half_cell: 0.0, bits_to_exact: 0 }
+
+inline fn Input.of(allocation: Allocation, at: Int, field: Field, slope: F64, bend: F64) -> Input {
+  entry = allocation.draft.entries[at]
+  if entry.is_exact(field) { return exact_input }
+  Input {
+    slope,
+    bend,
+    error: entry.decoded.get(field) - entry.original.get(field),
+    half_cell: codes.half_cell(field, entry.codes[Int(field)], allocation.draft.level(at, field)),
+    bits_to_exact: exact - entry.extras[Int(field)],
+  }
 }
 
 inline fn Input.shift(self) -> F64 { @slope * @error }
@@ -122,28 +135,12 @@ inline fn inputs_of(
   other: Track,
   energy_ratio: F64,
 ) -> [Input; 3] {
-  entry = allocation.draft.entries[at]
+  pt = allocation.draft.entries[at].original.pt
   dot = own.px * other.px + own.py * other.py + own.pz * other.pz
-  slopes = [
-    if entry.is_exact(:pt) {
-      0.0
-    } else {
-      2.0 * (energy_ratio * own.p * own.p - dot) / entry.original.pt
-    },
-    2.0 * own.p * (energy_ratio * own.pz - other.pz),
-    2.0 * (own.py * other.px - own.px * other.py),
-  ]
-
   bend = own.p * other.p - own.pz * other.pz
-  arrays.map(Field.all, field => Input {
-    slope: slopes[Int(field)],
-    bend: if field == :pt { 0.0 } else { bend },
-    error: entry.decoded.get(field) - entry.original.get(field),
-    half_cell: if entry.is_exact(field) {
-      0.0
-    } else {
-      codes.half_cell(field, entry.codes[Int(field)], allocation.draft.level(at, field))
-    },
-    bits_to_exact: exact - entry.extras[Int(field)],
-  })
+  [
+    Input.of(allocation, at, :pt, 2.0 * (energy_ratio * own.p * own.p - dot) / pt, 0.0),
+    Input.of(allocation, at, :eta, 2.0 * own.p * (energy_ratio * own.pz - other.pz), bend),
+    Input.of(allocation, at, :phi, 2.0 * (own.py * other.px - own.px * other.py), bend),
+  ]
 }

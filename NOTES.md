@@ -14,3 +14,16 @@
 4. A value that's too close to a threshold to round safely comes back bit for bit.
 5. I can read any packed event from its own bytes alone, and damaged bytes never crash my reader.
 6. The breakdown accounts for every bit that was written.
+
+## Other rules
+- Packing keeps more than a selection's answer: each group keeps its members, each set of pairs keeps its pairs, and each `:custom` function keeps its answer.
+- A calculated quantity is kept clear of a threshold, or of its tolerance's edge, by about 1e-13 of the largest number in its formula. If it can't be, its inputs are stored exactly. A `:custom` function gets no such margin.
+- A pair that's too close to a cut to call has its mass protected, whichever side it's on.
+- A pair whose mass overflows, or has a tolerance of 0, is stored exactly.
+- A value outside the codes' range is stored exactly: a pt below 2^-32 or from 2^32 up, an eta beyond ±32, or a phi beyond ±8π.
+- A phi that's within -π to π, or 0 to 2π, stays within that range.
+- Two particles that could each take either side of a pair count once if the sides have the same rest mass, and twice if they don't.
+- A neutral particle is in neither `:opposite` nor `:same` pairs.
+- Bits that serve several requests are put down to the one that asked first. Requests of the same name and sort share a line of the breakdown.
+- A plan is refused if it has a NaN threshold, or a tolerance or a rest mass that's negative or isn't finite.
+- An event's bytes depend only on that event and the plan.

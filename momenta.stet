@@ -60,6 +60,9 @@ pub fn pack_all(plan: Plan, events: [List<Particle>]) -> Batch fails BadEvent {
 // Reads one packed event, which has to fill `bytes`.
 pub fn unpack(bytes: [u8]) -> List<Particle> fails Damaged {
   claim never panics
+  claim if succeeds {
+    result.size <= 2 * bytes.size and result.all(each => each.is_valid())
+  }
 
   reading.read_whole(bytes)
 }
@@ -68,6 +71,7 @@ pub fn unpack(bytes: [u8]) -> List<Particle> fails Damaged {
 // a failure, `event` may hold some of its particles.
 pub fn unpack_first(bytes: [u8], edit event: List<Particle>) -> Size fails Damaged {
   claim never panics
+  claim event.size <= 2 * bytes.size and event.all(each => each.is_valid())
 
   reading.read_event(bytes, edit event)
 }

@@ -1,4 +1,4 @@
-import momenta { Particle, Plan, pack }
+import momenta { Condition, Particle, Plan, pack }
 import ../demo/collisions { simulate_events }
 import ./helpers { muon, round_trip, selecting }
 
@@ -31,4 +31,18 @@ test "a function can keep two particles in order, where the coarse codes would t
   event = [muon(1, 20.3, 0.1, 0.2), muon(-1, 20.2, 0.3, 0.4)]
   expect not first_leads(round_trip(Plan(), event))
   expect first_leads(round_trip(selecting(:custom(first_leads)), event))
+}
+
+test "each of a plan's functions keeps its own answer, where they disagree" {
+  offsets = [each(1e-6, -1e-6), each(1e-9, -1e-9), each(1e-3, -1e-3)]
+  for event in simulate_events(5, 13) {
+    thresholds = offsets.map(offset => total_pt(event) * (1.0 + offset))
+    parts = thresholds.map(threshold => Condition.custom(has_total_pt_above(_, threshold)))
+    decoded = round_trip(selecting(:any_of(parts)), event)
+    expect thresholds.map(threshold => total_pt(decoded) > threshold)
+      == offsets.map(offset => offset < 0.0)
+
+    // Aiming at another function's answer could end with every value exact, which keeps them too.
+    expect decoded.map(each => each.phi) == round_trip(Plan(), event).map(each => each.phi)
+  }
 }

@@ -20,14 +20,20 @@ internal inline fn protect_mass(
 ) {
   original =
     pair_mass(allocation.original_track(first), allocation.original_track(second), rest_masses)
-  allowed = tolerance.at(original.value) - original.noise
+
+  // A mass that overflowed has no tolerance, though a fraction of it would be infinite.
+  allowed = if original.value.is_finite() {
+    tolerance.at(original.value) - original.noise
+  } else {
+    -1.0
+  }
+
   loop {
     decoded =
       pair_mass(allocation.decoded_track(first), allocation.decoded_track(second), rest_masses)
     if (decoded.value - original.value).abs() + decoded.noise <= allowed { return }
     if allocation.are_exact([first, second], _ => true) { return }
 
-    // This is NaN if the mass overflowed.
     room = allowed - original.noise
     if room > 0.0 {
       refine_pair(edit allocation, first, second, rest_masses, original.value, room)

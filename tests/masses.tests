@@ -44,6 +44,12 @@ test "a tolerance of 0, or a mass that overflows, keeps the pair exactly" {
   expect round_trip(dimuon_plan(tolerance), event) == event
 }
 
+// The coarse etas are smaller, which brings the energy's square just back into range.
+test "a mass that only just overflows keeps the pair exactly" {
+  event = [muon(1, 6.695e153, 0.06, 1.0), muon(-1, 6.695e153, -0.06, -2.0)]
+  expect round_trip(dimuon_plan(Tolerance { relative: 0.1 }), event) == event
+}
+
 test "bits go to the angle of a narrow pair, and to the momenta of a back-to-back one" {
   plan = dimuon_plan(Tolerance { relative: 1e-3 })
   narrow = [muon(1, 50.3, 0.2001, 1.0), muon(-1, 50.3, 0.2001, 1.01)]

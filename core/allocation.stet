@@ -37,6 +37,8 @@ internal fn Allocation.new(coarse_bits: CoarseBits) -> Allocation {
 }
 
 internal fn Allocation.start(edit self, event: [Particle]) {
+  proved require every particle in event { particle.is_valid() }
+
   @draft.start(event)
   @grants.clear()
   for at, entry in @draft.entries {

@@ -36,6 +36,8 @@ internal fn Allocator.new(plan: Plan) -> Allocator {
 }
 
 internal fn Allocator.allocate(edit self, event: [Particle]) {
+  proved require every particle in event { particle.is_valid() }
+
   @allocation.start(event)
   @find_members()
   @answers.clear()

@@ -15,6 +15,8 @@ internal const fraction_bits = 45
 // A value has a code if its whole part is at least -whole_limit, and less than whole_limit.
 internal const whole_limit = 32
 
+internal type Whole = Int where -whole_limit <= it < whole_limit
+
 const code_limit = whole_limit << fraction_bits
 
 internal type Code = Int where -code_limit <= it < code_limit
@@ -44,6 +46,8 @@ inline fn from_scaled(scaled: F64) -> Code? {
 
 // Returns the middle of the code's cell. The bits below the level make no difference.
 internal inline fn decode(field: Field, code: Code, level: Level) -> F64 {
+  claim result.is_finite() and (field != :pt or result > 0.0)
+
   // This counts half codes, since the finest cells are only one code wide.
   half = 1 << (fraction_bits - level)
   middle = ((2 * code) & -half) | half
@@ -52,6 +56,18 @@ internal inline fn decode(field: Field, code: Code, level: Level) -> F64 {
     :eta => F64(middle) * (0.5 / codes_per_unit)
     :phi => F64(middle) * (0.5 / codes_per_radian)
   }
+}
+
+// Whether `value` has this code, which reads back as `rounded` at this level.
+internal spec fn rounds_to(
+  field: Field,
+  value: F64,
+  code: Code,
+  level: Level,
+  rounded: F64,
+) -> Bool {
+  opaque
+  encode(field, value) == code and identical(rounded, decode(field, code, level))
 }
 
 // Returns how far the edges of the code's cell are from its middle.

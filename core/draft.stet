@@ -1,10 +1,10 @@
 // An event on its way to being packed: the precision of each value so far, and what a reader would
 // get back at that precision.
 
-import ./codes { Code, Level, fraction_bits, whole_limit }
+import ./codes { Code, Level, Whole, fraction_bits, whole_limit }
 import ./layout { CoarseBits, Extra, Frame, exact, exact_size }
 import ./particle { Field, Particle }
-import ./species { Species, species_of }
+import ./species { Species, common_species, species_of, uncommon }
 
 // Both arrays are indexed by Field. The code of an exact value means nothing.
 internal data Entry {
@@ -27,43 +27,128 @@ const blank_entry = Entry {
 
 internal inline fn Entry.is_exact(self, field: Field) -> Bool { @extras[Int(field)] == exact }
 
+// Whether the entry's species and codes are its original's, and `decoded` is what they stand for.
+internal spec fn Entry.is_sound(self, coarse_bits: CoarseBits) -> Bool {
+  opaque
+  @original.is_valid()
+    and @decoded.kind == @original.kind
+    and @decoded.charge == @original.charge
+    and (@species == uncommon or common_species[@species] == (@original.kind, @original.charge))
+    and @has_sound_value(:pt, coarse_bits)
+    and @has_sound_value(:eta, coarse_bits)
+    and @has_sound_value(:phi, coarse_bits)
+}
+
+internal spec fn Entry.fits(self, frames: [Frame; 3]) -> Bool {
+  every k in 0..3 { @extras[k] == exact or frames[k].covers(@codes[k]) }
+}
+
+internal spec fn Entry.has_sound_value(self, field: Field, coarse_bits: CoarseBits) -> Bool {
+  k = Int(field)
+  if @extras[k] == exact {
+    identical(@decoded.get(field), @original.get(field))
+  } else {
+    codes.rounds_to(
+      field,
+      @original.get(field),
+      @codes[k],
+      coarse_bits + @extras[k],
+      @decoded.get(field),
+    )
+  }
+}
+
+// How many more times a bit could be added.
+internal spec fn Entry.steps_left(self) -> Int {
+  claim 0 <= result <= 3 * exact
+
+  3 * exact - @extras[0] - @extras[1] - @extras[2]
+}
+
 internal type Draft {
   internal readonly coarse_bits: CoarseBits,
   internal readonly frames: [Frame; 3] = [Frame { lowest: 0, width: 0 }; 3],
   internal readonly entries: List<Entry> = [],
+}
+  claim every entry in @entries { entry.is_sound(@coarse_bits) and entry.fits(@frames) }
+
+internal spec fn Draft.original(self) -> [Particle] { @entries.map(entry => entry.original) }
+
+internal spec fn Draft.decoded(self) -> [Particle] { @entries.map(entry => entry.decoded) }
+
+// This is why packing ends: it falls whenever bits are added.
+internal spec fn Draft.steps_left(self) -> Int {
+  claim 0 <= result <= 3 * exact * @entries.size
+
+  @entries.sum(entry => entry.steps_left())
 }
 
 internal fn Draft.new(coarse_bits: CoarseBits) -> Draft { Draft { coarse_bits } }
 
 // Replaces the draft with a coarse one of this event. A value that has no code starts out exact.
 internal simd fn Draft.start(edit self, event: [Particle]) {
-  var lowest = [whole_limit - 1; 3], highest = [-whole_limit; 3]
+  proved require every particle in event { particle.is_valid() }
+
+  claim never panics
+  claim identical(@original(), event)
+
+  var lowest = [Whole(whole_limit - 1); 3], highest = [Whole(-whole_limit); 3]
   coarse_bits = @coarse_bits
 
   // Filling entries in place is much faster than building each one and pushing it.
   @entries.truncate(event.size)
   @entries.grow_to(event.size, blank_entry)
   for at, particle in event {
-    edit entry = @entries[at]
-    entry.original = particle
-    entry.decoded = particle
-    entry.extras = [0; 3]
-    entry.species = species_of(particle.kind, particle.charge)
-    for k, field in Field.all {
-      if codes.encode(field, particle.get(field)) is some(code) {
-        entry.codes[k] = code
-        entry.decoded.set(field, codes.decode(field, code, coarse_bits))
-        lowest[k] = min(lowest[k], code >> fraction_bits)
-        highest[k] = max(highest[k], code >> fraction_bits)
-      } else {
-        entry.extras[k] = exact
-      }
+    invariant every i in 0..at {
+      identical(@entries[i].original, event[i]) and @entries[i].is_sound(coarse_bits)
     }
+
+    invariant every i in 0..at { @entries[i].lies_within(lowest, highest) }
+
+    @entries[at].start(particle, coarse_bits, edit lowest, edit highest)
   }
 
-  for k in 0..3 {
-    span = max(highest[k] - lowest[k], 0)
-    @frames[k] = Frame { lowest: lowest[k], width: u64(span).bit_width() }
+  @frames = [
+    Frame(lowest[0], highest[0]),
+    Frame(lowest[1], highest[1]),
+    Frame(lowest[2], highest[2]),
+  ]
+}
+
+// Makes this a coarse entry for the particle, and widens the limits to take in its codes.
+inline fn Entry.start(
+  edit self,
+  particle: Particle,
+  coarse_bits: CoarseBits,
+  edit lowest: [Whole; 3],
+  edit highest: [Whole; 3],
+) {
+  proved require particle.is_valid()
+
+  claim identical(@original, particle) and @is_sound(coarse_bits) and @lies_within(lowest, highest)
+  claim every k in 0..3 {
+    lowest[k] <= (old lowest)[k] and highest[k] >= (old highest)[k]
+  }
+
+  @original = particle
+  @decoded = particle
+  @extras = [0; 3]
+  @species = species_of(particle.kind, particle.charge)
+  for k, field in Field.all {
+    if codes.encode(field, particle.get(field)) is some(code) {
+      @codes[k] = code
+      @decoded.set(field, codes.decode(field, code, coarse_bits))
+      lowest[k] = min(lowest[k], code >> fraction_bits)
+      highest[k] = max(highest[k], code >> fraction_bits)
+    } else {
+      @extras[k] = exact
+    }
+  }
+}
+
+spec fn Entry.lies_within(self, lowest: [Whole; 3], highest: [Whole; 3]) -> Bool {
+  every k in 0..3 {
+    @extras[k] == exact or lowest[k] <= @codes[k] >> fraction_bits <= highest[k]
   }
 }
 
@@ -87,6 +172,15 @@ internal inline fn Draft.size(self, at: Int, field: Field) -> Int {
 // code. So adding `exact` bits always makes it exact.
 internal inline fn Draft.refine(edit self, at: Int, field: Field, bits: Size) {
   spec before = (old self).entries[at]
+
+  proved require 0 <= at < @entries.size
+
+  claim never panics
+  claim identical(@entries, (old @entries).with_item_at(at, @entries[at]))
+  claim if bits > 0 and not before.is_exact(field) { @steps_left() < (old self).steps_left() }
+  claim every k in 0..3 {
+    k == Int(field) or @entries[at].extras[k] == before.extras[k]
+  }
 
   claim identical(@entries[at].original, before.original)
   claim @entries[at].decoded.kind == before.decoded.kind

@@ -19,7 +19,7 @@
 
 must not panic
 
-import ./codes { whole_limit }
+import ./codes { Code, Whole, fraction_bits }
 
 pub type CoarseBits = Int where 0 <= it <= 15
 
@@ -33,9 +33,17 @@ internal type Extra = u8 where it <= exact
 internal const exact = 31
 
 // The whole parts of one field, throughout an event.
-internal data Frame {
-  lowest: Int where -whole_limit <= it < whole_limit,
-  width: Int where 0 <= it < 1 << width_bits,
+internal data Frame { lowest: Whole, width: Int where 0 <= it < 1 << width_bits }
+
+// Returns the narrowest frame for these whole parts.
+internal inline fn Frame.new(lowest: Whole, highest: Whole) -> Frame {
+  claim result.lowest == lowest and highest < lowest + (1 << result.width)
+
+  Frame { lowest, width: u64(max(highest - lowest, 0)).bit_width() }
+}
+
+internal spec fn Frame.covers(self, code: Code) -> Bool {
+  @lowest <= code >> fraction_bits < @lowest + (1 << @width)
 }
 
 // Most experiments keep their values as F32s, which can be stored exactly in half the space.

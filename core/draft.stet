@@ -30,10 +30,13 @@ internal inline fn Entry.is_exact(self, field: Field) -> Bool { @extras[Int(fiel
 // Whether the entry's species and codes are its original's, and `decoded` is what they stand for.
 internal spec fn Entry.is_sound(self, coarse_bits: CoarseBits) -> Bool {
   opaque
+
+  claim if result { @decoded.is_valid() }
+
   @original.is_valid()
     and @decoded.kind == @original.kind
     and @decoded.charge == @original.charge
-    and (@species == uncommon or common_species[@species] == (@original.kind, @original.charge))
+    and @has_own_species()
     and @has_sound_value(:pt, coarse_bits)
     and @has_sound_value(:eta, coarse_bits)
     and @has_sound_value(:phi, coarse_bits)
@@ -41,6 +44,10 @@ internal spec fn Entry.is_sound(self, coarse_bits: CoarseBits) -> Bool {
 
 internal spec fn Entry.fits(self, frames: [Frame; 3]) -> Bool {
   every k in 0..3 { @extras[k] == exact or frames[k].covers(@codes[k]) }
+}
+
+internal spec fn Entry.has_own_species(self) -> Bool {
+  @species == uncommon or common_species[@species] == (@original.kind, @original.charge)
 }
 
 internal spec fn Entry.has_sound_value(self, field: Field, coarse_bits: CoarseBits) -> Bool {
@@ -154,6 +161,8 @@ spec fn Entry.lies_within(self, lowest: [Whole; 3], highest: [Whole; 3]) -> Bool
 
 // The level of a value that isn't exact.
 internal inline fn Draft.level(self, at: Int, field: Field) -> Level {
+  require 0 <= at < @entries.size, not @entries[at].is_exact(field)
+
   @coarse_bits + @entries[at].extras[Int(field)]
 }
 
@@ -163,6 +172,8 @@ internal inline fn Draft.coarse_size(self, field: Field) -> Int {
 
 // How many bits a value takes.
 internal inline fn Draft.size(self, at: Int, field: Field) -> Int {
+  require 0 <= at < @entries.size
+
   entry = @entries[at]
   if entry.is_exact(field) { return exact_size(entry.original.get(field)) }
   @coarse_size(field) + entry.extras[Int(field)]

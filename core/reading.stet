@@ -4,7 +4,9 @@ must not panic
 
 import leb128
 import ./bit_reader { BitReader, Damaged }
-import ./codes { Code, fraction_bits, whole_limit }
+import ./codes { Code, Level, fraction_bits, whole_limit }
+import ./draft { Draft, Entry }
+import ./format { has_event, packed_size, start_of }
 import ./layout { CoarseBits, Extra, Frame, coarse_level_bits, exact, lowest_bits, width_bits }
 import ./particle { Field, Particle }
 import ./species { common_species, species_bits, uncommon }
@@ -12,6 +14,13 @@ import ./species { common_species, species_bits, uncommon }
 const min_particle_bits = species_bits + 1
 
 pub fn read_whole(bytes: [u8]) -> List<Particle> fails Damaged {
+  claim terminates
+  claim every draft: Draft {
+    if has_event(bytes, draft) and bytes.size == packed_size(draft) {
+      succeeds and identical(result, draft.decoded())
+    }
+  }
+
   var event = List<Particle>()
   if read_event(bytes, edit event) < bytes.size { fail :trailing_bytes }
   event
@@ -19,6 +28,12 @@ pub fn read_whole(bytes: [u8]) -> List<Particle> fails Damaged {
 
 // Replaces `event` with the one at the start of the bytes, and returns how many bytes that took.
 pub fn read_event(bytes: [u8], edit event: List<Particle>) -> Size fails Damaged {
+  claim every draft: Draft {
+    if has_event(bytes, draft) {
+      succeeds and result == packed_size(draft) and identical(event, draft.decoded())
+    }
+  }
+
   claim if succeeds { result <= bytes.size }
   claim every particle in event { particle.is_valid() }
 
@@ -27,15 +42,53 @@ pub fn read_event(bytes: [u8], edit event: List<Particle>) -> Size fails Damaged
 
   event.clear()
   var reader = BitReader(bytes)
-  if reader.read(1) != 0 { fail :unknown_format }
-  coarse_bits = reader.read(coarse_level_bits)
-  frames = [read_frame(edit reader), read_frame(edit reader), read_frame(edit reader)]
-  count = reader.read_number()
+  (coarse_bits, frames, count) = read_header(edit reader)
+  prove every draft: Draft {
+    if has_event(bytes, draft) {
+      reader.position + min_particle_bits * count <= 8 * bytes.size
+    }
+  } by {
+    particles_take_room(bytes, draft, draft.entries.size)
+  }
+
   if count > reader.bits_left() / min_particle_bits { fail :truncated }
 
   event.reserve(count)
-  for _ in 0..count { event.push(read_particle(edit reader, coarse_bits, frames)) }
+  for _done in 0..count {
+    invariant event.size == _done and reader.bytes == bytes
+    invariant every draft: Draft {
+      if has_event(bytes, draft) {
+        reader.position == start_of(draft, _done)
+          and every i in 0.._done { identical(event[i], draft.entries[i].decoded) }
+      }
+    }
+
+    prove every draft: Draft {
+      if has_event(bytes, draft) {
+        format.has_particle(bytes, reader.position, draft.entries[_done], coarse_bits, frames)
+      }
+    }
+
+    event.push(read_particle(edit reader, coarse_bits, frames))
+  }
+
   reader.bytes_read()
+}
+
+// Returns the coarse level, the frames and the number of particles.
+inline fn read_header(edit reader: BitReader) -> (CoarseBits, [Frame; 3], Size) fails Damaged {
+  claim every draft: Draft {
+    if old reader.position == 0 and has_event(reader.bytes, draft) {
+      succeeds
+        and result == (draft.coarse_bits, draft.frames, draft.entries.size)
+        and reader.position == start_of(draft, 0)
+    }
+  }
+
+  if reader.read(1) != 0 { fail :unknown_format }
+  coarse_bits = reader.read(coarse_level_bits)
+  frames = [read_frame(edit reader), read_frame(edit reader), read_frame(edit reader)]
+  (coarse_bits, frames, reader.read_number())
 }
 
 inline fn read_frame(edit reader: BitReader) -> Frame fails Damaged {
@@ -48,12 +101,49 @@ inline fn read_particle(
   frames: [Frame; 3],
 ) -> Particle fails Damaged {
   claim if succeeds { result.is_valid() }
+  claim every entry: Entry {
+    if format.has_particle(reader.bytes, old reader.position, entry, coarse_bits, frames)
+        and entry.is_sound(coarse_bits) {
+      succeeds
+        and identical(result, entry.decoded)
+        and reader.position
+          == old reader.position + format.particle_size(entry, coarse_bits, frames)
+    }
+  }
+
+  (kind, charge) = read_identity(edit reader)
+  extras = read_extras(edit reader)
+  pt = read_value(edit reader, :pt, extras[0], coarse_bits, frames[0])
+  eta = read_value(edit reader, :eta, extras[1], coarse_bits, frames[1])
+  phi = read_value(edit reader, :phi, extras[2], coarse_bits, frames[2])
+  particle = Particle { kind, charge, pt, eta, phi }
+  if not particle.is_valid() { fail :impossible_value }
+  particle
+}
+
+inline fn read_identity(edit reader: BitReader) -> (i32, i8) fails Damaged {
+  claim every entry: Entry {
+    if format.has_identity(reader.bytes, old reader.position, entry) and entry.has_own_species() {
+      succeeds
+        and result == (entry.original.kind, entry.original.charge)
+        and reader.position == old reader.position + format.identity_size(entry)
+    }
+  }
 
   species = reader.read(species_bits)
-  (kind, charge) = if species == uncommon {
-    read_identity(edit reader)
-  } else {
-    common_species[species]
+  if species != uncommon { return common_species[species] }
+  kind = i32.of(leb128.from_zigzag(u64(reader.read_number()))) else fail :impossible_value
+  charge = i8.of(leb128.from_zigzag(u64(reader.read_number()))) else fail :impossible_value
+  (kind, charge)
+}
+
+inline fn read_extras(edit reader: BitReader) -> [Extra; 3] fails Damaged {
+  claim every entry: Entry {
+    if format.has_extras(reader.bytes, old reader.position, entry) {
+      succeeds
+        and result == entry.extras
+        and reader.position == old reader.position + format.extras_size(entry)
+    }
   }
 
   var extras = [Extra(0); 3]
@@ -63,34 +153,83 @@ inline fn read_particle(
     }
   }
 
-  var particle = Particle { kind, charge, pt: 0.0, eta: 0.0, phi: 0.0 }
-  for k, field in Field.all {
-    extra = extras[k]
-    if extra == exact {
-      particle.set(field, read_exact(edit reader))
-    } else {
-      frame = frames[k]
-      level = coarse_bits + extra
-      cell = reader.read(frame.width + level)
-      code = Code.of((cell <<% (fraction_bits - level)) +% (frame.lowest << fraction_bits))
-        else fail :impossible_value
-      particle.set(field, codes.decode(field, code, level))
+  extras
+}
+
+inline fn read_value(
+  edit reader: BitReader,
+  field: Field,
+  extra: Extra,
+  coarse_bits: CoarseBits,
+  frame: Frame,
+) -> F64 fails Damaged {
+  claim every entry: Entry {
+    if format.has_value(reader.bytes, old reader.position, entry, field, coarse_bits, frame)
+        and entry.has_sound_value(field, coarse_bits)
+        and extra == entry.extras[Int(field)] {
+      succeeds
+        and identical(result, entry.decoded.get(field))
+        and reader.position
+          == old reader.position + format.value_size(entry, field, coarse_bits, frame)
     }
   }
 
-  if not particle.is_valid() { fail :impossible_value }
-  particle
+  if extra == exact { return read_exact(edit reader) }
+  level = coarse_bits + extra
+  cell = reader.read(frame.width + level)
+  prove every code: Code {
+    if cell == format.cell(code, frame, level) {
+      first_code(cell, frame, level) is some(first)
+        and identical(codes.decode(field, first, level), codes.decode(field, code, level))
+    }
+  } by {
+    cell_reads_as_its_codes(field, code, frame, level)
+  }
+
+  codes.decode(field, first_code(cell, frame, level) else fail :impossible_value, level)
 }
 
-inline fn read_identity(edit reader: BitReader) -> (i32, i8) fails Damaged {
-  kind = i32.of(leb128.from_zigzag(u64(reader.read_number()))) else fail :impossible_value
-  charge = i8.of(leb128.from_zigzag(u64(reader.read_number()))) else fail :impossible_value
-  (kind, charge)
+// Returns the first of a cell's codes, or none if that's out of range.
+inline fn first_code(cell: Int, frame: Frame, level: Level) -> Code? {
+  Code.of((cell <<% (fraction_bits - level)) +% (frame.lowest << fraction_bits))
 }
 
 inline fn read_exact(edit reader: BitReader) -> F64 fails Damaged {
+  claim every value: F64 {
+    if format.has_exact(reader.bytes, old reader.position, value) {
+      succeeds
+        and identical(result, value)
+        and reader.position == old reader.position + layout.exact_size(value)
+    }
+  }
+
   is_wide = reader.read(1) == 1
   low = reader.read(32)
   if not is_wide { return F64(F32.from_bits(u32(low))) }
   F64.from_bits((u64(reader.read(32)) << 32) | u64(low))
+}
+
+proof fn cell_reads_as_its_codes(field: Field, code: Code, frame: Frame, level: Level) {
+  claim first_code(format.cell(code, frame, level), frame, level) is some(first)
+    and identical(codes.decode(field, first, level), codes.decode(field, code, level))
+
+  prove first_code(format.cell(code, frame, level), frame, level)
+    == code & -(1 << (fraction_bits - level))
+}
+
+proof fn particles_take_room(bytes: [u8], draft: Draft, count: Int) {
+  require has_event(bytes, draft), 0 <= count <= draft.entries.size
+
+  claim start_of(draft, 0) + min_particle_bits * count <= start_of(draft, count) <= 8 * bytes.size
+
+  if count > 0 {
+    particles_take_room(bytes, draft, count - 1)
+    prove format.has_particle(
+      bytes,
+      start_of(draft, count - 1),
+      draft.entries[count - 1],
+      draft.coarse_bits,
+      draft.frames,
+    )
+  }
 }

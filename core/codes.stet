@@ -48,9 +48,16 @@ inline fn from_scaled(scaled: F64) -> Code? {
 internal inline fn decode(field: Field, code: Code, level: Level) -> F64 {
   claim result.is_finite() and (field != :pt or result > 0.0)
 
-  // This counts half codes, since the finest cells are only one code wide.
+  value_at(field, middle_of(code, level))
+}
+
+// This counts half codes, since the finest cells are only one code wide.
+inline fn middle_of(code: Code, level: Level) -> Int {
   half = 1 << (fraction_bits - level)
-  middle = ((2 * code) & -half) | half
+  ((2 * code) & -half) | half
+}
+
+inline fn value_at(field: Field, middle: Int) -> F64 {
   match field {
     :pt => F64.from_bits(u64.wrap(middle <<% (mantissa_bits - fraction_bits - 1)) +% bits_of_one)
     :eta => F64(middle) * (0.5 / codes_per_unit)
@@ -79,8 +86,137 @@ internal inline fn half_cell(field: Field, code: Code, level: Level) -> F64 {
   }
 }
 
+// Whether `value` could be read back as `rounded`, if it's stored exactly or at this level or
+// finer.
+internal spec fn may_round_to(field: Field, value: F64, level: Level, rounded: F64) -> Bool {
+  opaque
+  identical(rounded, value)
+    or (encode(field, value) is some(code)
+      and lowest_in_cell(field, code, level) <= rounded <= highest_in_cell(field, code, level))
+}
+
+// Returns a limit for the finite values that stay above a threshold, at this level or any finer.
+internal fn safely_above(field: Field, threshold: F64, level: Level) -> F64 {
+  claim every value: F64 {
+    every rounded: F64 {
+      if value.is_finite() and value >= result and may_round_to(field, value, level, rounded) {
+        value > threshold and rounded > threshold
+      }
+    }
+  } by {
+    cells_are_in_order(field, result, value, level)
+  }
+
+  claim not result.is_nan()
+
+  if next_cell(field, threshold, level, 1) is some(limit)
+      and limit > threshold
+      and encode(field, limit) is some(code)
+      and lowest_in_cell(field, code, level) > threshold {
+    return limit
+  }
+
+  F64.infinity()
+}
+
+// The same, for those that stay below it.
+internal fn safely_below(field: Field, threshold: F64, level: Level) -> F64 {
+  claim every value: F64 {
+    every rounded: F64 {
+      if value.is_finite() and value <= result and may_round_to(field, value, level, rounded) {
+        value < threshold and rounded < threshold
+      }
+    }
+  } by {
+    cells_are_in_order(field, value, result, level)
+  }
+
+  claim not result.is_nan()
+
+  if next_cell(field, threshold, level, -1) is some(limit)
+      and limit < threshold
+      and encode(field, limit) is some(code)
+      and highest_in_cell(field, code, level) < threshold {
+    return limit
+  }
+
+  -F64.infinity()
+}
+
+// Returns a value that's just past one edge of the threshold's cell, or none if the codes end
+// there. A threshold that has no code is taken to be in the first cell or the last.
+fn next_cell(field: Field, threshold: F64, level: Level, direction: Int) -> F64? {
+  code = encode(field, threshold) else if threshold < 1.0 { -code_limit } else { code_limit - 1 }
+  next = if direction > 0 { last_in_cell(code, level) + 1 } else { first_in_cell(code, level) - 1 }
+  decode(field, try Code.of(next), fraction_bits)
+}
+
+fn first_in_cell(code: Code, level: Level) -> Code { code & -(1 << (fraction_bits - level)) }
+
+fn last_in_cell(code: Code, level: Level) -> Code { code | ((1 << (fraction_bits - level)) - 1) }
+
+fn lowest_in_cell(field: Field, code: Code, level: Level) -> F64 {
+  decode(field, first_in_cell(code, level), fraction_bits)
+}
+
+fn highest_in_cell(field: Field, code: Code, level: Level) -> F64 {
+  decode(field, last_in_cell(code, level), fraction_bits)
+}
+
 inline fn power_of_two(exponent: Int) -> F64 {
   require -1022 <= exponent <= 1023
 
   F64.from_bits(u64(1023 + exponent) << mantissa_bits)
+}
+
+internal proof fn stays_in_cell(
+  field: Field,
+  value: F64,
+  code: Code,
+  coarse: Level,
+  fine: Level,
+  rounded: F64,
+) {
+  require coarse <= fine, rounds_to(field, value, code, fine, rounded)
+
+  claim may_round_to(field, value, coarse, rounded)
+
+  first = middle_of(first_in_cell(code, coarse), fraction_bits)
+  last = middle_of(last_in_cell(code, coarse), fraction_bits)
+  prove -2 * code_limit <= first <= middle_of(code, fine) by bits
+  prove middle_of(code, fine) <= last < 2 * code_limit by bits
+  values_are_in_order(field, first, middle_of(code, fine))
+  values_are_in_order(field, middle_of(code, fine), last)
+}
+
+proof fn cells_are_in_order(field: Field, low: F64, high: F64, level: Level) {
+  claim if low <= high and encode(field, low) is some(a) and encode(field, high) is some(b) {
+    lowest_in_cell(field, a, level) <= lowest_in_cell(field, b, level)
+      and highest_in_cell(field, a, level) <= highest_in_cell(field, b, level)
+  }
+
+  if low <= high and encode(field, low) is some(a) and encode(field, high) is some(b) {
+    prove a <= b by { cases field }
+    prove first_in_cell(a, level) <= first_in_cell(b, level) by bits
+    prove last_in_cell(a, level) <= last_in_cell(b, level) by bits
+    finest_are_in_order(field, first_in_cell(a, level), first_in_cell(b, level))
+    finest_are_in_order(field, last_in_cell(a, level), last_in_cell(b, level))
+  }
+}
+
+proof fn finest_are_in_order(field: Field, low: Code, high: Code) {
+  require low <= high
+
+  claim decode(field, low, fraction_bits) <= decode(field, high, fraction_bits)
+
+  prove middle_of(low, fraction_bits) == 2 * low + 1
+    and middle_of(high, fraction_bits) == 2 * high + 1
+
+  values_are_in_order(field, 2 * low + 1, 2 * high + 1)
+}
+
+proof fn values_are_in_order(field: Field, low: Int, high: Int) {
+  require -2 * code_limit <= low <= high < 2 * code_limit
+
+  claim value_at(field, low) <= value_at(field, high) by { cases field }
 }

@@ -37,3 +37,12 @@ test "another bit moves the middle by half of the new cell" {
     expect step.is_near(half_cell(field, code, level + 1), 1e-14)
   }
 }
+
+// Infinite limits would be just as safe, so no claim would notice them, but packing would be slow.
+test "the values that are in doubt near a threshold span only its cell" {
+  (field, level, threshold) = (each(Field.all), each(0, 4, 15), each(0.001, 2.4, 20.0))
+  code = encode(field, threshold) else panic("it's in range")
+  span = safely_above(field, threshold, level) - safely_below(field, threshold, level)
+  expect 0.0 < span < 2.001 * half_cell(field, code, level)
+  expect safely_above(:pt, 0.0, level) < 1e-9 and safely_below(:eta, F64.infinity(), level) > 30.0
+}

@@ -215,3 +215,30 @@ internal inline fn Draft.refine(edit self, at: Int, field: Field, bits: Size) {
     entry.decoded.set(field, codes.decode(field, entry.codes[k], @coarse_bits + extra))
   }
 }
+
+internal proof fn entry_stays_in_cell(entry: Entry, field: Field, coarse_bits: CoarseBits) {
+  claim if entry.is_sound(coarse_bits) {
+    entry.original.get(field).is_finite()
+      and codes.may_round_to(
+        field,
+        entry.original.get(field),
+        coarse_bits,
+        entry.decoded.get(field),
+      )
+  }
+
+  if entry.is_sound(coarse_bits) {
+    prove entry.has_sound_value(field, coarse_bits)
+    if not entry.is_exact(field) {
+      level = coarse_bits + entry.extras[Int(field)]
+      codes.stays_in_cell(
+        field,
+        entry.original.get(field),
+        entry.codes[Int(field)],
+        coarse_bits,
+        level,
+        entry.decoded.get(field),
+      )
+    }
+  }
+}

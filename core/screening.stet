@@ -1,19 +1,30 @@
 // A quick first look at which particles are in each group, and which could cross one of its cuts.
 //
-// No value is ever further from its original than half a coarse cell. So a particle that's further
-// than that from every threshold is safe at any precision, and needn't be looked at again.
+// A value never leaves its coarse cell. So a particle that shares no cell with a threshold is safe
+// at any precision, and needn't be looked at again.
 
+import ./bit_sets { difference, take_lowest_bit, union, with_bit_if }
+import ./codes { safely_above, safely_below }
+import ./margins { clearly_gives, keeps_cuts }
 import ./draft { Entry }
 import ./layout { CoarseBits }
-import ./particle { Particle }
+import ./particle { Field, Particle }
 import ./selection { Cut, Group }
-import ./species { common_species, uncommon }
+import ./species { Species, common_species, uncommon }
 
 // Limits on pt, eta, the size of eta, and phi.
 type Region { lows: [F64; 4] = [-F64.infinity(); 4], highs: [F64; 4] = [F64.infinity(); 4] }
 
+const coordinate_fields = [Field.pt, :eta, :eta, :phi]
+
+inline fn coordinates(particle: Particle) -> [F64; 4] {
+  [particle.pt, particle.eta, particle.eta.abs(), particle.phi]
+}
+
 inline fn Region.has(self, particle: Particle) -> Bool {
-  values = [particle.pt, particle.eta, particle.eta.abs(), particle.phi]
+  claim result == every k in 0..4 { @lows[k] <= coordinates(particle)[k] <= @highs[k] }
+
+  values = coordinates(particle)
   var is_inside = true
   for k in 0..4 {
     is_inside &= (@lows[k] <= values[k]) & (values[k] <= @highs[k])
@@ -24,21 +35,75 @@ inline fn Region.has(self, particle: Particle) -> Bool {
 
 // A particle of an allowed species passes the cuts at any precision if it's in `inner`, and misses
 // them at any precision if it's outside `outer`.
-internal type Screen { species: List<u8>, inner: Region = Region {}, outer: Region = Region {} }
+internal type Screen {
+  species: List<Species>,
+  inner: Region = Region {},
+  outer: Region = Region {},
+}
+
+internal spec fn Screen.is_for(self, group: Group, coarse_bits: CoarseBits) -> Bool {
+  opaque
+  (every species, (kind, charge) in common_species {
+    if group.allows(kind, charge) { @species.has(Species(species)) }
+  })
+    and every entry: Entry {
+      if entry.is_sound(coarse_bits) { @is_right_about(entry, group.cuts) }
+    }
+}
+
+spec fn Screen.is_right_about(self, entry: Entry, cuts: [Cut]) -> Bool {
+  opaque
+  (not @inner.has(entry.original) or every cut in cuts { always_gives(true, cut, entry) })
+    and (@outer.has(entry.original) or any cut in cuts { always_gives(false, cut, entry) })
+}
+
+spec fn always_gives(answer: Bool, cut: Cut, entry: Entry) -> Bool {
+  clearly_gives(answer, cut, entry.original) and clearly_gives(answer, cut, entry.decoded)
+}
 
 internal fn Screen.new(group: Group, coarse_bits: CoarseBits) -> Screen {
-  var screen = Screen { species: [] }
-  for species, (kind, charge) in common_species {
-    if group.allows(kind, charge) { screen.species.push(u8(species)) }
+  claim never panics
+  claim result.is_for(group, coarse_bits)
+
+  var screen = Screen { species: allowed_species(group) }
+  for _done, cut in group.cuts {
+    invariant screen.species == allowed_species(group)
+    invariant every entry: Entry {
+      if entry.is_sound(coarse_bits) { screen.is_right_about(entry, group.cuts[.._done]) }
+    }
+
+    screen.add_cut(cut, coarse_bits)
   }
 
-  // The extra is for rounding, here and in the codes.
-  drift = 1.01 * 0.5.powi(coarse_bits + 1)
-  for cut in group.cuts { screen.add_cut(cut, drift) }
   screen
 }
 
-fn Screen.add_cut(edit self, cut: Cut, drift: F64) {
+fn allowed_species(group: Group) -> List<Species> {
+  claim every species, (kind, charge) in common_species {
+    if group.allows(kind, charge) { result.has(Species(species)) }
+  }
+
+  var allowed = List<Species>()
+  for species, (kind, charge) in common_species {
+    if group.allows(kind, charge) { allowed.push(Species(species)) }
+  }
+
+  allowed
+}
+
+fn Screen.add_cut(edit self, cut: Cut, coarse_bits: CoarseBits) {
+  claim every entry: Entry {
+    if entry.is_sound(coarse_bits) and @inner.has(entry.original) {
+      (old @inner).has(entry.original) and always_gives(true, cut, entry)
+    }
+  }
+
+  claim every entry: Entry {
+    if entry.is_sound(coarse_bits) and not @outer.has(entry.original) {
+      not (old @outer).has(entry.original) or always_gives(false, cut, entry)
+    }
+  }
+
   k = match cut.quantity {
     :pt => 0
     :eta => 1
@@ -52,24 +117,44 @@ fn Screen.add_cut(edit self, cut: Cut, drift: F64) {
     }
   }
 
-  // A pt drifts by a fraction of itself. `low` and `high` are the furthest that can reach the cut.
-  (low, high) = if cut.quantity == :pt and cut.threshold > 0.0 {
-    (cut.threshold / (1.0 + drift), cut.threshold / (1.0 - drift))
-  } else {
-    (cut.threshold - drift, cut.threshold + drift)
-  }
-
-  // The steps keep the threshold itself in doubt, even where it's too large for the drift to show.
+  (low, high) = doubtful_range(k, cut.threshold, coarse_bits)
   match cut.comparison {
     :above | :at_least => {
-      @inner.lows[k] = max(@inner.lows[k], high.nextafter(F64.infinity()))
+      @inner.lows[k] = max(@inner.lows[k], high)
       @outer.lows[k] = max(@outer.lows[k], low)
     }
     :below | :at_most => {
-      @inner.highs[k] = min(@inner.highs[k], low.nextafter(-F64.infinity()))
+      @inner.highs[k] = min(@inner.highs[k], low)
       @outer.highs[k] = min(@outer.highs[k], high)
     }
   }
+}
+
+// Returns limits on a coordinate. Only a particle that's between them could reach the threshold.
+fn doubtful_range(k: Int, threshold: F64, coarse_bits: CoarseBits) -> (F64, F64) {
+  require 0 <= k < 4
+
+  claim not result.0.is_nan() and not result.1.is_nan()
+  claim every entry: Entry {
+    if entry.is_sound(coarse_bits) {
+      (before, after) = (coordinates(entry.original)[k], coordinates(entry.decoded)[k])
+      (if before <= result.0 { before < threshold and after < threshold })
+        and if before >= result.1 { before > threshold and after > threshold }
+    }
+  } by {
+    draft.entry_stays_in_cell(entry, coordinate_fields[k], coarse_bits)
+  }
+
+  field = coordinate_fields[k]
+  low = safely_below(field, threshold, coarse_bits)
+  high = safely_above(field, threshold, coarse_bits)
+  if k != 2 { return (low, high) }
+
+  // A cut on the size of eta is a threshold on each side of 0.
+  (
+    min(low, -safely_above(field, -threshold, coarse_bits)),
+    max(high, -safely_below(field, -threshold, coarse_bits)),
+  )
 }
 
 internal const block_size = 64
@@ -77,25 +162,126 @@ internal const block_size = 64
 // For each species, a bit for each particle of a block that has it.
 internal type SpeciesMasks = [u64; uncommon + 1]
 
+internal spec fn are_masks_of(masks: SpeciesMasks, block: [Entry]) -> Bool {
+  every species in 0..=uncommon {
+    every i in 0..block_size {
+      has_bit(masks[species], i) == (i < block.size and block[i].species == species)
+    }
+  }
+}
+
 internal inline fn species_masks(block: [Entry]) -> SpeciesMasks {
   require block.size <= block_size
 
+  claim are_masks_of(result, block)
+
   var masks = [u64(0); uncommon + 1]
-  for i, entry in block { masks[entry.species] |= u64(1) << i }
+  for i, entry in block {
+    invariant are_masks_of(masks, block[..i])
+
+    proof set_bit_if(masks[entry.species], i, true)
+    masks[entry.species] |= u64(1) << i
+  }
+
   masks
 }
 
 // Returns the bits of a block's particles that are safely in the group, and of those that are in
 // doubt. The rest are safely out. Kinds come in no order, so branching on them would be slow.
 internal inline fn Screen.sort(self, block: [Entry], masks: SpeciesMasks) -> (u64, u64) {
-  var left = u64(0), in_inner = u64(0), in_outer = u64(0)
-  for species in @species { left |= masks[species] }
-  while left != 0 {
-    i = left.trailing_zeros()
-    left &= left - 1
-    in_inner |= u64(@inner.has(block[i].original)) << i
-    in_outer |= u64(@outer.has(block[i].original)) << i
+  proved require block.size <= block_size, are_masks_of(masks, block)
+
+  claim never panics
+  claim terminates
+  claim every i in 0..block_size {
+    has_bit(result.0, i) == (i < block.size and @is_safe(block[i]))
   }
 
-  (in_inner, (in_outer & ~in_inner) | masks[uncommon])
+  claim every i in 0..block_size {
+    has_bit(result.1, i) == (i < block.size and @is_doubtful(block[i]))
+  }
+
+  var left = @allowed(block, masks), in_inner = u64(0), in_outer = u64(0)
+  spec all = left
+  while left != 0 {
+    invariant every k in 0..block_size {
+      if has_bit(left, k) { has_bit(all, k) }
+    }
+
+    invariant every k in 0..block_size {
+      has_bit(in_inner, k)
+        == (k < block.size
+          and has_bit(all, k)
+          and not has_bit(left, k)
+          and @inner.has(block[k].original))
+    }
+
+    invariant every k in 0..block_size {
+      has_bit(in_outer, k)
+        == (k < block.size
+          and has_bit(all, k)
+          and not has_bit(left, k)
+          and @outer.has(block[k].original))
+    }
+
+    decreases left
+
+    i = take_lowest_bit(edit left)
+    in_inner = with_bit_if(in_inner, i, @inner.has(block[i].original))
+    in_outer = with_bit_if(in_outer, i, @outer.has(block[i].original))
+  }
+
+  (in_inner, union(difference(in_outer, in_inner), masks[uncommon]))
+}
+
+inline fn Screen.allowed(self, _block: [Entry], masks: SpeciesMasks) -> u64 {
+  proved require are_masks_of(masks, _block)
+
+  claim every i in 0..block_size {
+    has_bit(result, i) == (i < _block.size and @species.has(_block[i].species))
+  }
+
+  var allowed = u64(0)
+  for _done, species in @species {
+    invariant every i in 0..block_size {
+      has_bit(allowed, i) == (i < _block.size and @species[.._done].has(_block[i].species))
+    }
+
+    allowed = union(allowed, masks[species])
+  }
+
+  allowed
+}
+
+internal spec fn Screen.is_safe(self, entry: Entry) -> Bool {
+  opaque
+  @species.has(entry.species) and @inner.has(entry.original)
+}
+
+internal spec fn Screen.is_doubtful(self, entry: Entry) -> Bool {
+  opaque
+  entry.species == uncommon
+    or (@species.has(entry.species)
+      and @outer.has(entry.original)
+      and not @inner.has(entry.original))
+}
+
+// The screen misses no member, and no particle that could cross a cut.
+internal proof fn misses_nothing(
+  screen: Screen,
+  group: Group,
+  coarse_bits: CoarseBits,
+  entry: Entry,
+) {
+  require screen.is_for(group, coarse_bits), entry.is_sound(coarse_bits)
+
+  claim if group.has(entry.original) { screen.is_safe(entry) or screen.is_doubtful(entry) }
+  claim if group.allows(entry.original.kind, entry.original.charge) {
+    screen.is_doubtful(entry) or keeps_cuts(group.cuts, entry.original, entry.decoded)
+  }
+
+  prove screen.is_right_about(entry, group.cuts)
+  prove if group.allows(entry.original.kind, entry.original.charge) {
+    entry.species == uncommon or screen.species.has(entry.species)
+  }
 }

@@ -21,7 +21,7 @@ pub fn Cut.new(quantity: Quantity, comparison: Comparison, threshold: F64) -> Cu
   Cut { quantity, comparison, threshold }
 }
 
-fn Cut.passes(self, particle: Particle) -> Bool {
+internal fn Cut.passes(self, particle: Particle) -> Bool {
   @comparison.holds(@quantity.measure(particle).value, @threshold)
 }
 

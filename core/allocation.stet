@@ -1,7 +1,7 @@
 // The allocator's work on one event.
 
 import ./draft { Draft }
-import ./kinematics { Track }
+import ./kinematics { Track, is_track_of }
 import ./layout { CoarseBits, exact }
 import ./particle { Field, Particle }
 import ./targets { Cause, out_of_range }
@@ -20,7 +20,8 @@ internal type Allocation {
   internal readonly grants: List<Grant> = [],
 
   // What the next bits will be put down to.
-  internal cause: Cause = out_of_range,
+  cause: Cause = out_of_range,
+  internal readonly cause_count: ProofOnly<Int>,
 
   progress: List<Progress> = [],
 
@@ -28,16 +29,71 @@ internal type Allocation {
   original_tracks: List<Track> = [],
   decoded_tracks: List<Track> = [],
 
-  round: Int = 0,
-  has_changed: Bool = true,
+  internal readonly round: Int = 0,
+  internal readonly has_changed: Bool = true,
+}
+  claim @progress.size == @draft.entries.size
+    and @original_tracks.size >= @progress.size
+    and @decoded_tracks.size >= @progress.size
+  claim @cause < @cause_count and every grant in @grants { grant.cause < @cause_count }
+  claim 0 <= @round <= 3 * exact * @draft.entries.size + 2
+  claim every each in @progress {
+    each.round < @round or (each.round == @round and @has_changed)
+  }
+  // No track is stale.
+  claim every at, each in @progress {
+    if each.has_original and at < @draft.entries.size and at < @original_tracks.size {
+      is_track_of(@original_tracks[at], @draft.entries[at].original)
+    }
+  }
+  claim every at, each in @progress {
+    if each.has_decoded and at < @draft.entries.size and at < @decoded_tracks.size {
+      is_track_of(@decoded_tracks[at], @draft.entries[at].decoded)
+    }
+  }
+
+internal spec fn Allocation.has(self, at: Int) -> Bool { 0 <= at < @draft.entries.size }
+
+// The most rounds that can follow this one.
+internal spec fn Allocation.rounds_left(self) -> Int { @draft.steps_left() + Int(@has_changed) }
+
+// Whether a particle has had no bits in this round, or in the `lag` rounds before it.
+internal spec fn Allocation.is_still(self, at: Int, lag: Int) -> Bool {
+  0 <= at < @progress.size and @progress[at].round < @round - lag
 }
 
-internal fn Allocation.new(coarse_bits: CoarseBits) -> Allocation {
-  Allocation { draft: Draft(coarse_bits) }
+// Whether this comes later in the same round. Each particle that has moved is marked, and any
+// change has brought the end nearer.
+internal spec fn Allocation.follows(self, earlier: Allocation) -> Bool {
+  @round == earlier.round
+    and @cause_count == earlier.cause_count
+    and @draft.coarse_bits == earlier.draft.coarse_bits
+    and @draft.entries.size == earlier.draft.entries.size
+    and @draft.steps_left() <= earlier.draft.steps_left()
+    and @rounds_left() <= earlier.rounds_left()
+    and (@has_changed or not earlier.has_changed)
+    and (every at, entry in @draft.entries {
+      identical(entry.original, earlier.draft.entries[at].original)
+    })
+    and every at, entry in @draft.entries {
+      @progress[at].round == @round
+        or (@progress[at].round == earlier.progress[at].round
+          and identical(entry, earlier.draft.entries[at]))
+    }
+}
+
+internal fn Allocation.new(coarse_bits: CoarseBits, cause_count: ProofOnly<Int>) -> Allocation {
+  proved require cause_count > out_of_range
+
+  Allocation { draft: Draft(coarse_bits), cause_count }
 }
 
 internal fn Allocation.start(edit self, event: [Particle]) {
   proved require every particle in event { particle.is_valid() }
+
+  claim never panics
+  claim identical(@draft.original(), event)
+  claim @round == 0 and @has_changed and every at in 0..event.size { not @is_still(at, 0) }
 
   @draft.start(event)
   @grants.clear()
@@ -60,8 +116,22 @@ internal fn Allocation.start(edit self, event: [Particle]) {
 
 // Begins another round, unless the last one added no bits.
 internal fn Allocation.next_round(edit self) -> Bool {
+  proved require @round <= 3 * exact * @draft.entries.size + 1
+
+  claim result == old @has_changed and not @has_changed and @round == old @round + 1
+  claim every at in 0..@draft.entries.size { @is_still(at, 1) == (old self).is_still(at, 0) }
+  claim result or every at in 0..@draft.entries.size { @is_still(at, 1) }
+
   @round += 1
   replace(edit @has_changed, false)
+}
+
+internal inline fn Allocation.put_down_to(edit self, cause: Cause) {
+  proved require cause < @cause_count
+
+  claim @follows(old self)
+
+  @cause = cause
 }
 
 // Whether a particle may have moved since the last round looked at it.
@@ -70,6 +140,11 @@ internal inline fn Allocation.needs_check(self, at: Int) -> Bool {
 }
 
 internal inline fn Allocation.original_track(edit self, at: Int) -> Track {
+  proved require @has(at)
+
+  claim never panics
+  claim @follows(old self) and is_track_of(result, @draft.entries[at].original)
+
   if not replace(edit @progress[at].has_original, true) {
     @original_tracks[at] = Track.of(@draft.entries[at].original)
   }
@@ -78,6 +153,11 @@ internal inline fn Allocation.original_track(edit self, at: Int) -> Track {
 }
 
 internal inline fn Allocation.decoded_track(edit self, at: Int) -> Track {
+  proved require @has(at)
+
+  claim never panics
+  claim @follows(old self) and is_track_of(result, @draft.entries[at].decoded)
+
   if not replace(edit @progress[at].has_decoded, true) {
     @decoded_tracks[at] = Track.of(@draft.entries[at].decoded)
   }
@@ -86,6 +166,16 @@ internal inline fn Allocation.decoded_track(edit self, at: Int) -> Track {
 }
 
 internal fn Allocation.refine(edit self, at: Int, field: Field, bits: Size) {
+  proved require @has(at)
+
+  claim never panics
+  claim @follows(old self)
+  claim if bits == 0 or (old @draft).entries[at].is_exact(field) {
+    identical(@draft, old @draft)
+  } else {
+    @draft.steps_left() < (old @draft).steps_left()
+  }
+
   if bits == 0 or @draft.entries[at].is_exact(field) { return }
   size_before = @draft.size(at, field)
   @draft.refine(at, field, bits)
@@ -103,17 +193,54 @@ internal fn Allocation.refine(edit self, at: Int, field: Field, bits: Size) {
   @has_changed = true
 }
 
+// `bits` is indexed by Field.
+internal inline fn Allocation.refine_each(edit self, at: Int, bits: [Size; 3]) {
+  proved require @has(at)
+
+  claim never panics
+  claim @follows(old self)
+  claim if every k in 0..3 { bits[k] == 0 or (old @draft).entries[at].extras[k] == exact } {
+    identical(@draft, old @draft)
+  } else {
+    @draft.steps_left() < (old @draft).steps_left()
+  }
+
+  @refine(at, :pt, bits[0])
+  @refine(at, :eta, bits[1])
+  @refine(at, :phi, bits[2])
+}
+
 // In these two, `inputs` chooses fields of the particles at `positions`.
 internal fn Allocation.are_exact(self, positions: [Int], inputs: fn(Field) -> Bool) -> Bool {
+  proved require every at in positions { @has(at) }
+
+  claim result == every at in positions {
+    @draft.entries[at].has_exact(inputs(:pt), inputs(:eta), inputs(:phi))
+  }
+
   positions.all(
     at => Field.all.all(field => not inputs(field) or @draft.entries[at].is_exact(field))
   )
 }
 
 internal fn Allocation.make_exact(edit self, positions: [Int], inputs: fn(Field) -> Bool) {
-  for at in positions {
-    for field in Field.all {
-      if inputs(field) { @refine(at, field, exact) }
-    }
+  proved require every at in positions { @has(at) }
+
+  claim never panics
+  claim @follows(old self)
+  claim (old self).are_exact(positions, inputs) or @draft.steps_left() < (old @draft).steps_left()
+
+  for _done, at in positions {
+    invariant @follows(old self)
+    invariant @draft.steps_left() < (old @draft).steps_left()
+      or (identical(@draft, old @draft) and every each in positions[.._done] {
+        @draft.entries[each].has_exact(inputs(:pt), inputs(:eta), inputs(:phi))
+      })
+
+    @refine_each(at, [
+      exact * Int(inputs(:pt)),
+      exact * Int(inputs(:eta)),
+      exact * Int(inputs(:phi)),
+    ])
   }
 }

@@ -7,10 +7,11 @@
 
 import ./allocation { Allocation }
 import ./custom
+import ./layout { exact }
 import ./masses
 import ./particle { Particle }
 import ./plan { Plan }
-import ./screening { block_size }
+import ./membership { are_in_range, are_positions, find_members }
 import ./targets { PairTarget, Targets }
 import ./thresholds
 
@@ -28,82 +29,174 @@ internal type Allocator {
   answers: List<Bool> = [],
   trial: List<Particle> = [],
 }
+  claim @targets.is_valid() and @members.size == @targets.groups.size
+  claim @allocation.cause_count == @targets.reasons.size
+    and @allocation.draft.coarse_bits == @targets.coarse_bits
 
 internal fn Allocator.new(plan: Plan) -> Allocator {
   targets = Targets.of(plan)
   members = List.filled(targets.groups.size, List<Int>())
-  Allocator { allocation: Allocation(plan.coarse_bits), targets, members }
+  Allocator {
+    allocation: Allocation(plan.coarse_bits, proof_only(targets.reasons.size)),
+    targets,
+    members,
+  }
 }
 
 internal fn Allocator.allocate(edit self, event: [Particle]) {
   proved require every particle in event { particle.is_valid() }
 
+  claim never panics
+  claim terminates
+  claim identical(@allocation.draft.original(), event)
+
   @allocation.start(event)
-  @find_members()
+  find_members(@targets.groups, @allocation.draft.entries, edit @members, edit @borderline)
   @answers.clear()
   for target in @targets.customs { @answers.push(target.accepts(event)) }
+  settle(edit @allocation, @targets, @members, @borderline, @answers, edit @trial)
+}
+
+fn settle(
+  edit allocation: Allocation,
+  targets: Targets,
+  members: [List<Int>],
+  borderline: [(Int, Int)],
+  answers: [Bool],
+  edit trial: List<Particle>,
+) {
+  proved require targets.is_valid(), allocation.cause_count == targets.reasons.size
+  proved require members.size == targets.groups.size, answers.size == targets.customs.size
+  proved require are_in_range(members, borderline, allocation.draft.entries.size)
+  proved require allocation.round == 0
+
+  claim never panics
+  claim terminates
+  claim identical(allocation.draft.original(), (old allocation).draft.original())
 
   // Masses come first, since the bits that they need usually settle the cuts too.
-  while @allocation.next_round() {
-    for target in @targets.pairs { protect_pairs(target, @members, edit @allocation) }
-    for (index, at) in @borderline {
-      if not @allocation.needs_check(at) { continue }
-      @allocation.cause = @targets.groups[index].cause
-      thresholds.protect_cuts(edit @allocation, at, @targets.groups[index].group.cuts)
-    }
+  loop {
+    invariant identical(allocation.draft.original(), (old allocation).draft.original())
+    invariant allocation.round + allocation.rounds_left()
+      <= 3 * exact * allocation.draft.entries.size + 1
+    decreases allocation.rounds_left()
 
-    for index, target in @targets.customs {
-      @allocation.cause = target.cause
-      custom.protect_answer(edit @allocation, target.accepts, @answers[index], edit @trial)
-    }
+    if not allocation.next_round() { return }
+    protect_all_pairs(edit allocation, targets, members)
+    protect_borderline(edit allocation, targets, borderline)
+    protect_answers(edit allocation, targets, answers, edit trial)
   }
 }
 
-fn Allocator.find_members(edit self) {
-  for edit members in @members { members.clear() }
-  @borderline.clear()
-  entries = @allocation.draft.entries
-  for start in 0..entries.size by block_size {
-    block = entries[start..min(start + block_size, entries.size)]
-    masks = screening.species_masks(block)
-    for index, target in @targets.groups {
-      (safe, doubtful) = target.screen.sort(block, masks)
-      var left = safe | doubtful
-      while left != 0 {
-        i = left.trailing_zeros()
-        left &= left - 1
-        if (doubtful >> i) & 1 == 1 {
-          particle = block[i].original
-          if not target.group.allows(particle.kind, particle.charge) { continue }
-          @borderline.push((index, start + i))
-          if not thresholds.may_pass(particle, target.group.cuts) { continue }
-        }
+inline fn protect_borderline(
+  edit allocation: Allocation,
+  targets: Targets,
+  borderline: [(Int, Int)],
+) {
+  proved require targets.is_valid(), allocation.cause_count == targets.reasons.size
+  proved require every (index, at) in borderline {
+    0 <= index < targets.groups.size and allocation.has(at)
+  }
 
-        @members[index].push(start + i)
-      }
-    }
+  claim never panics
+  claim allocation.follows(old allocation)
+
+  for (index, at) in borderline {
+    invariant allocation.follows(old allocation)
+
+    if not allocation.needs_check(at) { continue }
+    allocation.put_down_to(targets.groups[index].cause)
+    thresholds.protect_cuts(edit allocation, at, targets.groups[index].group.cuts)
   }
 }
 
-fn protect_pairs(target: PairTarget, members: [List<Int>], edit allocation: Allocation) {
-  allocation.cause = target.cause
-  for i, first in members[target.first] {
+inline fn protect_answers(
+  edit allocation: Allocation,
+  targets: Targets,
+  answers: [Bool],
+  edit trial: List<Particle>,
+) {
+  proved require targets.is_valid(), allocation.cause_count == targets.reasons.size
+  proved require answers.size == targets.customs.size
+
+  claim allocation.follows(old allocation)
+
+  for index, target in targets.customs {
+    invariant allocation.follows(old allocation)
+
+    allocation.put_down_to(target.cause)
+    custom.protect_answer(edit allocation, target.accepts, answers[index], edit trial)
+  }
+}
+
+inline fn protect_all_pairs(edit allocation: Allocation, targets: Targets, members: [List<Int>]) {
+  proved require targets.is_valid(), allocation.cause_count == targets.reasons.size
+  proved require members.size == targets.groups.size
+  proved require every list in members { are_positions(list, allocation.draft.entries.size) }
+
+  claim never panics
+  claim allocation.follows(old allocation)
+
+  for target in targets.pairs {
+    invariant allocation.follows(old allocation)
+
+    allocation.put_down_to(target.cause)
+    protect_pairs(edit allocation, target, members[target.first], members[target.second])
+  }
+}
+
+fn protect_pairs(edit allocation: Allocation, target: PairTarget, firsts: [Int], seconds: [Int]) {
+  proved require are_positions(firsts, allocation.draft.entries.size),
+    are_positions(seconds, allocation.draft.entries.size)
+  proved require target.first != target.second or firsts == seconds
+
+  claim never panics
+  claim allocation.follows(old allocation)
+
+  for i, first in firsts {
+    invariant allocation.follows(old allocation)
+
     // Within one group, a pair is the same either way round.
     start = if target.first == target.second { i + 1 } else { 0 }
-    charge = allocation.draft.entries[first].original.charge
-    for second in members[target.second][start..] {
-      if first == second or not (allocation.needs_check(first) or allocation.needs_check(second)) {
-        continue
-      }
+    protect_partners(edit allocation, target, first, seconds[start..])
+  }
+}
 
-      if not target.pairs.signs.allow(charge, allocation.draft.entries[second].original.charge) {
-        continue
-      }
+inline fn protect_partners(
+  edit allocation: Allocation,
+  target: PairTarget,
+  first: Int,
+  seconds: [Int],
+) {
+  proved require allocation.has(first), every second in seconds { allocation.has(second) }
 
-      passes = thresholds.protect_pair_cuts(edit allocation, first, second, target.pairs)
-      if passes and target.tolerance is some(tolerance) {
-        masses.protect_mass(edit allocation, first, second, target.pairs.rest_masses(), tolerance)
-      }
-    }
+  claim never panics
+  claim allocation.follows(old allocation)
+
+  for second in seconds {
+    invariant allocation.follows(old allocation)
+
+    protect_pair(edit allocation, target, first, second)
+  }
+}
+
+inline fn protect_pair(edit allocation: Allocation, target: PairTarget, first: Int, second: Int) {
+  proved require allocation.has(first), allocation.has(second)
+
+  claim never panics
+  claim allocation.follows(old allocation)
+
+  if first == second or not (allocation.needs_check(first) or allocation.needs_check(second)) {
+    return
+  }
+
+  entries = allocation.draft.entries
+  if not target.pairs.signs.allow(entries[first].original.charge, entries[second].original.charge) {
+    return
+  }
+
+  passes = thresholds.protect_pair_cuts(edit allocation, first, second, target.pairs)
+  if passes and target.tolerance is some(tolerance) {
+    masses.protect_mass(edit allocation, first, second, target.pairs.rest_masses(), tolerance)
   }
 }

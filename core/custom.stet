@@ -12,19 +12,43 @@ internal fn protect_answer(
   answer: Bool,
   edit trial: List<Particle>,
 ) {
+  claim allocation.follows(old allocation)
+
   trial.clear()
   for entry in allocation.draft.entries { trial.push(entry.decoded) }
   if accepts(trial) == answer { return }
 
   for at, entry in allocation.draft.entries { trial[at] = entry.original }
   for at in 0..trial.size {
+    invariant allocation.follows(old allocation)
+
     for field in Field.all {
-      loop {
-        entry = allocation.draft.entries[at]
-        trial[at].set(field, entry.decoded.get(field))
-        if entry.is_exact(field) or accepts(trial) == answer { break }
-        allocation.refine(at, field, 1)
-      }
+      invariant allocation.follows(old allocation)
+
+      round_value(edit allocation, at, field, accepts, answer, edit trial)
     }
+  }
+}
+
+inline fn round_value(
+  edit allocation: Allocation,
+  at: Int,
+  field: Field,
+  accepts: fn([Particle]) -> Bool,
+  answer: Bool,
+  edit trial: [Particle],
+) {
+  proved require allocation.has(at), trial.size == allocation.draft.entries.size
+
+  claim allocation.follows(old allocation)
+
+  loop {
+    invariant allocation.follows(old allocation)
+    decreases allocation.draft.steps_left()
+
+    entry = allocation.draft.entries[at]
+    trial[at].set(field, entry.decoded.get(field))
+    if entry.is_exact(field) or accepts(trial) == answer { return }
+    allocation.refine(at, field, 1)
   }
 }

@@ -65,6 +65,11 @@ internal spec fn Entry.has_sound_value(self, field: Field, coarse_bits: CoarseBi
   }
 }
 
+// Whether each of the chosen fields is exact.
+internal spec fn Entry.has_exact(self, pt: Bool, eta: Bool, phi: Bool) -> Bool {
+  (not pt or @is_exact(:pt)) and (not eta or @is_exact(:eta)) and (not phi or @is_exact(:phi))
+}
+
 // How many more times a bit could be added.
 internal spec fn Entry.steps_left(self) -> Int {
   claim 0 <= result <= 3 * exact

@@ -27,6 +27,16 @@ internal fn Track.of(particle: Particle) -> Track {
   }
 }
 
+internal spec fn is_track_of(track: Track, particle: Particle) -> Bool {
+  identical(track, track_of(particle))
+}
+
+// This keeps the formulas out of the proofs that don't need them.
+internal spec fn track_of(particle: Particle) -> Track {
+  opaque
+  Track.of(particle)
+}
+
 internal fn Track.energy(self, rest_mass: F64) -> F64 { (@p * @p + rest_mass * rest_mass).sqrt() }
 
 // `momentum` is the size of the whole momentum, along the beam as well as across it.

@@ -18,6 +18,12 @@ internal inline fn protect_mass(
   rest_masses: RestMasses,
   tolerance: Tolerance,
 ) {
+  proved require allocation.has(first), allocation.has(second)
+
+  claim never panics
+  claim terminates
+  claim allocation.follows(old allocation)
+
   original =
     pair_mass(allocation.original_track(first), allocation.original_track(second), rest_masses)
 
@@ -29,6 +35,9 @@ internal inline fn protect_mass(
   }
 
   loop {
+    invariant allocation.follows(old allocation)
+    decreases allocation.draft.steps_left()
+
     decoded =
       pair_mass(allocation.decoded_track(first), allocation.decoded_track(second), rest_masses)
     if (decoded.value - original.value).abs() + decoded.noise <= allowed { return }
@@ -51,13 +60,19 @@ data Input {
   bend: F64,
   error: F64,
   half_cell: F64,
-  bits_to_exact: Int,
+  bits_to_exact: Int where 0 <= it <= exact,
   added: Size = 0,
 }
 
 const exact_input = Input { slope: 0.0, bend: 0.0, error: 0.0, half_cell: 0.0, bits_to_exact: 0 }
 
 inline fn Input.of(allocation: Allocation, at: Int, field: Field, slope: F64, bend: F64) -> Input {
+  proved require allocation.has(at)
+
+  claim never panics
+  claim result.added == 0
+    and result.bits_to_exact == exact - allocation.draft.entries[at].extras[Int(field)]
+
   entry = allocation.draft.entries[at]
   if entry.is_exact(field) { return exact_input }
   Input {
@@ -76,8 +91,16 @@ inline fn Input.doubt(self) -> F64 { @bend * @error * @error }
 // Returns a number that's larger the more this input's error matters, with the input's index in its
 // low bits, so that the best can be found without a branch. It's -1 if the input is exact.
 inline fn Input.rank(self, index: Int) -> Int {
+  proved require 0 <= index < 8
+
+  claim is_rank_of(result, self, index)
+
   effect = (@shift().abs() + @doubt()).abs()
   if @added < @bits_to_exact { (Int.wrap(effect.bits()) & ~7) | index } else { -1 }
+}
+
+spec fn is_rank_of(rank: Int, input: Input, index: Int) -> Bool {
+  if input.added < input.bits_to_exact { rank >= 0 and rank & 7 == index } else { rank == -1 }
 }
 
 // The value is in one half of its cell, so the middle moves toward it.
@@ -97,23 +120,53 @@ fn refine_pair(
   mass: F64,
   room: F64,
 ) {
+  proved require allocation.has(first), allocation.has(second)
+  proved require not allocation.are_exact([first, second], _ => true)
+
+  claim never panics
+  claim terminates
+  claim allocation.follows(old allocation)
+  claim allocation.draft.steps_left() < (old allocation).draft.steps_left()
+
   a = allocation.original_track(first)
   b = allocation.original_track(second)
   energy_ratio = b.energy(rest_masses.1) / a.energy(rest_masses.0)
   [pt_a, eta_a, phi_a] = inputs_of(allocation, first, a, b, energy_ratio)
   [pt_b, eta_b, phi_b] = inputs_of(allocation, second, b, a, 1.0 / energy_ratio)
   var inputs = [pt_a, eta_a, phi_a, pt_b, eta_b, phi_b]
+  choose_bits(edit inputs, mass, room)
+  allocation.refine_each(first, [inputs[0].added, inputs[1].added, inputs[2].added])
+  allocation.refine_each(second, [inputs[3].added, inputs[4].added, inputs[5].added])
+}
+
+inline fn choose_bits(edit inputs: [Input; 6], mass: F64, room: F64) {
+  proved require every input in inputs { input.added == 0 }
+  proved require any input in inputs { input.bits_to_exact > 0 }
+
+  claim never panics
+  claim terminates
+  claim any k in 0..6 { inputs[k].added > 0 and (old inputs)[k].bits_to_exact > 0 }
 
   highest = room * (2.0 * mass + room)
   lowest = if room < mass { room * (room - 2.0 * mass) } else { -F64.infinity() }
   var shift = 0.0, doubt = 0.0, ranks = [0; 6]
   for k, input in inputs {
+    invariant every i in 0..k { is_rank_of(ranks[i], inputs[i], i) }
+
     shift += input.shift()
     doubt += input.doubt()
     ranks[k] = input.rank(k)
   }
 
   loop {
+    invariant every k in 0..6 { is_rank_of(ranks[k], inputs[k], k) }
+    invariant every k in 0..6 {
+      inputs[k].added <= inputs[k].bits_to_exact
+        and inputs[k].bits_to_exact == (old inputs)[k].bits_to_exact
+    }
+
+    decreases 6 * exact - inputs.sum(each => each.added)
+
     best = max(max(max(ranks[0], ranks[1]), max(ranks[2], ranks[3])), max(ranks[4], ranks[5]))
     if best < 0 { break }
     edit input = inputs[best & 7]
@@ -124,11 +177,6 @@ fn refine_pair(
     doubt += input.doubt()
     ranks[best & 7] = input.rank(best & 7)
     if (shift - doubt >= lowest) & (shift + doubt <= highest) { break }
-  }
-
-  for k, field in Field.all {
-    allocation.refine(first, field, inputs[k].added)
-    allocation.refine(second, field, inputs[3 + k].added)
   }
 }
 
@@ -141,6 +189,14 @@ inline fn inputs_of(
   other: Track,
   energy_ratio: F64,
 ) -> [Input; 3] {
+  proved require allocation.has(at)
+
+  claim never panics
+  claim every k in 0..3 {
+    result[k].added == 0
+      and result[k].bits_to_exact == exact - allocation.draft.entries[at].extras[k]
+  }
+
   pt = allocation.draft.entries[at].original.pt
   dot = own.px * other.px + own.py * other.py + own.pz * other.pz
   bend = own.p * other.p - own.pz * other.pz

@@ -1,7 +1,7 @@
 // Packing one event after another.
 
 import ./allocator { Allocator }
-import ./breakdown { Breakdown, Need, Refinement }
+import ./breakdown { Breakdown, Need, Refinement, tally }
 import ./particle { Field, Particle }
 import ./plan { Plan }
 import ./reading
@@ -26,6 +26,7 @@ pub type Packer {
   allocator: Allocator,
   buffer: List<u8> = [],
 }
+  claim @breakdown.needs.size == Field.all.size * @allocator.targets.reasons.size
 
 pub fn Packer.new(plan: Plan) -> Packer {
   allocator = Allocator(plan)
@@ -36,6 +37,8 @@ pub fn Packer.new(plan: Plan) -> Packer {
 
 // Adds the packed event to the end of `output`. If it fails, nothing has changed.
 pub fn Packer.pack(edit self, event: [Particle], edit output: List<u8>) fails BadParticle {
+  claim never panics except [tally]
+  claim terminates
   claim fails == event.any(particle => not particle.is_valid())
   claim if fails { output == old output and identical(self, old self) }
 
@@ -48,8 +51,8 @@ pub fn Packer.pack(edit self, event: [Particle], edit output: List<u8>) fails Ba
   output.extend(@buffer[..size])
   for grant in @allocator.allocation.grants {
     edit need = @breakdown.needs[grant.cause * Field.all.size + Int(grant.field)]
-    need.bits += grant.bits
-    need.exact_values += Int(grant.made_exact)
+    tally(edit need.bits, grant.bits)
+    tally(edit need.exact_values, Int(grant.made_exact))
   }
 }
 

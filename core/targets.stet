@@ -36,7 +36,21 @@ internal data Targets {
   customs: List<CustomTarget> = [],
 }
 
+// Whether every index is in range.
+internal spec fn Targets.is_valid(self) -> Bool {
+  out_of_range < @reasons.size
+    and (every target in @groups { target.cause < @reasons.size })
+    and (every target in @customs { target.cause < @reasons.size })
+    and every target in @pairs {
+      target.cause < @reasons.size
+        and 0 <= target.first < @groups.size
+        and 0 <= target.second < @groups.size
+    }
+}
+
 internal fn Targets.of(plan: Plan) -> Targets {
+  claim result.is_valid() and result.coarse_bits == plan.coarse_bits
+
   var targets = Targets { coarse_bits: plan.coarse_bits }
   for request in plan.masses {
     targets.add_pairs(request.pairs, request.tolerance, targets.add_reason(:mass(request.name)))
@@ -50,12 +64,20 @@ internal fn Targets.of(plan: Plan) -> Targets {
 }
 
 fn Targets.add_reason(edit self, take reason: Reason) -> Cause {
+  proved require @is_valid()
+
+  claim @is_valid() and result < @reasons.size
+
   if @reasons.find(reason) is some(cause) { return cause }
   @reasons.push(reason)
   @reasons.size - 1
 }
 
 fn Targets.add_condition(edit self, condition: Condition, cause: Cause) {
+  proved require @is_valid(), cause < @reasons.size
+
+  claim @is_valid()
+
   match condition {
     :particles(_, group) => _ = @add_group(group, cause)
     :pairs(_, pairs) => @add_pairs(pairs, none, cause)
@@ -67,6 +89,10 @@ fn Targets.add_condition(edit self, condition: Condition, cause: Cause) {
 }
 
 fn Targets.add_pairs(edit self, pairs: Pairs, tolerance: Tolerance?, cause: Cause) {
+  proved require @is_valid(), cause < @reasons.size
+
+  claim @is_valid()
+
   first = @add_group(pairs.first, cause)
   second = @add_group(pairs.second, cause)
   is_protected = pairs.cuts.is_empty() or @pairs.any(target => target.pairs == pairs)
@@ -76,6 +102,10 @@ fn Targets.add_pairs(edit self, pairs: Pairs, tolerance: Tolerance?, cause: Caus
 
 // Returns the group's index. A group that's named twice is only protected once.
 fn Targets.add_group(edit self, group: Group, cause: Cause) -> Int {
+  proved require @is_valid(), cause < @reasons.size
+
+  claim @is_valid() and 0 <= result < @groups.size and @groups.size >= old @groups.size
+
   if @groups.find_where(target => target.group == group) is some(index) { return index }
   @groups.push(GroupTarget { group, screen: Screen(group, @coarse_bits), cause })
   @groups.size - 1

@@ -1,7 +1,8 @@
 // Keeps particles and pairs on their own side of each cut.
 
 import ./allocation { Allocation }
-import ./kinematics { Measurement, PairQuantity, Track }
+import ./draft { Entry }
+import ./kinematics { Measurement, PairQuantity, Quantity, Track }
 import ./particle { Field, Particle }
 import ./selection { Comparison, Cut, PairCut, Pairs }
 
@@ -26,19 +27,18 @@ internal inline fn may_pass(particle: Particle, cuts: [Cut]) -> Bool {
 
 // Adds bits to a particle until it passes all the cuts just if the original does.
 internal inline fn protect_cuts(edit allocation: Allocation, at: Int, cuts: [Cut]) {
+  proved require allocation.has(at)
+
+  claim never panics
+  claim terminates
+  claim allocation.follows(old allocation)
+
   original = allocation.draft.entries[at].original
   loop {
-    decoded = allocation.draft.entries[at].decoded
-    standing = standing_of(
-      cuts,
-      cut => (
-        verdict(cut.quantity.measure(original), cut.comparison, cut.threshold),
-        verdict(cut.quantity.measure(decoded), cut.comparison, cut.threshold),
-      ),
-      cut => allocation.are_exact([at], field => cut.quantity.depends_on(field)),
-    )
+    invariant allocation.follows(old allocation)
+    decreases allocation.draft.steps_left()
 
-    :at_risk(index) = standing else return
+    :at_risk(index) = particle_standing(allocation, at, cuts) else return
     Cut { quantity, comparison, threshold } = cuts[index]
     measured = quantity.measure(original)
     refine_for_cut(
@@ -58,33 +58,22 @@ internal inline fn protect_pair_cuts(
   second: Int,
   pairs: Pairs,
 ) -> Bool {
+  proved require allocation.has(first), allocation.has(second)
+
+  claim never panics
+  claim terminates
+  claim allocation.follows(old allocation)
+
   if pairs.cuts.is_empty() { return true }
   rest_masses = pairs.rest_masses()
   a = allocation.original_track(first)
   b = allocation.original_track(second)
   loop {
-    decoded_a = allocation.decoded_track(first)
-    decoded_b = allocation.decoded_track(second)
+    invariant allocation.follows(old allocation)
+    decreases allocation.draft.steps_left()
 
-    // A window is two cuts on one quantity, which is only worked out once.
-    var known: PairQuantity? = none, before = unmeasured, after = unmeasured
-    standing = standing_of(
-      pairs.cuts,
-      cut => {
-        if known != cut.quantity {
-          known = cut.quantity
-          before = cut.quantity.measure(a, b, rest_masses)
-          after = cut.quantity.measure(decoded_a, decoded_b, rest_masses)
-        }
-
-        (
-          verdict(before, cut.comparison, cut.threshold),
-          verdict(after, cut.comparison, cut.threshold),
-        )
-      },
-      cut => allocation.are_exact([first, second], field => cut.quantity.depends_on(field)),
-    )
-
+    decoded = (allocation.decoded_track(first), allocation.decoded_track(second))
+    standing = pair_standing(allocation, first, second, pairs, (a, b), decoded)
     :at_risk(index) = standing else return standing == :safely_in
     PairCut { quantity, comparison, threshold } = pairs.cuts[index]
     measured = quantity.measure(a, b, rest_masses)
@@ -105,6 +94,74 @@ const unmeasured = Measurement { value: 0.0, noise: 0.0 }
 
 // `at_risk` has the index of a cut that needs more bits.
 type Standing = safely_in | safely_out | at_risk(Int)
+
+spec fn is_exact_for(quantity: Quantity, entry: Entry) -> Bool {
+  entry.has_exact(quantity.depends_on(:pt), quantity.depends_on(:eta), quantity.depends_on(:phi))
+}
+
+spec fn are_exact_for(quantity: PairQuantity, a: Entry, b: Entry) -> Bool {
+  (pt, eta, phi) = (quantity.depends_on(:pt), quantity.depends_on(:eta), quantity.depends_on(:phi))
+  a.has_exact(pt, eta, phi) and b.has_exact(pt, eta, phi)
+}
+
+inline fn particle_standing(allocation: Allocation, at: Int, cuts: [Cut]) -> Standing {
+  proved require allocation.has(at)
+
+  claim never panics
+  claim if result is :at_risk(index) {
+    0 <= index < cuts.size and not is_exact_for(cuts[index].quantity, allocation.draft.entries[at])
+  }
+
+  entry = allocation.draft.entries[at]
+  standing_of(
+    cuts,
+    cut => (
+      verdict(cut.quantity.measure(entry.original), cut.comparison, cut.threshold),
+      verdict(cut.quantity.measure(entry.decoded), cut.comparison, cut.threshold),
+    ),
+    cut => allocation.are_exact([at], field => cut.quantity.depends_on(field)),
+  )
+}
+
+inline fn pair_standing(
+  allocation: Allocation,
+  first: Int,
+  second: Int,
+  pairs: Pairs,
+  original: (Track, Track),
+  decoded: (Track, Track),
+) -> Standing {
+  proved require allocation.has(first), allocation.has(second)
+
+  claim never panics
+  claim if result is :at_risk(index) {
+    0 <= index < pairs.cuts.size
+      and not are_exact_for(
+        pairs.cuts[index].quantity,
+        allocation.draft.entries[first],
+        allocation.draft.entries[second],
+      )
+  }
+
+  // A window is two cuts on one quantity, which is only worked out once.
+  var known: PairQuantity? = none, before = unmeasured, after = unmeasured
+  standing_of(
+    pairs.cuts,
+    cut => {
+      if known != cut.quantity {
+        known = cut.quantity
+        before = cut.quantity.measure(original.0, original.1, pairs.rest_masses())
+        after = cut.quantity.measure(decoded.0, decoded.1, pairs.rest_masses())
+      }
+
+      (
+        verdict(before, cut.comparison, cut.threshold),
+        verdict(after, cut.comparison, cut.threshold),
+      )
+    },
+    cut => allocation.are_exact([first, second], field => cut.quantity.depends_on(field)),
+  )
+}
 
 // What passes every cut has to go on passing each of them, but what misses only has to go on
 // missing one. `verdicts` gives a cut's verdicts before and after rounding.
@@ -137,13 +194,30 @@ fn refine_for_cut(
   inputs: fn(Field) -> Bool,
   shift: fn(Int, Particle) -> F64,
 ) {
+  proved require every at in positions { allocation.has(at) }
+  proved require any at in positions {
+    not allocation.draft.entries[at].has_exact(inputs(:pt), inputs(:eta), inputs(:phi))
+  }
+
+  claim never panics
+  claim allocation.follows(old allocation)
+  claim allocation.draft.steps_left() < (old allocation).draft.steps_left()
+
   if original == :too_close {
     allocation.make_exact(positions, inputs)
     return
   }
 
   var chosen: (Int, Field)? = none, largest = 0.0
-  for at in positions {
+  for _done, at in positions {
+    invariant if chosen is some((position, field)) {
+      allocation.has(position) and not allocation.draft.entries[position].is_exact(field)
+    } else {
+      every each in positions[.._done] {
+        allocation.draft.entries[each].has_exact(inputs(:pt), inputs(:eta), inputs(:phi))
+      }
+    }
+
     entry = allocation.draft.entries[at]
     for field in Field.all {
       if not inputs(field) or entry.is_exact(field) { continue }

@@ -1,8 +1,8 @@
 // What it means for rounding to be safe near a threshold, in words for claims. Either a quantity is
 // clearly on the same side before and after, or all that it's calculated from is unchanged.
 
-import ./kinematics { Measurement, RestMasses, Track }
-import ./particle { Field, Particle }
+import ./kinematics { Measurement, RestMasses, track_of }
+import ./particle { Particle }
 import ./selection { Comparison, Cut, PairCut }
 
 // Whether the comparison gives this answer for everything within the measurement's noise.
@@ -12,6 +12,10 @@ internal spec fn is_clearly(
   comparison: Comparison,
   threshold: F64,
 ) -> Bool {
+  opaque
+
+  claim if result { comparison.holds(measured.value, threshold) == answer }
+
   (low, high) = (measured.value - measured.noise, measured.value + measured.noise)
   low <= high
     and comparison.holds(low, threshold) == answer
@@ -45,7 +49,77 @@ internal spec fn keeps_cut(cut: Cut, before: Particle, after: Particle) -> Bool 
 // Once a particle is safely out by one cut, the others don't matter.
 internal spec fn keeps_cuts(cuts: [Cut], before: Particle, after: Particle) -> Bool {
   opaque
+
+  claim if result {
+    (every cut in cuts { cut.passes(before) }) == every cut in cuts { cut.passes(after) }
+  }
+
   (every cut in cuts { keeps_cut(cut, before, after) }) or any cut in cuts {
     clearly_gives(false, cut, before) and keeps_cut(cut, before, after)
   }
+}
+
+// The rest say the same of a pair.
+internal type Two = (Particle, Particle)
+
+internal spec fn pair_passes(cut: PairCut, pair: Two, masses: RestMasses) -> Bool {
+  opaque
+  cut.passes(track_of(pair.0), track_of(pair.1), masses)
+}
+
+internal spec fn pair_clearly_gives(
+  answer: Bool,
+  cut: PairCut,
+  pair: Two,
+  masses: RestMasses,
+) -> Bool {
+  opaque
+
+  claim if result { pair_passes(cut, pair, masses) == answer }
+
+  measured = cut.quantity.measure(track_of(pair.0), track_of(pair.1), masses)
+  is_clearly(answer, measured, cut.comparison, cut.threshold)
+}
+
+internal spec fn has_exact_pair_inputs(cut: PairCut, before: Particle, after: Particle) -> Bool {
+  (not cut.quantity.depends_on(:pt) or identical(before.pt, after.pt))
+    and (not cut.quantity.depends_on(:eta) or identical(before.eta, after.eta))
+    and (not cut.quantity.depends_on(:phi) or identical(before.phi, after.phi))
+}
+
+internal spec fn keeps_pair_cut(cut: PairCut, before: Two, after: Two, masses: RestMasses) -> Bool {
+  opaque
+
+  claim if result {
+    pair_passes(cut, before, masses) == pair_passes(cut, after, masses)
+  } by {
+    cases cut.quantity
+  }
+
+  (pair_clearly_gives(true, cut, before, masses) and pair_clearly_gives(true, cut, after, masses))
+    or (pair_clearly_gives(false, cut, before, masses)
+      and pair_clearly_gives(false, cut, after, masses))
+    or (has_exact_pair_inputs(cut, before.0, after.0)
+      and has_exact_pair_inputs(cut, before.1, after.1))
+}
+
+internal spec fn keeps_pair_cuts(
+  cuts: [PairCut],
+  before: Two,
+  after: Two,
+  masses: RestMasses,
+) -> Bool {
+  opaque
+
+  claim if result {
+    pair_passes_all(cuts, before, masses) == pair_passes_all(cuts, after, masses)
+  }
+
+  (every cut in cuts { keeps_pair_cut(cut, before, after, masses) }) or any cut in cuts {
+    pair_clearly_gives(false, cut, before, masses) and keeps_pair_cut(cut, before, after, masses)
+  }
+}
+
+internal spec fn pair_passes_all(cuts: [PairCut], pair: Two, masses: RestMasses) -> Bool {
+  every cut in cuts { pair_passes(cut, pair, masses) }
 }

@@ -32,6 +32,10 @@ pub fn PairCut.new(quantity: PairQuantity, comparison: Comparison, threshold: F6
   PairCut { quantity, comparison, threshold }
 }
 
+internal fn PairCut.passes(self, a: Track, b: Track, rest_masses: RestMasses) -> Bool {
+  @comparison.holds(@quantity.measure(a, b, rest_masses).value, @threshold)
+}
+
 pub type Charge = any_charge | charged | neutral | positive | negative
 
 // The particles that have one of these kinds and this charge, and pass all the cuts. An empty
@@ -77,10 +81,8 @@ pub data Pair { first: Int, second: Int, mass: F64 }
 
 internal inline fn Pairs.rest_masses(self) -> RestMasses { (@first.rest_mass, @second.rest_mass) }
 
-fn Pairs.passes_cuts(self, a: Track, b: Track) -> Bool {
-  @cuts.all(
-    cut => cut.comparison.holds(cut.quantity.measure(a, b, @rest_masses()).value, cut.threshold)
-  )
+internal fn Pairs.passes_cuts(self, a: Track, b: Track) -> Bool {
+  @cuts.all(cut => cut.passes(a, b, @rest_masses()))
 }
 
 // Returns an event's pairs, in order. Two particles that could each take either side are one pair

@@ -2,7 +2,10 @@
 
 import ./allocation { Allocation }
 import ./draft { Entry }
-import ./kinematics { Measurement, PairQuantity, Quantity, Track }
+import ./kinematics { Measurement, PairQuantity, Quantity, RestMasses, Track, is_track_of }
+import ./margins {
+  clearly_gives, is_clearly, keeps_cut, keeps_pair_cut, pair_clearly_gives, pair_passes_all,
+}
 import ./particle { Field, Particle }
 import ./selection { Comparison, Cut, PairCut, Pairs }
 
@@ -10,6 +13,9 @@ import ./selection { Comparison, Cut, PairCut, Pairs }
 type Verdict = passes | misses | too_close
 
 inline fn verdict(measured: Measurement, comparison: Comparison, threshold: F64) -> Verdict {
+  claim (result == :passes) == is_clearly(true, measured, comparison, threshold)
+  claim (result == :misses) == is_clearly(false, measured, comparison, threshold)
+
   low = measured.value - measured.noise
   high = measured.value + measured.noise
   passes = comparison.holds(low, threshold)
@@ -19,10 +25,31 @@ inline fn verdict(measured: Measurement, comparison: Comparison, threshold: F64)
   if passes { :passes } else { :misses }
 }
 
+inline fn Verdict.is_kept_by(self, after: Verdict) -> Bool { self != :too_close and self == after }
+
 // Whether a particle passes all the cuts by some formula. The user's may be that one, so a particle
 // or a pair that's too close to call gets the same protection as one that passes.
 internal inline fn may_pass(particle: Particle, cuts: [Cut]) -> Bool {
+  claim if every cut in cuts { cut.passes(particle) } { result }
+
   cuts.all(cut => verdict(cut.quantity.measure(particle), cut.comparison, cut.threshold) != :misses)
+}
+
+internal spec fn keeps_cuts(cuts: [Cut], entry: Entry) -> Bool {
+  margins.keeps_cuts(cuts, entry.original, entry.decoded)
+}
+
+internal spec fn keeps_pair_cuts(pairs: Pairs, a: Entry, b: Entry) -> Bool {
+  margins.keeps_pair_cuts(
+    pairs.cuts,
+    (a.original, b.original),
+    (a.decoded, b.decoded),
+    pairs.rest_masses(),
+  )
+}
+
+internal spec fn passes_pair_cuts(pairs: Pairs, a: Entry, b: Entry) -> Bool {
+  pair_passes_all(pairs.cuts, (a.original, b.original), pairs.rest_masses())
 }
 
 // Adds bits to a particle until it passes all the cuts just if the original does.
@@ -32,6 +59,7 @@ internal inline fn protect_cuts(edit allocation: Allocation, at: Int, cuts: [Cut
   claim never panics
   claim terminates
   claim allocation.follows(old allocation)
+  claim keeps_cuts(cuts, allocation.draft.entries[at])
 
   original = allocation.draft.entries[at].original
   loop {
@@ -63,6 +91,13 @@ internal inline fn protect_pair_cuts(
   claim never panics
   claim terminates
   claim allocation.follows(old allocation)
+  claim keeps_pair_cuts(pairs, allocation.draft.entries[first], allocation.draft.entries[second])
+  claim result
+    or not passes_pair_cuts(
+      pairs,
+      allocation.draft.entries[first],
+      allocation.draft.entries[second],
+    )
 
   if pairs.cuts.is_empty() { return true }
   rest_masses = pairs.rest_masses()
@@ -112,15 +147,33 @@ inline fn particle_standing(allocation: Allocation, at: Int, cuts: [Cut]) -> Sta
     0 <= index < cuts.size and not is_exact_for(cuts[index].quantity, allocation.draft.entries[at])
   }
 
+  claim result is :at_risk(_) or keeps_cuts(cuts, allocation.draft.entries[at])
+
   entry = allocation.draft.entries[at]
-  standing_of(
-    cuts,
-    cut => (
-      verdict(cut.quantity.measure(entry.original), cut.comparison, cut.threshold),
-      verdict(cut.quantity.measure(entry.decoded), cut.comparison, cut.threshold),
-    ),
-    cut => allocation.are_exact([at], field => cut.quantity.depends_on(field)),
-  )
+  var risks = Risks {}
+  for index, cut in cuts {
+    invariant if risks.first() is some(k) {
+      0 <= k < index and not is_exact_for(cuts[k].quantity, entry)
+    }
+
+    invariant if risks.first() is none {
+      every k in 0..index { keeps_cut(cuts[k], entry.original, entry.decoded) }
+    }
+
+    before = verdict(cut.quantity.measure(entry.original), cut.comparison, cut.threshold)
+    after = verdict(cut.quantity.measure(entry.decoded), cut.comparison, cut.threshold)
+    if before.is_kept_by(after)
+        or allocation.are_exact([at], field => cut.quantity.depends_on(field)) {
+      prove entry.is_sound(allocation.draft.coarse_bits)
+      prove keeps_cut(cut, entry.original, entry.decoded)
+      prove (before == :misses) == clearly_gives(false, cut, entry.original)
+      if before == :misses { return :safely_out }
+    } else {
+      risks.add(index, before)
+    }
+  }
+
+  risks.standing()
 }
 
 inline fn pair_standing(
@@ -131,7 +184,12 @@ inline fn pair_standing(
   original: (Track, Track),
   decoded: (Track, Track),
 ) -> Standing {
+  spec a = allocation.draft.entries[first]
+  spec b = allocation.draft.entries[second]
+
   proved require allocation.has(first), allocation.has(second)
+  proved require is_track_of(original.0, a.original), is_track_of(original.1, b.original)
+  proved require is_track_of(decoded.0, a.decoded), is_track_of(decoded.1, b.decoded)
 
   claim never panics
   claim if result is :at_risk(index) {
@@ -143,46 +201,79 @@ inline fn pair_standing(
       )
   }
 
+  claim result is :at_risk(_) or keeps_pair_cuts(pairs, a, b)
+  claim if result == :safely_out { not passes_pair_cuts(pairs, a, b) }
+
+  masses = pairs.rest_masses()
+  spec was = (allocation.draft.entries[first].original, allocation.draft.entries[second].original)
+  spec now = (allocation.draft.entries[first].decoded, allocation.draft.entries[second].decoded)
+
   // A window is two cuts on one quantity, which is only worked out once.
-  var known: PairQuantity? = none, before = unmeasured, after = unmeasured
-  standing_of(
-    pairs.cuts,
-    cut => {
-      if known != cut.quantity {
-        known = cut.quantity
-        before = cut.quantity.measure(original.0, original.1, pairs.rest_masses())
-        after = cut.quantity.measure(decoded.0, decoded.1, pairs.rest_masses())
-      }
+  var known: PairQuantity? = none, measured = (unmeasured, unmeasured), risks = Risks {}
+  for index, cut in pairs.cuts {
+    invariant if known is some(quantity) {
+      identical(measured, measure_both(quantity, original, decoded, masses))
+    }
 
-      (
-        verdict(before, cut.comparison, cut.threshold),
-        verdict(after, cut.comparison, cut.threshold),
-      )
-    },
-    cut => allocation.are_exact([first, second], field => cut.quantity.depends_on(field)),
-  )
-}
+    invariant if risks.first() is some(k) {
+      0 <= k < index
+        and not are_exact_for(
+          pairs.cuts[k].quantity,
+          allocation.draft.entries[first],
+          allocation.draft.entries[second],
+        )
+    }
 
-// What passes every cut has to go on passing each of them, but what misses only has to go on
-// missing one. `verdicts` gives a cut's verdicts before and after rounding.
-inline fn standing_of<C>(
-  cuts: [C],
-  verdicts: fn(C) -> (Verdict, Verdict),
-  is_exact: fn(C) -> Bool,
-) -> Standing {
-  var missed: Int? = none, other: Int? = none
-  for index, cut in cuts {
-    (before, after) = verdicts(cut)
-    is_safe = (before != :too_close and before == after) or is_exact(cut)
-    if before == :misses {
-      if is_safe { return :safely_out }
-      missed = missed else index
-    } else if not is_safe {
-      other = other else index
+    invariant if risks.first() is none {
+      every k in 0..index { keeps_pair_cut(pairs.cuts[k], was, now, masses) }
+    }
+
+    if known != cut.quantity {
+      known = cut.quantity
+      measured = measure_both(cut.quantity, original, decoded, masses)
+    }
+
+    before = verdict(measured.0, cut.comparison, cut.threshold)
+    after = verdict(measured.1, cut.comparison, cut.threshold)
+    prove (before == :misses) == pair_clearly_gives(false, cut, was, masses)
+    prove (before == :passes) == pair_clearly_gives(true, cut, was, masses)
+    prove (after == :misses) == pair_clearly_gives(false, cut, now, masses)
+    prove (after == :passes) == pair_clearly_gives(true, cut, now, masses)
+    if before.is_kept_by(after)
+        or allocation.are_exact([first, second], field => cut.quantity.depends_on(field)) {
+      prove allocation.draft.entries[first].is_sound(allocation.draft.coarse_bits)
+      prove allocation.draft.entries[second].is_sound(allocation.draft.coarse_bits)
+      prove keeps_pair_cut(cut, was, now, masses)
+      if before == :misses { return :safely_out }
+    } else {
+      risks.add(index, before)
     }
   }
 
-  if (missed else other) is some(index) { :at_risk(index) } else { :safely_in }
+  risks.standing()
+}
+
+inline fn measure_both(
+  quantity: PairQuantity,
+  original: (Track, Track),
+  decoded: (Track, Track),
+  masses: RestMasses,
+) -> (Measurement, Measurement) {
+  (quantity.measure(original.0, original.1, masses), quantity.measure(decoded.0, decoded.1, masses))
+}
+
+// The first cut at risk that the original misses, and the first that it doesn't. What passes every
+// cut has to go on passing each of them, but what misses only has to go on missing one.
+type Risks { missed: Int? = none, other: Int? = none }
+
+inline fn Risks.add(edit self, index: Int, original: Verdict) {
+  if original == :misses { @missed = @missed else index } else { @other = @other else index }
+}
+
+inline fn Risks.first(self) -> Int? { @missed else @other }
+
+inline fn Risks.standing(self) -> Standing {
+  if @first() is some(index) { :at_risk(index) } else { :safely_in }
 }
 
 // Gives a bit to the input whose rounding moves the cut's quantity most. `shift` says how far it

@@ -98,13 +98,18 @@ internal inline fn PairQuantity.measure(
 }
 
 internal inline fn pair_mass(a: Track, b: Track, rest_masses: RestMasses) -> Measurement {
+  claim not (result.noise < 0.0)
+
   energy = a.energy(rest_masses.0) + b.energy(rest_masses.1)
   (px, py, pz) = (a.px + b.px, a.py + b.py, a.pz + b.pz)
   mass = max(energy * energy - (px * px + py * py + pz * pz), 0.0).sqrt()
 
   // The subtraction cancels, so the noise in the mass's square goes by the energy's.
   square_noise = formula_error * energy * energy
-  Measurement { value: mass, noise: square_noise / max(mass, formula_error.sqrt() * energy) }
+  noise = square_noise / max(mass, formula_error.sqrt() * energy)
+
+  // It isn't negative anyway, but the prover can't see that.
+  Measurement { value: mass, noise: noise.abs() }
 }
 
 fn delta_phi(a: Track, b: Track) -> F64 {

@@ -3,6 +3,7 @@
 
 import ./kinematics { Measurement, RestMasses, track_of }
 import ./particle { Particle }
+import ./plan { Tolerance }
 import ./selection { Comparison, Cut, PairCut }
 
 // Whether the comparison gives this answer for everything within the measurement's noise.
@@ -122,4 +123,17 @@ internal spec fn keeps_pair_cuts(
 
 internal spec fn pair_passes_all(cuts: [PairCut], pair: Two, masses: RestMasses) -> Bool {
   every cut in cuts { pair_passes(cut, pair, masses) }
+}
+
+internal spec fn mass_of(pair: Two, masses: RestMasses) -> F64 {
+  opaque
+  kinematics.pair_mass(track_of(pair.0), track_of(pair.1), masses).value
+}
+
+// A mass that overflowed has no tolerance, so it has to be unchanged.
+internal spec fn is_within(tolerance: Tolerance, before: F64, after: F64) -> Bool {
+  opaque
+  identical(before, after)
+    or (before.is_finite()
+      and (after - before).abs() <= tolerance.absolute + tolerance.relative * before)
 }

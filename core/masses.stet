@@ -6,10 +6,20 @@
 
 import ./allocation { Allocation }
 import ./codes
-import ./kinematics { RestMasses, Track, pair_mass }
+import ./draft { Entry }
+import ./kinematics { Measurement, RestMasses, Track, pair_mass }
 import ./layout { exact }
+import ./margins { is_within, mass_of }
 import ./particle { Field }
 import ./plan { Tolerance }
+
+internal spec fn keeps_mass(a: Entry, b: Entry, masses: RestMasses, tolerance: Tolerance) -> Bool {
+  is_within(
+    tolerance,
+    mass_of((a.original, b.original), masses),
+    mass_of((a.decoded, b.decoded), masses),
+  )
+}
 
 internal inline fn protect_mass(
   edit allocation: Allocation,
@@ -23,23 +33,30 @@ internal inline fn protect_mass(
   claim never panics
   claim terminates
   claim allocation.follows(old allocation)
+  claim keeps_mass(
+    allocation.draft.entries[first],
+    allocation.draft.entries[second],
+    rest_masses,
+    tolerance,
+  )
 
   original =
     pair_mass(allocation.original_track(first), allocation.original_track(second), rest_masses)
-
-  // A mass that overflowed has no tolerance, though a fraction of it would be infinite.
-  allowed = if original.value.is_finite() {
-    tolerance.at(original.value) - original.noise
-  } else {
-    -1.0
-  }
-
+  allowed = allowed_error(original, tolerance)
   loop {
     invariant allocation.follows(old allocation)
     decreases allocation.draft.steps_left()
 
     decoded =
       pair_mass(allocation.decoded_track(first), allocation.decoded_track(second), rest_masses)
+    proof {
+      (a, b) = (allocation.draft.entries[first], allocation.draft.entries[second])
+      prove a.is_sound(allocation.draft.coarse_bits) and b.is_sound(allocation.draft.coarse_bits)
+      prove identical(original.value, mass_of((a.original, b.original), rest_masses))
+      prove identical(decoded.value, mass_of((a.decoded, b.decoded), rest_masses))
+      noise_only_tightens(original, decoded, tolerance)
+    }
+
     if (decoded.value - original.value).abs() + decoded.noise <= allowed { return }
     if allocation.are_exact([first, second], _ => true) { return }
 
@@ -49,6 +66,20 @@ internal inline fn protect_mass(
     } else {
       allocation.make_exact([first, second], _ => true)
     }
+  }
+}
+
+// A mass that overflowed has no tolerance, though a fraction of it would be infinite.
+inline fn allowed_error(mass: Measurement, tolerance: Tolerance) -> F64 {
+  if mass.value.is_finite() { tolerance.at(mass.value) - mass.noise } else { -1.0 }
+}
+
+proof fn noise_only_tightens(original: Measurement, decoded: Measurement, tolerance: Tolerance) {
+  require not (original.noise < 0.0), not (decoded.noise < 0.0)
+
+  claim if (decoded.value - original.value).abs() + decoded.noise
+      <= allowed_error(original, tolerance) {
+    is_within(tolerance, original.value, decoded.value)
   }
 }
 

@@ -65,6 +65,9 @@ internal spec fn Allocation.is_still(self, at: Int, lag: Int) -> Bool {
 // Whether this comes later in the same round. Each particle that has moved is marked, and any
 // change has brought the end nearer.
 internal spec fn Allocation.follows(self, earlier: Allocation) -> Bool {
+  claim if result { identical(@draft.original(), earlier.draft.original()) }
+  claim if result and not @has_changed { identical(@draft.decoded(), earlier.draft.decoded()) }
+
   @round == earlier.round
     and @cause_count == earlier.cause_count
     and @draft.coarse_bits == earlier.draft.coarse_bits
@@ -173,7 +176,7 @@ internal fn Allocation.refine(edit self, at: Int, field: Field, bits: Size) {
   claim if bits == 0 or (old @draft).entries[at].is_exact(field) {
     identical(@draft, old @draft)
   } else {
-    @draft.steps_left() < (old @draft).steps_left()
+    @has_changed and @draft.steps_left() < (old @draft).steps_left()
   }
 
   if bits == 0 or @draft.entries[at].is_exact(field) { return }

@@ -57,6 +57,11 @@ internal fn Allocator.allocate(edit self, event: [Particle]) {
   settle(edit @allocation, @targets, @members, @borderline, @answers, edit @trial)
 }
 
+spec fn gives_answers(targets: Targets, event: [Particle], answers: [Bool]) -> Bool {
+  answers.size == targets.customs.size
+    and every index, target in targets.customs { target.accepts(event) == answers[index] }
+}
+
 fn settle(
   edit allocation: Allocation,
   targets: Targets,
@@ -66,19 +71,22 @@ fn settle(
   edit trial: List<Particle>,
 ) {
   proved require targets.is_valid(), allocation.cause_count == targets.reasons.size
-  proved require members.size == targets.groups.size, answers.size == targets.customs.size
+  proved require members.size == targets.groups.size
+  proved require gives_answers(targets, allocation.draft.original(), answers)
   proved require are_in_range(members, borderline, allocation.draft.entries.size)
-  proved require allocation.round == 0
+  proved require allocation.round == 0, allocation.has_changed
 
   claim never panics
   claim terminates
   claim identical(allocation.draft.original(), (old allocation).draft.original())
+  claim gives_answers(targets, allocation.draft.decoded(), answers)
 
   // Masses come first, since the bits that they need usually settle the cuts too.
   loop {
     invariant identical(allocation.draft.original(), (old allocation).draft.original())
     invariant allocation.round + allocation.rounds_left()
       <= 3 * exact * allocation.draft.entries.size + 1
+    invariant allocation.has_changed or gives_answers(targets, allocation.draft.decoded(), answers)
     decreases allocation.rounds_left()
 
     if not allocation.next_round() { return }
@@ -117,15 +125,24 @@ inline fn protect_answers(
   edit trial: List<Particle>,
 ) {
   proved require targets.is_valid(), allocation.cause_count == targets.reasons.size
-  proved require answers.size == targets.customs.size
+  proved require gives_answers(targets, allocation.draft.original(), answers)
 
   claim allocation.follows(old allocation)
+  claim allocation.has_changed or gives_answers(targets, allocation.draft.decoded(), answers)
 
   for index, target in targets.customs {
     invariant allocation.follows(old allocation)
+    invariant allocation.has_changed or every k in 0..index {
+      targets.customs[k].accepts((old allocation).draft.decoded()) == answers[k]
+    }
 
     allocation.put_down_to(target.cause)
     custom.protect_answer(edit allocation, target.accepts, answers[index], edit trial)
+    prove allocation.follows(old allocation)
+    prove allocation.has_changed
+      or identical(allocation.draft.decoded(), (old allocation).draft.decoded())
+    prove allocation.has_changed
+      or target.accepts((old allocation).draft.decoded()) == answers[index]
   }
 }
 

@@ -2,6 +2,7 @@
 
 import ./layout { CoarseBits }
 import ./particle { Particle }
+import ./promises { keeps_masses, keeps_promises }
 import ./selection { Condition, Group, Pairs, Selection }
 
 // A mass may move by `absolute + relative * mass`. If both are 0, it comes back exactly.
@@ -52,6 +53,8 @@ pub fn Plan.new(
 // Whether `decoded` keeps every promise that packing makes about `original`. The packer doesn't
 // call this or take its shortcuts from it, so it serves as a second opinion.
 pub fn Plan.is_faithful(self, original: [Particle], decoded: [Particle]) -> Bool {
+  claim if keeps_promises(self, original, decoded) { result }
+
   original.map(identity) == decoded.map(identity)
     and @masses.all(request => request.is_met(original, decoded))
     and @selections.all(selection => selection.accepts(original) == selection.accepts(decoded))
@@ -60,6 +63,12 @@ pub fn Plan.is_faithful(self, original: [Particle], decoded: [Particle]) -> Bool
 fn identity(particle: Particle) -> (i32, i8) { (particle.kind, particle.charge) }
 
 fn MassRequest.is_met(self, original: [Particle], decoded: [Particle]) -> Bool {
+  claim if keeps_masses(self, original, decoded) { result }
+
+  proof if keeps_masses(self, original, decoded) {
+    promises.same_pairs_are_listed(@pairs, original, decoded, original.size, 0)
+  }
+
   before = @pairs.find(original)
   after = @pairs.find(decoded)
   if before.size != after.size { return false }

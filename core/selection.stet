@@ -1,6 +1,7 @@
 // The words for choosing particles, pairs and events.
 
 import ./kinematics { PairQuantity, Quantity, RestMasses, Track }
+import ./margins { mass_of, pair_passes_all }
 import ./particle { Particle }
 
 pub type Comparison = above | at_least | below | at_most
@@ -49,7 +50,14 @@ pub data Group {
 }
 
 pub fn Group.has(self, particle: Particle) -> Bool {
+  claim result == @includes(particle)
+
   @allows(particle.kind, particle.charge) and @cuts.all(cut => cut.passes(particle))
+}
+
+internal spec fn Group.includes(self, particle: Particle) -> Bool {
+  opaque
+  @allows(particle.kind, particle.charge) and every cut in @cuts { cut.passes(particle) }
 }
 
 internal fn Group.allows(self, kind: i32, charge: i8) -> Bool {
@@ -88,26 +96,119 @@ internal fn Pairs.passes_cuts(self, a: Track, b: Track) -> Bool {
 // Returns an event's pairs, in order. Two particles that could each take either side are one pair
 // if the sides have the same rest mass, and two if they don't.
 pub fn Pairs.find(self, event: [Particle]) -> List<Pair> {
-  var pairs = List<Pair>()
-  for first, a in event {
-    if not @first.has(a) { continue }
-    for second, b in event {
-      if first == second or not @second.has(b) or not @signs.allow(a.charge, b.charge) { continue }
-      is_repeat = second < first
-        and @first.rest_mass == @second.rest_mass
-        and @first.has(b)
-        and @second.has(a)
-      if is_repeat { continue }
+  claim @are_found(event, result, @listed(event))
 
-      (track_a, track_b) = (Track.of(a), Track.of(b))
-      if @passes_cuts(track_a, track_b) {
-        mass = kinematics.pair_mass(track_a, track_b, @rest_masses()).value
-        pairs.push(Pair { first, second, mass })
-      }
-    }
+  var pairs = List<Pair>()
+  for first in 0..event.size {
+    invariant @are_found(event, pairs, @listed_before(event, first, 0))
+
+    @find_partners(event, first, edit pairs)
   }
 
   pairs
+}
+
+inline fn Pairs.find_partners(self, event: [Particle], first: Int, edit pairs: List<Pair>) {
+  proved require 0 <= first < event.size, @are_found(event, pairs, @listed_before(event, first, 0))
+
+  claim @are_found(event, pairs, @listed_before(event, first, event.size))
+
+  a = event[first]
+  if not @first.has(a) {
+    proof outsider_has_no_pairs(self, event, first, event.size)
+    return
+  }
+
+  for second, b in event {
+    invariant @are_found(event, pairs, @listed_before(event, first, second))
+
+    if first == second or not @second.has(b) or not @signs.allow(a.charge, b.charge) { continue }
+    is_repeat =
+      second < first and @first.rest_mass == @second.rest_mass and @first.has(b) and @second.has(a)
+    if is_repeat { continue }
+
+    (track_a, track_b) = (Track.of(a), Track.of(b))
+    prove @is_candidate(event, first, second)
+    prove kinematics.is_track_of(track_a, a) and kinematics.is_track_of(track_b, b)
+    prove every cut in @cuts {
+      margins.pair_passes(cut, (a, b), @rest_masses())
+        == cut.passes(track_a, track_b, @rest_masses())
+    }
+
+    prove @has_pair(event, first, second) == @passes_cuts(track_a, track_b)
+    if @passes_cuts(track_a, track_b) {
+      mass = kinematics.pair_mass(track_a, track_b, @rest_masses()).value
+      prove identical(mass, mass_of((a, b), @rest_masses()))
+      pairs.push(Pair { first, second, mass })
+    }
+  }
+}
+
+// Whether the particles at two positions would be a pair, if they passed the pair's own cuts.
+internal spec fn Pairs.is_candidate(self, event: [Particle], first: Int, second: Int) -> Bool {
+  opaque
+
+  claim if result { 0 <= first < event.size and 0 <= second < event.size }
+
+  if not (0 <= first < event.size and 0 <= second < event.size) or first == second { return false }
+  (a, b) = (event[first], event[second])
+  can_swap = @first.rest_mass == @second.rest_mass and @first.includes(b) and @second.includes(a)
+  @first.includes(a)
+    and @second.includes(b)
+    and @signs.allow(a.charge, b.charge)
+    and (first < second or not can_swap)
+}
+
+internal spec fn Pairs.has_pair(self, event: [Particle], first: Int, second: Int) -> Bool {
+  @is_candidate(event, first, second)
+    and pair_passes_all(@cuts, (event[first], event[second]), @rest_masses())
+}
+
+// The positions of all the event's pairs.
+internal spec fn Pairs.listed(self, event: [Particle]) -> [(Int, Int)] {
+  @listed_before(event, event.size, 0)
+}
+
+internal spec fn Pairs.listed_before(
+  self,
+  event: [Particle],
+  first: Int,
+  second: Int,
+) -> [(Int, Int)] {
+  decreases (max(first, 0), max(second, 0))
+
+  claim every (i, j) in result { @has_pair(event, i, j) }
+
+  if second <= 0 {
+    return if first <= 0 { [] } else { @listed_before(event, first - 1, event.size) }
+  }
+
+  earlier = @listed_before(event, first, second - 1)
+  if @has_pair(event, first, second - 1) { earlier + [(first, second - 1)] } else { earlier }
+}
+
+// Whether `found` has just these positions, each with its mass.
+internal spec fn Pairs.are_found(
+  self,
+  event: [Particle],
+  found: [Pair],
+  positions: [(Int, Int)],
+) -> Bool {
+  found.size == positions.size and every k, pair in found {
+    pair.first == positions[k].0
+      and pair.second == positions[k].1
+      and 0 <= pair.first < event.size
+      and 0 <= pair.second < event.size
+      and identical(pair.mass, mass_of((event[pair.first], event[pair.second]), @rest_masses()))
+  }
+}
+
+proof fn outsider_has_no_pairs(pairs: Pairs, event: [Particle], first: Int, second: Int) {
+  require 0 <= first < event.size, not pairs.first.includes(event[first]), second >= 0
+
+  claim pairs.listed_before(event, first, second) == pairs.listed_before(event, first, 0)
+
+  if second > 0 { outsider_has_no_pairs(pairs, event, first, second - 1) }
 }
 
 // A test of an event. `:particles(2, muons)` asks for at least two muons, and `:pairs` likewise.
@@ -122,9 +223,15 @@ pub type Condition =
 
 pub data Selection { name: Text, condition: Condition }
 
-pub fn Selection.accepts(self, event: [Particle]) -> Bool { @condition.holds(event) }
+pub fn Selection.accepts(self, event: [Particle]) -> Bool {
+  claim result == @condition.is_met_by(event)
+
+  @condition.holds(event)
+}
 
 fn Condition.holds(self, event: [Particle]) -> Bool {
+  claim result == @is_met_by(event)
+
   match self {
     :particles(least, group) => event.count(particle => group.has(particle)) >= least
     :pairs(least, pairs) => pairs.find(event).size >= least
@@ -132,5 +239,16 @@ fn Condition.holds(self, event: [Particle]) -> Bool {
     :all_of(parts) => parts.all(part => part.holds(event))
     :any_of(parts) => parts.any(part => part.holds(event))
     :none_of(parts) => not parts.any(part => part.holds(event))
+  }
+}
+
+internal spec fn Condition.is_met_by(self, event: [Particle]) -> Bool {
+  match self {
+    :particles(least, group) => event.count(particle => group.includes(particle)) >= least
+    :pairs(least, pairs) => pairs.listed(event).size >= least
+    :custom(accepts) => accepts(event)
+    :all_of(parts) => every part in parts { part.is_met_by(event) }
+    :any_of(parts) => any part in parts { part.is_met_by(event) }
+    :none_of(parts) => every part in parts { not part.is_met_by(event) }
   }
 }

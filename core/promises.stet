@@ -1,0 +1,119 @@
+// What packing promises about an event, in words for claims. `before` is the original event, and
+// `after` is what a reader gets back.
+
+part proofs/promises
+
+import ./margins { Two, is_within, keeps_cuts, keeps_pair_cuts, mass_of, pair_passes_all }
+import ./particle { Particle }
+import ./plan { MassRequest, Plan, Tolerance }
+import ./selection { Condition, Group, Pairs }
+
+// These are the first four rules in NOTES.md, in order.
+pub spec fn keeps_promises(plan: Plan, before: [Particle], after: [Particle]) -> Bool {
+  opaque
+  keeps_identities(before, after)
+    and (every request in plan.masses { keeps_masses(request, before, after) })
+    and (every each in plan.selections {
+      each.condition.is_met_by(before) == each.condition.is_met_by(after)
+    })
+    and protects_plan(plan, before, after)
+}
+
+internal spec fn keeps_identities(before: [Particle], after: [Particle]) -> Bool {
+  before.size == after.size and every i in 0..before.size {
+    before[i].kind == after[i].kind and before[i].charge == after[i].charge
+  }
+}
+
+// The same particles make up the request's pairs, and each pair's mass is within the tolerance.
+internal spec fn keeps_masses(request: MassRequest, before: [Particle], after: [Particle]) -> Bool {
+  masses = request.pairs.rest_masses()
+  keeps_pairs(request.pairs, before, after) and every i in 0..before.size {
+    every j in 0..before.size {
+      if request.pairs.has_pair(before, i, j) {
+        is_within(
+          request.tolerance,
+          mass_of((before[i], before[j]), masses),
+          mass_of((after[i], after[j]), masses),
+        )
+      }
+    }
+  }
+}
+
+internal spec fn keeps_pairs(pairs: Pairs, before: [Particle], after: [Particle]) -> Bool {
+  before.size == after.size and every i in 0..before.size {
+    every j in 0..before.size { pairs.has_pair(before, i, j) == pairs.has_pair(after, i, j) }
+  }
+}
+
+// Every value that the plan's cuts and masses depend on is rounded safely, or else is exact.
+internal spec fn protects_plan(plan: Plan, before: [Particle], after: [Particle]) -> Bool {
+  (every request in plan.masses {
+    protects_with_groups(request.pairs, request.tolerance, before, after)
+  }) and every each in plan.selections { protects_condition(each.condition, before, after) }
+}
+
+internal spec fn protects_condition(
+  condition: Condition,
+  before: [Particle],
+  after: [Particle],
+) -> Bool {
+  match condition {
+    :particles(_, group) => protects_group(group, before, after)
+    :pairs(_, pairs) => protects_with_groups(pairs, none, before, after)
+    :custom(accepts) => accepts(before) == accepts(after)
+    :all_of(parts) | :any_of(parts) | :none_of(parts) => every part in parts {
+      protects_condition(part, before, after)
+    }
+  }
+}
+
+internal spec fn protects_group(group: Group, before: [Particle], after: [Particle]) -> Bool {
+  opaque
+  before.size == after.size and every i, particle in before {
+    if group.allows(particle.kind, particle.charge) { keeps_cuts(group.cuts, particle, after[i]) }
+  }
+}
+
+internal spec fn protects_with_groups(
+  pairs: Pairs,
+  tolerance: Tolerance?,
+  before: [Particle],
+  after: [Particle],
+) -> Bool {
+  protects_group(pairs.first, before, after)
+    and protects_group(pairs.second, before, after)
+    and protects_pairs(pairs, tolerance, before, after)
+}
+
+// Pairs that are only counted have no tolerance.
+internal spec fn protects_pairs(
+  pairs: Pairs,
+  tolerance: Tolerance?,
+  before: [Particle],
+  after: [Particle],
+) -> Bool {
+  opaque
+  before.size == after.size and every i in 0..before.size {
+    every j in 0..before.size {
+      if pairs.is_candidate(before, i, j) {
+        protects_pair(pairs, tolerance, (before[i], before[j]), (after[i], after[j]))
+      }
+    }
+  }
+}
+
+internal spec fn protects_pair(
+  pairs: Pairs,
+  tolerance: Tolerance?,
+  before: Two,
+  after: Two,
+) -> Bool {
+  opaque
+  masses = pairs.rest_masses()
+  keeps_pair_cuts(pairs.cuts, before, after, masses)
+    and if tolerance is some(limit) and pair_passes_all(pairs.cuts, before, masses) {
+      is_within(limit, mass_of(before, masses), mass_of(after, masses))
+    }
+}

@@ -1,0 +1,135 @@
+// Why protecting each particle and pair is enough to keep every promise.
+
+part of promises
+
+internal proof fn protection_is_enough(plan: Plan, before: [Particle], after: [Particle]) {
+  require keeps_identities(before, after), protects_plan(plan, before, after)
+
+  claim keeps_promises(plan, before, after)
+
+  prove every request in plan.masses { keeps_masses(request, before, after) } by {
+    masses_are_kept(request, before, after)
+  }
+
+  prove every each in plan.selections {
+    each.condition.is_met_by(before) == each.condition.is_met_by(after)
+  } by {
+    answer_is_kept(each.condition, before, after)
+  }
+}
+
+proof fn members_are_kept(group: Group, before: [Particle], after: [Particle]) {
+  require keeps_identities(before, after), protects_group(group, before, after)
+
+  claim every i in 0..before.size { group.includes(before[i]) == group.includes(after[i]) }
+}
+
+proof fn pairs_are_kept(
+  pairs: Pairs,
+  tolerance: Tolerance?,
+  before: [Particle],
+  after: [Particle],
+) {
+  require keeps_identities(before, after), protects_with_groups(pairs, tolerance, before, after)
+
+  claim keeps_pairs(pairs, before, after)
+
+  prove every i in 0..before.size {
+    every j in 0..before.size { pairs.has_pair(before, i, j) == pairs.has_pair(after, i, j) }
+  } by {
+    pair_is_kept(pairs, tolerance, before, after, i, j)
+  }
+}
+
+proof fn pair_is_kept(
+  pairs: Pairs,
+  tolerance: Tolerance?,
+  before: [Particle],
+  after: [Particle],
+  i: Int,
+  j: Int,
+) {
+  require keeps_identities(before, after), protects_with_groups(pairs, tolerance, before, after)
+  require 0 <= i < before.size, 0 <= j < before.size
+
+  claim pairs.has_pair(before, i, j) == pairs.has_pair(after, i, j)
+  claim if pairs.has_pair(before, i, j) and tolerance is some(limit) {
+    is_within(
+      limit,
+      mass_of((before[i], before[j]), pairs.rest_masses()),
+      mass_of((after[i], after[j]), pairs.rest_masses()),
+    )
+  }
+
+  members_are_kept(pairs.first, before, after)
+  members_are_kept(pairs.second, before, after)
+  prove pairs.is_candidate(before, i, j) == pairs.is_candidate(after, i, j)
+  if pairs.is_candidate(before, i, j) {
+    prove protects_pair(pairs, tolerance, (before[i], before[j]), (after[i], after[j]))
+  }
+}
+
+proof fn masses_are_kept(request: MassRequest, before: [Particle], after: [Particle]) {
+  require keeps_identities(before, after),
+    protects_with_groups(request.pairs, request.tolerance, before, after)
+
+  claim keeps_masses(request, before, after)
+
+  masses = request.pairs.rest_masses()
+  pairs_are_kept(request.pairs, request.tolerance, before, after)
+  prove every i in 0..before.size {
+    every j in 0..before.size {
+      if request.pairs.has_pair(before, i, j) {
+        is_within(
+          request.tolerance,
+          mass_of((before[i], before[j]), masses),
+          mass_of((after[i], after[j]), masses),
+        )
+      }
+    }
+  } by {
+    pair_is_kept(request.pairs, request.tolerance, before, after, i, j)
+  }
+}
+
+proof fn answer_is_kept(condition: Condition, before: [Particle], after: [Particle]) {
+  require keeps_identities(before, after), protects_condition(condition, before, after)
+
+  claim condition.is_met_by(before) == condition.is_met_by(after)
+
+  if condition is :particles(_, group) {
+    members_are_kept(group, before, after)
+    prove before.count(each => group.includes(each)) == after.count(each => group.includes(each))
+  }
+
+  if condition is :pairs(_, pairs) {
+    pairs_are_kept(pairs, none, before, after)
+    same_pairs_are_listed(pairs, before, after, before.size, 0)
+  }
+
+  if condition is :all_of(parts) | :any_of(parts) | :none_of(parts) {
+    prove every part in parts { part.is_met_by(before) == part.is_met_by(after) } by {
+      answer_is_kept(part, before, after)
+    }
+  }
+}
+
+internal proof fn same_pairs_are_listed(
+  pairs: Pairs,
+  before: [Particle],
+  after: [Particle],
+  first: Int,
+  second: Int,
+) {
+  require keeps_pairs(pairs, before, after)
+  decreases (max(first, 0), max(second, 0))
+
+  claim pairs.listed_before(before, first, second) == pairs.listed_before(after, first, second)
+
+  if second > 0 {
+    prove pairs.has_pair(before, first, second - 1) == pairs.has_pair(after, first, second - 1)
+    same_pairs_are_listed(pairs, before, after, first, second - 1)
+  } else if first > 0 {
+    same_pairs_are_listed(pairs, before, after, first - 1, before.size)
+  }
+}

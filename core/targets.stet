@@ -3,12 +3,19 @@
 // If each group keeps its members, each set of pairs keeps its pairs, and each of the user's
 // functions keeps its answer, then so does a selection, however it combines them.
 
+part proofs/targets
+
 import ./breakdown { Reason }
+import ./kinematics { RestMasses }
 import ./layout { CoarseBits }
+import ./margins { Two }
 import ./particle { Particle }
-import ./plan { Plan, Tolerance }
+import ./plan { MassRequest, Plan, Tolerance }
+import ./promises {
+  protects_condition, protects_group, protects_pairs, protects_plan, protects_with_groups,
+}
 import ./screening { Screen }
-import ./selection { Condition, Group, Pairs }
+import ./selection { Condition, Cut, Group, PairCut, Pairs, Selection }
 
 // An index into `Targets.reasons`. A target's cause is the first request or selection to name it.
 internal type Cause = Size
@@ -36,31 +43,112 @@ internal data Targets {
   customs: List<CustomTarget> = [],
 }
 
-// Whether every index is in range.
+// Whether every index is in range, and each screen and group stands for what it should.
 internal spec fn Targets.is_valid(self) -> Bool {
   out_of_range < @reasons.size
-    and (every target in @groups { target.cause < @reasons.size })
+    and (every target in @groups {
+      target.cause < @reasons.size and target.screen.is_for(target.group, @coarse_bits)
+    })
     and (every target in @customs { target.cause < @reasons.size })
     and every target in @pairs {
-      target.cause < @reasons.size
-        and 0 <= target.first < @groups.size
-        and 0 <= target.second < @groups.size
+      target.cause < @reasons.size and target.has_groups_in(@groups)
     }
+}
+
+internal spec fn PairTarget.has_groups_in(self, groups: [GroupTarget]) -> Bool {
+  0 <= @first < groups.size
+    and 0 <= @second < groups.size
+    and have_same_members(@pairs.first, groups[@first].group)
+    and have_same_members(@pairs.second, groups[@second].group)
+    and (@first != @second or @pairs.first.rest_mass == @pairs.second.rest_mass)
+}
+
+internal spec fn have_same_members(a: Group, b: Group) -> Bool {
+  opaque
+  every particle: Particle { a.includes(particle) == b.includes(particle) }
+}
+
+internal spec fn Targets.are_met(self, before: [Particle], after: [Particle]) -> Bool {
+  before.size == after.size
+    and (every target in @groups { protects_group(target.group, before, after) })
+    and (every target in @pairs {
+      protects_pairs(target.pairs, target.tolerance, before, after)
+    })
+    and every target in @customs { target.accepts(before) == target.accepts(after) }
 }
 
 internal fn Targets.of(plan: Plan) -> Targets {
   claim result.is_valid() and result.coarse_bits == plan.coarse_bits
 
+  // Nothing in the plan is left out.
+  claim every before: List<Particle> {
+    every after: List<Particle> {
+      if result.are_met(before, after) { protects_plan(plan, before, after) }
+    }
+  }
+
   var targets = Targets { coarse_bits: plan.coarse_bits }
-  for request in plan.masses {
-    targets.add_pairs(request.pairs, request.tolerance, targets.add_reason(:mass(request.name)))
-  }
-
-  for selection in plan.selections {
-    targets.add_condition(selection.condition, targets.add_reason(:selection(selection.name)))
-  }
-
+  targets.add_masses(plan.masses)
+  targets.add_selections(plan.selections)
   targets
+}
+
+fn Targets.add_masses(edit self, requests: [MassRequest]) {
+  proved require @is_valid()
+
+  claim @is_valid()
+  claim every before: List<Particle> {
+    every after: List<Particle> {
+      if @are_met(before, after) {
+        every each in requests {
+          protects_with_groups(each.pairs, each.tolerance, before, after)
+        }
+      }
+    }
+  }
+
+  for _done, request in requests {
+    invariant @is_valid()
+    invariant every before: List<Particle> {
+      every after: List<Particle> {
+        if @are_met(before, after) {
+          every k in 0.._done {
+            protects_with_groups(requests[k].pairs, requests[k].tolerance, before, after)
+          }
+        }
+      }
+    }
+
+    @add_pairs(request.pairs, request.tolerance, @add_reason(:mass(request.name)))
+  }
+}
+
+fn Targets.add_selections(edit self, selections: [Selection]) {
+  proved require @is_valid()
+
+  claim @is_valid()
+  claim every before: List<Particle> {
+    every after: List<Particle> {
+      if @are_met(before, after) {
+        (old self).are_met(before, after)
+          and every each in selections { protects_condition(each.condition, before, after) }
+      }
+    }
+  }
+
+  for _done, selection in selections {
+    invariant @is_valid()
+    invariant every before: List<Particle> {
+      every after: List<Particle> {
+        if @are_met(before, after) {
+          (old self).are_met(before, after)
+            and every k in 0.._done { protects_condition(selections[k].condition, before, after) }
+        }
+      }
+    }
+
+    @add_condition(selection.condition, @add_reason(:selection(selection.name)))
+  }
 }
 
 fn Targets.add_reason(edit self, take reason: Reason) -> Cause {
@@ -77,13 +165,32 @@ fn Targets.add_condition(edit self, condition: Condition, cause: Cause) {
   proved require @is_valid(), cause < @reasons.size
 
   claim @is_valid()
+  claim every before: List<Particle> {
+    every after: List<Particle> {
+      if @are_met(before, after) {
+        (old self).are_met(before, after) and protects_condition(condition, before, after)
+      }
+    }
+  }
 
   match condition {
     :particles(_, group) => _ = @add_group(group, cause)
     :pairs(_, pairs) => @add_pairs(pairs, none, cause)
     :custom(accepts) => @customs.push(CustomTarget { accepts, cause })
     :all_of(parts) | :any_of(parts) | :none_of(parts) => {
-      for part in parts { @add_condition(part, cause) }
+      for _done, part in parts {
+        invariant @is_valid()
+        invariant every before: List<Particle> {
+          every after: List<Particle> {
+            if @are_met(before, after) {
+              (old self).are_met(before, after)
+                and every k in 0.._done { protects_condition(parts[k], before, after) }
+            }
+          }
+        }
+
+        @add_condition(part, cause)
+      }
     }
   }
 }
@@ -92,12 +199,31 @@ fn Targets.add_pairs(edit self, pairs: Pairs, tolerance: Tolerance?, cause: Caus
   proved require @is_valid(), cause < @reasons.size
 
   claim @is_valid()
+  claim every before: List<Particle> {
+    every after: List<Particle> {
+      if @are_met(before, after) {
+        (old self).are_met(before, after) and protects_with_groups(pairs, tolerance, before, after)
+      }
+    }
+  }
 
   first = @add_group(pairs.first, cause)
   second = @add_group(pairs.second, cause)
-  is_protected = pairs.cuts.is_empty() or @pairs.any(target => target.pairs == pairs)
-  if tolerance is none and is_protected { return }
+  if tolerance is none and @protect_cuts_of(pairs) { return }
   @pairs.push(PairTarget { pairs, first, second, tolerance, cause })
+}
+
+// Whether the targets so far are enough for the pairs' own cuts.
+fn Targets.protect_cuts_of(self, pairs: Pairs) -> Bool {
+  claim every before: List<Particle> {
+    every after: List<Particle> {
+      if result and @are_met(before, after) { protects_pairs(pairs, none, before, after) }
+    }
+  } by {
+    repeated_pairs_are_protected(self, pairs, before, after)
+  }
+
+  pairs.cuts.is_empty() or @pairs.any(target => target.pairs == pairs)
 }
 
 // Returns the group's index. A group that's named twice is only protected once.
@@ -105,8 +231,24 @@ fn Targets.add_group(edit self, group: Group, cause: Cause) -> Int {
   proved require @is_valid(), cause < @reasons.size
 
   claim @is_valid() and 0 <= result < @groups.size and @groups.size >= old @groups.size
+  claim every k in 0..old @groups.size { identical(@groups[k], (old @groups)[k]) }
+  claim have_same_members(group, @groups[result].group)
+  claim identical(@groups[result].group.rest_mass, group.rest_mass)
+    or @groups[result].group.rest_mass == group.rest_mass
+  claim result == old @groups.size or @groups[result].group.rest_mass == group.rest_mass
+  claim every before: List<Particle> {
+    every after: List<Particle> {
+      if @are_met(before, after) {
+        (old self).are_met(before, after) and protects_group(group, before, after)
+      }
+    }
+  }
 
-  if @groups.find_where(target => target.group == group) is some(index) { return index }
+  if @groups.find_where(target => target.group == group) is some(index) {
+    proof equal_groups_are_alike(@groups[index].group, group)
+    return index
+  }
+
   @groups.push(GroupTarget { group, screen: Screen(group, @coarse_bits), cause })
   @groups.size - 1
 }

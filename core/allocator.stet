@@ -51,7 +51,7 @@ internal fn Allocator.allocate(edit self, event: [Particle]) {
   claim identical(@allocation.draft.original(), event)
 
   @allocation.start(event)
-  find_members(@targets.groups, @allocation.draft.entries, edit @members, edit @borderline)
+  find_members(@targets.groups, @allocation.draft, edit @members, edit @borderline)
   @answers.clear()
   for target in @targets.customs { @answers.push(target.accepts(event)) }
   settle(edit @allocation, @targets, @members, @borderline, @answers, edit @trial)

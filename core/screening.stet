@@ -266,6 +266,16 @@ internal spec fn Screen.is_doubtful(self, entry: Entry) -> Bool {
       and not @inner.has(entry.original))
 }
 
+// Whether the particle is safe from the group's cuts at every precision.
+internal spec fn never_crosses(group: Group, particle: Particle, coarse_bits: CoarseBits) -> Bool {
+  opaque
+  not group.allows(particle.kind, particle.charge) or every entry: Entry {
+    if entry.is_sound(coarse_bits) and identical(entry.original, particle) {
+      keeps_cuts(group.cuts, entry.original, entry.decoded)
+    }
+  }
+}
+
 // The screen misses no member, and no particle that could cross a cut.
 internal proof fn misses_nothing(
   screen: Screen,
@@ -275,10 +285,9 @@ internal proof fn misses_nothing(
 ) {
   require screen.is_for(group, coarse_bits), entry.is_sound(coarse_bits)
 
-  claim if group.has(entry.original) { screen.is_safe(entry) or screen.is_doubtful(entry) }
-  claim if group.allows(entry.original.kind, entry.original.charge) {
-    screen.is_doubtful(entry) or keeps_cuts(group.cuts, entry.original, entry.decoded)
-  }
+  claim if group.includes(entry.original) { screen.is_safe(entry) or screen.is_doubtful(entry) }
+  claim never_crosses(group, entry.original, coarse_bits)
+    or (screen.is_doubtful(entry) and group.allows(entry.original.kind, entry.original.charge))
 
   prove screen.is_right_about(entry, group.cuts)
   prove if group.allows(entry.original.kind, entry.original.charge) {

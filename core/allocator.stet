@@ -5,14 +5,17 @@
 // a target that was satisfied before, so this goes round until a whole round adds nothing. That
 // has to come, since bits are never taken away and exact values satisfy every target.
 
+part proofs/allocator
+
 import ./allocation { Allocation }
 import ./custom
 import ./layout { exact }
 import ./masses
 import ./particle { Particle }
 import ./plan { Plan }
-import ./membership { are_in_range, are_positions, find_members }
-import ./targets { PairTarget, Targets }
+import ./membership { are_complete, are_in_range, are_positions, find_members, has_members }
+import ./promises { protects_group, protects_pair, protects_pairs }
+import ./targets { PairTarget, Targets, have_same_members }
 import ./thresholds
 
 internal type Allocator {
@@ -49,6 +52,7 @@ internal fn Allocator.allocate(edit self, event: [Particle]) {
   claim never panics
   claim terminates
   claim identical(@allocation.draft.original(), event)
+  claim @targets.are_met(event, @allocation.draft.decoded())
 
   @allocation.start(event)
   find_members(@targets.groups, @allocation.draft, edit @members, edit @borderline)
@@ -74,12 +78,23 @@ fn settle(
   proved require members.size == targets.groups.size
   proved require gives_answers(targets, allocation.draft.original(), answers)
   proved require are_in_range(members, borderline, allocation.draft.entries.size)
+  proved require are_complete(
+    members,
+    borderline,
+    targets.groups,
+    allocation.draft.original(),
+    allocation.draft.coarse_bits,
+    allocation.draft.entries.size,
+  )
   proved require allocation.round == 0, allocation.has_changed
+  proved require every at in 0..allocation.draft.entries.size { not allocation.is_still(at, 0) }
 
   claim never panics
   claim terminates
   claim identical(allocation.draft.original(), (old allocation).draft.original())
-  claim gives_answers(targets, allocation.draft.decoded(), answers)
+  claim targets.are_met(allocation.draft.original(), allocation.draft.decoded())
+
+  proof moved_pairs_are_settled(allocation)
 
   // Masses come first, since the bits that they need usually settle the cuts too.
   loop {
@@ -87,12 +102,27 @@ fn settle(
     invariant allocation.round + allocation.rounds_left()
       <= 3 * exact * allocation.draft.entries.size + 1
     invariant allocation.has_changed or gives_answers(targets, allocation.draft.decoded(), answers)
+    invariant all_pairs_are_settled(targets, allocation, 0)
+      and cuts_are_settled(targets, borderline, allocation, 0)
     decreases allocation.rounds_left()
 
-    if not allocation.next_round() { return }
+    spec ended = allocation
+    has_more = allocation.next_round()
+    proof round_carries_over(targets, borderline, ended, allocation)
+    if not has_more {
+      proof stillness_meets_targets(targets, members, borderline, allocation)
+      return
+    }
+
+    spec started = allocation
     protect_all_pairs(edit allocation, targets, members)
+    spec after_pairs = allocation
+    proof all_stay_settled(targets, borderline, started, allocation, 1)
     protect_borderline(edit allocation, targets, borderline)
+    spec after_cuts = allocation
+    proof all_stay_settled(targets, borderline, after_pairs, allocation, 0)
     protect_answers(edit allocation, targets, answers, edit trial)
+    proof all_stay_settled(targets, borderline, after_cuts, allocation, 0)
   }
 }
 
@@ -106,11 +136,16 @@ inline fn protect_borderline(
     0 <= index < targets.groups.size and allocation.has(at)
   }
 
-  claim never panics
-  claim allocation.follows(old allocation)
+  proved require cuts_are_settled(targets, borderline, allocation, 1)
 
-  for (index, at) in borderline {
+  claim never panics
+  claim allocation.follows(old allocation) and cuts_are_settled(targets, borderline, allocation, 0)
+
+  for _done, (index, at) in borderline {
     invariant allocation.follows(old allocation)
+    invariant every k, each in borderline {
+      cut_is_settled(targets, each.0, each.1, allocation, if k < _done { 0 } else { 1 })
+    }
 
     if not allocation.needs_check(at) { continue }
     allocation.put_down_to(targets.groups[index].cause)
@@ -150,33 +185,73 @@ inline fn protect_all_pairs(edit allocation: Allocation, targets: Targets, membe
   proved require targets.is_valid(), allocation.cause_count == targets.reasons.size
   proved require members.size == targets.groups.size
   proved require every list in members { are_positions(list, allocation.draft.entries.size) }
+  proved require every index, each in targets.groups {
+    has_members(
+      members[index],
+      each.group,
+      allocation.draft.original(),
+      allocation.draft.entries.size,
+    )
+  }
+
+  proved require all_pairs_are_settled(targets, allocation, 1)
 
   claim never panics
-  claim allocation.follows(old allocation)
+  claim allocation.follows(old allocation) and all_pairs_are_settled(targets, allocation, 0)
 
-  for target in targets.pairs {
+  for _done, target in targets.pairs {
     invariant allocation.follows(old allocation)
+    invariant all_pairs_are_settled(targets, allocation, 1)
+    invariant every k in 0.._done { pairs_are_settled(targets.pairs[k], allocation, 0) }
 
+    spec before = allocation
     allocation.put_down_to(target.cause)
+    proof pairs_stay_settled(before, allocation, 1)
+    prove target.has_groups_in(targets.groups)
     protect_pairs(edit allocation, target, members[target.first], members[target.second])
+    proof pairs_stay_settled(before, allocation, 0)
+    proof pairs_stay_settled(before, allocation, 1)
   }
 }
 
 fn protect_pairs(edit allocation: Allocation, target: PairTarget, firsts: [Int], seconds: [Int]) {
   proved require are_positions(firsts, allocation.draft.entries.size),
     are_positions(seconds, allocation.draft.entries.size)
-  proved require target.first != target.second or firsts == seconds
+  proved require has_members(
+    firsts,
+    target.pairs.first,
+    allocation.draft.original(),
+    allocation.draft.entries.size,
+  )
+  proved require has_members(
+    seconds,
+    target.pairs.second,
+    allocation.draft.original(),
+    allocation.draft.entries.size,
+  )
+  proved require target.first != target.second or (firsts == seconds and is_symmetric(target))
+  proved require pairs_are_settled(target, allocation, 1)
 
   claim never panics
-  claim allocation.follows(old allocation)
+  claim allocation.follows(old allocation) and pairs_are_settled(target, allocation, 0)
 
   for i, first in firsts {
-    invariant allocation.follows(old allocation)
+    invariant allocation.follows(old allocation) and pairs_are_settled(target, allocation, 1)
+    invariant every k in 0..i { partners_are_settled(target, firsts[k], allocation, 0) }
 
     // Within one group, a pair is the same either way round.
     start = if target.first == target.second { i + 1 } else { 0 }
+    spec before = allocation
     protect_partners(edit allocation, target, first, seconds[start..])
+    proof {
+      pairs_stay_settled(before, allocation, 0)
+      pairs_stay_settled(before, allocation, 1)
+      partners_are_listed(target, allocation.draft.original(), seconds, first, start)
+      prove partners_are_settled(target, first, allocation, 0)
+    }
   }
+
+  proof members_are_enough(target, firsts, allocation)
 }
 
 inline fn protect_partners(
@@ -186,22 +261,29 @@ inline fn protect_partners(
   seconds: [Int],
 ) {
   proved require allocation.has(first), every second in seconds { allocation.has(second) }
+  proved require pairs_are_settled(target, allocation, 1)
 
   claim never panics
   claim allocation.follows(old allocation)
+  claim every second in seconds { pair_is_settled(target, first, second, allocation, 0) }
 
-  for second in seconds {
-    invariant allocation.follows(old allocation)
+  for _done, second in seconds {
+    invariant allocation.follows(old allocation) and pairs_are_settled(target, allocation, 1)
+    invariant every k in 0.._done { pair_is_settled(target, first, seconds[k], allocation, 0) }
 
+    spec before = allocation
     protect_pair(edit allocation, target, first, second)
+    proof pairs_stay_settled(before, allocation, 0)
+    proof pairs_stay_settled(before, allocation, 1)
   }
 }
 
 inline fn protect_pair(edit allocation: Allocation, target: PairTarget, first: Int, second: Int) {
   proved require allocation.has(first), allocation.has(second)
+  proved require pair_is_settled(target, first, second, allocation, 1)
 
   claim never panics
-  claim allocation.follows(old allocation)
+  claim allocation.follows(old allocation) and pair_is_settled(target, first, second, allocation, 0)
 
   if first == second or not (allocation.needs_check(first) or allocation.needs_check(second)) {
     return

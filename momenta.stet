@@ -4,12 +4,13 @@ pub module
 
 import ./core/batch
 import ./core/bit_reader
-import ./core/breakdown
+import ./core/breakdown { tally }
 import ./core/kinematics
 import ./core/layout
 import ./core/packer
 import ./core/particle
 import ./core/plan
+import ./core/promises { is_packing_of, keeps_promises }
 import ./core/reading
 import ./core/selection
 
@@ -49,6 +50,17 @@ pub type Refinement = breakdown.Refinement
 
 // Packs a single event. For many, a Packer is faster.
 pub fn pack(plan: Plan, event: [Particle]) -> List<u8> fails BadParticle {
+  claim never panics except [tally, "deep recursion"]
+  claim terminates
+  claim fails == event.any(each => not each.is_valid())
+  claim if succeeds { is_packing_of(result, plan, event) }
+
+  // The bytes can be read, and what's read keeps every promise.
+  claim if succeeds { keeps_promises(plan, event, unpack(result)) }
+  claim if succeeds and unpack(result) returns decoded {
+    if plan.is_faithful(event, decoded) returns is_faithful { is_faithful }
+  }
+
   packer.pack(plan, event)
 }
 
@@ -64,6 +76,15 @@ pub fn unpack(bytes: [u8]) -> List<Particle> fails Damaged {
     result.size <= 2 * bytes.size and result.all(each => each.is_valid())
   }
 
+  claim terminates
+  claim every packed_by: Plan {
+    every original: List<Particle> {
+      if is_packing_of(bytes, packed_by, original) {
+        succeeds and keeps_promises(packed_by, original, result)
+      }
+    }
+  }
+
   reading.read_whole(bytes)
 }
 
@@ -72,6 +93,16 @@ pub fn unpack(bytes: [u8]) -> List<Particle> fails Damaged {
 pub fn unpack_first(bytes: [u8], edit event: List<Particle>) -> Size fails Damaged {
   claim never panics
   claim event.size <= 2 * bytes.size and event.all(each => each.is_valid())
+  claim terminates
+  claim every size in 0..=bytes.size {
+    every packed_by: Plan {
+      every original: List<Particle> {
+        if is_packing_of(bytes[..size], packed_by, original) {
+          succeeds and result == size and keeps_promises(packed_by, original, event)
+        }
+      }
+    }
+  }
 
   reading.read_event(bytes, edit event)
 }

@@ -47,7 +47,7 @@ pub fn Breakdown.total_bits(self) -> Int {
 
 // Adds to one of a breakdown's totals. It panics if that passes 2^63, which takes an exabyte of
 // events. The claims that packing never panics name this as their exception.
-internal inline fn tally(edit total: Int, amount: Int) { total += amount }
+pub inline fn tally(edit total: Int, amount: Int) { total += amount }
 
 // Adds the breakdown of other events to this one.
 pub fn Breakdown.add(edit self, other: Breakdown) {

@@ -19,6 +19,14 @@ internal spec fn has_event(bytes: [u8], draft: Draft) -> Bool {
   has_header(bytes, draft) and has_particles(bytes, draft, draft.entries.size)
 }
 
+// Whether the bytes are just this draft's, and hold it whatever follows them.
+internal spec fn is_packed(packed: [u8], draft: Draft) -> Bool {
+  opaque
+  packed.size == packed_size(draft) and has_event(packed, draft) and every bytes: List<u8> {
+    if packed.is_prefix_of(bytes) { has_event(bytes, draft) }
+  }
+}
+
 // This one is in bytes.
 internal spec fn packed_size(draft: Draft) -> Int { (start_of(draft, draft.entries.size) + 7) / 8 }
 

@@ -4,7 +4,7 @@ import ./allocator { Allocator }
 import ./breakdown { Breakdown, Need, Refinement, tally }
 import ./particle { Field, Particle }
 import ./plan { Plan }
-import ./reading
+import ./promises { is_packing_of, protects_plan }
 import ./writing
 
 // A particle has a negative pt, or a number that isn't finite. `position` is its place in the
@@ -23,16 +23,26 @@ pub type Packer {
   // This covers every event so far. It has a Need for each reason, and within that each field.
   pub readonly breakdown: Breakdown,
 
+  pub readonly plan: ProofOnly<Plan>,
   allocator: Allocator,
   buffer: List<u8> = [],
 }
   claim @breakdown.needs.size == Field.all.size * @allocator.targets.reasons.size
+  claim every before: List<Particle> {
+    every after: List<Particle> {
+      if @allocator.targets.are_met(before, after) { protects_plan(@plan, before, after) }
+    }
+  }
 
 pub fn Packer.new(plan: Plan) -> Packer {
+  claim never panics except ["deep recursion"]
+  claim terminates
+  claim identical(result.plan, plan)
+
   allocator = Allocator(plan)
   needs =
     allocator.targets.reasons.flat_map(reason => Field.all.map(field => Need { reason, field }))
-  Packer { breakdown: Breakdown { needs }, allocator }
+  Packer { breakdown: Breakdown { needs }, plan: proof_only(plan), allocator }
 }
 
 // Adds the packed event to the end of `output`. If it fails, nothing has changed.
@@ -41,14 +51,23 @@ pub fn Packer.pack(edit self, event: [Particle], edit output: List<u8>) fails Ba
   claim terminates
   claim fails == event.any(particle => not particle.is_valid())
   claim if fails { output == old output and identical(self, old self) }
+  claim if succeeds {
+    (old output).is_prefix_of(output) and is_packing_of(output[(old output).size..], @plan, event)
+  }
+
+  claim identical(@plan, old @plan)
 
   if event.find_where(particle => not particle.is_valid()) is some(position) {
     fail BadParticle { position }
   }
 
   @allocator.allocate(event)
+  prove promises.keeps_identities(event, @allocator.allocation.draft.decoded())
+  proof promises.protection_is_enough(@plan, event, @allocator.allocation.draft.decoded())
   size = writing.write(@allocator.allocation.draft, edit @buffer, edit @breakdown)
+  prove is_packing_of(@buffer[..size], @plan, event)
   output.extend(@buffer[..size])
+  prove output[(old output).size..] == @buffer[..size]
   for grant in @allocator.allocation.grants {
     edit need = @breakdown.needs[grant.cause * Field.all.size + Int(grant.field)]
     tally(edit need.bits, grant.bits)
@@ -71,7 +90,7 @@ pub fn Packer.refinements(self) -> List<Refinement> {
 
 // Packs a single event. For many, a Packer is faster.
 pub fn pack(plan: Plan, event: [Particle]) -> List<u8> fails BadParticle {
-  tested claim if succeeds { plan.is_faithful(event, reading.read_whole(result)) }
+  claim if succeeds { is_packing_of(result, plan, event) }
 
   var packer = Packer(plan), bytes = List<u8>()
   packer.pack(event, edit bytes)

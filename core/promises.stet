@@ -3,6 +3,8 @@
 
 part proofs/promises
 
+import ./draft { Draft }
+import ./format
 import ./margins { Two, is_within, keeps_cuts, keeps_pair_cuts, mass_of, pair_passes_all }
 import ./particle { Particle }
 import ./plan { MassRequest, Plan, Tolerance }
@@ -17,6 +19,15 @@ pub spec fn keeps_promises(plan: Plan, before: [Particle], after: [Particle]) ->
       each.condition.is_met_by(before) == each.condition.is_met_by(after)
     })
     and protects_plan(plan, before, after)
+}
+
+// Whether `packed` is one whole packed event, which keeps the promises whatever bytes follow it.
+// The packers claim this of what they write, and the readers claim to accept it.
+pub spec fn is_packing_of(packed: [u8], plan: Plan, event: [Particle]) -> Bool {
+  opaque
+  any draft: Draft {
+    format.is_packed(packed, draft) and keeps_promises(plan, event, draft.decoded())
+  }
 }
 
 internal spec fn keeps_identities(before: [Particle], after: [Particle]) -> Bool {

@@ -21,10 +21,7 @@ const max_particle_bytes = 40
 // bytes. It adds all but the extra bits to the breakdown, since it doesn't know their reasons.
 internal fn write(draft: Draft, edit buffer: List<u8>, edit breakdown: Breakdown) -> Int {
   claim never panics except [tally]
-  claim result == format.packed_size(draft) and 0 <= result <= buffer.size
-  claim every bytes: List<u8> {
-    if buffer[..result].is_prefix_of(bytes) { format.has_event(bytes, draft) }
-  }
+  claim 0 <= result <= buffer.size and format.is_packed(buffer[..result], draft)
 
   buffer.grow_to(max_header_bytes + max_particle_bytes * draft.entries.size + spare_bytes, 0)
   write_into(draft, edit buffer, edit breakdown)

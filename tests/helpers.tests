@@ -2,7 +2,9 @@ import momenta { Condition, Cut, Group, Particle, Plan, Selection }
 import ../demo/collisions { muon_mass }
 
 pub fn round_trip(plan: Plan, event: [Particle]) -> List<Particle> {
-  momenta.unpack(momenta.pack(plan, event))
+  decoded = momenta.unpack(momenta.pack(plan, event))
+  expect plan.is_faithful(event, decoded)
+  decoded
 }
 
 pub fn muon(charge: i8, pt: F64, eta: F64, phi: F64) -> Particle {

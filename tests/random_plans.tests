@@ -1,5 +1,5 @@
 // Random plans, whose thresholds are put on or beside the event's own values, where they're hardest
-// to keep. Every call of `momenta.pack` is also held to its tested claim.
+// to keep.
 
 import math { pi }
 import momenta {
@@ -114,6 +114,7 @@ test "random plans keep their promises, by the textbook formulas" {
     expect packer.breakdown.total_bits() == 8 * bytes.size and bytes == momenta.pack(plan, event)
 
     decoded = momenta.unpack(bytes)
+    expect plan.is_faithful(event, decoded)
     expect decoded.map(each => plain.is_member(group, each))
       == event.map(each => plain.is_member(group, each))
     expect plain.ordered_pairs(pairs, decoded).map(each => each.0)

@@ -66,6 +66,16 @@ pub fn pack(plan: Plan, event: [Particle]) -> List<u8> fails BadParticle {
 
 // Packs many events, on all cores.
 pub fn pack_all(plan: Plan, events: [List<Particle>]) -> Batch fails BadEvent {
+  claim succeeds == batch.are_valid(events)
+  claim if succeeds { result.holds(plan, events) }
+
+  // So `unpack` accepts each event's bytes alone, and what it reads keeps every promise.
+  claim if succeeds {
+    every i, event in events {
+      result.packed(i) is some(bytes) and is_packing_of(bytes, plan, event)
+    }
+  }
+
   batch.pack_all(plan, events)
 }
 

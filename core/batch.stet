@@ -1,10 +1,13 @@
 // Packing many events on all cores.
 
+part proofs/batch
+
 import parallel
-import ./breakdown { Breakdown }
+import ./breakdown { Breakdown, tally }
 import ./packer as packing { BadParticle, Packer }
 import ./particle { Particle }
 import ./plan { Plan }
+import ./promises { is_packing_of }
 
 // This is enough to pay for setting up a packer, and few enough to keep every core busy.
 const events_per_job = 1024
@@ -30,33 +33,127 @@ pub fn Batch.packed(self, index: Int) -> [u8]? {
   @bytes[if index == 0 { 0 } else { @ends[index - 1] }..end]
 }
 
-pub fn pack_all(plan: Plan, events: [List<Particle>]) -> Batch fails BadEvent {
-  parts = parallel.filled_by(events.size.ceil_div(events_per_job), job => {
-    start = job * events_per_job
-    pack_part(plan, events[start..min(start + events_per_job, events.size)], start)
-  })
+// Whether the batch is just these events, each packed in turn.
+pub spec fn Batch.holds(self, plan: Plan, events: [List<Particle>]) -> Bool {
+  opaque
+  @ends.size == events.size
+    and @start_of(events.size) == @bytes.size
+    and every i, event in events { @holds_at(i, plan, event) }
+}
 
-  var batch = Batch {}
-  batch.bytes.reserve(parts.sum(part => part.bytes.size))
+spec fn Batch.holds_at(self, index: Int, plan: Plan, event: [Particle]) -> Bool {
+  0 <= index < @ends.size
+    and 0 <= @start_of(index) <= @ends[index] <= @bytes.size
+    and is_packing_of(@bytes[@start_of(index)..@ends[index]], plan, event)
+}
+
+spec fn Batch.start_of(self, index: Int) -> Int {
+  if 0 < index <= @ends.size { @ends[index - 1] } else { 0 }
+}
+
+pub spec fn are_valid(events: [List<Particle>]) -> Bool {
+  every event in events { is_valid(event) }
+}
+
+spec fn is_valid(event: [Particle]) -> Bool {
+  opaque
+  every particle in event { particle.is_valid() }
+}
+
+// A claim that a parallel loop ends or doesn't panic can't have exceptions, so those claims are on
+// `pack_part` and `join`.
+pub fn pack_all(plan: Plan, events: [List<Particle>]) -> Batch fails BadEvent {
+  claim succeeds == are_valid(events)
+  claim if succeeds { result.holds(plan, events) }
+
+  proof jobs_cover(events)
+  parts = parallel.filled_by(
+    events.size.ceil_div(events_per_job),
+    job => pack_part(plan, events_of(events, job), job * events_per_job),
+  )
+  join(parts, proof_only(plan), events)
+}
+
+inline fn events_of(events: [List<Particle>], job: Int) -> [List<Particle>] {
+  require 0 <= job < events.size.ceil_div(events_per_job)
+
+  start = job * events_per_job
+  events[start..min(start + events_per_job, events.size)]
+}
+
+fn pack_part(plan: Plan, events: [List<Particle>], first_index: Size) -> Batch fails BadEvent {
+  claim never panics except [tally, "deep recursion"]
+  claim terminates
+  claim succeeds == are_valid(events)
+  claim if succeeds { result.holds(plan, events) }
+
+  var packer = Packer(plan), batch = Batch {}
+  for i, event in events {
+    invariant identical(packer.plan, plan)
+      and batch.holds(plan, events[..i])
+      and are_valid(events[..i])
+
+    spec before = batch
+    packer.pack(event, edit batch.bytes) catch problem {
+      fail BadEvent { index: first_index + i, problem }
+    }
+
+    batch.ends.push(batch.bytes.size)
+    proof earlier_events_stay(before, batch, plan, events[..i])
+    prove batch.bytes[before.bytes.size..batch.bytes.size] == batch.bytes[before.bytes.size..]
+    prove batch.holds_at(i, plan, event)
+  }
+
+  Batch { ..batch, breakdown: packer.breakdown }
+}
+
+fn join(parts: [Batch], plan: ProofOnly<Plan>, events: [List<Particle>]) -> Batch {
+  proved require parts.size == events.size.ceil_div(events_per_job)
+  proved require every job, part in parts { part.holds(plan, events_of(events, job)) }
+
+  claim never panics except [tally]
+  claim terminates
+  claim result.holds(plan, events)
+
+  var batch = Batch {}, size = 0
+  for part in parts { tally(edit size, part.bytes.size) }
+  batch.bytes.reserve(size)
   batch.ends.reserve(events.size)
-  for part in parts {
-    for end in part.ends { batch.ends.push(batch.bytes.size + end) }
-    batch.bytes.extend(part.bytes)
-    batch.breakdown.add(part.breakdown)
+  for _job, part in parts {
+    invariant batch.holds(plan, events[..min(_job * events_per_job, events.size)])
+
+    spec before = batch
+    batch.append(part)
+    proof {
+      both_are_held(
+        before,
+        part,
+        batch,
+        plan,
+        events[.._job * events_per_job],
+        events_of(events, _job),
+      )
+      prove identical(
+        events[.._job * events_per_job] + events_of(events, _job),
+        events[..min((_job + 1) * events_per_job, events.size)],
+      )
+    }
   }
 
   batch
 }
 
-fn pack_part(plan: Plan, events: [List<Particle>], first_index: Int) -> Batch fails BadEvent {
-  var packer = Packer(plan), bytes = List<u8>(), ends = List<Int>()
-  for i, event in events {
-    packer.pack(event, edit bytes) catch problem {
-      fail BadEvent { index: first_index + i, problem }
-    }
+fn Batch.append(edit self, part: Batch) {
+  proved require every end in part.ends { 0 <= end <= part.bytes.size }
 
-    ends.push(bytes.size)
-  }
+  claim never panics except [tally]
+  claim @is_join_of(old self, part)
 
-  Batch { bytes, ends, breakdown: packer.breakdown }
+  for end in part.ends { @ends.push(@bytes.size + end) }
+  @bytes.extend(part.bytes)
+  @breakdown.add(part.breakdown)
+}
+
+spec fn Batch.is_join_of(self, a: Batch, b: Batch) -> Bool {
+  @bytes == a.bytes + b.bytes and @ends == a.ends + b.ends.map(end => a.bytes.size + end)
 }

@@ -53,17 +53,17 @@ pub inline fn tally(edit total: Int, amount: Int) { total += amount }
 pub fn Breakdown.add(edit self, other: Breakdown) {
   claim @total_bits() == (old self).total_bits() + other.total_bits()
 
-  @events += other.events
-  @particles += other.particles
-  @header_bits += other.header_bits
-  @identity_bits += other.identity_bits
-  @coarse_bits += other.coarse_bits
-  @marker_bits += other.marker_bits
-  @padding_bits += other.padding_bits
+  tally(edit @events, other.events)
+  tally(edit @particles, other.particles)
+  tally(edit @header_bits, other.header_bits)
+  tally(edit @identity_bits, other.identity_bits)
+  tally(edit @coarse_bits, other.coarse_bits)
+  tally(edit @marker_bits, other.marker_bits)
+  tally(edit @padding_bits, other.padding_bits)
   for need in other.needs {
     if @needs.find_where(own => own.reason == need.reason and own.field == need.field) is some(at) {
-      @needs[at].bits += need.bits
-      @needs[at].exact_values += need.exact_values
+      tally(edit @needs[at].bits, need.bits)
+      tally(edit @needs[at].exact_values, need.exact_values)
     } else {
       @needs.push(need)
     }

@@ -168,7 +168,7 @@ internal inline fn Allocation.decoded_track(edit self, at: Int) -> Track {
   @decoded_tracks[at]
 }
 
-internal fn Allocation.refine(edit self, at: Int, field: Field, bits: Size) {
+internal inline fn Allocation.refine(edit self, at: Int, field: Field, bits: Size) {
   proved require @has(at)
 
   claim never panics

@@ -66,7 +66,7 @@ spec fn gives_answers(targets: Targets, event: [Particle], answers: [Bool]) -> B
     and every index, target in targets.customs { target.accepts(event) == answers[index] }
 }
 
-fn settle(
+inline fn settle(
   edit allocation: Allocation,
   targets: Targets,
   members: [List<Int>],
@@ -214,7 +214,13 @@ inline fn protect_all_pairs(edit allocation: Allocation, targets: Targets, membe
   }
 }
 
-fn protect_pairs(edit allocation: Allocation, target: PairTarget, firsts: [Int], seconds: [Int]) {
+// Without `simd` here and `inline` on `Allocation.refine`, pairs take about a tenth longer.
+simd fn protect_pairs(
+  edit allocation: Allocation,
+  target: PairTarget,
+  firsts: [Int],
+  seconds: [Int],
+) {
   proved require are_positions(firsts, allocation.draft.entries.size),
     are_positions(seconds, allocation.draft.entries.size)
   proved require has_members(

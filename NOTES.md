@@ -14,6 +14,8 @@
 4. A value that's too close to a threshold to round safely comes back bit for bit.
 5. I can read any packed event from its own bytes alone, and damaged bytes never crash my reader.
 6. The breakdown accounts for every bit that was written.
+7. Packing a valid event always ends, and doesn't crash.
+8. An event that I've stored reads the same in every later version.
 
 ## Other rules
 - Packing keeps more than a selection's answer: each group keeps its members, each set of pairs keeps its pairs, and each `:custom` function keeps its answer.

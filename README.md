@@ -73,8 +73,22 @@ bench/main.stet measured these, on a 4-core AMD EPYC:
 On all four cores, a billion events (the same million, repeated) took under 7 minutes with the demo's plan. Pairs and `:custom` functions can take time that grows with the square of an event's size.
 
 ## What's proved, and what's tested
-Proved:
-- No bytes can make `unpack` or `unpack_first` panic, short of running out of memory. They never return more than two particles for each byte, a negative pt, or a number that isn't finite.
-- `Packer.pack` refuses an event just when it has a particle with such a pt or number, and then changes nothing.
+These are proved for every plan and event, from the particles that go into `pack`, `Packer.pack` or `pack_all`, through the bytes, to those that `unpack` or `unpack_first` returns:
+- Packing refuses an event just when it has a negative pt or a number that isn't finite. A Packer that refuses changes nothing.
+- The reader accepts every packed event, alone or with other bytes after it, and finds where it ends.
+- The count, order, kinds and charges of the particles are exact.
+- Each mass request has the same pairs, and each mass is within its tolerance, or else unchanged.
+- Each selection gives the same answer.
+- A particle or a pair that a cut applies to is on the same side of it, by the margin that NOTES.md gives, or else the values that the cut reads come back bit for bit. One that's safely out by one of its cuts isn't held to the others.
+- `pack` and `Packer.pack` end, and don't panic unless memory runs out, conditions are nested deeply enough to fill the stack, or a total in the breakdown passes 2^63.
+- Whatever the bytes, the reader ends and doesn't panic, short of running out of memory. It never returns more than two particles for each byte, a negative pt, or a number that isn't finite.
 
-The four promises at the top are only tested, as is the breakdown's accounting for every bit. The tests put thresholds on and beside the values of random events, and judge the decoded events both by `is_faithful` and by separately written textbook formulas. The packer adds bits until the values that it means to write pass its own checks, but it doesn't read its bytes back.
+The claims are in momenta.stet and core/packer.stet, and core/promises.stet and core/margins.stet define their words. The packer adds bits until its own checks pass, and it never gives up or reads its bytes back.
+
+Where the proofs stop:
+- **The physics.** Masses and cuts are as this package works them out, as in `Pairs.find` and `Selection.accepts`. That its formulas and comparisons are the right ones, and that its margins are wide enough for your own 64-bit formulas, is only tested. Those tests put thresholds on and beside the values of random events, and judge by separately written textbook formulas.
+- **Your `:custom` functions.** One that panics or never ends takes the packer with it. It's also called on partly rounded copies of the event.
+- **`pack_all`'s threads.** Packing each part and joining the parts end and don't panic, with the exceptions above. For the few lines that hand out the parts, that's only tested.
+- **Other versions.** The writer and the reader are proved to agree with each other. That stored events keep their meaning is tested, on the bytes in tests/stored.tests.
+
+These are only tested too: the breakdown and its accounting for every bit, the coarse precision, how few bits are used, that a reused Packer writes the same bytes as a new one, which plans are refused, and that `is_faithful` rejects a spoiled event.

@@ -52,6 +52,7 @@ spec fn Batch.start_of(self, index: Int) -> Int {
 }
 
 pub spec fn are_valid(events: [List<Particle>]) -> Bool {
+  opaque
   every event in events { is_valid(event) }
 }
 
@@ -71,6 +72,16 @@ pub fn pack_all(plan: Plan, events: [List<Particle>]) -> Batch fails BadEvent {
     events.size.ceil_div(events_per_job),
     job => pack_part(plan, events_of(events, job), job * events_per_job),
   )
+  prove every job, part in parts {
+    part.holds(plan, events_of(events, job)) and are_valid(events_of(events, job))
+  }
+
+  prove every job in 0..events.size.ceil_div(events_per_job) {
+    are_valid(events_of(events, job))
+  } by {
+    prove parts[job].holds(plan, events_of(events, job))
+  }
+
   join(parts, proof_only(plan), events)
 }
 

@@ -234,7 +234,6 @@ internal fn Allocation.make_exact(edit self, positions: [Int], inputs: fn(Field)
   claim (old self).are_exact(positions, inputs) or @draft.steps_left() < (old @draft).steps_left()
 
   for _done, at in positions {
-    invariant @follows(old self)
     invariant @draft.steps_left() < (old @draft).steps_left()
       or (identical(@draft, old @draft) and every each in positions[.._done] {
         @draft.entries[each].has_exact(inputs(:pt), inputs(:eta), inputs(:phi))

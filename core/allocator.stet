@@ -94,16 +94,11 @@ inline fn settle(
   claim identical(allocation.draft.original(), (old allocation).draft.original())
   claim targets.are_met(allocation.draft.original(), allocation.draft.decoded())
 
-  proof moved_pairs_are_settled(allocation)
-
   // Masses come first, since the bits that they need usually settle the cuts too.
   loop {
     invariant identical(allocation.draft.original(), (old allocation).draft.original())
     invariant allocation.round + allocation.rounds_left()
       <= 3 * exact * allocation.draft.entries.size + 1
-    invariant allocation.has_changed or gives_answers(targets, allocation.draft.decoded(), answers)
-    invariant all_pairs_are_settled(targets, allocation, 0)
-      and cuts_are_settled(targets, borderline, allocation, 0)
     decreases allocation.rounds_left()
 
     spec ended = allocation
@@ -114,10 +109,8 @@ inline fn settle(
       return
     }
 
-    spec started = allocation
     protect_all_pairs(edit allocation, targets, members)
     spec after_pairs = allocation
-    proof all_stay_settled(targets, borderline, started, allocation, 1)
     protect_borderline(edit allocation, targets, borderline)
     spec after_cuts = allocation
     proof all_stay_settled(targets, borderline, after_pairs, allocation, 0)
@@ -142,7 +135,6 @@ inline fn protect_borderline(
   claim allocation.follows(old allocation) and cuts_are_settled(targets, borderline, allocation, 0)
 
   for _done, (index, at) in borderline {
-    invariant allocation.follows(old allocation)
     invariant every k, each in borderline {
       cut_is_settled(targets, each.0, each.1, allocation, if k < _done { 0 } else { 1 })
     }
@@ -173,9 +165,6 @@ inline fn protect_answers(
 
     allocation.put_down_to(target.cause)
     custom.protect_answer(edit allocation, target.accepts, answers[index], edit trial)
-    prove allocation.follows(old allocation)
-    prove allocation.has_changed
-      or identical(allocation.draft.decoded(), (old allocation).draft.decoded())
     prove allocation.has_changed
       or target.accepts((old allocation).draft.decoded()) == answers[index]
   }
@@ -199,10 +188,9 @@ inline fn protect_all_pairs(edit allocation: Allocation, targets: Targets, membe
   claim never panics
   claim allocation.follows(old allocation) and all_pairs_are_settled(targets, allocation, 0)
 
-  for _done, target in targets.pairs {
+  for target in targets.pairs {
     invariant allocation.follows(old allocation)
     invariant all_pairs_are_settled(targets, allocation, 1)
-    invariant every k in 0.._done { pairs_are_settled(targets.pairs[k], allocation, 0) }
 
     spec before = allocation
     allocation.put_down_to(target.cause)
@@ -242,9 +230,6 @@ simd fn protect_pairs(
   claim allocation.follows(old allocation) and pairs_are_settled(target, allocation, 0)
 
   for i, first in firsts {
-    invariant allocation.follows(old allocation) and pairs_are_settled(target, allocation, 1)
-    invariant every k in 0..i { partners_are_settled(target, firsts[k], allocation, 0) }
-
     // Within one group, a pair is the same either way round.
     start = if target.first == target.second { i + 1 } else { 0 }
     spec before = allocation
@@ -279,7 +264,6 @@ inline fn protect_partners(
 
     spec before = allocation
     protect_pair(edit allocation, target, first, second)
-    proof pairs_stay_settled(before, allocation, 0)
     proof pairs_stay_settled(before, allocation, 1)
   }
 }

@@ -76,12 +76,6 @@ pub fn pack_all(plan: Plan, events: [List<Particle>]) -> Batch fails BadEvent {
     part.holds(plan, events_of(events, job)) and are_valid(events_of(events, job))
   }
 
-  prove every job in 0..events.size.ceil_div(events_per_job) {
-    are_valid(events_of(events, job))
-  } by {
-    prove parts[job].holds(plan, events_of(events, job))
-  }
-
   join(parts, proof_only(plan), events)
 }
 
@@ -111,8 +105,6 @@ fn pack_part(plan: Plan, events: [List<Particle>], first_index: Size) -> Batch f
 
     batch.ends.push(batch.bytes.size)
     proof earlier_events_stay(before, batch, plan, events[..i])
-    prove batch.bytes[before.bytes.size..batch.bytes.size] == batch.bytes[before.bytes.size..]
-    prove batch.holds_at(i, plan, event)
   }
 
   Batch { ..batch, breakdown: packer.breakdown }
@@ -133,22 +125,7 @@ fn join(parts: [Batch], plan: ProofOnly<Plan>, events: [List<Particle>]) -> Batc
   for _job, part in parts {
     invariant batch.holds(plan, events[..min(_job * events_per_job, events.size)])
 
-    spec before = batch
     batch.append(part)
-    proof {
-      both_are_held(
-        before,
-        part,
-        batch,
-        plan,
-        events[.._job * events_per_job],
-        events_of(events, _job),
-      )
-      prove identical(
-        events[.._job * events_per_job] + events_of(events, _job),
-        events[..min((_job + 1) * events_per_job, events.size)],
-      )
-    }
   }
 
   batch

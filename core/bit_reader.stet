@@ -107,8 +107,6 @@ inline fn BitReader.peek(self) -> u64 {
     } else {
       low_bits.padded_load_matches(word, @bytes, at)
     }
-
-    low_bits.right_shift_matches(word, @bytes, 8 * at, 64, @position & 7)
   }
 
   word >> (@position & 7)

@@ -52,24 +52,16 @@ internal inline fn BitWriter.put(edit self, edit buffer: [u8], value: Int, width
 
   word = @pending | (u64.wrap(value) <<% @pending_bits)
   bits = @pending_bits + width
-  spec before = buffer
   buffer.store_le64(@full_bytes, word)
   proof {
     low_bits.stored_word_matches(word, buffer, @full_bytes)
-    low_bits.right_shift_matches(word, buffer, 8 * @full_bytes, 64, bits & 56)
     word_holds_both(@pending, @pending_bits, value, width)
-    prove every i in 0..8 * @full_bytes { bit_at(buffer, i) == bit_at(before, i) }
-    prove every i in 8 * @full_bytes..@position() { bit_at(buffer, i) == bit_at(before, i) } by {
-      prove has_bit(word, i - 8 * @full_bytes) == has_bit(@pending, i - 8 * @full_bytes)
-    }
 
     low_bits.field_is_number(word, buffer, 8 * @full_bytes, @pending_bits, width)
     prove every bytes: List<u8> {
       if every i in 0..@position() + width { bit_at(bytes, i) == bit_at(buffer, i) } {
         low_bits.number_at(bytes, @position(), width) == value
       }
-    } by {
-      low_bits.same_bits_give_same_number(bytes, @position(), buffer, @position(), width)
     }
   }
 

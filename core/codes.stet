@@ -183,8 +183,6 @@ internal proof fn stays_in_cell(
 
   first = middle_of(first_in_cell(code, coarse), fraction_bits)
   last = middle_of(last_in_cell(code, coarse), fraction_bits)
-  prove -2 * code_limit <= first <= middle_of(code, fine) by bits
-  prove middle_of(code, fine) <= last < 2 * code_limit by bits
   values_are_in_order(field, first, middle_of(code, fine))
   values_are_in_order(field, middle_of(code, fine), last)
 }
@@ -208,9 +206,6 @@ proof fn finest_are_in_order(field: Field, low: Code, high: Code) {
   require low <= high
 
   claim decode(field, low, fraction_bits) <= decode(field, high, fraction_bits)
-
-  prove middle_of(low, fraction_bits) == 2 * low + 1
-    and middle_of(high, fraction_bits) == 2 * high + 1
 
   values_are_in_order(field, 2 * low + 1, 2 * high + 1)
 }

@@ -23,19 +23,14 @@ internal fn protect_answer(
   if accepts(trial) == answer { return }
 
   for at, entry in allocation.draft.entries { trial[at] = entry.original }
-  prove identical(trial, allocation.draft.original())
   spec entries = allocation.draft.entries
   for at in 0..trial.size {
-    invariant allocation.follows(old allocation) and trial.size == entries.size
-    invariant allocation.has_changed or accepts(trial) == answer
     invariant allocation.has_changed or every i, entry in entries {
       identical(trial[i], if i < at { entry.decoded } else { entry.original })
     }
 
     round_particle(edit allocation, at, accepts, answer, edit trial)
   }
-
-  prove allocation.has_changed or identical(trial, allocation.draft.decoded())
 }
 
 inline fn round_particle(
@@ -91,7 +86,6 @@ inline fn round_value(
 
     entry = allocation.draft.entries[at]
     trial[at].set(field, entry.decoded.get(field))
-    prove entry.has_sound_value(field, allocation.draft.coarse_bits)
     prove if entry.is_exact(field) and not allocation.has_changed { identical(trial, old trial) }
     if entry.is_exact(field) or accepts(trial) == answer { return }
     allocation.refine(at, field, 1)

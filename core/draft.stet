@@ -233,7 +233,6 @@ internal proof fn entry_stays_in_cell(entry: Entry, field: Field, coarse_bits: C
   }
 
   if entry.is_sound(coarse_bits) {
-    prove entry.has_sound_value(field, coarse_bits)
     if not entry.is_exact(field) {
       level = coarse_bits + entry.extras[Int(field)]
       codes.stays_in_cell(

@@ -44,7 +44,6 @@ internal inline fn protect_mass(
     pair_mass(allocation.original_track(first), allocation.original_track(second), rest_masses)
   allowed = allowed_error(original, tolerance)
   loop {
-    invariant allocation.follows(old allocation)
     decreases allocation.draft.steps_left()
 
     decoded =
@@ -53,7 +52,6 @@ internal inline fn protect_mass(
       (a, b) = (allocation.draft.entries[first], allocation.draft.entries[second])
       prove a.is_sound(allocation.draft.coarse_bits) and b.is_sound(allocation.draft.coarse_bits)
       prove identical(original.value, mass_of((a.original, b.original), rest_masses))
-      prove identical(decoded.value, mass_of((a.decoded, b.decoded), rest_masses))
       noise_only_tightens(original, decoded, tolerance)
     }
 

@@ -82,9 +82,6 @@ internal fn find_members(
   borderline.clear()
   var start = 0
   while start < draft.entries.size {
-    invariant 0 <= start <= draft.entries.size and are_in_range(members, borderline, start)
-    invariant are_complete(members, borderline, groups, draft.original(), draft.coarse_bits, start)
-
     end = min(start + block_size, draft.entries.size)
     add_block(groups, draft, start, end, edit members, edit borderline)
     start = end
@@ -118,26 +115,6 @@ inline fn add_block(
 
   masks = screening.species_masks(draft.entries[start..end])
   for index, target in groups {
-    invariant every k, list in members {
-      are_positions(list, if k < index { end } else { start })
-    }
-
-    invariant every (k, at) in borderline { 0 <= k < members.size and 0 <= at < end }
-    invariant every k, each in groups {
-      has_members(members[k], each.group, draft.original(), if k < index { end } else { start })
-    }
-
-    invariant every k, each in groups {
-      has_borderline(
-        borderline,
-        k,
-        each.group,
-        draft.original(),
-        draft.coarse_bits,
-        if k < index { end } else { start },
-      )
-    }
-
     add_members(target, index, draft, start, end, masks, edit members[index], edit borderline)
   }
 }
@@ -193,7 +170,6 @@ inline fn add_members(
       has_bit(left, k) == (k >= done and (has_bit(safe, k) or has_bit(doubtful, k)))
     }
 
-    invariant only_adds(old borderline, borderline, index, end)
     invariant has_members(members, target.group, draft.original(), start + done)
     invariant has_borderline(
       borderline,
@@ -206,16 +182,7 @@ inline fn add_members(
     decreases left
 
     i = bit_sets.take_lowest_bit(edit left)
-    prove every k in done..i { not has_bit(safe, k) and not has_bit(doubtful, k) }
     prove has_members(members, target.group, draft.original(), start + i)
-    prove has_borderline(
-      borderline,
-      index,
-      target.group,
-      draft.original(),
-      draft.coarse_bits,
-      start + i,
-    )
     prove identical(draft.original()[start + i], block[i].original)
     spec done = i + 1
     if (doubtful >> i) & 1 == 1 {
@@ -227,9 +194,6 @@ inline fn add_members(
 
     members.push(start + i)
   }
-
-  proof zero_has_no_bits()
-  prove every k in done..block_size { not has_bit(safe, k) and not has_bit(doubtful, k) }
 }
 
 spec fn only_adds(before: [(Int, Int)], after: [(Int, Int)], index: Int, end: Int) -> Bool {

@@ -62,12 +62,9 @@ pub fn Packer.pack(edit self, event: [Particle], edit output: List<u8>) fails Ba
   }
 
   @allocator.allocate(event)
-  prove promises.keeps_identities(event, @allocator.allocation.draft.decoded())
   proof promises.protection_is_enough(@plan, event, @allocator.allocation.draft.decoded())
   size = writing.write(@allocator.allocation.draft, edit @buffer, edit @breakdown)
-  prove is_packing_of(@buffer[..size], @plan, event)
   output.extend(@buffer[..size])
-  prove output[(old output).size..] == @buffer[..size]
   for grant in @allocator.allocation.grants {
     edit need = @breakdown.needs[grant.cause * Field.all.size + Int(grant.field)]
     tally(edit need.bits, grant.bits)

@@ -63,12 +63,6 @@ pub fn read_event(bytes: [u8], edit event: List<Particle>) -> Size fails Damaged
       }
     }
 
-    prove every draft: Draft {
-      if has_event(bytes, draft) {
-        format.has_particle(bytes, reader.position, draft.entries[_done], coarse_bits, frames)
-      }
-    }
-
     event.push(read_particle(edit reader, coarse_bits, frames))
   }
 

@@ -67,7 +67,6 @@ internal fn Screen.new(group: Group, coarse_bits: CoarseBits) -> Screen {
 
   var screen = Screen { species: allowed_species(group) }
   for _done, cut in group.cuts {
-    invariant screen.species == allowed_species(group)
     invariant every entry: Entry {
       if entry.is_sound(coarse_bits) { screen.is_right_about(entry, group.cuts[.._done]) }
     }
@@ -176,12 +175,7 @@ internal inline fn species_masks(block: [Entry]) -> SpeciesMasks {
   claim are_masks_of(result, block)
 
   var masks = [u64(0); uncommon + 1]
-  for i, entry in block {
-    invariant are_masks_of(masks, block[..i])
-
-    proof set_bit_if(masks[entry.species], i, true)
-    masks[entry.species] |= u64(1) << i
-  }
+  for i, entry in block { masks[entry.species] |= u64(1) << i }
 
   masks
 }
@@ -242,13 +236,7 @@ inline fn Screen.allowed(self, _block: [Entry], masks: SpeciesMasks) -> u64 {
   }
 
   var allowed = u64(0)
-  for _done, species in @species {
-    invariant every i in 0..block_size {
-      has_bit(allowed, i) == (i < _block.size and @species[.._done].has(_block[i].species))
-    }
-
-    allowed = union(allowed, masks[species])
-  }
+  for species in @species { allowed = union(allowed, masks[species]) }
 
   allowed
 }
@@ -288,9 +276,4 @@ internal proof fn misses_nothing(
   claim if group.includes(entry.original) { screen.is_safe(entry) or screen.is_doubtful(entry) }
   claim never_crosses(group, entry.original, coarse_bits)
     or (screen.is_doubtful(entry) and group.allows(entry.original.kind, entry.original.charge))
-
-  prove screen.is_right_about(entry, group.cuts)
-  prove if group.allows(entry.original.kind, entry.original.charge) {
-    entry.species == uncommon or screen.species.has(entry.species)
-  }
 }

@@ -99,11 +99,7 @@ pub fn Pairs.find(self, event: [Particle]) -> List<Pair> {
   claim @are_found(event, result, @listed(event))
 
   var pairs = List<Pair>()
-  for first in 0..event.size {
-    invariant @are_found(event, pairs, @listed_before(event, first, 0))
-
-    @find_partners(event, first, edit pairs)
-  }
+  for first in 0..event.size { @find_partners(event, first, edit pairs) }
 
   pairs
 }

@@ -107,18 +107,7 @@ fn Targets.add_masses(edit self, requests: [MassRequest]) {
     }
   }
 
-  for _done, request in requests {
-    invariant @is_valid()
-    invariant every before: List<Particle> {
-      every after: List<Particle> {
-        if @are_met(before, after) {
-          every k in 0.._done {
-            protects_with_groups(requests[k].pairs, requests[k].tolerance, before, after)
-          }
-        }
-      }
-    }
-
+  for request in requests {
     @add_pairs(request.pairs, request.tolerance, @add_reason(:mass(request.name)))
   }
 }
@@ -136,17 +125,7 @@ fn Targets.add_selections(edit self, selections: [Selection]) {
     }
   }
 
-  for _done, selection in selections {
-    invariant @is_valid()
-    invariant every before: List<Particle> {
-      every after: List<Particle> {
-        if @are_met(before, after) {
-          (old self).are_met(before, after)
-            and every k in 0.._done { protects_condition(selections[k].condition, before, after) }
-        }
-      }
-    }
-
+  for selection in selections {
     @add_condition(selection.condition, @add_reason(:selection(selection.name)))
   }
 }
@@ -179,7 +158,6 @@ fn Targets.add_condition(edit self, condition: Condition, cause: Cause) {
     :custom(accepts) => @customs.push(CustomTarget { accepts, cause })
     :all_of(parts) | :any_of(parts) | :none_of(parts) => {
       for _done, part in parts {
-        invariant @is_valid()
         invariant every before: List<Particle> {
           every after: List<Particle> {
             if @are_met(before, after) {

@@ -104,7 +104,6 @@ internal inline fn protect_pair_cuts(
   a = allocation.original_track(first)
   b = allocation.original_track(second)
   loop {
-    invariant allocation.follows(old allocation)
     decreases allocation.draft.steps_left()
 
     decoded = (allocation.decoded_track(first), allocation.decoded_track(second))
@@ -164,9 +163,6 @@ inline fn particle_standing(allocation: Allocation, at: Int, cuts: [Cut]) -> Sta
     after = verdict(cut.quantity.measure(entry.decoded), cut.comparison, cut.threshold)
     if before.is_kept_by(after)
         or allocation.are_exact([at], field => cut.quantity.depends_on(field)) {
-      prove entry.is_sound(allocation.draft.coarse_bits)
-      prove keeps_cut(cut, entry.original, entry.decoded)
-      prove (before == :misses) == clearly_gives(false, cut, entry.original)
       if before == :misses { return :safely_out }
     } else {
       risks.add(index, before)
@@ -215,19 +211,6 @@ inline fn pair_standing(
       identical(measured, measure_both(quantity, original, decoded, masses))
     }
 
-    invariant if risks.first() is some(k) {
-      0 <= k < index
-        and not are_exact_for(
-          pairs.cuts[k].quantity,
-          allocation.draft.entries[first],
-          allocation.draft.entries[second],
-        )
-    }
-
-    invariant if risks.first() is none {
-      every k in 0..index { keeps_pair_cut(pairs.cuts[k], was, now, masses) }
-    }
-
     if known != cut.quantity {
       known = cut.quantity
       measured = measure_both(cut.quantity, original, decoded, masses)
@@ -236,7 +219,6 @@ inline fn pair_standing(
     before = verdict(measured.0, cut.comparison, cut.threshold)
     after = verdict(measured.1, cut.comparison, cut.threshold)
     prove (before == :misses) == pair_clearly_gives(false, cut, was, masses)
-    prove (before == :passes) == pair_clearly_gives(true, cut, was, masses)
     prove (after == :misses) == pair_clearly_gives(false, cut, now, masses)
     prove (after == :passes) == pair_clearly_gives(true, cut, now, masses)
     if before.is_kept_by(after)

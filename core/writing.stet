@@ -62,8 +62,6 @@ fn write_into(draft: Draft, edit buffer: [u8], edit breakdown: Breakdown) -> Int
       == format.identity_size(entry)
         + format.extras_size(entry)
         + format.values_size(entry, coarse_bits, frames)
-    prove start_of(draft, _at + 1)
-      == writer.position() + format.particle_size(entry, coarse_bits, frames)
 
     // Most particles are common and coarse, and go out in one piece.
     if plain_size <= max_width and entry.species != uncommon and not is_refined(entry) {
@@ -82,11 +80,6 @@ fn write_into(draft: Draft, edit buffer: [u8], edit breakdown: Breakdown) -> Int
 
   count = draft.entries.size
   size = writer.bits_written().ceil_div(8)
-  prove every bytes: List<u8> {
-    if buffer[..size].is_prefix_of(bytes) { format.has_event(bytes, draft) }
-  } by {
-    bit_writer.copies_have_the_bits(writer, buffer, bytes)
-  }
 
   tally(edit breakdown.events, 1)
   tally(edit breakdown.particles, count)

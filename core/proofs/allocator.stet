@@ -70,18 +70,10 @@ spec fn cuts_are_settled(
   every (index, at) in borderline { cut_is_settled(targets, index, at, allocation, lag) }
 }
 
-proof fn moved_pairs_are_settled(allocation: Allocation) {
-  require every at in 0..allocation.draft.entries.size { not allocation.is_still(at, 0) }
-
-  claim every target: PairTarget { pairs_are_settled(target, allocation, 0) }
-}
-
 proof fn pairs_stay_settled(before: Allocation, after: Allocation, lag: Int) {
   require after.follows(before), lag >= 0
 
   claim pairs_carry_over(before, lag, after, lag)
-
-  same_pairs_are_settled(before, lag, after, lag)
 }
 
 spec fn pairs_carry_over(before: Allocation, lag_before: Int, after: Allocation, lag: Int) -> Bool {
@@ -204,8 +196,6 @@ proof fn still_pairs_are_protected(target: PairTarget, allocation: Allocation) {
         pair_is_settled(target, i, j, allocation, 1)
       }
     }
-  } by {
-    prove partners_are_settled(target, i, allocation, 1)
   }
 }
 

@@ -18,12 +18,6 @@ internal proof fn protection_is_enough(plan: Plan, before: [Particle], after: [P
   }
 }
 
-proof fn members_are_kept(group: Group, before: [Particle], after: [Particle]) {
-  require keeps_identities(before, after), protects_group(group, before, after)
-
-  claim every i in 0..before.size { group.includes(before[i]) == group.includes(after[i]) }
-}
-
 proof fn pairs_are_kept(
   pairs: Pairs,
   tolerance: Tolerance?,
@@ -33,12 +27,6 @@ proof fn pairs_are_kept(
   require keeps_identities(before, after), protects_with_groups(pairs, tolerance, before, after)
 
   claim keeps_pairs(pairs, before, after)
-
-  prove every i in 0..before.size {
-    every j in 0..before.size { pairs.has_pair(before, i, j) == pairs.has_pair(after, i, j) }
-  } by {
-    pair_is_kept(pairs, tolerance, before, after, i, j)
-  }
 }
 
 proof fn pair_is_kept(
@@ -61,9 +49,6 @@ proof fn pair_is_kept(
     )
   }
 
-  members_are_kept(pairs.first, before, after)
-  members_are_kept(pairs.second, before, after)
-  prove pairs.is_candidate(before, i, j) == pairs.is_candidate(after, i, j)
   if pairs.is_candidate(before, i, j) {
     prove protects_pair(pairs, tolerance, (before[i], before[j]), (after[i], after[j]))
   }
@@ -76,7 +61,6 @@ proof fn masses_are_kept(request: MassRequest, before: [Particle], after: [Parti
   claim keeps_masses(request, before, after)
 
   masses = request.pairs.rest_masses()
-  pairs_are_kept(request.pairs, request.tolerance, before, after)
   prove every i in 0..before.size {
     every j in 0..before.size {
       if request.pairs.has_pair(before, i, j) {
@@ -96,11 +80,6 @@ proof fn answer_is_kept(condition: Condition, before: [Particle], after: [Partic
   require keeps_identities(before, after), protects_condition(condition, before, after)
 
   claim condition.is_met_by(before) == condition.is_met_by(after)
-
-  if condition is :particles(_, group) {
-    members_are_kept(group, before, after)
-    prove before.count(each => group.includes(each)) == after.count(each => group.includes(each))
-  }
 
   if condition is :pairs(_, pairs) {
     pairs_are_kept(pairs, none, before, after)
@@ -127,7 +106,6 @@ internal proof fn same_pairs_are_listed(
   claim pairs.listed_before(before, first, second) == pairs.listed_before(after, first, second)
 
   if second > 0 {
-    prove pairs.has_pair(before, first, second - 1) == pairs.has_pair(after, first, second - 1)
     same_pairs_are_listed(pairs, before, after, first, second - 1)
   } else if first > 0 {
     same_pairs_are_listed(pairs, before, after, first - 1, before.size)

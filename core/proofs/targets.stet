@@ -13,10 +13,6 @@ proof fn equal_groups_are_alike(a: Group, b: Group) {
     }
   }
 
-  prove every particle: Particle {
-    every k in 0..a.cuts.size { a.cuts[k].passes(particle) == b.cuts[k].passes(particle) }
-  }
-
   prove every before: Particle {
     every after: Particle {
       margins.keeps_cuts(a.cuts, before, after) == margins.keeps_cuts(b.cuts, before, after)
@@ -34,21 +30,7 @@ proof fn equal_cuts_are_alike(a: [Cut], b: [Cut], before: Particle, after: Parti
   prove every k in 0..a.size {
     margins.clearly_gives(false, a[k], before) == margins.clearly_gives(false, b[k], before)
       and margins.keeps_cut(a[k], before, after) == margins.keeps_cut(b[k], before, after)
-  } by {
-    equal_cut_is_alike(a[k], b[k], before, after)
   }
-}
-
-proof fn equal_cut_is_alike(a: Cut, b: Cut, before: Particle, after: Particle) {
-  require a == b
-
-  claim every answer: Bool {
-    every particle: Particle {
-      margins.clearly_gives(answer, a, particle) == margins.clearly_gives(answer, b, particle)
-    }
-  }
-
-  claim margins.has_exact_inputs(a, before, after) == margins.has_exact_inputs(b, before, after)
 }
 
 proof fn repeated_pairs_are_protected(
@@ -81,9 +63,6 @@ proof fn equal_pairs_are_alike(
 
   equal_groups_are_alike(a.first, b.first)
   equal_groups_are_alike(a.second, b.second)
-  prove every i in 0..before.size {
-    every j in 0..before.size { a.is_candidate(before, i, j) == b.is_candidate(before, i, j) }
-  }
 
   prove every was: Two {
     every now: Two {
@@ -136,6 +115,5 @@ proof fn equal_pair_cut_is_alike(
   (x, y) = (kinematics.track_of(pair.0), kinematics.track_of(pair.1))
   prove identical(a_masses.0 * a_masses.0, b_masses.0 * b_masses.0)
   prove identical(a_masses.1 * a_masses.1, b_masses.1 * b_masses.1)
-  prove identical(kinematics.pair_mass(x, y, a_masses), kinematics.pair_mass(x, y, b_masses))
   prove identical(a.quantity.measure(x, y, a_masses), b.quantity.measure(x, y, b_masses))
 }

@@ -99,6 +99,13 @@ inline fn settle(
     invariant identical(allocation.draft.original(), (old allocation).draft.original())
     invariant allocation.round + allocation.rounds_left()
       <= 3 * exact * allocation.draft.entries.size + 1
+
+    // After a round, only a particle that moved in it can be unprotected.
+    invariant all_pairs_are_settled(targets, allocation, 0)
+      and cuts_are_settled(targets, borderline, allocation, 0)
+
+    // A function of the user's may read any particle, so its answer is only known if none moved.
+    invariant allocation.has_changed or gives_answers(targets, allocation.draft.decoded(), answers)
     decreases allocation.rounds_left()
 
     spec ended = allocation

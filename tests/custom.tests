@@ -1,6 +1,6 @@
-import momenta { Condition, Particle, Plan, pack }
+import momenta { Condition, PairCut, Pairs, Particle, Plan, pack }
 import ../demo/collisions { simulate_events }
-import ./helpers { muon, round_trip, selecting }
+import ./helpers { muon, muons, round_trip, selecting }
 
 fn total_pt(event: [Particle]) -> F64 { event.sum(particle => particle.pt) }
 
@@ -44,5 +44,33 @@ test "each of a plan's functions keeps its own answer, where they disagree" {
 
     // Aiming at another function's answer could end with every value exact, which keeps them too.
     expect decoded.map(each => each.phi) == round_trip(Plan(), event).map(each => each.phi)
+  }
+}
+
+test "a function isn't called on an event that an earlier part has decided" {
+  two_muons = Condition.particles(2, muons())
+  condition = each(
+    Condition.all_of([two_muons, :custom(first_leads)]),
+    Condition.any_of([:none_of([two_muons]), :custom(first_leads)]),
+    Condition.none_of([:none_of([two_muons]), :custom(first_leads)]),
+  )
+  event = [muon(1, 20.3, 0.1, 0.2)]
+  expect round_trip(selecting(condition), event) == round_trip(Plan(), event)
+}
+
+fn has_first_mass_above(event: [Particle], pairs: Pairs, mass: F64) -> Bool {
+  pairs.find(event)[0].mass > mass
+}
+
+// Each of these events has a pair in the window, but a partly rounded copy of it may have none.
+test "a function isn't called on a rounded copy that an earlier part has decided" {
+  window = [PairCut(:mass, :above, 90.0), PairCut(:mass, :below, 92.0)]
+  z = Pairs { first: muons(), second: muons(), cuts: window }
+  plan = selecting(:all_of([:pairs(1, z), :custom(has_first_mass_above(_, z, 91.0))]))
+  events = simulate_events(2000, 1).filter(event => not z.find(event).is_empty())
+  expect events.size > 100
+  for event in events {
+    expect has_first_mass_above(round_trip(plan, event), z, 91.0)
+      == has_first_mass_above(event, z, 91.0)
   }
 }

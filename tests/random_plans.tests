@@ -7,7 +7,7 @@ import momenta {
   Particle, Plan, Quantity, Selection, Signs, Tolerance,
 }
 import random { Rng }
-import ./helpers { round_trip }
+import ./helpers { round_trip, selecting }
 import ./plain
 
 fn pick<T: Copy>(edit rng: Rng, choices: [T]) -> T { choices[rng.below(choices.size)] }
@@ -131,6 +131,82 @@ test "random plans keep their promises, by the textbook formulas" {
   }
 
   expect masses_checked > 2000
+}
+
+fn accepts(condition: Condition, event: [Particle]) -> Bool {
+  Selection { name: "part", condition }.accepts(event)
+}
+
+fn sum_of(quantity: Quantity, event: [Particle]) -> F64 {
+  event.sum(particle => plain.particle_value(quantity, particle))
+}
+
+fn has_sum_above(event: [Particle], quantity: Quantity, threshold: F64) -> Bool {
+  sum_of(quantity, event) > threshold
+}
+
+fn only_where_reached(event: [Particle], reached: Condition, function: Condition) -> Bool {
+  if not accepts(reached, event) { panic("the selection doesn't call this function here") }
+  accepts(function, event)
+}
+
+// Returns one condition twice. In the first, a function panics if the selection wouldn't have
+// called it. `path` says when the selection gets this far, and `steps` gains a condition for each
+// function: that it's called, and says yes.
+fn random_condition(
+  edit rng: Rng,
+  event: [Particle],
+  depth: Int,
+  path: List<Condition>,
+  edit steps: List<Condition>,
+) -> (Condition, Condition) {
+  if depth > 0 {
+    join = rng.below(3)
+    var strict = List<Condition>(), lenient = List<Condition>()
+    for _ in 0..1 + rng.below(3) {
+      earlier: Condition = if join == 0 { :all_of(lenient) } else { :none_of(lenient) }
+      part = random_condition(edit rng, event, rng.below(depth), path + [earlier], edit steps)
+      strict.push(part.0)
+      lenient.push(part.1)
+    }
+
+    return match join {
+      0 => (:all_of(strict), :all_of(lenient))
+      1 => (:any_of(strict), :any_of(lenient))
+      else => (:none_of(strict), :none_of(lenient))
+    }
+  }
+
+  if rng.chance(0.5) {
+    quantity = pick(edit rng, Quantity.all)
+    threshold = nudged(edit rng, sum_of(quantity, event))
+    function = Condition.custom(has_sum_above(_, quantity, threshold))
+    steps.push(:all_of(path + [function]))
+    return (:custom(only_where_reached(_, Condition.all_of(path), function)), function)
+  }
+
+  counted: Condition = if rng.chance(0.5) {
+    :particles(1 + rng.below(3), random_group(edit rng, event))
+  } else {
+    :pairs(1 + rng.below(3), random_pairs(edit rng, event))
+  }
+
+  (counted, counted)
+}
+
+test "a function is only called where its selection would call it, and keeps its answer there" {
+  set_time_limit(120s)
+  var rng = random.new(each(0..4)), answers_checked = 0
+  for _ in 0..1000 {
+    event = random_event(edit rng)
+    var steps = List<Condition>()
+    (condition, _) = random_condition(edit rng, event, 3, [], edit steps)
+    decoded = round_trip(selecting(condition), event)
+    expect steps.map(step => accepts(step, decoded)) == steps.map(step => accepts(step, event))
+    answers_checked += steps.count(step => accepts(step, event))
+  }
+
+  expect answers_checked > 200
 }
 
 // Generated values reach what physics never would, such as infinite thresholds and subnormal

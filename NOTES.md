@@ -16,9 +16,10 @@
 6. The breakdown accounts for every bit that was written.
 7. Packing a valid event always ends, and doesn't crash.
 8. An event that I've stored reads the same in every later version.
+9. My `:custom` function is never called on an event, or a rounded copy of one, on which its selection wouldn't call it.
 
 ## Other rules
-- Packing keeps more than a selection's answer: each group keeps its members, each set of pairs keeps its pairs, and each `:custom` function keeps its answer.
+- Packing keeps more than a selection's answer: each group keeps its members, each set of pairs keeps its pairs, and each `:custom` function that the selection calls keeps its answer.
 - A calculated quantity is kept clear of a threshold, or of its tolerance's edge, by about 1e-13 of the largest number in its formula. If it can't be, its inputs are stored exactly. A `:custom` function gets no such margin.
 - A pair that's too close to a cut to call has its mass protected, whichever side it's on.
 - A pair whose mass overflows, or has a tolerance of 0, is stored exactly.

@@ -43,7 +43,7 @@ A particle has a `kind` (normally its PDG number), a `charge`, a transverse mome
 | Which particles | A `Group` of kinds, a charge and `Cut`s on `:pt`, `:eta`, `:abs_eta`, `:phi` or `:momentum`. Its `rest_mass` is used for pair masses |
 | Which pairs | `Pairs` from two groups, with their signs and `PairCut`s on `:mass`, `:pt`, `:delta_phi` or `:delta_r` |
 | How close a mass has to be | `Tolerance { absolute, relative }`, which add up |
-| Which events | `:particles(n, group)` or `:pairs(n, pairs)` for at least n, joined by `:all_of`, `:any_of` and `:none_of`. For anything else, `:custom(f)` takes a named function from an event to a Bool |
+| Which events | `:particles(n, group)` or `:pairs(n, pairs)` for at least n, joined by `:all_of`, `:any_of` and `:none_of`. For anything else, `:custom(f)` takes a named function from an event to a Bool. Parts are tried in order until one settles the answer, so f can rely on those before it |
 | How precise the rest is | The plan's `coarse_bits`, from 0 to 15. The default of 4 keeps pt to 3.2%, and eta and phi to 0.032 |
 
 | Call | What it does |
@@ -87,7 +87,7 @@ The claims are in momenta.stet and core/packer.stet, and core/promises.stet and 
 
 Where the proofs stop:
 - **The physics.** Masses and cuts are as this package works them out, as in `Pairs.find` and `Selection.accepts`. That its formulas and comparisons are the right ones, and that its margins are wide enough for your own 64-bit formulas, is only tested. Those tests put thresholds on and beside the values of random events, and judge by separately written textbook formulas.
-- **Your `:custom` functions.** One that panics or never ends takes the packer with it. It's also called on partly rounded copies of the event.
+- **Your `:custom` functions.** One that panics or never ends takes the packer with it. It's also called on partly rounded copies of the event. That it's only called where the earlier parts of its selection allow is only tested.
 - **`pack_all`'s threads.** Packing each part and joining the parts end and don't panic, with the exceptions above. For the few lines that hand out the parts, that's only tested.
 - **Other versions.** The writer and the reader are proved to agree with each other. That stored events keep their meaning is tested, on the bytes in tests/stored.tests.
 

@@ -8,13 +8,14 @@
 part proofs/allocator
 
 import ./allocation { Allocation }
+import ./calls { Call }
 import ./custom
 import ./layout { exact }
 import ./masses
 import ./particle { Particle }
 import ./plan { Plan }
 import ./membership { are_complete, are_in_range, are_positions, find_members, has_members }
-import ./promises { protects_group, protects_pair, protects_pairs }
+import ./promises { keeps_answers, protects_group, protects_pair, protects_pairs }
 import ./targets { PairTarget, Targets, have_same_members }
 import ./thresholds
 
@@ -28,8 +29,8 @@ internal type Allocator {
   // The index of a group, and the position of a particle that rounding could move in or out of it.
   borderline: List<(Int, Int)> = [],
 
-  // For each of the user's functions, what it says of the original event.
-  answers: List<Bool> = [],
+  // Working space for trying the user's functions.
+  calls: List<Call> = [],
   trial: List<Particle> = [],
 }
   claim @targets.is_valid() and @members.size == @targets.groups.size
@@ -49,21 +50,18 @@ internal fn Allocator.new(plan: Plan) -> Allocator {
 internal fn Allocator.allocate(edit self, event: [Particle]) {
   proved require every particle in event { particle.is_valid() }
 
-  claim never panics
+  claim never panics except ["deep recursion"]
   claim terminates
   claim identical(@allocation.draft.original(), event)
   claim @targets.are_met(event, @allocation.draft.decoded())
 
   @allocation.start(event)
   find_members(@targets.groups, @allocation.draft, edit @members, edit @borderline)
-  @answers.clear()
-  for target in @targets.customs { @answers.push(target.accepts(event)) }
-  settle(edit @allocation, @targets, @members, @borderline, @answers, edit @trial)
+  settle(edit @allocation, @targets, @members, @borderline, event, edit @calls, edit @trial)
 }
 
-spec fn gives_answers(targets: Targets, event: [Particle], answers: [Bool]) -> Bool {
-  answers.size == targets.customs.size
-    and every index, target in targets.customs { target.accepts(event) == answers[index] }
+spec fn keeps_all_answers(targets: Targets, before: [Particle], after: [Particle]) -> Bool {
+  every target in targets.customs { keeps_answers(target.condition, before, after) }
 }
 
 inline fn settle(
@@ -71,12 +69,13 @@ inline fn settle(
   targets: Targets,
   members: [List<Int>],
   borderline: [(Int, Int)],
-  answers: [Bool],
+  event: [Particle],
+  edit calls: List<Call>,
   edit trial: List<Particle>,
 ) {
   proved require targets.is_valid(), allocation.cause_count == targets.reasons.size
   proved require members.size == targets.groups.size
-  proved require gives_answers(targets, allocation.draft.original(), answers)
+  proved require identical(allocation.draft.original(), event)
   proved require are_in_range(members, borderline, allocation.draft.entries.size)
   proved require are_complete(
     members,
@@ -89,7 +88,7 @@ inline fn settle(
   proved require allocation.round == 0, allocation.has_changed
   proved require every at in 0..allocation.draft.entries.size { not allocation.is_still(at, 0) }
 
-  claim never panics
+  claim never panics except ["deep recursion"]
   claim terminates
   claim identical(allocation.draft.original(), (old allocation).draft.original())
   claim targets.are_met(allocation.draft.original(), allocation.draft.decoded())
@@ -105,7 +104,8 @@ inline fn settle(
       and cuts_are_settled(targets, borderline, allocation, 0)
 
     // A function of the user's may read any particle, so its answer is only known if none moved.
-    invariant allocation.has_changed or gives_answers(targets, allocation.draft.decoded(), answers)
+    invariant allocation.has_changed
+      or keeps_all_answers(targets, event, allocation.draft.decoded())
     decreases allocation.rounds_left()
 
     spec ended = allocation
@@ -121,7 +121,7 @@ inline fn settle(
     protect_borderline(edit allocation, targets, borderline)
     spec after_cuts = allocation
     proof all_stay_settled(targets, borderline, after_pairs, allocation, 0)
-    protect_answers(edit allocation, targets, answers, edit trial)
+    protect_all_answers(edit allocation, targets, event, edit calls, edit trial)
     proof all_stay_settled(targets, borderline, after_cuts, allocation, 0)
   }
 }
@@ -152,28 +152,29 @@ inline fn protect_borderline(
   }
 }
 
-inline fn protect_answers(
+inline fn protect_all_answers(
   edit allocation: Allocation,
   targets: Targets,
-  answers: [Bool],
+  event: [Particle],
+  edit calls: List<Call>,
   edit trial: List<Particle>,
 ) {
   proved require targets.is_valid(), allocation.cause_count == targets.reasons.size
-  proved require gives_answers(targets, allocation.draft.original(), answers)
+  proved require identical(allocation.draft.original(), event)
 
   claim allocation.follows(old allocation)
-  claim allocation.has_changed or gives_answers(targets, allocation.draft.decoded(), answers)
+  claim allocation.has_changed or keeps_all_answers(targets, event, allocation.draft.decoded())
 
-  for index, target in targets.customs {
+  for _done, target in targets.customs {
     invariant allocation.follows(old allocation)
-    invariant allocation.has_changed or every k in 0..index {
-      targets.customs[k].accepts((old allocation).draft.decoded()) == answers[k]
+    invariant allocation.has_changed or every k in 0.._done {
+      keeps_answers(targets.customs[k].condition, event, (old allocation).draft.decoded())
     }
 
     allocation.put_down_to(target.cause)
-    custom.protect_answer(edit allocation, target.accepts, answers[index], edit trial)
+    custom.protect_answers(edit allocation, target.condition, event, edit calls, edit trial)
     prove allocation.has_changed
-      or target.accepts((old allocation).draft.decoded()) == answers[index]
+      or keeps_answers(target.condition, event, (old allocation).draft.decoded())
   }
 }
 

@@ -1,26 +1,35 @@
-// Keeps the answer of a selection that's a function of the user's.
+// Keeps the answers of the user's functions in a selection.
 
 import ./allocation { Allocation }
+import ./calls as calling { Call, are_repeated, give_answers, keeps_places }
 import ./particle { Field, Particle }
+import ./promises { keeps_answers }
+import ./selection { Condition }
 
-// Nothing is known about the function, so this starts from the original event, and rounds one value
-// after another. If one changes the answer, it gets bits until the answer is back, which at the
-// latest is when it's exact. `trial` is working space.
-internal fn protect_answer(
+// Nothing is known about the functions, so this starts from the original event, and rounds one
+// value after another. If one changes an answer, a group or a pair, it gets bits until that's back,
+// which at the latest is when it's exact. `calls` and `trial` are working space.
+internal fn protect_answers(
   edit allocation: Allocation,
-  accepts: fn([Particle]) -> Bool,
-  answer: Bool,
+  condition: Condition,
+  event: [Particle],
+  edit calls: List<Call>,
   edit trial: List<Particle>,
 ) {
-  proved require accepts(allocation.draft.original()) == answer
+  proved require identical(allocation.draft.original(), event)
 
   claim allocation.follows(old allocation)
-  claim allocation.has_changed or accepts(allocation.draft.decoded()) == answer
+  claim allocation.has_changed or keeps_answers(condition, event, allocation.draft.decoded())
 
+  // Until a round adds nothing, the draft may lack a member or a pair that a function relies on.
+  if allocation.has_changed { return }
+
+  calls.clear()
+  _ = calling.record(condition, event, edit calls)
   trial.clear()
   for entry in allocation.draft.entries { trial.push(entry.decoded) }
   prove identical(trial, allocation.draft.decoded())
-  if accepts(trial) == answer { return }
+  if are_repeated(calls, trial) { return }
 
   for at, entry in allocation.draft.entries { trial[at] = entry.original }
   spec entries = allocation.draft.entries
@@ -29,43 +38,45 @@ internal fn protect_answer(
       identical(trial[i], if i < at { entry.decoded } else { entry.original })
     }
 
-    round_particle(edit allocation, at, accepts, answer, edit trial)
+    round_particle(edit allocation, at, condition, event, calls, edit trial)
   }
 }
 
 inline fn round_particle(
   edit allocation: Allocation,
   at: Int,
-  accepts: fn([Particle]) -> Bool,
-  answer: Bool,
+  condition: Condition,
+  event: [Particle],
+  calls: [Call],
   edit trial: [Particle],
 ) {
-  proved require allocation.has(at), trial.size == allocation.draft.entries.size
+  proved require allocation.has(at), trial.size == event.size == allocation.draft.entries.size
   proved require allocation.has_changed
-    or (accepts(trial) == answer and identical(trial[at], allocation.draft.entries[at].original))
+    or (give_answers(calls, trial) and identical(trial[at], allocation.draft.entries[at].original))
 
   claim allocation.follows(old allocation)
   claim allocation.has_changed
-    or (accepts(trial) == answer
+    or (give_answers(calls, trial)
       and identical(trial, (old trial).with_item_at(at, allocation.draft.entries[at].decoded)))
 
   prove allocation.draft.entries[at].is_sound(allocation.draft.coarse_bits)
-  round_value(edit allocation, at, :pt, accepts, answer, edit trial)
-  round_value(edit allocation, at, :eta, accepts, answer, edit trial)
-  round_value(edit allocation, at, :phi, accepts, answer, edit trial)
+  round_value(edit allocation, at, :pt, condition, event, calls, edit trial)
+  round_value(edit allocation, at, :eta, condition, event, calls, edit trial)
+  round_value(edit allocation, at, :phi, condition, event, calls, edit trial)
 }
 
 inline fn round_value(
   edit allocation: Allocation,
   at: Int,
   field: Field,
-  accepts: fn([Particle]) -> Bool,
-  answer: Bool,
+  condition: Condition,
+  event: [Particle],
+  calls: [Call],
   edit trial: [Particle],
 ) {
-  proved require allocation.has(at), trial.size == allocation.draft.entries.size
+  proved require allocation.has(at), trial.size == event.size == allocation.draft.entries.size
   proved require allocation.has_changed
-    or (accepts(trial) == answer
+    or (give_answers(calls, trial)
       and identical(trial[at].get(field), allocation.draft.entries[at].original.get(field)))
 
   claim allocation.follows(old allocation)
@@ -77,7 +88,7 @@ inline fn round_value(
         with_value((old trial)[at], field, allocation.draft.entries[at].decoded.get(field)),
       ),
     )
-  claim allocation.has_changed or accepts(trial) == answer
+  claim allocation.has_changed or give_answers(calls, trial)
 
   loop {
     invariant allocation.follows(old allocation)
@@ -87,7 +98,8 @@ inline fn round_value(
     entry = allocation.draft.entries[at]
     trial[at].set(field, entry.decoded.get(field))
     prove if entry.is_exact(field) and not allocation.has_changed { identical(trial, old trial) }
-    if entry.is_exact(field) or accepts(trial) == answer { return }
+    if entry.is_exact(field) { return }
+    if keeps_places(condition, event, trial, at) and are_repeated(calls, trial) { return }
     allocation.refine(at, field, 1)
   }
 }

@@ -47,7 +47,7 @@ pub fn Packer.new(plan: Plan) -> Packer {
 
 // Adds the packed event to the end of `output`. If it fails, nothing has changed.
 pub fn Packer.pack(edit self, event: [Particle], edit output: List<u8>) fails BadParticle {
-  claim never panics except [tally]
+  claim never panics except [tally, "deep recursion"]
   claim terminates
   claim fails == event.any(particle => not particle.is_valid())
   claim if fails { output == old output and identical(self, old self) }

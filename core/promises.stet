@@ -62,9 +62,18 @@ internal spec fn keeps_pairs(pairs: Pairs, before: [Particle], after: [Particle]
 internal spec fn protects_plan(plan: Plan, before: [Particle], after: [Particle]) -> Bool {
   (every request in plan.masses {
     protects_with_groups(request.pairs, request.tolerance, before, after)
-  }) and every each in plan.selections { protects_condition(each.condition, before, after) }
+  }) and every each in plan.selections { protects_selection(each.condition, before, after) }
 }
 
+internal spec fn protects_selection(
+  condition: Condition,
+  before: [Particle],
+  after: [Particle],
+) -> Bool {
+  protects_condition(condition, before, after) and keeps_answers(condition, before, after)
+}
+
+// This is about the condition's cuts, whether or not it gets as far as them.
 internal spec fn protects_condition(
   condition: Condition,
   before: [Particle],
@@ -73,11 +82,39 @@ internal spec fn protects_condition(
   match condition {
     :particles(_, group) => protects_group(group, before, after)
     :pairs(_, pairs) => protects_with_groups(pairs, none, before, after)
-    :custom(accepts) => accepts(before) == accepts(after)
+    :custom(_) => true
     :all_of(parts) | :any_of(parts) | :none_of(parts) => every part in parts {
       protects_condition(part, before, after)
     }
   }
+}
+
+// Each of the user's functions that the condition calls on the original keeps its answer.
+internal spec fn keeps_answers(
+  condition: Condition,
+  before: [Particle],
+  after: [Particle],
+) -> Bool {
+  match condition {
+    :particles(_, _) | :pairs(_, _) => true
+    :custom(accepts) => accepts(before) == accepts(after)
+    :all_of(parts) => every k, part in parts {
+      is_settled_before(k, false, parts, before) or keeps_answers(part, before, after)
+    }
+    :any_of(parts) | :none_of(parts) => every k, part in parts {
+      is_settled_before(k, true, parts, before) or keeps_answers(part, before, after)
+    }
+  }
+}
+
+// Whether one of the parts before `end` gives the answer that ends their list.
+internal spec fn is_settled_before(
+  end: Int,
+  decisive: Bool,
+  parts: [Condition],
+  event: [Particle],
+) -> Bool {
+  any k, part in parts { k < end and part.is_met_by(event) == decisive }
 }
 
 internal spec fn protects_group(group: Group, before: [Particle], after: [Particle]) -> Bool {

@@ -208,7 +208,8 @@ proof fn outsider_has_no_pairs(pairs: Pairs, event: [Particle], first: Int, seco
 }
 
 // A test of an event. `:particles(2, muons)` asks for at least two muons, and `:pairs` likewise.
-// `:custom` holds a function of your own, for anything that the other cases can't say.
+// `:custom` holds a function of your own, for anything that the other cases can't say. Parts are
+// tried in order until one settles the answer, so a function can rely on those before it.
 pub type Condition =
   | particles(Size, Group)
   | pairs(Size, Pairs)
@@ -225,7 +226,7 @@ pub fn Selection.accepts(self, event: [Particle]) -> Bool {
   @condition.holds(event)
 }
 
-fn Condition.holds(self, event: [Particle]) -> Bool {
+internal fn Condition.holds(self, event: [Particle]) -> Bool {
   claim result == @is_met_by(event)
 
   match self {

@@ -1,18 +1,20 @@
 // A plan, flattened into the things that the allocator has to protect.
 //
 // If each group keeps its members, each set of pairs keeps its pairs, and each of the user's
-// functions keeps its answer, then so does a selection, however it combines them.
+// functions that's reached keeps its answer, then so does a selection, however it combines them.
 
 part proofs/targets
 
 import ./breakdown { Reason }
+import ./calls { has_function }
 import ./kinematics { RestMasses }
 import ./layout { CoarseBits }
 import ./margins { Two }
 import ./particle { Particle }
 import ./plan { MassRequest, Plan, Tolerance }
 import ./promises {
-  protects_condition, protects_group, protects_pairs, protects_plan, protects_with_groups,
+  keeps_answers, protects_condition, protects_group, protects_pairs, protects_plan,
+  protects_selection, protects_with_groups,
 }
 import ./screening { Screen }
 import ./selection { Condition, Cut, Group, PairCut, Pairs, Selection }
@@ -33,7 +35,9 @@ internal data PairTarget {
   cause: Cause,
 }
 
-internal data CustomTarget { accepts: fn([Particle]) -> Bool, cause: Cause }
+// The whole of a selection that has functions of the user's, since each may rely on the parts
+// before it.
+internal data CustomTarget { condition: Condition, cause: Cause }
 
 internal data Targets {
   coarse_bits: CoarseBits,
@@ -74,7 +78,7 @@ internal spec fn Targets.are_met(self, before: [Particle], after: [Particle]) ->
     and (every target in @pairs {
       protects_pairs(target.pairs, target.tolerance, before, after)
     })
-    and every target in @customs { target.accepts(before) == target.accepts(after) }
+    and every target in @customs { keeps_answers(target.condition, before, after) }
 }
 
 internal fn Targets.of(plan: Plan) -> Targets {
@@ -120,13 +124,17 @@ fn Targets.add_selections(edit self, selections: [Selection]) {
     every after: List<Particle> {
       if @are_met(before, after) {
         (old self).are_met(before, after)
-          and every each in selections { protects_condition(each.condition, before, after) }
+          and every each in selections { protects_selection(each.condition, before, after) }
       }
     }
   }
 
   for selection in selections {
-    @add_condition(selection.condition, @add_reason(:selection(selection.name)))
+    cause = @add_reason(:selection(selection.name))
+    @add_condition(selection.condition, cause)
+    if has_function(selection.condition) {
+      @customs.push(CustomTarget { condition: selection.condition, cause })
+    }
   }
 }
 
@@ -155,7 +163,7 @@ fn Targets.add_condition(edit self, condition: Condition, cause: Cause) {
   match condition {
     :particles(_, group) => _ = @add_group(group, cause)
     :pairs(_, pairs) => @add_pairs(pairs, none, cause)
-    :custom(accepts) => @customs.push(CustomTarget { accepts, cause })
+    :custom(_) => {}
     :all_of(parts) | :any_of(parts) | :none_of(parts) => {
       for _done, part in parts {
         invariant every before: List<Particle> {

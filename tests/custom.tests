@@ -1,5 +1,5 @@
-import momenta { Condition, PairCut, Pairs, Particle, Plan, pack }
-import ../demo/collisions { simulate_events }
+import momenta { Condition, Group, PairCut, Pairs, Particle, Plan, Selection, pack }
+import ../demo/collisions { pion_mass, simulate_events }
 import ./helpers { muon, muons, round_trip, selecting }
 
 fn total_pt(event: [Particle]) -> F64 { event.sum(particle => particle.pt) }
@@ -35,10 +35,19 @@ test "a function can keep two particles in order, where the coarse codes would t
 
 test "each of a plan's functions keeps its own answer, where they disagree" {
   offsets = [each(1e-6, -1e-6), each(1e-9, -1e-9), each(1e-3, -1e-3)]
+  is_one_selection = each(false, true)
   for event in simulate_events(5, 13) {
     thresholds = offsets.map(offset => total_pt(event) * (1.0 + offset))
     parts = thresholds.map(threshold => Condition.custom(has_total_pt_above(_, threshold)))
-    decoded = round_trip(selecting(:any_of(parts)), event)
+
+    // An empty `:all_of` is true, so the one selection goes on to each function in turn.
+    plan = if is_one_selection {
+      selecting(:all_of(parts.map(part => :any_of([part, :all_of([])]))))
+    } else {
+      Plan(selections: parts.map(condition => Selection { name: "part", condition }))
+    }
+
+    decoded = round_trip(plan, event)
     expect thresholds.map(threshold => total_pt(decoded) > threshold)
       == offsets.map(offset => offset < 0.0)
 
@@ -65,7 +74,11 @@ fn has_first_mass_above(event: [Particle], pairs: Pairs, mass: F64) -> Bool {
 // Each of these events has a pair in the window, but a partly rounded copy of it may have none.
 test "a function isn't called on a rounded copy that an earlier part has decided" {
   window = [PairCut(:mass, :above, 90.0), PairCut(:mass, :below, 92.0)]
-  z = Pairs { first: muons(), second: muons(), cuts: window }
+  (first, second) = each(
+    (muons(), muons()),
+    (Group { ..muons(), charge: :positive }, Group { ..muons(), charge: :negative }),
+  )
+  z = Pairs { first, second, cuts: window }
   plan = selecting(:all_of([:pairs(1, z), :custom(has_first_mass_above(_, z, 91.0))]))
   events = simulate_events(2000, 1).filter(event => not z.find(event).is_empty())
   expect events.size > 100
@@ -73,4 +86,13 @@ test "a function isn't called on a rounded copy that an earlier part has decided
     expect has_first_mass_above(round_trip(plan, event), z, 91.0)
       == has_first_mass_above(event, z, 91.0)
   }
+}
+
+// Counting all the pairs again for each bit that's tried would run past the test's time limit.
+test "a function that follows a count of pairs keeps its answer in a crowded event" {
+  event = simulate_events(15, 12).flat_map(each => each)
+  everything = Group { rest_mass: pion_mass }
+  light = Pairs { first: everything, second: everything, cuts: [PairCut(:mass, :below, 1.0)] }
+  plan = selecting(:all_of([:pairs(1, light), :custom(has_total_pt_of(_, total_pt(event)))]))
+  expect event.size > 250 and total_pt(round_trip(plan, event)) == total_pt(event)
 }

@@ -77,7 +77,7 @@ proof fn masses_are_kept(request: MassRequest, before: [Particle], after: [Parti
 }
 
 proof fn answer_is_kept(condition: Condition, before: [Particle], after: [Particle]) {
-  require keeps_identities(before, after), protects_condition(condition, before, after)
+  require keeps_identities(before, after), protects_selection(condition, before, after)
 
   claim condition.is_met_by(before) == condition.is_met_by(after)
 
@@ -86,9 +86,31 @@ proof fn answer_is_kept(condition: Condition, before: [Particle], after: [Partic
     same_pairs_are_listed(pairs, before, after, before.size, 0)
   }
 
-  if condition is :all_of(parts) | :any_of(parts) | :none_of(parts) {
-    prove every part in parts { part.is_met_by(before) == part.is_met_by(after) } by {
-      answer_is_kept(part, before, after)
+  if condition is :all_of(parts) { list_ends_alike(parts.size, false, parts, before, after) }
+  if condition is :any_of(parts) | :none_of(parts) {
+    list_ends_alike(parts.size, true, parts, before, after)
+  }
+}
+
+proof fn list_ends_alike(
+  end: Int,
+  decisive: Bool,
+  parts: [Condition],
+  before: [Particle],
+  after: [Particle],
+) {
+  require keeps_identities(before, after), 0 <= end <= parts.size
+  require every k, part in parts {
+    is_settled_before(k, decisive, parts, before) or protects_selection(part, before, after)
+  }
+
+  claim is_settled_before(end, decisive, parts, before)
+    == is_settled_before(end, decisive, parts, after)
+
+  if end > 0 {
+    list_ends_alike(end - 1, decisive, parts, before, after)
+    if not is_settled_before(end - 1, decisive, parts, before) {
+      answer_is_kept(parts[end - 1], before, after)
     }
   }
 }

@@ -1,5 +1,6 @@
 import momenta {
-  Breakdown, Cut, MassRequest, Packer, Pairs, Particle, Plan, Refinement, Selection, Tolerance,
+  Breakdown, Cut, MassRequest, Need, Packer, Pairs, Particle, Plan, Refinement, Selection,
+  Tolerance,
 }
 import ../demo/collisions { simulate_events }
 import ./helpers { muon, muons }
@@ -62,4 +63,13 @@ test "the breakdowns of two runs add up to that of both" {
   expect sum == packer_after(plan(), events).breakdown
   expect sum.events == 50 and sum.particles == events.sum(event => event.size)
   expect sum.needs.any(need => need.reason == :mass("dimuon") and need.bits > 0)
+}
+
+// `pack_all` adds up a breakdown for every 1,024 events, on one core. Searching all the needs for
+// each one would run past the test's time limit.
+test "adding breakdowns of one plan takes time in proportion to its size" {
+  needs = List.filled_by(200_000, i => Need { reason: :selection("path {i}"), field: :pt, bits: i })
+  var sum = Breakdown { needs }
+  sum.add(Breakdown { needs })
+  expect sum.needs == needs.map(need => Need { ..need, bits: 2 * need.bits })
 }

@@ -60,8 +60,8 @@ pub fn Breakdown.add(edit self, other: Breakdown) {
   tally(edit @coarse_bits, other.coarse_bits)
   tally(edit @marker_bits, other.marker_bits)
   tally(edit @padding_bits, other.padding_bits)
-  for need in other.needs {
-    if @needs.find_where(own => own.reason == need.reason and own.field == need.field) is some(at) {
+  for index, need in other.needs {
+    if find_line(@needs, need, index) is some(at) {
       tally(edit @needs[at].bits, need.bits)
       tally(edit @needs[at].exact_values, need.exact_values)
     } else {
@@ -69,6 +69,14 @@ pub fn Breakdown.add(edit self, other: Breakdown) {
     }
   }
 }
+
+// Breakdowns of one plan have their needs in the same order, so `likely` is tried first.
+fn find_line(needs: [Need], need: Need, likely: Size) -> Int? {
+  if likely < needs.size and needs[likely].shares_line(need) { return likely }
+  needs.find_where(own => own.shares_line(need))
+}
+
+fn Need.shares_line(self, other: Need) -> Bool { @reason == other.reason and @field == other.field }
 
 // A table, which leaves out the needs that took no bits.
 pub Breakdown is Shown {

@@ -73,3 +73,12 @@ test "adding breakdowns of one plan takes time in proportion to its size" {
   sum.add(Breakdown { needs })
   expect sum.needs == needs.map(need => Need { ..need, bits: 2 * need.bits })
 }
+
+test "breakdowns of different plans add up by reason and field" {
+  a = Need { reason: :mass("a"), field: :pt, bits: 1 }
+  b = Need { reason: :mass("a"), field: :eta, bits: 10 }
+  c = Need { reason: :selection("a"), field: :pt, bits: 100 }
+  var sum = Breakdown { needs: [a, b] }
+  sum.add(Breakdown { needs: [c, a, b] })
+  expect sum.needs == [Need { ..a, bits: 2 }, Need { ..b, bits: 20 }, c]
+}

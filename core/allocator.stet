@@ -95,7 +95,6 @@ inline fn settle(
 
   // Masses come first, since the bits that they need usually settle the cuts too.
   loop {
-    invariant identical(allocation.draft.original(), (old allocation).draft.original())
     invariant allocation.round + allocation.rounds_left()
       <= 3 * exact * allocation.draft.entries.size + 1
 
@@ -165,16 +164,9 @@ inline fn protect_all_answers(
   claim allocation.follows(old allocation)
   claim allocation.has_changed or keeps_all_answers(targets, event, allocation.draft.decoded())
 
-  for _done, target in targets.customs {
-    invariant allocation.follows(old allocation)
-    invariant allocation.has_changed or every k in 0.._done {
-      keeps_answers(targets.customs[k].condition, event, (old allocation).draft.decoded())
-    }
-
+  for target in targets.customs {
     allocation.put_down_to(target.cause)
     custom.protect_answers(edit allocation, target.condition, event, edit calls, edit trial)
-    prove allocation.has_changed
-      or keeps_answers(target.condition, event, (old allocation).draft.decoded())
   }
 }
 

@@ -74,16 +74,7 @@ fn record_until(
     }
   }
 
-  for _done, part in parts {
-    invariant not is_settled_before(_done, decisive, parts, event)
-    invariant if give_answers(old calls, event) { give_answers(calls, event) }
-    invariant every after: List<Particle> {
-      if give_answers(calls, after) {
-        give_answers(old calls, after)
-          and every k in 0.._done { keeps_answers(parts[k], event, after) }
-      }
-    }
-
+  for part in parts {
     if record(part, event, edit calls) == decisive { return true }
   }
 

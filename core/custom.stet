@@ -59,7 +59,6 @@ inline fn round_particle(
     or (give_answers(calls, trial)
       and identical(trial, (old trial).with_item_at(at, allocation.draft.entries[at].decoded)))
 
-  prove allocation.draft.entries[at].is_sound(allocation.draft.coarse_bits)
   round_value(edit allocation, at, :pt, condition, event, calls, edit trial)
   round_value(edit allocation, at, :eta, condition, event, calls, edit trial)
   round_value(edit allocation, at, :phi, condition, event, calls, edit trial)

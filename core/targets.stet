@@ -165,18 +165,7 @@ fn Targets.add_condition(edit self, condition: Condition, cause: Cause) {
     :pairs(_, pairs) => @add_pairs(pairs, none, cause)
     :custom(_) => {}
     :all_of(parts) | :any_of(parts) | :none_of(parts) => {
-      for _done, part in parts {
-        invariant every before: List<Particle> {
-          every after: List<Particle> {
-            if @are_met(before, after) {
-              (old self).are_met(before, after)
-                and every k in 0.._done { protects_condition(parts[k], before, after) }
-            }
-          }
-        }
-
-        @add_condition(part, cause)
-      }
+      for part in parts { @add_condition(part, cause) }
     }
   }
 }

@@ -4,7 +4,12 @@
 - **What can a selection say?** SPEC.md doesn't define one. Here it counts particles or pairs that pass cuts, joins such counts with all, any and not, or calls a function of the user's.
 - **What is the tolerance?** Each requested mass has its own: an absolute part plus a fraction of the original mass.
 - **Where do rest masses come from?** Events don't hold them. A request gives one for each side of its pairs.
-- **How close is "too close to a threshold"?** Either no finer code is both safe and shorter than the exact value, or a calculated quantity is so near the threshold that another 64-bit formula could land on its other side. Analyses that calculate in 32-bit floats aren't allowed for.
+- **How close is "too close to a threshold"?** Either no finer code is both safe and shorter than the exact value, or a calculated quantity is so near the threshold that another 64-bit formula could land on its other side.
+- **Must the promises hold for less accurate formulas?** They don't now. In 32-bit floats, 926 of 735,398 masses under the demo's plan moved by more than their tolerance, the worst by 17 times. Some 64-bit formulas also stray past the margin: `acos(cos(Δφ))` within 0.0006 of 0 or π, `pt / sin(θ)` for an eta below -6.8, and the law of cosines for a pair's pt that's under 0.2% of its particles'. Wider margins would cost bits, and store more values exactly.
+- **Should damage be detected?** There's no checksum. An event that's cut short is refused, but 9 in 10 flipped bits read as other particles. A 2-byte checksum would add 3% and need a new format.
+- **Should particles that are sorted by pt stay sorted?** They keep their positions, but under the demo's plan 1.6% of sorted events come back with two pts out of order. A `:custom` selection that tests the order keeps it, and a function that needs the order has to follow that test, or it may panic on a rounded copy.
+- **Is an F32's π in phi's range?** It's a hair above π, so it's taken as outside, and reads back as 3.166 at the default precision. Storing it exactly would keep it in range.
+- **Are events of thousands of particles in scope?** SPEC.md says that they're short. Functions in two selections whose thresholds lie within rounding of each other undo each other's work, which took 1 s for 1,000 particles and grows nearly with the cube. In one selection they take 8 ms. Searching all selections together would mend that, but call every function far more often.
 - **Must a particle that no request mentions be accurate?** It keeps the coarse precision, which the plan sets.
 
 ## Rules that must always hold
@@ -29,4 +34,4 @@
 - A neutral particle is in neither `:opposite` nor `:same` pairs.
 - Bits that serve several requests are put down to the one that asked first. Requests of the same name and sort share a line of the breakdown.
 - A plan is refused if it has a NaN threshold, or a tolerance or a rest mass that's negative or isn't finite.
-- An event's bytes depend only on that event and the plan.
+- An event's bytes depend only on that event and the plan. A later version may choose other bits for it.

@@ -57,7 +57,7 @@ A particle has a `kind` (normally its PDG number), a `charge`, a transverse mome
 | `packer.refinements()` | Which values of the last event needed bits, and why |
 | `plan.is_faithful(event, decoded)` | Checks the first three promises, as you might before deleting the originals |
 
-Only what the plan names is protected. Errors in two particles may cancel, so an accurate mass doesn't mean that either pt is accurate. There's no checksum, so damaged bytes can read as other particles. core/layout.stet describes the format.
+Only what the plan names is protected. Errors in two particles may cancel, so an accurate mass doesn't mean that either pt is accurate, and two close pts may come back in the other order of size. Do your own calculations in 64-bit floats, since the margins are too narrow for 32. There's no checksum, so damaged bytes can read as other particles. core/layout.stet describes the format.
 
 ## The demo, size and speed
 `stet build demo/main.stet -o tmp/demo && tmp/demo` packs 20,000 made-up events of about 20 particles, under three mass requests and four selections. They take 72.5 bytes each, where F32s with a 4-byte kind and a 1-byte charge would take 340. Giving every value 15 bits takes 153 bytes, and still spoils three events.
@@ -70,7 +70,7 @@ bench/main.stet measured these, on a 4-core AMD EPYC:
 | The demo's | 72 | 1.5 µs | 0.22 µs |
 | Every pair's mass to 0.1% | 128 | 27 µs | 0.35 µs |
 
-On all four cores, a billion events (the same million, repeated) took under 7 minutes with the demo's plan. Pairs and `:custom` functions can take time that grows with the square of an event's size.
+On all four cores, a billion events (the same million, repeated) took under 7 minutes with the demo's plan. Pairs take time that grows with the square of an event's size. If rounding changes a `:custom` function's answer, it's called at least three more times for each particle, and many more if another selection's function keeps undoing that work.
 
 ## What's proved, and what's tested
 These are proved for every plan and event, from the particles that go into `pack`, `Packer.pack` or `pack_all`, through the bytes, to those that `unpack` or `unpack_first` returns:
@@ -78,7 +78,7 @@ These are proved for every plan and event, from the particles that go into `pack
 - The reader accepts every packed event, alone or with other bytes after it, and finds where it ends.
 - The count, order, kinds and charges of the particles are exact.
 - Each mass request has the same pairs, and each mass is within its tolerance, or else unchanged.
-- Each selection gives the same answer.
+- Each selection gives the same answer, and so does each `:custom` function that it calls.
 - A particle or a pair that a cut applies to is on the same side of it, by the margin that NOTES.md gives, or else the values that the cut reads come back bit for bit. One that's safely out by one of its cuts isn't held to the others.
 - `pack` and `Packer.pack` end, and don't panic unless memory runs out, conditions are nested deeply enough to fill the stack, or a total in the breakdown passes 2^63.
 - Whatever the bytes, the reader ends and doesn't panic, short of running out of memory. It never returns more than two particles for each byte, a negative pt, or a number that isn't finite.
@@ -86,8 +86,8 @@ These are proved for every plan and event, from the particles that go into `pack
 The claims are in momenta.stet and core/packer.stet, and core/promises.stet and core/margins.stet define their words. The packer adds bits until its own checks pass, and it never gives up or reads its bytes back.
 
 Where the proofs stop:
-- **The physics.** Masses and cuts are as this package works them out, as in `Pairs.find` and `Selection.accepts`. That its formulas and comparisons are the right ones, and that its margins are wide enough for your own 64-bit formulas, is only tested. Those tests put thresholds on and beside the values of random events, and judge by separately written textbook formulas.
-- **Your `:custom` functions.** One that panics or never ends takes the packer with it. It's also called on partly rounded copies of the event. That it's only called where the earlier parts of its selection allow is only tested.
+- **The physics.** Masses and cuts are as this package works them out, as in `Pairs.find` and `Selection.accepts`. That its formulas and comparisons are the right ones, and that its margins are wide enough for your own 64-bit formulas, is only tested. Those tests put thresholds on and beside the values of random events, and judge by separately written textbook formulas. A formula that loses digits, such as `acos(cos(Δφ))` at a tiny angle, can stray past the margins, and NOTES.md says where.
+- **Your `:custom` functions.** One that panics or never ends takes the packer with it. It's also called on partly rounded copies of the event, so put whatever it relies on in an earlier part of its selection. It's only called where those parts allow, which is tested and not proved. Stet counts this package's proofs as covering just the functions that it has checked, so to cover yours, claim `plan.is_faithful` of a round trip in your own project.
 - **`pack_all`'s threads.** Packing each part and joining the parts end and don't panic, with the exceptions above. For the few lines that hand out the parts, that's only tested.
 - **Other versions.** The writer and the reader are proved to agree with each other. That stored events keep their meaning is tested, on the bytes in tests/stored.tests.
 

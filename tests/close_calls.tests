@@ -1,0 +1,41 @@
+// A cut that's too close to call decides whether a selection gets as far as a function.
+
+import math { pi }
+import momenta { Condition, Group, PairCut, Pairs, Particle }
+import ./helpers { round_trip, selecting }
+
+const event = [
+  Particle { kind: 22, charge: 0, pt: 45.0, eta: 0.5, phi: 0.0 },
+  Particle { kind: 22, charge: 0, pt: 45.0, eta: 0.5, phi: pi },
+  Particle { kind: 211, charge: 1, pt: 10.1, eta: 0.3, phi: 1.0 },
+]
+
+fn heavy_diphotons() -> Pairs {
+  photons = Group { kinds: [22], rest_mass: 0.0 }
+  Pairs { first: photons, second: photons, cuts: [PairCut(:mass, :at_least, 90.0)] }
+}
+
+// The coarse pts add up to 100.25.
+fn is_busy(particles: [Particle]) -> Bool { particles.sum(particle => particle.pt) > 100.2 }
+
+fn textbook_mass(a: Particle, b: Particle) -> F64 {
+  (2.0 * a.pt * b.pt * ((a.eta - b.eta).cosh() - (a.phi - b.phi).cos())).sqrt()
+}
+
+test "a function keeps its answer where only another formula gets as far as it" {
+  expect heavy_diphotons().find(event).is_empty()
+  expect textbook_mass(event[0], event[1]) == 90.0 and not is_busy(event)
+
+  decoded = round_trip(selecting(:all_of([:pairs(1, heavy_diphotons()), :custom(is_busy)])), event)
+  expect textbook_mass(decoded[0], decoded[1]) == 90.0 and not is_busy(decoded)
+}
+
+fn is_busy_with_pair(particles: [Particle]) -> Bool {
+  if heavy_diphotons().find(particles).is_empty() { panic("the selection doesn't get this far") }
+  is_busy(particles)
+}
+
+test "a function isn't called where only another formula gets as far as it" {
+  condition = Condition.all_of([:pairs(1, heavy_diphotons()), :custom(is_busy_with_pair)])
+  expect not is_busy(round_trip(selecting(condition), event))
+}

@@ -1,8 +1,9 @@
 // The physics again, written from the textbook formulas. It calls none of the package's code, and
-// rounds differently, as a user's own analysis would.
+// rounds differently, as a user's own analysis would. Where there's a `bias`, each calculated value
+// is multiplied by it before it's cut on, to stand for yet another formula.
 
 import math { pi, tau }
-import momenta { Comparison, Group, PairQuantity, Pairs, Particle, Quantity }
+import momenta { Comparison, Condition, Group, PairQuantity, Pairs, Particle, Quantity }
 
 pub fn particle_value(quantity: Quantity, particle: Particle) -> F64 {
   match quantity {
@@ -43,7 +44,7 @@ fn holds(comparison: Comparison, value: F64, threshold: F64) -> Bool {
   }
 }
 
-pub fn is_member(group: Group, particle: Particle) -> Bool {
+pub fn is_member(group: Group, particle: Particle, bias: F64 = 1.0) -> Bool {
   signs: List<Int> = match group.charge {
     :any_charge => [-1, 0, 1]
     :charged => [-1, 1]
@@ -54,26 +55,31 @@ pub fn is_member(group: Group, particle: Particle) -> Bool {
 
   signs.has(Int(particle.charge).sign())
     and (group.kinds == [] or group.kinds.has(particle.kind))
-    and group.cuts.all(
-      cut => holds(cut.comparison, particle_value(cut.quantity, particle), cut.threshold)
-    )
+    and group.cuts.all(cut => {
+      factor = if cut.quantity == :momentum { bias } else { 1.0 }
+      holds(cut.comparison, factor * particle_value(cut.quantity, particle), cut.threshold)
+    })
 }
 
 // Returns each ordered pair's positions and mass.
-pub fn ordered_pairs(pairs: Pairs, event: [Particle]) -> List<((Int, Int), F64)> {
+pub fn ordered_pairs(pairs: Pairs, event: [Particle], bias: F64 = 1.0) -> List<((Int, Int), F64)> {
   var found = List<((Int, Int), F64)>()
   for i, a in event {
     for j, b in event {
-      if i == j or not is_member(pairs.first, a) or not is_member(pairs.second, b) { continue }
+      if i == j or not is_member(pairs.first, a, bias) or not is_member(pairs.second, b, bias) {
+        continue
+      }
+
       sign = Int(a.charge).sign() * Int(b.charge).sign()
       if (pairs.signs == :opposite and sign != -1) or (pairs.signs == :same and sign != 1) {
         continue
       }
 
       (mass_a, mass_b) = (pairs.first.rest_mass, pairs.second.rest_mass)
-      passes = pairs.cuts.all(
-        cut => holds(cut.comparison, pair_value(cut.quantity, a, mass_a, b, mass_b), cut.threshold)
-      )
+      passes = pairs.cuts.all(cut => {
+        holds(cut.comparison, bias * pair_value(cut.quantity, a, mass_a, b, mass_b), cut.threshold)
+      })
+
       if passes {
         found.push(((i, j), pair_value(:mass, a, mass_a, b, mass_b)))
       }
@@ -81,4 +87,21 @@ pub fn ordered_pairs(pairs: Pairs, event: [Particle]) -> List<((Int, Int), F64)>
   }
 
   found
+}
+
+pub fn count_pairs(pairs: Pairs, event: [Particle], bias: F64) -> Int {
+  found = ordered_pairs(pairs, event, bias).map(each => each.0)
+  if pairs.first.rest_mass != pairs.second.rest_mass { return found.size }
+  Set.of(found.map(((i, j)) => (min(i, j), max(i, j)))).size
+}
+
+pub fn accepts(condition: Condition, event: [Particle], bias: F64) -> Bool {
+  match condition {
+    :particles(least, group) => event.count(each => is_member(group, each, bias)) >= least
+    :pairs(least, pairs) => count_pairs(pairs, event, bias) >= least
+    :custom(function) => function(event)
+    :all_of(parts) => parts.all(part => accepts(part, event, bias))
+    :any_of(parts) => parts.any(part => accepts(part, event, bias))
+    :none_of(parts) => not parts.any(part => accepts(part, event, bias))
+  }
 }

@@ -209,6 +209,27 @@ test "a function is only called where its selection would call it, and keeps its
   expect answers_checked > 200
 }
 
+// The biases are well within the margins, and call the closest cuts both ways.
+test "by any sound formulas, a selection and each function that it reaches keep their answers" {
+  set_time_limit(120s)
+  var rng = random.new(each(0..4)), close_calls = 0
+  for _ in 0..20_000 {
+    event = random_event(edit rng)
+    var steps = List<Condition>()
+    (strict, lenient) = random_condition(edit rng, event, 3, [], edit steps)
+    decoded = round_trip(selecting(strict), event)
+    for bias in [1.0, 1.0 - 1e-14, 1.0 + 1e-14] {
+      expect plain.accepts(lenient, decoded, bias) == plain.accepts(lenient, event, bias)
+      for step in steps {
+        expect plain.accepts(step, decoded, bias) == plain.accepts(step, event, bias)
+        close_calls += Int(plain.accepts(step, event, bias) != accepts(step, event))
+      }
+    }
+  }
+
+  expect close_calls > 20
+}
+
 // Generated values reach what physics never would, such as infinite thresholds and subnormal
 // momenta.
 test "any plan that's accepted is kept, for any event that's accepted" (

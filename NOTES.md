@@ -15,7 +15,7 @@
 ## Rules that must always hold
 1. I get back the same number of particles, in the same order, with the same types and charges.
 2. Every pair mass that I asked for is within its tolerance, and is of the same two particles.
-3. Each of my selections accepts exactly the events that it accepted before packing.
+3. Each of my selections accepts exactly the events that it accepted before packing, also when I work out its cuts with my own sound 64-bit formulas.
 4. A value that's too close to a threshold to round safely comes back bit for bit.
 5. I can read any packed event from its own bytes alone, and damaged bytes never crash my reader.
 6. The breakdown accounts for every bit that was written.
@@ -26,6 +26,7 @@
 ## Other rules
 - Packing keeps more than a selection's answer: each group keeps its members, each set of pairs keeps its pairs, and each `:custom` function that the selection calls keeps its answer.
 - A calculated quantity is kept clear of a threshold, or of its tolerance's edge, by about 1e-13 of the largest number in its formula. If it can't be, its inputs are stored exactly. A `:custom` function gets no such margin.
+- Where a cut is too close to call, each function that the selection could reach either way keeps its answer. If the call could decide whether a function is reached, the packer doesn't ask that function, and stores the whole event exactly. The breakdown puts those bits down to the selection.
 - A pair that's too close to a cut to call has its mass protected, whichever side it's on.
 - A pair whose mass overflows, or has a tolerance of 0, is stored exactly.
 - A value outside the codes' range is stored exactly: a pt below 2^-32 or from 2^32 up, an eta beyond ±32, or a phi beyond ±8π.

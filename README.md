@@ -3,7 +3,7 @@ Packs collision events into few bytes, without disturbing the physics that you n
 
 - Particle counts, order, kinds and charges come back exactly.
 - Each requested pair mass stays within its tolerance.
-- Each selection accepts exactly the events that it did before. A value that's too close to a threshold to round safely is stored exactly.
+- Each selection accepts exactly the events that it did before. A value that's too close to a threshold to round safely is stored exactly. So is a whole event, if a cut that's too close to call decides whether one of your functions is reached.
 - Each packed event can be read alone, without the plan that packed it.
 
 ## Using it
@@ -86,7 +86,7 @@ These are proved for every plan and event, from the particles that go into `pack
 The claims are in momenta.stet and core/packer.stet, and core/promises.stet and core/margins.stet define their words. The packer adds bits until its own checks pass, and it never gives up or reads its bytes back.
 
 Where the proofs stop:
-- **The physics.** Masses and cuts are as this package works them out, as in `Pairs.find` and `Selection.accepts`. That its formulas and comparisons are the right ones, and that its margins are wide enough for your own 64-bit formulas, is only tested. Those tests put thresholds on and beside the values of random events, and judge by separately written textbook formulas. A formula that loses digits, such as `acos(cos(Δφ))` at a tiny angle, can stray past the margins, and NOTES.md says where.
+- **The physics.** Masses and cuts are as this package works them out, as in `Pairs.find` and `Selection.accepts`. That its formulas and comparisons are the right ones, and that its margins are wide enough for your own 64-bit formulas, is only tested. So is keeping the answer of a function that only your formulas reach. Those tests put thresholds on and beside the values of random events, and judge by separately written textbook formulas. A formula that loses digits, such as `acos(cos(Δφ))` at a tiny angle, can stray past the margins, and NOTES.md says where.
 - **Your `:custom` functions.** One that panics or never ends takes the packer with it. It's also called on partly rounded copies of the event, so put whatever it relies on in an earlier part of its selection. It's only called where those parts allow, which is tested and not proved. Stet counts this package's proofs as covering just the functions that it has checked, so to cover yours, claim `plan.is_faithful` of a round trip in your own project.
 - **`pack_all`'s threads.** Packing each part and joining the parts end and don't panic, with the exceptions above. For the few lines that hand out the parts, that's only tested.
 - **Other versions.** The writer and the reader are proved to agree with each other. That stored events keep their meaning is tested, on the bytes in tests/stored.tests.

@@ -2,11 +2,15 @@
 //
 // A function may rely on the parts of its selection that come before it, as when it reads two muons
 // that those have counted. So it mustn't see an event on which the selection wouldn't call it.
+// Where a cut is too close to call, the user's own formulas may reach a function that the package's
+// don't, or the other way round.
 
+import ./counts
 import ./kinematics { Track }
 import ./particle { Particle }
 import ./promises { is_settled_before, keeps_answers }
 import ./selection { Condition, Pairs }
+import ./thresholds { Verdict }
 
 // A function, and what it says of the original event.
 internal data Call { accepts: fn([Particle]) -> Bool, answer: Bool }
@@ -34,51 +38,70 @@ internal fn has_function(condition: Condition) -> Bool {
   }
 }
 
-// Returns the condition's answer, and adds the calls that it made, in order.
-internal fn record(condition: Condition, event: [Particle], edit calls: List<Call>) -> Bool {
-  claim result == condition.is_met_by(event)
+// Returns the condition's verdict, and adds the calls that it made, in order. It's none if a close
+// call decides whether a function is reached, and then that function isn't called. `is_certain`
+// says whether the selection gets as far as this condition by every formula.
+internal fn record(
+  condition: Condition,
+  event: [Particle],
+  is_certain: Bool,
+  edit calls: List<Call>,
+) -> Verdict? {
+  claim if result is some(verdict) { verdict.allows(condition.is_met_by(event)) }
   claim if give_answers(old calls, event) { give_answers(calls, event) }
   claim every after: List<Particle> {
-    if give_answers(calls, after) {
+    if result is not none and give_answers(calls, after) {
       give_answers(old calls, after) and keeps_answers(condition, event, after)
     }
   }
 
   match condition {
-    :particles(_, _) | :pairs(_, _) => condition.holds(event)
+    :particles(least, group) => counts.has_particles(least, group, event)
+    :pairs(least, pairs) => counts.has_pairs(least, pairs, event)
     :custom(accepts) => {
+      if not is_certain { return none }
       answer = accepts(event)
       calls.push(Call { accepts, answer })
-      answer
+      if answer { :passes } else { :misses }
     }
-    :all_of(parts) => not record_until(false, parts, event, edit calls)
-    :any_of(parts) => record_until(true, parts, event, edit calls)
-    :none_of(parts) => not record_until(true, parts, event, edit calls)
+    :all_of(parts) => record_until(false, parts, event, is_certain, edit calls)?.opposite()
+    :any_of(parts) => record_until(true, parts, event, is_certain, edit calls)
+    :none_of(parts) => record_until(true, parts, event, is_certain, edit calls)?.opposite()
   }
 }
 
-// Returns whether a part gave the decisive answer, and stops there if so.
+// The verdict is on whether a part gives the decisive answer. This stops at one that clearly does.
 fn record_until(
   decisive: Bool,
   parts: [Condition],
   event: [Particle],
+  is_certain: Bool,
   edit calls: List<Call>,
-) -> Bool {
-  claim result == is_settled_before(parts.size, decisive, parts, event)
+) -> Verdict? {
+  claim if result is some(verdict) {
+    verdict.allows(is_settled_before(parts.size, decisive, parts, event))
+  }
+
   claim if give_answers(old calls, event) { give_answers(calls, event) }
   claim every after: List<Particle> {
-    if give_answers(calls, after) {
+    if result is not none and give_answers(calls, after) {
       give_answers(old calls, after) and every k, part in parts {
         is_settled_before(k, decisive, parts, event) or keeps_answers(part, event, after)
       }
     }
   }
 
+  var has_close_call = false
   for part in parts {
-    if record(part, event, edit calls) == decisive { return true }
+    verdict = try record(part, event, is_certain and not has_close_call, edit calls)
+    if verdict == :too_close {
+      has_close_call = true
+    } else if (verdict == :passes) == decisive {
+      return :passes
+    }
   }
 
-  false
+  if has_close_call { :too_close } else { :misses }
 }
 
 // Whether the particle at a position is in the same groups and pairs of the condition in `trial` as

@@ -8,7 +8,8 @@ import ./selection { Condition }
 
 // Nothing is known about the functions, so this starts from the original event, and rounds one
 // value after another. If one changes an answer, a group or a pair, it gets bits until that's back,
-// which at the latest is when it's exact. `calls` and `trial` are working space.
+// which at the latest is when it's exact. If it's in doubt whether a function is reached, nothing
+// is rounded. `calls` and `trial` are working space.
 internal fn protect_answers(
   edit allocation: Allocation,
   condition: Condition,
@@ -25,7 +26,12 @@ internal fn protect_answers(
   if allocation.has_changed { return }
 
   calls.clear()
-  _ = calling.record(condition, event, edit calls)
+  if calling.record(condition, event, true, edit calls) is none {
+    make_all_exact(edit allocation)
+    proof promises.unchanged_event_keeps_answers(condition, event)
+    return
+  }
+
   trial.clear()
   for entry in allocation.draft.entries { trial.push(entry.decoded) }
   prove identical(trial, allocation.draft.decoded())
@@ -40,6 +46,14 @@ internal fn protect_answers(
 
     round_particle(edit allocation, at, condition, event, calls, edit trial)
   }
+}
+
+// This keeps the answer of a function that mustn't be asked, whichever values it reads.
+fn make_all_exact(edit allocation: Allocation) {
+  claim allocation.follows(old allocation)
+  claim allocation.has_changed or identical(allocation.draft.decoded(), allocation.draft.original())
+
+  allocation.make_exact(List.filled_by(allocation.draft.entries.size, at => at), _ => true)
 }
 
 inline fn round_particle(

@@ -199,7 +199,7 @@ internal spec fn Pairs.are_found(
   }
 }
 
-proof fn outsider_has_no_pairs(pairs: Pairs, event: [Particle], first: Int, second: Int) {
+internal proof fn outsider_has_no_pairs(pairs: Pairs, event: [Particle], first: Int, second: Int) {
   require 0 <= first < event.size, not pairs.first.includes(event[first]), second >= 0
 
   claim pairs.listed_before(event, first, second) == pairs.listed_before(event, first, 0)
@@ -226,7 +226,7 @@ pub fn Selection.accepts(self, event: [Particle]) -> Bool {
   @condition.holds(event)
 }
 
-internal fn Condition.holds(self, event: [Particle]) -> Bool {
+fn Condition.holds(self, event: [Particle]) -> Bool {
   claim result == @is_met_by(event)
 
   match self {

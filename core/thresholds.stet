@@ -10,9 +10,13 @@ import ./particle { Field, Particle }
 import ./selection { Comparison, Cut, PairCut, Pairs }
 
 // A value is `too_close` if another formula for it could give the other answer.
-type Verdict = passes | misses | too_close
+internal type Verdict = passes | misses | too_close
 
-inline fn verdict(measured: Measurement, comparison: Comparison, threshold: F64) -> Verdict {
+internal inline fn verdict(
+  measured: Measurement,
+  comparison: Comparison,
+  threshold: F64,
+) -> Verdict {
   claim (result == :passes) == is_clearly(true, measured, comparison, threshold)
   claim (result == :misses) == is_clearly(false, measured, comparison, threshold)
 
@@ -26,6 +30,22 @@ inline fn verdict(measured: Measurement, comparison: Comparison, threshold: F64)
 }
 
 inline fn Verdict.is_kept_by(self, after: Verdict) -> Bool { self != :too_close and self == after }
+
+// The verdict on passing two tests.
+internal inline fn Verdict.both(self, other: Verdict) -> Verdict {
+  if self == :passes or other == :misses { other } else { self }
+}
+
+internal table Verdict.opposite(self) -> Verdict {
+  :passes    => :misses
+  :misses    => :passes
+  :too_close => :too_close
+}
+
+// Whether some formula could give this answer.
+internal spec fn Verdict.allows(self, answer: Bool) -> Bool {
+  self == :too_close or (self == :passes) == answer
+}
 
 // Whether a particle passes all the cuts by some formula. The user's may be that one, so a particle
 // or a pair that's too close to call gets the same protection as one that passes.

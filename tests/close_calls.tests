@@ -1,7 +1,7 @@
 // A cut that's too close to call decides whether a selection gets as far as a function.
 
 import math { pi }
-import momenta { Condition, Group, PairCut, Pairs, Particle }
+import momenta { Condition, Cut, Group, PairCut, Pairs, Particle, Plan, Selection }
 import ./helpers { round_trip, selecting }
 
 const event = [
@@ -38,4 +38,38 @@ fn is_busy_with_pair(particles: [Particle]) -> Bool {
 test "a function isn't called where only another formula gets as far as it" {
   condition = Condition.all_of([:pairs(1, heavy_diphotons()), :custom(is_busy_with_pair)])
   expect not is_busy(round_trip(selecting(condition), event))
+}
+
+// This holds by the textbook formula, and not by the package's.
+fn close_call() -> Condition { :pairs(1, heavy_diphotons()) }
+
+fn photons_with(cut: Cut) -> Group { Group { kinds: [22], rest_mass: 0.0, cuts: [cut] } }
+
+test "an event is stored exactly if a close call decides whether a function is reached" {
+  on_momentum = photons_with(Cut(:momentum, :at_least, 45.0 * 0.5.cosh()))
+  doubt = each(
+    close_call(),
+    Condition.none_of([close_call()]),
+    Condition.particles(2, on_momentum),
+    Condition.pairs(1, Pairs { first: on_momentum, second: on_momentum }),
+  )
+  parts = [doubt, :all_of([:custom(is_busy)])]
+  condition = each(Condition.all_of(parts), Condition.any_of(parts), Condition.none_of(parts))
+  expect round_trip(selecting(condition), event) == event[..]
+}
+
+test "a close call that doesn't decide that leaves other particles coarse" {
+  (yes, no, function) = (Condition.all_of([]), Condition.any_of([]), Condition.custom(is_busy))
+  conditions: List<Condition> = each(
+    [close_call(), function],
+    [:all_of([function, close_call()])],
+    [:any_of([function, close_call()])],
+    [:all_of([close_call(), no, function])],
+    [:all_of([:any_of([close_call(), yes]), function])],
+    [:all_of([:pairs(2, heavy_diphotons()), function])],
+    [:all_of([function, close_call(), function])],
+    [:all_of([:particles(2, photons_with(Cut(:pt, :at_least, 45.0))), function])],
+  )
+  plan = Plan(selections: conditions.map(condition => Selection { name: "part", condition }))
+  expect round_trip(plan, event)[2].phi == round_trip(Plan(), event)[2].phi
 }

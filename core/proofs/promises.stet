@@ -92,6 +92,16 @@ proof fn answer_is_kept(condition: Condition, before: [Particle], after: [Partic
   }
 }
 
+internal proof fn unchanged_event_keeps_answers(condition: Condition, event: [Particle]) {
+  claim keeps_answers(condition, event, event)
+
+  if condition is :all_of(parts) | :any_of(parts) | :none_of(parts) {
+    prove every part in parts { keeps_answers(part, event, event) } by {
+      unchanged_event_keeps_answers(part, event)
+    }
+  }
+}
+
 proof fn list_ends_alike(
   end: Int,
   decisive: Bool,

@@ -1,0 +1,123 @@
+// Whether an event has enough particles or pairs, whichever way its closest cuts are called.
+
+import ./kinematics { Track, is_track_of }
+import ./margins { pair_passes_all }
+import ./particle { Particle }
+import ./selection { Group, Pairs }
+import ./thresholds { Verdict, verdict }
+
+// How many more are needed, if every close call misses and if every one passes.
+data Shortfall { at_worst: Size, at_best: Size }
+
+inline fn Shortfall.new(least: Size) -> Shortfall { Shortfall { at_worst: least, at_best: least } }
+
+inline fn Shortfall.count(edit self, item: Verdict) {
+  if item == :passes and @at_worst > 0 { @at_worst -= 1 }
+  if item != :misses and @at_best > 0 { @at_best -= 1 }
+}
+
+inline fn Shortfall.verdict(self) -> Verdict {
+  if @at_worst == 0 { :passes } else if @at_best > 0 { :misses } else { :too_close }
+}
+
+// Whether the package's own shortfall lies between the two.
+spec fn Shortfall.allows(self, missing: Int) -> Bool { @at_best <= max(missing, 0) <= @at_worst }
+
+internal fn has_particles(least: Size, group: Group, event: [Particle]) -> Verdict {
+  claim result.allows(event.count(particle => group.includes(particle)) >= least)
+
+  var shortfall = Shortfall(least)
+  for _done, particle in event {
+    invariant shortfall.allows(least - event[.._done].count(each => group.includes(each)))
+
+    if shortfall.at_worst > 0 { shortfall.count(is_member(group, particle)) }
+  }
+
+  shortfall.verdict()
+}
+
+internal fn has_pairs(least: Size, pairs: Pairs, event: [Particle]) -> Verdict {
+  claim result.allows(pairs.listed(event).size >= least)
+
+  var shortfall = Shortfall(least)
+  for first, a in event {
+    invariant shortfall.allows(least - pairs.listed_before(event, first, 0).size)
+
+    is_first = is_member(pairs.first, a)
+    if is_first == :misses {
+      proof selection.outsider_has_no_pairs(pairs, event, first, event.size)
+      continue
+    }
+
+    track = Track.of(a)
+    for second, b in event {
+      invariant shortfall.allows(least - pairs.listed_before(event, first, second).size)
+
+      if shortfall.at_worst == 0 { continue }
+      candidate = is_candidate(pairs, event, first, second, is_first)
+      if candidate != :misses {
+        shortfall.count(candidate.both(passes_cuts(pairs, a, track, b)))
+      }
+    }
+  }
+
+  shortfall.verdict()
+}
+
+inline fn is_member(group: Group, particle: Particle) -> Verdict {
+  claim result.allows(group.includes(particle))
+
+  if not group.allows(particle.kind, particle.charge) { return :misses }
+  var all = Verdict.passes
+  for cut in group.cuts {
+    all = all.both(verdict(cut.quantity.measure(particle), cut.comparison, cut.threshold))
+    if all == :misses { break }
+  }
+
+  all
+}
+
+inline fn passes_cuts(pairs: Pairs, _a: Particle, track_a: Track, b: Particle) -> Verdict {
+  proved require is_track_of(track_a, _a)
+
+  claim result.allows(pair_passes_all(pairs.cuts, (_a, b), pairs.rest_masses()))
+
+  if pairs.cuts.is_empty() { return :passes }
+  track_b = Track.of(b)
+  var all = Verdict.passes
+  for cut in pairs.cuts {
+    measured = cut.quantity.measure(track_a, track_b, pairs.rest_masses())
+    all = all.both(verdict(measured, cut.comparison, cut.threshold))
+    if all == :misses { break }
+  }
+
+  all
+}
+
+// `is_first` is the verdict on the first particle's being in the first group.
+inline fn is_candidate(
+  pairs: Pairs,
+  event: [Particle],
+  first: Int,
+  second: Int,
+  is_first: Verdict,
+) -> Verdict {
+  proved require 0 <= first < event.size, 0 <= second < event.size
+  proved require is_first.allows(pairs.first.includes(event[first]))
+
+  claim result.allows(pairs.is_candidate(event, first, second))
+
+  (a, b) = (event[first], event[second])
+  if first == second or not pairs.signs.allow(a.charge, b.charge) { return :misses }
+  direct = is_first.both(is_member(pairs.second, b))
+  if direct == :misses or pairs.first.rest_mass != pairs.second.rest_mass { return direct }
+  if direct == :passes and first < second { return :passes }
+  swapped = is_member(pairs.first, b).both(is_member(pairs.second, a))
+  if swapped == :misses { return direct }
+
+  // Either order might do, but they're one pair. It's counted where `Pairs.find` would list it.
+  fits = direct == :passes or (pairs.first.has(a) and pairs.second.has(b))
+  fits_swapped = swapped == :passes or (pairs.first.has(b) and pairs.second.has(a))
+  is_counted_here = if fits == fits_swapped { first < second } else { fits }
+  if not is_counted_here { :misses } else if swapped == :passes { :passes } else { direct }
+}

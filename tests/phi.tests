@@ -1,0 +1,27 @@
+// A phi at the edge of its range.
+
+import codec
+import math { pi }
+import momenta { Need, Particle, Plan, pack, pack_all, unpack }
+import ./helpers { muon, round_trip }
+
+fn event_at(phi: F64) -> List<Particle> { [muon(-1, 20.0, 0.5, phi)] }
+
+test "an F32's pi comes back bit for bit, and is put down to being out of range" {
+  phis = [3.1415927410125732, -3.1415927410125732, 3.1416015625, 6.2831854820251465]
+  for phi in phis {
+    expect round_trip(Plan(), event_at(phi)) == [muon(-1, 20.5, 0.53125, phi)]
+  }
+
+  breakdown = pack_all(Plan(), phis.map(event_at)).breakdown
+  expect breakdown.needs.filter(need => need.bits > 0)
+    == [Need { reason: :out_of_range, field: :phi, bits: 4 * 29, exact_values: 4 }]
+  expect "{breakdown}".lines()
+    .any(line => line.starts_with("out of range: phi") and line.ends_with(" 4"))
+}
+
+test "a phi that's further out, on the edge or just below 0 has the usual code" {
+  expect [3.1418, pi, -0.00005].map(phi => codec.hex(pack(Plan(), event_at(phi))))
+    == ["880408121a8400", "880488111a840f", "8804880f1a840f"]
+  expect unpack(pack(Plan(), event_at(3.1418)))[0].phi.to_fixed(5) == "3.16614"
+}

@@ -3,6 +3,7 @@
 
 part proofs/promises
 
+import math { pi, tau }
 import ./draft { Draft }
 import ./format
 import ./margins { Two, is_within, keeps_cuts, keeps_pair_cuts, mass_of, pair_passes_all }
@@ -10,7 +11,7 @@ import ./particle { Particle }
 import ./plan { MassRequest, Plan, Tolerance }
 import ./selection { Condition, Group, Pairs }
 
-// These are the first four rules in NOTES.md, in order.
+// These are the first four rules in NOTES.md, in order, and then its rule for phi's edges.
 pub spec fn keeps_promises(plan: Plan, before: [Particle], after: [Particle]) -> Bool {
   opaque
   keeps_identities(before, after)
@@ -19,6 +20,7 @@ pub spec fn keeps_promises(plan: Plan, before: [Particle], after: [Particle]) ->
       each.condition.is_met_by(before) == each.condition.is_met_by(after)
     })
     and protects_plan(plan, before, after)
+    and keeps_edges(before, after)
 }
 
 // Whether `packed` is one whole packed event, which keeps the promises whatever bytes follow it.
@@ -34,6 +36,18 @@ internal spec fn keeps_identities(before: [Particle], after: [Particle]) -> Bool
   before.size == after.size and every i in 0..before.size {
     before[i].kind == after[i].kind and before[i].charge == after[i].charge
   }
+}
+
+// A phi that's just outside its range, by either convention, comes back bit for bit.
+internal spec fn keeps_edges(before: [Particle], after: [Particle]) -> Bool {
+  before.size == after.size and every i, particle in before {
+    if is_just_outside(particle.phi) { identical(after[i].phi, particle.phi) }
+  }
+}
+
+internal spec fn is_just_outside(phi: F64) -> Bool {
+  opaque
+  pi < phi <= pi + 0.0001 or -pi - 0.0001 <= phi < -pi or tau < phi <= tau + 0.0001
 }
 
 // The same particles make up the request's pairs, and each pair's mass is within the tolerance.

@@ -8,7 +8,6 @@
 - **Must the promises hold for less accurate formulas?** They don't now. In 32-bit floats, 926 of 735,398 masses under the demo's plan moved by more than their tolerance, the worst by 17 times. Some 64-bit formulas also stray past the margin: `acos(cos(Δφ))` within 0.0006 of 0 or π, `pt / sin(θ)` for an eta below -6.8, and the law of cosines for a pair's pt that's under 0.2% of its particles'. Wider margins would cost bits, and store more values exactly.
 - **Should damage be detected?** There's no checksum. An event that's cut short is refused, but 9 in 10 flipped bits read as other particles. A 2-byte checksum would add 3% and need a new format.
 - **Should particles that are sorted by pt stay sorted?** They keep their positions, but under the demo's plan 1.6% of sorted events come back with two pts out of order. A `:custom` selection that tests the order keeps it, and a function that needs the order has to follow that test, or it may panic on a rounded copy.
-- **Is an F32's π in phi's range?** It's a hair above π, so it's taken as outside, and reads back as 3.166 at the default precision. Storing it exactly would keep it in range.
 - **Are events of thousands of particles in scope?** SPEC.md says that they're short. Functions in two selections whose thresholds lie within rounding of each other undo each other's work, which took 1 s for 1,000 particles and grows nearly with the cube. In one selection they take 8 ms. Searching all selections together would mend that, but call every function far more often.
 - **Must a particle that no request mentions be accurate?** It keeps the coarse precision, which the plan sets.
 
@@ -31,6 +30,7 @@
 - A pair whose mass overflows, or has a tolerance of 0, is stored exactly.
 - A value outside the codes' range is stored exactly: a pt below 2^-32 or from 2^32 up, an eta beyond ±32, or a phi beyond ±8π.
 - A phi that's within -π to π, or 0 to 2π, stays within that range.
+- A phi that's above π, below -π or above 2π by no more than 0.0001 comes back bit for bit, under every plan. The breakdown puts its bits down to "out of range". One that's just below 0 is rounded as usual.
 - Two particles that could each take either side of a pair count once if the sides have the same rest mass, and twice if they don't.
 - A neutral particle is in neither `:opposite` nor `:same` pairs.
 - Bits that serve several requests are put down to the one that asked first. Requests of the same name and sort share a line of the breakdown.

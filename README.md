@@ -80,6 +80,7 @@ These are proved for every plan and event, from the particles that go into `pack
 - Each mass request has the same pairs, and each mass is within its tolerance, or else unchanged.
 - Each selection gives the same answer, and so does each `:custom` function that it calls.
 - A particle or a pair that a cut applies to is on the same side of it, by the margin that NOTES.md gives, or else the values that the cut reads come back bit for bit. One that's safely out by one of its cuts isn't held to the others.
+- A phi that's above π, below -π or above 2π by no more than 0.0001, such as an F32's π, comes back bit for bit.
 - `pack` and `Packer.pack` end, and don't panic unless memory runs out, conditions are nested deeply enough to fill the stack, or a total in the breakdown passes 2^63.
 - Whatever the bytes, the reader ends and doesn't panic, short of running out of memory. It never returns more than two particles for each byte, a negative pt, or a number that isn't finite.
 

@@ -4,7 +4,8 @@ import unicode
 import ./particle { Field }
 
 // Why a value needed more than the coarse bits. Bits that serve several requests are put down to
-// the one that asked first. `out_of_range` is for a value that has no code, such as a pt of 0.
+// the one that asked first. `out_of_range` is for a value that has no code, such as a pt of 0, or a
+// phi that's just above pi.
 pub type Reason = mass(Text) | selection(Text) | out_of_range
 
 pub Reason is Shown {

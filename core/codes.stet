@@ -7,7 +7,7 @@
 
 must not panic
 
-import math { pi }
+import math { pi, tau }
 import ./particle { Field }
 
 internal const fraction_bits = 45
@@ -38,6 +38,14 @@ internal inline fn encode(field: Field, value: F64) -> Code? {
     :eta => from_scaled(value * codes_per_unit)
     :phi => from_scaled(value * codes_per_radian)
   }
+}
+
+// This takes in pi and 2 pi as F32s, and as decimals of four places.
+const edge_width = 0.0001
+
+// Whether a phi is just beyond -pi, pi or 2 pi. Its cell's middle would be much further out.
+internal inline fn is_past_edge(phi: F64) -> Bool {
+  pi < phi.abs() <= pi + edge_width or tau < phi <= tau + edge_width
 }
 
 inline fn from_scaled(scaled: F64) -> Code? {

@@ -3,7 +3,7 @@
 
 import ./codes { Code, Level, Whole, fraction_bits, whole_limit }
 import ./layout { CoarseBits, Extra, Frame, exact, exact_size }
-import ./particle { Field, Particle }
+import ./particle { Field, Particle, is_just_outside }
 import ./species { Species, common_species, species_of, uncommon }
 
 // Both arrays are indexed by Field. The code of an exact value means nothing.
@@ -27,7 +27,8 @@ const blank_entry = Entry {
 
 internal inline fn Entry.is_exact(self, field: Field) -> Bool { @extras[Int(field)] == exact }
 
-// Whether the entry's species and codes are its original's, and `decoded` is what they stand for.
+// Whether the entry's species and codes are its original's, and `decoded` is what they stand for. A
+// phi that's just outside its range has no code.
 internal spec fn Entry.is_sound(self, coarse_bits: CoarseBits) -> Bool {
   opaque
 
@@ -40,6 +41,7 @@ internal spec fn Entry.is_sound(self, coarse_bits: CoarseBits) -> Bool {
     and @has_sound_value(:pt, coarse_bits)
     and @has_sound_value(:eta, coarse_bits)
     and @has_sound_value(:phi, coarse_bits)
+    and (@is_exact(:phi) or not is_just_outside(@original.phi))
 }
 
 internal spec fn Entry.fits(self, frames: [Frame; 3]) -> Bool {
@@ -97,7 +99,7 @@ internal spec fn Draft.steps_left(self) -> Int {
 
 internal fn Draft.new(coarse_bits: CoarseBits) -> Draft { Draft { coarse_bits } }
 
-// Replaces the draft with a coarse one of this event. A value that has no code starts out exact.
+// Replaces the draft with a coarse one of this event. A value that's out of range starts out exact.
 internal simd fn Draft.start(edit self, event: [Particle]) {
   proved require every particle in event { particle.is_valid() }
 
@@ -147,7 +149,8 @@ inline fn Entry.start(
   @extras = [0; 3]
   @species = species_of(particle.kind, particle.charge)
   for k, field in Field.all {
-    if codes.encode(field, particle.get(field)) is some(code) {
+    is_past_edge = field == :phi and codes.is_past_edge(particle.phi)
+    if not is_past_edge and codes.encode(field, particle.get(field)) is some(code) {
       @codes[k] = code
       @decoded.set(field, codes.decode(field, code, coarse_bits))
       lowest[k] = min(lowest[k], code >> fraction_bits)

@@ -1,5 +1,7 @@
 // A particle as a detector reports it.
 
+import math { pi, tau }
+
 // `kind` is the particle's type, normally its PDG number, such as 13 for a muon. `pt` is its
 // momentum across the beam, in any unit. Its direction is `eta`, the pseudorapidity, and `phi`, the
 // angle around the beam in radians.
@@ -27,4 +29,10 @@ internal inline fn Particle.set(edit self, field: Field, value: F64) {
 // Whether the numbers could describe a particle.
 pub fn Particle.is_valid(self) -> Bool {
   @pt >= 0.0 and @pt.is_finite() and @eta.is_finite() and @phi.is_finite()
+}
+
+// Whether a phi has only just left -pi to pi, or the top of 0 to 2 pi.
+internal spec fn is_just_outside(phi: F64) -> Bool {
+  opaque
+  pi < phi <= pi + 0.0001 or -pi - 0.0001 <= phi < -pi or tau < phi <= tau + 0.0001
 }

@@ -3,11 +3,10 @@
 
 part proofs/promises
 
-import math { pi, tau }
 import ./draft { Draft }
 import ./format
 import ./margins { Two, is_within, keeps_cuts, keeps_pair_cuts, mass_of, pair_passes_all }
-import ./particle { Particle }
+import ./particle { Particle, is_just_outside }
 import ./plan { MassRequest, Plan, Tolerance }
 import ./selection { Condition, Group, Pairs }
 
@@ -38,16 +37,11 @@ internal spec fn keeps_identities(before: [Particle], after: [Particle]) -> Bool
   }
 }
 
-// A phi that's just outside its range, by either convention, comes back bit for bit.
+// A phi that's just outside its range comes back bit for bit.
 internal spec fn keeps_edges(before: [Particle], after: [Particle]) -> Bool {
   before.size == after.size and every i, particle in before {
     if is_just_outside(particle.phi) { identical(after[i].phi, particle.phi) }
   }
-}
-
-internal spec fn is_just_outside(phi: F64) -> Bool {
-  opaque
-  pi < phi <= pi + 0.0001 or -pi - 0.0001 <= phi < -pi or tau < phi <= tau + 0.0001
 }
 
 // The same particles make up the request's pairs, and each pair's mass is within the tolerance.

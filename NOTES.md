@@ -34,5 +34,5 @@
 - Two particles that could each take either side of a pair count once if the sides have the same rest mass, and twice if they don't.
 - A neutral particle is in neither `:opposite` nor `:same` pairs.
 - Bits that serve several requests are put down to the one that asked first. Requests of the same name and sort share a line of the breakdown.
-- A plan is refused if it has a NaN threshold, or a tolerance or a rest mass that's negative or isn't finite.
+- A plan is refused if it has a NaN threshold, or a tolerance or a rest mass that's negative or isn't finite, or a condition that's inside more than 10,000 lists.
 - An event's bytes depend only on that event and the plan. A later version may choose other bits for it.

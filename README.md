@@ -43,7 +43,7 @@ A particle has a `kind` (normally its PDG number), a `charge`, a transverse mome
 | Which particles | A `Group` of kinds, a charge and `Cut`s on `:pt`, `:eta`, `:abs_eta`, `:phi` or `:momentum`. Its `rest_mass` is used for pair masses |
 | Which pairs | `Pairs` from two groups, with their signs and `PairCut`s on `:mass`, `:pt`, `:delta_phi` or `:delta_r` |
 | How close a mass has to be | `Tolerance { absolute, relative }`, which add up |
-| Which events | `:particles(n, group)` or `:pairs(n, pairs)` for at least n, joined by `:all_of`, `:any_of` and `:none_of`. For anything else, `:custom(f)` takes a named function from an event to a Bool. Parts are tried in order until one settles the answer, so f can rely on those before it |
+| Which events | `:particles(n, group)` or `:pairs(n, pairs)` for at least n, joined by `:all_of`, `:any_of` and `:none_of`. For anything else, `:custom(f)` takes a named function from an event to a Bool. Parts are tried in order until one settles the answer, so f can rely on those before it. Conditions may nest 10,000 deep, and `Plan(…)` refuses a deeper one, naming its selection |
 | How precise the rest is | The plan's `coarse_bits`, from 0 to 15. The default of 4 keeps pt to 3.2%, and eta and phi to 0.032 |
 
 | Call | What it does |
@@ -81,7 +81,7 @@ These are proved for every plan and event, from the particles that go into `pack
 - Each selection gives the same answer, and so does each `:custom` function that it calls.
 - A particle or a pair that a cut applies to is on the same side of it, by the margin that NOTES.md gives, or else the values that the cut reads come back bit for bit. One that's safely out by one of its cuts isn't held to the others.
 - A phi that's above π, below -π or above 2π by no more than 0.0001, such as an F32's π, comes back bit for bit.
-- `pack` and `Packer.pack` end, and don't panic unless memory runs out, conditions are nested deeply enough to fill the stack, or a total in the breakdown passes 2^63.
+- `pack` and `Packer.pack` end, and don't panic unless memory runs out, the stack fills, or a total in the breakdown passes 2^63. Only nested conditions recurse, and that the 10,000 levels which a plan allows fit on the stack is only tested.
 - Whatever the bytes, the reader ends and doesn't panic, short of running out of memory. It never returns more than two particles for each byte, a negative pt, or a number that isn't finite.
 
 The claims are in momenta.stet and core/packer.stet, and core/promises.stet and core/margins.stet define their words. The packer adds bits until its own checks pass, and it never gives up or reads its bytes back.

@@ -12,6 +12,10 @@ pub inline fn Tolerance.at(self, mass: F64) -> F64 { @absolute + @relative * mas
 
 pub data MassRequest { name: Text, pairs: Pairs, tolerance: Tolerance }
 
+// How many lists a condition may be inside. Packing recurses through them, so they have to fit on
+// the stack.
+const max_nesting = 10_000
+
 // `name` is that of the request or the selection.
 pub data BadPlan { name: Text, problem: PlanProblem }
 
@@ -19,6 +23,7 @@ pub table PlanProblem | description: Str {
   bad_tolerance       | "a tolerance that's negative or isn't finite"
   bad_rest_mass       | "a rest mass that's negative or isn't finite"
   bad_threshold       | "a threshold that isn't a number"
+  too_deep            | "conditions nested more than 10,000 deep"
 }
 
 pub BadPlan is Shown {
@@ -43,7 +48,7 @@ pub fn Plan.new(
   }
 
   for selection in selections {
-    problem = problem_in_condition(selection.condition) else continue
+    problem = problem_in_condition(selection.condition, 0) else continue
     fail BadPlan { name: selection.name, problem }
   }
 
@@ -94,13 +99,14 @@ fn problem_in_request(request: MassRequest) -> PlanProblem? {
   }
 }
 
-fn problem_in_condition(condition: Condition) -> PlanProblem? {
+fn problem_in_condition(condition: Condition, depth: Size) -> PlanProblem? {
+  if depth > max_nesting { return :too_deep }
   match condition {
     :particles(_, group) => problem_in_group(group)
     :pairs(_, pairs) => problem_in_pairs(pairs)
     :custom(_) => none
     :all_of(parts) | :any_of(parts) | :none_of(parts) =>
-      parts.filter_map(problem_in_condition).first()
+      parts.filter_map(part => problem_in_condition(part, depth + 1)).first()
   }
 }
 

@@ -1,6 +1,8 @@
 // Conditions that are nested very deeply.
 
-import momenta { Condition, Packer, Pairs, Particle, Plan, Selection, pack, pack_all, unpack }
+import momenta {
+  BadPlan, Condition, Packer, Pairs, Particle, Plan, Selection, pack, pack_all, unpack,
+}
 import random
 import ./helpers { muon, muons }
 
@@ -39,15 +41,8 @@ test "a function inside 10,000 lists keeps its answer" {
   expect pack_all(plan, List.filled(1025, event())).packed(1024) == pack(plan, event())[..]
 }
 
-test "a function inside a million lists is refused with its plan, or keeps its answer" {
-  plan = deep_plan(inside_all_ofs(1_000_000)) catch e {
-    expect e.name == "deep"
-    return
-  }
-
-  var packer = Packer(plan), bytes = List<u8>()
-  packer.pack(event(), edit bytes)
-  expect first_leads(unpack(bytes))
+test "a function inside a million lists is refused when its plan is made" {
+  expect deep_plan(inside_all_ofs(1_000_000)) fails BadPlan { name: "deep", problem: :too_deep }
 }
 
 // Each level is a list of a drawn sort. Its other part, if any, leaves the answer to the deep one.

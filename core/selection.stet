@@ -74,6 +74,8 @@ internal fn Group.allows(self, kind: i32, charge: i8) -> Bool {
 pub type Signs = any_signs | opposite | same
 
 internal inline fn Signs.allow(self, a: i8, b: i8) -> Bool {
+  claim if a == 0 or b == 0 { result == (self == :any_signs) }
+
   match self {
     :any_signs => true
     :opposite => Int(a) * b < 0

@@ -58,3 +58,13 @@ test "conditions count and combine" {
   expect Condition.any_of([no, yes]).holds(event) and not Condition.any_of([no]).holds(event)
   expect Condition.none_of([no]).holds(event) and not Condition.none_of([no, yes]).holds(event)
 }
+
+test "a neutral particle is in neither opposite nor same pairs" {
+  photon = Particle { kind: 22, charge: 0, pt: 20.0, eta: 0.1, phi: 0.2 }
+  other = Particle { kind: 211, charge: each(1, -1, 0), pt: 20.0, eta: 0.3, phi: 2.4 }
+  particles = each([photon, other], [other, photon])
+  all = Pairs { first: Group { rest_mass: 0.0 }, second: Group { rest_mass: 0.0 } }
+  expect all.find(particles).size == 1
+  expect Pairs { ..all, signs: :opposite }.find(particles).is_empty()
+  expect Pairs { ..all, signs: :same }.find(particles).is_empty()
+}

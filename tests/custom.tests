@@ -88,6 +88,26 @@ test "a function isn't called on a rounded copy that an earlier part has decided
   }
 }
 
+fn has_pair_and_total_pt_above(event: [Particle], pairs: Pairs, threshold: F64) -> Bool {
+  if pairs.find(event).is_empty() { panic("the selection doesn't call this function here") }
+  total_pt(event) > threshold
+}
+
+// Rounding the second muon keeps the pair in its window if the first is exact, but not once that's
+// rounded too.
+test "a function isn't called on a copy whose pair is lost by rounding both its particles" {
+  event = [muon(-1, 46.5, 0.1, 0.3), muon(1, 40.5, -0.5, -3.0)]
+  negative = Group { kinds: [13], rest_mass: 0.105658 }
+  positive = Group { ..negative, kinds: [-13] }
+  (first, second) = each((positive, negative), (negative, positive))
+  z = Pairs { first, second, cuts: [PairCut(:mass, :above, 90.0), PairCut(:mass, :below, 92.0)] }
+  expect z.find(event)[0].mass.to_fixed(3) == "90.468"
+
+  plan = selecting(:all_of([:pairs(1, z), :custom(has_pair_and_total_pt_above(_, z, 87.0))]))
+  expect not plan.selections[0].accepts(event)
+  expect not plan.selections[0].accepts(round_trip(plan, event))
+}
+
 // Counting all the pairs again for each bit that's tried would run past the test's time limit.
 test "a function that follows a count of pairs keeps its answer in a crowded event" {
   event = simulate_events(15, 12).flat_map(each => each)

@@ -46,6 +46,8 @@ pub fn Breakdown.total_bits(self) -> Int {
     + @needs.sum(need => need.bits)
 }
 
+spec fn Breakdown.exact_values(self) -> Int { @needs.sum(need => need.exact_values) }
+
 // Adds to one of a breakdown's totals. It panics if that passes 2^63, which takes an exabyte of
 // events. The claims that packing never panics name this as their exception.
 pub inline fn tally(edit total: Int, amount: Int) { total += amount }
@@ -53,6 +55,7 @@ pub inline fn tally(edit total: Int, amount: Int) { total += amount }
 // Adds the breakdown of other events to this one.
 pub fn Breakdown.add(edit self, other: Breakdown) {
   claim @total_bits() == (old self).total_bits() + other.total_bits()
+  claim @exact_values() == (old self).exact_values() + other.exact_values()
 
   tally(edit @events, other.events)
   tally(edit @particles, other.particles)

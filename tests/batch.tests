@@ -1,4 +1,4 @@
-import momenta { MassRequest, Packer, Pairs, Plan, Tolerance, pack, pack_all }
+import momenta { MassRequest, Need, Packer, Pairs, Particle, Plan, Tolerance, pack, pack_all }
 import ../demo/collisions { simulate_events }
 import ./helpers { muon, muons }
 
@@ -17,6 +17,18 @@ test "a batch has the same bytes and breakdown as one packer, and each event can
 
   for index, event in events { expect batch.packed(index) == pack(plan(), event)[..] }
   expect batch.packed(-1) is none and batch.packed(events.size) is none
+}
+
+test "a batch's breakdown counts the exact values of all its parts" {
+  event: List<Particle> = [muon(-1, 0.0, 0.5, 1.0)]
+  events = List.filled(10_000, event)
+  var packer = Packer(Plan()), bytes = List<u8>()
+  for _ in events { packer.pack(event, edit bytes) }
+
+  breakdown = pack_all(Plan(), events).breakdown
+  expect breakdown == packer.breakdown
+  expect breakdown.needs.filter(need => need.bits > 0)
+    == [Need { reason: :out_of_range, field: :pt, bits: 290_000, exact_values: 10_000 }]
 }
 
 test "an empty batch" {

@@ -1,15 +1,7 @@
 # Notes
 
 ## Open questions about the spec
-- **What can a selection say?** SPEC.md doesn't define one. Here it counts particles or pairs that pass cuts, joins such counts with all, any and not, or calls a function of the user's.
-- **What is the tolerance?** Each requested mass has its own: an absolute part plus a fraction of the original mass.
-- **Where do rest masses come from?** Events don't hold them. A request gives one for each side of its pairs.
-- **How close is "too close to a threshold"?** Either no finer code is both safe and shorter than the exact value, or a calculated quantity is so near the threshold that another 64-bit formula could land on its other side.
-- **Must the promises hold for less accurate formulas?** They don't now. In 32-bit floats, 926 of 735,398 masses under the demo's plan moved by more than their tolerance, the worst by 17 times. Some 64-bit formulas also stray past the margin: `acos(cos(Δφ))` within 0.0006 of 0 or π, `pt / sin(θ)` for an eta below -6.8, and the law of cosines for a pair's pt that's under 0.2% of its particles'. Wider margins would cost bits, and store more values exactly.
-- **Should damage be detected?** There's no checksum. An event that's cut short is refused, but 9 in 10 flipped bits read as other particles. A 2-byte checksum would add 3% and need a new format.
-- **Should particles that are sorted by pt stay sorted?** They keep their positions, but under the demo's plan 1.6% of sorted events come back with two pts out of order. A `:custom` selection that tests the order keeps it, and a function that needs the order has to follow that test, or it may panic on a rounded copy.
-- **Are events of thousands of particles in scope?** SPEC.md says that they're short. Functions in two selections whose thresholds lie within rounding of each other undo each other's work, which took 1 s for 1,000 particles and grows nearly with the cube. In one selection they take 8 ms. Searching all selections together would mend that, but call every function far more often.
-- **Must a particle that no request mentions be accurate?** It keeps the coarse precision, which the plan sets.
+None.
 
 ## Rules that must always hold
 1. I get back the same number of particles, in the same order, with the same types and charges.
@@ -24,15 +16,24 @@
 
 ## Other rules
 - Packing keeps more than a selection's answer: each group keeps its members, each set of pairs keeps its pairs, and each `:custom` function that the selection calls keeps its answer.
+- A value is too close to a threshold if no finer code is both safe and shorter than the exact value, or if a calculated quantity is so near the threshold that another 64-bit formula could land on its other side.
 - A calculated quantity is kept clear of a threshold, or of its tolerance's edge, by about 1e-13 of the largest number in its formula. If it can't be, its inputs are stored exactly. A `:custom` function gets no such margin.
 - Where a cut is too close to call, each function that the selection could reach either way keeps its answer. If the call could decide whether a function is reached, the packer doesn't ask that function, and stores the whole event exactly. The breakdown puts those bits down to the selection.
+- How far a selection gets, for rule 9, is as `Selection.accepts` works it out.
 - A pair that's too close to a cut to call has its mass protected, whichever side it's on.
 - A pair whose mass overflows, or has a tolerance of 0, is stored exactly.
 - A value outside the codes' range is stored exactly: a pt below 2^-32 or from 2^32 up, an eta beyond ±32, or a phi beyond ±8π.
 - A phi that's within -π to π, or 0 to 2π, stays within that range.
 - A phi that's above π, below -π or above 2π by no more than 0.0001 comes back bit for bit, under every plan. The breakdown puts its bits down to "out of range". One that's just below 0 is rounded as usual.
+- A mass's tolerance is its absolute part plus its fraction of the original mass. Events hold no rest masses, so a request gives one for each side of its pairs.
+- A particle that no request mentions keeps the plan's coarse precision, unless a function needs more.
 - Two particles that could each take either side of a pair count once if the sides have the same rest mass, and twice if they don't.
 - A neutral particle is in neither `:opposite` nor `:same` pairs.
 - Bits that serve several requests are put down to the one that asked first. Requests of the same name and sort share a line of the breakdown.
 - A plan is refused if it has a NaN threshold, or a tolerance or a rest mass that's negative or isn't finite, or a condition that's inside more than 10,000 lists.
 - An event's bytes depend only on that event and the plan. A later version may choose other bits for it.
+- A selection can count particles or pairs that pass cuts, join such counts with all, any and not, and call functions of the user's.
+- The margins are for sound 64-bit formulas alone. They don't cover 32-bit floats, `acos(cos(Δφ))` within 0.0006 of 0 or π, `pt / sin(θ)` for an eta below -6.8, or the law of cosines for a pair's pt that's under 0.2% of its particles'.
+- There's no checksum, which is the job of whatever stores the bytes. An event that's cut short is refused, but most flipped bits read as other particles.
+- Particles keep their positions, but close pts needn't keep their order of size. A function that needs that order has to follow a part that tests it, or it may panic on a rounded copy.
+- Events are short, so competing functions may be slow on thousands of particles. Two selections whose functions' thresholds lie within rounding of each other take about 1 s for 1,000, and that grows nearly with the cube.

@@ -57,7 +57,7 @@ A particle has a `kind` (normally its PDG number), a `charge`, a transverse mome
 | `packer.refinements()` | Which values of the last event needed bits, and why |
 | `plan.is_faithful(event, decoded)` | Checks the first three promises, as you might before deleting the originals |
 
-Only what the plan names is protected. Errors in two particles may cancel, so an accurate mass doesn't mean that either pt is accurate, and two close pts may come back in the other order of size. Do your own calculations in 64-bit floats, since the margins are too narrow for 32. There's no checksum, so damaged bytes can read as other particles. core/layout.stet describes the format.
+Only what the plan names is protected. Errors in two particles may cancel, so an accurate mass doesn't mean that either pt is accurate, and two close pts may come back in the other order of size. Do your own calculations in 64-bit floats, since the margins are too narrow for 32. There's no checksum, so damaged bytes can read as other particles unless whatever stores them checks. core/layout.stet describes the format.
 
 ## The demo, size and speed
 `stet build demo/main.stet -o tmp/demo && tmp/demo` packs 20,000 made-up events of about 20 particles, under three mass requests and four selections. They take 72.5 bytes each, where F32s with a 4-byte kind and a 1-byte charge would take 340. Giving every value 15 bits takes 153 bytes, and still spoils three events.

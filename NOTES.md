@@ -26,7 +26,7 @@ None.
 - A phi that's within -π to π, or 0 to 2π, stays within that range.
 - A phi that's above π, below -π or above 2π by no more than 0.0001 comes back bit for bit, under every plan. The breakdown puts its bits down to "out of range". One that's just below 0 is rounded as usual.
 - A mass's tolerance is its absolute part plus its fraction of the original mass. Events hold no rest masses, so a request gives one for each side of its pairs.
-- A particle that no request mentions keeps the plan's coarse precision, unless a function needs more.
+- A particle that no request mentions keeps the plan's coarse precision, unless a function needs more or its event is stored exactly.
 - Two particles that could each take either side of a pair count once if the sides have the same rest mass, and twice if they don't.
 - A neutral particle is in neither `:opposite` nor `:same` pairs.
 - Bits that serve several requests are put down to the one that asked first. Requests of the same name and sort share a line of the breakdown.

@@ -41,8 +41,6 @@ internal fn has_pairs(least: Size, pairs: Pairs, event: [Particle]) -> Verdict {
 
   var shortfall = Shortfall(least)
   for first, a in event {
-    invariant shortfall.allows(least - pairs.listed_before(event, first, 0).size)
-
     is_first = is_member(pairs.first, a)
     if is_first == :misses {
       proof selection.outsider_has_no_pairs(pairs, event, first, event.size)

@@ -1,4 +1,3 @@
-import arrays
 import ./selection { Cut, PairCut }
 
 // With an eta of 0, its momentum is its pt.
@@ -29,8 +28,9 @@ test "a count is too close to call just if its close cuts could settle it either
   angle = each(0.5, 1.0)
   for n in 0..pts.size.pow(3) {
     event = List.filled_by(3, i => photon(pts[n / pts.size.pow(i) % pts.size], F64(i)))
-    [strict, given, loose] =
-      arrays.map([1e-9, 0.0, -1e-9], shift => pairs(rest_mass, window, angle, shift))
+    strict = pairs(rest_mass, window, angle, 1e-9)
+    given = pairs(rest_mass, window, angle, 0.0)
+    loose = pairs(rest_mass, window, angle, -1e-9)
     for least in 0..=7 {
       expect has_pairs(least, given, event)
         == verdict_on(least, strict.find(event).size, loose.find(event).size)

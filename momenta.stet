@@ -5,6 +5,7 @@ pub module
 import ./core/batch
 import ./core/bit_reader
 import ./core/breakdown { tally }
+import ./core/decays
 import ./core/kinematics
 import ./core/layout
 import ./core/packer
@@ -18,6 +19,7 @@ pub type Particle = particle.Particle
 pub type Field = particle.Field
 pub type Quantity = kinematics.Quantity
 pub type PairQuantity = kinematics.PairQuantity
+pub type DecayQuantity = kinematics.DecayQuantity
 
 pub type Comparison = selection.Comparison
 pub type Cut = selection.Cut
@@ -29,6 +31,11 @@ pub type Pairs = selection.Pairs
 pub type Pair = selection.Pair
 pub type Condition = selection.Condition
 pub type Selection = selection.Selection
+
+pub type DecayCut = decays.DecayCut
+pub type Part = decays.Part
+pub type Decay = decays.Decay
+pub type Candidate = decays.Candidate
 
 pub type CoarseBits = layout.CoarseBits
 pub type Tolerance = plan.Tolerance

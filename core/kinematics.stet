@@ -1,4 +1,4 @@
-// The quantities that physicists calculate from one particle or two.
+// The quantities that physicists calculate from one particle or several.
 
 import math { tau }
 import ./particle { Field, Particle }
@@ -101,7 +101,45 @@ internal inline fn pair_mass(a: Track, b: Track, rest_masses: RestMasses) -> Mea
   claim not (result.noise < 0.0)
 
   energy = a.energy(rest_masses.0) + b.energy(rest_masses.1)
-  (px, py, pz) = (a.px + b.px, a.py + b.py, a.pz + b.pz)
+  invariant_mass(energy, a.px + b.px, a.py + b.py, a.pz + b.pz)
+}
+
+// The `mass` or the `pt` of all a decay's particles combined.
+pub type DecayQuantity = mass | pt
+
+internal table DecayQuantity.depends_on(self, field: Field) -> Bool {
+  :pt | :eta => false
+  _   | _    => true
+}
+
+// The energy and momentum of several particles. `spread` is what their pt would be, roughly, if
+// nothing canceled.
+internal data Total {
+  energy: F64 = 0.0,
+  px: F64 = 0.0,
+  py: F64 = 0.0,
+  pz: F64 = 0.0,
+  spread: F64 = 0.0,
+}
+
+internal inline fn Total.plus(self, track: Track, rest_mass: F64) -> Total {
+  Total {
+    energy: @energy + track.energy(rest_mass),
+    px: @px + track.px,
+    py: @py + track.py,
+    pz: @pz + track.pz,
+    spread: @spread + track.px.abs() + track.py.abs(),
+  }
+}
+
+internal inline fn DecayQuantity.measure(self, total: Total) -> Measurement {
+  match self {
+    :mass => invariant_mass(total.energy, total.px, total.py, total.pz)
+    :pt => Measurement { value: length(total.px, total.py), noise: formula_error * total.spread }
+  }
+}
+
+inline fn invariant_mass(energy: F64, px: F64, py: F64, pz: F64) -> Measurement {
   mass = max(energy * energy - (px * px + py * py + pz * pz), 0.0).sqrt()
 
   // The subtraction cancels, so the noise in the mass's square goes by the energy's.

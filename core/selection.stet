@@ -40,7 +40,7 @@ internal fn PairCut.passes(self, a: Track, b: Track, rest_masses: RestMasses) ->
 pub type Charge = any_charge | charged | neutral | positive | negative
 
 // The particles that have one of these kinds and this charge, and pass all the cuts. An empty
-// `kinds` allows every kind. In a pair's mass, each is taken to have `rest_mass`, in the unit of
+// `kinds` allows every kind. In a combined mass, each is taken to have `rest_mass`, in the unit of
 // pt.
 pub data Group {
   kinds: List<i32> = [],

@@ -3,7 +3,10 @@
 // is multiplied by it before it's cut on, to stand for yet another formula.
 
 import math { pi, tau }
-import momenta { Comparison, Condition, Group, PairQuantity, Pairs, Particle, Quantity }
+import momenta {
+  Candidate, Comparison, Condition, Decay, DecayQuantity, Group, PairQuantity, Pairs, Part,
+  Particle, Quantity,
+}
 
 pub fn particle_value(quantity: Quantity, particle: Particle) -> F64 {
   match quantity {
@@ -93,6 +96,68 @@ pub fn count_pairs(pairs: Pairs, event: [Particle], bias: F64) -> Int {
   found = ordered_pairs(pairs, event, bias).map(each => each.0)
   if pairs.first.rest_mass != pairs.second.rest_mass { return found.size }
   Set.of(found.map(((i, j)) => (min(i, j), max(i, j)))).size
+}
+
+// The position and the rest mass of each particle.
+pub type Filling = List<(Int, F64)>
+
+// The mass is worked out from those of the pairs, and the pt along the first particle's direction.
+pub fn decay_value(quantity: DecayQuantity, filling: Filling, event: [Particle]) -> F64 {
+  var square = 0.0, along = 0.0, across = 0.0
+  for k, (i, mass_a) in filling {
+    square -= F64(filling.size - 2) * mass_a * mass_a
+    for (j, mass_b) in filling[..k] {
+      square += pair_value(:mass, event[i], mass_a, event[j], mass_b).powi(2)
+    }
+
+    angle = event[i].phi - event[filling[0].0].phi
+    along += event[i].pt * angle.cos()
+    across += event[i].pt * angle.sin()
+  }
+
+  if quantity == :mass { max(square, 0.0).sqrt() } else { along.hypot(across) }
+}
+
+// Returns every way of filling a part, in every order.
+pub fn fillings(part: Part, event: [Particle], bias: F64 = 1.0) -> List<Filling> {
+  var all = List<Filling>()
+  match part {
+    :group(group) => for i, particle in event {
+      if is_member(group, particle, bias) { all.push([(i, group.rest_mass)]) }
+    }
+    :pairs(pairs) => for ((i, j), _) in ordered_pairs(pairs, event, bias) {
+      all.push([(i, pairs.first.rest_mass), (j, pairs.second.rest_mass)])
+    }
+    :decay(decay) => {
+      all.push([])
+      for inner in decay.parts {
+        tails = fillings(inner, event, bias)
+        all = all.flat_map(head => tails.map(tail => head + tail))
+        all.retain(filling => Set.of(filling.map(each => each.0)).size == filling.size)
+      }
+
+      all.retain(filling => {
+        charge = filling.sum(each => Int(event[each.0].charge))
+        (decay.charges == [] or decay.charges.has(charge)) and decay.cuts.all(cut => {
+          holds(cut.comparison, bias * decay_value(cut.quantity, filling, event), cut.threshold)
+        })
+      })
+    }
+  }
+
+  all
+}
+
+pub fn candidates(decay: Decay, event: [Particle], bias: F64 = 1.0) -> List<Candidate> {
+  var firsts = List<Filling>()
+  for filling in fillings(:decay(decay), event, bias).sorted_by(each => each.map(one => one.0)) {
+    if not firsts.any(first => filling.all(each => first.has(each))) { firsts.push(filling) }
+  }
+
+  firsts.map(filling => Candidate {
+    positions: filling.map(each => each.0),
+    mass: decay_value(:mass, filling, event),
+  })
 }
 
 pub fn accepts(condition: Condition, event: [Particle], bias: F64) -> Bool {

@@ -10,9 +10,9 @@ import random { Rng }
 import ./helpers { round_trip, selecting }
 import ./plain
 
-fn pick<T: Copy>(edit rng: Rng, choices: [T]) -> T { choices[rng.below(choices.size)] }
+pub fn pick<T: Copy>(edit rng: Rng, choices: [T]) -> T { choices[rng.below(choices.size)] }
 
-fn nudged(edit rng: Rng, value: F64) -> F64 {
+pub fn nudged(edit rng: Rng, value: F64) -> F64 {
   if rng.chance(0.15) {
     value
   } else {
@@ -21,7 +21,7 @@ fn nudged(edit rng: Rng, value: F64) -> F64 {
 }
 
 // Some particles nearly repeat the one before, or are back to back with it.
-fn random_event(edit rng: Rng) -> List<Particle> {
+pub fn random_event(edit rng: Rng) -> List<Particle> {
   var event = List<Particle>()
   for _ in 0..2 + rng.below(5) {
     (kind, charge) = pick(edit rng, [(i32(13), i8(-1)), (-13, 1), (22, 0), (15, -1), (13, 2)])
@@ -55,7 +55,7 @@ fn random_event(edit rng: Rng) -> List<Particle> {
   event
 }
 
-fn random_group(edit rng: Rng, event: [Particle]) -> Group {
+pub fn random_group(edit rng: Rng, event: [Particle]) -> Group {
   kinds: List<List<i32>> = [[], [], [13, -13], [22, 15]]
   Group {
     kinds: pick(edit rng, kinds),
@@ -69,7 +69,7 @@ fn random_group(edit rng: Rng, event: [Particle]) -> Group {
   }
 }
 
-fn random_pairs(edit rng: Rng, event: [Particle]) -> Pairs {
+pub fn random_pairs(edit rng: Rng, event: [Particle]) -> Pairs {
   first = random_group(edit rng, event)
   second = if rng.chance(0.5) { first } else { random_group(edit rng, event) }
   cuts = List.filled_by(rng.below(3), _ => {

@@ -40,6 +40,7 @@ pub type Candidate = decays.Candidate
 pub type CoarseBits = layout.CoarseBits
 pub type Tolerance = plan.Tolerance
 pub type MassRequest = plan.MassRequest
+pub type DecayRequest = plan.DecayRequest
 pub type Plan = plan.Plan
 pub type BadPlan = plan.BadPlan
 pub type PlanProblem = plan.PlanProblem

@@ -1,7 +1,8 @@
 // The allocator's work on one event.
 
+import ./combinations { Member }
 import ./draft { Draft }
-import ./kinematics { Track, is_track_of }
+import ./kinematics { Total, Track, is_track_of }
 import ./layout { CoarseBits, exact }
 import ./particle { Field, Particle }
 import ./targets { Cause, out_of_range }
@@ -166,6 +167,24 @@ internal inline fn Allocation.decoded_track(edit self, at: Int) -> Track {
   }
 
   @decoded_tracks[at]
+}
+
+internal fn Allocation.original_total(edit self, members: [Member]) -> Total {
+  var total = Total {}
+  for member in members {
+    total = total.plus(@original_track(member.at), member.rest_mass())
+  }
+
+  total
+}
+
+internal fn Allocation.decoded_total(edit self, members: [Member]) -> Total {
+  var total = Total {}
+  for member in members {
+    total = total.plus(@decoded_track(member.at), member.rest_mass())
+  }
+
+  total
 }
 
 internal inline fn Allocation.refine(edit self, at: Int, field: Field, bits: Size) {

@@ -9,14 +9,16 @@ part proofs/allocator
 
 import ./allocation { Allocation }
 import ./calls { Call }
+import ./combinations { Member, Search, Slot }
 import ./custom
+import ./decays
 import ./layout { exact }
 import ./masses
 import ./particle { Particle }
 import ./plan { Plan }
 import ./membership { are_complete, are_in_range, are_positions, find_members, has_members }
 import ./promises { keeps_answers, protects_group, protects_pair, protects_pairs }
-import ./targets { PairTarget, Targets, have_same_members }
+import ./targets { DecayTarget, PairTarget, Targets, have_same_members }
 import ./thresholds
 
 internal type Allocator {
@@ -57,7 +59,15 @@ internal fn Allocator.allocate(edit self, event: [Particle]) {
 
   @allocation.start(event)
   find_members(@targets.groups, @allocation.draft, edit @members, edit @borderline)
-  settle(edit @allocation, @targets, @members, @borderline, event, edit @calls, edit @trial)
+  slots = find_slots(@targets.decays, event)
+  settle(edit @allocation, @targets, @members, @borderline, slots, event, edit @calls, edit @trial)
+}
+
+// Returns the ways of filling each decay's parts. The user's formulas may pass any close call.
+inline fn find_slots(targets: [DecayTarget], event: [Particle]) -> List<List<Slot>> {
+  if targets.is_empty() { return [] }
+  tracks = decays.tracks_of(event)
+  targets.map(target => target.decay.find_slots(event, tracks, :lenient))
 }
 
 spec fn keeps_all_answers(targets: Targets, before: [Particle], after: [Particle]) -> Bool {
@@ -69,6 +79,7 @@ inline fn settle(
   targets: Targets,
   members: [List<Int>],
   borderline: [(Int, Int)],
+  slots: [List<Slot>],
   event: [Particle],
   edit calls: List<Call>,
   edit trial: List<Particle>,
@@ -117,6 +128,7 @@ inline fn settle(
 
     protect_all_pairs(edit allocation, targets, members)
     spec after_pairs = allocation
+    protect_all_decays(edit allocation, targets, slots, event)
     protect_borderline(edit allocation, targets, borderline)
     spec after_cuts = allocation
     proof all_stay_settled(targets, borderline, after_pairs, allocation, 0)
@@ -167,6 +179,44 @@ inline fn protect_all_answers(
   for target in targets.customs {
     allocation.put_down_to(target.cause)
     custom.protect_answers(edit allocation, target.condition, event, edit calls, edit trial)
+  }
+}
+
+inline fn protect_all_decays(
+  edit allocation: Allocation,
+  targets: Targets,
+  slots: [List<Slot>],
+  event: [Particle],
+) {
+  for index, target in targets.decays {
+    allocation.put_down_to(target.cause)
+    protect_decay(edit allocation, target, slots[index], event)
+  }
+}
+
+fn protect_decay(
+  edit allocation: Allocation,
+  target: DecayTarget,
+  slots: [Slot],
+  event: [Particle],
+) {
+  var search = Search(slots)
+  while search.advance() { protect_way(edit allocation, target, search.way, event) }
+}
+
+inline fn protect_way(
+  edit allocation: Allocation,
+  target: DecayTarget,
+  way: [Member],
+  event: [Particle],
+) {
+  if not way.any(member => allocation.needs_check(member.at)) { return }
+  if not target.decay.allows_charge(way, event) { return }
+
+  members = way.sorted()
+  passes = thresholds.protect_decay_cuts(edit allocation, members, target.decay.cuts)
+  if passes and target.tolerance is some(tolerance) {
+    masses.protect_decay_mass(edit allocation, members, tolerance)
   }
 }
 

@@ -16,6 +16,8 @@ internal inline fn Member.rest_mass(self) -> F64 { F64.from_bits(@rest_mass_bits
 // The members are in the order that the decay names them.
 internal type Way = List<Member>
 
+internal fn positions_of(way: [Member]) -> List<Int> { way.map(member => member.at) }
+
 // The ways of filling one part. `twin` is the index of an earlier part that's just like it. Twins
 // are only filled in rising order, since swapping them would give the same candidate.
 internal data Slot { ways: List<Way>, twin: Int? }

@@ -6,7 +6,7 @@ fn singles(count: Int, twin: Int? = none) -> Slot { slot(List.filled_by(count, a
 
 fn combine(slots: [Slot]) -> List<List<Int>> {
   var search = Search(slots), found = List<List<Int>>()
-  while search.advance() { found.push(search.way.map(member => member.at)) }
+  while search.advance() { found.push(positions_of(search.way)) }
   expect not search.advance()
   found
 }

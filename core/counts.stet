@@ -62,7 +62,25 @@ internal fn has_pairs(least: Size, pairs: Pairs, event: [Particle]) -> Verdict {
   shortfall.verdict()
 }
 
-inline fn is_member(group: Group, particle: Particle) -> Verdict {
+// Returns the positions of each pair that some formula could find, with the verdict on it.
+internal fn judge_pairs(pairs: Pairs, event: [Particle]) -> List<(Int, Int, Verdict)> {
+  var judged = List<(Int, Int, Verdict)>()
+  for first, a in event {
+    is_first = is_member(pairs.first, a)
+    if is_first == :misses { continue }
+    track = Track.of(a)
+    for second, b in event {
+      candidate = is_candidate(pairs, event, first, second, is_first)
+      if candidate == :misses { continue }
+      is_pair = candidate.both(passes_cuts(pairs, a, track, b))
+      if is_pair != :misses { judged.push((first, second, is_pair)) }
+    }
+  }
+
+  judged
+}
+
+internal inline fn is_member(group: Group, particle: Particle) -> Verdict {
   claim result.allows(group.includes(particle))
 
   if not group.allows(particle.kind, particle.charge) { return :misses }

@@ -1,9 +1,11 @@
 // The words for describing a decay, and the search for its candidates.
 
-import ./combinations { Member, Search, Slot, Way }
+import ./combinations { Member, Search, Slot, Way, positions_of }
+import ./counts
 import ./kinematics { DecayQuantity, Total, Track }
 import ./particle { Particle }
 import ./selection { Comparison, Group, Pairs }
+import ./thresholds { Verdict, verdict }
 
 // A test of all a decay's particles combined, such as `DecayCut(:mass, :below, 5.6)`.
 pub data DecayCut { quantity: DecayQuantity, comparison: Comparison, threshold: F64 }
@@ -30,14 +32,23 @@ pub data Candidate { positions: List<Int>, mass: F64 }
 // same particles, each with the same rest mass, are one candidate, with the positions of the first
 // way that passes.
 pub fn Decay.find(self, event: [Particle]) -> List<Candidate> {
-  tracks = event.map(particle => Track.of(particle))
-  without_repeats(@find_ways(event, tracks)).map(way => Candidate {
+  tracks = tracks_of(event)
+  without_repeats(@find_ways(event, tracks, :as_calculated)).map(way => Candidate {
     positions: positions_of(way),
     mass: DecayQuantity.mass.measure(add_up(way.sorted(), tracks)).value,
   })
 }
 
-internal fn positions_of(way: [Member]) -> List<Int> { way.map(member => member.at) }
+internal fn tracks_of(event: [Particle]) -> List<Track> {
+  event.map(particle => Track.of(particle))
+}
+
+// How a search treats a cut that's too close to call.
+internal type Leaning = as_calculated | lenient
+
+fn Leaning.accepts(self, verdict: Verdict) -> Bool {
+  verdict == :passes or (verdict == :too_close and self == :lenient)
+}
 
 fn without_repeats(take ways: List<Way>) -> List<Way> {
   var seen = Set<Way>(), firsts = List<Way>()
@@ -56,11 +67,11 @@ internal fn add_up(members: [Member], tracks: [Track]) -> Total {
 }
 
 // Returns the ways of filling the decay that pass, in order.
-fn Decay.find_ways(self, event: [Particle], tracks: [Track]) -> List<Way> {
-  slots = @find_slots(event, tracks)
+fn Decay.find_ways(self, event: [Particle], tracks: [Track], leaning: Leaning) -> List<Way> {
+  slots = @find_slots(event, tracks, leaning)
   var search = Search(slots), ways = List<Way>()
   while search.advance() {
-    if @allows_charge(search.way, event) and @passes_cuts(search.way, tracks) {
+    if @allows_charge(search.way, event) and @passes_cuts(search.way, tracks, leaning) {
       ways.push(search.way)
     }
   }
@@ -69,11 +80,16 @@ fn Decay.find_ways(self, event: [Particle], tracks: [Track]) -> List<Way> {
 }
 
 // Each part's ways are found just once, so narrow cuts on the parts leave few to combine.
-fn Decay.find_slots(self, event: [Particle], tracks: [Track]) -> List<Slot> {
+internal fn Decay.find_slots(
+  self,
+  event: [Particle],
+  tracks: [Track],
+  leaning: Leaning,
+) -> List<Slot> {
   var slots = List<Slot>()
   for k, part in @parts {
     twin = @parts[..k].find_last_where(earlier => earlier.is_twin_of(part))
-    slots.push(Slot { ways: part.find_ways(event, tracks), twin })
+    slots.push(Slot { ways: part.find_ways(event, tracks, leaning), twin })
   }
 
   slots
@@ -88,30 +104,55 @@ fn Part.is_twin_of(self, other: Part) -> Bool {
   }
 }
 
-fn Part.find_ways(self, event: [Particle], tracks: [Track]) -> List<Way> {
-  var ways = List<Way>()
+fn Part.find_ways(self, event: [Particle], tracks: [Track], leaning: Leaning) -> List<Way> {
   match self {
-    :group(group) => for at, particle in event {
-      if group.has(particle) { ways.push([Member(at, group.rest_mass)]) }
+    :group(group) => find_singles(group, event, leaning)
+    :pairs(pairs) => find_pairs(pairs, event, leaning)
+    :decay(decay) => decay.find_ways(event, tracks, leaning)
+  }
+}
+
+fn find_singles(group: Group, event: [Particle], leaning: Leaning) -> List<Way> {
+  var ways = List<Way>()
+  for at, particle in event {
+    is_member = if leaning == :as_calculated {
+      group.has(particle)
+    } else {
+      leaning.accepts(counts.is_member(group, particle))
     }
-    :pairs(pairs) => for pair in pairs.find(event) {
-      ways.push([
-        Member(pair.first, pairs.first.rest_mass),
-        Member(pair.second, pairs.second.rest_mass),
-      ])
-    }
-    :decay(decay) => return decay.find_ways(event, tracks)
+
+    if is_member { ways.push([Member(at, group.rest_mass)]) }
   }
 
   ways
+}
+
+fn find_pairs(pairs: Pairs, event: [Particle], leaning: Leaning) -> List<Way> {
+  if leaning == :as_calculated {
+    return pairs.find(event).map(pair => pair_way(pairs, pair.first, pair.second))
+  }
+
+  var ways = List<Way>()
+  for (first, second, verdict) in counts.judge_pairs(pairs, event) {
+    if leaning.accepts(verdict) { ways.push(pair_way(pairs, first, second)) }
+  }
+
+  ways
+}
+
+fn pair_way(pairs: Pairs, first: Int, second: Int) -> Way {
+  [Member(first, pairs.first.rest_mass), Member(second, pairs.second.rest_mass)]
 }
 
 internal fn Decay.allows_charge(self, way: [Member], event: [Particle]) -> Bool {
   @charges.is_empty() or @charges.has(way.sum(member => Int(event[member.at].charge)))
 }
 
-fn Decay.passes_cuts(self, way: [Member], tracks: [Track]) -> Bool {
+fn Decay.passes_cuts(self, way: [Member], tracks: [Track], leaning: Leaning) -> Bool {
   if @cuts.is_empty() { return true }
   total = add_up(way.sorted(), tracks)
-  @cuts.all(cut => cut.passes(total))
+  if leaning == :as_calculated { return @cuts.all(cut => cut.passes(total)) }
+  @cuts.all(
+    cut => leaning.accepts(verdict(cut.quantity.measure(total), cut.comparison, cut.threshold))
+  )
 }

@@ -132,6 +132,17 @@ internal inline fn Total.plus(self, track: Track, rest_mass: F64) -> Total {
   }
 }
 
+// This cancels, so it's only good for choosing bits.
+internal inline fn Total.without(self, track: Track, rest_mass: F64) -> Total {
+  Total {
+    ..self,
+    energy: @energy - track.energy(rest_mass),
+    px: @px - track.px,
+    py: @py - track.py,
+    pz: @pz - track.pz,
+  }
+}
+
 internal inline fn DecayQuantity.measure(self, total: Total) -> Measurement {
   match self {
     :mass => invariant_mass(total.energy, total.px, total.py, total.pz)

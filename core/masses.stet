@@ -1,4 +1,4 @@
-// Keeps pair masses within their tolerance.
+// Keeps the masses of pairs and candidates within their tolerance.
 //
 // Working out a mass afresh for every bit would be slow. So a model of the error chooses the bits,
 // and the real mass is only worked out to see whether they were enough. A poor model would cost
@@ -6,8 +6,9 @@
 
 import ./allocation { Allocation }
 import ./codes
+import ./combinations { Member, positions_of }
 import ./draft { Entry }
-import ./kinematics { Measurement, RestMasses, Track, pair_mass }
+import ./kinematics { DecayQuantity, Measurement, RestMasses, Total, Track, pair_mass }
 import ./layout { exact }
 import ./margins { is_within, mass_of }
 import ./particle { Field }
@@ -67,6 +68,29 @@ internal inline fn protect_mass(
   }
 }
 
+internal fn protect_decay_mass(
+  edit allocation: Allocation,
+  members: [Member],
+  tolerance: Tolerance,
+) {
+  total = allocation.original_total(members)
+  original = DecayQuantity.mass.measure(total)
+  allowed = allowed_error(original, tolerance)
+  loop {
+    decoded = DecayQuantity.mass.measure(allocation.decoded_total(members))
+    if (decoded.value - original.value).abs() + decoded.noise <= allowed { return }
+    positions = positions_of(members)
+    if allocation.are_exact(positions, _ => true) { return }
+
+    room = allowed - original.noise
+    if room > 0.0 {
+      refine_decay(edit allocation, members, total, original.value, room)
+    } else {
+      allocation.make_exact(positions, _ => true)
+    }
+  }
+}
+
 // A mass that overflowed has no tolerance, though a fraction of it would be infinite.
 inline fn allowed_error(mass: Measurement, tolerance: Tolerance) -> F64 {
   if mass.value.is_finite() { tolerance.at(mass.value) - mass.noise } else { -1.0 }
@@ -81,9 +105,9 @@ proof fn noise_only_tightens(original: Measurement, decoded: Measurement, tolera
   }
 }
 
-// One of a pair's six values. An error of e in it moves the square of the mass by `slope * e`, give
-// or take `bend * e * e`. The bend matters where the slope is flat, as it is in phi for particles
-// that are back to back.
+// One of the values that a mass depends on. An error of e in it moves the square of the mass by
+// `slope * e`, give or take `bend * e * e`. The bend matters where the slope is flat, as it is in
+// phi for particles that are back to back.
 data Input {
   slope: F64,
   bend: F64,
@@ -176,8 +200,7 @@ inline fn choose_bits(edit inputs: [Input; 6], mass: F64, room: F64) {
   claim terminates
   claim any k in 0..6 { inputs[k].added > 0 and (old inputs)[k].bits_to_exact > 0 }
 
-  highest = room * (2.0 * mass + room)
-  lowest = if room < mass { room * (room - 2.0 * mass) } else { -F64.infinity() }
+  (lowest, highest) = limits_on_shift(mass, room)
   var shift = 0.0, doubt = 0.0, ranks = [0; 6]
   for k, input in inputs {
     invariant every i in 0..k { is_rank_of(ranks[i], inputs[i], i) }
@@ -206,6 +229,62 @@ inline fn choose_bits(edit inputs: [Input; 6], mass: F64, room: F64) {
     doubt += input.doubt()
     ranks[best & 7] = input.rank(best & 7)
     if (shift - doubt >= lowest) & (shift + doubt <= highest) { break }
+  }
+}
+
+// How far the square of a mass can move down and up, if the mass is to stay within `room`.
+inline fn limits_on_shift(mass: F64, room: F64) -> (F64, F64) {
+  (
+    if room < mass { room * (room - 2.0 * mass) } else { -F64.infinity() },
+    room * (2.0 * mass + room),
+  )
+}
+
+// Does what `refine_pair` does, by taking each member as a pair with all the others combined.
+fn refine_decay(
+  edit allocation: Allocation,
+  members: [Member],
+  total: Total,
+  mass: F64,
+  room: F64,
+) {
+  var inputs = List<Input>()
+  inputs.reserve(3 * members.size)
+  for member in members {
+    own = allocation.original_track(member.at)
+    energy = own.energy(member.rest_mass())
+    Total { energy: other_energy, px, py, pz, .. } = total.without(own, member.rest_mass())
+
+    // Only the bend reads `p`, and for it the others' energy stands in for their momentum.
+    others = Track { ..own, px, py, pz, p: other_energy }
+    inputs.extend(
+      inputs_of(
+        allocation,
+        member.at,
+        own,
+        others,
+        if energy > 0.0 { other_energy / energy } else { 0.0 },
+      )
+    )
+  }
+
+  choose_decay_bits(edit inputs, mass, room)
+  for k, member in members {
+    allocation.refine_each(member.at, [
+      inputs[3 * k].added,
+      inputs[3 * k + 1].added,
+      inputs[3 * k + 2].added,
+    ])
+  }
+}
+
+// This is `choose_bits` for any number of inputs, without its tuning for six.
+fn choose_decay_bits(edit inputs: [Input], mass: F64, room: F64) {
+  (lowest, highest) = limits_on_shift(mass, room)
+  while inputs.find_max_by(input => input.rank(0)) is some(best) and inputs[best].rank(0) >= 0 {
+    inputs[best].add_bit()
+    (shift, doubt) = (inputs.sum(input => input.shift()), inputs.sum(input => input.doubt()))
+    if shift - doubt >= lowest and shift + doubt <= highest { return }
   }
 }
 

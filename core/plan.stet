@@ -1,5 +1,6 @@
 // What has to survive packing.
 
+import ./decays { Decay, Part }
 import ./layout { CoarseBits }
 import ./particle { Particle }
 import ./promises { keeps_masses, keeps_promises }
@@ -11,6 +12,12 @@ pub data Tolerance { absolute: F64 = 0.0, relative: F64 = 0.0 }
 pub inline fn Tolerance.at(self, mass: F64) -> F64 { @absolute + @relative * mass }
 
 pub data MassRequest { name: Text, pairs: Pairs, tolerance: Tolerance }
+
+// The tolerance is for each candidate's whole mass. A part's own mass needs its own request.
+pub data DecayRequest { name: Text, decay: Decay, tolerance: Tolerance }
+
+// How many particles a decay may have in all.
+const max_particles = 6
 
 // How many lists a condition may be inside. Packing recurses through them, so they have to fit on
 // the stack.
@@ -24,6 +31,8 @@ pub table PlanProblem | description: Str {
   bad_rest_mass       | "a rest mass that's negative or isn't finite"
   bad_threshold       | "a threshold that isn't a number"
   too_deep            | "conditions nested more than 10,000 deep"
+  too_few_parts       | "a decay of fewer than two parts"
+  too_many_particles  | "a decay of more than six particles"
 }
 
 pub BadPlan is Shown {
@@ -34,6 +43,7 @@ pub type Plan {
   pub readonly masses: List<MassRequest>,
   pub readonly selections: List<Selection>,
   pub readonly coarse_bits: CoarseBits,
+  pub readonly decays: List<DecayRequest>,
 }
 
 // A value that nothing depends on is kept to within 2^-(coarse_bits + 1), as a fraction of pt, in
@@ -42,9 +52,18 @@ pub fn Plan.new(
   take masses: List<MassRequest> = [],
   take selections: List<Selection> = [],
   coarse_bits: CoarseBits = 4,
+  take decays: List<DecayRequest> = [],
 ) -> Plan fails BadPlan {
   for request in masses {
-    if problem_in_request(request) is some(problem) { fail BadPlan { name: request.name, problem } }
+    problem =
+      problem_in_tolerance(request.tolerance) else problem_in_pairs(request.pairs) else continue
+    fail BadPlan { name: request.name, problem }
+  }
+
+  for request in decays {
+    problem =
+      problem_in_tolerance(request.tolerance) else problem_in_decay(request.decay, 0) else continue
+    fail BadPlan { name: request.name, problem }
   }
 
   for selection in selections {
@@ -52,7 +71,7 @@ pub fn Plan.new(
     fail BadPlan { name: selection.name, problem }
   }
 
-  Plan { masses, selections, coarse_bits }
+  Plan { masses, selections, coarse_bits, decays }
 }
 
 // Whether `decoded` keeps every promise that packing makes about `original`. The packer doesn't
@@ -62,6 +81,7 @@ pub fn Plan.is_faithful(self, original: [Particle], decoded: [Particle]) -> Bool
 
   original.map(identity) == decoded.map(identity)
     and @masses.all(request => request.is_met(original, decoded))
+    and @decays.all(request => request.is_met(original, decoded))
     and @selections.all(selection => selection.accepts(original) == selection.accepts(decoded))
 }
 
@@ -80,20 +100,32 @@ fn MassRequest.is_met(self, original: [Particle], decoded: [Particle]) -> Bool {
   for i, was in before {
     now = after[i]
     if now.first != was.first or now.second != was.second { return false }
-
-    // A mass that overflows has no tolerance, but it can still be unchanged.
-    is_unchanged = now.mass.bits() == was.mass.bits()
-    is_near = was.mass.is_finite() and (now.mass - was.mass).abs() <= @tolerance.at(was.mass)
-    if not (is_unchanged or is_near) { return false }
+    if not @tolerance.allows(was.mass, now.mass) { return false }
   }
 
   true
 }
 
-fn problem_in_request(request: MassRequest) -> PlanProblem? {
-  Tolerance { absolute, relative } = request.tolerance
-  if is_amount(absolute) and is_amount(relative) {
-    problem_in_pairs(request.pairs)
+fn DecayRequest.is_met(self, original: [Particle], decoded: [Particle]) -> Bool {
+  before = @decay.find(original)
+  after = @decay.find(decoded)
+  if before.size != after.size { return false }
+  for i, was in before {
+    now = after[i]
+    if now.positions != was.positions or not @tolerance.allows(was.mass, now.mass) { return false }
+  }
+
+  true
+}
+
+// A mass that overflows has no tolerance, but it can still be unchanged.
+fn Tolerance.allows(self, was: F64, now: F64) -> Bool {
+  now.bits() == was.bits() or (was.is_finite() and (now - was).abs() <= @at(was))
+}
+
+fn problem_in_tolerance(tolerance: Tolerance) -> PlanProblem? {
+  if is_amount(tolerance.absolute) and is_amount(tolerance.relative) {
+    none
   } else {
     :bad_tolerance
   }
@@ -108,6 +140,32 @@ fn problem_in_condition(condition: Condition, depth: Size) -> PlanProblem? {
     :all_of(parts) | :any_of(parts) | :none_of(parts) =>
       parts.filter_map(part => problem_in_condition(part, depth + 1)).first()
   }
+}
+
+// Each of the `depth` decays around this one has another part, so a deep one is refused unread.
+fn problem_in_decay(decay: Decay, depth: Size) -> PlanProblem? {
+  if decay.parts.size < 2 { return :too_few_parts }
+  if depth + decay.parts.size > max_particles { return :too_many_particles }
+  if decay.cuts.any(cut => cut.threshold.is_nan()) { return :bad_threshold }
+  for part in decay.parts {
+    problem = match part {
+      :group(group) => problem_in_group(group)
+      :pairs(pairs) => problem_in_pairs(pairs)
+      :decay(inner) => problem_in_decay(inner, depth + 1)
+    }
+
+    if problem is not none { return problem }
+  }
+
+  if count_particles(decay.parts) > max_particles { :too_many_particles } else { none }
+}
+
+fn count_particles(parts: [Part]) -> Int {
+  parts.sum(part => match part {
+    :group(_) => 1
+    :pairs(_) => 2
+    :decay(inner) => count_particles(inner.parts)
+  })
 }
 
 fn problem_in_pairs(pairs: Pairs) -> PlanProblem? {

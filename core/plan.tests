@@ -1,4 +1,5 @@
 import math { pi }
+import ./decays { DecayCut }
 import ./selection { Cut, PairCut }
 
 fn photons(cuts: [Cut] = []) -> Group { Group { kinds: [22], rest_mass: 0.0, cuts } }
@@ -35,6 +36,60 @@ test "a plan with an impossible number is refused, by name" {
   }
 
   panic("the plan was accepted")
+}
+
+fn decay_plan(take decay: Decay, tolerance: Tolerance = Tolerance {}) -> Plan {
+  Plan(decays: [DecayRequest { name: "peak", decay, tolerance }])
+}
+
+fn pair_part(cuts: [PairCut] = []) -> Part {
+  :pairs(Pairs { first: photons(), second: photons(), cuts })
+}
+
+// Returns a decay of `depth` + 2 photons, with that many decays inside each other.
+fn chain(depth: Int) -> Decay {
+  var decay = Decay { parts: [:group(photons()), :group(photons())] }
+  for _ in 0..depth {
+    var parts: List<Part> = [:group(photons())]
+    parts.push(:decay(decay))
+    decay = Decay { parts }
+  }
+
+  decay
+}
+
+test "a decay that's too small, too large or has an impossible number is refused, at any level" {
+  (one, two) = (Part.group(photons()), pair_part())
+  choices: List<(Decay, PlanProblem)> = [
+    (Decay { parts: [] }, :too_few_parts),
+    (Decay { parts: [two] }, :too_few_parts),
+    (Decay { parts: [two, two, two, one] }, :too_many_particles),
+    (Decay { parts: List.filled(7, one) }, :too_many_particles),
+    (Decay { parts: [:decay(chain(2)), :decay(chain(1))] }, :too_many_particles),
+    (chain(5), :too_many_particles),
+    (Decay { parts: [one, one], cuts: [DecayCut(:pt, :above, F64.nan())] }, :bad_threshold),
+    (Decay { parts: [one, pair_part([PairCut(:mass, :above, F64.nan())])] }, :bad_threshold),
+    (Decay { parts: [one, :group(photons([Cut(:pt, :above, F64.nan())]))] }, :bad_threshold),
+    (Decay { parts: [one, :group(Group { rest_mass: -1.0 })] }, :bad_rest_mass),
+  ]
+  (bad, problem) = each(choices)
+  decay = each(bad, Decay { parts: [one, :decay(bad)] })
+  expect decay_plan(decay) fails BadPlan { name: "peak", problem }
+}
+
+test "a decay with a bad tolerance, or a million levels, is refused" {
+  tolerance = Tolerance { absolute: -0.001 }
+  expect decay_plan(chain(0), tolerance) fails BadPlan { name: "peak", problem: :bad_tolerance }
+  expect decay_plan(chain(1_000_000)) fails BadPlan { name: "peak", problem: :too_many_particles }
+}
+
+test "six particles are accepted, however they nest" {
+  decay = each(
+    chain(4),
+    Decay { parts: List.filled(3, pair_part()) },
+    Decay { parts: List.filled(6, :group(photons())) },
+  )
+  expect decay_plan(decay).decays.size == 1
 }
 
 test "the second opinion notices a lost particle, or a changed kind or charge" {

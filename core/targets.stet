@@ -1,17 +1,19 @@
 // A plan, flattened into the things that the allocator has to protect.
 //
-// If each group keeps its members, each set of pairs keeps its pairs, and each of the user's
-// functions that's reached keeps its answer, then so does a selection, however it combines them.
+// If each group keeps its members, each set of pairs its pairs, each decay its candidates, and each
+// of the user's functions that's reached keeps its answer, then so does a selection, however it
+// combines them.
 
 part proofs/targets
 
 import ./breakdown { Reason }
 import ./calls { has_function }
+import ./decays { Decay }
 import ./kinematics { RestMasses }
 import ./layout { CoarseBits }
 import ./margins { Two }
 import ./particle { Particle }
-import ./plan { MassRequest, Plan, Tolerance }
+import ./plan { DecayRequest, MassRequest, Plan, Tolerance }
 import ./promises {
   keeps_answers, protects_condition, protects_group, protects_pairs, protects_plan,
   protects_selection, protects_with_groups,
@@ -35,6 +37,10 @@ internal data PairTarget {
   cause: Cause,
 }
 
+// This is for the decay's own cuts and mass, as its parts are targets too. One that's only counted,
+// or is inside another, has no tolerance.
+internal data DecayTarget { decay: Decay, tolerance: Tolerance?, cause: Cause }
+
 // The whole of a selection that has functions of the user's, since each may rely on the parts
 // before it.
 internal data CustomTarget { condition: Condition, cause: Cause }
@@ -44,6 +50,7 @@ internal data Targets {
   reasons: List<Reason> = [:out_of_range],
   groups: List<GroupTarget> = [],
   pairs: List<PairTarget> = [],
+  decays: List<DecayTarget> = [],
   customs: List<CustomTarget> = [],
 }
 
@@ -53,6 +60,7 @@ internal spec fn Targets.is_valid(self) -> Bool {
     and (every target in @groups {
       target.cause < @reasons.size and target.screen.is_for(target.group, @coarse_bits)
     })
+    and (every target in @decays { target.cause < @reasons.size })
     and (every target in @customs { target.cause < @reasons.size })
     and every target in @pairs {
       target.cause < @reasons.size and target.has_groups_in(@groups)
@@ -93,6 +101,7 @@ internal fn Targets.of(plan: Plan) -> Targets {
 
   var targets = Targets { coarse_bits: plan.coarse_bits }
   targets.add_masses(plan.masses)
+  targets.add_decays(plan.decays)
   targets.add_selections(plan.selections)
   targets
 }
@@ -113,6 +122,12 @@ fn Targets.add_masses(edit self, requests: [MassRequest]) {
 
   for request in requests {
     @add_pairs(request.pairs, request.tolerance, @add_reason(:mass(request.name)))
+  }
+}
+
+fn Targets.add_decays(edit self, requests: [DecayRequest]) {
+  for request in requests {
+    @add_decay(request.decay, request.tolerance, @add_reason(:mass(request.name)))
   }
 }
 
@@ -168,6 +183,19 @@ fn Targets.add_condition(edit self, condition: Condition, cause: Cause) {
       for part in parts { @add_condition(part, cause) }
     }
   }
+}
+
+fn Targets.add_decay(edit self, decay: Decay, tolerance: Tolerance?, cause: Cause) {
+  for part in decay.parts {
+    match part {
+      :group(group) => _ = @add_group(group, cause)
+      :pairs(pairs) => @add_pairs(pairs, none, cause)
+      :decay(inner) => @add_decay(inner, none, cause)
+    }
+  }
+
+  if tolerance is none and decay.cuts.is_empty() { return }
+  @decays.push(DecayTarget { decay, tolerance, cause })
 }
 
 fn Targets.add_pairs(edit self, pairs: Pairs, tolerance: Tolerance?, cause: Cause) {

@@ -1,8 +1,10 @@
-// Keeps particles and pairs on their own side of each cut.
+// Keeps particles, pairs and candidates on their own side of each cut.
 
 import ./allocation { Allocation }
+import ./combinations { Member, positions_of }
+import ./decays { DecayCut }
 import ./draft { Entry }
-import ./kinematics { Measurement, PairQuantity, Quantity, RestMasses, Track, is_track_of }
+import ./kinematics { Measurement, PairQuantity, Quantity, RestMasses, Total, Track, is_track_of }
 import ./margins {
   clearly_gives, is_clearly, keeps_cut, keeps_pair_cut, pair_clearly_gives, pair_passes_all,
 }
@@ -144,6 +146,41 @@ internal inline fn protect_pair_cuts(
   }
 }
 
+// The same again, for the members of a way of filling a decay.
+internal fn protect_decay_cuts(
+  edit allocation: Allocation,
+  members: [Member],
+  cuts: [DecayCut],
+) -> Bool {
+  if cuts.is_empty() { return true }
+  original = allocation.original_total(members)
+  loop {
+    decoded = allocation.decoded_total(members)
+    standing = decay_standing(allocation, members, cuts, original, decoded)
+    :at_risk(index) = standing else return standing == :safely_in
+    DecayCut { quantity, comparison, threshold } = cuts[index]
+    measured = quantity.measure(original)
+    tracks = members.map(member => allocation.original_track(member.at))
+    refine_for_cut(
+      edit allocation,
+      positions_of(members),
+      verdict(measured, comparison, threshold),
+      field => quantity.depends_on(field),
+      (at, trial) => {
+        var total = Total {}
+        for k, member in members {
+          total = total.plus(
+            if member.at == at { Track.of(trial) } else { tracks[k] },
+            member.rest_mass(),
+          )
+        }
+
+        quantity.measure(total).value - measured.value
+      },
+    )
+  }
+}
+
 const unmeasured = Measurement { value: 0.0, noise: 0.0 }
 
 // `at_risk` has the index of a cut that needs more bits.
@@ -262,6 +299,28 @@ inline fn measure_both(
   masses: RestMasses,
 ) -> (Measurement, Measurement) {
   (quantity.measure(original.0, original.1, masses), quantity.measure(decoded.0, decoded.1, masses))
+}
+
+fn decay_standing(
+  allocation: Allocation,
+  members: [Member],
+  cuts: [DecayCut],
+  original: Total,
+  decoded: Total,
+) -> Standing {
+  var risks = Risks {}
+  for index, cut in cuts {
+    before = verdict(cut.quantity.measure(original), cut.comparison, cut.threshold)
+    after = verdict(cut.quantity.measure(decoded), cut.comparison, cut.threshold)
+    if before.is_kept_by(after)
+        or allocation.are_exact(positions_of(members), field => cut.quantity.depends_on(field)) {
+      if before == :misses { return :safely_out }
+    } else {
+      risks.add(index, before)
+    }
+  }
+
+  risks.standing()
 }
 
 // The first cut at risk that the original misses, and the first that it doesn't. What passes every

@@ -5,7 +5,9 @@
 // Where a cut is too close to call, the user's own formulas may reach a function that the package's
 // don't, or the other way round.
 
+import ./combinations { Search, Slot }
 import ./counts
+import ./decays { Decay, tracks_of }
 import ./kinematics { Track }
 import ./particle { Particle }
 import ./promises { is_settled_before, keeps_answers }
@@ -32,7 +34,7 @@ internal fn has_function(condition: Condition) -> Bool {
   }
 
   match condition {
-    :particles(_, _) | :pairs(_, _) => false
+    :particles(_, _) | :pairs(_, _) | :candidates(_, _) => false
     :custom(_) => true
     :all_of(parts) | :any_of(parts) | :none_of(parts) => parts.any(part => has_function(part))
   }
@@ -58,6 +60,7 @@ internal fn record(
   match condition {
     :particles(least, group) => counts.has_particles(least, group, event)
     :pairs(least, pairs) => counts.has_pairs(least, pairs, event)
+    :candidates(least, decay) => decay.has_candidates(least, event)
     :custom(accepts) => {
       if not is_certain { return none }
       answer = accepts(event)
@@ -117,10 +120,22 @@ internal fn keeps_places(
   match condition {
     :particles(_, group) => group.has(event[at]) == group.has(trial[at])
     :pairs(_, pairs) => keeps_partners(pairs, event, trial, at)
+    :candidates(_, decay) => keeps_parts(decay, event, trial, at)
     :custom(_) => true
     :all_of(parts) | :any_of(parts) | :none_of(parts) =>
       parts.all(part => keeps_places(part, event, trial, at))
   }
+}
+
+// The decay's own cuts, and those of the decays inside it, are left to `keeps_ways`.
+fn keeps_parts(decay: Decay, event: [Particle], trial: [Particle], at: Int) -> Bool {
+  proved require 0 <= at < event.size, trial.size == event.size
+
+  decay.parts.all(part => match part {
+    :group(group) => group.has(event[at]) == group.has(trial[at])
+    :pairs(pairs) => keeps_partners(pairs, event, trial, at)
+    :decay(inner) => keeps_parts(inner, event, trial, at)
+  })
 }
 
 fn keeps_partners(pairs: Pairs, event: [Particle], trial: [Particle], at: Int) -> Bool {
@@ -148,4 +163,72 @@ fn are_paired(pairs: Pairs, a: Particle, b: Particle) -> Bool {
     and pairs.second.has(b)
     and pairs.signs.allow(a.charge, b.charge)
     and (pairs.cuts.is_empty() or pairs.passes_cuts(Track.of(a), Track.of(b)))
+}
+
+// A decay that has cuts of its own, and the ways of filling its parts in the original event.
+internal data Watch { decay: Decay, slots: List<Slot> }
+
+// Adds a watch for each such decay in the condition, at any level.
+internal fn watch_condition(condition: Condition, event: [Particle], edit watches: List<Watch>) {
+  match condition {
+    :particles(_, _) | :pairs(_, _) | :custom(_) => {}
+    :candidates(_, decay) => watch_decay(decay, event, edit watches)
+    :all_of(parts) | :any_of(parts) | :none_of(parts) => {
+      for part in parts { watch_condition(part, event, edit watches) }
+    }
+  }
+}
+
+fn watch_decay(decay: Decay, event: [Particle], edit watches: List<Watch>) {
+  for part in decay.parts {
+    if part is :decay(inner) { watch_decay(inner, event, edit watches) }
+  }
+
+  if decay.cuts.is_empty() { return }
+  watches.push(Watch { decay, slots: decay.find_slots(event, tracks_of(event), :as_calculated) })
+}
+
+// Whether each way that uses the particle at a position passes its decay's own cuts in `trial` just
+// if it does in `event`.
+internal fn keeps_ways(
+  edit watches: [Watch],
+  event: [Particle],
+  trial: [Particle],
+  at: Int,
+) -> Bool {
+  for edit watch in watches {
+    if not watch.keeps_ways(event, trial, at) { return false }
+  }
+
+  true
+}
+
+fn Watch.keeps_ways(edit self, event: [Particle], trial: [Particle], at: Int) -> Bool {
+  for k in 0..@slots.size {
+    with_particle = @slots[k].ways.filter(way => way.any(member => member.at == at))
+    if with_particle.is_empty() { continue }
+
+    // The slot is narrowed in place and then put back, to save copying the others.
+    all = replace(edit @slots[k].ways, with_particle)
+    is_kept = passes_alike(@decay, @slots, event, trial)
+    @slots[k].ways = all
+    if not is_kept { return false }
+  }
+
+  true
+}
+
+fn passes_alike(decay: Decay, slots: [Slot], event: [Particle], trial: [Particle]) -> Bool {
+  (before, after) = (tracks_of(event), tracks_of(trial))
+  var search = Search(slots)
+  while search.advance() {
+    way = search.way
+    if decay.allows_charge(way, event)
+        and decay.passes_cuts(way, before, :as_calculated)
+          != decay.passes_cuts(way, after, :as_calculated) {
+      return false
+    }
+  }
+
+  true
 }

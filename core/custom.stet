@@ -1,15 +1,15 @@
 // Keeps the answers of the user's functions in a selection.
 
 import ./allocation { Allocation }
-import ./calls as calling { Call, are_repeated, give_answers, keeps_places }
+import ./calls as calling { Call, Watch, are_repeated, give_answers, keeps_places, keeps_ways }
 import ./particle { Field, Particle }
 import ./promises { keeps_answers }
 import ./selection { Condition }
 
 // Nothing is known about the functions, so this starts from the original event, and rounds one
-// value after another. If one changes an answer, a group or a pair, it gets bits until that's back,
-// which at the latest is when it's exact. If it's in doubt whether a function is reached, nothing
-// is rounded. `calls` and `trial` are working space.
+// value after another. If one changes an answer, a group, a pair or a candidate, it gets bits until
+// that's back, which at the latest is when it's exact. If it's in doubt whether a function is
+// reached, nothing is rounded. `calls` and `trial` are working space.
 internal fn protect_answers(
   edit allocation: Allocation,
   condition: Condition,
@@ -22,7 +22,8 @@ internal fn protect_answers(
   claim allocation.follows(old allocation)
   claim allocation.has_changed or keeps_answers(condition, event, allocation.draft.decoded())
 
-  // Until a round adds nothing, the draft may lack a member or a pair that a function relies on.
+  // Until a round adds nothing, the draft may lack a member, a pair or a candidate that a function
+  // relies on.
   if allocation.has_changed { return }
 
   calls.clear()
@@ -37,6 +38,8 @@ internal fn protect_answers(
   prove identical(trial, allocation.draft.decoded())
   if are_repeated(calls, trial) { return }
 
+  var watches = List<Watch>()
+  calling.watch_condition(condition, event, edit watches)
   for at, entry in allocation.draft.entries { trial[at] = entry.original }
   spec entries = allocation.draft.entries
   for at in 0..trial.size {
@@ -44,7 +47,7 @@ internal fn protect_answers(
       identical(trial[i], if i < at { entry.decoded } else { entry.original })
     }
 
-    round_particle(edit allocation, at, condition, event, calls, edit trial)
+    round_particle(edit allocation, at, condition, edit watches, event, calls, edit trial)
   }
 }
 
@@ -60,6 +63,7 @@ inline fn round_particle(
   edit allocation: Allocation,
   at: Int,
   condition: Condition,
+  edit watches: [Watch],
   event: [Particle],
   calls: [Call],
   edit trial: [Particle],
@@ -73,9 +77,9 @@ inline fn round_particle(
     or (give_answers(calls, trial)
       and identical(trial, (old trial).with_item_at(at, allocation.draft.entries[at].decoded)))
 
-  round_value(edit allocation, at, :pt, condition, event, calls, edit trial)
-  round_value(edit allocation, at, :eta, condition, event, calls, edit trial)
-  round_value(edit allocation, at, :phi, condition, event, calls, edit trial)
+  round_value(edit allocation, at, :pt, condition, edit watches, event, calls, edit trial)
+  round_value(edit allocation, at, :eta, condition, edit watches, event, calls, edit trial)
+  round_value(edit allocation, at, :phi, condition, edit watches, event, calls, edit trial)
 }
 
 inline fn round_value(
@@ -83,6 +87,7 @@ inline fn round_value(
   at: Int,
   field: Field,
   condition: Condition,
+  edit watches: [Watch],
   event: [Particle],
   calls: [Call],
   edit trial: [Particle],
@@ -112,7 +117,12 @@ inline fn round_value(
     trial[at].set(field, entry.decoded.get(field))
     prove if entry.is_exact(field) and not allocation.has_changed { identical(trial, old trial) }
     if entry.is_exact(field) { return }
-    if keeps_places(condition, event, trial, at) and are_repeated(calls, trial) { return }
+    if keeps_places(condition, event, trial, at)
+        and keeps_ways(edit watches, event, trial, at)
+        and are_repeated(calls, trial) {
+      return
+    }
+
     allocation.refine(at, field, 1)
   }
 }

@@ -39,12 +39,26 @@ pub fn Decay.find(self, event: [Particle]) -> List<Candidate> {
   })
 }
 
+// Whether an event has enough candidates, whichever way its closest cuts are called.
+internal fn Decay.has_candidates(self, least: Size, event: [Particle]) -> Verdict {
+  tracks = tracks_of(event)
+  if @count(event, tracks, :as_calculated) >= least {
+    if @count(event, tracks, :strict) >= least { :passes } else { :too_close }
+  } else {
+    if @count(event, tracks, :lenient) < least { :misses } else { :too_close }
+  }
+}
+
+fn Decay.count(self, event: [Particle], tracks: [Track], leaning: Leaning) -> Int {
+  without_repeats(@find_ways(event, tracks, leaning)).size
+}
+
 internal fn tracks_of(event: [Particle]) -> List<Track> {
   event.map(particle => Track.of(particle))
 }
 
 // How a search treats a cut that's too close to call.
-internal type Leaning = as_calculated | lenient
+internal type Leaning = as_calculated | lenient | strict
 
 fn Leaning.accepts(self, verdict: Verdict) -> Bool {
   verdict == :passes or (verdict == :too_close and self == :lenient)
@@ -148,7 +162,7 @@ internal fn Decay.allows_charge(self, way: [Member], event: [Particle]) -> Bool 
   @charges.is_empty() or @charges.has(way.sum(member => Int(event[member.at].charge)))
 }
 
-fn Decay.passes_cuts(self, way: [Member], tracks: [Track], leaning: Leaning) -> Bool {
+internal fn Decay.passes_cuts(self, way: [Member], tracks: [Track], leaning: Leaning) -> Bool {
   if @cuts.is_empty() { return true }
   total = add_up(way.sorted(), tracks)
   if leaning == :as_calculated { return @cuts.all(cut => cut.passes(total)) }

@@ -136,6 +136,7 @@ fn problem_in_condition(condition: Condition, depth: Size) -> PlanProblem? {
   match condition {
     :particles(_, group) => problem_in_group(group)
     :pairs(_, pairs) => problem_in_pairs(pairs)
+    :candidates(_, decay) => problem_in_decay(decay, 0)
     :custom(_) => none
     :all_of(parts) | :any_of(parts) | :none_of(parts) =>
       parts.filter_map(part => problem_in_condition(part, depth + 1)).first()

@@ -75,6 +75,9 @@ test "a decay that's too small, too large or has an impossible number is refused
   (bad, problem) = each(choices)
   decay = each(bad, Decay { parts: [one, :decay(bad)] })
   expect decay_plan(decay) fails BadPlan { name: "peak", problem }
+
+  veto = Selection { name: "veto", condition: :none_of([:candidates(1, decay)]) }
+  expect Plan(selections: [veto]) fails BadPlan { name: "veto", problem }
 }
 
 test "a decay with a bad tolerance, or a million levels, is refused" {

@@ -90,6 +90,7 @@ internal spec fn protects_condition(
   match condition {
     :particles(_, group) => protects_group(group, before, after)
     :pairs(_, pairs) => protects_with_groups(pairs, none, before, after)
+    :candidates(_, decay) => decay.find(before).size == decay.find(after).size
     :custom(_) => true
     :all_of(parts) | :any_of(parts) | :none_of(parts) => every part in parts {
       protects_condition(part, before, after)
@@ -104,7 +105,7 @@ internal spec fn keeps_answers(
   after: [Particle],
 ) -> Bool {
   match condition {
-    :particles(_, _) | :pairs(_, _) => true
+    :particles(_, _) | :pairs(_, _) | :candidates(_, _) => true
     :custom(accepts) => accepts(before) == accepts(after)
     :all_of(parts) => every k, part in parts {
       is_settled_before(k, false, parts, before) or keeps_answers(part, before, after)

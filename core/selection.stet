@@ -1,5 +1,6 @@
 // The words for choosing particles, pairs and events.
 
+import ./decays { Decay }
 import ./kinematics { PairQuantity, Quantity, RestMasses, Track }
 import ./margins { mass_of, pair_passes_all }
 import ./particle { Particle }
@@ -209,12 +210,14 @@ internal proof fn outsider_has_no_pairs(pairs: Pairs, event: [Particle], first: 
   if second > 0 { outsider_has_no_pairs(pairs, event, first, second - 1) }
 }
 
-// A test of an event. `:particles(2, muons)` asks for at least two muons, and `:pairs` likewise.
-// `:custom` holds a function of your own, for anything that the other cases can't say. Parts are
-// tried in order until one settles the answer, so a function can rely on those before it.
+// A test of an event. `:particles(2, muons)` asks for at least two muons, and `:pairs` and
+// `:candidates` likewise. `:custom` holds a function of your own, for anything that the other cases
+// can't say. Parts are tried in order until one settles the answer, so a function can rely on those
+// before it.
 pub type Condition =
   | particles(Size, Group)
   | pairs(Size, Pairs)
+  | candidates(Size, Decay)
   | custom(fn([Particle]) -> Bool)
   | all_of(List<Condition>)
   | any_of(List<Condition>)
@@ -234,6 +237,7 @@ fn Condition.holds(self, event: [Particle]) -> Bool {
   match self {
     :particles(least, group) => event.count(particle => group.has(particle)) >= least
     :pairs(least, pairs) => pairs.find(event).size >= least
+    :candidates(least, decay) => decay.find(event).size >= least
     :custom(accepts) => accepts(event)
     :all_of(parts) => parts.all(part => part.holds(event))
     :any_of(parts) => parts.any(part => part.holds(event))
@@ -245,6 +249,7 @@ internal spec fn Condition.is_met_by(self, event: [Particle]) -> Bool {
   match self {
     :particles(least, group) => event.count(particle => group.includes(particle)) >= least
     :pairs(least, pairs) => pairs.listed(event).size >= least
+    :candidates(least, decay) => decay.find(event).size >= least
     :custom(accepts) => accepts(event)
     :all_of(parts) => every part in parts { part.is_met_by(event) }
     :any_of(parts) => any part in parts { part.is_met_by(event) }

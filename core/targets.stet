@@ -178,6 +178,7 @@ fn Targets.add_condition(edit self, condition: Condition, cause: Cause) {
   match condition {
     :particles(_, group) => _ = @add_group(group, cause)
     :pairs(_, pairs) => @add_pairs(pairs, none, cause)
+    :candidates(_, decay) => @add_decay(decay, none, cause)
     :custom(_) => {}
     :all_of(parts) | :any_of(parts) | :none_of(parts) => {
       for part in parts { @add_condition(part, cause) }

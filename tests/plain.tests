@@ -164,6 +164,7 @@ pub fn accepts(condition: Condition, event: [Particle], bias: F64) -> Bool {
   match condition {
     :particles(least, group) => event.count(each => is_member(group, each, bias)) >= least
     :pairs(least, pairs) => count_pairs(pairs, event, bias) >= least
+    :candidates(least, decay) => candidates(decay, event, bias).size >= least
     :custom(function) => function(event)
     :all_of(parts) => parts.all(part => accepts(part, event, bias))
     :any_of(parts) => parts.any(part => accepts(part, event, bias))

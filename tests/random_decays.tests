@@ -1,10 +1,16 @@
 // Random decays, judged by the plain version.
 
-import momenta { Comparison, Decay, DecayCut, DecayQuantity, Group, Pairs, Part, Particle }
+import momenta {
+  Comparison, Condition, Decay, DecayCut, DecayQuantity, DecayRequest, Group, Packer, Pairs, Part,
+  Particle, Plan, Tolerance,
+}
 import random { Rng }
 import ./decay_cases { positions }
+import ./helpers { round_trip, selecting }
 import ./plain
-import ./random_plans { nudged, pick, random_event, random_group, random_pairs }
+import ./random_plans {
+  accepts, nudged, pick, random_condition, random_event, random_group, random_pairs,
+}
 
 // Half the groups and pairs have no cuts, or few decays of six would have a candidate.
 fn random_part(edit rng: Rng, event: [Particle], size: Int) -> Part {
@@ -89,4 +95,113 @@ test "a decay lists the candidates that the plain version does" {
   }
 
   expect sizes[2..].min() is some(fewest) and fewest > 20
+}
+
+// These are well within the margins, and call the closest cuts both ways.
+const biases = [1.0, 1.0 - 1e-14, 1.0 + 1e-14]
+
+fn groups_in(part: Part) -> List<Group> {
+  match part {
+    :group(group) => [group]
+    :pairs(pairs) => [pairs.first, pairs.second]
+    :decay(decay) => decay.parts.flat_map(inner => groups_in(inner))
+  }
+}
+
+test "by any sound formulas, a requested decay keeps its candidates and their masses" {
+  set_time_limit(120s)
+  var rng = random.new(each(0..4)), masses_checked = 0, close_calls = 0
+  for _ in 0..2000 {
+    event = random_event(edit rng)
+    decay = random_decay(edit rng, event, random_size(edit rng, event))
+    tolerance = Tolerance {
+      absolute: pick(edit rng, [0.0, 0.1.powi(rng.below(12))]),
+      relative: 0.1.powi(rng.below(12)),
+    }
+
+    plan =
+      Plan(coarse_bits: rng.below(8), decays: [DecayRequest { name: "peak", decay, tolerance }])
+    var packer = Packer(plan), bytes = List<u8>()
+    packer.pack(event, edit bytes)
+    decoded = momenta.unpack(bytes)
+    expect plan.is_faithful(event, decoded) and packer.breakdown.total_bits() == 8 * bytes.size
+
+    // Only a particle of a kind and a charge that some group takes is given bits.
+    uncut = groups_in(:decay(decay)).map(group => Group { ..group, cuts: [] })
+    for each in packer.refinements() {
+      expect each.reason == :out_of_range
+        or uncut.any(group => plain.is_member(group, event[each.position]))
+    }
+
+    for bias in biases {
+      (before, after) =
+        (plain.candidates(decay, event, bias), plain.candidates(decay, decoded, bias))
+      expect positions(after) == positions(before)
+      for k, was in before {
+        expect (after[k].mass - was.mass).abs()
+          <= tolerance.absolute + tolerance.relative * was.mass
+      }
+
+      masses_checked += before.size
+      close_calls += Int(positions(before) != positions(decay.find(event)))
+    }
+  }
+
+  expect masses_checked > 2000 and close_calls > 20
+}
+
+fn random_count(edit rng: Rng, event: [Particle]) -> Condition {
+  :candidates(
+    pick(edit rng, [1, 1, 2, 3]),
+    random_decay(edit rng, event, random_size(edit rng, event)),
+  )
+}
+
+// Each function panics if it's called where its selection wouldn't call it.
+test "by any sound formulas, counts of candidates and the functions after them keep their answers" {
+  set_time_limit(120s)
+  var rng = random.new(each(0..4)), answers_checked = 0, close_calls = 0
+  for _ in 0..4000 {
+    event = random_event(edit rng).first_items(5)
+    var steps = List<Condition>()
+    (strict, lenient) = random_condition(edit rng, event, 2, [], edit steps, random_count)
+    decoded = round_trip(selecting(strict), event)
+    answers_checked += steps.count(step => accepts(step, event))
+    for condition in steps + [lenient] {
+      for bias in biases {
+        answer = plain.accepts(condition, event, bias)
+        expect plain.accepts(condition, decoded, bias) == answer
+        close_calls += Int(answer != accepts(condition, event))
+      }
+    }
+  }
+
+  expect answers_checked > 200 and close_calls > 20
+}
+
+// Generated values reach what physics never would, such as infinite thresholds and subnormal
+// momenta.
+test "any decay that's accepted is kept, for any event that's accepted" (
+  drawn: List<Particle>,
+  cuts: List<DecayCut>,
+  rest_mass: F64,
+  tolerance: Tolerance,
+) {
+  event = drawn.first_items(7)
+    .map(each => Particle { ..each, pt: each.pt.abs() })
+    .filter(each => each.is_valid())
+  decay = Decay { parts: List.filled(3, :group(Group { rest_mass: rest_mass.abs() })) }
+  request = DecayRequest {
+    name: "peak",
+    decay,
+    tolerance: Tolerance { absolute: tolerance.absolute.abs(), relative: tolerance.relative.abs() },
+  }
+
+  selections = cuts.first_items(4).map(cut => momenta.Selection {
+    name: "cut",
+    condition: :candidates(1, Decay { ..decay, cuts: [cut] }),
+  })
+
+  plan = Plan(selections: selections, decays: [request]) catch _ { return }
+  expect plan.is_faithful(event, round_trip(plan, event))
 }

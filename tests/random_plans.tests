@@ -133,7 +133,7 @@ test "random plans keep their promises, by the textbook formulas" {
   expect masses_checked > 2000
 }
 
-fn accepts(condition: Condition, event: [Particle]) -> Bool {
+pub fn accepts(condition: Condition, event: [Particle]) -> Bool {
   Selection { name: "part", condition }.accepts(event)
 }
 
@@ -153,19 +153,27 @@ fn only_where_reached(event: [Particle], reached: Condition, function: Condition
 // Returns one condition twice. In the first, a function panics if the selection wouldn't have
 // called it. `path` says when the selection gets this far, and `steps` gains a condition for each
 // function: that it's called, and says yes.
-fn random_condition(
+pub fn random_condition(
   edit rng: Rng,
   event: [Particle],
   depth: Int,
   path: List<Condition>,
   edit steps: List<Condition>,
+  draw_count: fn(edit Rng, [Particle]) -> Condition,
 ) -> (Condition, Condition) {
   if depth > 0 {
     join = rng.below(3)
     var strict = List<Condition>(), lenient = List<Condition>()
     for _ in 0..1 + rng.below(3) {
       earlier: Condition = if join == 0 { :all_of(lenient) } else { :none_of(lenient) }
-      part = random_condition(edit rng, event, rng.below(depth), path + [earlier], edit steps)
+      part = random_condition(
+        edit rng,
+        event,
+        rng.below(depth),
+        path + [earlier],
+        edit steps,
+        draw_count,
+      )
       strict.push(part.0)
       lenient.push(part.1)
     }
@@ -185,13 +193,16 @@ fn random_condition(
     return (:custom(only_where_reached(_, Condition.all_of(path), function)), function)
   }
 
-  counted: Condition = if rng.chance(0.5) {
+  counted = draw_count(edit rng, event)
+  (counted, counted)
+}
+
+fn random_count(edit rng: Rng, event: [Particle]) -> Condition {
+  if rng.chance(0.5) {
     :particles(1 + rng.below(3), random_group(edit rng, event))
   } else {
     :pairs(1 + rng.below(3), random_pairs(edit rng, event))
   }
-
-  (counted, counted)
 }
 
 test "a function is only called where its selection would call it, and keeps its answer there" {
@@ -200,7 +211,7 @@ test "a function is only called where its selection would call it, and keeps its
   for _ in 0..1000 {
     event = random_event(edit rng)
     var steps = List<Condition>()
-    (condition, _) = random_condition(edit rng, event, 3, [], edit steps)
+    (condition, _) = random_condition(edit rng, event, 3, [], edit steps, random_count)
     decoded = round_trip(selecting(condition), event)
     expect steps.map(step => accepts(step, decoded)) == steps.map(step => accepts(step, event))
     answers_checked += steps.count(step => accepts(step, event))
@@ -216,7 +227,7 @@ test "by any sound formulas, a selection and each function that it reaches keep 
   for _ in 0..20_000 {
     event = random_event(edit rng)
     var steps = List<Condition>()
-    (strict, lenient) = random_condition(edit rng, event, 3, [], edit steps)
+    (strict, lenient) = random_condition(edit rng, event, 3, [], edit steps, random_count)
     decoded = round_trip(selecting(strict), event)
     for bias in [1.0, 1.0 - 1e-14, 1.0 + 1e-14] {
       expect plain.accepts(lenient, decoded, bias) == plain.accepts(lenient, event, bias)

@@ -31,6 +31,9 @@ internal type Allocator {
   // The index of a group, and the position of a particle that rounding could move in or out of it.
   borderline: List<(Int, Int)> = [],
 
+  // For each decay, the ways of filling its parts in the original event.
+  slots: List<List<Slot>> = [],
+
   // Working space for trying the user's functions.
   calls: List<Call> = [],
   trial: List<Particle> = [],
@@ -59,13 +62,12 @@ internal fn Allocator.allocate(edit self, event: [Particle]) {
 
   @allocation.start(event)
   find_members(@targets.groups, @allocation.draft, edit @members, edit @borderline)
-  slots = find_slots(@targets.decays, event)
-  settle(edit @allocation, @targets, @members, @borderline, slots, event, edit @calls, edit @trial)
+  if not @targets.decays.is_empty() { @slots = find_slots(@targets.decays, event) }
+  settle(edit @allocation, @targets, @members, @borderline, @slots, event, edit @calls, edit @trial)
 }
 
-// Returns the ways of filling each decay's parts. The user's formulas may pass any close call.
-inline fn find_slots(targets: [DecayTarget], event: [Particle]) -> List<List<Slot>> {
-  if targets.is_empty() { return [] }
+// This is lenient, since the user's formulas may pass any close call.
+fn find_slots(targets: [DecayTarget], event: [Particle]) -> List<List<Slot>> {
   tracks = decays.tracks_of(event)
   targets.map(target => target.decay.find_slots(event, tracks, :lenient))
 }

@@ -190,7 +190,7 @@ fn watch_decay(decay: Decay, event: [Particle], edit watches: List<Watch>) {
 
 // Whether each way that uses the particle at a position passes its decay's own cuts in `trial` just
 // if it does in `event`.
-internal fn keeps_ways(
+internal inline fn keeps_ways(
   edit watches: [Watch],
   event: [Particle],
   trial: [Particle],

@@ -1,9 +1,11 @@
 // The allocator's work on one event.
 
-import ./combinations { Member }
+import ./candidates { gather }
+import ./combinations { Member, is_inside }
 import ./draft { Draft }
-import ./kinematics { Total, Track, is_track_of }
+import ./kinematics { DecayQuantity, Total, Track, is_track_of }
 import ./layout { CoarseBits, exact }
+import ./margins { Several, has_exact_decay_inputs, total_of }
 import ./particle { Field, Particle }
 import ./targets { Cause, out_of_range }
 
@@ -169,9 +171,42 @@ internal inline fn Allocation.decoded_track(edit self, at: Int) -> Track {
   @decoded_tracks[at]
 }
 
+internal spec fn Allocation.originals(self, members: [Member]) -> Several {
+  gather(members, @draft.original())
+}
+
+internal spec fn Allocation.copies(self, members: [Member]) -> Several {
+  gather(members, @draft.decoded())
+}
+
+// Whether all that a quantity of these members depends on is stored exactly.
+internal spec fn Allocation.has_exact_for(
+  self,
+  quantity: DecayQuantity,
+  members: [Member],
+) -> Bool {
+  claim if result {
+    has_exact_decay_inputs(quantity, @originals(members), @copies(members))
+  }
+
+  every member in members {
+    @has(member.at) and @draft.entries[member.at].has_exact(true, quantity == :mass, true)
+  }
+}
+
 internal fn Allocation.original_total(edit self, members: [Member]) -> Total {
+  proved require is_inside(members, @draft.entries.size)
+
+  claim never panics
+  claim @follows(old self)
+    and identical(@draft, old @draft)
+    and identical(result, total_of(@originals(members)))
+
   var total = Total {}
-  for member in members {
+  for _done, member in members {
+    invariant @follows(old self) and identical(@draft, old @draft)
+    invariant identical(total, total_of(@originals(members)[.._done]))
+
     total = total.plus(@original_track(member.at), member.rest_mass())
   }
 
@@ -179,8 +214,18 @@ internal fn Allocation.original_total(edit self, members: [Member]) -> Total {
 }
 
 internal fn Allocation.decoded_total(edit self, members: [Member]) -> Total {
+  proved require is_inside(members, @draft.entries.size)
+
+  claim never panics
+  claim @follows(old self)
+    and identical(@draft, old @draft)
+    and identical(result, total_of(@copies(members)))
+
   var total = Total {}
-  for member in members {
+  for _done, member in members {
+    invariant @follows(old self) and identical(@draft, old @draft)
+    invariant identical(total, total_of(@copies(members)[.._done]))
+
     total = total.plus(@decoded_track(member.at), member.rest_mass())
   }
 

@@ -9,7 +9,8 @@ part proofs/allocator
 
 import ./allocation { Allocation }
 import ./calls { Call }
-import ./combinations { Member, Search, Slot }
+import ./candidates { has_charge, in_order, particles_of }
+import ./combinations { Member, Search, Slot, Ways, is_inside, lists_in, twins_in }
 import ./custom
 import ./decays
 import ./layout { exact }
@@ -17,7 +18,9 @@ import ./masses
 import ./particle { Particle }
 import ./plan { Plan }
 import ./membership { are_complete, are_in_range, are_positions, find_members, has_members }
-import ./promises { keeps_answers, protects_group, protects_pair, protects_pairs }
+import ./promises {
+  keeps_answers, protects_decay, protects_group, protects_pair, protects_pairs, protects_several,
+}
 import ./targets { DecayTarget, PairTarget, Targets, have_same_members }
 import ./thresholds
 
@@ -68,8 +71,16 @@ internal fn Allocator.allocate(edit self, event: [Particle]) {
 
 // This is lenient, since the user's formulas may pass any close call.
 fn find_slots(targets: [DecayTarget], event: [Particle]) -> List<List<Slot>> {
+  claim are_slots_for(result, targets, event)
+
   tracks = decays.tracks_of(event)
   targets.map(target => target.decay.find_slots(event, tracks, :lenient))
+}
+
+spec fn are_slots_for(slots: [List<Slot>], targets: [DecayTarget], event: [Particle]) -> Bool {
+  every index, target in targets {
+    index < slots.size and target.decay.are_slots(slots[index], event, :lenient)
+  }
 }
 
 spec fn keeps_all_answers(targets: Targets, before: [Particle], after: [Particle]) -> Bool {
@@ -98,6 +109,7 @@ inline fn settle(
     allocation.draft.coarse_bits,
     allocation.draft.entries.size,
   )
+  proved require are_slots_for(slots, targets.decays, event)
   proved require allocation.round == 0, allocation.has_changed
   proved require every at in 0..allocation.draft.entries.size { not allocation.is_still(at, 0) }
 
@@ -114,6 +126,7 @@ inline fn settle(
     // After a round, only a particle that moved in it can be unprotected.
     invariant all_pairs_are_settled(targets, allocation, 0)
       and cuts_are_settled(targets, borderline, allocation, 0)
+    invariant all_decays_are_settled(targets, allocation, 0)
 
     // A function of the user's may read any particle, so its answer is only known if none moved.
     invariant allocation.has_changed
@@ -128,14 +141,19 @@ inline fn settle(
       return
     }
 
+    spec started = allocation
     protect_all_pairs(edit allocation, targets, members)
     spec after_pairs = allocation
+    proof decays_stay_settled(started, allocation, 1)
     protect_all_decays(edit allocation, targets, slots, event)
+    spec after_decays = allocation
+    proof all_stay_settled(targets, borderline, started, allocation, 1)
     protect_borderline(edit allocation, targets, borderline)
     spec after_cuts = allocation
     proof all_stay_settled(targets, borderline, after_pairs, allocation, 0)
     protect_all_answers(edit allocation, targets, event, edit calls, edit trial)
     proof all_stay_settled(targets, borderline, after_cuts, allocation, 0)
+    proof decays_stay_settled(after_decays, allocation, 0)
   }
 }
 
@@ -190,9 +208,24 @@ inline fn protect_all_decays(
   slots: [List<Slot>],
   event: [Particle],
 ) {
+  proved require targets.is_valid(), allocation.cause_count == targets.reasons.size
+  proved require identical(allocation.draft.original(), event),
+    are_slots_for(slots, targets.decays, event)
+  proved require all_decays_are_settled(targets, allocation, 1)
+
+  claim never panics
+  claim allocation.follows(old allocation) and all_decays_are_settled(targets, allocation, 0)
+
   for index, target in targets.decays {
+    invariant allocation.follows(old allocation) and all_decays_are_settled(targets, allocation, 1)
+    invariant every k in 0..index { decay_is_settled(targets.decays[k], allocation, 0) }
+
+    spec before = allocation
     allocation.put_down_to(target.cause)
+    proof decays_stay_settled(before, allocation, 1)
     protect_decay(edit allocation, target, slots[index], event)
+    proof decays_stay_settled(before, allocation, 0)
+    proof decays_stay_settled(before, allocation, 1)
   }
 }
 
@@ -202,8 +235,33 @@ fn protect_decay(
   slots: [Slot],
   event: [Particle],
 ) {
+  proved require identical(allocation.draft.original(), event),
+    target.decay.are_slots(slots, event, :lenient)
+  proved require decay_is_settled(target, allocation, 1)
+
+  claim never panics
+  claim terminates
+  claim allocation.follows(old allocation) and decay_is_settled(target, allocation, 0)
+
+  spec all = combinations.combinations(lists_in(slots), twins_in(slots))
+  spec tried = candidates.tried(target.decay, event)
+  spec var done: Ways = []
   var search = Search(slots)
-  while search.advance() { protect_way(edit allocation, target, search.way, event) }
+  while search.advance() {
+    invariant done + search.remaining() == all
+    invariant allocation.follows(old allocation) and decay_is_settled(target, allocation, 1)
+    invariant every way in done {
+      if tried.has(way) { way_is_settled(target, way, allocation, 0) }
+    }
+
+    decreases search.remaining().size
+
+    spec before = allocation
+    spec done = done + [search.way]
+    protect_way(edit allocation, target, search.way, event)
+    proof decays_stay_settled(before, allocation, 0)
+    proof decays_stay_settled(before, allocation, 1)
+  }
 }
 
 inline fn protect_way(
@@ -212,13 +270,24 @@ inline fn protect_way(
   way: [Member],
   event: [Particle],
 ) {
+  proved require identical(allocation.draft.original(), event), is_inside(way, event.size)
+
+  claim never panics
+  claim allocation.follows(old allocation)
+  claim if way_is_settled(target, way, old allocation, 1) {
+    way_is_settled(target, way, allocation, 0)
+  }
+
   if not way.any(member => allocation.needs_check(member.at)) { return }
   if not target.decay.allows_charge(way, event) { return }
 
   members = way.sorted()
+  prove members == in_order(way)
   passes = thresholds.protect_decay_cuts(edit allocation, members, target.decay.cuts)
   if passes and target.tolerance is some(tolerance) {
+    spec after_cuts = allocation
     masses.protect_decay_mass(edit allocation, members, tolerance)
+    proof still_way_is_unmoved(way, after_cuts, 0, allocation, 0)
   }
 }
 

@@ -5,7 +5,7 @@
 // Where a cut is too close to call, the user's own formulas may reach a function that the package's
 // don't, or the other way round.
 
-import ./combinations { Search, Slot }
+import ./combinations { Search, Slot, are_inside, lists_in, twins_in }
 import ./counts
 import ./decays { Decay, tracks_of }
 import ./kinematics { Track }
@@ -168,8 +168,19 @@ fn are_paired(pairs: Pairs, a: Particle, b: Particle) -> Bool {
 // A decay that has cuts of its own, and the ways of filling its parts in the original event.
 internal data Watch { decay: Decay, slots: List<Slot> }
 
+internal spec fn fit(watches: [Watch], size: Int) -> Bool {
+  opaque
+  every watch in watches {
+    every slot in watch.slots { are_inside(slot.ways, size) }
+  }
+}
+
 // Adds a watch for each such decay in the condition, at any level.
 internal fn watch_condition(condition: Condition, event: [Particle], edit watches: List<Watch>) {
+  proved require fit(watches, event.size)
+
+  claim fit(watches, event.size)
+
   match condition {
     :particles(_, _) | :pairs(_, _) | :custom(_) => {}
     :candidates(_, decay) => watch_decay(decay, event, edit watches)
@@ -180,6 +191,10 @@ internal fn watch_condition(condition: Condition, event: [Particle], edit watche
 }
 
 fn watch_decay(decay: Decay, event: [Particle], edit watches: List<Watch>) {
+  proved require fit(watches, event.size)
+
+  claim fit(watches, event.size)
+
   for part in decay.parts {
     if part is :decay(inner) { watch_decay(inner, event, edit watches) }
   }
@@ -196,6 +211,10 @@ internal inline fn keeps_ways(
   trial: [Particle],
   at: Int,
 ) -> Bool {
+  proved require fit(watches, event.size), trial.size == event.size
+
+  claim identical(watches, old watches)
+
   for edit watch in watches {
     if not watch.keeps_ways(event, trial, at) { return false }
   }
@@ -204,6 +223,11 @@ internal inline fn keeps_ways(
 }
 
 fn Watch.keeps_ways(edit self, event: [Particle], trial: [Particle], at: Int) -> Bool {
+  proved require trial.size == event.size,
+    every slot in @slots { are_inside(slot.ways, event.size) }
+
+  claim identical(self, old self)
+
   for k in 0..@slots.size {
     with_particle = @slots[k].ways.filter(way => way.any(member => member.at == at))
     if with_particle.is_empty() { continue }
@@ -219,13 +243,22 @@ fn Watch.keeps_ways(edit self, event: [Particle], trial: [Particle], at: Int) ->
 }
 
 fn passes_alike(decay: Decay, slots: [Slot], event: [Particle], trial: [Particle]) -> Bool {
+  proved require trial.size == event.size, every slot in slots { are_inside(slot.ways, event.size) }
+
+  claim never panics
+  claim terminates
+
   (before, after) = (tracks_of(event), tracks_of(trial))
+  proof combinations.combinations_are_inside(lists_in(slots), twins_in(slots), event.size)
   var search = Search(slots)
   while search.advance() {
+    invariant are_inside(search.remaining(), event.size)
+    decreases search.remaining().size
+
     way = search.way
     if decay.allows_charge(way, event)
-        and decay.passes_cuts(way, before, :as_calculated)
-          != decay.passes_cuts(way, after, :as_calculated) {
+        and decay.passes_cuts(way, before, event, :as_calculated)
+          != decay.passes_cuts(way, after, trial, :as_calculated) {
       return false
     }
   }

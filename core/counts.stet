@@ -64,12 +64,23 @@ internal fn has_pairs(least: Size, pairs: Pairs, event: [Particle]) -> Verdict {
 
 // Returns the positions of each pair that some formula could find, with the verdict on it.
 internal fn judge_pairs(pairs: Pairs, event: [Particle]) -> List<(Int, Int, Verdict)> {
+  claim every (first, second, _) in result { 0 <= first < event.size and 0 <= second < event.size }
+  claim has_each(result, pairs.listed(event))
+
   var judged = List<(Int, Int, Verdict)>()
   for first, a in event {
+    invariant has_each(judged, pairs.listed_before(event, first, 0))
+
     is_first = is_member(pairs.first, a)
-    if is_first == :misses { continue }
+    if is_first == :misses {
+      proof selection.outsider_has_no_pairs(pairs, event, first, event.size)
+      continue
+    }
+
     track = Track.of(a)
     for second, b in event {
+      invariant has_each(judged, pairs.listed_before(event, first, second))
+
       candidate = is_candidate(pairs, event, first, second, is_first)
       if candidate == :misses { continue }
       is_pair = candidate.both(passes_cuts(pairs, a, track, b))
@@ -78,6 +89,12 @@ internal fn judge_pairs(pairs: Pairs, event: [Particle]) -> List<(Int, Int, Verd
   }
 
   judged
+}
+
+internal spec fn has_each(judged: [(Int, Int, Verdict)], positions: [(Int, Int)]) -> Bool {
+  every (first, second) in positions {
+    any each in judged { each.0 == first and each.1 == second and each.2 != :misses }
+  }
 }
 
 internal inline fn is_member(group: Group, particle: Particle) -> Verdict {

@@ -43,6 +43,7 @@ internal fn protect_answers(
   for at, entry in allocation.draft.entries { trial[at] = entry.original }
   spec entries = allocation.draft.entries
   for at in 0..trial.size {
+    invariant calling.fit(watches, event.size)
     invariant allocation.has_changed or every i, entry in entries {
       identical(trial[i], if i < at { entry.decoded } else { entry.original })
     }
@@ -69,10 +70,11 @@ inline fn round_particle(
   edit trial: [Particle],
 ) {
   proved require allocation.has(at), trial.size == event.size == allocation.draft.entries.size
+  proved require calling.fit(watches, event.size)
   proved require allocation.has_changed
     or (give_answers(calls, trial) and identical(trial[at], allocation.draft.entries[at].original))
 
-  claim allocation.follows(old allocation)
+  claim allocation.follows(old allocation) and identical(watches, old watches)
   claim allocation.has_changed
     or (give_answers(calls, trial)
       and identical(trial, (old trial).with_item_at(at, allocation.draft.entries[at].decoded)))
@@ -93,11 +95,12 @@ inline fn round_value(
   edit trial: [Particle],
 ) {
   proved require allocation.has(at), trial.size == event.size == allocation.draft.entries.size
+  proved require calling.fit(watches, event.size)
   proved require allocation.has_changed
     or (give_answers(calls, trial)
       and identical(trial[at].get(field), allocation.draft.entries[at].original.get(field)))
 
-  claim allocation.follows(old allocation)
+  claim allocation.follows(old allocation) and identical(watches, old watches)
   claim allocation.has_changed
     or identical(
       trial,

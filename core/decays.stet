@@ -1,8 +1,13 @@
 // The words for describing a decay, and the search for its candidates.
 
-import ./combinations { Member, Search, Slot, Way, positions_of }
+import ./candidates { gather, in_order, particles_of, ways_of }
+import ./combinations {
+  Member, Search, Slot, Way, Ways, are_among, are_inside, is_inside, lists_in, positions_of,
+  twins_in,
+}
 import ./counts
-import ./kinematics { DecayQuantity, Total, Track }
+import ./kinematics { DecayQuantity, Total, Track, is_track_of }
+import ./margins { decay_passes_all, total_of }
 import ./particle { Particle }
 import ./selection { Comparison, Group, Pairs }
 import ./thresholds { Verdict, verdict }
@@ -32,15 +37,19 @@ pub data Candidate { positions: List<Int>, mass: F64 }
 // same particles, each with the same rest mass, are one candidate, with the positions of the first
 // way that passes.
 pub fn Decay.find(self, event: [Particle]) -> List<Candidate> {
+  claim candidates.are_found(event, result, candidates.listed(self, event))
+
   tracks = tracks_of(event)
   without_repeats(@find_ways(event, tracks, :as_calculated)).map(way => Candidate {
     positions: positions_of(way),
-    mass: DecayQuantity.mass.measure(add_up(way.sorted(), tracks)).value,
+    mass: DecayQuantity.mass.measure(add_up(way.sorted(), tracks, event)).value,
   })
 }
 
 // Whether an event has enough candidates, whichever way its closest cuts are called.
 internal fn Decay.has_candidates(self, least: Size, event: [Particle]) -> Verdict {
+  claim result.allows(candidates.listed(self, event).size >= least)
+
   tracks = tracks_of(event)
   if @count(event, tracks, :as_calculated) >= least {
     if @count(event, tracks, :strict) >= least { :passes } else { :too_close }
@@ -50,11 +59,21 @@ internal fn Decay.has_candidates(self, least: Size, event: [Particle]) -> Verdic
 }
 
 fn Decay.count(self, event: [Particle], tracks: [Track], leaning: Leaning) -> Int {
+  proved require are_tracks_of(tracks, event)
+
+  claim leaning != :as_calculated or result == candidates.listed(self, event).size
+
   without_repeats(@find_ways(event, tracks, leaning)).size
 }
 
 internal fn tracks_of(event: [Particle]) -> List<Track> {
+  claim are_tracks_of(result, event)
+
   event.map(particle => Track.of(particle))
+}
+
+internal spec fn are_tracks_of(tracks: [Track], event: [Particle]) -> Bool {
+  tracks.size == event.size and every at, track in tracks { is_track_of(track, event[at]) }
 }
 
 // How a search treats a cut that's too close to call.
@@ -64,9 +83,25 @@ fn Leaning.accepts(self, verdict: Verdict) -> Bool {
   verdict == :passes or (verdict == :too_close and self == :lenient)
 }
 
+// Whether a search with this leaning could find these, where the package's formulas find `ways`.
+internal spec fn Leaning.allows(self, found: Ways, ways: Ways) -> Bool {
+  match self {
+    :as_calculated => found == ways
+    :lenient => are_among(ways, found)
+    :strict => true
+  }
+}
+
 fn without_repeats(take ways: List<Way>) -> List<Way> {
+  claim result == candidates.firsts_of(old ways)
+
   var seen = Set<Way>(), firsts = List<Way>()
-  for way in take ways {
+  for _done, way in take ways {
+    invariant firsts == candidates.firsts_of((old ways)[.._done])
+    invariant every key: Way {
+      seen.has(key) == any each in (old ways)[.._done] { in_order(each) == key }
+    }
+
     if seen.add(way.sorted()) { firsts.push(way) }
   }
 
@@ -74,23 +109,55 @@ fn without_repeats(take ways: List<Way>) -> List<Way> {
 }
 
 // Callers sort the members first, so that all the ways of one candidate round alike.
-internal fn add_up(members: [Member], tracks: [Track]) -> Total {
+fn add_up(members: [Member], tracks: [Track], _event: [Particle]) -> Total {
+  proved require are_tracks_of(tracks, _event), is_inside(members, _event.size)
+
+  claim identical(result, total_of(gather(members, _event)))
+
   var total = Total {}
-  for member in members { total = total.plus(tracks[member.at], member.rest_mass()) }
+  for _done, member in members {
+    invariant identical(total, total_of(gather(members, _event)[.._done]))
+
+    total = total.plus(tracks[member.at], member.rest_mass())
+  }
+
   total
 }
 
 // Returns the ways of filling the decay that pass, in order.
 fn Decay.find_ways(self, event: [Particle], tracks: [Track], leaning: Leaning) -> List<Way> {
+  proved require are_tracks_of(tracks, event)
+
+  claim are_inside(result, event.size) and leaning.allows(result, ways_of(:decay(self), event))
+
   slots = @find_slots(event, tracks, leaning)
+  spec all = combinations.combinations(lists_in(slots), twins_in(slots))
   var search = Search(slots), ways = List<Way>()
+  spec var done: Ways = []
   while search.advance() {
-    if @allows_charge(search.way, event) and @passes_cuts(search.way, tracks, leaning) {
+    invariant done + search.remaining() == all
+    invariant are_inside(ways, event.size)
+    invariant leaning != :as_calculated
+      or ways == done.filter(way => candidates.passes(self, way, event))
+    invariant leaning != :lenient or every way in done {
+      if candidates.passes(self, way, event) { ways.has(way) }
+    }
+
+    decreases search.remaining().size
+
+    spec done = done + [search.way]
+    if @allows_charge(search.way, event) and @passes_cuts(search.way, tracks, event, leaning) {
       ways.push(search.way)
     }
   }
 
   ways
+}
+
+// Whether a search of these slots stays in the event, and tries what its leaning says.
+internal spec fn Decay.are_slots(self, slots: [Slot], event: [Particle], leaning: Leaning) -> Bool {
+  all = combinations.combinations(lists_in(slots), twins_in(slots))
+  are_inside(all, event.size) and leaning.allows(all, candidates.tried(self, event))
 }
 
 // Each part's ways are found just once, so narrow cuts on the parts leave few to combine.
@@ -100,17 +167,38 @@ internal fn Decay.find_slots(
   tracks: [Track],
   leaning: Leaning,
 ) -> List<Slot> {
+  proved require are_tracks_of(tracks, event)
+
+  claim @are_slots(result, event, leaning)
+  claim every slot in result { are_inside(slot.ways, event.size) }
+
   var slots = List<Slot>()
   for k, part in @parts {
+    invariant slots.size == k and every i, slot in slots {
+      are_inside(slot.ways, event.size)
+        and leaning.allows(slot.ways, ways_of(@parts[i], event))
+        and slot.twin == candidates.twins_of(@parts)[i]
+    }
+
     twin = @parts[..k].find_last_where(earlier => earlier.is_twin_of(part))
     slots.push(Slot { ways: part.find_ways(event, tracks, leaning), twin })
+  }
+
+  proof {
+    lists = @parts.map(part => ways_of(part, event))
+    prove twins_in(slots) == candidates.twins_of(@parts)
+    combinations.combinations_are_inside(lists_in(slots), twins_in(slots), event.size)
+    if leaning == :as_calculated { prove lists_in(slots) == lists }
+    if leaning == :lenient {
+      combinations.combinations_grow(lists, lists_in(slots), twins_in(slots))
+    }
   }
 
   slots
 }
 
 // Inner decays aren't compared, as at most three fit, and their repeats are dropped in the end.
-fn Part.is_twin_of(self, other: Part) -> Bool {
+internal fn Part.is_twin_of(self, other: Part) -> Bool {
   match self {
     :group(group) => other is :group(same) and same == group
     :pairs(pairs) => other is :pairs(same) and same == pairs
@@ -119,6 +207,10 @@ fn Part.is_twin_of(self, other: Part) -> Bool {
 }
 
 fn Part.find_ways(self, event: [Particle], tracks: [Track], leaning: Leaning) -> List<Way> {
+  proved require are_tracks_of(tracks, event)
+
+  claim are_inside(result, event.size) and leaning.allows(result, ways_of(self, event))
+
   match self {
     :group(group) => find_singles(group, event, leaning)
     :pairs(pairs) => find_pairs(pairs, event, leaning)
@@ -127,8 +219,14 @@ fn Part.find_ways(self, event: [Particle], tracks: [Track], leaning: Leaning) ->
 }
 
 fn find_singles(group: Group, event: [Particle], leaning: Leaning) -> List<Way> {
+  claim are_inside(result, event.size)
+    and leaning.allows(result, candidates.singles_of(group, event))
+
   var ways = List<Way>()
   for at, particle in event {
+    invariant are_inside(ways, event.size)
+      and leaning.allows(ways, candidates.singles_of(group, event[..at]))
+
     is_member = if leaning == :as_calculated {
       group.has(particle)
     } else {
@@ -142,12 +240,20 @@ fn find_singles(group: Group, event: [Particle], leaning: Leaning) -> List<Way> 
 }
 
 fn find_pairs(pairs: Pairs, event: [Particle], leaning: Leaning) -> List<Way> {
+  claim are_inside(result, event.size) and leaning.allows(result, ways_of(:pairs(pairs), event))
+
   if leaning == :as_calculated {
     return pairs.find(event).map(pair => pair_way(pairs, pair.first, pair.second))
   }
 
   var ways = List<Way>()
-  for (first, second, verdict) in counts.judge_pairs(pairs, event) {
+  judged = counts.judge_pairs(pairs, event)
+  for _done, (first, second, verdict) in judged {
+    invariant are_inside(ways, event.size)
+    invariant every k in 0.._done {
+      if leaning.accepts(judged[k].2) { ways.has(pair_way(pairs, judged[k].0, judged[k].1)) }
+    }
+
     if leaning.accepts(verdict) { ways.push(pair_way(pairs, first, second)) }
   }
 
@@ -159,12 +265,29 @@ fn pair_way(pairs: Pairs, first: Int, second: Int) -> Way {
 }
 
 internal fn Decay.allows_charge(self, way: [Member], event: [Particle]) -> Bool {
+  proved require is_inside(way, event.size)
+
+  claim result == candidates.has_charge(self, way, event)
+
   @charges.is_empty() or @charges.has(way.sum(member => Int(event[member.at].charge)))
 }
 
-internal fn Decay.passes_cuts(self, way: [Member], tracks: [Track], leaning: Leaning) -> Bool {
+internal fn Decay.passes_cuts(
+  self,
+  way: [Member],
+  tracks: [Track],
+  event: [Particle],
+  leaning: Leaning,
+) -> Bool {
+  spec passes = decay_passes_all(@cuts, particles_of(way, event))
+
+  proved require are_tracks_of(tracks, event), is_inside(way, event.size)
+
+  claim leaning != :as_calculated or result == passes
+  claim if leaning == :lenient and passes { result }
+
   if @cuts.is_empty() { return true }
-  total = add_up(way.sorted(), tracks)
+  total = add_up(way.sorted(), tracks, event)
   if leaning == :as_calculated { return @cuts.all(cut => cut.passes(total)) }
   @cuts.all(
     cut => leaning.accepts(verdict(cut.quantity.measure(total), cut.comparison, cut.threshold))

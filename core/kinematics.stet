@@ -144,6 +144,8 @@ internal inline fn Total.without(self, track: Track, rest_mass: F64) -> Total {
 }
 
 internal inline fn DecayQuantity.measure(self, total: Total) -> Measurement {
+  claim self == :pt or not (result.noise < 0.0)
+
   match self {
     :mass => invariant_mass(total.energy, total.px, total.py, total.pz)
     :pt => Measurement { value: length(total.px, total.py), noise: formula_error * total.spread }

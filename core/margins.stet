@@ -1,7 +1,8 @@
 // What it means for rounding to be safe near a threshold, in words for claims. Either a quantity is
 // clearly on the same side before and after, or all that it's calculated from is unchanged.
 
-import ./kinematics { Measurement, RestMasses, track_of }
+import ./decays { DecayCut }
+import ./kinematics { DecayQuantity, Measurement, RestMasses, Total, track_of }
 import ./particle { Particle }
 import ./plan { Tolerance }
 import ./selection { Comparison, Cut, PairCut }
@@ -60,7 +61,7 @@ internal spec fn keeps_cuts(cuts: [Cut], before: Particle, after: Particle) -> B
   }
 }
 
-// The rest say the same of a pair.
+// These say the same of a pair.
 internal type Two = (Particle, Particle)
 
 internal spec fn pair_passes(cut: PairCut, pair: Two, masses: RestMasses) -> Bool {
@@ -128,6 +129,103 @@ internal spec fn pair_passes_all(cuts: [PairCut], pair: Two, masses: RestMasses)
 internal spec fn mass_of(pair: Two, masses: RestMasses) -> F64 {
   opaque
   kinematics.pair_mass(track_of(pair.0), track_of(pair.1), masses).value
+}
+
+// And these of several particles, each with its rest mass.
+internal type Several = [(Particle, F64)]
+
+internal spec fn total_of(several: Several) -> Total {
+  (particle, rest_mass) = several.last() else return Total {}
+  total_of(several[..several.size - 1]).plus(track_of(particle), rest_mass)
+}
+
+internal spec fn combined_mass(several: Several) -> F64 {
+  opaque
+  DecayQuantity.mass.measure(total_of(several)).value
+}
+
+internal spec fn decay_passes(cut: DecayCut, several: Several) -> Bool {
+  opaque
+  cut.passes(total_of(several))
+}
+
+internal spec fn decay_passes_all(cuts: [DecayCut], several: Several) -> Bool {
+  every cut in cuts { decay_passes(cut, several) }
+}
+
+internal spec fn decay_clearly_gives(answer: Bool, cut: DecayCut, several: Several) -> Bool {
+  opaque
+
+  claim if result { decay_passes(cut, several) == answer }
+
+  is_clearly(answer, cut.quantity.measure(total_of(several)), cut.comparison, cut.threshold)
+}
+
+internal spec fn has_exact_decay_inputs(
+  quantity: DecayQuantity,
+  before: Several,
+  after: Several,
+) -> Bool {
+  before.size == after.size and every k, (was, rest_mass) in before {
+    identical(rest_mass, after[k].1)
+      and identical(was.pt, after[k].0.pt)
+      and identical(was.phi, after[k].0.phi)
+      and (quantity == :pt or identical(was.eta, after[k].0.eta))
+  }
+}
+
+internal proof fn exact_inputs_measure_alike(
+  quantity: DecayQuantity,
+  before: Several,
+  after: Several,
+) {
+  require has_exact_decay_inputs(quantity, before, after)
+
+  claim identical(quantity.measure(total_of(before)), quantity.measure(total_of(after)))
+
+  exact_inputs_add_up_alike(quantity, before, after)
+}
+
+proof fn exact_inputs_add_up_alike(quantity: DecayQuantity, before: Several, after: Several) {
+  spec was = total_of(before)
+  spec now = total_of(after)
+
+  require has_exact_decay_inputs(quantity, before, after)
+
+  claim identical(was.px, now.px)
+    and identical(was.py, now.py)
+    and identical(was.spread, now.spread)
+  claim quantity == :pt or identical(was, now)
+
+  if before.size > 0 {
+    exact_inputs_add_up_alike(quantity, before[..before.size - 1], after[..after.size - 1])
+  }
+}
+
+internal spec fn keeps_decay_cut(cut: DecayCut, before: Several, after: Several) -> Bool {
+  opaque
+
+  claim if result { decay_passes(cut, before) == decay_passes(cut, after) } by {
+    if has_exact_decay_inputs(cut.quantity, before, after) {
+      exact_inputs_measure_alike(cut.quantity, before, after)
+    }
+  }
+
+  (decay_clearly_gives(true, cut, before) and decay_clearly_gives(true, cut, after))
+    or (decay_clearly_gives(false, cut, before) and decay_clearly_gives(false, cut, after))
+    or has_exact_decay_inputs(cut.quantity, before, after)
+}
+
+internal spec fn keeps_decay_cuts(cuts: [DecayCut], before: Several, after: Several) -> Bool {
+  opaque
+
+  claim if result {
+    decay_passes_all(cuts, before) == decay_passes_all(cuts, after)
+  }
+
+  (every cut in cuts { keeps_decay_cut(cut, before, after) }) or any cut in cuts {
+    decay_clearly_gives(false, cut, before) and keeps_decay_cut(cut, before, after)
+  }
 }
 
 // A mass that overflowed has no tolerance, so it has to be unchanged.

@@ -6,11 +6,11 @@
 
 import ./allocation { Allocation }
 import ./codes
-import ./combinations { Member, positions_of }
+import ./combinations { Member, is_inside, positions_of }
 import ./draft { Entry }
 import ./kinematics { DecayQuantity, Measurement, RestMasses, Total, Track, pair_mass }
 import ./layout { exact }
-import ./margins { is_within, mass_of }
+import ./margins { combined_mass, is_within, mass_of }
 import ./particle { Field }
 import ./plan { Tolerance }
 
@@ -73,14 +73,37 @@ internal fn protect_decay_mass(
   members: [Member],
   tolerance: Tolerance,
 ) {
+  proved require is_inside(members, allocation.draft.entries.size)
+
+  claim never panics
+  claim terminates
+  claim allocation.follows(old allocation)
+  claim is_within(
+    tolerance,
+    combined_mass(allocation.originals(members)),
+    combined_mass(allocation.copies(members)),
+  )
+
   total = allocation.original_total(members)
   original = DecayQuantity.mass.measure(total)
   allowed = allowed_error(original, tolerance)
   loop {
+    invariant allocation.follows(old allocation)
+    decreases allocation.draft.steps_left()
+
     decoded = DecayQuantity.mass.measure(allocation.decoded_total(members))
+    proof noise_only_tightens(original, decoded, tolerance)
     if (decoded.value - original.value).abs() + decoded.noise <= allowed { return }
     positions = positions_of(members)
-    if allocation.are_exact(positions, _ => true) { return }
+    if allocation.are_exact(positions, _ => true) {
+      prove allocation.has_exact_for(:mass, members)
+      proof margins.exact_inputs_measure_alike(
+        :mass,
+        allocation.originals(members),
+        allocation.copies(members),
+      )
+      return
+    }
 
     room = allowed - original.noise
     if room > 0.0 {
@@ -248,9 +271,24 @@ fn refine_decay(
   mass: F64,
   room: F64,
 ) {
+  proved require is_inside(members, allocation.draft.entries.size)
+  proved require not allocation.has_exact_for(:mass, members)
+
+  claim never panics
+  claim terminates
+  claim allocation.follows(old allocation)
+  claim allocation.draft.steps_left() < (old allocation).draft.steps_left()
+
+  spec entries = allocation.draft.entries
   var inputs = List<Input>()
   inputs.reserve(3 * members.size)
-  for member in members {
+  for _done, member in members {
+    invariant allocation.follows(old allocation)
+      and identical(allocation.draft, (old allocation).draft)
+    invariant inputs.size == 3 * _done and every i, input in inputs {
+      input.added == 0 and input.bits_to_exact == exact - entries[members[i / 3].at].extras[i % 3]
+    }
+
     own = allocation.original_track(member.at)
     energy = own.energy(member.rest_mass())
     Total { energy: other_energy, px, py, pz, .. } = total.without(own, member.rest_mass())
@@ -268,8 +306,19 @@ fn refine_decay(
     )
   }
 
+  prove every k, member in members {
+    inputs[3 * k].bits_to_exact + inputs[3 * k + 1].bits_to_exact + inputs[3 * k + 2].bits_to_exact
+      == entries[member.at].steps_left()
+  }
+
   choose_decay_bits(edit inputs, mass, room)
   for k, member in members {
+    invariant allocation.follows(old allocation)
+    invariant allocation.draft.steps_left() < (old allocation).draft.steps_left()
+      or (identical(allocation.draft, (old allocation).draft) and every i in 0..3 * k {
+        inputs[i].added == 0 or entries[members[i / 3].at].extras[i % 3] == exact
+      })
+
     allocation.refine_each(member.at, [
       inputs[3 * k].added,
       inputs[3 * k + 1].added,
@@ -280,8 +329,21 @@ fn refine_decay(
 
 // This is `choose_bits` for any number of inputs, without its tuning for six.
 fn choose_decay_bits(edit inputs: [Input], mass: F64, room: F64) {
+  proved require every input in inputs { input.added == 0 }
+  proved require any input in inputs { input.bits_to_exact > 0 }
+
+  claim never panics
+  claim terminates
+  claim any k, input in inputs { input.added > 0 and (old inputs)[k].bits_to_exact > 0 }
+
   (lowest, highest) = limits_on_shift(mass, room)
   while inputs.find_max_by(input => input.rank(0)) is some(best) and inputs[best].rank(0) >= 0 {
+    invariant every k, input in inputs {
+      input.added <= input.bits_to_exact and input.bits_to_exact == (old inputs)[k].bits_to_exact
+    }
+
+    decreases inputs.sum(each => each.bits_to_exact - each.added)
+
     inputs[best].add_bit()
     (shift, doubt) = (inputs.sum(input => input.shift()), inputs.sum(input => input.doubt()))
     if shift - doubt >= lowest and shift + doubt <= highest { return }

@@ -3,7 +3,7 @@
 import ./decays { Decay, Part }
 import ./layout { CoarseBits }
 import ./particle { Particle }
-import ./promises { keeps_masses, keeps_promises }
+import ./promises { keeps_candidates, keeps_masses, keeps_promises }
 import ./selection { Condition, Group, Pairs, Selection }
 
 // A mass may move by `absolute + relative * mass`. If both are 0, it comes back exactly.
@@ -107,6 +107,8 @@ fn MassRequest.is_met(self, original: [Particle], decoded: [Particle]) -> Bool {
 }
 
 fn DecayRequest.is_met(self, original: [Particle], decoded: [Particle]) -> Bool {
+  claim if keeps_candidates(self, original, decoded) { result }
+
   before = @decay.find(original)
   after = @decay.find(decoded)
   if before.size != after.size { return false }

@@ -3,11 +3,17 @@
 
 part proofs/promises
 
+import ./candidates { has_charge, particles_of, ways_of }
+import ./combinations { Member }
+import ./decays { Decay, DecayCut, Part }
 import ./draft { Draft }
 import ./format
-import ./margins { Two, is_within, keeps_cuts, keeps_pair_cuts, mass_of, pair_passes_all }
+import ./margins {
+  Several, Two, combined_mass, decay_passes_all, keeps_decay_cuts, is_within, keeps_cuts,
+  keeps_pair_cuts, mass_of, pair_passes_all,
+}
 import ./particle { Particle, is_just_outside }
-import ./plan { MassRequest, Plan, Tolerance }
+import ./plan { DecayRequest, MassRequest, Plan, Tolerance }
 import ./selection { Condition, Group, Pairs }
 
 // These are the first four rules in NOTES.md, in order, and then its rule for phi's edges.
@@ -15,6 +21,7 @@ pub spec fn keeps_promises(plan: Plan, before: [Particle], after: [Particle]) ->
   opaque
   keeps_identities(before, after)
     and (every request in plan.masses { keeps_masses(request, before, after) })
+    and (every request in plan.decays { keeps_candidates(request, before, after) })
     and (every each in plan.selections {
       each.condition.is_met_by(before) == each.condition.is_met_by(after)
     })
@@ -66,11 +73,31 @@ internal spec fn keeps_pairs(pairs: Pairs, before: [Particle], after: [Particle]
   }
 }
 
+// The request's decay has the same candidates, and each one's mass is within the tolerance.
+internal spec fn keeps_candidates(
+  request: DecayRequest,
+  before: [Particle],
+  after: [Particle],
+) -> Bool {
+  listed = candidates.listed(request.decay, before)
+  listed == candidates.listed(request.decay, after) and every way in listed {
+    is_within(
+      request.tolerance,
+      combined_mass(particles_of(way, before)),
+      combined_mass(particles_of(way, after)),
+    )
+  }
+}
+
 // Every value that the plan's cuts and masses depend on is rounded safely, or else is exact.
 internal spec fn protects_plan(plan: Plan, before: [Particle], after: [Particle]) -> Bool {
   (every request in plan.masses {
     protects_with_groups(request.pairs, request.tolerance, before, after)
-  }) and every each in plan.selections { protects_selection(each.condition, before, after) }
+  })
+    and (every request in plan.decays {
+      protects_with_parts(request.decay, request.tolerance, before, after)
+    })
+    and every each in plan.selections { protects_selection(each.condition, before, after) }
 }
 
 internal spec fn protects_selection(
@@ -90,7 +117,7 @@ internal spec fn protects_condition(
   match condition {
     :particles(_, group) => protects_group(group, before, after)
     :pairs(_, pairs) => protects_with_groups(pairs, none, before, after)
-    :candidates(_, decay) => decay.find(before).size == decay.find(after).size
+    :candidates(_, decay) => protects_with_parts(decay, none, before, after)
     :custom(_) => true
     :all_of(parts) | :any_of(parts) | :none_of(parts) => every part in parts {
       protects_condition(part, before, after)
@@ -172,5 +199,52 @@ internal spec fn protects_pair(
   keeps_pair_cuts(pairs.cuts, before, after, masses)
     and if tolerance is some(limit) and pair_passes_all(pairs.cuts, before, masses) {
       is_within(limit, mass_of(before, masses), mass_of(after, masses))
+    }
+}
+
+internal spec fn protects_with_parts(
+  decay: Decay,
+  tolerance: Tolerance?,
+  before: [Particle],
+  after: [Particle],
+) -> Bool {
+  (every part in decay.parts { protects_part(part, before, after) })
+    and protects_decay(decay, tolerance, before, after)
+}
+
+internal spec fn protects_part(part: Part, before: [Particle], after: [Particle]) -> Bool {
+  match part {
+    :group(group) => protects_group(group, before, after)
+    :pairs(pairs) => protects_with_groups(pairs, none, before, after)
+    :decay(decay) => (every inner in decay.parts { protects_part(inner, before, after) })
+      and protects_decay(decay, none, before, after)
+  }
+}
+
+// This is about the decay's own cuts and mass, for each way of filling its parts.
+internal spec fn protects_decay(
+  decay: Decay,
+  tolerance: Tolerance?,
+  before: [Particle],
+  after: [Particle],
+) -> Bool {
+  opaque
+  every way in candidates.tried(decay, before) {
+    if has_charge(decay, way, before) {
+      protects_several(decay.cuts, tolerance, particles_of(way, before), particles_of(way, after))
+    }
+  }
+}
+
+internal spec fn protects_several(
+  cuts: [DecayCut],
+  tolerance: Tolerance?,
+  before: Several,
+  after: Several,
+) -> Bool {
+  opaque
+  keeps_decay_cuts(cuts, before, after)
+    and if tolerance is some(limit) and decay_passes_all(cuts, before) {
+      is_within(limit, combined_mass(before), combined_mass(after))
     }
 }

@@ -1,5 +1,6 @@
 // The words for choosing particles, pairs and events.
 
+import ./candidates
 import ./decays { Decay }
 import ./kinematics { PairQuantity, Quantity, RestMasses, Track }
 import ./margins { mass_of, pair_passes_all }
@@ -249,7 +250,7 @@ internal spec fn Condition.is_met_by(self, event: [Particle]) -> Bool {
   match self {
     :particles(least, group) => event.count(particle => group.includes(particle)) >= least
     :pairs(least, pairs) => pairs.listed(event).size >= least
-    :candidates(least, decay) => decay.find(event).size >= least
+    :candidates(least, decay) => candidates.listed(decay, event).size >= least
     :custom(accepts) => accepts(event)
     :all_of(parts) => every part in parts { part.is_met_by(event) }
     :any_of(parts) => any part in parts { part.is_met_by(event) }

@@ -8,15 +8,15 @@ part proofs/targets
 
 import ./breakdown { Reason }
 import ./calls { has_function }
-import ./decays { Decay }
+import ./decays { Decay, Part }
 import ./kinematics { RestMasses }
 import ./layout { CoarseBits }
 import ./margins { Two }
 import ./particle { Particle }
 import ./plan { DecayRequest, MassRequest, Plan, Tolerance }
 import ./promises {
-  keeps_answers, protects_condition, protects_group, protects_pairs, protects_plan,
-  protects_selection, protects_with_groups,
+  keeps_answers, protects_condition, protects_decay, protects_part, protects_with_parts,
+  protects_group, protects_pairs, protects_plan, protects_selection, protects_with_groups,
 }
 import ./screening { Screen }
 import ./selection { Condition, Cut, Group, PairCut, Pairs, Selection }
@@ -86,6 +86,9 @@ internal spec fn Targets.are_met(self, before: [Particle], after: [Particle]) ->
     and (every target in @pairs {
       protects_pairs(target.pairs, target.tolerance, before, after)
     })
+    and (every target in @decays {
+      protects_decay(target.decay, target.tolerance, before, after)
+    })
     and every target in @customs { keeps_answers(target.condition, before, after) }
 }
 
@@ -126,6 +129,19 @@ fn Targets.add_masses(edit self, requests: [MassRequest]) {
 }
 
 fn Targets.add_decays(edit self, requests: [DecayRequest]) {
+  proved require @is_valid()
+
+  claim @is_valid()
+  claim every before: List<Particle> {
+    every after: List<Particle> {
+      if @are_met(before, after) {
+        (old self).are_met(before, after) and every each in requests {
+          protects_with_parts(each.decay, each.tolerance, before, after)
+        }
+      }
+    }
+  }
+
   for request in requests {
     @add_decay(request.decay, request.tolerance, @add_reason(:mass(request.name)))
   }
@@ -187,16 +203,39 @@ fn Targets.add_condition(edit self, condition: Condition, cause: Cause) {
 }
 
 fn Targets.add_decay(edit self, decay: Decay, tolerance: Tolerance?, cause: Cause) {
-  for part in decay.parts {
-    match part {
-      :group(group) => _ = @add_group(group, cause)
-      :pairs(pairs) => @add_pairs(pairs, none, cause)
-      :decay(inner) => @add_decay(inner, none, cause)
+  proved require @is_valid(), cause < @reasons.size
+
+  claim @is_valid()
+  claim every before: List<Particle> {
+    every after: List<Particle> {
+      if @are_met(before, after) {
+        (old self).are_met(before, after) and protects_with_parts(decay, tolerance, before, after)
+      }
     }
   }
 
+  for part in decay.parts { @add_part(part, cause) }
   if tolerance is none and decay.cuts.is_empty() { return }
   @decays.push(DecayTarget { decay, tolerance, cause })
+}
+
+fn Targets.add_part(edit self, part: Part, cause: Cause) {
+  proved require @is_valid(), cause < @reasons.size
+
+  claim @is_valid()
+  claim every before: List<Particle> {
+    every after: List<Particle> {
+      if @are_met(before, after) {
+        (old self).are_met(before, after) and protects_part(part, before, after)
+      }
+    }
+  }
+
+  match part {
+    :group(group) => _ = @add_group(group, cause)
+    :pairs(pairs) => @add_pairs(pairs, none, cause)
+    :decay(decay) => @add_decay(decay, none, cause)
+  }
 }
 
 fn Targets.add_pairs(edit self, pairs: Pairs, tolerance: Tolerance?, cause: Cause) {

@@ -1,12 +1,13 @@
 // Keeps particles, pairs and candidates on their own side of each cut.
 
 import ./allocation { Allocation }
-import ./combinations { Member, positions_of }
+import ./combinations { Member, is_inside, positions_of }
 import ./decays { DecayCut }
 import ./draft { Entry }
 import ./kinematics { Measurement, PairQuantity, Quantity, RestMasses, Total, Track, is_track_of }
 import ./margins {
-  clearly_gives, is_clearly, keeps_cut, keeps_pair_cut, pair_clearly_gives, pair_passes_all,
+  clearly_gives, decay_clearly_gives, decay_passes_all, keeps_decay_cut, keeps_decay_cuts, total_of,
+  is_clearly, keeps_cut, keeps_pair_cut, pair_clearly_gives, pair_passes_all,
 }
 import ./particle { Field, Particle }
 import ./selection { Comparison, Cut, PairCut, Pairs }
@@ -152,15 +153,26 @@ internal fn protect_decay_cuts(
   members: [Member],
   cuts: [DecayCut],
 ) -> Bool {
+  proved require is_inside(members, allocation.draft.entries.size)
+
+  claim never panics
+  claim terminates
+  claim allocation.follows(old allocation)
+  claim keeps_decay_cuts(cuts, allocation.originals(members), allocation.copies(members))
+  claim result or not decay_passes_all(cuts, allocation.originals(members))
+
   if cuts.is_empty() { return true }
   original = allocation.original_total(members)
   loop {
+    invariant allocation.follows(old allocation)
+    decreases allocation.draft.steps_left()
+
     decoded = allocation.decoded_total(members)
     standing = decay_standing(allocation, members, cuts, original, decoded)
     :at_risk(index) = standing else return standing == :safely_in
     DecayCut { quantity, comparison, threshold } = cuts[index]
     measured = quantity.measure(original)
-    tracks = members.map(member => allocation.original_track(member.at))
+    tracks = members.map(member => (member, allocation.original_track(member.at)))
     refine_for_cut(
       edit allocation,
       positions_of(members),
@@ -168,11 +180,9 @@ internal fn protect_decay_cuts(
       field => quantity.depends_on(field),
       (at, trial) => {
         var total = Total {}
-        for k, member in members {
-          total = total.plus(
-            if member.at == at { Track.of(trial) } else { tracks[k] },
-            member.rest_mass(),
-          )
+        for (member, track) in tracks {
+          total =
+            total.plus(if member.at == at { Track.of(trial) } else { track }, member.rest_mass())
         }
 
         quantity.measure(total).value - measured.value
@@ -308,12 +318,39 @@ fn decay_standing(
   original: Total,
   decoded: Total,
 ) -> Standing {
+  spec was = allocation.originals(members)
+  spec now = allocation.copies(members)
+
+  proved require is_inside(members, allocation.draft.entries.size)
+  proved require identical(original, total_of(was)), identical(decoded, total_of(now))
+
+  claim never panics
+  claim if result is :at_risk(index) {
+    0 <= index < cuts.size and not allocation.has_exact_for(cuts[index].quantity, members)
+  }
+
+  claim result is :at_risk(_) or keeps_decay_cuts(cuts, was, now)
+  claim if result == :safely_out { not decay_passes_all(cuts, was) }
+
   var risks = Risks {}
   for index, cut in cuts {
+    invariant if risks.first() is some(k) {
+      0 <= k < index and not allocation.has_exact_for(cuts[k].quantity, members)
+    }
+
+    invariant if risks.first() is none {
+      every k in 0..index { keeps_decay_cut(cuts[k], was, now) }
+    }
+
     before = verdict(cut.quantity.measure(original), cut.comparison, cut.threshold)
     after = verdict(cut.quantity.measure(decoded), cut.comparison, cut.threshold)
+    prove (before == :misses) == decay_clearly_gives(false, cut, was)
+    prove (before == :passes) == decay_clearly_gives(true, cut, was)
+    prove (after == :misses) == decay_clearly_gives(false, cut, now)
+    prove (after == :passes) == decay_clearly_gives(true, cut, now)
     if before.is_kept_by(after)
         or allocation.are_exact(positions_of(members), field => cut.quantity.depends_on(field)) {
+      prove keeps_decay_cut(cut, was, now)
       if before == :misses { return :safely_out }
     } else {
       risks.add(index, before)

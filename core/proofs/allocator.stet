@@ -1,8 +1,8 @@
 // Why a round only has to look at the particles that have moved.
 //
-// A pair or a particle is settled if it's protected, or else has moved lately and so will be looked
-// at again. With a `lag` of 0, lately means in this round, and with 1, in the last one too. Each
-// round starts with everything settled at a lag of 1, and ends with it settled at a lag of 0.
+// A pair, a way or a particle is settled if it's protected, or else has moved lately and so will be
+// looked at again. With a `lag` of 0, lately means in this round, and with 1, in the last one too.
+// Each round starts with everything settled at a lag of 1, and ends with it settled at a lag of 0.
 
 part of allocator
 
@@ -45,6 +45,37 @@ spec fn pairs_are_settled(target: PairTarget, allocation: Allocation, lag: Int) 
 
 spec fn all_pairs_are_settled(targets: Targets, allocation: Allocation, lag: Int) -> Bool {
   every target in targets.pairs { pairs_are_settled(target, allocation, lag) }
+}
+
+spec fn way_is_settled(
+  target: DecayTarget,
+  way: [Member],
+  allocation: Allocation,
+  lag: Int,
+) -> Bool {
+  opaque
+  (before, after) = (allocation.draft.original(), allocation.draft.decoded())
+  if way.size > 0
+      and (every member in way { allocation.is_still(member.at, lag) })
+      and has_charge(target.decay, way, before) {
+    protects_several(
+      target.decay.cuts,
+      target.tolerance,
+      particles_of(way, before),
+      particles_of(way, after),
+    )
+  }
+}
+
+spec fn decay_is_settled(target: DecayTarget, allocation: Allocation, lag: Int) -> Bool {
+  opaque
+  every way in candidates.tried(target.decay, allocation.draft.original()) {
+    way_is_settled(target, way, allocation, lag)
+  }
+}
+
+spec fn all_decays_are_settled(targets: Targets, allocation: Allocation, lag: Int) -> Bool {
+  every target in targets.decays { decay_is_settled(target, allocation, lag) }
 }
 
 // `index` is a group's.
@@ -112,6 +143,89 @@ proof fn same_pairs_are_settled(before: Allocation, lag_before: Int, after: Allo
   claim pairs_carry_over(before, lag_before, after, lag)
 }
 
+proof fn decays_stay_settled(before: Allocation, after: Allocation, lag: Int) {
+  require after.follows(before), lag >= 0
+
+  claim decays_carry_over(before, lag, after, lag)
+
+  same_decays_are_settled(before, lag, after, lag)
+}
+
+spec fn decays_carry_over(
+  before: Allocation,
+  lag_before: Int,
+  after: Allocation,
+  lag: Int,
+) -> Bool {
+  each_way = every target: DecayTarget {
+    every way in candidates.tried(target.decay, after.draft.original()) {
+      if way_is_settled(target, way, before, lag_before) { way_is_settled(target, way, after, lag) }
+    }
+  }
+
+  each_way and every target: DecayTarget {
+    if decay_is_settled(target, before, lag_before) { decay_is_settled(target, after, lag) }
+  }
+}
+
+spec fn has_stayed(before: Allocation, lag_before: Int, after: Allocation, lag: Int) -> Bool {
+  identical(before.draft.original(), after.draft.original())
+    and before.draft.entries.size == after.draft.entries.size
+    and every at, entry in after.draft.entries {
+      if after.is_still(at, lag) {
+        before.is_still(at, lag_before) and identical(entry, before.draft.entries[at])
+      }
+    }
+}
+
+proof fn same_decays_are_settled(before: Allocation, lag_before: Int, after: Allocation, lag: Int) {
+  require has_stayed(before, lag_before, after, lag)
+
+  claim decays_carry_over(before, lag_before, after, lag)
+
+  prove every target: DecayTarget {
+    every way in candidates.tried(target.decay, after.draft.original()) {
+      if way_is_settled(target, way, before, lag_before) { way_is_settled(target, way, after, lag) }
+    }
+  } by {
+    same_way_is_settled(target, way, before, lag_before, after, lag)
+  }
+}
+
+proof fn same_way_is_settled(
+  target: DecayTarget,
+  way: [Member],
+  before: Allocation,
+  lag_before: Int,
+  after: Allocation,
+  lag: Int,
+) {
+  require has_stayed(before, lag_before, after, lag),
+    way_is_settled(target, way, before, lag_before)
+
+  claim way_is_settled(target, way, after, lag)
+
+  still_way_is_unmoved(way, before, lag_before, after, lag)
+}
+
+proof fn still_way_is_unmoved(
+  way: [Member],
+  before: Allocation,
+  lag_before: Int,
+  after: Allocation,
+  lag: Int,
+) {
+  require has_stayed(before, lag_before, after, lag)
+
+  claim if every member in way { after.is_still(member.at, lag) } {
+    identical(before.copies(in_order(way)), after.copies(in_order(way)))
+  }
+
+  if every member in way { after.is_still(member.at, lag) } {
+    prove every member in in_order(way) { after.is_still(member.at, lag) }
+  }
+}
+
 proof fn all_stay_settled(
   targets: Targets,
   borderline: [(Int, Int)],
@@ -144,11 +258,14 @@ proof fn round_carries_over(
   }
 
   require all_pairs_are_settled(targets, ended, 0), cuts_are_settled(targets, borderline, ended, 0)
+  require all_decays_are_settled(targets, ended, 0)
 
   claim all_pairs_are_settled(targets, started, 1)
     and cuts_are_settled(targets, borderline, started, 1)
+  claim all_decays_are_settled(targets, started, 1)
 
   same_pairs_are_settled(ended, 0, started, 1)
+  same_decays_are_settled(ended, 0, started, 1)
 }
 
 proof fn stillness_meets_targets(
@@ -162,6 +279,7 @@ proof fn stillness_meets_targets(
   require every at in 0..draft.entries.size { allocation.is_still(at, 1) }
   require all_pairs_are_settled(targets, allocation, 1),
     cuts_are_settled(targets, borderline, allocation, 1)
+  require all_decays_are_settled(targets, allocation, 1)
   require are_complete(
     members,
     borderline,
@@ -180,6 +298,24 @@ proof fn stillness_meets_targets(
   } by {
     still_pairs_are_protected(target, allocation)
   }
+
+  claim every target in targets.decays {
+    protects_decay(target.decay, target.tolerance, draft.original(), draft.decoded())
+  } by {
+    still_decay_is_protected(target, allocation)
+  }
+}
+
+proof fn still_decay_is_protected(target: DecayTarget, allocation: Allocation) {
+  spec draft = allocation.draft
+
+  require decay_is_settled(target, allocation, 1),
+    every at in 0..draft.entries.size { allocation.is_still(at, 1) }
+
+  claim protects_decay(target.decay, target.tolerance, draft.original(), draft.decoded())
+
+  candidates.tried_are_inside(target.decay, draft.original())
+  prove protects_several(target.decay.cuts, target.tolerance, [], [])
 }
 
 proof fn still_pairs_are_protected(target: PairTarget, allocation: Allocation) {

@@ -1,4 +1,4 @@
-// Why protecting each particle and pair is enough to keep every promise.
+// Why protecting each particle, pair and way of filling a decay is enough to keep every promise.
 
 part of promises
 
@@ -10,6 +10,10 @@ internal proof fn protection_is_enough(plan: Plan, before: [Particle], after: [P
 
   prove every request in plan.masses { keeps_masses(request, before, after) } by {
     masses_are_kept(request, before, after)
+  }
+
+  prove every request in plan.decays { keeps_candidates(request, before, after) } by {
+    candidates_are_kept(request, before, after)
   }
 
   prove every each in plan.selections {
@@ -77,6 +81,98 @@ proof fn masses_are_kept(request: MassRequest, before: [Particle], after: [Parti
   }
 }
 
+proof fn candidates_are_kept(request: DecayRequest, before: [Particle], after: [Particle]) {
+  require keeps_identities(before, after),
+    protects_with_parts(request.decay, request.tolerance, before, after)
+
+  claim keeps_candidates(request, before, after)
+
+  decay_keeps_ways(request.decay, request.tolerance, before, after)
+}
+
+proof fn decay_keeps_ways(
+  decay: Decay,
+  tolerance: Tolerance?,
+  before: [Particle],
+  after: [Particle],
+) {
+  require keeps_identities(before, after), protects_with_parts(decay, tolerance, before, after)
+
+  claim ways_of(:decay(decay), before) == ways_of(:decay(decay), after)
+
+  prove every part in decay.parts { ways_of(part, before) == ways_of(part, after) } by {
+    part_keeps_ways(part, before, after)
+  }
+
+  same_parts_keep_ways(decay, tolerance, before, after)
+}
+
+proof fn part_keeps_ways(part: Part, before: [Particle], after: [Particle]) {
+  require keeps_identities(before, after), protects_part(part, before, after)
+
+  claim ways_of(part, before) == ways_of(part, after)
+
+  match part {
+    :group(group) => same_singles_are_listed(group, before, after)
+    :pairs(pairs) => {
+      pairs_are_kept(pairs, none, before, after)
+      same_pairs_are_listed(pairs, before, after, before.size, 0)
+    }
+    :decay(decay) => {
+      prove every inner in decay.parts { ways_of(inner, before) == ways_of(inner, after) } by {
+        part_keeps_ways(inner, before, after)
+      }
+
+      same_parts_keep_ways(decay, none, before, after)
+    }
+  }
+}
+
+proof fn same_singles_are_listed(group: Group, before: [Particle], after: [Particle]) {
+  require before.size == after.size,
+    every i, was in before { group.includes(was) == group.includes(after[i]) }
+
+  claim candidates.singles_of(group, before) == candidates.singles_of(group, after)
+
+  if before.size > 0 {
+    same_singles_are_listed(group, before[..before.size - 1], after[..after.size - 1])
+  }
+}
+
+proof fn same_parts_keep_ways(
+  decay: Decay,
+  tolerance: Tolerance?,
+  before: [Particle],
+  after: [Particle],
+) {
+  require keeps_identities(before, after), protects_decay(decay, tolerance, before, after)
+  require every part in decay.parts { ways_of(part, before) == ways_of(part, after) }
+
+  claim ways_of(:decay(decay), before) == ways_of(:decay(decay), after)
+
+  prove decay.parts.map(part => ways_of(part, before))
+    == decay.parts.map(part => ways_of(part, after))
+
+  tried = candidates.tried(decay, before)
+  prove every way in tried {
+    candidates.passes(decay, way, before) == candidates.passes(decay, way, after)
+  } by {
+    charge_is_kept(decay, way, before, after)
+  }
+
+  filter_same(
+    tried,
+    way => candidates.passes(decay, way, before),
+    way => candidates.passes(decay, way, after),
+  )
+}
+
+proof fn charge_is_kept(decay: Decay, way: [Member], before: [Particle], after: [Particle]) {
+  require keeps_identities(before, after)
+
+  claim has_charge(decay, way, before) == has_charge(decay, way, after)
+}
+
 proof fn answer_is_kept(condition: Condition, before: [Particle], after: [Particle]) {
   require keeps_identities(before, after), protects_selection(condition, before, after)
 
@@ -87,6 +183,7 @@ proof fn answer_is_kept(condition: Condition, before: [Particle], after: [Partic
     same_pairs_are_listed(pairs, before, after, before.size, 0)
   }
 
+  if condition is :candidates(_, decay) { decay_keeps_ways(decay, none, before, after) }
   if condition is :all_of(parts) { list_ends_alike(parts.size, false, parts, before, after) }
   if condition is :any_of(parts) | :none_of(parts) {
     list_ends_alike(parts.size, true, parts, before, after)

@@ -1,12 +1,13 @@
 // Requests for the masses of decays.
 
 import momenta {
-  Decay, DecayCut, DecayRequest, Group, MassRequest, Packer, Particle, Plan, Refinement, Tolerance,
-  pack,
+  Decay, DecayCut, DecayRequest, Group, MassRequest, Packer, Pairs, Particle, Plan, Refinement,
+  Tolerance, pack,
 }
+import ../demo/collisions { simulate_events }
 import ./decay_cases {
-  b_event, b_plus, busy_event, dimuons, four_muons, four_pions, kaon_and_two_pions, photon,
-  positions, resonance_and_pion, two_d0s, two_dimuons,
+  as_kaon, as_pion, b_event, b_plus, busy_event, dimuons, four_muons, four_pions,
+  kaon_and_two_pions, photon, positions, resonance_and_pion, two_d0s, two_dimuons,
 }
 import ./helpers { muon, muons, refinements, round_trip }
 import ./plain
@@ -78,6 +79,17 @@ test "narrow parts keep a busy event practical to pack, with no exact values" {
   plan = requesting(two_d0s(), Tolerance { relative: 0.001 })
   expect two_d0s().find(round_trip(plan, busy_event())).size == 11_392
   expect refinements(plan, busy_event()).all(each => not each.made_exact)
+}
+
+test "a decay of two groups takes about as few bits as their pairs do" {
+  tolerance = Tolerance { absolute: 0.001 }
+  decays = requesting(Decay { parts: [:group(as_kaon()), :group(as_pion())] }, tolerance)
+  pairs = Plan([
+    MassRequest { name: "pairs", pairs: Pairs { first: as_kaon(), second: as_pion() }, tolerance },
+  ])
+  events = simulate_events(100, 9)
+  expect 100 * events.sum(event => pack(decays, event).size)
+    <= 101 * events.sum(event => pack(pairs, event).size)
 }
 
 test "a way that's far outside the window, or has the wrong charge, costs nothing" {

@@ -39,4 +39,5 @@ None.
 - The margins are for sound 64-bit formulas alone. They don't cover 32-bit floats, `acos(cos(Δφ))` within 0.0006 of 0 or π, `pt / sin(θ)` for an eta below -6.8, or the law of cosines for a pair's pt that's under 0.2% of its particles'.
 - There's no checksum, which is the job of whatever stores the bytes. An event that's cut short is refused, but most flipped bits read as other particles.
 - Particles keep their positions, but close pts needn't keep their order of size. A function that needs that order has to follow a part that tests it, or it may panic on a rounded copy.
+- A decay takes time that goes by the product of its parts' counts, so without narrow cuts on the parts it grows as n^k, for k particles in an event of n. Nothing limits that time.
 - Events are short, so competing functions may be slow on thousands of particles. Two selections whose functions' thresholds lie within rounding of each other take about 1 s for 1,000, and that grows nearly with the cube.

@@ -2,7 +2,7 @@
 Packs collision events into few bytes, without disturbing the physics that you name. Every momentum and direction starts with a coarse code, and bits are added only where they're needed:
 
 - Particle counts, order, kinds and charges come back exactly.
-- Each requested pair mass stays within its tolerance.
+- Each requested mass, of a pair or of a decay of up to six particles, stays within its tolerance.
 - Each selection accepts exactly the events that it did before. A value that's too close to a threshold to round safely is stored exactly. So is a whole event, if a cut that's too close to call decides whether one of your functions is reached.
 - Each packed event can be read alone, without the plan that packed it.
 
@@ -40,10 +40,11 @@ A particle has a `kind` (normally its PDG number), a `charge`, a transverse mome
 
 | To say | Write |
 |-|-|
-| Which particles | A `Group` of kinds, a charge and `Cut`s on `:pt`, `:eta`, `:abs_eta`, `:phi` or `:momentum`. Its `rest_mass` is used for pair masses |
+| Which particles | A `Group` of kinds, a charge and `Cut`s on `:pt`, `:eta`, `:abs_eta`, `:phi` or `:momentum`. Its `rest_mass` is used for combined masses |
 | Which pairs | `Pairs` from two groups, with their signs and `PairCut`s on `:mass`, `:pt`, `:delta_phi` or `:delta_r` |
+| Which decays | A `Decay` of `:group`, `:pairs` and `:decay` parts, with the total `charges` that it allows and `DecayCut`s on `:mass` or `:pt` |
 | How close a mass has to be | `Tolerance { absolute, relative }`, which add up |
-| Which events | `:particles(n, group)` or `:pairs(n, pairs)` for at least n, joined by `:all_of`, `:any_of` and `:none_of`. For anything else, `:custom(f)` takes a named function from an event to a Bool. Parts are tried in order until one settles the answer, so f can rely on those before it. Conditions may nest 10,000 deep, and `Plan(…)` refuses a deeper one, naming its selection |
+| Which events | `:particles(n, group)`, `:pairs(n, pairs)` or `:candidates(n, decay)` for at least n, joined by `:all_of`, `:any_of` and `:none_of`. For anything else, `:custom(f)` takes a named function from an event to a Bool. Parts are tried in order until one settles the answer, so f can rely on those before it. Conditions may nest 10,000 deep, and `Plan(…)` refuses a deeper one, naming its selection |
 | How precise the rest is | The plan's `coarse_bits`, from 0 to 15. The default of 4 keeps pt to 3.2%, and eta and phi to 0.032 |
 
 | Call | What it does |
@@ -53,21 +54,64 @@ A particle has a `kind` (normally its PDG number), a `charge`, a transverse mome
 | `pack_all(plan, events)` | Packs on all cores. `batch.packed(i)` is event i's bytes |
 | `unpack(bytes)` | Reads one event |
 | `unpack_first(bytes, edit event)` | Reads the first of a run of events, and returns its size |
+| `pairs.find(event)`, `decay.find(event)` | Lists the pairs or the candidates, with their positions and masses |
 | `packer.breakdown`, `batch.breakdown` | Where all the bits went, by request and field. It prints as a table |
 | `packer.refinements()` | Which values of the last event needed bits, and why |
 | `plan.is_faithful(event, decoded)` | Checks the first three promises, as you might before deleting the originals |
 
 Only what the plan names is protected. Errors in two particles may cancel, so an accurate mass doesn't mean that either pt is accurate, and two close pts may come back in the other order of size. Do your own calculations in 64-bit floats, since the margins are too narrow for 32. There's no checksum, so damaged bytes can read as other particles unless whatever stores them checks. core/layout.stet describes the format.
 
+## Decays
+A decay has two or more parts, and six particles at most. This one is a B+ that goes to a J/ψ's two muons and a kaon:
+
+```stet
+import lab/momenta { Decay, DecayCut, DecayRequest, Group, PairCut, Pairs, Particle, Plan, Selection, Tolerance }
+
+fn main() {
+  muons = Group { kinds: [13, -13], rest_mass: 0.105658 }
+  kaons = Group { kinds: [321, -321], rest_mass: 0.493677 }
+  window = [PairCut(:mass, :above, 3.0), PairCut(:mass, :below, 3.2)]
+  jpsi = Pairs { first: muons, second: muons, signs: :opposite, cuts: window }
+  b_plus = Decay { parts: [:pairs(jpsi), :group(kaons)], charges: [1, -1] }
+  hard_b_plus = Decay { ..b_plus, cuts: [DecayCut(:pt, :above, 10.0)] }
+  plan = Plan(
+    selections: [Selection { name: "hard B+", condition: :candidates(1, hard_b_plus) }],
+    decays: [DecayRequest { name: "B+", decay: b_plus, tolerance: Tolerance { absolute: 0.001 } }],
+  )
+
+  event = [
+    Particle { kind: 13, charge: -1, pt: 6.3, eta: 0.42, phi: 0.31 },
+    Particle { kind: -13, charge: 1, pt: 4.1, eta: 0.81, phi: 0.77 },
+    Particle { kind: 321, charge: 1, pt: 2.9, eta: 0.13, phi: 1.07 },
+  ]
+
+  decoded = momenta.unpack(momenta.pack(plan, event))
+  for candidate in b_plus.find(decoded) {
+    Console.print("{candidate.positions} has a mass of {candidate.mass}")
+  }
+}
+```
+
+The tolerance is for the whole mass, so the J/ψ's own mass would need its own request. A candidate uses no particle twice, but candidates may share particles. Ways of filling a decay that use the same particles, each with the same rest mass, are one candidate, with the positions of the first way that passes.
+
+**Put narrow cuts on the parts.** Each part is found once, and then every combination of the parts is tried. So the time goes by the product of the parts' counts, and cuts on the whole don't shorten it. Without cuts on the parts, a decay of k particles in an event of n takes time that grows as n^k: with six, twice the particles take 64 times as long or more. Equal groups, or equal sets of pairs, are only tried in one order. Memory goes by the ways that pass, at each level.
+
+| Decay | Particles | Combinations | To list | To pack, to 0.1% |
+|-|-:|-:|-:|-:|
+| Two D0s, each a pair in a 30 MeV window | 300 | 11,392 | 7 ms | 11 ms |
+| Any three, in a window on the whole | 300 | 4.5 million | 0.14 s | 1.2 s |
+| Any six, in a window on the whole | 40 | 3.8 million | 0.19 s | 1.1 s |
+
 ## The demo, size and speed
 `stet build demo/main.stet -o tmp/demo && tmp/demo` packs 20,000 made-up events of about 20 particles, under three mass requests and four selections. They take 72.5 bytes each, where F32s with a 4-byte kind and a 1-byte charge would take 340. Giving every value 15 bits takes 153 bytes, and still spoils three events.
 
-bench/main.stet measured these, on a 4-core AMD EPYC:
+bench/main.stet measured these and the times above, on a 4-core AMD EPYC:
 
 | Plan | Bytes an event | To pack, on one core | To read |
 |-|-:|-:|-:|
 | Nothing requested | 70 | 0.35 µs | 0.20 µs |
 | The demo's | 72 | 1.5 µs | 0.22 µs |
+| A B+ mass to 1 MeV | 74 | 2.2 µs | 0.21 µs |
 | Every pair's mass to 0.1% | 128 | 27 µs | 0.35 µs |
 
 On all four cores, a billion events (the same million, repeated) took under 7 minutes with the demo's plan. Pairs take time that grows with the square of an event's size. If rounding changes a `:custom` function's answer, it's called at least three more times for each particle, and many more if another selection's function keeps undoing that work.
@@ -77,17 +121,17 @@ These are proved for every plan and event, from the particles that go into `pack
 - Packing refuses an event just when it has a negative pt or a number that isn't finite. A Packer that refuses changes nothing.
 - The reader accepts every packed event, alone or with other bytes after it, and finds where it ends.
 - The count, order, kinds and charges of the particles are exact.
-- Each mass request has the same pairs, and each mass is within its tolerance, or else unchanged.
+- Each request has the same pairs or the same candidates, with the same positions, and each mass is within its tolerance, or else unchanged.
 - Each selection gives the same answer, and so does each `:custom` function that it calls.
-- A particle or a pair that a cut applies to is on the same side of it, by the margin that NOTES.md gives, or else the values that the cut reads come back bit for bit. One that's safely out by one of its cuts isn't held to the others.
+- A particle, a pair or a way of filling a decay that a cut applies to, at any level, is on the same side of it, by the margin that NOTES.md gives, or else the values that the cut reads come back bit for bit. One that's safely out by one of its cuts isn't held to the others.
 - A phi that's above π, below -π or above 2π by no more than 0.0001, such as an F32's π, comes back bit for bit.
-- `pack` and `Packer.pack` end, and don't panic unless memory runs out, the stack fills, or a total in the breakdown passes 2^63. Only nested conditions recurse, and that the 10,000 levels which a plan allows fit on the stack is only tested.
+- `pack` and `Packer.pack` end, and don't panic unless memory runs out, the stack fills, or a total in the breakdown passes 2^63. Only nested conditions and decays recurse, and that the 10,000 levels which a plan allows fit on the stack is only tested.
 - Whatever the bytes, the reader ends and doesn't panic, short of running out of memory. It never returns more than two particles for each byte, a negative pt, or a number that isn't finite.
 
-The claims are in momenta.stet and core/packer.stet, and core/promises.stet and core/margins.stet define their words. The packer adds bits until its own checks pass, and it never gives up or reads its bytes back.
+The claims are in momenta.stet and core/packer.stet, and core/promises.stet, core/margins.stet and core/candidates.stet define their words. The packer adds bits until its own checks pass, and it never gives up or reads its bytes back.
 
 Where the proofs stop:
-- **The physics.** Masses and cuts are as this package works them out, as in `Pairs.find` and `Selection.accepts`. That its formulas and comparisons are the right ones, and that its margins are wide enough for your own 64-bit formulas, is only tested. So is keeping the answer of a function that only your formulas reach. Those tests put thresholds on and beside the values of random events, and judge by separately written textbook formulas. A formula that loses digits, such as `acos(cos(Δφ))` at a tiny angle, can stray past the margins, and NOTES.md says where.
+- **The physics.** Masses and cuts are as this package works them out, as in `Pairs.find`, `Decay.find` and `Selection.accepts`. That its formulas and comparisons are the right ones, that `Decay.find` lists just the candidates that NOTES.md describes, and that its margins are wide enough for your own 64-bit formulas, is only tested. So is keeping a mass that only your formulas find, or the answer of a function that only they reach. Those tests put thresholds on and beside the values of random events, and judge by separately written textbook formulas. A formula that loses digits, such as `acos(cos(Δφ))` at a tiny angle, can stray past the margins, and NOTES.md says where.
 - **Your `:custom` functions.** One that panics or never ends takes the packer with it. It's also called on partly rounded copies of the event, so put whatever it relies on in an earlier part of its selection. It's only called where those parts allow, which is tested and not proved. Stet counts this package's proofs as covering just the functions that it has checked, so to cover yours, claim `plan.is_faithful` of a round trip in your own project.
 - **`pack_all`'s threads.** Packing each part and joining the parts end and don't panic, with the exceptions above. For the few lines that hand out the parts, that's only tested.
 - **Other versions.** The writer and the reader are proved to agree with each other. That stored events keep their meaning is tested, on the bytes in tests/stored.tests.

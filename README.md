@@ -65,7 +65,9 @@ Only what the plan names is protected. Errors in two particles may cancel, so an
 A decay has two or more parts, and six particles at most. This one is a B+ that goes to a J/ψ's two muons and a kaon:
 
 ```stet
-import lab/momenta { Decay, DecayCut, DecayRequest, Group, PairCut, Pairs, Particle, Plan, Selection, Tolerance }
+import lab/momenta {
+  Decay, DecayCut, DecayRequest, Group, PairCut, Pairs, Particle, Plan, Selection, Tolerance,
+}
 
 fn main() {
   muons = Group { kinds: [13, -13], rest_mass: 0.105658 }

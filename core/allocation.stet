@@ -204,7 +204,6 @@ internal fn Allocation.original_total(edit self, members: [Member]) -> Total {
 
   var total = Total {}
   for _done, member in members {
-    invariant @follows(old self) and identical(@draft, old @draft)
     invariant identical(total, total_of(@originals(members)[.._done]))
 
     total = total.plus(@original_track(member.at), member.rest_mass())
@@ -223,7 +222,6 @@ internal fn Allocation.decoded_total(edit self, members: [Member]) -> Total {
 
   var total = Total {}
   for _done, member in members {
-    invariant @follows(old self) and identical(@draft, old @draft)
     invariant identical(total, total_of(@copies(members)[.._done]))
 
     total = total.plus(@decoded_track(member.at), member.rest_mass())

@@ -126,6 +126,8 @@ inline fn settle(
     // After a round, only a particle that moved in it can be unprotected.
     invariant all_pairs_are_settled(targets, allocation, 0)
       and cuts_are_settled(targets, borderline, allocation, 0)
+
+    // The same goes for each way of filling a decay.
     invariant all_decays_are_settled(targets, allocation, 0)
 
     // A function of the user's may read any particle, so its answer is only known if none moved.
@@ -147,7 +149,6 @@ inline fn settle(
     proof decays_stay_settled(started, allocation, 1)
     protect_all_decays(edit allocation, targets, slots, event)
     spec after_decays = allocation
-    proof all_stay_settled(targets, borderline, started, allocation, 1)
     protect_borderline(edit allocation, targets, borderline)
     spec after_cuts = allocation
     proof all_stay_settled(targets, borderline, after_pairs, allocation, 0)
@@ -218,7 +219,6 @@ inline fn protect_all_decays(
 
   for index, target in targets.decays {
     invariant allocation.follows(old allocation) and all_decays_are_settled(targets, allocation, 1)
-    invariant every k in 0..index { decay_is_settled(targets.decays[k], allocation, 0) }
 
     spec before = allocation
     allocation.put_down_to(target.cause)

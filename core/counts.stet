@@ -69,8 +69,6 @@ internal fn judge_pairs(pairs: Pairs, event: [Particle]) -> List<(Int, Int, Verd
 
   var judged = List<(Int, Int, Verdict)>()
   for first, a in event {
-    invariant has_each(judged, pairs.listed_before(event, first, 0))
-
     is_first = is_member(pairs.first, a)
     if is_first == :misses {
       proof selection.outsider_has_no_pairs(pairs, event, first, event.size)

@@ -43,6 +43,7 @@ internal fn protect_answers(
   for at, entry in allocation.draft.entries { trial[at] = entry.original }
   spec entries = allocation.draft.entries
   for at in 0..trial.size {
+    // The prover can find this by itself, but only slowly.
     invariant calling.fit(watches, event.size)
     invariant allocation.has_changed or every i, entry in entries {
       identical(trial[i], if i < at { entry.decoded } else { entry.original })

@@ -115,11 +115,7 @@ fn add_up(members: [Member], tracks: [Track], _event: [Particle]) -> Total {
   claim identical(result, total_of(gather(members, _event)))
 
   var total = Total {}
-  for _done, member in members {
-    invariant identical(total, total_of(gather(members, _event)[.._done]))
-
-    total = total.plus(tracks[member.at], member.rest_mass())
-  }
+  for member in members { total = total.plus(tracks[member.at], member.rest_mass()) }
 
   total
 }
@@ -186,7 +182,6 @@ internal fn Decay.find_slots(
 
   proof {
     lists = @parts.map(part => ways_of(part, event))
-    prove twins_in(slots) == candidates.twins_of(@parts)
     combinations.combinations_are_inside(lists_in(slots), twins_in(slots), event.size)
     if leaning == :as_calculated { prove lists_in(slots) == lists }
     if leaning == :lenient {
@@ -224,9 +219,6 @@ fn find_singles(group: Group, event: [Particle], leaning: Leaning) -> List<Way> 
 
   var ways = List<Way>()
   for at, particle in event {
-    invariant are_inside(ways, event.size)
-      and leaning.allows(ways, candidates.singles_of(group, event[..at]))
-
     is_member = if leaning == :as_calculated {
       group.has(particle)
     } else {
@@ -249,7 +241,6 @@ fn find_pairs(pairs: Pairs, event: [Particle], leaning: Leaning) -> List<Way> {
   var ways = List<Way>()
   judged = counts.judge_pairs(pairs, event)
   for _done, (first, second, verdict) in judged {
-    invariant are_inside(ways, event.size)
     invariant every k in 0.._done {
       if leaning.accepts(judged[k].2) { ways.has(pair_way(pairs, judged[k].0, judged[k].1)) }
     }

@@ -88,7 +88,6 @@ internal fn protect_decay_mass(
   original = DecayQuantity.mass.measure(total)
   allowed = allowed_error(original, tolerance)
   loop {
-    invariant allocation.follows(old allocation)
     decreases allocation.draft.steps_left()
 
     decoded = DecayQuantity.mass.measure(allocation.decoded_total(members))
@@ -283,8 +282,6 @@ fn refine_decay(
   var inputs = List<Input>()
   inputs.reserve(3 * members.size)
   for _done, member in members {
-    invariant allocation.follows(old allocation)
-      and identical(allocation.draft, (old allocation).draft)
     invariant inputs.size == 3 * _done and every i, input in inputs {
       input.added == 0 and input.bits_to_exact == exact - entries[members[i / 3].at].extras[i % 3]
     }
@@ -313,7 +310,6 @@ fn refine_decay(
 
   choose_decay_bits(edit inputs, mass, room)
   for k, member in members {
-    invariant allocation.follows(old allocation)
     invariant allocation.draft.steps_left() < (old allocation).draft.steps_left()
       or (identical(allocation.draft, (old allocation).draft) and every i in 0..3 * k {
         inputs[i].added == 0 or entries[members[i / 3].at].extras[i % 3] == exact

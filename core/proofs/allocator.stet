@@ -220,10 +220,6 @@ proof fn still_way_is_unmoved(
   claim if every member in way { after.is_still(member.at, lag) } {
     identical(before.copies(in_order(way)), after.copies(in_order(way)))
   }
-
-  if every member in way { after.is_still(member.at, lag) } {
-    prove every member in in_order(way) { after.is_still(member.at, lag) }
-  }
 }
 
 proof fn all_stay_settled(
@@ -265,7 +261,6 @@ proof fn round_carries_over(
   claim all_decays_are_settled(targets, started, 1)
 
   same_pairs_are_settled(ended, 0, started, 1)
-  same_decays_are_settled(ended, 0, started, 1)
 }
 
 proof fn stillness_meets_targets(
@@ -315,7 +310,6 @@ proof fn still_decay_is_protected(target: DecayTarget, allocation: Allocation) {
   claim protects_decay(target.decay, target.tolerance, draft.original(), draft.decoded())
 
   candidates.tried_are_inside(target.decay, draft.original())
-  prove protects_several(target.decay.cuts, target.tolerance, [], [])
 }
 
 proof fn still_pairs_are_protected(target: PairTarget, allocation: Allocation) {

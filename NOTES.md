@@ -13,6 +13,8 @@ None.
 7. Packing a valid event always ends, and doesn't crash.
 8. An event that I've stored reads the same in every later version.
 9. My `:custom` function is never called on an event, or a rounded copy of one, on which its selection wouldn't call it.
+10. Under a plan with `as_f32`, every pt, eta and phi that I get back is exactly a 32-bit float.
+11. A valid event whose values are all 32-bit floats is never refused, and without `as_f32` no valid event is.
 
 ## Other rules
 - Packing keeps more than a selection's answer: each group keeps its members, each set of pairs keeps its pairs, each decay keeps its candidates, and each `:custom` function that the selection calls keeps its answer. So does each part of a decay, even in an event where the whole has no candidate.
@@ -25,6 +27,9 @@ None.
 - A value outside the codes' range is stored exactly: a pt below 2^-32 or from 2^32 up, an eta beyond ±32, or a phi beyond ±8π.
 - A phi that's within -π to π, or 0 to 2π, stays within that range.
 - A phi that's above π, below -π or above 2π by no more than 0.0001 comes back bit for bit, under every plan. The breakdown puts its bits down to "out of range". One that's just below 0 is rounded as usual.
+- `as_f32` relaxes no other rule. So where these notes have a value stored exactly, and it isn't a 32-bit float, the event is refused. That goes for a value outside the codes' range, such as an eta of 40.1, and for a phi just past an edge, such as 3.1416.
+- That refusal names the first particle with such a value, unless the event also has an invalid particle, which is named instead. It leaves the output, the breakdown and the refinements as they were.
+- An event that's packed with `as_f32` says so in its header, which takes two more bits. Earlier versions refuse it as a later format.
 - A mass's tolerance is its absolute part plus its fraction of the original mass. Events hold no rest masses, so a request gives one for each of its groups. A decay's tolerance is for its whole mass, and a part's own mass needs its own request.
 - A particle that no request mentions keeps the plan's coarse precision, unless a function needs more or its event is stored exactly. A decay adds no bits to a particle that none of its groups could take.
 - Two particles that could each take either side of a pair count once if the sides have the same rest mass, and twice if they don't.
@@ -36,7 +41,7 @@ None.
 - A plan is refused if it has a NaN threshold, or a tolerance or a rest mass that's negative or isn't finite, or a condition that's inside more than 10,000 lists, or a decay, at any level, of fewer than two parts or more than six particles. Outside a plan, such a decay just lists its candidates.
 - An event's bytes depend only on that event and the plan. A later version may choose other bits for it.
 - A selection can count particles, pairs or candidates that pass cuts, join such counts with all, any and not, and call functions of the user's.
-- The margins are for sound 64-bit formulas alone. They don't cover 32-bit floats, `acos(cos(Δφ))` within 0.0006 of 0 or π, `pt / sin(θ)` for an eta below -6.8, or the law of cosines for a pair's pt that's under 0.2% of its particles'.
+- The margins are for sound 64-bit formulas alone. They don't cover arithmetic in 32-bit floats, even with `as_f32`, `acos(cos(Δφ))` within 0.0006 of 0 or π, `pt / sin(θ)` for an eta below -6.8, or the law of cosines for a pair's pt that's under 0.2% of its particles'.
 - There's no checksum, which is the job of whatever stores the bytes. An event that's cut short is refused, but most flipped bits read as other particles.
 - Particles keep their positions, but close pts needn't keep their order of size. A function that needs that order has to follow a part that tests it, or it may panic on a rounded copy.
 - A decay takes time that goes by the product of its parts' counts, so without narrow cuts on the parts it grows as n^k, for k particles in an event of n. Nothing limits that time.

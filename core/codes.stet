@@ -73,6 +73,29 @@ inline fn value_at(field: Field, middle: Int) -> F64 {
   }
 }
 
+// Returns what a reader gets for the code's cell.
+internal inline fn read_back(field: Field, code: Code, level: Level, as_f32: Bool) -> F64 {
+  middle = decode(field, code, level)
+  if as_f32 { F64(F32(middle)) } else { middle }
+}
+
+// The same, unless that's outside the code's coarse cell, as the nearest F32 to a fine cell can be.
+// Screening and phi's range both rely on a value staying inside.
+internal inline fn round_inside(
+  field: Field,
+  code: Code,
+  coarse: Level,
+  level: Level,
+  as_f32: Bool,
+) -> F64? {
+  rounded = read_back(field, code, level, as_f32)
+  if as_f32 and not is_in_cell(field, code, coarse, rounded) { none } else { rounded }
+}
+
+inline fn is_in_cell(field: Field, code: Code, level: Level, value: F64) -> Bool {
+  lowest_in_cell(field, code, level) <= value <= highest_in_cell(field, code, level)
+}
+
 // Whether `value` has this code, which reads back as `rounded` at this level.
 internal spec fn rounds_to(
   field: Field,

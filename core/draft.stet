@@ -81,6 +81,10 @@ internal spec fn Entry.steps_left(self) -> Int {
 
 internal type Draft {
   internal readonly coarse_bits: CoarseBits,
+
+  // Whether each value that isn't exact is rounded to an F32.
+  internal readonly as_f32: Bool,
+
   internal readonly frames: [Frame; 3] = [Frame { lowest: 0, width: 0 }; 3],
   internal readonly entries: List<Entry> = [],
 }
@@ -97,7 +101,9 @@ internal spec fn Draft.steps_left(self) -> Int {
   @entries.sum(entry => entry.steps_left())
 }
 
-internal fn Draft.new(coarse_bits: CoarseBits) -> Draft { Draft { coarse_bits } }
+internal fn Draft.new(coarse_bits: CoarseBits, as_f32: Bool = false) -> Draft {
+  Draft { coarse_bits, as_f32 }
+}
 
 // Replaces the draft with a coarse one of this event. A value that's out of range starts out exact.
 internal simd fn Draft.start(edit self, event: [Particle]) {
@@ -107,7 +113,7 @@ internal simd fn Draft.start(edit self, event: [Particle]) {
   claim identical(@original(), event)
 
   var lowest = [Whole(whole_limit - 1); 3], highest = [Whole(-whole_limit); 3]
-  coarse_bits = @coarse_bits
+  (coarse_bits, as_f32) = (@coarse_bits, @as_f32)
 
   // Filling entries in place is much faster than building each one and pushing it.
   @entries.truncate(event.size)
@@ -119,7 +125,7 @@ internal simd fn Draft.start(edit self, event: [Particle]) {
 
     invariant every i in 0..at { @entries[i].lies_within(lowest, highest) }
 
-    @entries[at].start(particle, coarse_bits, edit lowest, edit highest)
+    @entries[at].start(particle, coarse_bits, as_f32, edit lowest, edit highest)
   }
 
   @frames = [
@@ -134,6 +140,7 @@ inline fn Entry.start(
   edit self,
   particle: Particle,
   coarse_bits: CoarseBits,
+  as_f32: Bool,
   edit lowest: [Whole; 3],
   edit highest: [Whole; 3],
 ) {
@@ -150,9 +157,11 @@ inline fn Entry.start(
   @species = species_of(particle.kind, particle.charge)
   for k, field in Field.all {
     is_past_edge = field == :phi and codes.is_past_edge(particle.phi)
-    if not is_past_edge and codes.encode(field, particle.get(field)) is some(code) {
+    if not is_past_edge
+        and codes.encode(field, particle.get(field)) is some(code)
+        and codes.round_inside(field, code, coarse_bits, coarse_bits, as_f32) is some(rounded) {
       @codes[k] = code
-      @decoded.set(field, codes.decode(field, code, coarse_bits))
+      @decoded.set(field, rounded)
       lowest[k] = min(lowest[k], code >> fraction_bits)
       highest[k] = max(highest[k], code >> fraction_bits)
     } else {
@@ -187,8 +196,9 @@ internal inline fn Draft.size(self, at: Int, field: Field) -> Int {
   @coarse_size(field) + entry.extras[Int(field)]
 }
 
-// Adds bits to a value. It becomes exact if no code is that fine, or if that's no longer than the
-// code. So adding `exact` bits always makes it exact.
+// Adds bits to a value. It becomes exact if no code is that fine, if that's no longer than the
+// code, or if the code's F32 would leave the coarse cell. So adding `exact` bits always makes it
+// exact.
 internal inline fn Draft.refine(edit self, at: Int, field: Field, bits: Size) {
   spec before = (old self).entries[at]
 
@@ -215,12 +225,15 @@ internal inline fn Draft.refine(edit self, at: Int, field: Field, bits: Size) {
   edit entry = @entries[at]
   extra = entry.extras[k] + bits
   original = entry.original.get(field)
-  if extra >= exact or coarse_size + extra >= exact_size(original) {
+  if extra < exact
+      and coarse_size + extra < exact_size(original)
+      and codes.round_inside(field, entry.codes[k], @coarse_bits, @coarse_bits + extra, @as_f32)
+        is some(rounded) {
+    entry.extras[k] = u8(extra)
+    entry.decoded.set(field, rounded)
+  } else {
     entry.extras[k] = exact
     entry.decoded.set(field, original)
-  } else {
-    entry.extras[k] = u8(extra)
-    entry.decoded.set(field, codes.decode(field, entry.codes[k], @coarse_bits + extra))
   }
 }
 

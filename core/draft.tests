@@ -1,3 +1,5 @@
+import math
+
 fn muon(pt: F64, eta: F64, phi: F64) -> Particle { Particle { kind: 13, charge: -1, pt, eta, phi } }
 
 test "a draft starts coarse, in frames that just fit the event" {
@@ -34,6 +36,25 @@ test "every bit makes a value longer, until it's exact" {
   }
 
   expect draft.size(0, field) == last_size and draft.entries[0].decoded.get(field) == value
+}
+
+test "a value that's rounded to an F32 never leaves its coarse cell" {
+  (field, low, value, high) = each(
+    (Field.pt, 19.0, 19.9999999, 20.0),
+    (Field.pt, 20.0, 20.0000001, 21.0),
+    (Field.eta, -2.5, -2.49999999, -2.4375),
+    (Field.phi, 3.0, math.pi, math.pi),
+    (Field.phi, -math.pi, -math.pi, -3.0),
+    (Field.phi, 6.0, math.tau, math.tau),
+  )
+  var draft = Draft(4, as_f32: true), particle = muon(1.0, 1.0, 1.0)
+  particle.set(field, value)
+  draft.start([particle])
+  while not draft.entries[0].is_exact(field) {
+    rounded = draft.entries[0].decoded.get(field)
+    expect layout.fits_f32(rounded) and low < rounded < high
+    draft.refine(0, field, 1)
+  }
 }
 
 test "every common species has its own code, and a wrong charge doesn't get it" {

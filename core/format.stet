@@ -8,7 +8,8 @@ import ./bit_reader { has_field, has_number, number_size }
 import ./codes { Code, Level, fraction_bits, whole_limit }
 import ./draft { Draft, Entry }
 import ./layout {
-  CoarseBits, Frame, coarse_level_bits, exact, exact_size, fits_f32, lowest_bits, width_bits,
+  CoarseBits, Frame, coarse_level_bits, exact, exact_size, f32_variant, fits_f32, lowest_bits,
+  variant_bits, width_bits,
 }
 import ./particle { Field }
 import ./species { species_bits, uncommon }
@@ -30,17 +31,23 @@ internal spec fn is_packed(packed: [u8], draft: Draft) -> Bool {
 // This one is in bytes.
 internal spec fn packed_size(draft: Draft) -> Int { (start_of(draft, draft.entries.size) + 7) / 8 }
 
-const frames_start = 1 + coarse_level_bits
 const frame_size = lowest_bits + width_bits
-const count_start = frames_start + 3 * frame_size
+
+spec fn level_start(draft: Draft) -> Int {
+  if draft.as_f32 { 1 + variant_bits } else { 1 }
+}
+
+spec fn count_start(draft: Draft) -> Int { level_start(draft) + coarse_level_bits + 3 * frame_size }
 
 internal spec fn has_header(bytes: [u8], draft: Draft) -> Bool {
-  has_field(bytes, 0, 0, 1)
-    and has_field(bytes, 1, draft.coarse_bits, coarse_level_bits)
+  frames_start = level_start(draft) + coarse_level_bits
+  has_field(bytes, 0, Int(draft.as_f32), 1)
+    and (not draft.as_f32 or has_field(bytes, 1, f32_variant, variant_bits))
+    and has_field(bytes, level_start(draft), draft.coarse_bits, coarse_level_bits)
     and has_frame(bytes, frames_start, draft.frames[0])
     and has_frame(bytes, frames_start + frame_size, draft.frames[1])
     and has_frame(bytes, frames_start + 2 * frame_size, draft.frames[2])
-    and has_number(bytes, count_start, draft.entries.size)
+    and has_number(bytes, count_start(draft), draft.entries.size)
 }
 
 internal spec fn has_frame(bytes: [u8], at: Int, frame: Frame) -> Bool {
@@ -61,7 +68,10 @@ internal spec fn has_particles(bytes: [u8], draft: Draft, count: Int) -> Bool {
 internal spec fn start_of(draft: Draft, index: Int) -> Int {
   decreases max(index, 0)
 
-  if not (0 < index <= draft.entries.size) { return count_start + number_size(draft.entries.size) }
+  if not (0 < index <= draft.entries.size) {
+    return count_start(draft) + number_size(draft.entries.size)
+  }
+
   start_of(draft, index - 1)
     + particle_size(draft.entries[index - 1], draft.coarse_bits, draft.frames)
 }

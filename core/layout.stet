@@ -1,7 +1,8 @@
 // The format of a packed event. It needs no plan to read, and is padded to a whole byte.
 //
 //   Bits  The event, with the lowest bit of each byte first
-//   1     0. A later format will start with 1
+//   1     0, or else 1 and then 2 bits that hold 1 if each cell reads as the F32 that's nearest its
+//         middle. A later format will hold something else in those two
 //   4     the coarse level: how many bits of its code's fraction every value has
 //   3x9   a frame for each of pt, eta and phi: 6 bits for the lowest whole part plus 32, and 3 for
 //         the width of a whole part once that lowest one is subtracted
@@ -23,6 +24,8 @@ import ./codes { Code, Whole, fraction_bits }
 
 pub type CoarseBits = Int where 0 <= it <= 15
 
+internal const variant_bits = 2
+internal const f32_variant = 1
 internal const coarse_level_bits = 4
 internal const lowest_bits = 6
 internal const width_bits = 3

@@ -7,7 +7,10 @@ import ./bit_reader { BitReader, Damaged }
 import ./codes { Code, Level, fraction_bits, whole_limit }
 import ./draft { Draft, Entry }
 import ./format { has_event, packed_size, start_of }
-import ./layout { CoarseBits, Extra, Frame, coarse_level_bits, exact, lowest_bits, width_bits }
+import ./layout {
+  CoarseBits, Extra, Frame, coarse_level_bits, exact, f32_variant, lowest_bits, variant_bits,
+  width_bits,
+}
 import ./particle { Field, Particle }
 import ./species { common_species, species_bits, uncommon }
 
@@ -42,7 +45,7 @@ pub fn read_event(bytes: [u8], edit event: List<Particle>) -> Size fails Damaged
 
   event.clear()
   var reader = BitReader(bytes)
-  (coarse_bits, frames, count) = read_header(edit reader)
+  (as_f32, coarse_bits, frames, count) = read_header(edit reader)
   prove every draft: Draft {
     if has_event(bytes, draft) {
       reader.position + min_particle_bits * count <= 8 * bytes.size
@@ -63,26 +66,28 @@ pub fn read_event(bytes: [u8], edit event: List<Particle>) -> Size fails Damaged
       }
     }
 
-    event.push(read_particle(edit reader, coarse_bits, frames))
+    event.push(read_particle(edit reader, coarse_bits, as_f32, frames))
   }
 
   reader.bytes_read()
 }
 
-// Returns the coarse level, the frames and the number of particles.
-inline fn read_header(edit reader: BitReader) -> (CoarseBits, [Frame; 3], Size) fails Damaged {
+// Returns whether cells read as F32s, the coarse level, the frames and the number of particles.
+inline fn read_header(edit reader: BitReader) -> (Bool, CoarseBits, [Frame; 3], Size)
+    fails Damaged {
   claim every draft: Draft {
     if old reader.position == 0 and has_event(reader.bytes, draft) {
       succeeds
-        and result == (draft.coarse_bits, draft.frames, draft.entries.size)
+        and result == (draft.as_f32, draft.coarse_bits, draft.frames, draft.entries.size)
         and reader.position == start_of(draft, 0)
     }
   }
 
-  if reader.read(1) != 0 { fail :unknown_format }
+  as_f32 = reader.read(1) == 1
+  if as_f32 and reader.read(variant_bits) != f32_variant { fail :unknown_format }
   coarse_bits = reader.read(coarse_level_bits)
   frames = [read_frame(edit reader), read_frame(edit reader), read_frame(edit reader)]
-  (coarse_bits, frames, reader.read_number())
+  (as_f32, coarse_bits, frames, reader.read_number())
 }
 
 inline fn read_frame(edit reader: BitReader) -> Frame fails Damaged {
@@ -92,6 +97,7 @@ inline fn read_frame(edit reader: BitReader) -> Frame fails Damaged {
 inline fn read_particle(
   edit reader: BitReader,
   coarse_bits: CoarseBits,
+  as_f32: Bool,
   frames: [Frame; 3],
 ) -> Particle fails Damaged {
   claim if succeeds { result.is_valid() }
@@ -107,9 +113,9 @@ inline fn read_particle(
 
   (kind, charge) = read_identity(edit reader)
   extras = read_extras(edit reader)
-  pt = read_value(edit reader, :pt, extras[0], coarse_bits, frames[0])
-  eta = read_value(edit reader, :eta, extras[1], coarse_bits, frames[1])
-  phi = read_value(edit reader, :phi, extras[2], coarse_bits, frames[2])
+  pt = read_value(edit reader, :pt, extras[0], coarse_bits, as_f32, frames[0])
+  eta = read_value(edit reader, :eta, extras[1], coarse_bits, as_f32, frames[1])
+  phi = read_value(edit reader, :phi, extras[2], coarse_bits, as_f32, frames[2])
   particle = Particle { kind, charge, pt, eta, phi }
   if not particle.is_valid() { fail :impossible_value }
   particle
@@ -155,6 +161,7 @@ inline fn read_value(
   field: Field,
   extra: Extra,
   coarse_bits: CoarseBits,
+  as_f32: Bool,
   frame: Frame,
 ) -> F64 fails Damaged {
   claim every entry: Entry {
@@ -180,7 +187,7 @@ inline fn read_value(
     cell_reads_as_its_codes(field, code, frame, level)
   }
 
-  codes.decode(field, first_code(cell, frame, level) else fail :impossible_value, level)
+  codes.read_back(field, first_code(cell, frame, level) else fail :impossible_value, level, as_f32)
 }
 
 // Returns the first of a cell's codes, or none if that's out of range.

@@ -24,8 +24,8 @@ fn by_hand(fields: [(Int, Int)]) -> List<u8> {
 }
 
 // This has each part of the format.
-fn sample() -> Draft {
-  var draft = Draft(2)
+fn sample(as_f32: Bool = false) -> Draft {
+  var draft = Draft(2, as_f32)
   draft.start([
     Particle { kind: 13, charge: -1, pt: 5.2, eta: -1.3, phi: 0.1 },
     Particle { kind: 2, charge: -1, pt: 20.0, eta: 0.1, phi: 0.7 },
@@ -79,12 +79,24 @@ test "the format, worked by hand" {
   expect read_all(expected) == sample().entries.map(entry => entry.decoded)
 }
 
+test "an event of F32s, worked by hand" {
+  var draft = Draft(2, as_f32: true)
+  draft.start([Particle { kind: 13, charge: -1, pt: 5.2, eta: -1.3, phi: 0.1 }])
+  format: List<(Int, Int)> = [(1, 1), (1, 2), (2, 4)]
+  frames_and_count: List<(Int, Int)> = [(34, 9), (30, 9), (32, 9), (0b10, 2), (0, 1)]
+  expected = by_hand(format + frames_and_count + [(3, 4), (0, 1), (1, 2), (2, 2), (0, 2)])
+  expect written(draft) == expected
+  expect read_all(expected)
+    == [Particle { kind: 13, charge: -1, pt: 5.5, eta: -1.375, phi: 0.09817477315664291 }]
+}
+
 test "a reader gets just what the draft says it will" (
   drawn: List<(Particle, u8, u8, u8)>,
   coarse_bits: CoarseBits,
+  as_f32: Bool,
 ) {
   valid = drawn.filter(each => each.0.is_valid())
-  var draft = Draft(coarse_bits)
+  var draft = Draft(coarse_bits, as_f32)
   draft.start(valid.map(each => each.0))
   for at, (_, pt, eta, phi) in valid {
     for k, bits in [pt, eta, phi] { draft.refine(at, Field.all[k], bits % 32) }
@@ -102,13 +114,13 @@ test "the longest particles fit the writer's buffer" {
     phi: 1e300,
   })
 
-  var draft = Draft(15)
+  var draft = Draft(15, each(false, true))
   draft.start(event)
   expect read_all(written(draft)) == event
 }
 
 test "an event that's cut short anywhere is refused" {
-  bytes = written(sample())
+  bytes = written(sample(each(false, true)))
   for size in 0..bytes.size { expect read_all(bytes[..size]) fails :truncated }
 }
 
@@ -117,6 +129,9 @@ test "impossible events are refused" {
   one_particle = header + [(0b10, 2), (0, 1)]
   expect read_all(by_hand(one_particle + [(0, 5), (0, 1)])).size == 1
   expect read_all([1, 0, 0, 0, 1]) fails :unknown_format
+  for variant in [0, 2, 3] {
+    expect read_all(by_hand([(1, 1), (variant, 2), (0, 31), (1, 1)])) fails :unknown_format
+  }
 
   // It has 2^40 - 1 particles.
   expect read_all(by_hand(header + [(1 << 40, 41), (0, 40)])) fails :truncated

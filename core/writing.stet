@@ -8,12 +8,15 @@ import ./breakdown { Breakdown, tally }
 import ./codes { Code, Level, fraction_bits, whole_limit }
 import ./draft { Draft, Entry }
 import ./format { start_of }
-import ./layout { CoarseBits, Frame, coarse_level_bits, exact, fits_f32, lowest_bits, width_bits }
+import ./layout {
+  CoarseBits, Frame, coarse_level_bits, exact, f32_variant, fits_f32, lowest_bits, variant_bits,
+  width_bits,
+}
 import ./particle { Field }
 import ./species { species_bits, uncommon }
 
-// The header takes 32 bits and a count of up to 113. A particle takes 38 bits, a kind of up to 65,
-// a charge of up to 17, and three values of up to 65.
+// The header takes up to 34 bits and a count of up to 113. A particle takes 38 bits, a kind of up
+// to 65, a charge of up to 17, and three values of up to 65.
 const max_header_bytes = 19
 const max_particle_bytes = 40
 
@@ -100,7 +103,8 @@ inline fn put_header(edit writer: BitWriter, edit buffer: [u8], draft: Draft) {
     if writer.leads_to(buffer, bytes) { format.has_header(bytes, draft) }
   }
 
-  writer.put(edit buffer, 0, 1)
+  writer.put(edit buffer, Int(draft.as_f32), 1)
+  if draft.as_f32 { writer.put(edit buffer, f32_variant, variant_bits) }
   writer.put(edit buffer, draft.coarse_bits, coarse_level_bits)
   for frame in draft.frames {
     writer.put(edit buffer, frame.lowest + whole_limit, lowest_bits)

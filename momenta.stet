@@ -47,6 +47,7 @@ pub type PlanProblem = plan.PlanProblem
 
 pub type Packer = packer.Packer
 pub type BadParticle = packer.BadParticle
+pub type ParticleProblem = packer.ParticleProblem
 pub type Batch = batch.Batch
 pub type BadEvent = batch.BadEvent
 pub type Damaged = bit_reader.Damaged

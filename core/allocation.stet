@@ -88,10 +88,14 @@ internal spec fn Allocation.follows(self, earlier: Allocation) -> Bool {
     }
 }
 
-internal fn Allocation.new(coarse_bits: CoarseBits, cause_count: ProofOnly<Int>) -> Allocation {
+internal fn Allocation.new(
+  coarse_bits: CoarseBits,
+  as_f32: Bool,
+  cause_count: ProofOnly<Int>,
+) -> Allocation {
   proved require cause_count > out_of_range
 
-  Allocation { draft: Draft(coarse_bits), cause_count }
+  Allocation { draft: Draft(coarse_bits, as_f32), cause_count }
 }
 
 internal fn Allocation.start(edit self, event: [Particle]) {
@@ -118,6 +122,14 @@ internal fn Allocation.start(edit self, event: [Particle]) {
   @decoded_tracks.grow_to(event.size, unused_track)
   @round = 0
   @has_changed = true
+}
+
+// Replaces `grants` with this event's, without copying them.
+internal inline fn Allocation.hand_over(edit self, edit grants: List<Grant>) {
+  claim identical(grants, old @grants)
+
+  grants.clear()
+  swap(edit @grants, edit grants)
 }
 
 // Begins another round, unless the last one added no bits.

@@ -7,7 +7,7 @@
 
 part proofs/allocator
 
-import ./allocation { Allocation }
+import ./allocation { Allocation, Grant }
 import ./calls { Call }
 import ./candidates { has_charge, in_order, particles_of }
 import ./combinations { Member, Search, Slot, Ways, is_inside, lists_in, twins_in }
@@ -49,7 +49,7 @@ internal fn Allocator.new(plan: Plan) -> Allocator {
   targets = Targets.of(plan)
   members = List.filled(targets.groups.size, List<Int>())
   Allocator {
-    allocation: Allocation(plan.coarse_bits, proof_only(targets.reasons.size)),
+    allocation: Allocation(plan.coarse_bits, plan.as_f32, proof_only(targets.reasons.size)),
     targets,
     members,
   }
@@ -67,6 +67,10 @@ internal fn Allocator.allocate(edit self, event: [Particle]) {
   find_members(@targets.groups, @allocation.draft, edit @members, edit @borderline)
   if not @targets.decays.is_empty() { @slots = find_slots(@targets.decays, event) }
   settle(edit @allocation, @targets, @members, @borderline, @slots, event, edit @calls, edit @trial)
+}
+
+internal inline fn Allocator.hand_over(edit self, edit grants: List<Grant>) {
+  @allocation.hand_over(edit grants)
 }
 
 // This is lenient, since the user's formulas may pass any close call.

@@ -2,7 +2,7 @@
 // get back at that precision.
 
 import ./codes { Code, Level, Whole, fraction_bits, whole_limit }
-import ./layout { CoarseBits, Extra, Frame, exact, exact_size }
+import ./layout { CoarseBits, Extra, Frame, exact, exact_size, fits_f32 }
 import ./particle { Field, Particle, is_just_outside }
 import ./species { Species, common_species, species_of, uncommon }
 
@@ -174,6 +174,11 @@ spec fn Entry.lies_within(self, lowest: [Whole; 3], highest: [Whole; 3]) -> Bool
   every k in 0..3 {
     @extras[k] == exact or lowest[k] <= @codes[k] >> fraction_bits <= highest[k]
   }
+}
+
+// Returns the position of the first particle that a reader wouldn't get as three F32s.
+internal fn Draft.find_wider_than_f32(self) -> Int? {
+  @entries.find_where(entry => not Field.all.all(field => fits_f32(entry.decoded.get(field))))
 }
 
 // The level of a value that isn't exact.

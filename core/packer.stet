@@ -1,5 +1,6 @@
 // Packing one event after another.
 
+import ./allocation { Grant }
 import ./allocator { Allocator }
 import ./breakdown { Breakdown, Need, Refinement, tally }
 import ./particle { Field, Particle }
@@ -7,14 +8,17 @@ import ./plan { Plan }
 import ./promises { is_packing_of, protects_plan }
 import ./writing
 
-// A particle has a negative pt, or a number that isn't finite. `position` is its place in the
-// event.
-pub data BadParticle { position: Int }
+// `position` is the particle's place in the event.
+pub data BadParticle { position: Int, problem: ParticleProblem = :invalid }
+
+// Only a plan with `as_f32` finds a particle `too_wide`.
+pub table ParticleProblem | description: Str {
+  invalid                 | "has a negative pt, or a number that isn't finite"
+  too_wide                | "needs more than 32 bits"
+}
 
 pub BadParticle is Shown {
-  fn text(self) -> Text {
-    "particle {@position} has a negative pt, or a number that isn't finite"
-  }
+  fn text(self) -> Text { "particle {@position} {@problem.description}" }
 }
 
 // A packer reuses its working space, so that it seldom allocates. An event's bytes depend only on
@@ -26,6 +30,9 @@ pub type Packer {
   pub readonly plan: ProofOnly<Plan>,
   allocator: Allocator,
   buffer: List<u8> = [],
+
+  // These are the last packed event's. The allocator may have worked on a refused one since.
+  grants: List<Grant> = [],
 }
   claim @breakdown.needs.size == Field.all.size * @allocator.targets.reasons.size
   claim every before: List<Particle> {
@@ -45,7 +52,8 @@ pub fn Packer.new(plan: Plan) -> Packer {
   Packer { breakdown: Breakdown { needs }, plan: proof_only(plan), allocator }
 }
 
-// Adds the packed event to the end of `output`. If it fails, nothing has changed.
+// Adds the packed event to the end of `output`. If it fails, the output, the breakdown and the
+// refinements are as they were.
 pub fn Packer.pack(edit self, event: [Particle], edit output: List<u8>) fails BadParticle {
   claim never panics except [tally, "deep recursion"]
   claim terminates
@@ -62,10 +70,16 @@ pub fn Packer.pack(edit self, event: [Particle], edit output: List<u8>) fails Ba
   }
 
   @allocator.allocate(event)
+  if @allocator.allocation.draft.as_f32
+      and @allocator.allocation.draft.find_wider_than_f32() is some(position) {
+    fail BadParticle { position, problem: :too_wide }
+  }
+
   proof promises.protection_is_enough(@plan, event, @allocator.allocation.draft.decoded())
   size = writing.write(@allocator.allocation.draft, edit @buffer, edit @breakdown)
   output.extend(@buffer[..size])
-  for grant in @allocator.allocation.grants {
+  @allocator.hand_over(edit @grants)
+  for grant in @grants {
     edit need = @breakdown.needs[grant.cause * Field.all.size + Int(grant.field)]
     tally(edit need.bits, grant.bits)
     tally(edit need.exact_values, Int(grant.made_exact))
@@ -74,8 +88,7 @@ pub fn Packer.pack(edit self, event: [Particle], edit output: List<u8>) fails Ba
 
 // Says where the last event that was packed needed precision, in order of position and field.
 pub fn Packer.refinements(self) -> List<Refinement> {
-  grants =
-    @allocator.allocation.grants.sorted_by(grant => (grant.at, Int(grant.field), grant.cause))
+  grants = @grants.sorted_by(grant => (grant.at, Int(grant.field), grant.cause))
   grants.chunks_by(grant => (grant.at, grant.field, grant.cause)).map(run => Refinement {
     position: run[0].at,
     field: run[0].field,

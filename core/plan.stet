@@ -1,8 +1,8 @@
 // What has to survive packing.
 
 import ./decays { Decay, Part }
-import ./layout { CoarseBits }
-import ./particle { Particle }
+import ./layout { CoarseBits, fits_f32 }
+import ./particle { Field, Particle }
 import ./promises { keeps_candidates, keeps_masses, keeps_promises }
 import ./selection { Condition, Group, Pairs, Selection }
 
@@ -44,15 +44,18 @@ pub type Plan {
   pub readonly selections: List<Selection>,
   pub readonly coarse_bits: CoarseBits,
   pub readonly decays: List<DecayRequest>,
+  pub readonly as_f32: Bool,
 }
 
 // A value that nothing depends on is kept to within 2^-(coarse_bits + 1), as a fraction of pt, in
-// eta, or in radians of phi.
+// eta, or in radians of phi. With `as_f32`, every value comes back as exactly an F32, and an event
+// is refused if a value that isn't one has to be stored exactly.
 pub fn Plan.new(
   take masses: List<MassRequest> = [],
   take selections: List<Selection> = [],
   coarse_bits: CoarseBits = 4,
   take decays: List<DecayRequest> = [],
+  as_f32: Bool = false,
 ) -> Plan fails BadPlan {
   for request in masses {
     problem =
@@ -71,7 +74,7 @@ pub fn Plan.new(
     fail BadPlan { name: selection.name, problem }
   }
 
-  Plan { masses, selections, coarse_bits, decays }
+  Plan { masses, selections, coarse_bits, decays, as_f32 }
 }
 
 // Whether `decoded` keeps every promise that packing makes about `original`. The packer doesn't
@@ -80,6 +83,7 @@ pub fn Plan.is_faithful(self, original: [Particle], decoded: [Particle]) -> Bool
   claim if keeps_promises(self, original, decoded) { result }
 
   original.map(identity) == decoded.map(identity)
+    and (not @as_f32 or decoded.all(each => Field.all.all(field => fits_f32(each.get(field)))))
     and @masses.all(request => request.is_met(original, decoded))
     and @decays.all(request => request.is_met(original, decoded))
     and @selections.all(selection => selection.accepts(original) == selection.accepts(decoded))

@@ -44,7 +44,10 @@ test "an impossible particle is refused" {
     muon(1, 1.0, F64.nan(), 0.0),
     muon(1, 1.0, 0.0, -F64.infinity()),
   )
-  expect pack(Plan(), [muon(1, 0.0, 0.0, 0.0), bad]) fails BadParticle { position: 1 }
+  expect pack(Plan(), [muon(1, 0.0, 0.0, 0.0), bad]) fails BadParticle {
+    position: 1,
+    problem: :invalid,
+  }
 }
 
 test "a flipped bit gives a failure or possible particles" {

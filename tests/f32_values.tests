@@ -13,6 +13,10 @@ pub fn are_f32s(event: [Particle]) -> Bool {
   event.all(each => [each.pt, each.eta, each.phi].all(value => F64(F32(value)) == value))
 }
 
+pub fn narrowed(particle: Particle) -> Particle {
+  Particle { ..particle, pt: F32(particle.pt), eta: F32(particle.eta), phi: F32(particle.phi) }
+}
+
 fn three_particles() -> List<Particle> {
   [muon(-1, 44.0, 0.31, 1.2), muon(1, 39.7, -0.52, -1.8), pion(1, 0.83, 1.9, 0.4)]
 }
@@ -148,14 +152,7 @@ test "a value that has to come back exactly is refused, unless it's an F32" {
     problem: :too_wide,
   }
 
-  narrowed = Particle {
-    ..particle,
-    pt: F32(particle.pt),
-    eta: F32(particle.eta),
-    phi: F32(particle.phi),
-  }
-
-  expect are_f32s(round_trip(plan, [other, narrowed, narrowed]))
+  expect are_f32s(round_trip(plan, [other, particle, particle].map(narrowed)))
 }
 
 test "an invalid particle is named before one that needs more than 32 bits" {

@@ -25,7 +25,7 @@ fn random_part(edit rng: Rng, event: [Particle], size: Int) -> Part {
 }
 
 // Some parts repeat an earlier one. Each threshold is on or beside the value of a way that's there.
-fn random_decay(edit rng: Rng, event: [Particle], size: Int) -> Decay {
+pub fn random_decay(edit rng: Rng, event: [Particle], size: Int) -> Decay {
   var parts = List<(Part, Int)>(), left = size
   while left > 0 {
     part_size = 1 + rng.below(min(left, size - 1))
@@ -54,7 +54,9 @@ fn random_decay(edit rng: Rng, event: [Particle], size: Int) -> Decay {
   }
 }
 
-fn random_size(edit rng: Rng, event: [Particle]) -> Int { 2 + rng.below(min(event.size, 6) - 1) }
+pub fn random_size(edit rng: Rng, event: [Particle]) -> Int {
+  2 + rng.below(min(event.size, 6) - 1)
+}
 
 // Returns the part and those inside it, once for each of their cuts.
 fn with_single_cuts(part: Part) -> List<Part> {

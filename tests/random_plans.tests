@@ -197,7 +197,7 @@ pub fn random_condition(
   (counted, counted)
 }
 
-fn random_count(edit rng: Rng, event: [Particle]) -> Condition {
+pub fn random_count(edit rng: Rng, event: [Particle]) -> Condition {
   if rng.chance(0.5) {
     :particles(1 + rng.below(3), random_group(edit rng, event))
   } else {

@@ -73,14 +73,8 @@ inline fn value_at(field: Field, middle: Int) -> F64 {
   }
 }
 
-// Returns what a reader gets for the code's cell.
-internal inline fn read_back(field: Field, code: Code, level: Level, as_f32: Bool) -> F64 {
-  middle = decode(field, code, level)
-  if as_f32 { F64(F32(middle)) } else { middle }
-}
-
-// The same, unless that's outside the code's coarse cell, as the nearest F32 to a fine cell can be.
-// Screening and phi's range both rely on a value staying inside.
+// Returns what a reader gets at this level, unless that's outside the code's coarse cell, as the
+// nearest F32 to a fine cell can be. Screening and phi's range both rely on a value staying inside.
 internal inline fn round_inside(
   field: Field,
   code: Code,
@@ -88,8 +82,10 @@ internal inline fn round_inside(
   level: Level,
   as_f32: Bool,
 ) -> F64? {
-  rounded = read_back(field, code, level, as_f32)
-  if as_f32 and not is_in_cell(field, code, coarse, rounded) { none } else { rounded }
+  middle = decode(field, code, level)
+  if not as_f32 { return middle }
+  rounded = F64(F32(middle))
+  if is_in_cell(field, code, coarse, rounded) { rounded } else { none }
 }
 
 inline fn is_in_cell(field: Field, code: Code, level: Level, value: F64) -> Bool {

@@ -112,8 +112,18 @@ internal simd fn Draft.start(edit self, event: [Particle]) {
   claim never panics
   claim identical(@original(), event)
 
+  // Testing this for each value would make packing up to a tenth slower.
+  if @as_f32 { @fill(event, true) } else { @fill(event, false) }
+}
+
+inline fn Draft.fill(edit self, event: [Particle], as_f32: Bool) {
+  proved require as_f32 == @as_f32, every particle in event { particle.is_valid() }
+
+  claim never panics
+  claim identical(@original(), event)
+
   var lowest = [Whole(whole_limit - 1); 3], highest = [Whole(-whole_limit); 3]
-  (coarse_bits, as_f32) = (@coarse_bits, @as_f32)
+  coarse_bits = @coarse_bits
 
   // Filling entries in place is much faster than building each one and pushing it.
   @entries.truncate(event.size)

@@ -1,8 +1,8 @@
 // The format of a packed event. It needs no plan to read, and is padded to a whole byte.
 //
 //   Bits  The event, with the lowest bit of each byte first
-//   1     0, or else 1 and then 2 bits that hold 1 if each cell reads as the F32 that's nearest its
-//         middle. A later format will hold something else in those two
+//   1     0, or else 1 and then 2 bits that hold 1 if each value is to be read as its nearest
+//         F32. A later format will hold something else in those two
 //   4     the coarse level: how many bits of its code's fraction every value has
 //   3x9   a frame for each of pt, eta and phi: 6 bits for the lowest whole part plus 32, and 3 for
 //         the width of a whole part once that lowest one is subtracted

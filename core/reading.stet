@@ -66,13 +66,29 @@ pub fn read_event(bytes: [u8], edit event: List<Particle>) -> Size fails Damaged
       }
     }
 
-    event.push(read_particle(edit reader, coarse_bits, as_f32, frames))
+    event.push(read_particle(edit reader, coarse_bits, frames))
   }
 
+  // Doing this in the loop would slow down the events that don't need it.
+  if as_f32 { round_to_f32s(edit event) }
   reader.bytes_read()
 }
 
-// Returns whether cells read as F32s, the coarse level, the frames and the number of particles.
+fn round_to_f32s(edit event: [Particle]) fails Damaged {
+  for edit particle in event {
+    rounded = Particle {
+      ..particle,
+      pt: F32(particle.pt),
+      eta: F32(particle.eta),
+      phi: F32(particle.phi),
+    }
+
+    if not rounded.is_valid() { fail :impossible_value }
+    particle = rounded
+  }
+}
+
+// Returns whether values read as F32s, the coarse level, the frames and the number of particles.
 inline fn read_header(edit reader: BitReader) -> (Bool, CoarseBits, [Frame; 3], Size)
     fails Damaged {
   claim every draft: Draft {
@@ -97,7 +113,6 @@ inline fn read_frame(edit reader: BitReader) -> Frame fails Damaged {
 inline fn read_particle(
   edit reader: BitReader,
   coarse_bits: CoarseBits,
-  as_f32: Bool,
   frames: [Frame; 3],
 ) -> Particle fails Damaged {
   claim if succeeds { result.is_valid() }
@@ -113,9 +128,9 @@ inline fn read_particle(
 
   (kind, charge) = read_identity(edit reader)
   extras = read_extras(edit reader)
-  pt = read_value(edit reader, :pt, extras[0], coarse_bits, as_f32, frames[0])
-  eta = read_value(edit reader, :eta, extras[1], coarse_bits, as_f32, frames[1])
-  phi = read_value(edit reader, :phi, extras[2], coarse_bits, as_f32, frames[2])
+  pt = read_value(edit reader, :pt, extras[0], coarse_bits, frames[0])
+  eta = read_value(edit reader, :eta, extras[1], coarse_bits, frames[1])
+  phi = read_value(edit reader, :phi, extras[2], coarse_bits, frames[2])
   particle = Particle { kind, charge, pt, eta, phi }
   if not particle.is_valid() { fail :impossible_value }
   particle
@@ -161,7 +176,6 @@ inline fn read_value(
   field: Field,
   extra: Extra,
   coarse_bits: CoarseBits,
-  as_f32: Bool,
   frame: Frame,
 ) -> F64 fails Damaged {
   claim every entry: Entry {
@@ -187,7 +201,7 @@ inline fn read_value(
     cell_reads_as_its_codes(field, code, frame, level)
   }
 
-  codes.read_back(field, first_code(cell, frame, level) else fail :impossible_value, level, as_f32)
+  codes.decode(field, first_code(cell, frame, level) else fail :impossible_value, level)
 }
 
 // Returns the first of a cell's codes, or none if that's out of range.

@@ -95,7 +95,19 @@ test "a reader gets just what the draft says it will" (
   coarse_bits: CoarseBits,
   as_f32: Bool,
 ) {
-  valid = drawn.filter(each => each.0.is_valid())
+  // With `as_f32`, the packer refuses a draft that has a wider value stored exactly.
+  valid = drawn
+    .map(((particle, pt, eta, phi)) => {
+      narrowed = Particle {
+        ..particle,
+        pt: F32(particle.pt),
+        eta: F32(particle.eta),
+        phi: F32(particle.phi),
+      }
+
+      (if as_f32 { narrowed } else { particle }, pt, eta, phi)
+    })
+    .filter(each => each.0.is_valid())
   var draft = Draft(coarse_bits, as_f32)
   draft.start(valid.map(each => each.0))
   for at, (_, pt, eta, phi) in valid {
@@ -114,7 +126,7 @@ test "the longest particles fit the writer's buffer" {
     phi: 1e300,
   })
 
-  var draft = Draft(15, each(false, true))
+  var draft = Draft(15)
   draft.start(event)
   expect read_all(written(draft)) == event
 }
@@ -122,6 +134,12 @@ test "the longest particles fit the writer's buffer" {
 test "an event that's cut short anywhere is refused" {
   bytes = written(sample(each(false, true)))
   for size in 0..bytes.size { expect read_all(bytes[..size]) fails :truncated }
+}
+
+test "an event of F32s is refused if it holds a value that's too large for one" {
+  var draft = Draft(2, as_f32: true)
+  draft.start([Particle { kind: 13, charge: -1, pt: 1e300, eta: -1.3, phi: 0.1 }])
+  expect read_all(written(draft)) fails :impossible_value
 }
 
 test "impossible events are refused" {

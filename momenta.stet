@@ -11,7 +11,7 @@ import ./core/layout
 import ./core/packer
 import ./core/particle
 import ./core/plan
-import ./core/promises { is_packing_of, keeps_promises }
+import ./core/promises { fits_columns, is_packing_of, keeps_promises }
 import ./core/reading
 import ./core/selection
 
@@ -61,7 +61,9 @@ pub type Refinement = breakdown.Refinement
 pub fn pack(plan: Plan, event: [Particle]) -> List<u8> fails BadParticle {
   claim never panics except [tally, "deep recursion"]
   claim terminates
-  claim fails == event.any(each => not each.is_valid())
+  claim if event.any(each => not each.is_valid()) { fails }
+  claim if event.all(each => each.is_valid()) and fits_columns(plan, event) { succeeds }
+  claim if fails BadParticle { position, problem } { packer.is_at_fault(position, problem, event) }
   claim if succeeds { is_packing_of(result, plan, event) }
 
   // The bytes can be read, and what's read keeps every promise.
@@ -75,7 +77,8 @@ pub fn pack(plan: Plan, event: [Particle]) -> List<u8> fails BadParticle {
 
 // Packs many events, on all cores.
 pub fn pack_all(plan: Plan, events: [List<Particle>]) -> Batch fails BadEvent {
-  claim succeeds == batch.are_valid(events)
+  claim if succeeds { batch.are_valid(events) }
+  claim if batch.are_valid(events) and batch.all_fit_columns(plan, events) { succeeds }
   claim if succeeds { result.holds(plan, events) }
 
   // So `unpack` accepts each event's bytes alone, and what it reads keeps every promise.

@@ -74,6 +74,7 @@ internal spec fn Allocation.follows(self, earlier: Allocation) -> Bool {
   @round == earlier.round
     and @cause_count == earlier.cause_count
     and @draft.coarse_bits == earlier.draft.coarse_bits
+    and @draft.as_f32 == earlier.draft.as_f32
     and @draft.entries.size == earlier.draft.entries.size
     and @draft.steps_left() <= earlier.draft.steps_left()
     and @rounds_left() <= earlier.rounds_left()

@@ -70,6 +70,8 @@ internal fn Allocator.allocate(edit self, event: [Particle]) {
 }
 
 internal inline fn Allocator.hand_over(edit self, edit grants: List<Grant>) {
+  claim identical(grants, old @allocation.grants)
+
   @allocation.hand_over(edit grants)
 }
 

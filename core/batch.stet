@@ -7,7 +7,7 @@ import ./breakdown { Breakdown, tally }
 import ./packer as packing { BadParticle, Packer }
 import ./particle { Particle }
 import ./plan { Plan }
-import ./promises { is_packing_of }
+import ./promises { fits_columns, is_packing_of }
 
 // This is enough to pay for setting up a packer, and few enough to keep every core busy.
 const events_per_job = 1024
@@ -61,13 +61,25 @@ spec fn is_valid(event: [Particle]) -> Bool {
   every particle in event { particle.is_valid() }
 }
 
+pub spec fn all_fit_columns(plan: Plan, events: [List<Particle>]) -> Bool {
+  opaque
+  every event in events { fits_columns(plan, event) }
+}
+
 // A claim that a parallel loop ends or doesn't panic can't have exceptions, so those claims are on
 // `pack_part` and `join`.
 pub fn pack_all(plan: Plan, events: [List<Particle>]) -> Batch fails BadEvent {
-  claim succeeds == are_valid(events)
+  claim if succeeds { are_valid(events) }
+  claim if are_valid(events) and all_fit_columns(plan, events) { succeeds }
   claim if succeeds { result.holds(plan, events) }
 
   proof jobs_cover(events)
+  prove if all_fit_columns(plan, events) {
+    every job in 0..events.size.ceil_div(events_per_job) {
+      all_fit_columns(plan, events_of(events, job))
+    }
+  }
+
   parts = parallel.filled_by(
     events.size.ceil_div(events_per_job),
     job => pack_part(plan, events_of(events, job), job * events_per_job),
@@ -89,7 +101,8 @@ inline fn events_of(events: [List<Particle>], job: Int) -> [List<Particle>] {
 fn pack_part(plan: Plan, events: [List<Particle>], first_index: Size) -> Batch fails BadEvent {
   claim never panics except [tally, "deep recursion"]
   claim terminates
-  claim succeeds == are_valid(events)
+  claim if succeeds { are_valid(events) }
+  claim if are_valid(events) and all_fit_columns(plan, events) { succeeds }
   claim if succeeds { result.holds(plan, events) }
 
   var packer = Packer(plan), batch = Batch {}

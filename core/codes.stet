@@ -82,17 +82,41 @@ internal inline fn round_inside(
   level: Level,
   as_f32: Bool,
 ) -> F64? {
+  proved require coarse <= level
+
+  claim as_f32 or result is not none
+  claim if result is some(value) {
+    identical(value, read_as(as_f32, decode(field, code, level)))
+      and stays_inside(field, code, coarse, value)
+  }
+
   middle = decode(field, code, level)
+  proof middle_stays_inside(field, code, coarse, level)
   if not as_f32 { return middle }
   rounded = F64(F32(middle))
   if is_in_cell(field, code, coarse, rounded) { rounded } else { none }
+}
+
+// What a reader makes of a value that's stored.
+internal spec fn read_as(as_f32: Bool, stored: F64) -> F64 {
+  if as_f32 { F64(F32(stored)) } else { stored }
 }
 
 inline fn is_in_cell(field: Field, code: Code, level: Level, value: F64) -> Bool {
   lowest_in_cell(field, code, level) <= value <= highest_in_cell(field, code, level)
 }
 
-// Whether `value` has this code, which reads back as `rounded` at this level.
+// Whether `rounded` is inside the code's cell at this level.
+internal spec fn stays_inside(field: Field, code: Code, level: Level, rounded: F64) -> Bool {
+  opaque
+
+  claim if result { rounded.is_finite() and (field != :pt or rounded > 0.0) }
+  claim if result { rounded != 0.0 } by { cell_avoids_zero(field, code, level) }
+
+  lowest_in_cell(field, code, level) <= rounded <= highest_in_cell(field, code, level)
+}
+
+// Whether `value` has this code, and `rounded` is in its cell at this level.
 internal spec fn rounds_to(
   field: Field,
   value: F64,
@@ -101,7 +125,12 @@ internal spec fn rounds_to(
   rounded: F64,
 ) -> Bool {
   opaque
-  encode(field, value) == code and identical(rounded, decode(field, code, level))
+
+  claim if result {
+    may_round_to(field, value, level, rounded) and rounded != 0.0
+  }
+
+  encode(field, value) == code and stays_inside(field, code, level, rounded)
 }
 
 // Returns how far the edges of the code's cell are from its middle.
@@ -196,17 +225,10 @@ inline fn power_of_two(exponent: Int) -> F64 {
   F64.from_bits(u64(1023 + exponent) << mantissa_bits)
 }
 
-internal proof fn stays_in_cell(
-  field: Field,
-  value: F64,
-  code: Code,
-  coarse: Level,
-  fine: Level,
-  rounded: F64,
-) {
-  require coarse <= fine, rounds_to(field, value, code, fine, rounded)
+proof fn middle_stays_inside(field: Field, code: Code, coarse: Level, fine: Level) {
+  require coarse <= fine
 
-  claim may_round_to(field, value, coarse, rounded)
+  claim stays_inside(field, code, coarse, decode(field, code, fine))
 
   first = middle_of(first_in_cell(code, coarse), fraction_bits)
   last = middle_of(last_in_cell(code, coarse), fraction_bits)
@@ -226,6 +248,22 @@ proof fn cells_are_in_order(field: Field, low: F64, high: F64, level: Level) {
     prove last_in_cell(a, level) <= last_in_cell(b, level) by bits
     finest_are_in_order(field, first_in_cell(a, level), first_in_cell(b, level))
     finest_are_in_order(field, last_in_cell(a, level), last_in_cell(b, level))
+  }
+}
+
+proof fn cell_avoids_zero(field: Field, code: Code, level: Level) {
+  claim lowest_in_cell(field, code, level) > 0.0 or highest_in_cell(field, code, level) < 0.0
+
+  prove first_in_cell(code, level) >= 0 or last_in_cell(code, level) < 0 by bits
+  prove field == :pt
+      or decode(field, -1, fraction_bits) < 0.0 < decode(field, 0, fraction_bits) by {
+    cases field
+  }
+
+  if first_in_cell(code, level) >= 0 {
+    finest_are_in_order(field, 0, first_in_cell(code, level))
+  } else {
+    finest_are_in_order(field, last_in_cell(code, level), -1)
   }
 }
 

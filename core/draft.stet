@@ -3,7 +3,7 @@
 
 import ./codes { Code, Level, Whole, fraction_bits, whole_limit }
 import ./layout { CoarseBits, Extra, Frame, exact, exact_size, fits_f32 }
-import ./particle { Field, Particle, is_just_outside }
+import ./particle { Field, Particle, is_f32, is_just_outside }
 import ./species { Species, common_species, species_of, uncommon }
 
 // Both arrays are indexed by Field. The code of an exact value means nothing.
@@ -27,8 +27,8 @@ const blank_entry = Entry {
 
 internal inline fn Entry.is_exact(self, field: Field) -> Bool { @extras[Int(field)] == exact }
 
-// Whether the entry's species and codes are its original's, and `decoded` is what they stand for. A
-// phi that's just outside its range has no code.
+// Whether the entry's species and codes are its original's, and each decoded value is exact or in
+// its coarse cell. A phi that's just outside its range has no code.
 internal spec fn Entry.is_sound(self, coarse_bits: CoarseBits) -> Bool {
   opaque
 
@@ -57,14 +57,41 @@ internal spec fn Entry.has_sound_value(self, field: Field, coarse_bits: CoarseBi
   if @extras[k] == exact {
     identical(@decoded.get(field), @original.get(field))
   } else {
-    codes.rounds_to(
-      field,
-      @original.get(field),
-      @codes[k],
-      coarse_bits + @extras[k],
-      @decoded.get(field),
-    )
+    codes.rounds_to(field, @original.get(field), @codes[k], coarse_bits, @decoded.get(field))
   }
+}
+
+// The value that the format holds for a field.
+internal spec fn Entry.stored(self, field: Field, coarse_bits: CoarseBits) -> F64 {
+  k = Int(field)
+  if @extras[k] == exact { return @original.get(field) }
+  codes.decode(field, @codes[k], coarse_bits + @extras[k])
+}
+
+internal spec fn Entry.stored_particle(self, coarse_bits: CoarseBits) -> Particle {
+  opaque
+
+  claim if @original.is_valid() { result.is_valid() }
+
+  Particle {
+    ..@original,
+    pt: @stored(:pt, coarse_bits),
+    eta: @stored(:eta, coarse_bits),
+    phi: @stored(:phi, coarse_bits),
+  }
+}
+
+// Whether each value that isn't exact is decoded as a reader would.
+internal spec fn Entry.reads_back(self, coarse_bits: CoarseBits, as_f32: Bool) -> Bool {
+  opaque
+  @value_reads_back(:pt, coarse_bits, as_f32)
+    and @value_reads_back(:eta, coarse_bits, as_f32)
+    and @value_reads_back(:phi, coarse_bits, as_f32)
+}
+
+spec fn Entry.value_reads_back(self, field: Field, coarse_bits: CoarseBits, as_f32: Bool) -> Bool {
+  @is_exact(field)
+    or identical(@decoded.get(field), codes.read_as(as_f32, @stored(field, coarse_bits)))
 }
 
 // Whether each of the chosen fields is exact.
@@ -89,10 +116,16 @@ internal type Draft {
   internal readonly entries: List<Entry> = [],
 }
   claim every entry in @entries { entry.is_sound(@coarse_bits) and entry.fits(@frames) }
+  claim every entry in @entries { entry.reads_back(@coarse_bits, @as_f32) }
 
 internal spec fn Draft.original(self) -> [Particle] { @entries.map(entry => entry.original) }
 
 internal spec fn Draft.decoded(self) -> [Particle] { @entries.map(entry => entry.decoded) }
+
+// Whether a reader could get this draft. With `as_f32`, its exact values have to be F32s too.
+internal spec fn Draft.is_readable(self) -> Bool {
+  not @as_f32 or every entry in @entries { entry.decoded.is_f32s() }
+}
 
 // This is why packing ends: it falls whenever bits are added.
 internal spec fn Draft.steps_left(self) -> Int {
@@ -133,6 +166,7 @@ inline fn Draft.fill(edit self, event: [Particle], as_f32: Bool) {
       identical(@entries[i].original, event[i]) and @entries[i].is_sound(coarse_bits)
     }
 
+    invariant every i in 0..at { @entries[i].reads_back(coarse_bits, as_f32) }
     invariant every i in 0..at { @entries[i].lies_within(lowest, highest) }
 
     @entries[at].start(particle, coarse_bits, as_f32, edit lowest, edit highest)
@@ -157,6 +191,7 @@ inline fn Entry.start(
   proved require particle.is_valid()
 
   claim identical(@original, particle) and @is_sound(coarse_bits) and @lies_within(lowest, highest)
+  claim @reads_back(coarse_bits, as_f32)
   claim every k in 0..3 {
     lowest[k] <= (old lowest)[k] and highest[k] >= (old highest)[k]
   }
@@ -186,8 +221,19 @@ spec fn Entry.lies_within(self, lowest: [Whole; 3], highest: [Whole; 3]) -> Bool
   }
 }
 
-// Returns the position of the first particle that a reader wouldn't get as three F32s.
+// Returns the position of the first particle that has a decoded value that isn't an F32.
 internal fn Draft.find_wider_than_f32(self) -> Int? {
+  claim (result is none) == every entry in @entries { entry.decoded.is_f32s() }
+  claim if @as_f32 and result is some(at) {
+    0 <= at < @entries.size and not @entries[at].original.is_f32s()
+  }
+
+  prove every entry in @entries {
+    if @as_f32 and entry.original.is_f32s() { entry.decoded.is_f32s() }
+  } by {
+    f32s_stay_f32s(entry, @coarse_bits)
+  }
+
   @entries.find_where(entry => not Field.all.all(field => fits_f32(entry.decoded.get(field))))
 }
 
@@ -252,6 +298,29 @@ internal inline fn Draft.refine(edit self, at: Int, field: Field, bits: Size) {
   }
 }
 
+proof fn f32s_stay_f32s(entry: Entry, coarse_bits: CoarseBits) {
+  claim if entry.is_sound(coarse_bits)
+      and entry.reads_back(coarse_bits, true)
+      and entry.original.is_f32s() {
+    entry.decoded.is_f32s()
+  }
+
+  rounding_gives_f32(F32(entry.stored(:pt, coarse_bits)))
+  rounding_gives_f32(F32(entry.stored(:eta, coarse_bits)))
+  rounding_gives_f32(F32(entry.stored(:phi, coarse_bits)))
+}
+
+// The prover doesn't know that a conversion keeps the sign of 0, but no cell holds 0.
+proof fn rounding_gives_f32(rounded: F32) {
+  claim if F64(rounded).is_finite() and F64(rounded) != 0.0 { is_f32(F64(rounded)) }
+
+  if F64(rounded).is_finite() {
+    prove rounded.is_finite()
+    prove F32(F64(rounded)) == rounded
+    prove F64(F32(F64(rounded))) == F64(rounded)
+  }
+}
+
 internal proof fn entry_stays_in_cell(entry: Entry, field: Field, coarse_bits: CoarseBits) {
   claim if entry.is_sound(coarse_bits) {
     entry.original.get(field).is_finite()
@@ -261,19 +330,5 @@ internal proof fn entry_stays_in_cell(entry: Entry, field: Field, coarse_bits: C
         coarse_bits,
         entry.decoded.get(field),
       )
-  }
-
-  if entry.is_sound(coarse_bits) {
-    if not entry.is_exact(field) {
-      level = coarse_bits + entry.extras[Int(field)]
-      codes.stays_in_cell(
-        field,
-        entry.original.get(field),
-        entry.codes[Int(field)],
-        coarse_bits,
-        level,
-        entry.decoded.get(field),
-      )
-    }
   }
 }

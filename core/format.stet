@@ -17,7 +17,9 @@ import ./species { species_bits, uncommon }
 // Whether the bytes start with this draft.
 internal spec fn has_event(bytes: [u8], draft: Draft) -> Bool {
   opaque
-  has_header(bytes, draft) and has_particles(bytes, draft, draft.entries.size)
+  draft.is_readable()
+    and has_header(bytes, draft)
+    and has_particles(bytes, draft, draft.entries.size)
 }
 
 // Whether the bytes are just this draft's, and hold it whatever follows them.

@@ -21,6 +21,7 @@
 must not panic
 
 import ./codes { Code, Whole, fraction_bits }
+import ./particle { is_f32 }
 
 pub type CoarseBits = Int where 0 <= it <= 15
 
@@ -50,7 +51,11 @@ internal spec fn Frame.covers(self, code: Code) -> Bool {
 }
 
 // Most experiments keep their values as F32s, which can be stored exactly in half the space.
-internal inline fn fits_f32(value: F64) -> Bool { F64(F32(value)).bits() == value.bits() }
+internal inline fn fits_f32(value: F64) -> Bool {
+  claim result == is_f32(value)
+
+  F64(F32(value)).bits() == value.bits()
+}
 
 internal inline fn exact_size(value: F64) -> Int {
   if fits_f32(value) { 1 + 32 } else { 1 + 64 }

@@ -5,7 +5,7 @@ import ./allocator { Allocator }
 import ./breakdown { Breakdown, Need, Refinement, tally }
 import ./particle { Field, Particle }
 import ./plan { Plan }
-import ./promises { is_packing_of, protects_plan }
+import ./promises { fits_columns, is_packing_of, protects_plan }
 import ./writing
 
 // `position` is the particle's place in the event.
@@ -19,6 +19,14 @@ pub table ParticleProblem | description: Str {
 
 pub BadParticle is Shown {
   fn text(self) -> Text { "particle {@position} {@problem.description}" }
+}
+
+// Whether the particle that a refusal names could have that problem.
+pub spec fn is_at_fault(position: Int, problem: ParticleProblem, event: [Particle]) -> Bool {
+  0 <= position < event.size and match problem {
+    :invalid => not event[position].is_valid()
+    :too_wide => not event[position].is_f32s()
+  }
 }
 
 // A packer reuses its working space, so that it seldom allocates. An event's bytes depend only on
@@ -35,6 +43,7 @@ pub type Packer {
   grants: List<Grant> = [],
 }
   claim @breakdown.needs.size == Field.all.size * @allocator.targets.reasons.size
+  claim @allocator.allocation.draft.as_f32 == @plan.as_f32
   claim every before: List<Particle> {
     every after: List<Particle> {
       if @allocator.targets.are_met(before, after) { protects_plan(@plan, before, after) }
@@ -57,8 +66,18 @@ pub fn Packer.new(plan: Plan) -> Packer {
 pub fn Packer.pack(edit self, event: [Particle], edit output: List<u8>) fails BadParticle {
   claim never panics except [tally, "deep recursion"]
   claim terminates
-  claim fails == event.any(particle => not particle.is_valid())
-  claim if fails { output == old output and identical(self, old self) }
+  claim if event.any(particle => not particle.is_valid()) { fails and identical(self, old self) }
+  claim if event.all(particle => particle.is_valid()) and fits_columns(@plan, event) { succeeds }
+  claim if fails BadParticle { position, problem } { is_at_fault(position, problem, event) }
+
+  // The last two are all that `refinements` reads.
+  claim if fails {
+    output == old output
+      and identical(@breakdown, old @breakdown)
+      and identical(@grants, old @grants)
+      and identical(@allocator.targets, old @allocator.targets)
+  }
+
   claim if succeeds {
     (old output).is_prefix_of(output) and is_packing_of(output[(old output).size..], @plan, event)
   }

@@ -31,6 +31,11 @@ pub fn Particle.is_valid(self) -> Bool {
   @pt >= 0.0 and @pt.is_finite() and @eta.is_finite() and @phi.is_finite()
 }
 
+// Whether converting the value to 32 bits and back changes nothing.
+internal spec fn is_f32(value: F64) -> Bool { identical(F64(F32(value)), value) }
+
+pub spec fn Particle.is_f32s(self) -> Bool { is_f32(@pt) and is_f32(@eta) and is_f32(@phi) }
+
 // Whether a phi has only just left -pi to pi, or the top of 0 to 2 pi.
 internal spec fn is_just_outside(phi: F64) -> Bool {
   opaque

@@ -16,7 +16,7 @@ import ./particle { Particle, is_just_outside }
 import ./plan { DecayRequest, MassRequest, Plan, Tolerance }
 import ./selection { Condition, Group, Pairs }
 
-// These are the first four rules in NOTES.md, in order, and then its rule for phi's edges.
+// These are the first four rules in NOTES.md, in order, then its rule for phi's edges, and rule 10.
 pub spec fn keeps_promises(plan: Plan, before: [Particle], after: [Particle]) -> Bool {
   opaque
   keeps_identities(before, after)
@@ -27,6 +27,12 @@ pub spec fn keeps_promises(plan: Plan, before: [Particle], after: [Particle]) ->
     })
     and protects_plan(plan, before, after)
     and keeps_edges(before, after)
+    and fits_columns(plan, after)
+}
+
+// Whether the event is all F32s, if the plan asks for them.
+pub spec fn fits_columns(plan: Plan, event: [Particle]) -> Bool {
+  not plan.as_f32 or every particle in event { particle.is_f32s() }
 }
 
 // Whether `packed` is one whole packed event, which keeps the promises whatever bytes follow it.

@@ -61,12 +61,21 @@ pub fn read_event(bytes: [u8], edit event: List<Particle>) -> Size fails Damaged
     invariant event.size == _done and reader.bytes == bytes
     invariant every draft: Draft {
       if has_event(bytes, draft) {
-        reader.position == start_of(draft, _done)
-          and every i in 0.._done { identical(event[i], draft.entries[i].decoded) }
+        reader.position == start_of(draft, _done) and every i in 0.._done {
+          identical(event[i], draft.entries[i].stored_particle(coarse_bits))
+        }
       }
     }
 
     event.push(read_particle(edit reader, coarse_bits, frames))
+  }
+
+  prove every draft: Draft {
+    if has_event(bytes, draft) {
+      every i, entry in draft.entries {
+        identical(if as_f32 { nearest_f32s(event[i]) } else { event[i] }, entry.decoded)
+      }
+    }
   }
 
   // Doing this in the loop would slow down the events that don't need it.
@@ -75,17 +84,23 @@ pub fn read_event(bytes: [u8], edit event: List<Particle>) -> Size fails Damaged
 }
 
 fn round_to_f32s(edit event: [Particle]) fails Damaged {
-  for edit particle in event {
-    rounded = Particle {
-      ..particle,
-      pt: F32(particle.pt),
-      eta: F32(particle.eta),
-      phi: F32(particle.phi),
-    }
+  proved require every particle in event { particle.is_valid() }
 
+  claim every particle in event { particle.is_valid() }
+  claim if every particle in old event { nearest_f32s(particle).is_valid() } { succeeds }
+  claim if succeeds {
+    every i, particle in old event { identical(event[i], nearest_f32s(particle)) }
+  }
+
+  for edit particle in event {
+    rounded = nearest_f32s(particle)
     if not rounded.is_valid() { fail :impossible_value }
     particle = rounded
   }
+}
+
+inline fn nearest_f32s(particle: Particle) -> Particle {
+  Particle { ..particle, pt: F32(particle.pt), eta: F32(particle.eta), phi: F32(particle.phi) }
 }
 
 // Returns whether values read as F32s, the coarse level, the frames and the number of particles.
@@ -120,7 +135,7 @@ inline fn read_particle(
     if format.has_particle(reader.bytes, old reader.position, entry, coarse_bits, frames)
         and entry.is_sound(coarse_bits) {
       succeeds
-        and identical(result, entry.decoded)
+        and identical(result, entry.stored_particle(coarse_bits))
         and reader.position
           == old reader.position + format.particle_size(entry, coarse_bits, frames)
     }
@@ -180,10 +195,9 @@ inline fn read_value(
 ) -> F64 fails Damaged {
   claim every entry: Entry {
     if format.has_value(reader.bytes, old reader.position, entry, field, coarse_bits, frame)
-        and entry.has_sound_value(field, coarse_bits)
         and extra == entry.extras[Int(field)] {
       succeeds
-        and identical(result, entry.decoded.get(field))
+        and identical(result, entry.stored(field, coarse_bits))
         and reader.position
           == old reader.position + format.value_size(entry, field, coarse_bits, frame)
     }

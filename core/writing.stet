@@ -23,6 +23,8 @@ const max_particle_bytes = 40
 // Writes the event at the start of the buffer, which grows if it has to, and returns its size in
 // bytes. It adds all but the extra bits to the breakdown, since it doesn't know their reasons.
 internal fn write(draft: Draft, edit buffer: List<u8>, edit breakdown: Breakdown) -> Int {
+  proved require draft.is_readable()
+
   claim never panics except [tally]
   claim 0 <= result <= buffer.size and format.is_packed(buffer[..result], draft)
 
@@ -31,6 +33,7 @@ internal fn write(draft: Draft, edit buffer: List<u8>, edit breakdown: Breakdown
 }
 
 fn write_into(draft: Draft, edit buffer: [u8], edit breakdown: Breakdown) -> Int {
+  proved require draft.is_readable()
   proved require buffer.size
     >= max_header_bytes + max_particle_bytes * draft.entries.size + spare_bytes
 

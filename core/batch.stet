@@ -74,12 +74,6 @@ pub fn pack_all(plan: Plan, events: [List<Particle>]) -> Batch fails BadEvent {
   claim if succeeds { result.holds(plan, events) }
 
   proof jobs_cover(events)
-  prove if all_fit_columns(plan, events) {
-    every job in 0..events.size.ceil_div(events_per_job) {
-      all_fit_columns(plan, events_of(events, job))
-    }
-  }
-
   parts = parallel.filled_by(
     events.size.ceil_div(events_per_job),
     job => pack_part(plan, events_of(events, job), job * events_per_job),

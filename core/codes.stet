@@ -254,12 +254,6 @@ proof fn cells_are_in_order(field: Field, low: F64, high: F64, level: Level) {
 proof fn cell_avoids_zero(field: Field, code: Code, level: Level) {
   claim lowest_in_cell(field, code, level) > 0.0 or highest_in_cell(field, code, level) < 0.0
 
-  prove first_in_cell(code, level) >= 0 or last_in_cell(code, level) < 0 by bits
-  prove field == :pt
-      or decode(field, -1, fraction_bits) < 0.0 < decode(field, 0, fraction_bits) by {
-    cases field
-  }
-
   if first_in_cell(code, level) >= 0 {
     finest_are_in_order(field, 0, first_in_cell(code, level))
   } else {

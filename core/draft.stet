@@ -166,7 +166,6 @@ inline fn Draft.fill(edit self, event: [Particle], as_f32: Bool) {
       identical(@entries[i].original, event[i]) and @entries[i].is_sound(coarse_bits)
     }
 
-    invariant every i in 0..at { @entries[i].reads_back(coarse_bits, as_f32) }
     invariant every i in 0..at { @entries[i].lies_within(lowest, highest) }
 
     @entries[at].start(particle, coarse_bits, as_f32, edit lowest, edit highest)
@@ -317,7 +316,6 @@ proof fn rounding_gives_f32(rounded: F32) {
   if F64(rounded).is_finite() {
     prove rounded.is_finite()
     prove F32(F64(rounded)) == rounded
-    prove F64(F32(F64(rounded))) == F64(rounded)
   }
 }
 

@@ -22,12 +22,13 @@ fn main() -> u8 {
 
   events = simulate_events(million, 1)
   time_one_core("coarse only", Plan(), events)
-  time_one_core("the demo's plan", analysis_plan(), events)
+  plan = analysis_plan()
+  time_one_core("the demo's plan", plan, events)
+  time_one_core("the same, as F32s", Plan(plan.masses, plan.selections, as_f32: true), events)
   time_one_core("every pair's mass", every_pair_plan(), events[..million / 10])
   time_one_core("the B+ mass", b_plus_plan(), events)
   time_busy_event()
 
-  plan = analysis_plan()
   start = Clock.monotonic()
   var size = 0
   for _ in 0..millions { size += momenta.pack_all(plan, events).bytes.size }

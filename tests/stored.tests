@@ -50,3 +50,27 @@ test "a stored event keeps its values, to the last bit" {
     Particle { kind: 22, charge: 0, pt: 0.0, eta: -99.9, phi: -3.1170489609836234 },
   ]
 }
+
+// This is in the format that came with `as_f32`, and has coarse, refined and exact values.
+test "a stored event of F32s keeps its values, to the last bit" {
+  event =
+    read_stored("a36f9fb8b18945710030afa7382cc5a1a8d963ae87da14858b84200041000000000000408400")
+  expect event == [
+    Particle {
+      kind: 13,
+      charge: -1,
+      pt: 44.000244140625,
+      eta: 0.30999755859375,
+      phi: 1.1999564170837402,
+    },
+    Particle {
+      kind: -13,
+      charge: 1,
+      pt: 39.7001953125,
+      eta: -0.51995849609375,
+      phi: -1.8001264333724976,
+    },
+    Particle { kind: 211, charge: 1, pt: 0.828125, eta: 1.90625, phi: 0.41724276542663574 },
+    Particle { kind: 22, charge: 0, pt: 0.0, eta: 40.0, phi: -3.117048978805542 },
+  ]
+}

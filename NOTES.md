@@ -28,7 +28,8 @@ None.
 - A phi that's within -π to π, or 0 to 2π, stays within that range.
 - A phi that's above π, below -π or above 2π by no more than 0.0001 comes back bit for bit, under every plan. The breakdown puts its bits down to "out of range". One that's just below 0 is rounded as usual.
 - `as_f32` relaxes no other rule. So where these notes have a value stored exactly, and it isn't a 32-bit float, the event is refused. That goes for a value outside the codes' range, such as an eta of 40.1, and for a phi just past an edge, such as 3.1416.
-- That refusal names the first particle with such a value, unless the event also has an invalid particle, which is named instead. It leaves the output, the breakdown and the refinements as they were.
+- With `as_f32`, a code reads as the nearest 32-bit float to its middle, and a value is stored exactly if that float would leave its coarse cell. The packer tries no other floats, so where a tolerance or a threshold is within a few 32-bit roundings, it may refuse an event that some choice would have kept.
+- A refusal for 32 bits names the first particle with such a value, unless the event also has an invalid particle, which is named instead. It leaves the output, the breakdown and the refinements as they were.
 - An event that's packed with `as_f32` says so in its header, which takes two more bits. Earlier versions refuse it as a later format.
 - A mass's tolerance is its absolute part plus its fraction of the original mass. Events hold no rest masses, so a request gives one for each of its groups. A decay's tolerance is for its whole mass, and a part's own mass needs its own request.
 - A particle that no request mentions keeps the plan's coarse precision, unless a function needs more or its event is stored exactly. A decay adds no bits to a particle that none of its groups could take.

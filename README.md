@@ -46,6 +46,7 @@ A particle has a `kind` (normally its PDG number), a `charge`, a transverse mome
 | How close a mass has to be | `Tolerance { absolute, relative }`, which add up |
 | Which events | `:particles(n, group)`, `:pairs(n, pairs)` or `:candidates(n, decay)` for at least n, joined by `:all_of`, `:any_of` and `:none_of`. For anything else, `:custom(f)` takes a named function from an event to a Bool. Parts are tried in order until one settles the answer, so f can rely on those before it. Conditions may nest 10,000 deep, and `Plan(…)` refuses a deeper one, naming its selection |
 | How precise the rest is | The plan's `coarse_bits`, from 0 to 15. The default of 4 keeps pt to 3.2%, and eta and phi to 0.032 |
+| That values have to fit 32-bit columns | The plan's `as_f32: true`, described [below](#32-bit-values) |
 
 | Call | What it does |
 |-|-|
@@ -57,7 +58,7 @@ A particle has a `kind` (normally its PDG number), a `charge`, a transverse mome
 | `pairs.find(event)`, `decay.find(event)` | Lists the pairs or the candidates, with their positions and masses |
 | `packer.breakdown`, `batch.breakdown` | Where all the bits went, by request and field. It prints as a table |
 | `packer.refinements()` | Which values of the last event needed bits, and why |
-| `plan.is_faithful(event, decoded)` | Checks the first three promises, as you might before deleting the originals |
+| `plan.is_faithful(event, decoded)` | Checks the first three promises, and with `as_f32` that every value is a 32-bit float, as you might before deleting the originals |
 
 Only what the plan names is protected. Errors in two particles may cancel, so an accurate mass doesn't mean that either pt is accurate, and two close pts may come back in the other order of size. Do your own calculations in 64-bit floats, since the margins are too narrow for 32. There's no checksum, so damaged bytes can read as other particles unless whatever stores them checks. core/layout.stet describes the format.
 
@@ -104,6 +105,28 @@ The tolerance is for the whole mass, so the J/ψ's own mass would need its own r
 | Any three, in a window on the whole | 300 | 4.5 million | 0.14 s | 1.2 s |
 | Any six, in a window on the whole | 40 | 3.8 million | 0.19 s | 1.1 s |
 
+## 32-bit values
+If your files keep pt, eta and phi as 32-bit floats, give the plan `as_f32: true`, which is off by default. Particles still hold F64s, but each value that comes back is exactly a 32-bit float, so converting it loses nothing. Every other promise still holds, and the values that go in needn't be 32-bit floats.
+
+```stet
+import lab/momenta { Particle, Plan }
+
+fn main() {
+  event = [Particle { kind: 13, charge: -1, pt: 44.0, eta: 0.31, phi: 1.2 }]
+  phi = momenta.unpack(momenta.pack(Plan(as_f32: true), event))[0].phi
+  Console.print("{F64(F32(phi)) == phi}")
+}
+```
+
+The reader needs no telling, and a run may mix events with the option and without it. Versions from before the option can't read those with it. It costs two bits an event. Where a tolerance is very tight, an event may also come out a few bytes longer or shorter.
+
+**An event is refused if a value that isn't a 32-bit float would have to be stored exactly.** The failure is a `BadParticle` with the particle's `position` and the `problem` `:too_wide`, and reads "particle 1 needs more than 32 bits". The output, the breakdown and the refinements stay as they were, and `pack_all` fails for the whole batch, naming the event. A valid event whose values are all 32-bit floats is never refused. Any other can be, where:
+- A value has no code: a pt below 2^-32 or from 2^32 up, an eta beyond ±32, a phi beyond ±8π, or a phi that's up to 0.0001 past ±π or 2π, such as 3.1416.
+- A mass's tolerance is about as small as what rounding to 32 bits does to it. That starts at around a millionth of the mass, or sooner for particles that are nearly parallel.
+- A cut, or one of your functions, is too close to call in 32 bits.
+
+The packer doesn't try every choice of 32-bit floats, so near those limits it may refuse an event that some choice would have kept. You can pack a refused event under a plan without the option, but its values won't fit your columns.
+
 ## The demo, size and speed
 `stet build demo/main.stet -o tmp/demo && tmp/demo` packs 20,000 made-up events of about 20 particles, under three mass requests and four selections. They take 72.5 bytes each, where F32s with a 4-byte kind and a 1-byte charge would take 340. Giving every value 15 bits takes 153 bytes, and still spoils three events.
 
@@ -113,6 +136,7 @@ bench/main.stet measured these and the times above, on a 4-core AMD EPYC:
 |-|-:|-:|-:|
 | Nothing requested | 70 | 0.35 µs | 0.20 µs |
 | The demo's | 72 | 1.5 µs | 0.22 µs |
+| The demo's, with `as_f32` | 73 | 1.7 µs | 0.26 µs |
 | A B+ mass to 1 MeV | 74 | 2.2 µs | 0.21 µs |
 | Every pair's mass to 0.1% | 128 | 27 µs | 0.35 µs |
 
@@ -120,7 +144,9 @@ On all four cores, a billion events (the same million, repeated) took under 7 mi
 
 ## What's proved, and what's tested
 These are proved for every plan and event, from the particles that go into `pack`, `Packer.pack` or `pack_all`, through the bytes, to those that `unpack` or `unpack_first` returns:
-- Packing refuses an event just when it has a negative pt or a number that isn't finite. A Packer that refuses changes nothing.
+- Packing refuses an event that has a negative pt or a number that isn't finite. It accepts every other, unless the plan has `as_f32` and one of the event's values isn't a 32-bit float.
+- A refusal by `pack` or `Packer.pack` names a particle that's invalid, or for `:too_wide` one with a value that isn't a 32-bit float. It leaves a Packer's output, breakdown and refinements as they were.
+- With `as_f32`, every value that comes back is exactly a 32-bit float, and `is_faithful` rejects an event with one that isn't. The packer checks this of each event, and refuses one that fails.
 - The reader accepts every packed event, alone or with other bytes after it, and finds where it ends.
 - The count, order, kinds and charges of the particles are exact.
 - Each request has the same pairs or the same candidates, with the same positions, and each mass is within its tolerance, or else unchanged.
@@ -130,7 +156,7 @@ These are proved for every plan and event, from the particles that go into `pack
 - `pack` and `Packer.pack` end, and don't panic unless memory runs out, the stack fills, or a total in the breakdown passes 2^63. Only nested conditions and decays recurse, and that the 10,000 levels which a plan allows fit on the stack is only tested.
 - Whatever the bytes, the reader ends and doesn't panic, short of running out of memory. It never returns more than two particles for each byte, a negative pt, or a number that isn't finite.
 
-The claims are in momenta.stet and core/packer.stet, and core/promises.stet, core/margins.stet and core/candidates.stet define their words. The packer adds bits until its own checks pass, and it never gives up or reads its bytes back.
+The claims are in momenta.stet and core/packer.stet, and core/promises.stet, core/margins.stet and core/candidates.stet define their words. The packer adds bits until its own checks pass, and never reads its bytes back. It only gives up for `as_f32`.
 
 Where the proofs stop:
 - **The physics.** Masses and cuts are as this package works them out, as in `Pairs.find`, `Decay.find` and `Selection.accepts`. That its formulas and comparisons are the right ones, that `Decay.find` lists just the candidates that NOTES.md describes, and that its margins are wide enough for your own 64-bit formulas, is only tested. So is keeping a mass that only your formulas find, or the answer of a function that only they reach. Those tests put thresholds on and beside the values of random events, and judge by separately written textbook formulas. A formula that loses digits, such as `acos(cos(Δφ))` at a tiny angle, can stray past the margins, and NOTES.md says where.
@@ -138,4 +164,4 @@ Where the proofs stop:
 - **`pack_all`'s threads.** Packing each part and joining the parts end and don't panic, with the exceptions above. For the few lines that hand out the parts, that's only tested.
 - **Other versions.** The writer and the reader are proved to agree with each other. That stored events keep their meaning is tested, on the bytes in tests/stored.tests.
 
-These are only tested too: the breakdown and its accounting for every bit, the coarse precision, how few bits are used, that a reused Packer writes the same bytes as a new one, which plans are refused, and that `is_faithful` rejects a spoiled event.
+These are only tested too: the breakdown and its accounting for every bit, the coarse precision, how few bits are used, that `as_f32` accepts ordinary events whose values aren't 32-bit floats, which event and particle `pack_all` names, that a reused Packer writes the same bytes as a new one, which plans are refused, and that `is_faithful` rejects an event that's spoiled in any other way.

@@ -136,7 +136,7 @@ bench/main.stet measured these and the times above, on a 4-core AMD EPYC:
 |-|-:|-:|-:|
 | Nothing requested | 70 | 0.35 µs | 0.20 µs |
 | The demo's | 72 | 1.5 µs | 0.22 µs |
-| The demo's, with `as_f32` | 73 | 1.7 µs | 0.26 µs |
+| The demo's, with `as_f32` | 73 | 1.8 µs | 0.24 µs |
 | A B+ mass to 1 MeV | 74 | 2.2 µs | 0.21 µs |
 | Every pair's mass to 0.1% | 128 | 27 µs | 0.35 µs |
 

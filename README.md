@@ -143,25 +143,38 @@ bench/main.stet measured these and the times above, on a 4-core AMD EPYC:
 On all four cores, a billion events (the same million, repeated) took under 7 minutes with the demo's plan. Pairs take time that grows with the square of an event's size. If rounding changes a `:custom` function's answer, it's called at least three more times for each particle, and many more if another selection's function keeps undoing that work.
 
 ## What's proved, and what's tested
-These are proved for every plan and event, from the particles that go into `pack`, `Packer.pack` or `pack_all`, through the bytes, to those that `unpack` or `unpack_first` returns:
+These are proved for every plan and event. Packing means `pack`, `Packer.pack` or `pack_all`, and the reader is `unpack` or `unpack_first`.
+
+Which events are accepted:
 - Packing refuses an event that has a negative pt or a number that isn't finite. It accepts every other, unless the plan has `as_f32` and one of the event's values isn't a 32-bit float.
 - A refusal by `pack` or `Packer.pack` names a particle that's invalid, or for `:too_wide` one with a value that isn't a 32-bit float. It leaves a Packer's output, breakdown and refinements as they were.
-- With `as_f32`, every value that comes back is exactly a 32-bit float, and `is_faithful` rejects an event with one that isn't. The packer checks this of each event, and refuses one that fails.
-- The reader accepts every packed event, alone or with other bytes after it, and finds where it ends.
+
+What you read back from an accepted event's bytes:
+- The reader accepts them and finds where they end. For `unpack_first`, other bytes may follow.
 - The count, order, kinds and charges of the particles are exact.
 - Each request has the same pairs or the same candidates, with the same positions, and each mass is within its tolerance, or else unchanged.
 - Each selection gives the same answer, and so does each `:custom` function that it calls.
-- A particle, a pair or a way of filling a decay that a cut applies to, at any level, is on the same side of it, by the margin that NOTES.md gives, or else the values that the cut reads come back bit for bit. One that's safely out by one of its cuts isn't held to the others.
+- Whatever a cut applies to, even inside a decay, stays on its side of the cut by the package's margin, or else the values that the cut reads come back bit for bit. Something that safely fails one of its cuts isn't held to the others.
 - A phi that's above π, below -π or above 2π by no more than 0.0001, such as an F32's π, comes back bit for bit.
-- `pack` and `Packer.pack` end, and don't panic unless memory runs out, the stack fills, or a total in the breakdown passes 2^63. Only nested conditions and decays recurse, and that the 10,000 levels which a plan allows fit on the stack is only tested.
+- With `as_f32`, every value is exactly a 32-bit float. The packer checks this of each event, and refuses one that fails. `is_faithful` also rejects a wider value.
+
+Crashes and hangs:
+- `pack` and `Packer.pack` end, and don't panic unless memory runs out, the stack fills, or a total in the breakdown passes 2^63. Only nested conditions and decays use much stack. That the 10,000 levels which a plan allows fit on it is only tested.
 - Whatever the bytes, the reader ends and doesn't panic, short of running out of memory. It never returns more than two particles for each byte, a negative pt, or a number that isn't finite.
 
 The claims are in momenta.stet and core/packer.stet, and core/promises.stet, core/margins.stet and core/candidates.stet define their words. The packer adds bits until its own checks pass, and never reads its bytes back. It only gives up for `as_f32`.
 
 Where the proofs stop:
-- **The physics.** Masses and cuts are as this package works them out, as in `Pairs.find`, `Decay.find` and `Selection.accepts`. That its formulas and comparisons are the right ones, that `Decay.find` lists just the candidates that NOTES.md describes, and that its margins are wide enough for your own 64-bit formulas, is only tested. So is keeping a mass that only your formulas find, or the answer of a function that only they reach. Those tests put thresholds on and beside the values of random events, and judge by separately written textbook formulas. A formula that loses digits, such as `acos(cos(Δφ))` at a tiny angle, can stray past the margins, and NOTES.md says where.
+- **The physics.** The proofs take masses, cuts and candidates as this package works them out, in `Pairs.find`, `Decay.find` and `Selection.accepts`. It's only tested that those use the right formulas and comparisons, match the right kinds and charges, and list just the candidates that NOTES.md describes.
+- **Your own formulas.** The margins are meant to keep the promises when you use your own 64-bit formulas, even for a pair that only yours find or a function that only yours reach. That's only tested, and so is the margins' size. The tests put thresholds on and beside the values of random events, and judge by separately written textbook formulas. A formula that loses digits, such as `acos(cos(Δφ))` at a tiny angle, can stray past the margins, and NOTES.md says where.
+- **Which events `as_f32` accepts.** If an event's values aren't all 32-bit floats, nothing proves that it's accepted. That's tested on ordinary events with phi from -π to π. With phi from 0 to 2π, about one such event in 3,000 is refused, at 20 particles each, for a phi just above π. REVIEWS.md has this and other needless refusals.
 - **Your `:custom` functions.** One that panics or never ends takes the packer with it. It's also called on partly rounded copies of the event, so put whatever it relies on in an earlier part of its selection. It's only called where those parts allow, which is tested and not proved. Stet counts this package's proofs as covering just the functions that it has checked, so to cover yours, claim `plan.is_faithful` of a round trip in your own project.
 - **`pack_all`'s threads.** Packing each part and joining the parts end and don't panic, with the exceptions above. For the few lines that hand out the parts, that's only tested.
 - **Other versions.** The writer and the reader are proved to agree with each other. That stored events keep their meaning is tested, on the bytes in tests/stored.tests.
 
-These are only tested too: the breakdown and its accounting for every bit, the coarse precision, how few bits are used, that `as_f32` accepts ordinary events whose values aren't 32-bit floats, which event and particle `pack_all` names, that a reused Packer writes the same bytes as a new one, which plans are refused, and that `is_faithful` rejects an event that's spoiled in any other way.
+These are only tested too:
+- The coarse precision, and how few bits are used.
+- The breakdown, and its accounting for every bit.
+- Which plans are refused, and which event and particle `pack_all` names.
+- That a reused Packer writes the same bytes as a new one.
+- That `is_faithful` rejects an event with a changed kind, charge or count, or a spoiled request or selection. It doesn't check the coarse precision, so a pt, eta or phi that nothing depends on could be off by any amount and pass.

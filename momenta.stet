@@ -115,6 +115,7 @@ pub fn unpack(bytes: [u8]) -> List<Particle> fails Damaged {
 pub fn unpack_first(bytes: [u8], edit event: List<Particle>) -> Size fails Damaged {
   claim never panics
   claim event.size <= 2 * bytes.size and event.all(each => each.is_valid())
+  claim if fails { event.size <= 1 << 20 }
   claim terminates
   claim every size in 0..=bytes.size {
     every packed_by: Plan {

@@ -1,3 +1,4 @@
+import sim
 import ./breakdown { Breakdown }
 import ./draft { Draft }
 import ./writing
@@ -164,4 +165,45 @@ test "impossible events are refused" {
   for particle in bad_particles {
     expect read_all(by_hand(one_particle + particle)) fails :impossible_value
   }
+}
+
+// Returns an event that says it has `count` particles. All but the last are the shortest that there
+// can be, five zeros each, and `last` is what follows them.
+fn long_event(as_f32: Bool, count: Int, last: [(Int, Int)]) -> List<u8> {
+  format: List<(Int, Int)> = if as_f32 { [(1, 1), (1, 2)] } else { [(0, 1)] }
+  width = u64(count + 1).bit_width() - 1
+  header = format + [(0, 31), (1 << width, width + 1), (count + 1 - (1 << width), width)]
+  end = header.sum(field => field.1) + min_particle_bits * (count - 1)
+  var bytes = by_hand(header)
+  bytes.grow_to(end / 8, 0)
+  bytes + by_hand([(0, end % 8)] + last)
+}
+
+// The particles before the damage would take 32 MB, 64 MB and 128 MB.
+test "however late the damage is, and whatever its kind, it's refused in little memory" {
+  set_time_limit(120s)
+  exact_pt: List<(Int, Int)> = [(0, 4), (1, 1), (1 << 5, 11), (0b11, 2)]
+  damages: List<(Damaged, List<(Int, Int)>)> = [
+    (:truncated, exact_pt),
+    (:impossible_value, exact_pt + [(0, 1), (0x7fc0_0000, 32)]),           // a pt of NaN
+    (:impossible_value, exact_pt + [(1, 1), (0x7e00 << 48, 64)]),          // too large for an F32
+    (:impossible_value, [(15, 4), (1, 1), (1 << 9, 10), (0, 9), (0, 2)]),  // a charge of -256
+    (:trailing_bytes, [(0, 5), (0, 8)]),
+  ]
+  (damage, last) = each(damages)
+  bytes = long_event(true, each(1 << 20, (1 << 21) + 1, 1 << 22), last)
+  var event = List<Particle>()
+  expect sim.bytes_allocated(() => { expect read_whole(bytes) fails damage }) < 100_000_000
+  if damage == :trailing_bytes { return }
+  expect sim.bytes_allocated(() => { expect read_event(bytes, edit event) fails damage })
+    < 100_000_000
+}
+
+test "a very long event that isn't damaged is read" {
+  set_time_limit(120s)
+  count = each(1 << 20, (1 << 20) + 1)
+  bytes = long_event(each(false, true), count, [(3, 5)])
+  var event = List<Particle>()
+  expect read_event(bytes + [0xff], edit event) == bytes.size
+  expect event.size == count and event[count - 1].kind == 13 and read_whole(bytes) == event
 }

@@ -8,7 +8,7 @@ None.
 2. Every pair mass that I asked for is within its tolerance, and is of the same two particles. Every decay that I asked for has the same candidates, with the same positions, each with its mass within tolerance.
 3. Each of my selections accepts exactly the events that it accepted before packing, whether it counts particles, pairs or candidates, and also when I work out its cuts with my own sound 64-bit formulas.
 4. A value that's too close to a threshold to round safely comes back bit for bit.
-5. I can read any packed event from its own bytes alone, and damaged bytes never crash my reader.
+5. I can read any packed event from its own bytes alone, and damaged bytes never crash my reader, short of spelling a valid event that's too large for memory. Refusing them takes under 100 MB beyond the run itself.
 6. The breakdown accounts for every bit that was written.
 7. Packing a valid event always ends, and doesn't crash.
 8. An event that I've stored reads the same in every later version.
@@ -44,6 +44,7 @@ None.
 - A selection can count particles, pairs or candidates that pass cuts, join such counts with all, any and not, and call functions of the user's.
 - The margins are for sound 64-bit formulas alone. They don't cover arithmetic in 32-bit floats, even with `as_f32`, `acos(cos(Δφ))` within 0.0006 of 0 or π, `pt / sin(θ)` for an eta below -6.8, or the law of cosines for a pair's pt that's under 0.2% of its particles'.
 - There's no checksum, which is the job of whatever stores the bytes. An event that's cut short is refused, but most flipped bits read as other particles.
+- An event of more than 2^20 particles is read twice, the first time only to look for damage.
 - Particles keep their positions, but close pts needn't keep their order of size. A function that needs that order has to follow a part that tests it, or it may panic on a rounded copy.
 - A decay takes time that goes by the product of its parts' counts, so without narrow cuts on the parts it grows as n^k, for k particles in an event of n. Nothing limits that time.
 - Events are short, so competing functions may be slow on thousands of particles. Two selections whose functions' thresholds lie within rounding of each other take about 1 s for 1,000, and that grows nearly with the cube.

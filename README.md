@@ -60,7 +60,9 @@ A particle has a `kind` (normally its PDG number), a `charge`, a transverse mome
 | `packer.refinements()` | Which values of the last event needed bits, and why |
 | `plan.is_faithful(event, decoded)` | Checks the first three promises, and with `as_f32` that every value is a 32-bit float, as you might before deleting the originals |
 
-Only what the plan names is protected. Errors in two particles may cancel, so an accurate mass doesn't mean that either pt is accurate, and two close pts may come back in the other order of size. Do your own calculations in 64-bit floats, since the margins are too narrow for 32. There's no checksum, so damaged bytes can read as other particles unless whatever stores them checks. core/layout.stet describes the format.
+Only what the plan names is protected. Errors in two particles may cancel, so an accurate mass doesn't mean that either pt is accurate, and two close pts may come back in the other order of size. Do your own calculations in 64-bit floats, since the margins are too narrow for 32. core/layout.stet describes the format.
+
+There's no checksum, so damaged bytes can read as other particles unless whatever stores them checks. Refusing damaged bytes takes under 100 MB beyond the run itself, however long that is. But **damage that spells a whole valid event is read as one.** A particle takes 32 bytes of memory and as little as 5 bits of a run, so that could take 52 times the bytes that you pass, or about 52 GB for a run of 1 GB. To limit it, pass `unpack_first` no more bytes than your largest event could have.
 
 ## Decays
 A decay has two or more parts, and six particles at most. This one is a B+ that goes to a J/ψ's two muons and a kaon:
@@ -161,6 +163,7 @@ What you read back from an accepted event's bytes:
 Crashes and hangs:
 - `pack` and `Packer.pack` end, and don't panic unless memory runs out, the stack fills, or a total in the breakdown passes 2^63. Only nested conditions and decays use much stack. That the 10,000 levels which a plan allows fit on it is only tested.
 - Whatever the bytes, the reader ends and doesn't panic, short of running out of memory. It never returns more than two particles for each byte, a negative pt, or a number that isn't finite.
+- A read that fails has stored at most 2^20 particles, which is 32 MiB. That it asks for no more memory than that is only tested.
 
 The claims are in momenta.stet and core/packer.stet, and core/promises.stet, core/margins.stet and core/candidates.stet define their words. The packer adds bits until its own checks pass, and never reads its bytes back. It only gives up for `as_f32`.
 

@@ -51,7 +51,11 @@ internal spec fn gamma_width(number: Int) -> Int {
 internal type BitReader { internal readonly bytes: [u8], internal readonly position: Size }
   where position <= 8 * bytes.size
 
-internal fn BitReader.new(bytes: [u8]) -> BitReader { BitReader { bytes, position: 0 } }
+internal fn BitReader.new(bytes: [u8], position: Size = 0) -> BitReader {
+  require position <= 8 * bytes.size
+
+  BitReader { bytes, position }
+}
 
 internal fn BitReader.bits_left(self) -> Size { 8 * @bytes.size - @position }
 

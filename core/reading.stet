@@ -16,6 +16,18 @@ import ./species { common_species, species_bits, uncommon }
 
 const min_particle_bits = species_bits + 1
 
+// A damaged count can be far more than fits in memory. So an event that would take over 32 MiB is
+// read through for damage, before any of it is stored.
+const max_unchecked_particles = 1 << 20
+
+// `as_f32` says whether values read as F32s, and `count` is the number of particles.
+data Header { as_f32: Bool, coarse_bits: CoarseBits, frames: [Frame; 3], count: Size }
+
+spec fn Header.is_of(self, draft: Draft) -> Bool {
+  (@as_f32, @coarse_bits, @frames, @count)
+    == (draft.as_f32, draft.coarse_bits, draft.frames, draft.entries.size)
+}
+
 pub fn read_whole(bytes: [u8]) -> List<Particle> fails Damaged {
   claim terminates
   claim every draft: Draft {
@@ -25,14 +37,16 @@ pub fn read_whole(bytes: [u8]) -> List<Particle> fails Damaged {
   }
 
   var event = List<Particle>()
-  if read_event(bytes, edit event) < bytes.size { fail :trailing_bytes }
+  _ = read_event(bytes, edit event, is_whole: true)
   event
 }
 
 // Replaces `event` with the one at the start of the bytes, and returns how many bytes that took.
-pub fn read_event(bytes: [u8], edit event: List<Particle>) -> Size fails Damaged {
+// With `is_whole`, it has to take them all.
+pub fn read_event(bytes: [u8], edit event: List<Particle>, is_whole: Bool = false) -> Size
+    fails Damaged {
   claim every draft: Draft {
-    if has_event(bytes, draft) {
+    if has_event(bytes, draft) and (not is_whole or bytes.size == packed_size(draft)) {
       succeeds and result == packed_size(draft) and identical(event, draft.decoded())
     }
   }
@@ -42,10 +56,12 @@ pub fn read_event(bytes: [u8], edit event: List<Particle>) -> Size fails Damaged
 
   // A small input can't fill the caller's memory.
   claim event.size <= 2 * bytes.size
+  claim if fails { event.size <= max_unchecked_particles }
 
   event.clear()
   var reader = BitReader(bytes)
-  (as_f32, coarse_bits, frames, count) = read_header(edit reader)
+  header = read_header(edit reader)
+  Header { as_f32, coarse_bits, frames, count } = header
   prove every draft: Draft {
     if has_event(bytes, draft) {
       reader.position + min_particle_bits * count <= 8 * bytes.size
@@ -55,10 +71,20 @@ pub fn read_event(bytes: [u8], edit event: List<Particle>) -> Size fails Damaged
   }
 
   if count > reader.bits_left() / min_particle_bits { fail :truncated }
+  if count > max_unchecked_particles {
+    end = skip_particles(bytes, reader.position, header)
+    if is_whole and (end + 7) / 8 < bytes.size { fail :trailing_bytes }
+  }
 
+  spec checked_end = end_of_particles(bytes, reader.position, header, count)
   event.reserve(count)
   for _done in 0..count {
     invariant event.size == _done and reader.bytes == bytes
+    invariant if count > max_unchecked_particles {
+      end_of_particles(bytes, reader.position, header, count - _done) == checked_end
+        and every particle in event { not as_f32 or nearest_f32s(particle).is_valid() }
+    }
+
     invariant every draft: Draft {
       if has_event(bytes, draft) {
         reader.position == start_of(draft, _done) and every i in 0.._done {
@@ -80,7 +106,78 @@ pub fn read_event(bytes: [u8], edit event: List<Particle>) -> Size fails Damaged
 
   // Doing this in the loop would slow down the events that don't need it.
   if as_f32 { round_to_f32s(edit event) }
+  if is_whole and reader.bytes_read() < bytes.size { fail :trailing_bytes }
   reader.bytes_read()
+}
+
+// Reads the event's particles without keeping them, and returns the position at which they end.
+fn skip_particles(bytes: [u8], start: Size, header: Header) -> Size fails Damaged {
+  proved require start <= 8 * bytes.size
+
+  claim never allocates
+  claim if succeeds {
+    result == end_of_particles(bytes, start, header, header.count)
+  }
+
+  claim every draft: Draft {
+    if has_event(bytes, draft) and start == start_of(draft, 0) and header.is_of(draft) {
+      succeeds and result == start_of(draft, header.count)
+    }
+  }
+
+  prove every draft: Draft {
+    if has_event(bytes, draft) and draft.as_f32 {
+      every entry in draft.entries {
+        identical(nearest_f32s(entry.stored_particle(draft.coarse_bits)), entry.decoded)
+      }
+    }
+  }
+
+  var at = start
+  for _done in 0..header.count {
+    invariant at <= 8 * bytes.size
+    invariant end_of_particles(bytes, at, header, header.count - _done)
+      == end_of_particles(bytes, start, header, header.count)
+    invariant every draft: Draft {
+      if has_event(bytes, draft) and start == start_of(draft, 0) and header.is_of(draft) {
+        at == start_of(draft, _done)
+      }
+    }
+
+    at = skip_particle(bytes, at, header)
+  }
+
+  at
+}
+
+fn skip_particle(bytes: [u8], at: Size, header: Header) -> Size fails Damaged {
+  require at <= 8 * bytes.size
+
+  claim every entry: Entry {
+    if format.has_particle(bytes, at, entry, header.coarse_bits, header.frames)
+        and entry.is_sound(header.coarse_bits)
+        and (not header.as_f32
+          or nearest_f32s(entry.stored_particle(header.coarse_bits)).is_valid()) {
+      succeeds and result == at + format.particle_size(entry, header.coarse_bits, header.frames)
+    }
+  }
+
+  var reader = BitReader(bytes, at)
+  particle = read_particle(edit reader, header.coarse_bits, header.frames)
+  if header.as_f32 and not nearest_f32s(particle).is_valid() { fail :impossible_value }
+  reader.position
+}
+
+// Where the next `count` particles end, or none if they're damaged.
+spec fn end_of_particles(bytes: [u8], at: Size, header: Header, count: Int) -> Size? {
+  decreases max(count, 0)
+
+  if count <= 0 { return at }
+  if at <= 8 * bytes.size and skip_particle(bytes, at, header) returns next {
+    end_of_particles(bytes, next, header, count - 1)
+  } else {
+    none
+  }
 }
 
 fn round_to_f32s(edit event: [Particle]) fails Damaged {
@@ -103,14 +200,10 @@ inline fn nearest_f32s(particle: Particle) -> Particle {
   Particle { ..particle, pt: F32(particle.pt), eta: F32(particle.eta), phi: F32(particle.phi) }
 }
 
-// Returns whether values read as F32s, the coarse level, the frames and the number of particles.
-inline fn read_header(edit reader: BitReader) -> (Bool, CoarseBits, [Frame; 3], Size)
-    fails Damaged {
+inline fn read_header(edit reader: BitReader) -> Header fails Damaged {
   claim every draft: Draft {
     if old reader.position == 0 and has_event(reader.bytes, draft) {
-      succeeds
-        and result == (draft.as_f32, draft.coarse_bits, draft.frames, draft.entries.size)
-        and reader.position == start_of(draft, 0)
+      succeeds and result.is_of(draft) and reader.position == start_of(draft, 0)
     }
   }
 
@@ -118,7 +211,7 @@ inline fn read_header(edit reader: BitReader) -> (Bool, CoarseBits, [Frame; 3], 
   if as_f32 and reader.read(variant_bits) != f32_variant { fail :unknown_format }
   coarse_bits = reader.read(coarse_level_bits)
   frames = [read_frame(edit reader), read_frame(edit reader), read_frame(edit reader)]
-  (as_f32, coarse_bits, frames, reader.read_number())
+  Header { as_f32, coarse_bits, frames, count: reader.read_number() }
 }
 
 inline fn read_frame(edit reader: BitReader) -> Frame fails Damaged {

@@ -129,7 +129,7 @@ proof fn noise_only_tightens(original: Measurement, decoded: Measurement, tolera
 
 // One of the values that a mass depends on. An error of e in it moves the square of the mass by
 // `slope * e`, give or take `bend * e * e`. The bend matters where the slope is flat, as it is in
-// phi for particles that are back to back.
+// phi for particles that are back to back, and in every value for particles of the same velocity.
 data Input {
   slope: F64,
   bend: F64,
@@ -206,8 +206,8 @@ fn refine_pair(
   a = allocation.original_track(first)
   b = allocation.original_track(second)
   energy_ratio = b.energy(rest_masses.1) / a.energy(rest_masses.0)
-  [pt_a, eta_a, phi_a] = inputs_of(allocation, first, a, b, energy_ratio)
-  [pt_b, eta_b, phi_b] = inputs_of(allocation, second, b, a, 1.0 / energy_ratio)
+  [pt_a, eta_a, phi_a] = inputs_of(allocation, first, a, rest_masses.0, b, energy_ratio)
+  [pt_b, eta_b, phi_b] = inputs_of(allocation, second, b, rest_masses.1, a, 1.0 / energy_ratio)
   var inputs = [pt_a, eta_a, phi_a, pt_b, eta_b, phi_b]
   choose_bits(edit inputs, mass, room)
   allocation.refine_each(first, [inputs[0].added, inputs[1].added, inputs[2].added])
@@ -297,6 +297,7 @@ fn refine_decay(
         allocation,
         member.at,
         own,
+        member.rest_mass(),
         others,
         if energy > 0.0 { other_energy / energy } else { 0.0 },
       )
@@ -347,11 +348,12 @@ fn choose_decay_bits(edit inputs: [Input], mass: F64, room: F64) {
 }
 
 // The square of the mass is a constant plus 2 (E E' - p . p'), and these slopes are its
-// derivatives. `energy_ratio` is E' / E.
+// derivatives. Each bend comes from a second derivative. `energy_ratio` is E' / E.
 inline fn inputs_of(
   allocation: Allocation,
   at: Int,
   own: Track,
+  rest_mass: F64,
   other: Track,
   energy_ratio: F64,
 ) -> [Input; 3] {
@@ -366,9 +368,26 @@ inline fn inputs_of(
   pt = allocation.draft.entries[at].original.pt
   dot = own.px * other.px + own.py * other.py + own.pz * other.pz
   bend = own.p * other.p - own.pz * other.pz
+
+  // A rest mass makes the energy curve as the momentum changes. This is (E' / E) (m / E)^2.
+  square = rest_mass * rest_mass
+  curve = if square > 0.0 { energy_ratio * square / (own.p * own.p + square) } else { 0.0 }
+  stretch = own.p / pt
   [
-    Input.of(allocation, at, :pt, 2.0 * (energy_ratio * own.p * own.p - dot) / pt, 0.0),
-    Input.of(allocation, at, :eta, 2.0 * own.p * (energy_ratio * own.pz - other.pz), bend),
+    Input.of(
+      allocation,
+      at,
+      :pt,
+      2.0 * (energy_ratio * own.p * own.p - dot) / pt,
+      curve * stretch * stretch,
+    ),
+    Input.of(
+      allocation,
+      at,
+      :eta,
+      2.0 * own.p * (energy_ratio * own.pz - other.pz),
+      bend + curve * own.pz * own.pz,
+    ),
     Input.of(allocation, at, :phi, 2.0 * (own.py * other.px - own.px * other.py), bend),
   ]
 }

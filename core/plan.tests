@@ -119,3 +119,23 @@ test "the second opinion notices a selection that changes either way" {
   expect not plan.is_faithful(event(41.0), event(39.0))
   expect not plan.is_faithful(event(39.0), event(41.0))
 }
+
+test "the second opinion notices a value that's outside the coarse precision, or isn't finite" {
+  original = Particle { kind: 13, charge: -1, pt: 32.0, eta: 0.5, phi: 1.0 }
+  expect Plan()
+    .is_faithful([original], [Particle { ..original, pt: 33.0, eta: 0.53125, phi: 0.96875 }])
+  expect Plan(coarse_bits: 0).is_faithful([original], [Particle { ..original, pt: 33.1 }])
+
+  (field, value) = each(
+    (Field.pt, 33.1),
+    (Field.pt, 1.0),
+    (Field.pt, F64.nan()),
+    (Field.eta, 0.532),
+    (Field.eta, -2.0),
+    (Field.phi, 0.968),
+    (Field.phi, F64.infinity()),
+  )
+  var spoiled = copy original
+  spoiled.set(field, value)
+  expect not Plan().is_faithful([original], [spoiled])
+}

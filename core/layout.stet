@@ -21,9 +21,18 @@
 must not panic
 
 import ./codes { Code, Whole, fraction_bits }
-import ./particle { is_f32 }
+import ./particle { Field, is_f32 }
 
 pub type CoarseBits = Int where 0 <= it <= 15
+
+// Whether a finite value comes back finite, and within the coarse precision.
+internal inline fn is_precise(field: Field, coarse_bits: CoarseBits, before: F64, after: F64) -> Bool {
+  claim if result { before.is_finite() and after.is_finite() }
+  claim if before.is_finite() and identical(after, before) { result }
+
+  limit = (if field == :pt { before.abs() } else { 1.0 }) * (0.5 / F64(1 << coarse_bits))
+  before.is_finite() and (after - before).abs() <= limit
+}
 
 internal const variant_bits = 2
 internal const f32_variant = 1

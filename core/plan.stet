@@ -3,7 +3,7 @@
 import ./decays { Decay, Part }
 import ./layout { CoarseBits, fits_f32 }
 import ./particle { Field, Particle }
-import ./promises { fits_columns, keeps_candidates, keeps_masses, keeps_promises }
+import ./promises { fits_columns, keeps_candidates, keeps_masses, keeps_precision, keeps_promises }
 import ./selection { Condition, Group, Pairs, Selection }
 
 // A mass may move by `absolute + relative * mass`. If both are 0, it comes back exactly.
@@ -81,7 +81,9 @@ pub fn Plan.new(
 // call this or take its shortcuts from it, so it serves as a second opinion.
 pub fn Plan.is_faithful(self, original: [Particle], decoded: [Particle]) -> Bool {
   claim if keeps_promises(self, original, decoded) { result }
-  claim if result { fits_columns(self, decoded) }
+  claim if result {
+    fits_columns(self, decoded) and keeps_precision(@coarse_bits, original, decoded)
+  }
 
   original.map(identity) == decoded.map(identity)
     and (not @as_f32 or decoded.all(each => Field.all.all(field => fits_f32(each.get(field)))))

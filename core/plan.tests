@@ -139,3 +139,22 @@ test "the second opinion notices a value that's outside the coarse precision, or
   spoiled.set(field, value)
   expect not Plan().is_faithful([original], [spoiled])
 }
+
+test "the second opinion allows each value its coarse precision, and no more" {
+  (coarse_bits, field, at) = (each(0..=15), each(Field.all), each(0, 1))
+  original = [
+    Particle { kind: 22, charge: 0, pt: 0.75, eta: -3.0, phi: 0.0 },
+    Particle { kind: 22, charge: 0, pt: 640.0, eta: 0.125, phi: 2.5 },
+  ]
+  value = original[at].get(field)
+  limit = 0.5.powi(coarse_bits + 1) * if field == :pt { value } else { 1.0 }
+  for scale in [0.0, 1.0, -1.0, 1.000001, -1.000001, F64.infinity(), -F64.infinity(), F64.nan()] {
+    var other = copy original
+    other[at].set(field, value + scale * limit)
+    plan = Plan(coarse_bits: coarse_bits)
+    expect plan.is_faithful(original, other) == (scale.abs() <= 1.0)
+    if not scale.is_finite() {
+      expect not plan.is_faithful(other, other) and not plan.is_faithful(other, original)
+    }
+  }
+}

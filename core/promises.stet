@@ -8,6 +8,7 @@ import ./combinations { Member }
 import ./decays { Decay, DecayCut, Part }
 import ./draft { Draft }
 import ./format
+import ./layout { CoarseBits, is_precise }
 import ./margins {
   Several, Two, combined_mass, decay_passes_all, keeps_decay_cuts, is_within, keeps_cuts,
   keeps_pair_cuts, mass_of, pair_passes_all,
@@ -16,7 +17,8 @@ import ./particle { Particle, is_just_outside }
 import ./plan { DecayRequest, MassRequest, Plan, Tolerance }
 import ./selection { Condition, Group, Pairs }
 
-// These are the first four rules in NOTES.md, in order, then its rule for phi's edges, and rule 10.
+// These are the first four rules in NOTES.md, in order, then its rule for phi's edges, and rules
+// 10 and 12.
 pub spec fn keeps_promises(plan: Plan, before: [Particle], after: [Particle]) -> Bool {
   opaque
   keeps_identities(before, after)
@@ -28,6 +30,16 @@ pub spec fn keeps_promises(plan: Plan, before: [Particle], after: [Particle]) ->
     and protects_plan(plan, before, after)
     and keeps_edges(before, after)
     and fits_columns(plan, after)
+    and keeps_precision(plan.coarse_bits, before, after)
+}
+
+// Every value is finite, and within the coarse precision.
+internal spec fn keeps_precision(coarse_bits: CoarseBits, before: [Particle], after: [Particle]) -> Bool {
+  before.size == after.size and every i, was in before {
+    is_precise(:pt, coarse_bits, was.pt, after[i].pt)
+      and is_precise(:eta, coarse_bits, was.eta, after[i].eta)
+      and is_precise(:phi, coarse_bits, was.phi, after[i].phi)
+  }
 }
 
 // Whether the event is all F32s, if the plan asks for them.

@@ -15,6 +15,7 @@ None.
 9. My `:custom` function is never called on an event, or a rounded copy of one, on which its selection wouldn't call it.
 10. Under a plan with `as_f32`, every pt, eta and phi that I get back is exactly a 32-bit float.
 11. A valid event whose values are all 32-bit floats is never refused, and without `as_f32` no valid event is.
+12. Every value that I get back is finite and within the plan's coarse precision, and `is_faithful` rejects one that isn't. With b coarse bits, a pt may be off by 2^-(b+1) of its original size, and an eta or a phi by 2^-(b+1).
 
 ## Other rules
 - Packing keeps more than a selection's answer: each group keeps its members, each set of pairs keeps its pairs, each decay keeps its candidates, and each `:custom` function that the selection calls keeps its answer. So does each part of a decay, even in an event where the whole has no candidate.

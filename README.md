@@ -45,7 +45,7 @@ A particle has a `kind` (normally its PDG number), a `charge`, a transverse mome
 | Which decays | A `Decay` of `:group`, `:pairs` and `:decay` parts, with the total `charges` that it allows and `DecayCut`s on `:mass` or `:pt` |
 | How close a mass has to be | `Tolerance { absolute, relative }`, which add up |
 | Which events | `:particles(n, group)`, `:pairs(n, pairs)` or `:candidates(n, decay)` for at least n, joined by `:all_of`, `:any_of` and `:none_of`. For anything else, `:custom(f)` takes a named function from an event to a Bool. Parts are tried in order until one settles the answer, so f can rely on those before it. Conditions may nest 10,000 deep, and `Plan(…)` refuses a deeper one, naming its selection |
-| How precise the rest is | The plan's `coarse_bits`, from 0 to 15. The default of 4 keeps pt to 3.2%, and eta and phi to 0.032 |
+| How precise the rest is | The plan's `coarse_bits`, from 0 to 15. With b bits, a pt is kept to 2^-(b+1) of its size, and an eta or a phi to 2^-(b+1). The default of 4 keeps pt to 3.2%, and eta and phi to 0.032 |
 | That values have to fit 32-bit columns | The plan's `as_f32: true`, described [below](#32-bit-values) |
 
 | Call | What it does |
@@ -58,7 +58,7 @@ A particle has a `kind` (normally its PDG number), a `charge`, a transverse mome
 | `pairs.find(event)`, `decay.find(event)` | Lists the pairs or the candidates, with their positions and masses |
 | `packer.breakdown`, `batch.breakdown` | Where all the bits went, by request and field. It prints as a table |
 | `packer.refinements()` | Which values of the last event needed bits, and why |
-| `plan.is_faithful(event, decoded)` | Checks the first three promises, and with `as_f32` that every value is a 32-bit float, as you might before deleting the originals |
+| `plan.is_faithful(event, decoded)` | Checks the first three promises, that every value is finite and within the coarse precision, and with `as_f32` that it's a 32-bit float, as you might before deleting the originals |
 
 Only what the plan names is protected. Errors in two particles may cancel, so an accurate mass doesn't mean that either pt is accurate, and two close pts may come back in the other order of size. Do your own calculations in 64-bit floats, since the margins are too narrow for 32. core/layout.stet describes the format.
 
@@ -154,11 +154,13 @@ Which events are accepted:
 What you read back from an accepted event's bytes:
 - The reader accepts them and finds where they end. For `unpack_first`, other bytes may follow.
 - The count, order, kinds and charges of the particles are exact.
+- Every value is finite and within the coarse precision. The packer checks this of each code, and would store the value exactly if it failed.
 - Each request has the same pairs or the same candidates, with the same positions, and each mass is within its tolerance, or else unchanged.
 - Each selection gives the same answer, and so does each `:custom` function that it calls.
 - Whatever a cut applies to, even inside a decay, stays on its side of the cut by the package's margin, or else the values that the cut reads come back bit for bit. Something that safely fails one of its cuts isn't held to the others.
 - A phi that's above π, below -π or above 2π by no more than 0.0001, such as an F32's π, comes back bit for bit.
-- With `as_f32`, every value is exactly a 32-bit float. The packer checks this of each event, and refuses one that fails. `is_faithful` also rejects a wider value.
+- With `as_f32`, every value is exactly a 32-bit float. The packer checks this of each event, and refuses one that fails.
+- `is_faithful` accepts it. It rejects any event with a value that isn't finite, is outside the coarse precision, or with `as_f32` is wider than 32 bits.
 
 Crashes and hangs:
 - `pack` and `Packer.pack` end, and don't panic unless memory runs out, the stack fills, or a total in the breakdown passes 2^63. Only nested conditions and decays use much stack. That the 10,000 levels which a plan allows fit on it is only tested.
@@ -176,8 +178,8 @@ Where the proofs stop:
 - **Other versions.** The writer and the reader are proved to agree with each other. That stored events keep their meaning is tested, on the bytes in tests/stored.tests.
 
 These are only tested too:
-- The coarse precision, and how few bits are used.
+- How few bits are used.
 - The breakdown, and its accounting for every bit.
 - Which plans are refused, and which event and particle `pack_all` names.
 - That a reused Packer writes the same bytes as a new one.
-- That `is_faithful` rejects an event with a changed kind, charge or count, or a spoiled request or selection. It doesn't check the coarse precision, so a pt, eta or phi that nothing depends on could be off by any amount and pass.
+- That `is_faithful` rejects an event with a changed kind, charge or count, or a spoiled request or selection.

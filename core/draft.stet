@@ -2,7 +2,9 @@
 // get back at that precision.
 
 import ./codes { Code, Level, Whole, fraction_bits, whole_limit }
-import ./layout { CoarseBits, Extra, Frame, exact, exact_size, fits_f32 }
+import ./layout {
+  CoarseBits, Extra, Frame, exact, exact_size, fits_f32, is_precise, is_precise_copy,
+}
 import ./particle { Field, Particle, is_f32, is_just_outside }
 import ./species { Species, common_species, species_of, uncommon }
 
@@ -28,11 +30,13 @@ const blank_entry = Entry {
 internal inline fn Entry.is_exact(self, field: Field) -> Bool { @extras[Int(field)] == exact }
 
 // Whether the entry's species and codes are its original's, and each decoded value is exact or in
-// its coarse cell. A phi that's just outside its range has no code.
+// its coarse cell and within the coarse precision. A phi that's just outside its range has no code.
 internal spec fn Entry.is_sound(self, coarse_bits: CoarseBits) -> Bool {
   opaque
 
-  claim if result { @decoded.is_valid() }
+  claim if result {
+    @decoded.is_valid() and is_precise_copy(coarse_bits, @original, @decoded)
+  }
 
   @original.is_valid()
     and @decoded.kind == @original.kind
@@ -58,6 +62,7 @@ internal spec fn Entry.has_sound_value(self, field: Field, coarse_bits: CoarseBi
     identical(@decoded.get(field), @original.get(field))
   } else {
     codes.rounds_to(field, @original.get(field), @codes[k], coarse_bits, @decoded.get(field))
+      and is_precise(field, coarse_bits, @original.get(field), @decoded.get(field))
   }
 }
 
@@ -203,7 +208,8 @@ inline fn Entry.start(
     is_past_edge = field == :phi and codes.is_past_edge(particle.phi)
     if not is_past_edge
         and codes.encode(field, particle.get(field)) is some(code)
-        and codes.round_inside(field, code, coarse_bits, coarse_bits, as_f32) is some(rounded) {
+        and codes.round_inside(field, code, coarse_bits, coarse_bits, as_f32) is some(rounded)
+        and is_precise(field, coarse_bits, particle.get(field), rounded) {
       @codes[k] = code
       @decoded.set(field, rounded)
       lowest[k] = min(lowest[k], code >> fraction_bits)
@@ -288,7 +294,8 @@ internal inline fn Draft.refine(edit self, at: Int, field: Field, bits: Size) {
   if extra < exact
       and coarse_size + extra < exact_size(original)
       and codes.round_inside(field, entry.codes[k], @coarse_bits, @coarse_bits + extra, @as_f32)
-        is some(rounded) {
+        is some(rounded)
+      and is_precise(field, @coarse_bits, original, rounded) {
     entry.extras[k] = u8(extra)
     entry.decoded.set(field, rounded)
   } else {

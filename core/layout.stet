@@ -21,17 +21,33 @@
 must not panic
 
 import ./codes { Code, Whole, fraction_bits }
-import ./particle { Field, is_f32 }
+import ./particle { Field, Particle, is_f32 }
 
 pub type CoarseBits = Int where 0 <= it <= 15
 
 // Whether a finite value comes back finite, and within the coarse precision.
-internal inline fn is_precise(field: Field, coarse_bits: CoarseBits, before: F64, after: F64) -> Bool {
+internal inline fn is_precise(
+  field: Field,
+  coarse_bits: CoarseBits,
+  before: F64,
+  after: F64,
+) -> Bool {
   claim if result { before.is_finite() and after.is_finite() }
   claim if before.is_finite() and identical(after, before) { result }
 
   limit = (if field == :pt { before.abs() } else { 1.0 }) * (0.5 / F64(1 << coarse_bits))
   before.is_finite() and (after - before).abs() <= limit
+}
+
+internal spec fn is_precise_copy(
+  coarse_bits: CoarseBits,
+  before: Particle,
+  after: Particle,
+) -> Bool {
+  opaque
+  is_precise(:pt, coarse_bits, before.pt, after.pt)
+    and is_precise(:eta, coarse_bits, before.eta, after.eta)
+    and is_precise(:phi, coarse_bits, before.phi, after.phi)
 }
 
 internal const variant_bits = 2

@@ -44,6 +44,7 @@ pub type Packer {
 }
   claim @breakdown.needs.size == Field.all.size * @allocator.targets.reasons.size
   claim @allocator.allocation.draft.as_f32 == @plan.as_f32
+  claim @allocator.targets.coarse_bits == @plan.coarse_bits
   claim every before: List<Particle> {
     every after: List<Particle> {
       if @allocator.targets.are_met(before, after) { protects_plan(@plan, before, after) }

@@ -1,7 +1,7 @@
 // What has to survive packing.
 
 import ./decays { Decay, Part }
-import ./layout { CoarseBits, fits_f32 }
+import ./layout { CoarseBits, fits_f32, is_precise }
 import ./particle { Field, Particle }
 import ./promises { fits_columns, keeps_candidates, keeps_masses, keeps_precision, keeps_promises }
 import ./selection { Condition, Group, Pairs, Selection }
@@ -86,6 +86,7 @@ pub fn Plan.is_faithful(self, original: [Particle], decoded: [Particle]) -> Bool
   }
 
   original.map(identity) == decoded.map(identity)
+    and are_precise(@coarse_bits, original, decoded)
     and (not @as_f32 or decoded.all(each => Field.all.all(field => fits_f32(each.get(field)))))
     and @masses.all(request => request.is_met(original, decoded))
     and @decays.all(request => request.is_met(original, decoded))
@@ -93,6 +94,22 @@ pub fn Plan.is_faithful(self, original: [Particle], decoded: [Particle]) -> Bool
 }
 
 fn identity(particle: Particle) -> (i32, i8) { (particle.kind, particle.charge) }
+
+fn are_precise(coarse_bits: CoarseBits, original: [Particle], decoded: [Particle]) -> Bool {
+  require original.size == decoded.size
+
+  claim result == keeps_precision(coarse_bits, original, decoded)
+
+  for i, was in original {
+    if not Field.all.all(
+      field => is_precise(field, coarse_bits, was.get(field), decoded[i].get(field))
+    ) {
+      return false
+    }
+  }
+
+  true
+}
 
 fn MassRequest.is_met(self, original: [Particle], decoded: [Particle]) -> Bool {
   claim if keeps_masses(self, original, decoded) { result }

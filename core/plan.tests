@@ -98,7 +98,7 @@ test "six particles are accepted, however they nest" {
 test "the second opinion notices a lost particle, or a changed kind or charge" {
   plan = Plan()
   original = event(50.0)
-  expect plan.is_faithful(original, event(1.0))
+  expect plan.is_faithful(original, event(51.0))
   expect not plan.is_faithful(original, original[..1])
   expect not plan.is_faithful(original, [original[0], Particle { ..original[1], kind: 11 }])
   expect not plan.is_faithful(original, [original[0], Particle { ..original[1], charge: 1 }])
@@ -114,8 +114,8 @@ test "the second opinion notices a mass that's out of tolerance, or a lost pair"
 
 test "the second opinion notices a selection that changes either way" {
   condition = Condition.particles(2, photons([Cut(:pt, :above, 40.0)]))
-  plan = Plan(selections: [Selection { name: "hard", condition }])
-  expect plan.is_faithful(event(41.0), event(90.0)) and plan.is_faithful(event(39.0), event(1.0))
+  plan = Plan(selections: [Selection { name: "hard", condition }], coarse_bits: 0)
+  expect plan.is_faithful(event(41.0), event(60.0)) and plan.is_faithful(event(39.0), event(20.0))
   expect not plan.is_faithful(event(41.0), event(39.0))
   expect not plan.is_faithful(event(39.0), event(41.0))
 }

@@ -8,7 +8,7 @@ import ./combinations { Member }
 import ./decays { Decay, DecayCut, Part }
 import ./draft { Draft }
 import ./format
-import ./layout { CoarseBits, is_precise }
+import ./layout { CoarseBits, is_precise_copy }
 import ./margins {
   Several, Two, combined_mass, decay_passes_all, keeps_decay_cuts, is_within, keeps_cuts,
   keeps_pair_cuts, mass_of, pair_passes_all,
@@ -34,12 +34,13 @@ pub spec fn keeps_promises(plan: Plan, before: [Particle], after: [Particle]) ->
 }
 
 // Every value is finite, and within the coarse precision.
-internal spec fn keeps_precision(coarse_bits: CoarseBits, before: [Particle], after: [Particle]) -> Bool {
-  before.size == after.size and every i, was in before {
-    is_precise(:pt, coarse_bits, was.pt, after[i].pt)
-      and is_precise(:eta, coarse_bits, was.eta, after[i].eta)
-      and is_precise(:phi, coarse_bits, was.phi, after[i].phi)
-  }
+internal spec fn keeps_precision(
+  coarse_bits: CoarseBits,
+  before: [Particle],
+  after: [Particle],
+) -> Bool {
+  before.size == after.size
+    and every i, was in before { is_precise_copy(coarse_bits, was, after[i]) }
 }
 
 // Whether the event is all F32s, if the plan asks for them.

@@ -1,7 +1,7 @@
 // Requests for the masses of decays.
 
 import momenta {
-  Decay, DecayCut, DecayRequest, Group, MassRequest, Packer, Pairs, Particle, Plan, Refinement,
+  Cut, Decay, DecayCut, DecayRequest, Group, MassRequest, Packer, Pairs, Particle, Plan, Refinement,
   Tolerance, pack,
 }
 import ../demo/collisions { simulate_events }
@@ -44,8 +44,11 @@ test "the second opinion notices a candidate that has moved, gone or changed pla
   plan = requesting(b_plus(), Tolerance { absolute: 0.001 })
   var moved = b_event(), gone = b_event()
   moved[2].pt = 2.93
-  gone[0].pt = 7.0
+  gone[0].phi = 0.29
+  gone[1].phi = 0.8
+  gone[1].eta = 0.84
   expect b_plus().find(moved)[0].mass.to_fixed(6) == "5.406484"
+  expect b_plus().find(gone).is_empty() and Plan().is_faithful(b_event(), gone)
   expect not plan.is_faithful(b_event(), moved)
   expect not plan.is_faithful(b_event(), gone) and not plan.is_faithful(gone, b_event())
 
@@ -54,6 +57,13 @@ test "the second opinion notices a candidate that has moved, gone or changed pla
   swapped.swap(1, 3)
   loose = requesting(two_dimuons(80.0, 100.0), Tolerance { relative: 0.1 })
   expect not loose.is_faithful(four_muons(), swapped)
+
+  // These two are so alike that only the candidate's positions give the swap away.
+  alike = [muon(1, 20.1, 0.3, 0.1), muon(1, 19.9, 0.3, 0.1), muon(-1, 40.0, 0.0, 3.0)]
+  hard = Decay { parts: List.filled(2, :group(muons([Cut(:pt, :above, 20.0)]))) }
+  other_way = [alike[1], alike[0], alike[2]]
+  expect Plan().is_faithful(alike, other_way)
+  expect not requesting(hard, Tolerance { relative: 0.1 }).is_faithful(alike, other_way)
 }
 
 test "a tolerance of 0, or a mass that overflows, keeps the candidate exactly" {

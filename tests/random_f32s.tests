@@ -15,12 +15,12 @@ import ./plain
 import ./random_decays { random_decay, random_size }
 import ./random_plans { nudged, pick, random_condition, random_count, random_event, random_pairs }
 
-fn with_option(plan: Plan) -> Plan {
+pub fn with_option(plan: Plan) -> Plan {
   Plan(plan.masses, plan.selections, plan.coarse_bits, plan.decays, as_f32: true)
 }
 
 // Returns none if the event is refused, which has to be for a particle that isn't all F32s.
-fn decoded_or_refused(plan: Plan, event: [Particle]) -> List<Particle>? {
+pub fn decoded_or_refused(plan: Plan, event: [Particle]) -> List<Particle>? {
   var packer = Packer(plan), bytes = List<u8>()
   packer.pack(event, edit bytes) catch e {
     expect e.problem == :too_wide and not are_f32s([event[e.position]])

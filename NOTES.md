@@ -25,10 +25,11 @@ None.
 - How far a selection gets, for rule 9, is as `Selection.accepts` works it out.
 - A pair or a candidate that's too close to a cut to call, at any level, has its mass protected, whichever side it's on.
 - A pair or a candidate whose mass overflows, or has a tolerance of 0, is stored exactly.
-- A value outside the codes' range is stored exactly: a pt below 2^-32 or from 2^32 up, an eta beyond ±32, or a phi beyond ±8π.
+- Without `as_f32`, a value outside the codes' range is stored exactly: a pt below 2^-32 or from 2^32 up, an eta beyond ±32, or a phi beyond ±8π.
 - A phi that's within -π to π, or 0 to 2π, stays within that range.
-- A phi that's above π, below -π or above 2π by no more than 0.0001 comes back bit for bit, under every plan. The breakdown puts its bits down to "out of range". One that's just below 0 is rounded as usual.
-- `as_f32` relaxes no other rule. So where these notes have a value stored exactly, and it isn't a 32-bit float, the event is refused. That goes for a value outside the codes' range, such as an eta of 40.1, and for a phi just past an edge, such as 3.1416.
+- A phi that's above π, below -π or above 2π by no more than 0.0001 comes back bit for bit, under every plan without `as_f32`. The breakdown puts its bits down to "out of range". One that's just below 0 is rounded as usual.
+- With `as_f32`, a value outside the codes' range, or a phi just past an edge, comes back as its nearest 32-bit float. The event is refused if that float is outside the coarse precision, or doesn't keep the plan. The breakdown puts its bits down to "out of range", and counts it as exact only if it was a 32-bit float already.
+- Anywhere else that these notes have a value stored exactly, and it isn't a 32-bit float, `as_f32` refuses the event.
 - With `as_f32`, a code reads as the nearest 32-bit float to its middle, and a value is stored exactly if that float would leave its coarse cell. The packer tries no other floats, so where a tolerance or a threshold is within a few 32-bit roundings, it may refuse an event that some choice would have kept.
 - A refusal for 32 bits names the first particle with such a value, unless the event also has an invalid particle, which is named instead. It leaves the output, the breakdown and the refinements as they were.
 - An event that's packed with `as_f32` says so in its header, which takes two more bits. Earlier versions refuse it as a later format.

@@ -122,8 +122,10 @@ fn main() {
 
 The reader needs no telling, and a run may mix events with the option and without it. Versions from before the option can't read those with it. It costs two bits an event. Where a tolerance is very tight, an event may also come out a few bytes longer or shorter.
 
+Some values have no code: a pt below 2^-32 or from 2^32 up, an eta beyond ±32, a phi beyond ±8π, or a phi that's up to 0.0001 past ±π or 2π, such as 3.1416. Without the option they come back bit for bit, and with it as their nearest 32-bit floats.
+
 **An event is refused if a value that isn't a 32-bit float would have to be stored exactly.** The failure is a `BadParticle` with the particle's `position` and the `problem` `:too_wide`, and reads "particle 1 needs more than 32 bits". The output, the breakdown and the refinements stay as they were, and `pack_all` fails for the whole batch, naming the event. A valid event whose values are all 32-bit floats is never refused. Any other can be, where:
-- A value has no code: a pt below 2^-32 or from 2^32 up, an eta beyond ±32, a phi beyond ±8π, or a phi that's up to 0.0001 past ±π or 2π, such as 3.1416.
+- A value has no code, and its nearest 32-bit float is outside the coarse precision or spoils a mass or a selection. An eta of 1e11 is 2,048 from its nearest.
 - A mass's tolerance is about as small as what rounding to 32 bits does to it. That starts at around a millionth of the mass, or sooner for particles that are nearly parallel.
 - A cut, or one of your functions, is too close to call in 32 bits.
 
@@ -158,7 +160,7 @@ What you read back from an accepted event's bytes:
 - Each request has the same pairs or the same candidates, with the same positions, and each mass is within its tolerance, or else unchanged.
 - Each selection gives the same answer, and so does each `:custom` function that it calls.
 - Whatever a cut applies to, even inside a decay, stays on its side of the cut by the package's margin, or else the values that the cut reads come back bit for bit. Something that safely fails one of its cuts isn't held to the others.
-- A phi that's above π, below -π or above 2π by no more than 0.0001, such as an F32's π, comes back bit for bit.
+- A phi that's above π, below -π or above 2π by no more than 0.0001, such as an F32's π, comes back bit for bit, or with `as_f32` as its nearest 32-bit float.
 - With `as_f32`, every value is exactly a 32-bit float. The packer checks this of each event, and refuses one that fails.
 - `is_faithful` accepts it. It rejects any event with a value that isn't finite, is outside the coarse precision, or with `as_f32` is wider than 32 bits.
 
@@ -172,7 +174,7 @@ The claims are in momenta.stet and core/packer.stet, and core/promises.stet, cor
 Where the proofs stop:
 - **The physics.** The proofs take masses, cuts and candidates as this package works them out, in `Pairs.find`, `Decay.find` and `Selection.accepts`. It's only tested that those use the right formulas and comparisons, match the right kinds and charges, and list just the candidates that NOTES.md describes.
 - **Your own formulas.** The margins are meant to keep the promises when you use your own 64-bit formulas, even for a pair that only yours find or a function that only yours reach. That's only tested, and so is the margins' size. The tests put thresholds on and beside the values of random events, and judge by separately written textbook formulas. A formula that loses digits, such as `acos(cos(Δφ))` at a tiny angle, can stray past the margins, and NOTES.md says where.
-- **Which events `as_f32` accepts.** If an event's values aren't all 32-bit floats, nothing proves that it's accepted. That's tested on ordinary events with phi from -π to π. With phi from 0 to 2π, about one such event in 3,000 is refused, at 20 particles each, for a phi just above π. REVIEWS.md has this and other needless refusals.
+- **Which events `as_f32` accepts.** If an event's values aren't all 32-bit floats, nothing proves that it's accepted. That's tested on ordinary events, with phi from -π to π or 0 to 2π, and on masses at and near their threshold.
 - **Your `:custom` functions.** One that panics or never ends takes the packer with it. It's also called on partly rounded copies of the event, so put whatever it relies on in an earlier part of its selection. It's only called where those parts allow, which is tested and not proved. Stet counts this package's proofs as covering just the functions that it has checked, so to cover yours, claim `plan.is_faithful` of a round trip in your own project.
 - **`pack_all`'s threads.** Packing each part and joining the parts end and don't panic, with the exceptions above. For the few lines that hand out the parts, that's only tested.
 - **Other versions.** The writer and the reader are proved to agree with each other. That stored events keep their meaning is tested, on the bytes in tests/stored.tests.

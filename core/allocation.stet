@@ -110,9 +110,15 @@ internal fn Allocation.start(edit self, event: [Particle]) {
   @grants.clear()
   for at, entry in @draft.entries {
     for field in Field.all {
-      if entry.is_exact(field) {
+      if not entry.is_coded(field) {
         bits = @draft.size(at, field) - @draft.coarse_size(field)
-        @grants.push(Grant { at, field, cause: out_of_range, bits, made_exact: true })
+        @grants.push(Grant {
+          at,
+          field,
+          cause: out_of_range,
+          bits,
+          made_exact: entry.is_exact(field),
+        })
       }
     }
   }
@@ -277,7 +283,9 @@ internal inline fn Allocation.refine_each(edit self, at: Int, bits: [Size; 3]) {
 
   claim never panics
   claim @follows(old self)
-  claim if every k in 0..3 { bits[k] == 0 or (old @draft).entries[at].extras[k] == exact } {
+  claim if every k in 0..3 {
+    bits[k] == 0 or (old @draft).entries[at].is_exact(Field.all[k])
+  } {
     identical(@draft, old @draft)
   } else {
     @draft.steps_left() < (old @draft).steps_left()

@@ -8,12 +8,14 @@ import ./layout {
 import ./particle { Field, Particle, is_f32, is_just_outside }
 import ./species { Species, common_species, species_of, uncommon }
 
-// Both arrays are indexed by Field. The code of an exact value means nothing.
+// The arrays are indexed by Field. If a value's extra is `exact`, it's stored as a float, and its
+// code means nothing. That float is the original, unless it's `narrowed` to the nearest F32.
 internal data Entry {
   original: Particle,
   decoded: Particle,
   codes: [Code; 3],
   extras: [Extra; 3],
+  narrowed: [Bool; 3],
   species: Species,
 }
 
@@ -24,13 +26,24 @@ const blank_entry = Entry {
   decoded: blank_particle,
   codes: [0; 3],
   extras: [0; 3],
+  narrowed: [false; 3],
   species: 0,
 }
 
-internal inline fn Entry.is_exact(self, field: Field) -> Bool { @extras[Int(field)] == exact }
+internal inline fn Entry.is_coded(self, field: Field) -> Bool { @extras[Int(field)] != exact }
 
-// Whether the entry's species and codes are its original's, and each decoded value is exact or in
-// its coarse cell and within the coarse precision. A phi that's just outside its range has no code.
+internal inline fn Entry.is_exact(self, field: Field) -> Bool {
+  not @is_coded(field) and not @narrowed[Int(field)]
+}
+
+// The most bits that it can take to make a value exact.
+internal inline fn Entry.bits_to_exact(self, field: Field) -> Extra {
+  if @narrowed[Int(field)] { 1 } else { exact - @extras[Int(field)] }
+}
+
+// Whether the entry's species and codes are its original's, and each decoded value is within the
+// coarse precision. It's also exact, in its coarse cell, or else the nearest F32 to one that has no
+// code.
 internal spec fn Entry.is_sound(self, coarse_bits: CoarseBits) -> Bool {
   opaque
 
@@ -45,7 +58,6 @@ internal spec fn Entry.is_sound(self, coarse_bits: CoarseBits) -> Bool {
     and @has_sound_value(:pt, coarse_bits)
     and @has_sound_value(:eta, coarse_bits)
     and @has_sound_value(:phi, coarse_bits)
-    and (@is_exact(:phi) or not is_just_outside(@original.phi))
 }
 
 internal spec fn Entry.fits(self, frames: [Frame; 3]) -> Bool {
@@ -58,25 +70,38 @@ internal spec fn Entry.has_own_species(self) -> Bool {
 
 internal spec fn Entry.has_sound_value(self, field: Field, coarse_bits: CoarseBits) -> Bool {
   k = Int(field)
-  if @extras[k] == exact {
-    identical(@decoded.get(field), @original.get(field))
+  (before, after) = (@original.get(field), @decoded.get(field))
+  if @narrowed[k] {
+    @extras[k] == exact
+      and not has_code(field, before)
+      and not is_f32(before)
+      and identical(after, F64(F32(before)))
+      and is_precise(field, coarse_bits, before, after)
+  } else if @extras[k] == exact {
+    identical(after, before)
   } else {
-    codes.rounds_to(field, @original.get(field), @codes[k], coarse_bits, @decoded.get(field))
-      and is_precise(field, coarse_bits, @original.get(field), @decoded.get(field))
+    has_code(field, before)
+      and codes.rounds_to(field, before, @codes[k], coarse_bits, after)
+      and is_precise(field, coarse_bits, before, after)
   }
+}
+
+// A phi that's just outside its range has no code.
+internal spec fn has_code(field: Field, value: F64) -> Bool {
+  codes.encode(field, value) is not none and not (field == :phi and is_just_outside(value))
 }
 
 // The value that the format holds for a field.
 internal spec fn Entry.stored(self, field: Field, coarse_bits: CoarseBits) -> F64 {
   k = Int(field)
-  if @extras[k] == exact { return @original.get(field) }
+  if @extras[k] == exact { return @decoded.get(field) }
   codes.decode(field, @codes[k], coarse_bits + @extras[k])
 }
 
 internal spec fn Entry.stored_particle(self, coarse_bits: CoarseBits) -> Particle {
   opaque
 
-  claim if @original.is_valid() { result.is_valid() }
+  claim if @decoded.is_valid() { result.is_valid() }
 
   Particle {
     ..@original,
@@ -86,7 +111,7 @@ internal spec fn Entry.stored_particle(self, coarse_bits: CoarseBits) -> Particl
   }
 }
 
-// Whether each value that isn't exact is decoded as a reader would.
+// Whether each code is decoded as a reader would, and nothing is narrowed without `as_f32`.
 internal spec fn Entry.reads_back(self, coarse_bits: CoarseBits, as_f32: Bool) -> Bool {
   opaque
   @value_reads_back(:pt, coarse_bits, as_f32)
@@ -95,9 +120,11 @@ internal spec fn Entry.reads_back(self, coarse_bits: CoarseBits, as_f32: Bool) -
 }
 
 spec fn Entry.value_reads_back(self, field: Field, coarse_bits: CoarseBits, as_f32: Bool) -> Bool {
-  @is_exact(field)
-    or identical(@decoded.get(field), codes.read_as(as_f32, @stored(field, coarse_bits)))
+  if not @is_coded(field) { return as_f32 or @is_exact(field) }
+  identical(@decoded.get(field), codes.read_as(as_f32, @stored(field, coarse_bits)))
 }
+
+internal spec fn Entry.is_narrowed(self) -> Bool { @narrowed[0] or @narrowed[1] or @narrowed[2] }
 
 // Whether each of the chosen fields is exact.
 internal spec fn Entry.has_exact(self, pt: Bool, eta: Bool, phi: Bool) -> Bool {
@@ -108,7 +135,7 @@ internal spec fn Entry.has_exact(self, pt: Bool, eta: Bool, phi: Bool) -> Bool {
 internal spec fn Entry.steps_left(self) -> Int {
   claim 0 <= result <= 3 * exact
 
-  3 * exact - @extras[0] - @extras[1] - @extras[2]
+  Int(@bits_to_exact(:pt)) + @bits_to_exact(:eta) + @bits_to_exact(:phi)
 }
 
 internal type Draft {
@@ -143,7 +170,8 @@ internal fn Draft.new(coarse_bits: CoarseBits, as_f32: Bool = false) -> Draft {
   Draft { coarse_bits, as_f32 }
 }
 
-// Replaces the draft with a coarse one of this event. A value that's out of range starts out exact.
+// Replaces the draft with a coarse one of this event. A value that has no code starts out exact, or
+// with `as_f32` as its nearest F32 if that's precise enough.
 internal simd fn Draft.start(edit self, event: [Particle]) {
   proved require every particle in event { particle.is_valid() }
 
@@ -203,19 +231,28 @@ inline fn Entry.start(
   @original = particle
   @decoded = particle
   @extras = [0; 3]
+  @narrowed = [false; 3]
   @species = species_of(particle.kind, particle.charge)
   for k, field in Field.all {
-    is_past_edge = field == :phi and codes.is_past_edge(particle.phi)
-    if not is_past_edge
-        and codes.encode(field, particle.get(field)) is some(code)
+    value = particle.get(field)
+    is_past_edge = field == :phi and codes.is_past_edge(value)
+    encoded = if is_past_edge { none } else { codes.encode(field, value) }
+    if encoded is some(code)
         and codes.round_inside(field, code, coarse_bits, coarse_bits, as_f32) is some(rounded)
-        and is_precise(field, coarse_bits, particle.get(field), rounded) {
+        and is_precise(field, coarse_bits, value, rounded) {
       @codes[k] = code
       @decoded.set(field, rounded)
       lowest[k] = min(lowest[k], code >> fraction_bits)
       highest[k] = max(highest[k], code >> fraction_bits)
     } else {
       @extras[k] = exact
+      if as_f32
+          and encoded is none
+          and not fits_f32(value)
+          and is_precise(field, coarse_bits, value, F32(value)) {
+        @narrowed[k] = true
+        @decoded.set(field, F32(value))
+      }
     }
   }
 }
@@ -242,9 +279,9 @@ internal fn Draft.find_wider_than_f32(self) -> Int? {
   @entries.find_where(entry => not Field.all.all(field => fits_f32(entry.decoded.get(field))))
 }
 
-// The level of a value that isn't exact.
+// The level of a value that's stored as a code.
 internal inline fn Draft.level(self, at: Int, field: Field) -> Level {
-  require 0 <= at < @entries.size, not @entries[at].is_exact(field)
+  require 0 <= at < @entries.size, @entries[at].is_coded(field)
 
   @coarse_bits + @entries[at].extras[Int(field)]
 }
@@ -258,13 +295,13 @@ internal inline fn Draft.size(self, at: Int, field: Field) -> Int {
   require 0 <= at < @entries.size
 
   entry = @entries[at]
-  if entry.is_exact(field) { return exact_size(entry.original.get(field)) }
+  if not entry.is_coded(field) { return exact_size(entry.decoded.get(field)) }
   @coarse_size(field) + entry.extras[Int(field)]
 }
 
 // Adds bits to a value. It becomes exact if no code is that fine, if that's no longer than the
-// code, or if the code's F32 would leave the coarse cell. So adding `exact` bits always makes it
-// exact.
+// code, if the code's F32 would leave the coarse cell, or if it was narrowed. So adding `exact`
+// bits always makes it exact.
 internal inline fn Draft.refine(edit self, at: Int, field: Field, bits: Size) {
   spec before = (old self).entries[at]
 
@@ -274,7 +311,9 @@ internal inline fn Draft.refine(edit self, at: Int, field: Field, bits: Size) {
   claim identical(@entries, (old @entries).with_item_at(at, @entries[at]))
   claim if bits > 0 and not before.is_exact(field) { @steps_left() < (old self).steps_left() }
   claim every k in 0..3 {
-    k == Int(field) or @entries[at].extras[k] == before.extras[k]
+    k == Int(field)
+      or (@entries[at].extras[k] == before.extras[k]
+        and @entries[at].narrowed[k] == before.narrowed[k])
   }
 
   claim identical(@entries[at].original, before.original)
@@ -300,6 +339,7 @@ internal inline fn Draft.refine(edit self, at: Int, field: Field, bits: Size) {
     entry.decoded.set(field, rounded)
   } else {
     entry.extras[k] = exact
+    entry.narrowed[k] = false
     entry.decoded.set(field, original)
   }
 }
@@ -327,7 +367,7 @@ proof fn rounding_gives_f32(rounded: F32) {
 }
 
 internal proof fn entry_stays_in_cell(entry: Entry, field: Field, coarse_bits: CoarseBits) {
-  claim if entry.is_sound(coarse_bits) {
+  claim if entry.is_sound(coarse_bits) and not entry.is_narrowed() {
     entry.original.get(field).is_finite()
       and codes.may_round_to(
         field,

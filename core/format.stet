@@ -177,7 +177,7 @@ internal spec fn has_value(
   frame: Frame,
 ) -> Bool {
   opaque
-  if entry.is_exact(field) { return has_exact(bytes, at, entry.original.get(field)) }
+  if not entry.is_coded(field) { return has_exact(bytes, at, entry.decoded.get(field)) }
   level = coarse_bits + entry.extras[Int(field)]
   has_field(bytes, at, cell(entry.codes[Int(field)], frame, level), frame.width + level)
 }
@@ -192,7 +192,7 @@ internal spec fn value_size(
 
   claim 0 <= result <= 65
 
-  if entry.is_exact(field) { return exact_size(entry.original.get(field)) }
+  if not entry.is_coded(field) { return exact_size(entry.decoded.get(field)) }
   frame.width + coarse_bits + entry.extras[Int(field)]
 }
 

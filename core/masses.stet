@@ -146,16 +146,19 @@ inline fn Input.of(allocation: Allocation, at: Int, field: Field, slope: F64, be
 
   claim never panics
   claim result.added == 0
-    and result.bits_to_exact == exact - allocation.draft.entries[at].extras[Int(field)]
+    and result.bits_to_exact == allocation.draft.entries[at].bits_to_exact(field)
 
   entry = allocation.draft.entries[at]
-  if entry.is_exact(field) { return exact_input }
+  bits_to_exact = entry.bits_to_exact(field)
+
+  // A bit for a narrowed value gets the event refused. With no slope, it's the last to be chosen.
+  if not entry.is_coded(field) { return Input { ..exact_input, bits_to_exact } }
   Input {
     slope,
     bend,
     error: entry.decoded.get(field) - entry.original.get(field),
     half_cell: codes.half_cell(field, entry.codes[Int(field)], allocation.draft.level(at, field)),
-    bits_to_exact: exact - entry.extras[Int(field)],
+    bits_to_exact,
   }
 }
 
@@ -283,7 +286,8 @@ fn refine_decay(
   inputs.reserve(3 * members.size)
   for _done, member in members {
     invariant inputs.size == 3 * _done and every i, input in inputs {
-      input.added == 0 and input.bits_to_exact == exact - entries[members[i / 3].at].extras[i % 3]
+      input.added == 0
+        and input.bits_to_exact == entries[members[i / 3].at].bits_to_exact(Field.all[i % 3])
     }
 
     own = allocation.original_track(member.at)
@@ -313,7 +317,7 @@ fn refine_decay(
   for k, member in members {
     invariant allocation.draft.steps_left() < (old allocation).draft.steps_left()
       or (identical(allocation.draft, (old allocation).draft) and every i in 0..3 * k {
-        inputs[i].added == 0 or entries[members[i / 3].at].extras[i % 3] == exact
+        inputs[i].added == 0 or entries[members[i / 3].at].is_exact(Field.all[i % 3])
       })
 
     allocation.refine_each(member.at, [
@@ -362,7 +366,7 @@ inline fn inputs_of(
   claim never panics
   claim every k in 0..3 {
     result[k].added == 0
-      and result[k].bits_to_exact == exact - allocation.draft.entries[at].extras[k]
+      and result[k].bits_to_exact == allocation.draft.entries[at].bits_to_exact(Field.all[k])
   }
 
   pt = allocation.draft.entries[at].original.pt

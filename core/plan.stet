@@ -49,7 +49,7 @@ pub type Plan {
 
 // A value that nothing depends on is kept to within 2^-(coarse_bits + 1), as a fraction of pt, in
 // eta, or in radians of phi. With `as_f32`, every value comes back as exactly an F32, and an event
-// is refused if a value that isn't one has to be stored exactly.
+// is refused if the plan needs more than that of a value.
 pub fn Plan.new(
   take masses: List<MassRequest> = [],
   take selections: List<Selection> = [],

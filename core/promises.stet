@@ -4,6 +4,7 @@
 part proofs/promises
 
 import ./candidates { has_charge, particles_of, ways_of }
+import ./codes
 import ./combinations { Member }
 import ./decays { Decay, DecayCut, Part }
 import ./draft { Draft }
@@ -28,7 +29,7 @@ pub spec fn keeps_promises(plan: Plan, before: [Particle], after: [Particle]) ->
       each.condition.is_met_by(before) == each.condition.is_met_by(after)
     })
     and protects_plan(plan, before, after)
-    and keeps_edges(before, after)
+    and keeps_edges(plan.as_f32, before, after)
     and fits_columns(plan, after)
     and keeps_precision(plan.coarse_bits, before, after)
 }
@@ -63,10 +64,12 @@ internal spec fn keeps_identities(before: [Particle], after: [Particle]) -> Bool
   }
 }
 
-// A phi that's just outside its range comes back bit for bit.
-internal spec fn keeps_edges(before: [Particle], after: [Particle]) -> Bool {
+// A phi that's just outside its range comes back bit for bit, or as its nearest F32.
+internal spec fn keeps_edges(as_f32: Bool, before: [Particle], after: [Particle]) -> Bool {
   before.size == after.size and every i, particle in before {
-    if is_just_outside(particle.phi) { identical(after[i].phi, particle.phi) }
+    if is_just_outside(particle.phi) {
+      identical(after[i].phi, codes.read_as(as_f32, particle.phi))
+    }
   }
 }
 

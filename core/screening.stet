@@ -1,6 +1,6 @@
 // A quick first look at which particles are in each group, and which could cross one of its cuts.
 //
-// A value never leaves its coarse cell. So a particle that shares no cell with a threshold is safe
+// A code never leaves its coarse cell. So a particle that shares no cell with a threshold is safe
 // at any precision, and needn't be looked at again.
 
 import ./bit_sets { difference, take_lowest_bit, union, with_bit_if }
@@ -47,8 +47,12 @@ internal spec fn Screen.is_for(self, group: Group, coarse_bits: CoarseBits) -> B
     if group.allows(kind, charge) { @species.has(Species(species)) }
   })
     and every entry: Entry {
-      if entry.is_sound(coarse_bits) { @is_right_about(entry, group.cuts) }
+      if stays_in_cells(entry, coarse_bits) { @is_right_about(entry, group.cuts) }
     }
+}
+
+spec fn stays_in_cells(entry: Entry, coarse_bits: CoarseBits) -> Bool {
+  entry.is_sound(coarse_bits) and not entry.is_narrowed()
 }
 
 spec fn Screen.is_right_about(self, entry: Entry, cuts: [Cut]) -> Bool {
@@ -68,7 +72,7 @@ internal fn Screen.new(group: Group, coarse_bits: CoarseBits) -> Screen {
   var screen = Screen { species: allowed_species(group) }
   for _done, cut in group.cuts {
     invariant every entry: Entry {
-      if entry.is_sound(coarse_bits) { screen.is_right_about(entry, group.cuts[.._done]) }
+      if stays_in_cells(entry, coarse_bits) { screen.is_right_about(entry, group.cuts[.._done]) }
     }
 
     screen.add_cut(cut, coarse_bits)
@@ -92,13 +96,13 @@ fn allowed_species(group: Group) -> List<Species> {
 
 fn Screen.add_cut(edit self, cut: Cut, coarse_bits: CoarseBits) {
   claim every entry: Entry {
-    if entry.is_sound(coarse_bits) and @inner.has(entry.original) {
+    if stays_in_cells(entry, coarse_bits) and @inner.has(entry.original) {
       (old @inner).has(entry.original) and always_gives(true, cut, entry)
     }
   }
 
   claim every entry: Entry {
-    if entry.is_sound(coarse_bits) and not @outer.has(entry.original) {
+    if stays_in_cells(entry, coarse_bits) and not @outer.has(entry.original) {
       not (old @outer).has(entry.original) or always_gives(false, cut, entry)
     }
   }
@@ -135,7 +139,7 @@ fn doubtful_range(k: Int, threshold: F64, coarse_bits: CoarseBits) -> (F64, F64)
 
   claim not result.0.is_nan() and not result.1.is_nan()
   claim every entry: Entry {
-    if entry.is_sound(coarse_bits) {
+    if stays_in_cells(entry, coarse_bits) {
       (before, after) = (coordinates(entry.original)[k], coordinates(entry.decoded)[k])
       (if before <= result.0 { before < threshold and after < threshold })
         and if before >= result.1 { before > threshold and after > threshold }
@@ -158,13 +162,23 @@ fn doubtful_range(k: Int, threshold: F64, coarse_bits: CoarseBits) -> (F64, F64)
 
 internal const block_size = 64
 
+// A value without a code has no cell, so its particle gets the closer look, as an uncommon one
+// does.
+inline fn screened_species(entry: Entry) -> Species {
+  if entry.is_coded(:pt) & entry.is_coded(:eta) & entry.is_coded(:phi) {
+    entry.species
+  } else {
+    uncommon
+  }
+}
+
 // For each species, a bit for each particle of a block that has it.
 internal type SpeciesMasks = [u64; uncommon + 1]
 
 internal spec fn are_masks_of(masks: SpeciesMasks, block: [Entry]) -> Bool {
   every species in 0..=uncommon {
     every i in 0..block_size {
-      has_bit(masks[species], i) == (i < block.size and block[i].species == species)
+      has_bit(masks[species], i) == (i < block.size and screened_species(block[i]) == species)
     }
   }
 }
@@ -175,7 +189,7 @@ internal inline fn species_masks(block: [Entry]) -> SpeciesMasks {
   claim are_masks_of(result, block)
 
   var masks = [u64(0); uncommon + 1]
-  for i, entry in block { masks[entry.species] |= u64(1) << i }
+  for i, entry in block { masks[screened_species(entry)] |= u64(1) << i }
 
   masks
 }
@@ -232,7 +246,7 @@ inline fn Screen.allowed(self, _block: [Entry], masks: SpeciesMasks) -> u64 {
   proved require are_masks_of(masks, _block)
 
   claim every i in 0..block_size {
-    has_bit(result, i) == (i < _block.size and @species.has(_block[i].species))
+    has_bit(result, i) == (i < _block.size and @species.has(screened_species(_block[i])))
   }
 
   var allowed = u64(0)
@@ -243,13 +257,13 @@ inline fn Screen.allowed(self, _block: [Entry], masks: SpeciesMasks) -> u64 {
 
 internal spec fn Screen.is_safe(self, entry: Entry) -> Bool {
   opaque
-  @species.has(entry.species) and @inner.has(entry.original)
+  @species.has(screened_species(entry)) and @inner.has(entry.original)
 }
 
 internal spec fn Screen.is_doubtful(self, entry: Entry) -> Bool {
   opaque
-  entry.species == uncommon
-    or (@species.has(entry.species)
+  screened_species(entry) == uncommon
+    or (@species.has(screened_species(entry))
       and @outer.has(entry.original)
       and not @inner.has(entry.original))
 }

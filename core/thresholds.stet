@@ -412,7 +412,9 @@ fn refine_for_cut(
       if not inputs(field) or entry.is_exact(field) { continue }
       var trial = copy entry.original
       trial.set(field, entry.decoded.get(field))
-      effect = shift(at, trial).abs()
+
+      // A bit for a narrowed value gets the event refused, so it's the last to be chosen.
+      effect = if entry.is_coded(field) { shift(at, trial).abs() } else { -1.0 }
       if chosen is none or effect > largest { (chosen, largest) = ((at, field), effect) }
     }
   }

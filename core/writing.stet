@@ -260,7 +260,7 @@ inline fn put_value(
   spec end = start + format.value_size(entry, field, coarse_bits, frame)
 
   proved require writer.is_writing(buffer), end <= 8 * (buffer.size - spare_bytes)
-  proved require entry.is_exact(field) or frame.covers(entry.codes[Int(field)])
+  proved require not entry.is_coded(field) or frame.covers(entry.codes[Int(field)])
 
   claim never panics
   claim writer.is_writing(buffer) and writer.position() == end
@@ -271,8 +271,8 @@ inline fn put_value(
     }
   }
 
-  if entry.is_exact(field) {
-    put_exact(edit writer, edit buffer, entry.original.get(field))
+  if not entry.is_coded(field) {
+    put_exact(edit writer, edit buffer, entry.decoded.get(field))
   } else {
     cell = cell_of(entry.codes[Int(field)], frame, coarse_bits + entry.extras[Int(field)])
     writer.put(edit buffer, cell.value, cell.width)

@@ -135,10 +135,10 @@ test "a batch names the event and the particle that need more than 32 bits" {
 
 test "a value that has to come back exactly is refused, unless it's an F32" {
   (plan, particle) = each(
-    (Plan(as_f32: true), muon(1, 1e-12, 0.5, 1.0)),
-    (Plan(as_f32: true), muon(1, 20.0, 40.1, 1.0)),
-    (Plan(as_f32: true), muon(1, 20.0, 0.5, 30.1)),
-    (Plan(as_f32: true), muon(1, 20.0, 0.5, 3.1416)),
+    (Plan(as_f32: true), muon(1, 1e-50, 0.5, 1.0)),
+    (Plan(coarse_bits: 15, as_f32: true), muon(1, 20.0, 999.9, 1.0)),
+    (Plan(as_f32: true), muon(1, 20.0, 0.5, 10_000_000.3)),
+    (dimuon_plan(0.0), muon(1, 20.0, 0.5, 3.1416)),
     (dimuon_plan(0.0), muon(1, 20.1, 0.5, 1.0)),
     (dimuon_plan(1e-12), muon(1, 20.1, 0.5, 1.0)),
     (

@@ -4,7 +4,7 @@ part of promises
 
 internal proof fn protection_is_enough(plan: Plan, before: [Particle], after: [Particle]) {
   require keeps_identities(before, after), protects_plan(plan, before, after)
-  require keeps_edges(before, after), fits_columns(plan, after)
+  require keeps_edges(plan.as_f32, before, after), fits_columns(plan, after)
   require keeps_precision(plan.coarse_bits, before, after)
 
   claim keeps_promises(plan, before, after)

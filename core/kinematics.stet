@@ -5,7 +5,7 @@ import ./particle { Field, Particle }
 
 // About 450 times the precision of an F64. The usual formulas for a quantity agree far better than
 // this, relative to the largest number that they handle.
-const formula_error = 1e-13
+internal const formula_error = 1e-13
 
 // A calculated value. Another formula for it gives an answer within `noise` of `value`.
 internal data Measurement { value: F64, noise: F64 }

@@ -42,10 +42,16 @@ internal spec fn has_exact_inputs(cut: Cut, before: Particle, after: Particle) -
     and (not cut.quantity.depends_on(:phi) or identical(before.phi, after.phi))
 }
 
+// Rounding brings no value within the cut's margin, unless the original was there already.
+internal spec fn keeps_margin(cut: Cut, before: Particle, after: Particle) -> Bool {
+  opaque
+  if cut.distance(after) < cut.margin() { cut.distance(before) < cut.margin() }
+}
+
 internal spec fn keeps_cut(cut: Cut, before: Particle, after: Particle) -> Bool {
-  (clearly_gives(true, cut, before) and clearly_gives(true, cut, after))
+  keeps_side = (clearly_gives(true, cut, before) and clearly_gives(true, cut, after))
     or (clearly_gives(false, cut, before) and clearly_gives(false, cut, after))
-    or has_exact_inputs(cut, before, after)
+  (keeps_side and keeps_margin(cut, before, after)) or has_exact_inputs(cut, before, after)
 }
 
 // Once a particle is safely out by one cut, the others don't matter.

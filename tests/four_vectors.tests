@@ -1,9 +1,17 @@
 // Cuts that are judged by an analysis which keeps px, py and pz.
 
-import momenta { Condition, Cut, Group, PairCut, Pairs, Particle, Plan, Selection }
+import math { pi }
+import momenta {
+  Comparison, Condition, Cut, Group, MassRequest, PairCut, Pairs, Particle, Plan, Quantity,
+  Selection, Tolerance,
+}
+import random { Rng }
 import ./decay_cases { photon }
+import ./f32_values { narrowed }
 import ./helpers { muon, muons, round_trip }
 import ./plain
+import ./random_decays { random_decay, random_size }
+import ./random_plans { accepts, pick, random_condition, random_count, random_event }
 
 // Returns the event as the analysis works it out again from its four-vectors.
 fn analyzed(event: [Particle]) -> List<Particle> {
@@ -14,8 +22,15 @@ fn analyzed(event: [Particle]) -> List<Particle> {
   })
 }
 
+// A function is given the stored values, as it is when the event is packed.
 fn analysis_accepts(condition: Condition, event: [Particle]) -> Bool {
-  plain.accepts(condition, analyzed(event), 1.0)
+  match condition {
+    :custom(function) => function(event)
+    :all_of(parts) => parts.all(part => analysis_accepts(part, event))
+    :any_of(parts) => parts.any(part => analysis_accepts(part, event))
+    :none_of(parts) => not parts.any(part => analysis_accepts(part, event))
+    else => plain.accepts(condition, analyzed(event), 1.0)
+  }
 }
 
 fn plan_for(condition: Condition, as_f32: Bool, coarse_bits: momenta.CoarseBits = 4) -> Plan {
@@ -57,4 +72,138 @@ test "an original that's on its threshold keeps the analysis's answer" {
 test "one that F32s can't hold is still accepted, and keeps the answer of its stored values" {
   plan = plan_for(one_muon(Cut(:pt, :at_least, 25.0)), true)
   expect round_trip(plan, [muon(-1, 25.0, 0.31, 1.2)])[0].pt >= 25.0
+}
+
+// Some values are round numbers, as thresholds and the codes' middles are. Some pts are 0, or have
+// a square that underflows or overflows.
+fn drawn_event(edit rng: Rng) -> List<Particle> {
+  var event = copy random_event(edit rng).first_items(4)
+  for edit particle in event {
+    if rng.chance(0.3) { particle.pt = F64(1 + rng.below(64)) }
+    if rng.chance(0.1) {
+      particle.pt = pick(edit rng, [0.0, 0.0, 0.0, 2e-162, 1.3407807929942597e154])
+    }
+
+    if rng.chance(0.3) { particle.eta = F64(rng.below(33) - 16) / 8.0 }
+    if rng.chance(0.2) or particle.phi.abs() > pi {
+      particle.phi = pi * F64(rng.below(17) - 8) / 8.0
+    }
+  }
+
+  event
+}
+
+// The thresholds are on or beside the event's own values, or those of a coarse copy of it.
+fn drawn_count(edit rng: Rng, event: [Particle], coarse: [Particle]) -> Condition {
+  near = pick(edit rng, [copy event, copy coarse])
+  if rng.chance(0.8) { return random_count(edit rng, near) }
+  :candidates(1, random_decay(edit rng, near, random_size(edit rng, near)))
+}
+
+test "by four-vectors, every kind of selection and each function that it reaches keep their answers" {
+  set_time_limit(120s)
+  var rng = random.new(each(0..4)), close_calls = 0
+  for _ in 0..5000 {
+    (as_f32, coarse_bits) = (rng.chance(0.3), pick(edit rng, [0, 2, 4, 4, 15]))
+    var event = drawn_event(edit rng)
+    if as_f32 { event = event.map(narrowed) }
+    if not event.all(each => each.is_valid() and each.phi.abs() <= pi) { continue }
+    coarse = round_trip(Plan(coarse_bits: coarse_bits, as_f32: as_f32), event)
+    var steps = List<Condition>()
+    (strict, lenient) = random_condition(
+      edit rng,
+      event,
+      rng.below(3),
+      [],
+      edit steps,
+      (source, _) => drawn_count(edit source, event, coarse),
+    )
+    if not is_plan(strict) { continue }
+    decoded = round_trip(plan_for(strict, as_f32, coarse_bits), event)
+    for condition in steps + [lenient] {
+      answer = analysis_accepts(condition, event)
+      expect analysis_accepts(condition, decoded) == answer
+      close_calls += Int(answer != accepts(condition, event))
+    }
+  }
+
+  expect close_calls > 20
+}
+
+// A mass that overflows makes a threshold that isn't a number.
+fn is_plan(condition: Condition) -> Bool {
+  _ = plan_for(condition, false) catch _ { return false }
+  true
+}
+
+test "F64s that are near a threshold, but not on it, keep the analysis's answer as F32s" {
+  var rng = random.new(each(0..4))
+  for _ in 0..5000 {
+    coarse_bits = rng.below(6)
+    var particle = muon(1, 1.0 + 99.0 * rng.float(), 2.0 * rng.normal(), 6.0 * rng.float() - 3.0)
+    middle = round_trip(Plan(coarse_bits: coarse_bits, as_f32: true), [particle])[0]
+    quantity = pick(edit rng, [Quantity.pt, :eta, :abs_eta, :phi])
+    factor = 1.0 + pick(edit rng, [1.0, -1.0]) * 0.5.powi(8 + rng.below(40))
+    match quantity {
+      :pt => particle.pt = factor * middle.pt
+      :phi => particle.phi = factor * middle.phi
+      else => particle.eta = factor * middle.eta
+    }
+
+    condition = one_muon(
+      Cut(quantity, pick(edit rng, Comparison.all), plain.particle_value(quantity, middle))
+    )
+    decoded = round_trip(plan_for(condition, true, coarse_bits), [particle])
+    expect analysis_accepts(condition, decoded) == analysis_accepts(condition, [particle])
+  }
+}
+
+fn is_busy(event: [Particle]) -> Bool { event.sum(particle => particle.pt) > 55.2 }
+
+// Without the option, each of these would have values stored exactly that aren't F32s.
+test "no event is refused for a tie that only four-vectors see" {
+  event = [muon(-1, 25.0, 0.31, each(1.2, 1.25)), muon(1, 30.1, -0.7, 0.75), muon(1, 0.0, 0.3, 0.3)]
+  (hard, soft) = (muons([Cut(:pt, :above, 25.0)]), muons([Cut(:pt, :at_most, 25.0)]))
+  any_two = Pairs { first: muons(), second: muons() }
+  condition = each(
+    Condition.all_of([:particles(2, hard), :custom(is_busy)]),
+    Condition.any_of([:particles(2, soft), :custom(is_busy)]),
+    Condition.any_of([:pairs(1, Pairs { ..any_two, first: hard, second: hard }), :custom(is_busy)]),
+    Condition.all_of([
+      :candidates(1, momenta.Decay { parts: [:group(hard), :group(hard)] }),
+      :custom(is_busy),
+    ]),
+    Condition.pairs(1, Pairs { ..any_two, cuts: [PairCut(:delta_phi, :below, 0.5)] }),
+    one_muon(Cut(:phi, :above, 1.0)),
+  )
+  exact = MassRequest {
+    name: "exact",
+    pairs: Pairs { first: hard, second: hard },
+    tolerance: Tolerance {},
+  }
+
+  plan = Plan([exact], [Selection { name: "selection", condition }], as_f32: true)
+  expect accepts(condition, round_trip(plan, event)) == accepts(condition, event)
+}
+
+test "a tie that F32s can hold keeps the analysis's answer, whatever the other values are" {
+  phi = F64(each(0..100)) / 32.0
+  event = [muon(-1, 25.0, 0.31, phi), muon(1, 20.0, 0.3, 0.3)]
+  tied = one_muon(Cut(:pt, each(Comparison.above, :at_least), 25.0))
+  unheld = Condition.all_of([:particles(1, muons([Cut(:pt, :below, 20.0)])), :custom(is_busy)])
+  selections = [tied, each(tied, unheld)].map(condition => Selection { name: "part", condition })
+  decoded = round_trip(Plan(selections: selections, as_f32: true), event)
+  expect analysis_accepts(tied, decoded) == analysis_accepts(tied, event)
+}
+
+test "a particle along the beam costs nothing more if a cut keeps it out of the group" {
+  event = [muon(-1, 0.0, 999.9, 0.3), muon(1, 30.1, -0.7, 0.75)]
+  group = muons([each(Cut(:pt, :above, 0.0), Cut(:abs_eta, :below, 2.4))])
+  request = MassRequest {
+    name: "dimuon",
+    pairs: Pairs { first: group, second: group },
+    tolerance: Tolerance {},
+  }
+
+  expect momenta.pack(Plan([request]), event) == momenta.pack(Plan(), event)
 }

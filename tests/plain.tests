@@ -14,9 +14,12 @@ pub fn particle_value(quantity: Quantity, particle: Particle) -> F64 {
     :eta => particle.eta
     :abs_eta => particle.eta.abs()
     :phi => particle.phi
-    :momentum => particle.pt.hypot(particle.pt * particle.eta.sinh())
+    :momentum => particle.pt.hypot(particle.pt * eta_of_momentum(particle).sinh())
   }
 }
+
+// A particle that has no pt has no momentum, even if its eta was worked out as NaN.
+fn eta_of_momentum(particle: Particle) -> F64 { if particle.pt == 0.0 { 0.0 } else { particle.eta } }
 
 pub fn pair_value(
   quantity: PairQuantity,
@@ -28,8 +31,9 @@ pub fn pair_value(
   delta_phi = ((a.phi - b.phi + pi).floor_mod(tau) - pi).abs()
   match quantity {
     :mass => {
-      energies = (a.pt * a.eta.cosh()).hypot(mass_a) * (b.pt * b.eta.cosh()).hypot(mass_b)
-      dot = a.pt * b.pt * (delta_phi.cos() + a.eta.sinh() * b.eta.sinh())
+      (eta_a, eta_b) = (eta_of_momentum(a), eta_of_momentum(b))
+      energies = (a.pt * eta_a.cosh()).hypot(mass_a) * (b.pt * eta_b.cosh()).hypot(mass_b)
+      dot = a.pt * b.pt * (delta_phi.cos() + eta_a.sinh() * eta_b.sinh())
       max(mass_a * mass_a + mass_b * mass_b + 2.0 * (energies - dot), 0.0).sqrt()
     }
     :pt => (a.pt + b.pt * delta_phi.cos()).hypot(b.pt * delta_phi.sin())

@@ -3,7 +3,7 @@ Packs collision events into few bytes, without disturbing the physics that you n
 
 - Particle counts, order, kinds and charges come back exactly.
 - Each requested mass, of a pair or of a decay of up to six particles, stays within its tolerance.
-- Each selection accepts exactly the events that it did before. A value that's too close to a threshold to round safely is stored exactly. So is a whole event, if a cut that's too close to call decides whether one of your functions is reached.
+- Each selection accepts exactly the events that it did before, also if you work out its cuts from px, py and pz, with [one exception](#32-bit-values) for 32-bit values. A value that's too close to a threshold to round safely is stored exactly. So is a whole event, if a cut that's too close to call decides whether one of your functions is reached.
 - Each packed event can be read alone, without the plan that packed it.
 
 ## Using it
@@ -60,6 +60,8 @@ A particle has a `kind` (normally its PDG number), a `charge`, a transverse mome
 | `packer.refinements()` | Which values of the last event needed bits, and why |
 | `plan.is_faithful(event, decoded)` | Checks the first three promises, that every value is finite and within the coarse precision, and with `as_f32` that it's a 32-bit float, as you might before deleting the originals |
 
+An analysis may keep px, py and pz as 64-bit floats, and take pt as sqrt(px² + py²), eta as asinh(pz / pt) and phi as atan2(py, px). For phis from -π to π, every cut keeps its answer by those formulas. So a value is never rounded onto a threshold, and one that's on a threshold already is stored exactly, along with its particle's pt and phi.
+
 Only what the plan names is protected. Errors in two particles may cancel, so an accurate mass doesn't mean that either pt is accurate, and two close pts may come back in the other order of size. Do your own calculations in 64-bit floats, since the margins are too narrow for 32. core/layout.stet describes the format.
 
 There's no checksum, so damaged bytes can read as other particles unless whatever stores them checks. Refusing damaged bytes takes under 100 MB beyond the run itself, however long that is. But **damage that spells a whole valid event is read as one.** A particle takes 32 bytes of memory and as little as 5 bits of a run, so that could take 52 times the bytes that you pass, or about 52 GB for a run of 1 GB. To limit it, pass `unpack_first` no more bytes than your largest event could have.
@@ -108,7 +110,7 @@ The tolerance is for the whole mass, so the J/ψ's own mass would need its own r
 | Any six, in a window on the whole | 40 | 3.8 million | 0.19 s | 1.1 s |
 
 ## 32-bit values
-If your files keep pt, eta and phi as 32-bit floats, give the plan `as_f32: true`, which is off by default. Particles still hold F64s, but each value that comes back is exactly a 32-bit float, so converting it loses nothing. Every other promise still holds, and the values that go in needn't be 32-bit floats.
+If your files keep pt, eta and phi as 32-bit floats, give the plan `as_f32: true`, which is off by default. Particles still hold F64s, but each value that comes back is exactly a 32-bit float, so converting it loses nothing. Every other promise still holds, with the one limit below, and the values that go in needn't be 32-bit floats.
 
 ```stet
 import lab/momenta { Particle, Plan }
@@ -128,6 +130,8 @@ Some values have no code: a pt below 2^-32 or from 2^32 up, an eta beyond ±32, 
 - A value has no code, and its nearest 32-bit float is outside the coarse precision or spoils a mass or a selection. An eta of 1e11 is 2,048 from its nearest.
 - A mass's tolerance is about as small as what rounding to 32 bits does to it. That starts at around a millionth of the mass, or sooner for particles that are nearly parallel.
 - A cut, or one of your functions, is too close to call in 32 bits.
+
+**An original that's right on a threshold may keep only the answer that its stored values give.** A pt of 25 under "at least 25" comes back as 25 or more, but the last digit of sqrt(px² + py²) depends on phi too. If the values that decide a cut from px, py and pz aren't all 32-bit floats, they can't be stored exactly, and the event isn't refused for that. So a four-vector analysis may select it differently afterward. The same goes for a pair that's on a cut in Δφ or ΔR, for an angle of a particle along the beam, and for the functions and masses that only such an analysis would reach, if keeping those would get the event refused. "On" means within about 1e-13, and an event of 32-bit floats is never affected.
 
 The packer doesn't try every choice of 32-bit floats, so near those limits it may refuse an event that some choice would have kept. You can pack a refused event under a plan without the option, but its values won't fit your columns.
 
@@ -159,7 +163,7 @@ What you read back from an accepted event's bytes:
 - Every value is finite and within the coarse precision. The packer checks this of each code, and would store the value exactly if it failed.
 - Each request has the same pairs or the same candidates, with the same positions, and each mass is within its tolerance, or else unchanged.
 - Each selection gives the same answer, and so does each `:custom` function that it calls.
-- Whatever a cut applies to, even inside a decay, stays on its side of the cut by the package's margin, or else the values that the cut reads come back bit for bit. Something that safely fails one of its cuts isn't held to the others.
+- Whatever a cut applies to, even inside a decay, stays on its side of the cut by the package's margin, or else the values that the cut reads come back bit for bit. A pt, an eta or a phi that's already inside the margin is only proved to stay on its side. Something that safely fails one of its cuts isn't held to the others.
 - A phi that's above π, below -π or above 2π by no more than 0.0001, such as an F32's π, comes back bit for bit, or with `as_f32` as its nearest 32-bit float.
 - With `as_f32`, every value is exactly a 32-bit float. The packer checks this of each event, and refuses one that fails.
 - `is_faithful` accepts it. It rejects any event with a value that isn't finite, is outside the coarse precision, or with `as_f32` is wider than 32 bits.
@@ -173,7 +177,7 @@ The claims are in momenta.stet and core/packer.stet, and core/promises.stet, cor
 
 Where the proofs stop:
 - **The physics.** The proofs take masses, cuts and candidates as this package works them out, in `Pairs.find`, `Decay.find` and `Selection.accepts`. It's only tested that those use the right formulas and comparisons, match the right kinds and charges, and list just the candidates that NOTES.md describes.
-- **Your own formulas.** The margins are meant to keep the promises when you use your own 64-bit formulas, even for a pair that only yours find or a function that only yours reach. That's only tested, and so is the margins' size. The tests put thresholds on and beside the values of random events, and judge by separately written textbook formulas. A formula that loses digits, such as `acos(cos(Δφ))` at a tiny angle, can stray past the margins, and NOTES.md says where.
+- **Your own formulas.** The margins are meant to keep the promises when you use your own 64-bit formulas, even for a pair that only yours find or a function that only yours reach. That's only tested, and so is the margins' size. The tests put thresholds on and beside the values of random events, and judge by separately written textbook formulas, and from px, py and pz. It's also only tested that an original on a threshold has the values stored exactly that four-vectors need. A formula that loses digits, such as `acos(cos(Δφ))` at a tiny angle, can stray past the margins, and NOTES.md says where.
 - **Which events `as_f32` accepts.** If an event's values aren't all 32-bit floats, nothing proves that it's accepted. That's tested on ordinary events, with phi from -π to π or 0 to 2π, and on masses at and near their threshold.
 - **Your `:custom` functions.** One that panics or never ends takes the packer with it. It's also called on partly rounded copies of the event, so put whatever it relies on in an earlier part of its selection. It's only called where those parts allow, which is tested and not proved. Stet counts this package's proofs as covering just the functions that it has checked, so to cover yours, claim `plan.is_faithful` of a round trip in your own project.
 - **`pack_all`'s threads.** Packing each part and joining the parts end and don't panic, with the exceptions above. For the few lines that hand out the parts, that's only tested.

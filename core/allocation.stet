@@ -3,8 +3,9 @@
 import ./candidates { gather }
 import ./combinations { Member, is_inside }
 import ./draft { Draft }
+import ./four_vectors { Formulas }
 import ./kinematics { DecayQuantity, Total, Track, is_track_of }
-import ./layout { CoarseBits, exact }
+import ./layout { CoarseBits, exact, fits_f32 }
 import ./margins { Several, has_exact_decay_inputs, total_of }
 import ./particle { Field, Particle }
 import ./targets { Cause, out_of_range }
@@ -21,6 +22,7 @@ const unused_track = Track { eta: 0.0, phi: 0.0, px: 0.0, py: 0.0, pz: 0.0, p: 0
 internal type Allocation {
   internal readonly draft: Draft,
   internal readonly grants: List<Grant> = [],
+  internal readonly formulas: Formulas = :four_vectors,
 
   // What the next bits will be put down to.
   cause: Cause = out_of_range,
@@ -99,7 +101,7 @@ internal fn Allocation.new(
   Allocation { draft: Draft(coarse_bits, as_f32), cause_count }
 }
 
-internal fn Allocation.start(edit self, event: [Particle]) {
+internal fn Allocation.start(edit self, event: [Particle], formulas: Formulas) {
   proved require every particle in event { particle.is_valid() }
 
   claim never panics
@@ -107,6 +109,7 @@ internal fn Allocation.start(edit self, event: [Particle]) {
   claim @round == 0 and @has_changed and every at in 0..event.size { not @is_still(at, 0) }
 
   @draft.start(event)
+  @formulas = formulas
   @grants.clear()
   for at, entry in @draft.entries {
     for field in Field.all {
@@ -296,7 +299,7 @@ internal inline fn Allocation.refine_each(edit self, at: Int, bits: [Size; 3]) {
   @refine(at, :phi, bits[2])
 }
 
-// In these two, `inputs` chooses fields of the particles at `positions`.
+// In these three, `inputs` chooses fields of the particles at `positions`.
 internal fn Allocation.are_exact(self, positions: [Int], inputs: fn(Field) -> Bool) -> Bool {
   proved require every at in positions { @has(at) }
 
@@ -328,4 +331,23 @@ internal fn Allocation.make_exact(edit self, positions: [Int], inputs: fn(Field)
       exact * Int(inputs(:phi)),
     ])
   }
+}
+
+// Does nothing if that would get the event refused.
+internal fn Allocation.make_exact_if_possible(
+  edit self,
+  positions: [Int],
+  inputs: fn(Field) -> Bool,
+) {
+  proved require every at in positions { @has(at) }
+
+  claim never panics
+  claim @follows(old self)
+
+  are_f32s = positions.all(
+    at => Field.all.all(
+      field => not inputs(field) or fits_f32(@draft.entries[at].original.get(field))
+    )
+  )
+  if are_f32s or not @draft.as_f32 { @make_exact(positions, inputs) }
 }

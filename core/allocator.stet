@@ -13,6 +13,7 @@ import ./candidates { has_charge, in_order, particles_of }
 import ./combinations { Member, Search, Slot, Ways, is_inside, lists_in, twins_in }
 import ./custom
 import ./decays
+import ./four_vectors { Formulas }
 import ./layout { exact }
 import ./masses
 import ./particle { Particle }
@@ -55,7 +56,7 @@ internal fn Allocator.new(plan: Plan) -> Allocator {
   }
 }
 
-internal fn Allocator.allocate(edit self, event: [Particle]) {
+internal fn Allocator.allocate(edit self, event: [Particle], formulas: Formulas) {
   proved require every particle in event { particle.is_valid() }
 
   claim never panics except ["deep recursion"]
@@ -63,9 +64,9 @@ internal fn Allocator.allocate(edit self, event: [Particle]) {
   claim identical(@allocation.draft.original(), event)
   claim @targets.are_met(event, @allocation.draft.decoded())
 
-  @allocation.start(event)
-  find_members(@targets.groups, @allocation.draft, edit @members, edit @borderline)
-  if not @targets.decays.is_empty() { @slots = find_slots(@targets.decays, event) }
+  @allocation.start(event, formulas)
+  find_members(@targets.groups, @allocation.draft, formulas, edit @members, edit @borderline)
+  if not @targets.decays.is_empty() { @slots = find_slots(@targets.decays, event, formulas) }
   settle(edit @allocation, @targets, @members, @borderline, @slots, event, edit @calls, edit @trial)
 }
 
@@ -76,16 +77,16 @@ internal inline fn Allocator.hand_over(edit self, edit grants: List<Grant>) {
 }
 
 // This is lenient, since the user's formulas may pass any close call.
-fn find_slots(targets: [DecayTarget], event: [Particle]) -> List<List<Slot>> {
+fn find_slots(targets: [DecayTarget], event: [Particle], formulas: Formulas) -> List<List<Slot>> {
   claim are_slots_for(result, targets, event)
 
   tracks = decays.tracks_of(event)
-  targets.map(target => target.decay.find_slots(event, tracks, :lenient))
+  targets.map(target => target.decay.find_slots(event, tracks, :lenient(formulas)))
 }
 
 spec fn are_slots_for(slots: [List<Slot>], targets: [DecayTarget], event: [Particle]) -> Bool {
   every index, target in targets {
-    index < slots.size and target.decay.are_slots(slots[index], event, :lenient)
+    index < slots.size and target.decay.are_slots(slots[index], event, :lenient(:stored_values))
   }
 }
 
@@ -242,7 +243,7 @@ fn protect_decay(
   event: [Particle],
 ) {
   proved require identical(allocation.draft.original(), event),
-    target.decay.are_slots(slots, event, :lenient)
+    target.decay.are_slots(slots, event, :lenient(:stored_values))
   proved require decay_is_settled(target, allocation, 1)
 
   claim never panics

@@ -8,6 +8,7 @@
 import ./combinations { Search, Slot, are_inside, lists_in, twins_in }
 import ./counts
 import ./decays { Decay, tracks_of }
+import ./four_vectors { Formulas }
 import ./kinematics { Track }
 import ./particle { Particle }
 import ./promises { is_settled_before, keeps_answers }
@@ -40,12 +41,50 @@ internal fn has_function(condition: Condition) -> Bool {
   }
 }
 
+// Replaces `calls` with those that the selection makes. It returns false if some formula could make
+// another, which the packer mustn't.
+internal fn record_all(
+  condition: Condition,
+  event: [Particle],
+  formulas: Formulas,
+  edit calls: List<Call>,
+) -> Bool {
+  claim if result { give_answers(calls, event) }
+  claim every after: List<Particle> {
+    if result and give_answers(calls, after) { keeps_answers(condition, event, after) }
+  }
+
+  calls.clear()
+  if record(condition, event, formulas, true, edit calls) is not none { return true }
+  if formulas == :stored_values { return false }
+
+  // Four-vectors can't reach another function, if the stored values reach them all.
+  calls.clear()
+  if record(condition, event, :stored_values, true, edit calls) is none { return false }
+  var made: Size = calls.size
+  covers_functions(condition, edit made)
+}
+
+// Takes one from `count` for each of the condition's functions, and returns false if it runs out.
+fn covers_functions(condition: Condition, edit count: Size) -> Bool {
+  match condition {
+    :particles(_, _) | :pairs(_, _) | :candidates(_, _) => true
+    :custom(_) => {
+      count = Size.of(count - 1) else return false
+      true
+    }
+    :all_of(parts) | :any_of(parts) | :none_of(parts) =>
+      parts.all(part => covers_functions(part, edit count))
+  }
+}
+
 // Returns the condition's verdict, and adds the calls that it made, in order. It's none if a close
 // call decides whether a function is reached, and then that function isn't called. `is_certain`
 // says whether the selection gets as far as this condition by every formula.
-internal fn record(
+fn record(
   condition: Condition,
   event: [Particle],
+  formulas: Formulas,
   is_certain: Bool,
   edit calls: List<Call>,
 ) -> Verdict? {
@@ -58,18 +97,20 @@ internal fn record(
   }
 
   match condition {
-    :particles(least, group) => counts.has_particles(least, group, event)
-    :pairs(least, pairs) => counts.has_pairs(least, pairs, event)
-    :candidates(least, decay) => decay.has_candidates(least, event)
+    :particles(least, group) => counts.has_particles(least, group, event, formulas)
+    :pairs(least, pairs) => counts.has_pairs(least, pairs, event, formulas)
+    :candidates(least, decay) => decay.has_candidates(least, event, formulas)
     :custom(accepts) => {
       if not is_certain { return none }
       answer = accepts(event)
       calls.push(Call { accepts, answer })
       if answer { :passes } else { :misses }
     }
-    :all_of(parts) => record_until(false, parts, event, is_certain, edit calls)?.opposite()
-    :any_of(parts) => record_until(true, parts, event, is_certain, edit calls)
-    :none_of(parts) => record_until(true, parts, event, is_certain, edit calls)?.opposite()
+    :all_of(parts) =>
+      record_until(false, parts, event, formulas, is_certain, edit calls)?.opposite()
+    :any_of(parts) => record_until(true, parts, event, formulas, is_certain, edit calls)
+    :none_of(parts) =>
+      record_until(true, parts, event, formulas, is_certain, edit calls)?.opposite()
   }
 }
 
@@ -78,6 +119,7 @@ fn record_until(
   decisive: Bool,
   parts: [Condition],
   event: [Particle],
+  formulas: Formulas,
   is_certain: Bool,
   edit calls: List<Call>,
 ) -> Verdict? {
@@ -96,7 +138,7 @@ fn record_until(
 
   var has_close_call = false
   for part in parts {
-    verdict = try record(part, event, is_certain and not has_close_call, edit calls)
+    verdict = try record(part, event, formulas, is_certain and not has_close_call, edit calls)
     if verdict == :too_close {
       has_close_call = true
     } else if (verdict == :passes) == decisive {

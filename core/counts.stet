@@ -1,10 +1,11 @@
 // Whether an event has enough particles or pairs, whichever way its closest cuts are called.
 
+import ./four_vectors { Formulas }
 import ./kinematics { Track, is_track_of }
 import ./margins { pair_passes_all }
 import ./particle { Particle }
 import ./selection { Group, Pairs }
-import ./thresholds { Verdict, verdict }
+import ./thresholds { Verdict, pair_verdict }
 
 // How many more are needed, if every close call misses and if every one passes.
 data Shortfall { at_worst: Size, at_best: Size }
@@ -23,25 +24,30 @@ inline fn Shortfall.verdict(self) -> Verdict {
 // Whether the package's own shortfall lies between the two.
 spec fn Shortfall.allows(self, missing: Int) -> Bool { @at_best <= max(missing, 0) <= @at_worst }
 
-internal fn has_particles(least: Size, group: Group, event: [Particle]) -> Verdict {
+internal fn has_particles(
+  least: Size,
+  group: Group,
+  event: [Particle],
+  formulas: Formulas,
+) -> Verdict {
   claim result.allows(event.count(particle => group.includes(particle)) >= least)
 
   var shortfall = Shortfall(least)
   for _done, particle in event {
     invariant shortfall.allows(least - event[.._done].count(each => group.includes(each)))
 
-    if shortfall.at_worst > 0 { shortfall.count(is_member(group, particle)) }
+    if shortfall.at_worst > 0 { shortfall.count(is_member(group, particle, formulas)) }
   }
 
   shortfall.verdict()
 }
 
-internal fn has_pairs(least: Size, pairs: Pairs, event: [Particle]) -> Verdict {
+internal fn has_pairs(least: Size, pairs: Pairs, event: [Particle], formulas: Formulas) -> Verdict {
   claim result.allows(pairs.listed(event).size >= least)
 
   var shortfall = Shortfall(least)
   for first, a in event {
-    is_first = is_member(pairs.first, a)
+    is_first = is_member(pairs.first, a, formulas)
     if is_first == :misses {
       proof selection.outsider_has_no_pairs(pairs, event, first, event.size)
       continue
@@ -52,9 +58,9 @@ internal fn has_pairs(least: Size, pairs: Pairs, event: [Particle]) -> Verdict {
       invariant shortfall.allows(least - pairs.listed_before(event, first, second).size)
 
       if shortfall.at_worst == 0 { continue }
-      candidate = is_candidate(pairs, event, first, second, is_first)
+      candidate = is_candidate(pairs, event, first, second, is_first, formulas)
       if candidate != :misses {
-        shortfall.count(candidate.both(passes_cuts(pairs, a, track, b)))
+        shortfall.count(candidate.both(passes_cuts(pairs, a, track, b, formulas)))
       }
     }
   }
@@ -63,13 +69,17 @@ internal fn has_pairs(least: Size, pairs: Pairs, event: [Particle]) -> Verdict {
 }
 
 // Returns the positions of each pair that some formula could find, with the verdict on it.
-internal fn judge_pairs(pairs: Pairs, event: [Particle]) -> List<(Int, Int, Verdict)> {
+internal fn judge_pairs(
+  pairs: Pairs,
+  event: [Particle],
+  formulas: Formulas,
+) -> List<(Int, Int, Verdict)> {
   claim every (first, second, _) in result { 0 <= first < event.size and 0 <= second < event.size }
   claim has_each(result, pairs.listed(event))
 
   var judged = List<(Int, Int, Verdict)>()
   for first, a in event {
-    is_first = is_member(pairs.first, a)
+    is_first = is_member(pairs.first, a, formulas)
     if is_first == :misses {
       proof selection.outsider_has_no_pairs(pairs, event, first, event.size)
       continue
@@ -79,9 +89,9 @@ internal fn judge_pairs(pairs: Pairs, event: [Particle]) -> List<(Int, Int, Verd
     for second, b in event {
       invariant has_each(judged, pairs.listed_before(event, first, second))
 
-      candidate = is_candidate(pairs, event, first, second, is_first)
+      candidate = is_candidate(pairs, event, first, second, is_first, formulas)
       if candidate == :misses { continue }
-      is_pair = candidate.both(passes_cuts(pairs, a, track, b))
+      is_pair = candidate.both(passes_cuts(pairs, a, track, b, formulas))
       if is_pair != :misses { judged.push((first, second, is_pair)) }
     }
   }
@@ -95,20 +105,26 @@ internal spec fn has_each(judged: [(Int, Int, Verdict)], positions: [(Int, Int)]
   }
 }
 
-internal inline fn is_member(group: Group, particle: Particle) -> Verdict {
+internal inline fn is_member(group: Group, particle: Particle, formulas: Formulas) -> Verdict {
   claim result.allows(group.includes(particle))
 
   if not group.allows(particle.kind, particle.charge) { return :misses }
   var all = Verdict.passes
   for cut in group.cuts {
-    all = all.both(verdict(cut.quantity.measure(particle), cut.comparison, cut.threshold))
+    all = all.both(formulas.judge(cut, particle))
     if all == :misses { break }
   }
 
   all
 }
 
-inline fn passes_cuts(pairs: Pairs, _a: Particle, track_a: Track, b: Particle) -> Verdict {
+inline fn passes_cuts(
+  pairs: Pairs,
+  _a: Particle,
+  track_a: Track,
+  b: Particle,
+  formulas: Formulas,
+) -> Verdict {
   proved require is_track_of(track_a, _a)
 
   claim result.allows(pair_passes_all(pairs.cuts, (_a, b), pairs.rest_masses()))
@@ -117,8 +133,7 @@ inline fn passes_cuts(pairs: Pairs, _a: Particle, track_a: Track, b: Particle) -
   track_b = Track.of(b)
   var all = Verdict.passes
   for cut in pairs.cuts {
-    measured = cut.quantity.measure(track_a, track_b, pairs.rest_masses())
-    all = all.both(verdict(measured, cut.comparison, cut.threshold))
+    all = all.both(pair_verdict(cut, track_a, track_b, pairs.rest_masses(), formulas))
     if all == :misses { break }
   }
 
@@ -132,6 +147,7 @@ inline fn is_candidate(
   first: Int,
   second: Int,
   is_first: Verdict,
+  formulas: Formulas,
 ) -> Verdict {
   proved require 0 <= first < event.size, 0 <= second < event.size
   proved require is_first.allows(pairs.first.includes(event[first]))
@@ -140,10 +156,10 @@ inline fn is_candidate(
 
   (a, b) = (event[first], event[second])
   if first == second or not pairs.signs.allow(a.charge, b.charge) { return :misses }
-  direct = is_first.both(is_member(pairs.second, b))
+  direct = is_first.both(is_member(pairs.second, b, formulas))
   if direct == :misses or pairs.first.rest_mass != pairs.second.rest_mass { return direct }
   if direct == :passes and first < second { return :passes }
-  swapped = is_member(pairs.first, b).both(is_member(pairs.second, a))
+  swapped = is_member(pairs.first, b, formulas).both(is_member(pairs.second, a, formulas))
   if swapped == :misses { return direct }
 
   // Either order might do, but they're one pair. It's counted where `Pairs.find` would list it.

@@ -25,16 +25,16 @@ fn verdict_on(least: Int, fewest: Int, most: Int) -> Verdict {
 test "a count is too close to call just if its close cuts could settle it either way" {
   pts = [5.0, 10.0, 15.0, 20.0, 25.0, 30.0, 35.0, 40.0]
   (rest_mass, window) = (each(0.0, 0.1), each((10.0, 30.0), (20.0, 40.0), (10.0, 20.0)))
-  angle = each(0.5, 1.0)
+  (angle, formulas) = (each(0.5, 1.0), each(Formulas.all))
   for n in 0..pts.size.pow(3) {
     event = List.filled_by(3, i => photon(pts[n / pts.size.pow(i) % pts.size], F64(i)))
     strict = pairs(rest_mass, window, angle, 1e-9)
     given = pairs(rest_mass, window, angle, 0.0)
     loose = pairs(rest_mass, window, angle, -1e-9)
     for least in 0..=7 {
-      expect has_pairs(least, given, event)
+      expect has_pairs(least, given, event, formulas)
         == verdict_on(least, strict.find(event).size, loose.find(event).size)
-      expect has_particles(least, given.second, event) == verdict_on(
+      expect has_particles(least, given.second, event, formulas) == verdict_on(
         least,
         event.count(each => strict.second.has(each)),
         event.count(each => loose.second.has(each)),

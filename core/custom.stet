@@ -26,8 +26,7 @@ internal fn protect_answers(
   // relies on.
   if allocation.has_changed { return }
 
-  calls.clear()
-  if calling.record(condition, event, true, edit calls) is none {
+  if not calling.record_all(condition, event, allocation.formulas, edit calls) {
     make_all_exact(edit allocation)
     proof promises.unchanged_event_keeps_answers(condition, event)
     return

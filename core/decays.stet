@@ -6,6 +6,7 @@ import ./combinations {
   twins_in,
 }
 import ./counts
+import ./four_vectors { Formulas }
 import ./kinematics { DecayQuantity, Total, Track, is_track_of }
 import ./margins { decay_passes_all, total_of }
 import ./particle { Particle }
@@ -47,14 +48,19 @@ pub fn Decay.find(self, event: [Particle]) -> List<Candidate> {
 }
 
 // Whether an event has enough candidates, whichever way its closest cuts are called.
-internal fn Decay.has_candidates(self, least: Size, event: [Particle]) -> Verdict {
+internal fn Decay.has_candidates(
+  self,
+  least: Size,
+  event: [Particle],
+  formulas: Formulas,
+) -> Verdict {
   claim result.allows(candidates.listed(self, event).size >= least)
 
   tracks = tracks_of(event)
   if @count(event, tracks, :as_calculated) >= least {
-    if @count(event, tracks, :strict) >= least { :passes } else { :too_close }
+    if @count(event, tracks, :strict(formulas)) >= least { :passes } else { :too_close }
   } else {
-    if @count(event, tracks, :lenient) < least { :misses } else { :too_close }
+    if @count(event, tracks, :lenient(formulas)) < least { :misses } else { :too_close }
   }
 }
 
@@ -77,18 +83,18 @@ internal spec fn are_tracks_of(tracks: [Track], event: [Particle]) -> Bool {
 }
 
 // How a search treats a cut that's too close to call.
-internal type Leaning = as_calculated | lenient | strict
+internal type Leaning = as_calculated | lenient(Formulas) | strict(Formulas)
 
 fn Leaning.accepts(self, verdict: Verdict) -> Bool {
-  verdict == :passes or (verdict == :too_close and self == :lenient)
+  verdict == :passes or (verdict == :too_close and self is :lenient(_))
 }
 
 // Whether a search with this leaning could find these, where the package's formulas find `ways`.
 internal spec fn Leaning.allows(self, found: Ways, ways: Ways) -> Bool {
   match self {
     :as_calculated => found == ways
-    :lenient => are_among(ways, found)
-    :strict => true
+    :lenient(_) => are_among(ways, found)
+    :strict(_) => true
   }
 }
 
@@ -135,7 +141,7 @@ fn Decay.find_ways(self, event: [Particle], tracks: [Track], leaning: Leaning) -
     invariant are_inside(ways, event.size)
     invariant leaning != :as_calculated
       or ways == done.filter(way => candidates.passes(self, way, event))
-    invariant leaning != :lenient or every way in done {
+    invariant leaning is not :lenient(_) or every way in done {
       if candidates.passes(self, way, event) { ways.has(way) }
     }
 
@@ -184,7 +190,7 @@ internal fn Decay.find_slots(
     lists = @parts.map(part => ways_of(part, event))
     combinations.combinations_are_inside(lists_in(slots), twins_in(slots), event.size)
     if leaning == :as_calculated { prove lists_in(slots) == lists }
-    if leaning == :lenient {
+    if leaning is :lenient(_) {
       combinations.combinations_grow(lists, lists_in(slots), twins_in(slots))
     }
   }
@@ -219,10 +225,10 @@ fn find_singles(group: Group, event: [Particle], leaning: Leaning) -> List<Way> 
 
   var ways = List<Way>()
   for at, particle in event {
-    is_member = if leaning == :as_calculated {
-      group.has(particle)
-    } else {
-      leaning.accepts(counts.is_member(group, particle))
+    is_member = match leaning {
+      :as_calculated => group.has(particle)
+      :lenient(formulas) | :strict(formulas) =>
+        leaning.accepts(counts.is_member(group, particle, formulas))
     }
 
     if is_member { ways.push([Member(at, group.rest_mass)]) }
@@ -234,12 +240,11 @@ fn find_singles(group: Group, event: [Particle], leaning: Leaning) -> List<Way> 
 fn find_pairs(pairs: Pairs, event: [Particle], leaning: Leaning) -> List<Way> {
   claim are_inside(result, event.size) and leaning.allows(result, ways_of(:pairs(pairs), event))
 
-  if leaning == :as_calculated {
-    return pairs.find(event).map(pair => pair_way(pairs, pair.first, pair.second))
-  }
+  :lenient(formulas) | :strict(formulas) =
+    leaning else return pairs.find(event).map(pair => pair_way(pairs, pair.first, pair.second))
 
   var ways = List<Way>()
-  judged = counts.judge_pairs(pairs, event)
+  judged = counts.judge_pairs(pairs, event, formulas)
   for _done, (first, second, verdict) in judged {
     invariant every k in 0.._done {
       if leaning.accepts(judged[k].2) { ways.has(pair_way(pairs, judged[k].0, judged[k].1)) }
@@ -275,7 +280,7 @@ internal fn Decay.passes_cuts(
   proved require are_tracks_of(tracks, event), is_inside(way, event.size)
 
   claim leaning != :as_calculated or result == passes
-  claim if leaning == :lenient and passes { result }
+  claim if leaning is :lenient(_) and passes { result }
 
   if @cuts.is_empty() { return true }
   total = add_up(way.sorted(), tracks, event)

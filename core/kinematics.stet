@@ -74,6 +74,8 @@ internal table PairQuantity.depends_on(self, field: Field) -> Bool {
   _        | _    => false
 }
 
+internal inline fn PairQuantity.is_angle(self) -> Bool { self is :delta_phi | :delta_r }
+
 // The rest masses of a pair's first and second particles.
 internal type RestMasses = (F64, F64)
 

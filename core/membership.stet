@@ -2,6 +2,7 @@
 
 import ./bit_sets
 import ./draft { Draft }
+import ./four_vectors { Formulas }
 import ./layout { CoarseBits }
 import ./particle { Particle }
 import ./screening { SpeciesMasks, block_size }
@@ -60,6 +61,7 @@ internal spec fn are_complete(
 internal fn find_members(
   groups: [GroupTarget],
   draft: Draft,
+  formulas: Formulas,
   edit members: [List<Int>],
   edit borderline: List<(Int, Int)>,
 ) {
@@ -83,7 +85,7 @@ internal fn find_members(
   var start = 0
   while start < draft.entries.size {
     end = min(start + block_size, draft.entries.size)
-    add_block(groups, draft, start, end, edit members, edit borderline)
+    add_block(groups, draft, formulas, start, end, edit members, edit borderline)
     start = end
   }
 }
@@ -91,6 +93,7 @@ internal fn find_members(
 inline fn add_block(
   groups: [GroupTarget],
   draft: Draft,
+  formulas: Formulas,
   start: Int,
   end: Int,
   edit members: [List<Int>],
@@ -115,7 +118,17 @@ inline fn add_block(
 
   masks = screening.species_masks(draft.entries[start..end])
   for index, target in groups {
-    add_members(target, index, draft, start, end, masks, edit members[index], edit borderline)
+    add_members(
+      target,
+      index,
+      draft,
+      formulas,
+      start,
+      end,
+      masks,
+      edit members[index],
+      edit borderline,
+    )
   }
 }
 
@@ -123,6 +136,7 @@ inline fn add_members(
   target: GroupTarget,
   index: Int,
   draft: Draft,
+  formulas: Formulas,
   start: Int,
   end: Int,
   masks: SpeciesMasks,
@@ -189,7 +203,7 @@ inline fn add_members(
       particle = block[i].original
       if not target.group.allows(particle.kind, particle.charge) { continue }
       borderline.push((index, start + i))
-      if not thresholds.may_pass(particle, target.group.cuts) { continue }
+      if not thresholds.may_pass(particle, target.group.cuts, formulas) { continue }
     }
 
     members.push(start + i)

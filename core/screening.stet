@@ -1,11 +1,11 @@
 // A quick first look at which particles are in each group, and which could cross one of its cuts.
 //
-// A code never leaves its coarse cell. So a particle that shares no cell with a threshold is safe
-// at any precision, and needn't be looked at again.
+// A code never leaves its coarse cell. So a particle that shares no cell with a threshold's margin
+// is safe at any precision, and needn't be looked at again.
 
 import ./bit_sets { difference, take_lowest_bit, union, with_bit_if }
 import ./codes { safely_above, safely_below }
-import ./margins { clearly_gives, keeps_cuts }
+import ./margins { clearly_gives, keeps_cuts, keeps_margin }
 import ./draft { Entry }
 import ./layout { CoarseBits }
 import ./particle { Field, Particle }
@@ -62,7 +62,9 @@ spec fn Screen.is_right_about(self, entry: Entry, cuts: [Cut]) -> Bool {
 }
 
 spec fn always_gives(answer: Bool, cut: Cut, entry: Entry) -> Bool {
-  clearly_gives(answer, cut, entry.original) and clearly_gives(answer, cut, entry.decoded)
+  clearly_gives(answer, cut, entry.original)
+    and clearly_gives(answer, cut, entry.decoded)
+    and keeps_margin(cut, entry.original, entry.decoded)
 }
 
 internal fn Screen.new(group: Group, coarse_bits: CoarseBits) -> Screen {
@@ -120,7 +122,8 @@ fn Screen.add_cut(edit self, cut: Cut, coarse_bits: CoarseBits) {
     }
   }
 
-  (low, high) = doubtful_range(k, cut.threshold, coarse_bits)
+  (bottom, top) = margin_edges(cut)
+  (low, high) = doubtful_range(k, bottom, top, coarse_bits)
   match cut.comparison {
     :above | :at_least => {
       @inner.lows[k] = max(@inner.lows[k], high)
@@ -133,30 +136,58 @@ fn Screen.add_cut(edit self, cut: Cut, coarse_bits: CoarseBits) {
   }
 }
 
-// Returns limits on a coordinate. Only a particle that's between them could reach the threshold.
-fn doubtful_range(k: Int, threshold: F64, coarse_bits: CoarseBits) -> (F64, F64) {
+// Returns limits that are at least the cut's margin from its threshold.
+fn margin_edges(cut: Cut) -> (F64, F64) {
+  claim every value: F64 {
+    if value < result.0 {
+      value < cut.threshold and not ((value - cut.threshold).abs() < cut.margin())
+    }
+  }
+
+  claim every value: F64 {
+    if value > result.1 {
+      value > cut.threshold and not ((value - cut.threshold).abs() < cut.margin())
+    }
+  }
+
+  (threshold, margin) = (cut.threshold, cut.margin())
+  if margin == 0.0 { return (threshold, threshold) }
+  (bottom, top) = (threshold - 2.0 * margin, threshold + 2.0 * margin)
+  if margin > 0.0
+      and bottom < threshold < top
+      and bottom - threshold <= -margin
+      and top - threshold >= margin {
+    (bottom, top)
+  } else {
+    (-F64.infinity(), F64.infinity())
+  }
+}
+
+// Returns limits on a coordinate. Only a particle that's between them could reach `bottom` to
+// `top`.
+fn doubtful_range(k: Int, bottom: F64, top: F64, coarse_bits: CoarseBits) -> (F64, F64) {
   require 0 <= k < 4
 
   claim not result.0.is_nan() and not result.1.is_nan()
   claim every entry: Entry {
     if stays_in_cells(entry, coarse_bits) {
       (before, after) = (coordinates(entry.original)[k], coordinates(entry.decoded)[k])
-      (if before <= result.0 { before < threshold and after < threshold })
-        and if before >= result.1 { before > threshold and after > threshold }
+      (if before <= result.0 { before < bottom and after < bottom })
+        and if before >= result.1 { before > top and after > top }
     }
   } by {
     draft.entry_stays_in_cell(entry, coordinate_fields[k], coarse_bits)
   }
 
   field = coordinate_fields[k]
-  low = safely_below(field, threshold, coarse_bits)
-  high = safely_above(field, threshold, coarse_bits)
+  low = safely_below(field, bottom, coarse_bits)
+  high = safely_above(field, top, coarse_bits)
   if k != 2 { return (low, high) }
 
   // A cut on the size of eta is a threshold on each side of 0.
   (
-    min(low, -safely_above(field, -threshold, coarse_bits)),
-    max(high, -safely_below(field, -threshold, coarse_bits)),
+    min(low, -safely_above(field, -bottom, coarse_bits)),
+    max(high, -safely_below(field, -top, coarse_bits)),
   )
 }
 

@@ -28,7 +28,8 @@ internal fn Cut.passes(self, particle: Particle) -> Bool {
   @comparison.holds(@quantity.measure(particle).value, @threshold)
 }
 
-// A value that's worked out again from px, py and pz moves by far less than this, near the threshold.
+// A value that's worked out again from px, py and pz moves by far less than this, near the
+// threshold.
 internal inline fn Cut.margin(self) -> F64 {
   if not @threshold.is_finite() { return 0.0 }
   formula_error * (@threshold.abs() + if @quantity is :pt | :momentum { 0.0 } else { 1.0 })

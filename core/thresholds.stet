@@ -4,6 +4,7 @@ import ./allocation { Allocation }
 import ./combinations { Member, is_inside, positions_of }
 import ./decays { DecayCut }
 import ./draft { Entry }
+import ./four_vectors { Formulas }
 import ./kinematics { Measurement, PairQuantity, Quantity, RestMasses, Total, Track, is_track_of }
 import ./margins {
   clearly_gives, decay_clearly_gives, decay_passes_all, keeps_decay_cut, keeps_decay_cuts, total_of,
@@ -52,10 +53,21 @@ internal spec fn Verdict.allows(self, answer: Bool) -> Bool {
 
 // Whether a particle passes all the cuts by some formula. The user's may be that one, so a particle
 // or a pair that's too close to call gets the same protection as one that passes.
-internal inline fn may_pass(particle: Particle, cuts: [Cut]) -> Bool {
+internal inline fn may_pass(particle: Particle, cuts: [Cut], formulas: Formulas) -> Bool {
   claim if every cut in cuts { cut.passes(particle) } { result }
 
-  cuts.all(cut => verdict(cut.quantity.measure(particle), cut.comparison, cut.threshold) != :misses)
+  cuts.all(cut => formulas.judge(cut, particle) != :misses)
+}
+
+internal inline fn pair_verdict(
+  cut: PairCut,
+  a: Track,
+  b: Track,
+  masses: RestMasses,
+  formulas: Formulas,
+) -> Verdict {
+  stored = verdict(cut.quantity.measure(a, b, masses), cut.comparison, cut.threshold)
+  formulas.judge_pair(stored, cut.quantity, a, b)
 }
 
 internal spec fn keeps_cuts(cuts: [Cut], entry: Entry) -> Bool {
@@ -85,6 +97,7 @@ internal inline fn protect_cuts(edit allocation: Allocation, at: Int, cuts: [Cut
   claim keeps_cuts(cuts, allocation.draft.entries[at])
 
   original = allocation.draft.entries[at].original
+  hold_ties(edit allocation, at, cuts)
   loop {
     invariant allocation.follows(old allocation)
     decreases allocation.draft.steps_left()
@@ -102,7 +115,54 @@ internal inline fn protect_cuts(edit allocation: Allocation, at: Int, cuts: [Cut
   }
 }
 
-// Does the same for the particles at two positions, and returns whether they may pass all the cuts.
+// Where four-vectors could call a cut either way, this keeps all that they're worked out from.
+inline fn hold_ties(edit allocation: Allocation, at: Int, cuts: [Cut]) {
+  proved require allocation.has(at)
+
+  claim never panics
+  claim allocation.follows(old allocation)
+
+  original = allocation.draft.entries[at].original
+  for cut in cuts {
+    if Formulas.four_vectors.judge(cut, original) == :too_close
+        and may_pass(original, cuts, :four_vectors) {
+      allocation.make_exact_if_possible(
+        [at],
+        field => four_vectors.reads(field, cut.quantity.depends_on(:eta)),
+      )
+    }
+  }
+}
+
+// A pair's mass and pt need nothing more than their own inputs.
+inline fn hold_pair_ties(
+  edit allocation: Allocation,
+  first: Int,
+  second: Int,
+  pairs: Pairs,
+  a: Track,
+  b: Track,
+) {
+  proved require allocation.has(first), allocation.has(second)
+
+  claim never panics
+  claim allocation.follows(old allocation)
+
+  masses = pairs.rest_masses()
+  for cut in pairs.cuts {
+    if cut.quantity.is_angle()
+        and pair_verdict(cut, a, b, masses, :four_vectors) == :too_close
+        and pairs.cuts.all(each => pair_verdict(each, a, b, masses, :four_vectors) != :misses) {
+      allocation.make_exact_if_possible(
+        [first, second],
+        field => four_vectors.reads(field, cut.quantity.depends_on(:eta)),
+      )
+    }
+  }
+}
+
+// Does what `protect_cuts` does for the particles at two positions, and returns whether they may
+// pass all the cuts.
 internal inline fn protect_pair_cuts(
   edit allocation: Allocation,
   first: Int,
@@ -126,6 +186,7 @@ internal inline fn protect_pair_cuts(
   rest_masses = pairs.rest_masses()
   a = allocation.original_track(first)
   b = allocation.original_track(second)
+  hold_pair_ties(edit allocation, first, second, pairs, a, b)
   loop {
     decreases allocation.draft.steps_left()
 
@@ -228,15 +289,25 @@ inline fn particle_standing(allocation: Allocation, at: Int, cuts: [Cut]) -> Sta
 
     before = verdict(cut.quantity.measure(entry.original), cut.comparison, cut.threshold)
     after = verdict(cut.quantity.measure(entry.decoded), cut.comparison, cut.threshold)
-    if before.is_kept_by(after)
+    judged = allocation.formulas.judge(cut, entry.original)
+    if (before.is_kept_by(after) and keeps_distance(cut, entry, allocation.formulas))
         or allocation.are_exact([at], field => cut.quantity.depends_on(field)) {
-      if before == :misses { return :safely_out }
+      if judged == :misses { return :safely_out }
     } else {
-      risks.add(index, before)
+      risks.add(index, judged)
     }
   }
 
   risks.standing()
+}
+
+// An original that's inside the margin may not fit an F32. It's then at least brought no nearer.
+inline fn keeps_distance(cut: Cut, entry: Entry, formulas: Formulas) -> Bool {
+  claim if result { margins.keeps_margin(cut, entry.original, entry.decoded) }
+
+  (before, after) = (cut.distance(entry.original), cut.distance(entry.decoded))
+  if not (after < cut.margin()) { return true }
+  before < cut.margin() and (after >= before or formulas == :stored_values)
 }
 
 inline fn pair_standing(
@@ -288,14 +359,15 @@ inline fn pair_standing(
     prove (before == :misses) == pair_clearly_gives(false, cut, was, masses)
     prove (after == :misses) == pair_clearly_gives(false, cut, now, masses)
     prove (after == :passes) == pair_clearly_gives(true, cut, now, masses)
+    judged = allocation.formulas.judge_pair(before, cut.quantity, original.0, original.1)
     if before.is_kept_by(after)
         or allocation.are_exact([first, second], field => cut.quantity.depends_on(field)) {
       prove allocation.draft.entries[first].is_sound(allocation.draft.coarse_bits)
       prove allocation.draft.entries[second].is_sound(allocation.draft.coarse_bits)
       prove keeps_pair_cut(cut, was, now, masses)
-      if before == :misses { return :safely_out }
+      if judged == :misses { return :safely_out }
     } else {
-      risks.add(index, before)
+      risks.add(index, judged)
     }
   }
 

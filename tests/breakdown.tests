@@ -32,18 +32,26 @@ test "a breakdown, worked by hand" {
       bits: 29,
       made_exact: true,
     },
+    Refinement {
+      position: 0,
+      field: :phi,
+      reason: :selection("trigger"),
+      bits: 61,
+      made_exact: true,
+    },
     Refinement { position: 1, field: :eta, reason: :out_of_range, bits: 61, made_exact: true },
   ]
   expect "{packer.breakdown}".lines() == [
-    "                       bits  per event  exact values",
-    "headers                  70      35.00",
-    "kinds and charges        16       8.00",
-    "coarse codes             48      24.00",
-    "precision markers        56      28.00",
-    "out of range: eta       122      61.00             2",
-    "selection trigger: pt    58      29.00             2",
-    "padding                  14       7.00",
-    "total                   384     192.00",
+    "                        bits  per event  exact values",
+    "headers                   70      35.00",
+    "kinds and charges         16       8.00",
+    "coarse codes              48      24.00",
+    "precision markers         76      38.00",
+    "out of range: eta        122      61.00             2",
+    "selection trigger: pt     58      29.00             2",
+    "selection trigger: phi   122      61.00             2",
+    "padding                    0       0.00",
+    "total                    512     256.00",
   ]
 }
 

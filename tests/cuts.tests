@@ -40,7 +40,7 @@ test "a momentum that another formula could put on the other side is stored exac
   particle = muon(1, 23.7, -1.234, 2.1)
   threshold = particle_value(:momentum, particle) * each(1.0 - 1e-15, 1.0 + 1e-15)
   decoded = decoded_under([Cut(:momentum, :above, threshold)], particle)
-  expect decoded.pt == particle.pt and decoded.eta == particle.eta and decoded.phi != particle.phi
+  expect decoded == particle
 }
 
 test "no bits go to a particle that plainly misses another cut, or is of another kind" {
@@ -87,13 +87,13 @@ test "a pair stays on its side of a threshold by another formula, however near i
   }
 }
 
-test "a pair that's on a threshold has just that quantity's inputs stored exactly" {
+test "a pair that's on a threshold has just what four-vectors need for that quantity stored exactly" {
   event = [muon(1, 23.7, -1.234, 2.1), muon(-1, 41.3, 0.3, -0.7)]
   (quantity, expected) = each(
     (PairQuantity.mass, [true, true, true]),
     (PairQuantity.pt, [true, false, true]),
-    (PairQuantity.delta_r, [false, true, true]),
-    (PairQuantity.delta_phi, [false, false, true]),
+    (PairQuantity.delta_r, [true, true, true]),
+    (PairQuantity.delta_phi, [true, false, true]),
   )
   for i, decoded in pair_under(PairCut(quantity, :below, dimuon_value(quantity, event)), event) {
     expect [decoded.pt == event[i].pt, decoded.eta == event[i].eta, decoded.phi == event[i].phi]

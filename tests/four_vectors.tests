@@ -11,6 +11,7 @@ import ./f32_values { narrowed }
 import ./helpers { muon, muons, round_trip }
 import ./plain
 import ./random_decays { random_decay, random_size }
+import ./random_f32s { decoded_or_refused }
 import ./random_plans { accepts, pick, random_condition, random_count, random_event }
 
 // Returns the event as the analysis works it out again from its four-vectors.
@@ -58,15 +59,21 @@ test "a value isn't rounded onto its threshold" {
   expect not analysis_accepts(one_muon(cut), decoded)
 }
 
+// Math libraries differ in an eta's last bit, so only unchanged inputs keep every analysis's
+// answer.
 test "an original that's on its threshold keeps the analysis's answer" {
   cases: List<(Condition, List<Particle>, Bool)> = [
     (one_muon(Cut(:pt, :at_least, 25.0)), [muon(-1, 25.0, 0.31, 1.2)], false),
-    (one_muon(Cut(:abs_eta, :at_most, 1.5)), [muon(-1, 20.0, 1.5, 1.2)], false),
-    (close_photons(), [photon(10.0, 0.1, 0.25), photon(10.0, 0.2, 0.75)], true),
+    (one_muon(Cut(:abs_eta, :at_most, 1.5)), [muon(-1, 20.0, 1.5, 1.2)], true),
+    (close_photons(), [photon(10.0, 0.1, 0.25), photon(10.0, 0.2, 0.75)], false),
   ]
-  (condition, event, answer) = each(cases)
-  expect analysis_accepts(condition, event) == answer
-  expect analysis_accepts(condition, round_trip(plan_for(condition, false), event)) == answer
+  (condition, event, needs_eta) = each(cases)
+  decoded = round_trip(plan_for(condition, false), event)
+  expect analysis_accepts(condition, decoded) == analysis_accepts(condition, event)
+  for i, was in event {
+    expect (decoded[i].pt, decoded[i].phi) == (was.pt, was.phi)
+    expect (decoded[i].eta == was.eta) == needs_eta
+  }
 }
 
 test "one that F32s can't hold is still accepted, and keeps the answer of its stored values" {
@@ -153,7 +160,19 @@ test "F64s that are near a threshold, but not on it, keep the analysis's answer 
     condition = one_muon(
       Cut(quantity, pick(edit rng, Comparison.all), plain.particle_value(quantity, middle))
     )
-    decoded = round_trip(plan_for(condition, true, coarse_bits), [particle])
+
+    // The packer tries only its codes' F32s, and this near to a phi's middle none may be on the
+    // right side. The event is then refused, or inside the margin keeps just its stored values'
+    // answer.
+    may_lack_code = quantity == :phi and F32(particle.phi) == F32(middle.phi)
+    is_inside = (particle.phi - middle.phi).abs() < 1e-13 * (1.0 + middle.phi.abs())
+    decoded = decoded_or_refused(plan_for(condition, true, coarse_bits), [particle]) else {
+      expect may_lack_code
+      expect not is_inside or accepts(condition, [middle]) != accepts(condition, [particle])
+      continue
+    }
+
+    if may_lack_code and is_inside { continue }
     expect analysis_accepts(condition, decoded) == analysis_accepts(condition, [particle])
   }
 }

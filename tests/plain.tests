@@ -19,7 +19,9 @@ pub fn particle_value(quantity: Quantity, particle: Particle) -> F64 {
 }
 
 // A particle that has no pt has no momentum, even if its eta was worked out as NaN.
-fn eta_of_momentum(particle: Particle) -> F64 { if particle.pt == 0.0 { 0.0 } else { particle.eta } }
+fn eta_of_momentum(particle: Particle) -> F64 {
+  if particle.pt == 0.0 { 0.0 } else { particle.eta }
+}
 
 pub fn pair_value(
   quantity: PairQuantity,

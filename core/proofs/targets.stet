@@ -28,9 +28,25 @@ proof fn equal_cuts_are_alike(a: [Cut], b: [Cut], before: Particle, after: Parti
   claim margins.keeps_cuts(a, before, after) == margins.keeps_cuts(b, before, after)
 
   prove every k in 0..a.size {
+    margins.keeps_margin(a[k], before, after) == margins.keeps_margin(b[k], before, after)
+  } by {
+    equal_margins_are_alike(a[k], b[k], before, after)
+  }
+
+  prove every k in 0..a.size {
     margins.clearly_gives(false, a[k], before) == margins.clearly_gives(false, b[k], before)
       and margins.keeps_cut(a[k], before, after) == margins.keeps_cut(b[k], before, after)
   }
+}
+
+proof fn equal_margins_are_alike(a: Cut, b: Cut, before: Particle, after: Particle) {
+  require a == b
+
+  claim margins.keeps_margin(a, before, after) == margins.keeps_margin(b, before, after)
+
+  prove identical(a.margin(), b.margin())
+  prove (a.distance(before) < a.margin()) == (b.distance(before) < a.margin())
+  prove (a.distance(after) < a.margin()) == (b.distance(after) < a.margin())
 }
 
 proof fn repeated_pairs_are_protected(

@@ -20,10 +20,16 @@
 
 must not panic
 
+import arrays
 import ./codes { Code, Whole, fraction_bits }
 import ./particle { Field, Particle, is_f32 }
 
 pub type CoarseBits = Int where 0 <= it <= 15
+
+type Precision = F64 where 0.0 < it <= 0.5
+
+// Working one out for each value would make packing a tenth slower.
+const precisions: [Precision; 16] = arrays.filled_by(bits => Precision(0.5.powi(bits + 1)))
 
 // Whether a finite value comes back finite, and within the coarse precision.
 internal inline fn is_precise(
@@ -35,8 +41,12 @@ internal inline fn is_precise(
   claim if result { before.is_finite() and after.is_finite() }
   claim if before.is_finite() and identical(after, before) { result }
 
-  limit = (if field == :pt { before.abs() } else { 1.0 }) * (0.5 / F64(1 << coarse_bits))
-  before.is_finite() and (after - before).abs() <= limit
+  (error, precision) = ((after - before).abs(), precisions[coarse_bits])
+  if field == :pt {
+    error <= precision * before.abs() and before.is_finite()
+  } else {
+    error <= precision
+  }
 }
 
 internal spec fn is_precise_copy(

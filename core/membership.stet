@@ -82,6 +82,7 @@ internal fn find_members(
 
   for edit list in members { list.clear() }
   borderline.clear()
+  if groups.is_empty() { return }
   var start = 0
   while start < draft.entries.size {
     end = min(start + block_size, draft.entries.size)

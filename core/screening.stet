@@ -196,11 +196,7 @@ internal const block_size = 64
 // A value without a code has no cell, so its particle gets the closer look, as an uncommon one
 // does.
 inline fn screened_species(entry: Entry) -> Species {
-  if entry.is_coded(:pt) & entry.is_coded(:eta) & entry.is_coded(:phi) {
-    entry.species
-  } else {
-    uncommon
-  }
+  if (entry.extras[0] | entry.extras[1] | entry.extras[2]) == 0 { entry.species } else { uncommon }
 }
 
 // For each species, a bit for each particle of a block that has it.

@@ -135,7 +135,7 @@ inline fn hold_ties(edit allocation: Allocation, at: Int, cuts: [Cut]) {
 }
 
 // A pair's mass and pt need nothing more than their own inputs.
-inline fn hold_pair_ties(
+fn hold_pair_ties(
   edit allocation: Allocation,
   first: Int,
   second: Int,
@@ -186,7 +186,10 @@ internal inline fn protect_pair_cuts(
   rest_masses = pairs.rest_masses()
   a = allocation.original_track(first)
   b = allocation.original_track(second)
-  hold_pair_ties(edit allocation, first, second, pairs, a, b)
+  if pairs.cuts.any(cut => cut.quantity.is_angle()) {
+    hold_pair_ties(edit allocation, first, second, pairs, a, b)
+  }
+
   loop {
     decreases allocation.draft.steps_left()
 

@@ -51,5 +51,5 @@ None.
 - There's no checksum, which is the job of whatever stores the bytes. An event that's cut short is refused, but most flipped bits read as other particles.
 - An event of more than 2^20 particles is read twice, the first time only to look for damage.
 - Particles keep their positions, but close pts needn't keep their order of size. A function that needs that order has to follow a part that tests it, or it may panic on a rounded copy.
-- A decay takes time that goes by the product of its parts' counts, so without narrow cuts on the parts it grows as n^k, for k particles in an event of n. Nothing limits that time.
+- A decay takes time that goes by the product of its parts' counts, so without narrow cuts on the parts it grows as n^k, for k particles in an event of n. Nothing limits that time, and the packer searches for a decay even where its selection never reaches it.
 - Events are short, so competing functions may be slow on thousands of particles. Two selections whose functions' thresholds lie within rounding of each other take about 1 s for 1,000, and that grows nearly with the cube.

@@ -36,7 +36,9 @@ fn main() {
 }
 ```
 
-A particle has a `kind` (normally its PDG number), a `charge`, a transverse momentum `pt`, a pseudorapidity `eta` and an azimuth `phi`. Use one unit for all momenta and masses.
+A particle has a `kind` (normally its PDG number), a `charge`, a transverse momentum `pt`, a pseudorapidity `eta` and an azimuth `phi`. Use one unit for all momenta and masses, **preferably GeV or MeV.** In eV the codes end at a pt of 4.3 GeV, and harder particles take about twice the bytes.
+
+**Keep particles along the beam out of your groups,** as a cut such as `Cut(:pt, :above, 0.0)` does. They have a pt of 0, and often a stand-in eta such as 1e11. That makes their pairs' masses NaN, and from px, py and pz they have no direction. So their partners can be stored exactly, or with `as_f32` get the event refused.
 
 | To say | Write |
 |-|-|
@@ -58,9 +60,9 @@ A particle has a `kind` (normally its PDG number), a `charge`, a transverse mome
 | `pairs.find(event)`, `decay.find(event)` | Lists the pairs or the candidates, with their positions and masses |
 | `packer.breakdown`, `batch.breakdown` | Where all the bits went, by request and field. It prints as a table |
 | `packer.refinements()` | Which values of the last event needed bits, and why |
-| `plan.is_faithful(event, decoded)` | Checks the first three promises, that every value is finite and within the coarse precision, and with `as_f32` that it's a 32-bit float, as you might before deleting the originals |
+| `plan.is_faithful(event, decoded)` | Checks the first three promises, that every value is finite and within the coarse precision, and with `as_f32` that it's a 32-bit float, as you might before deleting the originals. It judges cuts by the stored values |
 
-An analysis may keep px, py and pz as 64-bit floats, and take pt as sqrt(px² + py²), eta as asinh(pz / pt) and phi as atan2(py, px). For phis from -π to π, every cut keeps its answer by those formulas. So a value is never rounded onto a threshold, and one that's on a threshold already is stored exactly, along with its particle's pt and phi.
+An analysis may keep px, py and pz as 64-bit floats, and take pt as sqrt(px² + py²), eta as asinh(pz / pt) and phi as atan2(py, px). For phis from -π to π, every cut keeps its answer by those formulas. To that end values are kept off their thresholds, and one that's on a threshold already is stored exactly, along with its particle's pt and phi.
 
 Only what the plan names is protected. Errors in two particles may cancel, so an accurate mass doesn't mean that either pt is accurate, and two close pts may come back in the other order of size. Do your own calculations in 64-bit floats, since the margins are too narrow for 32. core/layout.stet describes the format.
 
@@ -103,6 +105,8 @@ The tolerance is for the whole mass, so the J/ψ's own mass would need its own r
 
 **Put narrow cuts on the parts.** Each part is found once, and then every combination of the parts is tried. So the time goes by the product of the parts' counts, and cuts on the whole don't shorten it. Without cuts on the parts, a decay of k particles in an event of n takes time that grows as n^k: with six, twice the particles take 64 times as long or more. Equal groups, or equal sets of pairs, are only tried in one order. Memory goes by the ways that pass, at each level.
 
+**Packing searches for a decay even where its selection never reaches it.** An earlier part, such as a limit on the number of particles, spares `accepts` that search but not the packer. Any six of 80 particles takes minutes, so set such events aside before you pack them.
+
 | Decay | Particles | Combinations | To list | To pack, to 0.1% |
 |-|-:|-:|-:|-:|
 | Two D0s, each a pair in a 30 MeV window | 300 | 11,392 | 7 ms | 11 ms |
@@ -129,7 +133,7 @@ Some values have no code: a pt below 2^-32 or from 2^32 up, an eta beyond ±32, 
 **An event is refused if a value that isn't a 32-bit float would have to be stored exactly.** The failure is a `BadParticle` with the particle's `position` and the `problem` `:too_wide`, and reads "particle 1 needs more than 32 bits". The output, the breakdown and the refinements stay as they were, and `pack_all` fails for the whole batch, naming the event. A valid event whose values are all 32-bit floats is never refused. Any other can be, where:
 - A value has no code, and its nearest 32-bit float is outside the coarse precision or spoils a mass or a selection. An eta of 1e11 is 2,048 from its nearest.
 - A mass's tolerance is about as small as what rounding to 32 bits does to it. That starts at around a millionth of the mass, or sooner for particles that are nearly parallel.
-- A cut, or one of your functions, is too close to call in 32 bits.
+- A cut, or one of your functions, is too close to call in 32 bits. Such a tie can refuse an event even where the selection's answer isn't in doubt.
 
 **An original that's right on a threshold may keep only the answer that its stored values give.** A pt of 25 under "at least 25" comes back as 25 or more, but the last digit of sqrt(px² + py²) depends on phi too. If the values that decide a cut from px, py and pz aren't all 32-bit floats, they can't be stored exactly, and the event isn't refused for that. So a four-vector analysis may select it differently afterward. The same goes for a pair that's on a cut in Δφ or ΔR, for an angle of a particle along the beam, and for the functions and masses that only such an analysis would reach, if keeping those would get the event refused. "On" means within about 1e-13, and an event of 32-bit floats is never affected.
 

@@ -188,7 +188,7 @@ Where the proofs stop:
 - **Other versions.** The writer and the reader are proved to agree with each other. That stored events keep their meaning is tested, on the bytes in tests/stored.tests.
 
 These are only tested too:
-- How few bits are used.
+- The size of the coarse precision's limit, which the claims share with the code, and how few bits are used.
 - The breakdown, and its accounting for every bit.
 - Which plans are refused, and which event and particle `pack_all` names.
 - That a reused Packer writes the same bytes as a new one.

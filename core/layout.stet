@@ -20,7 +20,6 @@
 
 must not panic
 
-import arrays
 import ./codes { Code, Whole, fraction_bits }
 import ./particle { Field, Particle, is_f32 }
 
@@ -29,7 +28,24 @@ pub type CoarseBits = Int where 0 <= it <= 15
 type Precision = F64 where 0.0 < it <= 0.5
 
 // Working one out for each value would make packing a tenth slower.
-const precisions: [Precision; 16] = arrays.filled_by(bits => Precision(0.5.powi(bits + 1)))
+const precisions: [Precision; 16] = [
+  1.0 / 2.0,
+  1.0 / 4.0,
+  1.0 / 8.0,
+  1.0 / 16.0,
+  1.0 / 32.0,
+  1.0 / 64.0,
+  1.0 / 128.0,
+  1.0 / 256.0,
+  1.0 / 512.0,
+  1.0 / 1024.0,
+  1.0 / 2048.0,
+  1.0 / 4096.0,
+  1.0 / 8192.0,
+  1.0 / 16384.0,
+  1.0 / 32768.0,
+  1.0 / 65536.0,
+]
 
 // Whether a finite value comes back finite, and within the coarse precision.
 internal inline fn is_precise(

@@ -1,9 +1,10 @@
+import codec
 import momenta {
-  Breakdown, Cut, MassRequest, Need, Packer, Pairs, Particle, Plan, Refinement, Selection,
-  Tolerance,
+  Breakdown, Cut, Decay, DecayRequest, MassRequest, Need, Packer, Pairs, Particle, Plan, Refinement,
+  Selection, Tolerance, pack,
 }
 import ../demo/collisions { simulate_events }
-import ./helpers { muon, muons }
+import ./helpers { muon, muons, round_trip }
 
 fn packer_after(plan: Plan, events: [List<Particle>]) -> Packer {
   var packer = Packer(plan), bytes = List<u8>()
@@ -89,4 +90,50 @@ test "breakdowns of different plans add up by reason and field" {
   var sum = Breakdown { needs: [a, b] }
   sum.add(Breakdown { needs: [c, a, b] })
   expect sum.needs == [Need { ..a, bits: 2 }, Need { ..b, bits: 20 }, c]
+}
+
+fn needs_with_bits(plan: Plan, event: List<Particle>) -> List<Need> {
+  packer_after(plan, [event]).breakdown.needs.filter(need => need.bits > 0)
+}
+
+test "with as_f32, a value without a code only counts as exact if it was an F32 already" {
+  (eta, exact_values) = each((999.9, 0), (1000.0, 1))
+  proton = Particle { kind: 2212, charge: 1, pt: 5.0, eta, phi: 1.0 }
+  expect needs_with_bits(Plan(as_f32: true), [proton])
+    == [Need { reason: :out_of_range, field: :eta, bits: 29, exact_values }]
+}
+
+test "selections of one name share a line, and their names don't change the bytes" {
+  event = [muon(-1, 20.29, 1.0, 1.0), muon(1, 30.1, -0.7, 0.75)]
+  name = each("a", "b")
+  named = Plan(selections: [
+    Selection { name: "a", condition: :particles(1, muons([Cut(:pt, :above, 20.3)])) },
+    Selection { name, condition: :particles(1, muons([Cut(:pt, :above, 30.2)])) },
+  ])
+  expect codec.hex(pack(named, event)) == "88c427309e1a81947a9c78"
+  expect round_trip(named, event).map(each => each.pt) == [20.25, 30.125]
+
+  lines = needs_with_bits(named, event).map(need => "{need.reason}: {need.field} {need.bits}")
+  if name == "a" {
+    expect lines == ["selection a: pt 3"]
+  } else {
+    expect lines == ["selection a: pt 1", "selection b: pt 2"]
+  }
+}
+
+test "a mass that's requested as a pair and as a decay is put down to the pair" {
+  event = [muon(-1, 44.0, 0.31, 1.2), muon(1, 39.7, -0.52, -1.8)]
+  tolerance = Tolerance { relative: 0.0001 }
+  pair = MassRequest { name: "pair", pairs: Pairs { first: muons(), second: muons() }, tolerance }
+  two_muons = Decay { parts: [:group(muons()), :group(muons())] }
+  decay = DecayRequest { name: "decay", decay: two_muons, tolerance }
+  both = Plan([pair], decays: [decay])
+  for requests in [Plan([pair]), Plan(decays: [decay]), both] {
+    expect codec.hex(pack(requests, event)) == "a8c4976e9ec4615324b53ecf02"
+  }
+
+  expect needs_with_bits(both, event) == [
+    Need { reason: :mass("pair"), field: :pt, bits: 5 },
+    Need { reason: :mass("pair"), field: :eta, bits: 3 },
+  ]
 }

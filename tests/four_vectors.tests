@@ -6,9 +6,9 @@ import momenta {
   Selection, Tolerance,
 }
 import random { Rng }
-import ./decay_cases { photon }
+import ./decay_cases { photon, pion }
 import ./f32_values { narrowed }
-import ./helpers { muon, muons, round_trip }
+import ./helpers { muon, muons, refinements, round_trip }
 import ./plain
 import ./random_decays { random_decay, random_size }
 import ./random_f32s { decoded_or_refused }
@@ -225,4 +225,33 @@ test "a particle along the beam costs nothing more if a cut keeps it out of the 
   }
 
   expect momenta.pack(Plan([request]), event) == momenta.pack(Plan(), event)
+}
+
+fn has_total_pt_above_50(event: [Particle]) -> Bool { event.sum(particle => particle.pt) > 50.0 }
+
+test "a close call before a function keeps the event exactly, unless the stored values reach it" {
+  event = [muon(-1, 25.0, 0.31, 1.2), muon(1, 30.1, -0.7, 0.75), pion(1, 0.83, 1.9, 0.4)]
+  comparison = each(Comparison.above, :at_least)
+  two_hard = Condition.particles(2, muons([Cut(:pt, comparison, 25.0)]))
+  decoded = round_trip(plan_for(:all_of([two_hard, :custom(has_total_pt_above_50)]), false), event)
+  if comparison == :above {
+    expect decoded == event
+  } else {
+    coarse = round_trip(Plan(), event)
+    expect decoded == [Particle { ..event[0], eta: coarse[0].eta }, coarse[1], coarse[2]]
+    expect decoded[2].pt == 0.828125
+  }
+}
+
+test "a particle along the beam is a close call for a cut on phi, or one on eta that it passes" {
+  event = [muon(-1, 0.0, 0.31, 1.2)]
+  coarse_phi = round_trip(Plan(), event)[0].phi
+  (cut, eta, phi) = each(
+    (Cut(:phi, :above, 2.0), 0.28125, 1.2),
+    (Cut(:eta, :below, 2.0), 0.31, 1.2),
+    (Cut(:eta, :above, 2.0), 0.28125, coarse_phi),
+  )
+  plan = plan_for(one_muon(cut), false)
+  expect coarse_phi != 1.2 and round_trip(plan, event) == [muon(-1, 0.0, eta, phi)]
+  expect refinements(plan, event).all(each => each.reason == :out_of_range) == (phi == coarse_phi)
 }

@@ -1,11 +1,11 @@
 // The allocator's work on one event.
 
 import ./candidates { gather }
+import ./close_calls { Formulas }
 import ./combinations { Member, is_inside }
 import ./draft { Draft }
-import ./four_vectors { Formulas }
 import ./kinematics { DecayQuantity, Total, Track, is_track_of }
-import ./layout { CoarseBits, exact, fits_f32 }
+import ./layout { CoarseBits, exact }
 import ./margins { Several, has_exact_decay_inputs, total_of }
 import ./particle { Field, Particle }
 import ./targets { Cause, out_of_range }
@@ -299,7 +299,7 @@ internal inline fn Allocation.refine_each(edit self, at: Int, bits: [Size; 3]) {
   @refine(at, :phi, bits[2])
 }
 
-// In these three, `inputs` chooses fields of the particles at `positions`.
+// In these two, `inputs` chooses fields of the particles at `positions`.
 internal fn Allocation.are_exact(self, positions: [Int], inputs: fn(Field) -> Bool) -> Bool {
   proved require every at in positions { @has(at) }
 
@@ -331,23 +331,4 @@ internal fn Allocation.make_exact(edit self, positions: [Int], inputs: fn(Field)
       exact * Int(inputs(:phi)),
     ])
   }
-}
-
-// Does nothing if that would get the event refused.
-internal fn Allocation.make_exact_if_possible(
-  edit self,
-  positions: [Int],
-  inputs: fn(Field) -> Bool,
-) {
-  proved require every at in positions { @has(at) }
-
-  claim never panics
-  claim @follows(old self)
-
-  are_f32s = positions.all(
-    at => Field.all.all(
-      field => not inputs(field) or fits_f32(@draft.entries[at].original.get(field))
-    )
-  )
-  if are_f32s or not @draft.as_f32 { @make_exact(positions, inputs) }
 }

@@ -10,15 +10,15 @@ part proofs/allocator
 import ./allocation { Allocation, Grant }
 import ./calls { Call }
 import ./candidates { has_charge, in_order, particles_of }
+import ./close_calls { Formulas }
 import ./combinations { Member, Search, Slot, Ways, is_inside, lists_in, twins_in }
 import ./custom
 import ./decays
-import ./four_vectors { Formulas }
 import ./layout { exact }
 import ./masses
+import ./membership { are_complete, are_in_range, are_positions, find_members, has_members }
 import ./particle { Particle }
 import ./plan { Plan }
-import ./membership { are_complete, are_in_range, are_positions, find_members, has_members }
 import ./promises {
   keeps_answers, protects_decay, protects_group, protects_pair, protects_pairs, protects_several,
 }

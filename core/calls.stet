@@ -5,15 +5,14 @@
 // Where a cut is too close to call, the user's own formulas may reach a function that the package's
 // don't, or the other way round.
 
+import ./close_calls { Formulas, Verdict }
 import ./combinations { Search, Slot, are_inside, lists_in, twins_in }
 import ./counts
 import ./decays { Decay, tracks_of }
-import ./four_vectors { Formulas }
 import ./kinematics { Track }
 import ./particle { Particle }
 import ./promises { is_settled_before, keeps_answers }
 import ./selection { Condition, Pairs }
-import ./thresholds { Verdict }
 
 // A function, and what it says of the original event.
 internal data Call { accepts: fn([Particle]) -> Bool, answer: Bool }

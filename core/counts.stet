@@ -1,11 +1,10 @@
 // Whether an event has enough particles or pairs, whichever way its closest cuts are called.
 
-import ./four_vectors { Formulas }
+import ./close_calls { Formulas, Verdict }
 import ./kinematics { Track, is_track_of }
 import ./margins { pair_passes_all }
 import ./particle { Particle }
 import ./selection { Group, Pairs }
-import ./thresholds { Verdict, pair_verdict }
 
 // How many more are needed, if every close call misses and if every one passes.
 data Shortfall { at_worst: Size, at_best: Size }
@@ -109,13 +108,7 @@ internal inline fn is_member(group: Group, particle: Particle, formulas: Formula
   claim result.allows(group.includes(particle))
 
   if not group.allows(particle.kind, particle.charge) { return :misses }
-  var all = Verdict.passes
-  for cut in group.cuts {
-    all = all.both(formulas.judge(cut, particle))
-    if all == :misses { break }
-  }
-
-  all
+  formulas.judge_all(group.cuts, particle)
 }
 
 inline fn passes_cuts(
@@ -130,14 +123,7 @@ inline fn passes_cuts(
   claim result.allows(pair_passes_all(pairs.cuts, (_a, b), pairs.rest_masses()))
 
   if pairs.cuts.is_empty() { return :passes }
-  track_b = Track.of(b)
-  var all = Verdict.passes
-  for cut in pairs.cuts {
-    all = all.both(pair_verdict(cut, track_a, track_b, pairs.rest_masses(), formulas))
-    if all == :misses { break }
-  }
-
-  all
+  formulas.judge_pair_cuts(pairs, track_a, Track.of(b))
 }
 
 // `is_first` is the verdict on the first particle's being in the first group.

@@ -1,17 +1,16 @@
 // The words for describing a decay, and the search for its candidates.
 
 import ./candidates { gather, in_order, particles_of, ways_of }
+import ./close_calls { Formulas, Leaning, Verdict, verdict }
 import ./combinations {
   Member, Search, Slot, Way, Ways, are_among, are_inside, is_inside, lists_in, positions_of,
   twins_in,
 }
 import ./counts
-import ./four_vectors { Formulas }
 import ./kinematics { DecayQuantity, Total, Track, is_track_of }
 import ./margins { decay_passes_all, total_of }
 import ./particle { Particle }
 import ./selection { Comparison, Group, Pairs }
-import ./thresholds { Verdict, verdict }
 
 // A test of all a decay's particles combined, such as `DecayCut(:mass, :below, 5.6)`.
 pub data DecayCut { quantity: DecayQuantity, comparison: Comparison, threshold: F64 }
@@ -82,16 +81,9 @@ internal spec fn are_tracks_of(tracks: [Track], event: [Particle]) -> Bool {
   tracks.size == event.size and every at, track in tracks { is_track_of(track, event[at]) }
 }
 
-// How a search treats a cut that's too close to call.
-internal type Leaning = as_calculated | lenient(Formulas) | strict(Formulas)
-
-fn Leaning.accepts(self, verdict: Verdict) -> Bool {
-  verdict == :passes or (verdict == :too_close and self is :lenient(_))
-}
-
 // Whether a search with this leaning could find these, where the package's formulas find `ways`.
-internal spec fn Leaning.allows(self, found: Ways, ways: Ways) -> Bool {
-  match self {
+spec fn could_find(leaning: Leaning, found: Ways, ways: Ways) -> Bool {
+  match leaning {
     :as_calculated => found == ways
     :lenient(_) => are_among(ways, found)
     :strict(_) => true
@@ -130,7 +122,7 @@ fn add_up(members: [Member], tracks: [Track], _event: [Particle]) -> Total {
 fn Decay.find_ways(self, event: [Particle], tracks: [Track], leaning: Leaning) -> List<Way> {
   proved require are_tracks_of(tracks, event)
 
-  claim are_inside(result, event.size) and leaning.allows(result, ways_of(:decay(self), event))
+  claim are_inside(result, event.size) and could_find(leaning, result, ways_of(:decay(self), event))
 
   slots = @find_slots(event, tracks, leaning)
   spec all = combinations.combinations(lists_in(slots), twins_in(slots))
@@ -159,7 +151,7 @@ fn Decay.find_ways(self, event: [Particle], tracks: [Track], leaning: Leaning) -
 // Whether a search of these slots stays in the event, and tries what its leaning says.
 internal spec fn Decay.are_slots(self, slots: [Slot], event: [Particle], leaning: Leaning) -> Bool {
   all = combinations.combinations(lists_in(slots), twins_in(slots))
-  are_inside(all, event.size) and leaning.allows(all, candidates.tried(self, event))
+  are_inside(all, event.size) and could_find(leaning, all, candidates.tried(self, event))
 }
 
 // Each part's ways are found just once, so narrow cuts on the parts leave few to combine.
@@ -178,7 +170,7 @@ internal fn Decay.find_slots(
   for k, part in @parts {
     invariant slots.size == k and every i, slot in slots {
       are_inside(slot.ways, event.size)
-        and leaning.allows(slot.ways, ways_of(@parts[i], event))
+        and could_find(leaning, slot.ways, ways_of(@parts[i], event))
         and slot.twin == candidates.twins_of(@parts)[i]
     }
 
@@ -210,7 +202,7 @@ internal fn Part.is_twin_of(self, other: Part) -> Bool {
 fn Part.find_ways(self, event: [Particle], tracks: [Track], leaning: Leaning) -> List<Way> {
   proved require are_tracks_of(tracks, event)
 
-  claim are_inside(result, event.size) and leaning.allows(result, ways_of(self, event))
+  claim are_inside(result, event.size) and could_find(leaning, result, ways_of(self, event))
 
   match self {
     :group(group) => find_singles(group, event, leaning)
@@ -221,7 +213,7 @@ fn Part.find_ways(self, event: [Particle], tracks: [Track], leaning: Leaning) ->
 
 fn find_singles(group: Group, event: [Particle], leaning: Leaning) -> List<Way> {
   claim are_inside(result, event.size)
-    and leaning.allows(result, candidates.singles_of(group, event))
+    and could_find(leaning, result, candidates.singles_of(group, event))
 
   var ways = List<Way>()
   for at, particle in event {
@@ -238,7 +230,8 @@ fn find_singles(group: Group, event: [Particle], leaning: Leaning) -> List<Way> 
 }
 
 fn find_pairs(pairs: Pairs, event: [Particle], leaning: Leaning) -> List<Way> {
-  claim are_inside(result, event.size) and leaning.allows(result, ways_of(:pairs(pairs), event))
+  claim are_inside(result, event.size)
+    and could_find(leaning, result, ways_of(:pairs(pairs), event))
 
   :lenient(formulas) | :strict(formulas) =
     leaning else return pairs.find(event).map(pair => pair_way(pairs, pair.first, pair.second))

@@ -1,14 +1,8 @@
 // The quantities that physicists calculate from one particle or several.
 
 import math { tau }
+import ./close_calls { Measurement, formula_error }
 import ./particle { Field, Particle }
-
-// About 450 times the precision of an F64. The usual formulas for a quantity agree far better than
-// this, relative to the largest number that they handle.
-internal const formula_error = 1e-13
-
-// A calculated value. Another formula for it gives an answer within `noise` of `value`.
-internal data Measurement { value: F64, noise: F64 }
 
 // A particle's momentum, with the slow functions of its angles already worked out. `p` is its size.
 internal data Track { eta: F64, phi: F64, px: F64, py: F64, pz: F64, p: F64 }
@@ -51,13 +45,13 @@ internal table Quantity.depends_on(self, field: Field) -> Bool {
 
 internal inline fn Quantity.measure(self, particle: Particle) -> Measurement {
   match self {
-    :pt => Measurement { value: particle.pt, noise: 0.0 }
-    :eta => Measurement { value: particle.eta, noise: 0.0 }
-    :abs_eta => Measurement { value: particle.eta.abs(), noise: 0.0 }
-    :phi => Measurement { value: particle.phi, noise: 0.0 }
+    :pt => Measurement { value: particle.pt, margin: 0.0 }
+    :eta => Measurement { value: particle.eta, margin: 0.0 }
+    :abs_eta => Measurement { value: particle.eta.abs(), margin: 0.0 }
+    :phi => Measurement { value: particle.phi, margin: 0.0 }
     :momentum => {
       value = particle.pt * particle.eta.cosh()
-      Measurement { value, noise: formula_error * value }
+      Measurement { value, margin: formula_error * value }
     }
   }
 }
@@ -89,18 +83,18 @@ internal inline fn PairQuantity.measure(
     :mass => pair_mass(a, b, rest_masses)
     :pt => Measurement {
       value: length(a.px + b.px, a.py + b.py),
-      noise: formula_error * (a.px.abs() + a.py.abs() + b.px.abs() + b.py.abs()),
+      margin: formula_error * (a.px.abs() + a.py.abs() + b.px.abs() + b.py.abs()),
     }
-    :delta_phi => Measurement { value: delta_phi(a, b), noise: angle_noise(a.phi, b.phi) }
+    :delta_phi => Measurement { value: delta_phi(a, b), margin: angle_margin(a.phi, b.phi) }
     :delta_r => Measurement {
       value: length(a.eta - b.eta, delta_phi(a, b)),
-      noise: angle_noise(a.eta, b.eta) + angle_noise(a.phi, b.phi),
+      margin: angle_margin(a.eta, b.eta) + angle_margin(a.phi, b.phi),
     }
   }
 }
 
 internal inline fn pair_mass(a: Track, b: Track, rest_masses: RestMasses) -> Measurement {
-  claim not (result.noise < 0.0)
+  claim not (result.margin < 0.0)
 
   energy = a.energy(rest_masses.0) + b.energy(rest_masses.1)
   invariant_mass(energy, a.px + b.px, a.py + b.py, a.pz + b.pz)
@@ -146,23 +140,23 @@ internal inline fn Total.without(self, track: Track, rest_mass: F64) -> Total {
 }
 
 internal inline fn DecayQuantity.measure(self, total: Total) -> Measurement {
-  claim self == :pt or not (result.noise < 0.0)
+  claim self == :pt or not (result.margin < 0.0)
 
   match self {
     :mass => invariant_mass(total.energy, total.px, total.py, total.pz)
-    :pt => Measurement { value: length(total.px, total.py), noise: formula_error * total.spread }
+    :pt => Measurement { value: length(total.px, total.py), margin: formula_error * total.spread }
   }
 }
 
 inline fn invariant_mass(energy: F64, px: F64, py: F64, pz: F64) -> Measurement {
   mass = max(energy * energy - (px * px + py * py + pz * pz), 0.0).sqrt()
 
-  // The subtraction cancels, so the noise in the mass's square goes by the energy's.
-  square_noise = formula_error * energy * energy
-  noise = square_noise / max(mass, formula_error.sqrt() * energy)
+  // The subtraction cancels, so the margin in the mass's square goes by the energy's.
+  square_margin = formula_error * energy * energy
+  margin = square_margin / max(mass, formula_error.sqrt() * energy)
 
   // It isn't negative anyway, but the prover can't see that.
-  Measurement { value: mass, noise: noise.abs() }
+  Measurement { value: mass, margin: margin.abs() }
 }
 
 fn delta_phi(a: Track, b: Track) -> F64 {
@@ -170,6 +164,6 @@ fn delta_phi(a: Track, b: Track) -> F64 {
   (difference - tau * (difference / tau).round_half_even()).abs()
 }
 
-fn angle_noise(a: F64, b: F64) -> F64 { formula_error * (1.0 + a.abs() + b.abs()) }
+fn angle_margin(a: F64, b: F64) -> F64 { formula_error * (1.0 + a.abs() + b.abs()) }
 
 fn length(x: F64, y: F64) -> F64 { (x * x + y * y).sqrt() }

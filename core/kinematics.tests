@@ -25,7 +25,7 @@ test "the angle between two particles goes the short way round" {
   expect massless(:delta_phi, a, b).is_near(0.2, 1e-12)
 }
 
-test "a formula that doesn't cancel gives a mass within the noise, however narrow the pair" {
+test "a formula that doesn't cancel gives a mass within the margin, however narrow the pair" {
   var rng = random.new(1)
   for _ in 0..5000 {
     opening = (-25.0 * rng.float()).exp()
@@ -35,7 +35,7 @@ test "a formula that doesn't cancel gives a mass within the noise, however narro
     expected = 2.0 * (pt_a * pt_b).sqrt()
       * ((a.eta - b.eta) / 2.0).sinh().hypot(((a.phi - b.phi) / 2.0).sin())
     mass = pair_mass(a, b, (0.0, 0.0))
-    expect (mass.value - expected).abs() <= mass.noise / 4.0
+    expect (mass.value - expected).abs() <= mass.margin / 4.0
   }
 }
 

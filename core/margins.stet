@@ -1,13 +1,14 @@
 // What it means for rounding to be safe near a threshold, in words for claims. Either a quantity is
 // clearly on the same side before and after, or all that it's calculated from is unchanged.
 
+import ./close_calls { Measurement, four_vector_margin }
 import ./decays { DecayCut }
-import ./kinematics { DecayQuantity, Measurement, RestMasses, Total, track_of }
+import ./kinematics { DecayQuantity, RestMasses, Total, track_of }
 import ./particle { Particle }
 import ./plan { Tolerance }
 import ./selection { Comparison, Cut, PairCut }
 
-// Whether the comparison gives this answer for everything within the measurement's noise.
+// Whether the comparison gives this answer for everything within the measurement's margin.
 internal spec fn is_clearly(
   answer: Bool,
   measured: Measurement,
@@ -18,7 +19,7 @@ internal spec fn is_clearly(
 
   claim if result { comparison.holds(measured.value, threshold) == answer }
 
-  (low, high) = (measured.value - measured.noise, measured.value + measured.noise)
+  (low, high) = (measured.value - measured.margin, measured.value + measured.margin)
   low <= high
     and comparison.holds(low, threshold) == answer
     and comparison.holds(high, threshold) == answer
@@ -42,10 +43,12 @@ internal spec fn has_exact_inputs(cut: Cut, before: Particle, after: Particle) -
     and (not cut.quantity.depends_on(:phi) or identical(before.phi, after.phi))
 }
 
-// Rounding brings no value within the cut's margin, unless the original was there already.
+// Rounding brings no value within the cut's four-vector margin, unless the original was there.
 internal spec fn keeps_margin(cut: Cut, before: Particle, after: Particle) -> Bool {
   opaque
-  if cut.distance(after) < cut.margin() { cut.distance(before) < cut.margin() }
+  if cut.distance(after) < four_vector_margin(cut) {
+    cut.distance(before) < four_vector_margin(cut)
+  }
 }
 
 internal spec fn keeps_cut(cut: Cut, before: Particle, after: Particle) -> Bool {

@@ -5,10 +5,11 @@
 // bits and time, but it couldn't let a bad mass through.
 
 import ./allocation { Allocation }
+import ./close_calls { Measurement }
 import ./codes
 import ./combinations { Member, is_inside, positions_of }
 import ./draft { Entry }
-import ./kinematics { DecayQuantity, Measurement, RestMasses, Total, Track, pair_mass }
+import ./kinematics { DecayQuantity, RestMasses, Total, Track, pair_mass }
 import ./layout { exact }
 import ./margins { combined_mass, is_within, mass_of }
 import ./particle { Field }
@@ -53,13 +54,13 @@ internal inline fn protect_mass(
       (a, b) = (allocation.draft.entries[first], allocation.draft.entries[second])
       prove a.is_sound(allocation.draft.coarse_bits) and b.is_sound(allocation.draft.coarse_bits)
       prove identical(original.value, mass_of((a.original, b.original), rest_masses))
-      noise_only_tightens(original, decoded, tolerance)
+      margin_only_tightens(original, decoded, tolerance)
     }
 
-    if (decoded.value - original.value).abs() + decoded.noise <= allowed { return }
+    if (decoded.value - original.value).abs() + decoded.margin <= allowed { return }
     if allocation.are_exact([first, second], _ => true) { return }
 
-    room = allowed - original.noise
+    room = allowed - original.margin
     if room > 0.0 {
       refine_pair(edit allocation, first, second, rest_masses, original.value, room)
     } else {
@@ -91,8 +92,8 @@ internal fn protect_decay_mass(
     decreases allocation.draft.steps_left()
 
     decoded = DecayQuantity.mass.measure(allocation.decoded_total(members))
-    proof noise_only_tightens(original, decoded, tolerance)
-    if (decoded.value - original.value).abs() + decoded.noise <= allowed { return }
+    proof margin_only_tightens(original, decoded, tolerance)
+    if (decoded.value - original.value).abs() + decoded.margin <= allowed { return }
     positions = positions_of(members)
     if allocation.are_exact(positions, _ => true) {
       prove allocation.has_exact_for(:mass, members)
@@ -104,7 +105,7 @@ internal fn protect_decay_mass(
       return
     }
 
-    room = allowed - original.noise
+    room = allowed - original.margin
     if room > 0.0 {
       refine_decay(edit allocation, members, total, original.value, room)
     } else {
@@ -115,13 +116,13 @@ internal fn protect_decay_mass(
 
 // A mass that overflowed has no tolerance, though a fraction of it would be infinite.
 inline fn allowed_error(mass: Measurement, tolerance: Tolerance) -> F64 {
-  if mass.value.is_finite() { tolerance.at(mass.value) - mass.noise } else { -1.0 }
+  if mass.value.is_finite() { tolerance.at(mass.value) - mass.margin } else { -1.0 }
 }
 
-proof fn noise_only_tightens(original: Measurement, decoded: Measurement, tolerance: Tolerance) {
-  require not (original.noise < 0.0), not (decoded.noise < 0.0)
+proof fn margin_only_tightens(original: Measurement, decoded: Measurement, tolerance: Tolerance) {
+  require not (original.margin < 0.0), not (decoded.margin < 0.0)
 
-  claim if (decoded.value - original.value).abs() + decoded.noise
+  claim if (decoded.value - original.value).abs() + decoded.margin
       <= allowed_error(original, tolerance) {
     is_within(tolerance, original.value, decoded.value)
   }

@@ -1,14 +1,13 @@
 // Finds which particles are in each group, and which are near enough to its cuts to need watching.
 
 import ./bit_sets
+import ./close_calls { Formulas }
 import ./draft { Draft }
-import ./four_vectors { Formulas }
 import ./layout { CoarseBits }
 import ./particle { Particle }
 import ./screening { SpeciesMasks, block_size }
 import ./selection { Group }
 import ./targets { GroupTarget }
-import ./thresholds
 
 // Whether these are rising positions, all before `end`.
 internal spec fn are_positions(list: [Int], end: Int) -> Bool {
@@ -204,7 +203,7 @@ inline fn add_members(
       particle = block[i].original
       if not target.group.allows(particle.kind, particle.charge) { continue }
       borderline.push((index, start + i))
-      if not thresholds.may_pass(particle, target.group.cuts, formulas) { continue }
+      if formulas.judge_all(target.group.cuts, particle) == :misses { continue }
     }
 
     members.push(start + i)

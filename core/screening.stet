@@ -4,10 +4,11 @@
 // is safe at any precision, and needn't be looked at again.
 
 import ./bit_sets { difference, take_lowest_bit, union, with_bit_if }
+import ./close_calls { four_vector_margin }
 import ./codes { safely_above, safely_below }
-import ./margins { clearly_gives, keeps_cuts, keeps_margin }
 import ./draft { Entry }
 import ./layout { CoarseBits }
+import ./margins { clearly_gives, keeps_cuts, keeps_margin }
 import ./particle { Field, Particle }
 import ./selection { Cut, Group }
 import ./species { Species, common_species, uncommon }
@@ -140,17 +141,17 @@ fn Screen.add_cut(edit self, cut: Cut, coarse_bits: CoarseBits) {
 fn margin_edges(cut: Cut) -> (F64, F64) {
   claim every value: F64 {
     if value < result.0 {
-      value < cut.threshold and not ((value - cut.threshold).abs() < cut.margin())
+      value < cut.threshold and not ((value - cut.threshold).abs() < four_vector_margin(cut))
     }
   }
 
   claim every value: F64 {
     if value > result.1 {
-      value > cut.threshold and not ((value - cut.threshold).abs() < cut.margin())
+      value > cut.threshold and not ((value - cut.threshold).abs() < four_vector_margin(cut))
     }
   }
 
-  (threshold, margin) = (cut.threshold, cut.margin())
+  (threshold, margin) = (cut.threshold, four_vector_margin(cut))
   if margin == 0.0 { return (threshold, threshold) }
   (bottom, top) = (threshold - 2.0 * margin, threshold + 2.0 * margin)
   if margin > 0.0

@@ -2,7 +2,7 @@
 
 import ./candidates
 import ./decays { Decay }
-import ./kinematics { PairQuantity, Quantity, RestMasses, Track, formula_error }
+import ./kinematics { PairQuantity, Quantity, RestMasses, Track }
 import ./margins { mass_of, pair_passes_all }
 import ./particle { Particle }
 
@@ -26,13 +26,6 @@ pub fn Cut.new(quantity: Quantity, comparison: Comparison, threshold: F64) -> Cu
 
 internal fn Cut.passes(self, particle: Particle) -> Bool {
   @comparison.holds(@quantity.measure(particle).value, @threshold)
-}
-
-// A value that's worked out again from px, py and pz moves by far less than this, near the
-// threshold.
-internal inline fn Cut.margin(self) -> F64 {
-  if not @threshold.is_finite() { return 0.0 }
-  formula_error * (@threshold.abs() + if @quantity is :pt | :momentum { 0.0 } else { 1.0 })
 }
 
 internal inline fn Cut.distance(self, particle: Particle) -> F64 {

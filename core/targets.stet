@@ -8,6 +8,7 @@ part proofs/targets
 
 import ./breakdown { Reason }
 import ./calls { has_function }
+import ./close_calls { four_vector_margin }
 import ./decays { Decay, Part }
 import ./kinematics { RestMasses }
 import ./layout { CoarseBits }

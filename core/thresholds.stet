@@ -1,74 +1,17 @@
 // Keeps particles, pairs and candidates on their own side of each cut.
 
 import ./allocation { Allocation }
+import ./close_calls { Measurement, Verdict, verdict }
 import ./combinations { Member, is_inside, positions_of }
 import ./decays { DecayCut }
 import ./draft { Entry }
-import ./four_vectors { Formulas }
-import ./kinematics { Measurement, PairQuantity, Quantity, RestMasses, Total, Track, is_track_of }
+import ./kinematics { PairQuantity, Quantity, RestMasses, Total, Track, is_track_of }
 import ./margins {
   clearly_gives, decay_clearly_gives, decay_passes_all, keeps_decay_cut, keeps_decay_cuts, total_of,
-  is_clearly, keeps_cut, keeps_pair_cut, pair_clearly_gives, pair_passes_all,
+  keeps_cut, keeps_pair_cut, pair_clearly_gives, pair_passes_all,
 }
 import ./particle { Field, Particle }
-import ./selection { Comparison, Cut, PairCut, Pairs }
-
-// A value is `too_close` if another formula for it could give the other answer.
-internal type Verdict = passes | misses | too_close
-
-internal inline fn verdict(
-  measured: Measurement,
-  comparison: Comparison,
-  threshold: F64,
-) -> Verdict {
-  claim (result == :passes) == is_clearly(true, measured, comparison, threshold)
-  claim (result == :misses) == is_clearly(false, measured, comparison, threshold)
-
-  low = measured.value - measured.noise
-  high = measured.value + measured.noise
-  passes = comparison.holds(low, threshold)
-
-  // The first test is for a calculation that overflowed.
-  if not (low <= high) or passes != comparison.holds(high, threshold) { return :too_close }
-  if passes { :passes } else { :misses }
-}
-
-inline fn Verdict.is_kept_by(self, after: Verdict) -> Bool { self != :too_close and self == after }
-
-// The verdict on passing two tests.
-internal inline fn Verdict.both(self, other: Verdict) -> Verdict {
-  if self == :passes or other == :misses { other } else { self }
-}
-
-internal table Verdict.opposite(self) -> Verdict {
-  :passes    => :misses
-  :misses    => :passes
-  :too_close => :too_close
-}
-
-// Whether some formula could give this answer.
-internal spec fn Verdict.allows(self, answer: Bool) -> Bool {
-  self == :too_close or (self == :passes) == answer
-}
-
-// Whether a particle passes all the cuts by some formula. The user's may be that one, so a particle
-// or a pair that's too close to call gets the same protection as one that passes.
-internal inline fn may_pass(particle: Particle, cuts: [Cut], formulas: Formulas) -> Bool {
-  claim if every cut in cuts { cut.passes(particle) } { result }
-
-  cuts.all(cut => formulas.judge(cut, particle) != :misses)
-}
-
-internal inline fn pair_verdict(
-  cut: PairCut,
-  a: Track,
-  b: Track,
-  masses: RestMasses,
-  formulas: Formulas,
-) -> Verdict {
-  stored = verdict(cut.quantity.measure(a, b, masses), cut.comparison, cut.threshold)
-  formulas.judge_pair(stored, cut.quantity, a, b)
-}
+import ./selection { Cut, PairCut, Pairs }
 
 internal spec fn keeps_cuts(cuts: [Cut], entry: Entry) -> Bool {
   margins.keeps_cuts(cuts, entry.original, entry.decoded)
@@ -97,7 +40,7 @@ internal inline fn protect_cuts(edit allocation: Allocation, at: Int, cuts: [Cut
   claim keeps_cuts(cuts, allocation.draft.entries[at])
 
   original = allocation.draft.entries[at].original
-  hold_ties(edit allocation, at, cuts)
+  close_calls.hold_particle(edit allocation, at, cuts)
   loop {
     invariant allocation.follows(old allocation)
     decreases allocation.draft.steps_left()
@@ -112,52 +55,6 @@ internal inline fn protect_cuts(edit allocation: Allocation, at: Int, cuts: [Cut
       field => quantity.depends_on(field),
       (_, trial) => quantity.measure(trial).value - measured.value,
     )
-  }
-}
-
-// Where four-vectors could call a cut either way, this keeps all that they're worked out from.
-inline fn hold_ties(edit allocation: Allocation, at: Int, cuts: [Cut]) {
-  proved require allocation.has(at)
-
-  claim never panics
-  claim allocation.follows(old allocation)
-
-  original = allocation.draft.entries[at].original
-  for cut in cuts {
-    if Formulas.four_vectors.judge(cut, original) == :too_close
-        and may_pass(original, cuts, :four_vectors) {
-      allocation.make_exact_if_possible(
-        [at],
-        field => four_vectors.reads(field, cut.quantity.depends_on(:eta)),
-      )
-    }
-  }
-}
-
-// A pair's mass and pt need nothing more than their own inputs.
-fn hold_pair_ties(
-  edit allocation: Allocation,
-  first: Int,
-  second: Int,
-  pairs: Pairs,
-  a: Track,
-  b: Track,
-) {
-  proved require allocation.has(first), allocation.has(second)
-
-  claim never panics
-  claim allocation.follows(old allocation)
-
-  masses = pairs.rest_masses()
-  for cut in pairs.cuts {
-    if cut.quantity.is_angle()
-        and pair_verdict(cut, a, b, masses, :four_vectors) == :too_close
-        and pairs.cuts.all(each => pair_verdict(each, a, b, masses, :four_vectors) != :misses) {
-      allocation.make_exact_if_possible(
-        [first, second],
-        field => four_vectors.reads(field, cut.quantity.depends_on(:eta)),
-      )
-    }
   }
 }
 
@@ -187,7 +84,7 @@ internal inline fn protect_pair_cuts(
   a = allocation.original_track(first)
   b = allocation.original_track(second)
   if pairs.cuts.any(cut => cut.quantity.is_angle()) {
-    hold_pair_ties(edit allocation, first, second, pairs, a, b)
+    close_calls.hold_pair(edit allocation, first, second, pairs, a, b)
   }
 
   loop {
@@ -255,7 +152,7 @@ internal fn protect_decay_cuts(
   }
 }
 
-const unmeasured = Measurement { value: 0.0, noise: 0.0 }
+const unmeasured = Measurement { value: 0.0, margin: 0.0 }
 
 // `at_risk` has the index of a cut that needs more bits.
 type Standing = safely_in | safely_out | at_risk(Int)
@@ -293,7 +190,8 @@ inline fn particle_standing(allocation: Allocation, at: Int, cuts: [Cut]) -> Sta
     before = verdict(cut.quantity.measure(entry.original), cut.comparison, cut.threshold)
     after = verdict(cut.quantity.measure(entry.decoded), cut.comparison, cut.threshold)
     judged = allocation.formulas.judge(cut, entry.original)
-    if (before.is_kept_by(after) and keeps_distance(cut, entry, allocation.formulas))
+    if (before.is_kept_by(after)
+          and allocation.formulas.keeps_distance(cut, entry.original, entry.decoded))
         or allocation.are_exact([at], field => cut.quantity.depends_on(field)) {
       if judged == :misses { return :safely_out }
     } else {
@@ -302,15 +200,6 @@ inline fn particle_standing(allocation: Allocation, at: Int, cuts: [Cut]) -> Sta
   }
 
   risks.standing()
-}
-
-// An original that's inside the margin may not fit an F32. It's then at least brought no nearer.
-inline fn keeps_distance(cut: Cut, entry: Entry, formulas: Formulas) -> Bool {
-  claim if result { margins.keeps_margin(cut, entry.original, entry.decoded) }
-
-  (before, after) = (cut.distance(entry.original), cut.distance(entry.decoded))
-  if not (after < cut.margin()) { return true }
-  before < cut.margin() and (after >= before or formulas == :stored_values)
 }
 
 inline fn pair_standing(

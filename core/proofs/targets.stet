@@ -44,9 +44,9 @@ proof fn equal_margins_are_alike(a: Cut, b: Cut, before: Particle, after: Partic
 
   claim margins.keeps_margin(a, before, after) == margins.keeps_margin(b, before, after)
 
-  prove identical(a.margin(), b.margin())
-  prove (a.distance(before) < a.margin()) == (b.distance(before) < a.margin())
-  prove (a.distance(after) < a.margin()) == (b.distance(after) < a.margin())
+  prove identical(four_vector_margin(a), four_vector_margin(b))
+  prove (a.distance(before) < four_vector_margin(a)) == (b.distance(before) < four_vector_margin(a))
+  prove (a.distance(after) < four_vector_margin(a)) == (b.distance(after) < four_vector_margin(a))
 }
 
 proof fn repeated_pairs_are_protected(

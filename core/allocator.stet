@@ -56,7 +56,27 @@ internal fn Allocator.new(plan: Plan) -> Allocator {
   }
 }
 
-internal fn Allocator.allocate(edit self, event: [Particle], formulas: Formulas) {
+// Returns the position of a particle that needs more than 32 bits, if the plan's `as_f32` refuses
+// the event.
+internal inline fn Allocator.allocate(edit self, event: [Particle]) -> Int? {
+  proved require every particle in event { particle.is_valid() }
+
+  claim never panics except ["deep recursion"]
+  claim terminates
+  claim identical(@allocation.draft.original(), event)
+  claim @targets.are_met(event, @allocation.draft.decoded())
+  claim (result is none) == @allocation.draft.is_readable()
+  claim if result is some(at) { 0 <= at < event.size and not event[at].is_f32s() }
+
+  @attempt(event, :four_vectors)
+  if not @allocation.draft.as_f32 or @allocation.draft.find_wider_than_f32() is none { return none }
+
+  // No event is refused for a close call that only four-vectors have.
+  @attempt(event, :stored_values)
+  @allocation.draft.find_wider_than_f32()
+}
+
+fn Allocator.attempt(edit self, event: [Particle], formulas: Formulas) {
   proved require every particle in event { particle.is_valid() }
 
   claim never panics except ["deep recursion"]
@@ -86,7 +106,7 @@ fn find_slots(targets: [DecayTarget], event: [Particle], formulas: Formulas) -> 
 
 spec fn are_slots_for(slots: [List<Slot>], targets: [DecayTarget], event: [Particle]) -> Bool {
   every index, target in targets {
-    index < slots.size and target.decay.are_slots(slots[index], event, :lenient(:stored_values))
+    index < slots.size and target.decay.is_covered_by(slots[index], event)
   }
 }
 
@@ -243,7 +263,7 @@ fn protect_decay(
   event: [Particle],
 ) {
   proved require identical(allocation.draft.original(), event),
-    target.decay.are_slots(slots, event, :lenient(:stored_values))
+    target.decay.is_covered_by(slots, event)
   proved require decay_is_settled(target, allocation, 1)
 
   claim never panics

@@ -2,8 +2,8 @@
 //
 // A function may rely on the parts of its selection that come before it, as when it reads two muons
 // that those have counted. So it mustn't see an event on which the selection wouldn't call it.
-// Where a cut is too close to call, the user's own formulas may reach a function that the package's
-// don't, or the other way round.
+// After a close call, the user's own formulas may reach a function that the package's don't, or the
+// other way round.
 
 import ./close_calls { Formulas, Verdict }
 import ./combinations { Search, Slot, are_inside, lists_in, twins_in }
@@ -53,37 +53,36 @@ internal fn record_all(
     if result and give_answers(calls, after) { keeps_answers(condition, event, after) }
   }
 
-  calls.clear()
-  if record(condition, event, formulas, true, edit calls) is not none { return true }
-  if formulas == :stored_values { return false }
+  if record_afresh(condition, event, Walk { formulas }, edit calls) { return true }
 
-  // Four-vectors can't reach another function, if the stored values reach them all.
-  calls.clear()
-  if record(condition, event, :stored_values, true, edit calls) is none { return false }
-  var made: Size = calls.size
-  covers_functions(condition, edit made)
+  // A close call that only four-vectors have can't lead them to another function, if the stored
+  // values reach every one that there is.
+  every_function = Walk { formulas: :stored_values, may_skip_functions: false }
+  formulas == :four_vectors and record_afresh(condition, event, every_function, edit calls)
 }
 
-// Takes one from `count` for each of the condition's functions, and returns false if it runs out.
-fn covers_functions(condition: Condition, edit count: Size) -> Bool {
-  match condition {
-    :particles(_, _) | :pairs(_, _) | :candidates(_, _) => true
-    :custom(_) => {
-      count = Size.of(count - 1) else return false
-      true
-    }
-    :all_of(parts) | :any_of(parts) | :none_of(parts) =>
-      parts.all(part => covers_functions(part, edit count))
-  }
+// How `record` goes through a selection: whose close calls count, and whether a part that settles
+// its list's answer may leave functions unreached.
+data Walk { formulas: Formulas, may_skip_functions: Bool = true }
+
+inline fn record_afresh(
+  condition: Condition,
+  event: [Particle],
+  walk: Walk,
+  edit calls: List<Call>,
+) -> Bool {
+  calls.clear()
+  record(condition, event, walk, true, edit calls) is not none
 }
 
 // Returns the condition's verdict, and adds the calls that it made, in order. It's none if a close
-// call decides whether a function is reached, and then that function isn't called. `is_certain`
-// says whether the selection gets as far as this condition by every formula.
+// call decides whether a function is reached, and then that function isn't called, or if it skips
+// one that the walk needs. `is_certain` says whether the selection gets as far as this condition
+// by every formula.
 fn record(
   condition: Condition,
   event: [Particle],
-  formulas: Formulas,
+  walk: Walk,
   is_certain: Bool,
   edit calls: List<Call>,
 ) -> Verdict? {
@@ -96,20 +95,18 @@ fn record(
   }
 
   match condition {
-    :particles(least, group) => counts.has_particles(least, group, event, formulas)
-    :pairs(least, pairs) => counts.has_pairs(least, pairs, event, formulas)
-    :candidates(least, decay) => decay.has_candidates(least, event, formulas)
+    :particles(least, group) => counts.has_particles(least, group, event, walk.formulas)
+    :pairs(least, pairs) => counts.has_pairs(least, pairs, event, walk.formulas)
+    :candidates(least, decay) => decay.has_candidates(least, event, walk.formulas)
     :custom(accepts) => {
       if not is_certain { return none }
       answer = accepts(event)
       calls.push(Call { accepts, answer })
       if answer { :passes } else { :misses }
     }
-    :all_of(parts) =>
-      record_until(false, parts, event, formulas, is_certain, edit calls)?.opposite()
-    :any_of(parts) => record_until(true, parts, event, formulas, is_certain, edit calls)
-    :none_of(parts) =>
-      record_until(true, parts, event, formulas, is_certain, edit calls)?.opposite()
+    :all_of(parts) => record_until(false, parts, event, walk, is_certain, edit calls)?.opposite()
+    :any_of(parts) => record_until(true, parts, event, walk, is_certain, edit calls)
+    :none_of(parts) => record_until(true, parts, event, walk, is_certain, edit calls)?.opposite()
   }
 }
 
@@ -118,7 +115,7 @@ fn record_until(
   decisive: Bool,
   parts: [Condition],
   event: [Particle],
-  formulas: Formulas,
+  walk: Walk,
   is_certain: Bool,
   edit calls: List<Call>,
 ) -> Verdict? {
@@ -136,11 +133,12 @@ fn record_until(
   }
 
   var has_close_call = false
-  for part in parts {
-    verdict = try record(part, event, formulas, is_certain and not has_close_call, edit calls)
+  for k, part in parts {
+    verdict = try record(part, event, walk, is_certain and not has_close_call, edit calls)
     if verdict == :too_close {
       has_close_call = true
     } else if (verdict == :passes) == decisive {
+      if not walk.may_skip_functions and parts[k + 1..].any(has_function) { return none }
       return :passes
     }
   }

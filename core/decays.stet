@@ -154,6 +154,13 @@ internal spec fn Decay.are_slots(self, slots: [Slot], event: [Particle], leaning
   are_inside(all, event.size) and could_find(leaning, all, candidates.tried(self, event))
 }
 
+// Whether a search of these slots stays in the event, and tries at least what the package's own
+// formulas would. That's all that the proofs need of a lenient search, whatever its Formulas.
+internal spec fn Decay.is_covered_by(self, slots: [Slot], event: [Particle]) -> Bool {
+  all = combinations.combinations(lists_in(slots), twins_in(slots))
+  are_inside(all, event.size) and are_among(candidates.tried(self, event), all)
+}
+
 // Each part's ways are found just once, so narrow cuts on the parts leave few to combine.
 internal fn Decay.find_slots(
   self,

@@ -89,14 +89,8 @@ pub fn Packer.pack(edit self, event: [Particle], edit output: List<u8>) fails Ba
     fail BadParticle { position }
   }
 
-  @allocator.allocate(event, :four_vectors)
-  if @allocator.allocation.draft.as_f32
-      and @allocator.allocation.draft.find_wider_than_f32() is not none {
-    // No event is refused for a close call that only four-vectors have.
-    @allocator.allocate(event, :stored_values)
-    if @allocator.allocation.draft.find_wider_than_f32() is some(position) {
-      fail BadParticle { position, problem: :too_wide }
-    }
+  if @allocator.allocate(event) is some(position) {
+    fail BadParticle { position, problem: :too_wide }
   }
 
   proof promises.protection_is_enough(@plan, event, @allocator.allocation.draft.decoded())

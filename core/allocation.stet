@@ -3,9 +3,9 @@
 import ./candidates { gather }
 import ./close_calls { Formulas }
 import ./combinations { Member, is_inside }
-import ./draft { Draft }
+import ./draft { Draft, max_steps }
 import ./kinematics { DecayQuantity, Total, Track, is_track_of }
-import ./layout { CoarseBits, exact }
+import ./layout { CoarseBits }
 import ./margins { Several, has_exact_decay_inputs, total_of }
 import ./particle { Field, Particle }
 import ./targets { Cause, out_of_range }
@@ -41,7 +41,7 @@ internal type Allocation {
     and @original_tracks.size >= @progress.size
     and @decoded_tracks.size >= @progress.size
   claim @cause < @cause_count and every grant in @grants { grant.cause < @cause_count }
-  claim 0 <= @round <= 3 * exact * @draft.entries.size + 2
+  claim 0 <= @round <= 3 * max_steps * @draft.entries.size + 2
   claim every each in @progress {
     each.round < @round or (each.round == @round and @has_changed)
   }
@@ -112,6 +112,7 @@ internal fn Allocation.start(edit self, event: [Particle], formulas: Formulas) {
   @formulas = formulas
   @grants.clear()
   for at, entry in @draft.entries {
+    if entry.has_all_codes() { continue }
     for field in Field.all {
       if not entry.is_coded(field) {
         bits = @draft.size(at, field) - @draft.coarse_size(field)
@@ -144,7 +145,7 @@ internal inline fn Allocation.hand_over(edit self, edit grants: List<Grant>) {
 
 // Begins another round, unless the last one added no bits.
 internal fn Allocation.next_round(edit self) -> Bool {
-  proved require @round <= 3 * exact * @draft.entries.size + 1
+  proved require @round <= 3 * max_steps * @draft.entries.size + 1
 
   claim result == old @has_changed and not @has_changed and @round == old @round + 1
   claim every at in 0..@draft.entries.size { @is_still(at, 1) == (old self).is_still(at, 0) }
@@ -326,9 +327,9 @@ internal fn Allocation.make_exact(edit self, positions: [Int], inputs: fn(Field)
       })
 
     @refine_each(at, [
-      exact * Int(inputs(:pt)),
-      exact * Int(inputs(:eta)),
-      exact * Int(inputs(:phi)),
+      max_steps * Int(inputs(:pt)),
+      max_steps * Int(inputs(:eta)),
+      max_steps * Int(inputs(:phi)),
     ])
   }
 }

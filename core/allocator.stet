@@ -14,7 +14,7 @@ import ./close_calls { Formulas }
 import ./combinations { Member, Search, Slot, Ways, is_inside, lists_in, twins_in }
 import ./custom
 import ./decays
-import ./layout { exact }
+import ./draft { max_steps }
 import ./masses
 import ./membership { are_complete, are_in_range, are_positions, find_members, has_members }
 import ./particle { Particle }
@@ -148,7 +148,7 @@ inline fn settle(
   // Masses come first, since the bits that they need usually settle the cuts too.
   loop {
     invariant allocation.round + allocation.rounds_left()
-      <= 3 * exact * allocation.draft.entries.size + 1
+      <= 3 * max_steps * allocation.draft.entries.size + 1
 
     // After a round, only a particle that moved in it can be unprotected.
     invariant all_pairs_are_settled(targets, allocation, 0)

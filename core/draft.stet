@@ -1,21 +1,31 @@
 // An event on its way to being packed: the precision of each value so far, and what a reader would
 // get back at that precision.
 
-import ./codes { Code, Level, Whole, fraction_bits, whole_limit }
+import ./codes { Code, Whole, fraction_bits, whole_limit }
 import ./layout {
-  CoarseBits, Extra, Frame, exact, exact_size, fits_f32, is_precise, is_precise_copy,
+  CoarseBits, Frame, Marker, fits_f32, float_marker, float_size, is_precise, is_precise_copy,
 }
 import ./particle { Field, Particle, is_f32, is_just_outside }
 import ./species { Species, common_species, species_of, uncommon }
 
-// The arrays are indexed by Field. If a value's extra is `exact`, it's stored as a float, and its
-// code means nothing. That float is the original, unless it's `narrowed` to the nearest F32.
+// Adding this many bits makes any value exact.
+internal const max_steps = float_marker
+
+// How many bits a code has beyond the coarse ones.
+type Extra = u8 where it < max_steps
+
+// How a value is stored. The last two are both written as floats, and have no use for their codes.
+//
+// With `as_f32`, a value that has no code is `narrowed` to its nearest F32. Its next bit makes it
+// exact, which gets the event refused, so it's only given one if no code's bit would help more.
+internal type Storage = coded(Extra) | narrowed | exact
+
+// The arrays are indexed by Field.
 internal data Entry {
   original: Particle,
   decoded: Particle,
   codes: [Code; 3],
-  extras: [Extra; 3],
-  narrowed: [Bool; 3],
+  storages: [Storage; 3],
   species: Species,
 }
 
@@ -25,20 +35,42 @@ const blank_entry = Entry {
   original: blank_particle,
   decoded: blank_particle,
   codes: [0; 3],
-  extras: [0; 3],
-  narrowed: [false; 3],
+  storages: [Storage.exact; 3],
   species: 0,
 }
 
-internal inline fn Entry.is_coded(self, field: Field) -> Bool { @extras[Int(field)] != exact }
+internal inline fn Entry.storage(self, field: Field) -> Storage { @storages[Int(field)] }
 
-internal inline fn Entry.is_exact(self, field: Field) -> Bool {
-  not @is_coded(field) and not @narrowed[Int(field)]
+internal inline fn Entry.is_coded(self, field: Field) -> Bool { @storage(field) is :coded(_) }
+
+internal inline fn Entry.is_exact(self, field: Field) -> Bool { @storage(field) is :exact }
+
+internal inline fn Entry.has_all_codes(self) -> Bool {
+  @is_coded(:pt) and @is_coded(:eta) and @is_coded(:phi)
+}
+
+internal inline fn Entry.marker(self, field: Field) -> Marker {
+  if @storage(field) is :coded(extra) { extra } else { float_marker }
+}
+
+internal inline fn Entry.markers(self) -> [Marker; 3] {
+  [@marker(:pt), @marker(:eta), @marker(:phi)]
 }
 
 // The most bits that it can take to make a value exact.
-internal inline fn Entry.bits_to_exact(self, field: Field) -> Extra {
-  if @narrowed[Int(field)] { 1 } else { exact - @extras[Int(field)] }
+internal inline fn Entry.bits_to_exact(self, field: Field) -> Int {
+  claim 0 <= result <= max_steps
+
+  match @storage(field) {
+    :coded(extra) => max_steps - Int(extra)
+    :narrowed => 1
+    :exact => 0
+  }
+}
+
+inline fn Entry.store(edit self, field: Field, storage: Storage, decoded: F64) {
+  @storages[Int(field)] = storage
+  @decoded.set(field, decoded)
 }
 
 // Whether the entry's species and codes are its original's, and each decoded value is within the
@@ -61,7 +93,7 @@ internal spec fn Entry.is_sound(self, coarse_bits: CoarseBits) -> Bool {
 }
 
 internal spec fn Entry.fits(self, frames: [Frame; 3]) -> Bool {
-  every k in 0..3 { @extras[k] == exact or frames[k].covers(@codes[k]) }
+  every k in 0..3 { @storages[k] is not :coded(_) or frames[k].covers(@codes[k]) }
 }
 
 internal spec fn Entry.has_own_species(self) -> Bool {
@@ -69,20 +101,16 @@ internal spec fn Entry.has_own_species(self) -> Bool {
 }
 
 internal spec fn Entry.has_sound_value(self, field: Field, coarse_bits: CoarseBits) -> Bool {
-  k = Int(field)
   (before, after) = (@original.get(field), @decoded.get(field))
-  if @narrowed[k] {
-    @extras[k] == exact
-      and not has_code(field, before)
+  match @storage(field) {
+    :coded(_) => has_code(field, before)
+      and codes.rounds_to(field, before, @codes[Int(field)], coarse_bits, after)
+      and is_precise(field, coarse_bits, before, after)
+    :narrowed => not has_code(field, before)
       and not is_f32(before)
       and identical(after, F64(F32(before)))
       and is_precise(field, coarse_bits, before, after)
-  } else if @extras[k] == exact {
-    identical(after, before)
-  } else {
-    has_code(field, before)
-      and codes.rounds_to(field, before, @codes[k], coarse_bits, after)
-      and is_precise(field, coarse_bits, before, after)
+    :exact => identical(after, before)
   }
 }
 
@@ -93,9 +121,8 @@ internal spec fn has_code(field: Field, value: F64) -> Bool {
 
 // The value that the format holds for a field.
 internal spec fn Entry.stored(self, field: Field, coarse_bits: CoarseBits) -> F64 {
-  k = Int(field)
-  if @extras[k] == exact { return @decoded.get(field) }
-  codes.decode(field, @codes[k], coarse_bits + @extras[k])
+  :coded(extra) = @storage(field) else return @decoded.get(field)
+  codes.decode(field, @codes[Int(field)], coarse_bits + extra)
 }
 
 internal spec fn Entry.stored_particle(self, coarse_bits: CoarseBits) -> Particle {
@@ -124,7 +151,9 @@ spec fn Entry.value_reads_back(self, field: Field, coarse_bits: CoarseBits, as_f
   identical(@decoded.get(field), codes.read_as(as_f32, @stored(field, coarse_bits)))
 }
 
-internal spec fn Entry.is_narrowed(self) -> Bool { @narrowed[0] or @narrowed[1] or @narrowed[2] }
+internal spec fn Entry.is_narrowed(self) -> Bool {
+  any k in 0..3 { @storages[k] == :narrowed }
+}
 
 // Whether each of the chosen fields is exact.
 internal spec fn Entry.has_exact(self, pt: Bool, eta: Bool, phi: Bool) -> Bool {
@@ -133,9 +162,9 @@ internal spec fn Entry.has_exact(self, pt: Bool, eta: Bool, phi: Bool) -> Bool {
 
 // How many more times a bit could be added.
 internal spec fn Entry.steps_left(self) -> Int {
-  claim 0 <= result <= 3 * exact
+  claim 0 <= result <= 3 * max_steps
 
-  Int(@bits_to_exact(:pt)) + @bits_to_exact(:eta) + @bits_to_exact(:phi)
+  @bits_to_exact(:pt) + @bits_to_exact(:eta) + @bits_to_exact(:phi)
 }
 
 internal type Draft {
@@ -161,7 +190,7 @@ internal spec fn Draft.is_readable(self) -> Bool {
 
 // This is why packing ends: it falls whenever bits are added.
 internal spec fn Draft.steps_left(self) -> Int {
-  claim 0 <= result <= 3 * exact * @entries.size
+  claim 0 <= result <= 3 * max_steps * @entries.size
 
   @entries.sum(entry => entry.steps_left())
 }
@@ -230,36 +259,50 @@ inline fn Entry.start(
 
   @original = particle
   @decoded = particle
-  @extras = [0; 3]
-  @narrowed = [false; 3]
   @species = species_of(particle.kind, particle.charge)
   for k, field in Field.all {
     value = particle.get(field)
-    is_past_edge = field == :phi and codes.is_past_edge(value)
-    encoded = if is_past_edge { none } else { codes.encode(field, value) }
+    encoded = code_of(field, value)
     if encoded is some(code)
-        and codes.round_inside(field, code, coarse_bits, coarse_bits, as_f32) is some(rounded)
-        and is_precise(field, coarse_bits, value, rounded) {
+        and round(field, value, code, coarse_bits, 0, as_f32) is some(rounded) {
+      @store(field, :coded(0), rounded)
       @codes[k] = code
-      @decoded.set(field, rounded)
       lowest[k] = min(lowest[k], code >> fraction_bits)
       highest[k] = max(highest[k], code >> fraction_bits)
+    } else if as_f32 and encoded is none and can_narrow(field, value, coarse_bits) {
+      @store(field, :narrowed, F32(value))
     } else {
-      @extras[k] = exact
-      if as_f32
-          and encoded is none
-          and not fits_f32(value)
-          and is_precise(field, coarse_bits, value, F32(value)) {
-        @narrowed[k] = true
-        @decoded.set(field, F32(value))
-      }
+      @store(field, :exact, value)
     }
   }
 }
 
+inline fn code_of(field: Field, value: F64) -> Code? {
+  if field == :phi and codes.is_past_edge(value) { none } else { codes.encode(field, value) }
+}
+
+// Returns what a reader gets from a value's code, unless that leaves its coarse cell or the coarse
+// precision.
+inline fn round(
+  field: Field,
+  value: F64,
+  code: Code,
+  coarse_bits: CoarseBits,
+  extra: Extra,
+  as_f32: Bool,
+) -> F64? {
+  rounded = try codes.round_inside(field, code, coarse_bits, coarse_bits + extra, as_f32)
+  if is_precise(field, coarse_bits, value, rounded) { rounded } else { none }
+}
+
+// A value that's an F32 already is exact instead.
+inline fn can_narrow(field: Field, value: F64, coarse_bits: CoarseBits) -> Bool {
+  not fits_f32(value) and is_precise(field, coarse_bits, value, F32(value))
+}
+
 spec fn Entry.lies_within(self, lowest: [Whole; 3], highest: [Whole; 3]) -> Bool {
   every k in 0..3 {
-    @extras[k] == exact or lowest[k] <= @codes[k] >> fraction_bits <= highest[k]
+    @storages[k] is not :coded(_) or lowest[k] <= @codes[k] >> fraction_bits <= highest[k]
   }
 }
 
@@ -279,13 +322,6 @@ internal fn Draft.find_wider_than_f32(self) -> Int? {
   @entries.find_where(entry => not Field.all.all(field => fits_f32(entry.decoded.get(field))))
 }
 
-// The level of a value that's stored as a code.
-internal inline fn Draft.level(self, at: Int, field: Field) -> Level {
-  require 0 <= at < @entries.size, @entries[at].is_coded(field)
-
-  @coarse_bits + @entries[at].extras[Int(field)]
-}
-
 internal inline fn Draft.coarse_size(self, field: Field) -> Int {
   @frames[Int(field)].width + @coarse_bits
 }
@@ -295,13 +331,12 @@ internal inline fn Draft.size(self, at: Int, field: Field) -> Int {
   require 0 <= at < @entries.size
 
   entry = @entries[at]
-  if not entry.is_coded(field) { return exact_size(entry.decoded.get(field)) }
-  @coarse_size(field) + entry.extras[Int(field)]
+  :coded(extra) = entry.storage(field) else return float_size(entry.decoded.get(field))
+  @coarse_size(field) + extra
 }
 
 // Adds bits to a value. It becomes exact if no code is that fine, if that's no longer than the
-// code, if the code's F32 would leave the coarse cell, or if it was narrowed. So adding `exact`
-// bits always makes it exact.
+// code, if the code's F32 would leave the coarse cell, or if it was narrowed.
 internal inline fn Draft.refine(edit self, at: Int, field: Field, bits: Size) {
   spec before = (old self).entries[at]
 
@@ -311,36 +346,28 @@ internal inline fn Draft.refine(edit self, at: Int, field: Field, bits: Size) {
   claim identical(@entries, (old @entries).with_item_at(at, @entries[at]))
   claim if bits > 0 and not before.is_exact(field) { @steps_left() < (old self).steps_left() }
   claim every k in 0..3 {
-    k == Int(field)
-      or (@entries[at].extras[k] == before.extras[k]
-        and @entries[at].narrowed[k] == before.narrowed[k])
+    k == Int(field) or @entries[at].storages[k] == before.storages[k]
   }
 
   claim identical(@entries[at].original, before.original)
   claim @entries[at].decoded.kind == before.decoded.kind
     and @entries[at].decoded.charge == before.decoded.charge
   claim @entries[at].is_exact(field)
-    or @entries[at].extras[Int(field)] == before.extras[Int(field)] + bits
+    or (@entries[at].is_coded(field) and @entries[at].marker(field) == before.marker(field) + bits)
   claim if @entries[at].is_exact(field) {
     identical(@entries[at].decoded.get(field), before.original.get(field))
   }
 
-  k = Int(field)
   coarse_size = @coarse_size(field)
   edit entry = @entries[at]
-  extra = entry.extras[k] + bits
-  original = entry.original.get(field)
-  if extra < exact
-      and coarse_size + extra < exact_size(original)
-      and codes.round_inside(field, entry.codes[k], @coarse_bits, @coarse_bits + extra, @as_f32)
-        is some(rounded)
-      and is_precise(field, @coarse_bits, original, rounded) {
-    entry.extras[k] = u8(extra)
-    entry.decoded.set(field, rounded)
+  (original, code) = (entry.original.get(field), entry.codes[Int(field)])
+  if entry.storage(field) is :coded(so_far)
+      and Extra.of(so_far + bits) is some(extra)
+      and coarse_size + extra < float_size(original)
+      and round(field, original, code, @coarse_bits, extra, @as_f32) is some(rounded) {
+    entry.store(field, :coded(extra), rounded)
   } else {
-    entry.extras[k] = exact
-    entry.narrowed[k] = false
-    entry.decoded.set(field, original)
+    entry.store(field, :exact, original)
   }
 }
 

@@ -20,7 +20,7 @@ test "a draft starts coarse, in frames that just fit the event" {
 test "a value that has no code is exact from the start" {
   var draft = Draft(2)
   draft.start([muon(0.0, 1e10, 0.1)])
-  expect draft.entries[0].extras == [exact, exact, 0]
+  expect draft.entries[0].storages == [Storage.exact, :exact, :coded(0)]
   expect draft.entries[0].decoded.pt == 0.0 and draft.entries[0].decoded.eta == 1e10
 }
 

@@ -8,7 +8,7 @@ import ./bit_reader { has_field, has_number, number_size }
 import ./codes { Code, Level, fraction_bits, whole_limit }
 import ./draft { Draft, Entry }
 import ./layout {
-  CoarseBits, Frame, coarse_level_bits, exact, exact_size, f32_variant, fits_f32, lowest_bits,
+  CoarseBits, Frame, coarse_level_bits, float_size, f32_variant, fits_f32, lowest_bits,
   variant_bits, width_bits,
 }
 import ./particle { Field }
@@ -87,10 +87,10 @@ internal spec fn has_particle(
 ) -> Bool {
   opaque
   has_identity(bytes, at, entry)
-    and has_extras(bytes, at + identity_size(entry), entry)
+    and has_markers(bytes, at + identity_size(entry), entry)
     and has_values(
       bytes,
-      at + identity_size(entry) + extras_size(entry),
+      at + identity_size(entry) + markers_size(entry),
       entry,
       coarse_bits,
       frames,
@@ -102,7 +102,7 @@ internal spec fn particle_size(entry: Entry, coarse_bits: CoarseBits, frames: [F
 
   claim species_bits + 1 <= result <= 315
 
-  identity_size(entry) + extras_size(entry) + values_size(entry, coarse_bits, frames)
+  identity_size(entry) + markers_size(entry) + values_size(entry, coarse_bits, frames)
 }
 
 internal spec fn has_identity(bytes: [u8], at: Int, entry: Entry) -> Bool {
@@ -126,9 +126,9 @@ internal spec fn identity_size(entry: Entry) -> Int {
 
 spec fn zigzag(number: i32) -> Int { Int(leb128.zigzag(number)) }
 
-internal spec fn has_extras(bytes: [u8], at: Int, entry: Entry) -> Bool {
+internal spec fn has_markers(bytes: [u8], at: Int, entry: Entry) -> Bool {
   opaque
-  [pt, eta, phi] = entry.extras
+  [pt, eta, phi] = entry.markers()
   has_field(bytes, at, Int(is_refined(entry)), 1)
     and if is_refined(entry) {
       has_number(bytes, at + 1, pt)
@@ -137,15 +137,15 @@ internal spec fn has_extras(bytes: [u8], at: Int, entry: Entry) -> Bool {
     }
 }
 
-internal spec fn extras_size(entry: Entry) -> Int {
+internal spec fn markers_size(entry: Entry) -> Int {
   claim 1 <= result <= 1 + 3 * 11
 
-  [pt, eta, phi] = entry.extras
+  [pt, eta, phi] = entry.markers()
   if is_refined(entry) { 1 + number_size(pt) + number_size(eta) + number_size(phi) } else { 1 }
 }
 
 internal spec fn is_refined(entry: Entry) -> Bool {
-  entry.extras[0] > 0 or entry.extras[1] > 0 or entry.extras[2] > 0
+  entry.marker(:pt) > 0 or entry.marker(:eta) > 0 or entry.marker(:phi) > 0
 }
 
 internal spec fn has_values(
@@ -177,8 +177,8 @@ internal spec fn has_value(
   frame: Frame,
 ) -> Bool {
   opaque
-  if not entry.is_coded(field) { return has_exact(bytes, at, entry.decoded.get(field)) }
-  level = coarse_bits + entry.extras[Int(field)]
+  :coded(extra) = entry.storage(field) else return has_float(bytes, at, entry.decoded.get(field))
+  level = coarse_bits + extra
   has_field(bytes, at, cell(entry.codes[Int(field)], frame, level), frame.width + level)
 }
 
@@ -192,15 +192,15 @@ internal spec fn value_size(
 
   claim 0 <= result <= 65
 
-  if not entry.is_coded(field) { return exact_size(entry.decoded.get(field)) }
-  frame.width + coarse_bits + entry.extras[Int(field)]
+  :coded(extra) = entry.storage(field) else return float_size(entry.decoded.get(field))
+  frame.width + coarse_bits + extra
 }
 
 internal spec fn cell(code: Code, frame: Frame, level: Level) -> Int {
   (code - (frame.lowest << fraction_bits)) >> (fraction_bits - level)
 }
 
-internal spec fn has_exact(bytes: [u8], at: Int, value: F64) -> Bool {
+internal spec fn has_float(bytes: [u8], at: Int, value: F64) -> Bool {
   opaque
   if fits_f32(value) {
     has_field(bytes, at, 0, 1) and has_field(bytes, at + 1, F32(value).bits(), 32)

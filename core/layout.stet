@@ -11,12 +11,13 @@
 //   Bits  Each particle
 //   4     its species, or 15 followed by its kind (*) and charge (*), both in zigzag form
 //   1     whether it's refined
-//   3x*   if so, how many extra bits each field has, or 31 for an exact value
+//   3x*   if so, a marker for each field: how many extra bits its code has, or 31 for a float
 //   then, for each of pt, eta and phi:
 //         its cell, counted from the frame's start, in width + coarse level + extra bits
-//         or if it's exact, a 0 and an F32, or else a 1 and an F64
+//         or if it's a float, a 0 and an F32, or else a 1 and an F64
 //
-// A * is a number in Elias's gamma code.
+// A * is a number in Elias's gamma code. A float is the original value, or with `as_f32` may be the
+// nearest F32 to one that has no code. The format doesn't say which.
 
 must not panic
 
@@ -82,10 +83,10 @@ internal const coarse_level_bits = 4
 internal const lowest_bits = 6
 internal const width_bits = 3
 
-// How many bits a value has beyond the coarse ones, or else `exact`.
-internal type Extra = u8 where it <= exact
+// How many bits a value's code has beyond the coarse ones, or else `float_marker`.
+internal type Marker = u8 where it <= float_marker
 
-internal const exact = 31
+internal const float_marker = 31
 
 // The whole parts of one field, throughout an event.
 internal data Frame { lowest: Whole, width: Int where 0 <= it < 1 << width_bits }
@@ -108,6 +109,6 @@ internal inline fn fits_f32(value: F64) -> Bool {
   F64(F32(value)).bits() == value.bits()
 }
 
-internal inline fn exact_size(value: F64) -> Int {
+internal inline fn float_size(value: F64) -> Int {
   if fits_f32(value) { 1 + 32 } else { 1 + 64 }
 }

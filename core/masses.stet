@@ -8,9 +8,8 @@ import ./allocation { Allocation }
 import ./close_calls { Measurement }
 import ./codes
 import ./combinations { Member, is_inside, positions_of }
-import ./draft { Entry }
+import ./draft { Entry, max_steps }
 import ./kinematics { DecayQuantity, RestMasses, Total, Track, pair_mass }
-import ./layout { exact }
 import ./margins { combined_mass, is_within, mass_of }
 import ./particle { Field }
 import ./plan { Tolerance }
@@ -136,11 +135,9 @@ data Input {
   bend: F64,
   error: F64,
   half_cell: F64,
-  bits_to_exact: Int where 0 <= it <= exact,
+  bits_to_exact: Int where 0 <= it <= max_steps,
   added: Size = 0,
 }
-
-const exact_input = Input { slope: 0.0, bend: 0.0, error: 0.0, half_cell: 0.0, bits_to_exact: 0 }
 
 inline fn Input.of(allocation: Allocation, at: Int, field: Field, slope: F64, bend: F64) -> Input {
   proved require allocation.has(at)
@@ -151,15 +148,21 @@ inline fn Input.of(allocation: Allocation, at: Int, field: Field, slope: F64, be
 
   entry = allocation.draft.entries[at]
   bits_to_exact = entry.bits_to_exact(field)
+  match entry.storage(field) {
+    :coded(extra) => Input {
+      slope,
+      bend,
+      error: entry.decoded.get(field) - entry.original.get(field),
+      half_cell: codes.half_cell(
+        field,
+        entry.codes[Int(field)],
+        allocation.draft.coarse_bits + extra,
+      ),
+      bits_to_exact,
+    }
 
-  // A bit for a narrowed value gets the event refused. With no slope, it's the last to be chosen.
-  if not entry.is_coded(field) { return Input { ..exact_input, bits_to_exact } }
-  Input {
-    slope,
-    bend,
-    error: entry.decoded.get(field) - entry.original.get(field),
-    half_cell: codes.half_cell(field, entry.codes[Int(field)], allocation.draft.level(at, field)),
-    bits_to_exact,
+    // A float has no cell to halve, so the model gives it no effect.
+    :narrowed | :exact => Input { slope: 0.0, bend: 0.0, error: 0.0, half_cell: 0.0, bits_to_exact }
   }
 }
 
@@ -243,7 +246,7 @@ inline fn choose_bits(edit inputs: [Input; 6], mass: F64, room: F64) {
         and inputs[k].bits_to_exact == (old inputs)[k].bits_to_exact
     }
 
-    decreases 6 * exact - inputs.sum(each => each.added)
+    decreases 6 * max_steps - inputs.sum(each => each.added)
 
     best = max(max(max(ranks[0], ranks[1]), max(ranks[2], ranks[3])), max(ranks[4], ranks[5]))
     if best < 0 { break }

@@ -5,7 +5,7 @@ import ./close_calls { Formulas }
 import ./draft { Draft }
 import ./layout { CoarseBits }
 import ./particle { Particle }
-import ./screening { SpeciesMasks, block_size }
+import ./screening { BinMasks, block_size }
 import ./selection { Group }
 import ./targets { GroupTarget }
 
@@ -116,7 +116,7 @@ inline fn add_block(
   claim are_in_range(members, borderline, end)
   claim are_complete(members, borderline, groups, draft.original(), draft.coarse_bits, end)
 
-  masks = screening.species_masks(draft.entries[start..end])
+  masks = screening.bin_masks(draft.entries[start..end])
   for index, target in groups {
     add_members(
       target,
@@ -139,7 +139,7 @@ inline fn add_members(
   formulas: Formulas,
   start: Int,
   end: Int,
-  masks: SpeciesMasks,
+  masks: BinMasks,
   edit members: List<Int>,
   edit borderline: List<(Int, Int)>,
 ) {

@@ -8,8 +8,8 @@ import ./codes { Code, Level, fraction_bits, whole_limit }
 import ./draft { Draft, Entry }
 import ./format { has_event, packed_size, start_of }
 import ./layout {
-  CoarseBits, Extra, Frame, coarse_level_bits, exact, f32_variant, lowest_bits, variant_bits,
-  width_bits,
+  CoarseBits, Frame, Marker, coarse_level_bits, f32_variant, float_marker, lowest_bits,
+  variant_bits, width_bits,
 }
 import ./particle { Field, Particle }
 import ./species { common_species, species_bits, uncommon }
@@ -235,10 +235,10 @@ inline fn read_particle(
   }
 
   (kind, charge) = read_identity(edit reader)
-  extras = read_extras(edit reader)
-  pt = read_value(edit reader, :pt, extras[0], coarse_bits, frames[0])
-  eta = read_value(edit reader, :eta, extras[1], coarse_bits, frames[1])
-  phi = read_value(edit reader, :phi, extras[2], coarse_bits, frames[2])
+  markers = read_markers(edit reader)
+  pt = read_value(edit reader, :pt, markers[0], coarse_bits, frames[0])
+  eta = read_value(edit reader, :eta, markers[1], coarse_bits, frames[1])
+  phi = read_value(edit reader, :phi, markers[2], coarse_bits, frames[2])
   particle = Particle { kind, charge, pt, eta, phi }
   if not particle.is_valid() { fail :impossible_value }
   particle
@@ -260,35 +260,35 @@ inline fn read_identity(edit reader: BitReader) -> (i32, i8) fails Damaged {
   (kind, charge)
 }
 
-inline fn read_extras(edit reader: BitReader) -> [Extra; 3] fails Damaged {
+inline fn read_markers(edit reader: BitReader) -> [Marker; 3] fails Damaged {
   claim every entry: Entry {
-    if format.has_extras(reader.bytes, old reader.position, entry) {
+    if format.has_markers(reader.bytes, old reader.position, entry) {
       succeeds
-        and result == entry.extras
-        and reader.position == old reader.position + format.extras_size(entry)
+        and result == entry.markers()
+        and reader.position == old reader.position + format.markers_size(entry)
     }
   }
 
-  var extras = [Extra(0); 3]
+  var markers = [Marker(0); 3]
   if reader.read(1) == 1 {
-    for edit extra in extras {
-      extra = Extra.of(reader.read_number()) else fail :impossible_value
+    for edit marker in markers {
+      marker = Marker.of(reader.read_number()) else fail :impossible_value
     }
   }
 
-  extras
+  markers
 }
 
 inline fn read_value(
   edit reader: BitReader,
   field: Field,
-  extra: Extra,
+  marker: Marker,
   coarse_bits: CoarseBits,
   frame: Frame,
 ) -> F64 fails Damaged {
   claim every entry: Entry {
     if format.has_value(reader.bytes, old reader.position, entry, field, coarse_bits, frame)
-        and extra == entry.extras[Int(field)] {
+        and marker == entry.marker(field) {
       succeeds
         and identical(result, entry.stored(field, coarse_bits))
         and reader.position
@@ -296,8 +296,8 @@ inline fn read_value(
     }
   }
 
-  if extra == exact { return read_exact(edit reader) }
-  level = coarse_bits + extra
+  if marker == float_marker { return read_float(edit reader) }
+  level = coarse_bits + marker
   cell = reader.read(frame.width + level)
   prove every code: Code {
     if cell == format.cell(code, frame, level) {
@@ -316,12 +316,12 @@ inline fn first_code(cell: Int, frame: Frame, level: Level) -> Code? {
   Code.of((cell <<% (fraction_bits - level)) +% (frame.lowest << fraction_bits))
 }
 
-inline fn read_exact(edit reader: BitReader) -> F64 fails Damaged {
+inline fn read_float(edit reader: BitReader) -> F64 fails Damaged {
   claim every value: F64 {
-    if format.has_exact(reader.bytes, old reader.position, value) {
+    if format.has_float(reader.bytes, old reader.position, value) {
       succeeds
         and identical(result, value)
-        and reader.position == old reader.position + layout.exact_size(value)
+        and reader.position == old reader.position + layout.float_size(value)
     }
   }
 

@@ -1,6 +1,6 @@
 import sim
 import ./breakdown { Breakdown }
-import ./draft { Draft }
+import ./draft { Draft, max_steps }
 import ./writing
 
 fn written(draft: Draft) -> List<u8> {
@@ -31,8 +31,8 @@ fn sample(as_f32: Bool = false) -> Draft {
     Particle { kind: 13, charge: -1, pt: 5.2, eta: -1.3, phi: 0.1 },
     Particle { kind: 2, charge: -1, pt: 20.0, eta: 0.1, phi: 0.7 },
   ])
-  draft.refine(1, :pt, exact)
-  draft.refine(1, :eta, exact)
+  draft.refine(1, :pt, max_steps)
+  draft.refine(1, :eta, max_steps)
   draft.refine(1, :phi, 1)
   draft
 }
@@ -182,11 +182,11 @@ fn long_event(as_f32: Bool, count: Int, last: [(Int, Int)]) -> List<u8> {
 // The particles before the damage would take 32 MB, 64 MB and 128 MB.
 test "however late the damage is, and whatever its kind, it's refused in little memory" {
   set_time_limit(120s)
-  exact_pt: List<(Int, Int)> = [(0, 4), (1, 1), (1 << 5, 11), (0b11, 2)]
+  float_pt: List<(Int, Int)> = [(0, 4), (1, 1), (1 << 5, 11), (0b11, 2)]
   damages: List<(Damaged, List<(Int, Int)>)> = [
-    (:truncated, exact_pt),
-    (:impossible_value, exact_pt + [(0, 1), (0x7fc0_0000, 32)]),           // a pt of NaN
-    (:impossible_value, exact_pt + [(1, 1), (0x7e00 << 48, 64)]),          // too large for an F32
+    (:truncated, float_pt),
+    (:impossible_value, float_pt + [(0, 1), (0x7fc0_0000, 32)]),           // a pt of NaN
+    (:impossible_value, float_pt + [(1, 1), (0x7e00 << 48, 64)]),          // too large for an F32
     (:impossible_value, [(15, 4), (1, 1), (1 << 9, 10), (0, 9), (0, 2)]),  // a charge of -256
     (:trailing_bytes, [(0, 5), (0, 8)]),
   ]

@@ -194,37 +194,42 @@ fn doubtful_range(k: Int, bottom: F64, top: F64, coarse_bits: CoarseBits) -> (F6
 
 internal const block_size = 64
 
-// A value without a code has no cell, so its particle gets the closer look, as an uncommon one
-// does.
-inline fn screened_species(entry: Entry) -> Species {
-  if (entry.extras[0] | entry.extras[1] | entry.extras[2]) == 0 { entry.species } else { uncommon }
+// A block's particles are sorted into a bin for each common species, and one more for those that no
+// screen can vouch for: an uncommon one, or one with a value that has no code, and so no cell.
+type Bin = u8 where it <= unscreened
+
+// It has the uncommon species' number, so that every species is its own bin's.
+const unscreened = uncommon
+
+inline fn bin_of(entry: Entry) -> Bin {
+  if entry.has_all_codes() { entry.species } else { unscreened }
 }
 
-// For each species, a bit for each particle of a block that has it.
-internal type SpeciesMasks = [u64; uncommon + 1]
+// For each bin, a bit for each particle of a block that's in it.
+internal type BinMasks = [u64; unscreened + 1]
 
-internal spec fn are_masks_of(masks: SpeciesMasks, block: [Entry]) -> Bool {
-  every species in 0..=uncommon {
+internal spec fn are_masks_of(masks: BinMasks, block: [Entry]) -> Bool {
+  every bin in 0..=unscreened {
     every i in 0..block_size {
-      has_bit(masks[species], i) == (i < block.size and screened_species(block[i]) == species)
+      has_bit(masks[bin], i) == (i < block.size and bin_of(block[i]) == bin)
     }
   }
 }
 
-internal inline fn species_masks(block: [Entry]) -> SpeciesMasks {
+internal inline fn bin_masks(block: [Entry]) -> BinMasks {
   require block.size <= block_size
 
   claim are_masks_of(result, block)
 
-  var masks = [u64(0); uncommon + 1]
-  for i, entry in block { masks[screened_species(entry)] |= u64(1) << i }
+  var masks = [u64(0); unscreened + 1]
+  for i, entry in block { masks[bin_of(entry)] |= u64(1) << i }
 
   masks
 }
 
 // Returns the bits of a block's particles that are safely in the group, and of those that are in
 // doubt. The rest are safely out. Kinds come in no order, so branching on them would be slow.
-internal inline fn Screen.sort(self, block: [Entry], masks: SpeciesMasks) -> (u64, u64) {
+internal inline fn Screen.sort(self, block: [Entry], masks: BinMasks) -> (u64, u64) {
   proved require block.size <= block_size, are_masks_of(masks, block)
 
   claim never panics
@@ -267,14 +272,14 @@ internal inline fn Screen.sort(self, block: [Entry], masks: SpeciesMasks) -> (u6
     in_outer = with_bit_if(in_outer, i, @outer.has(block[i].original))
   }
 
-  (in_inner, union(difference(in_outer, in_inner), masks[uncommon]))
+  (in_inner, union(difference(in_outer, in_inner), masks[unscreened]))
 }
 
-inline fn Screen.allowed(self, _block: [Entry], masks: SpeciesMasks) -> u64 {
+inline fn Screen.allowed(self, _block: [Entry], masks: BinMasks) -> u64 {
   proved require are_masks_of(masks, _block)
 
   claim every i in 0..block_size {
-    has_bit(result, i) == (i < _block.size and @species.has(screened_species(_block[i])))
+    has_bit(result, i) == (i < _block.size and @species.has(bin_of(_block[i])))
   }
 
   var allowed = u64(0)
@@ -285,13 +290,13 @@ inline fn Screen.allowed(self, _block: [Entry], masks: SpeciesMasks) -> u64 {
 
 internal spec fn Screen.is_safe(self, entry: Entry) -> Bool {
   opaque
-  @species.has(screened_species(entry)) and @inner.has(entry.original)
+  @species.has(bin_of(entry)) and @inner.has(entry.original)
 }
 
 internal spec fn Screen.is_doubtful(self, entry: Entry) -> Bool {
   opaque
-  screened_species(entry) == uncommon
-    or (@species.has(screened_species(entry))
+  bin_of(entry) == unscreened
+    or (@species.has(bin_of(entry))
       and @outer.has(entry.original)
       and not @inner.has(entry.original))
 }

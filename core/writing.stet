@@ -9,7 +9,7 @@ import ./codes { Code, Level, fraction_bits, whole_limit }
 import ./draft { Draft, Entry }
 import ./format { start_of }
 import ./layout {
-  CoarseBits, Frame, coarse_level_bits, exact, f32_variant, fits_f32, lowest_bits, variant_bits,
+  CoarseBits, Frame, coarse_level_bits, f32_variant, fits_f32, lowest_bits, variant_bits,
   width_bits,
 }
 import ./particle { Field }
@@ -66,7 +66,7 @@ fn write_into(draft: Draft, edit buffer: [u8], edit breakdown: Breakdown) -> Int
 
     prove format.particle_size(entry, coarse_bits, frames)
       == format.identity_size(entry)
-        + format.extras_size(entry)
+        + format.markers_size(entry)
         + format.values_size(entry, coarse_bits, frames)
 
     // Most particles are common and coarse, and go out in one piece.
@@ -77,10 +77,10 @@ fn write_into(draft: Draft, edit buffer: [u8], edit breakdown: Breakdown) -> Int
 
     start = writer.bits_written()
     put_identity(edit writer, edit buffer, entry)
-    extras_start = writer.bits_written()
-    put_extras(edit writer, edit buffer, entry)
-    uncommon_bits += extras_start - start - species_bits
-    marker_bits += writer.bits_written() - extras_start - 1
+    markers_start = writer.bits_written()
+    put_markers(edit writer, edit buffer, entry)
+    uncommon_bits += markers_start - start - species_bits
+    marker_bits += writer.bits_written() - markers_start - 1
     put_values(edit writer, edit buffer, entry, coarse_bits, frames)
   }
 
@@ -198,12 +198,13 @@ inline fn put_identity(edit writer: BitWriter, edit buffer: [u8], entry: Entry) 
 inline fn is_refined(entry: Entry) -> Bool {
   claim result == format.is_refined(entry)
 
-  (entry.extras[0] | entry.extras[1] | entry.extras[2]) != 0
+  [pt, eta, phi] = entry.markers()
+  (pt | eta | phi) != 0
 }
 
-inline fn put_extras(edit writer: BitWriter, edit buffer: [u8], entry: Entry) {
+inline fn put_markers(edit writer: BitWriter, edit buffer: [u8], entry: Entry) {
   spec start = (old writer).position()
-  spec end = start + format.extras_size(entry)
+  spec end = start + format.markers_size(entry)
 
   proved require writer.is_writing(buffer), end <= 8 * (buffer.size - spare_bytes)
 
@@ -211,13 +212,13 @@ inline fn put_extras(edit writer: BitWriter, edit buffer: [u8], entry: Entry) {
   claim writer.is_writing(buffer) and writer.position() == end
   claim every bytes: List<u8> {
     if writer.leads_to(buffer, bytes) {
-      (old writer).leads_to(old buffer, bytes) and format.has_extras(bytes, start, entry)
+      (old writer).leads_to(old buffer, bytes) and format.has_markers(bytes, start, entry)
     }
   }
 
   writer.put(edit buffer, Int(is_refined(entry)), 1)
   if is_refined(entry) {
-    for extra in entry.extras { writer.put_number(edit buffer, extra) }
+    for marker in entry.markers() { writer.put_number(edit buffer, marker) }
   }
 }
 
@@ -271,11 +272,11 @@ inline fn put_value(
     }
   }
 
-  if not entry.is_coded(field) {
-    put_exact(edit writer, edit buffer, entry.decoded.get(field))
-  } else {
-    cell = cell_of(entry.codes[Int(field)], frame, coarse_bits + entry.extras[Int(field)])
+  if entry.storage(field) is :coded(extra) {
+    cell = cell_of(entry.codes[Int(field)], frame, coarse_bits + extra)
     writer.put(edit buffer, cell.value, cell.width)
+  } else {
+    put_float(edit writer, edit buffer, entry.decoded.get(field))
   }
 }
 
@@ -290,9 +291,9 @@ inline fn cell_of(code: Code, frame: Frame, level: Level) -> Bits {
   }
 }
 
-inline fn put_exact(edit writer: BitWriter, edit buffer: [u8], value: F64) {
+inline fn put_float(edit writer: BitWriter, edit buffer: [u8], value: F64) {
   spec start = (old writer).position()
-  spec end = start + layout.exact_size(value)
+  spec end = start + layout.float_size(value)
 
   proved require writer.is_writing(buffer), end <= 8 * (buffer.size - spare_bytes)
 
@@ -300,7 +301,7 @@ inline fn put_exact(edit writer: BitWriter, edit buffer: [u8], value: F64) {
   claim writer.is_writing(buffer) and writer.position() == end
   claim every bytes: List<u8> {
     if writer.leads_to(buffer, bytes) {
-      (old writer).leads_to(old buffer, bytes) and format.has_exact(bytes, start, value)
+      (old writer).leads_to(old buffer, bytes) and format.has_float(bytes, start, value)
     }
   }
 

@@ -2,7 +2,7 @@
 
 import ./candidates { gather }
 import ./close_calls { Formulas }
-import ./combinations { Member, is_inside }
+import ./combinations { Daughter, is_inside }
 import ./draft { Draft, max_steps }
 import ./kinematics { DecayQuantity, Total, Track, is_track_of }
 import ./layout { CoarseBits }
@@ -194,60 +194,60 @@ internal inline fn Allocation.decoded_track(edit self, at: Int) -> Track {
   @decoded_tracks[at]
 }
 
-internal spec fn Allocation.originals(self, members: [Member]) -> Several {
-  gather(members, @draft.original())
+internal spec fn Allocation.originals(self, daughters: [Daughter]) -> Several {
+  gather(daughters, @draft.original())
 }
 
-internal spec fn Allocation.copies(self, members: [Member]) -> Several {
-  gather(members, @draft.decoded())
+internal spec fn Allocation.copies(self, daughters: [Daughter]) -> Several {
+  gather(daughters, @draft.decoded())
 }
 
-// Whether all that a quantity of these members depends on is stored exactly.
+// Whether all that a quantity of these daughters depends on is stored exactly.
 internal spec fn Allocation.has_exact_for(
   self,
   quantity: DecayQuantity,
-  members: [Member],
+  daughters: [Daughter],
 ) -> Bool {
   claim if result {
-    has_exact_decay_inputs(quantity, @originals(members), @copies(members))
+    has_exact_decay_inputs(quantity, @originals(daughters), @copies(daughters))
   }
 
-  every member in members {
-    @has(member.at) and @draft.entries[member.at].has_exact(true, quantity == :mass, true)
+  every daughter in daughters {
+    @has(daughter.at) and @draft.entries[daughter.at].has_exact(true, quantity == :mass, true)
   }
 }
 
-internal fn Allocation.original_total(edit self, members: [Member]) -> Total {
-  proved require is_inside(members, @draft.entries.size)
+internal fn Allocation.original_total(edit self, daughters: [Daughter]) -> Total {
+  proved require is_inside(daughters, @draft.entries.size)
 
   claim never panics
   claim @follows(old self)
     and identical(@draft, old @draft)
-    and identical(result, total_of(@originals(members)))
+    and identical(result, total_of(@originals(daughters)))
 
   var total = Total {}
-  for _done, member in members {
-    invariant identical(total, total_of(@originals(members)[.._done]))
+  for _done, daughter in daughters {
+    invariant identical(total, total_of(@originals(daughters)[.._done]))
 
-    total = total.plus(@original_track(member.at), member.rest_mass())
+    total = total.plus(@original_track(daughter.at), daughter.rest_mass())
   }
 
   total
 }
 
-internal fn Allocation.decoded_total(edit self, members: [Member]) -> Total {
-  proved require is_inside(members, @draft.entries.size)
+internal fn Allocation.decoded_total(edit self, daughters: [Daughter]) -> Total {
+  proved require is_inside(daughters, @draft.entries.size)
 
   claim never panics
   claim @follows(old self)
     and identical(@draft, old @draft)
-    and identical(result, total_of(@copies(members)))
+    and identical(result, total_of(@copies(daughters)))
 
   var total = Total {}
-  for _done, member in members {
-    invariant identical(total, total_of(@copies(members)[.._done]))
+  for _done, daughter in daughters {
+    invariant identical(total, total_of(@copies(daughters)[.._done]))
 
-    total = total.plus(@decoded_track(member.at), member.rest_mass())
+    total = total.plus(@decoded_track(daughter.at), daughter.rest_mass())
   }
 
   total

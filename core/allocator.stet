@@ -11,7 +11,7 @@ import ./allocation { Allocation, Grant }
 import ./calls { Call }
 import ./candidates { has_charge, in_order, particles_of }
 import ./close_calls { Formulas }
-import ./combinations { Member, Search, Slot, Ways, is_inside, lists_in, twins_in }
+import ./combinations { Daughter, Search, Slot, Ways, is_inside, lists_in, twins_in }
 import ./custom
 import ./decays
 import ./draft { max_steps }
@@ -294,7 +294,7 @@ fn protect_decay(
 inline fn protect_way(
   edit allocation: Allocation,
   target: DecayTarget,
-  way: [Member],
+  way: [Daughter],
   event: [Particle],
 ) {
   proved require identical(allocation.draft.original(), event), is_inside(way, event.size)
@@ -305,15 +305,15 @@ inline fn protect_way(
     way_is_settled(target, way, allocation, 0)
   }
 
-  if not way.any(member => allocation.needs_check(member.at)) { return }
+  if not way.any(daughter => allocation.needs_check(daughter.at)) { return }
   if not target.decay.allows_charge(way, event) { return }
 
-  members = way.sorted()
-  prove members == in_order(way)
-  passes = thresholds.protect_decay_cuts(edit allocation, members, target.decay.cuts)
+  daughters = way.sorted()
+  prove daughters == in_order(way)
+  passes = thresholds.protect_decay_cuts(edit allocation, daughters, target.decay.cuts)
   if passes and target.tolerance is some(tolerance) {
     spec after_cuts = allocation
-    masses.protect_decay_mass(edit allocation, members, tolerance)
+    masses.protect_decay_mass(edit allocation, daughters, tolerance)
     proof still_way_is_unmoved(way, after_cuts, 0, allocation, 0)
   }
 }

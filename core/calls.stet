@@ -268,7 +268,7 @@ fn Watch.keeps_ways(edit self, event: [Particle], trial: [Particle], at: Int) ->
   claim identical(self, old self)
 
   for k in 0..@slots.size {
-    with_particle = @slots[k].ways.filter(way => way.any(member => member.at == at))
+    with_particle = @slots[k].ways.filter(way => way.any(daughter => daughter.at == at))
     if with_particle.is_empty() { continue }
 
     // The slot is narrowed in place and then put back, to save copying the others.

@@ -1,6 +1,6 @@
 // What a decay's candidates are, in words for claims.
 
-import ./combinations { Member, Ways, are_inside, is_inside }
+import ./combinations { Daughter, Ways, are_inside, is_inside }
 import ./decays { Candidate, Decay, Part }
 import ./margins { Several, combined_mass, decay_passes_all }
 import ./particle { Particle }
@@ -23,10 +23,10 @@ internal spec fn firsts_of(ways: Ways) -> Ways {
   }
 }
 
-internal spec fn in_order(way: [Member]) -> [Member] {
+internal spec fn in_order(way: [Daughter]) -> [Daughter] {
   opaque
 
-  claim result.size == way.size and every member in result { way.has(member) }
+  claim result.size == way.size and every daughter in result { way.has(daughter) }
 
   if way.size <= Size.max_items() { way.sorted() } else { way }
 }
@@ -35,8 +35,10 @@ internal spec fn in_order(way: [Member]) -> [Member] {
 internal spec fn ways_of(part: Part, event: [Particle]) -> Ways {
   match part {
     :group(group) => singles_of(group, event)
-    :pairs(pairs) => pairs.listed(event)
-      .map(((i, j)) => [member_of(i, pairs.first.rest_mass), member_of(j, pairs.second.rest_mass)])
+    :pairs(pairs) => pairs.listed(event).map(((i, j)) => [
+      daughter_of(i, pairs.first.rest_mass),
+      daughter_of(j, pairs.second.rest_mass),
+    ])
     :decay(decay) => combinations.combinations(
       decay.parts.map(inner => ways_of(inner, event)),
       twins_of(decay.parts),
@@ -45,8 +47,8 @@ internal spec fn ways_of(part: Part, event: [Particle]) -> Ways {
 }
 
 // A claim's event may be longer than any that code can hold.
-internal spec fn member_of(at: Int, rest_mass: F64) -> Member {
-  if 0 <= at <= 1 << 48 { Member(at, rest_mass) } else { Member(0, rest_mass) }
+internal spec fn daughter_of(at: Int, rest_mass: F64) -> Daughter {
+  if 0 <= at <= 1 << 48 { Daughter(at, rest_mass) } else { Daughter(0, rest_mass) }
 }
 
 internal spec fn singles_of(group: Group, event: [Particle]) -> Ways {
@@ -55,7 +57,7 @@ internal spec fn singles_of(group: Group, event: [Particle]) -> Ways {
   last = event.last() else return []
   earlier = singles_of(group, event[..event.size - 1])
   if group.includes(last) {
-    earlier + [[member_of(event.size - 1, group.rest_mass)]]
+    earlier + [[daughter_of(event.size - 1, group.rest_mass)]]
   } else {
     earlier
   }
@@ -71,24 +73,24 @@ internal spec fn twins_of(parts: [Part]) -> [Int?] {
     .map(k => parts[..k].find_last_where(earlier => earlier.is_twin_of(parts[k])))
 }
 
-internal spec fn passes(decay: Decay, way: [Member], event: [Particle]) -> Bool {
+internal spec fn passes(decay: Decay, way: [Daughter], event: [Particle]) -> Bool {
   opaque
   has_charge(decay, way, event) and decay_passes_all(decay.cuts, particles_of(way, event))
 }
 
-internal spec fn has_charge(decay: Decay, way: [Member], event: [Particle]) -> Bool {
+internal spec fn has_charge(decay: Decay, way: [Daughter], event: [Particle]) -> Bool {
   opaque
-  total = way.sum(member => Int(particle_at(event, member.at).charge))
+  total = way.sum(daughter => Int(particle_at(event, daughter.at).charge))
   decay.charges.size == 0 or any charge in decay.charges { charge == total }
 }
 
 // A way's particles and rest masses, in order of position.
-internal spec fn particles_of(way: [Member], event: [Particle]) -> Several {
+internal spec fn particles_of(way: [Daughter], event: [Particle]) -> Several {
   gather(in_order(way), event)
 }
 
-internal spec fn gather(members: [Member], event: [Particle]) -> Several {
-  members.map(member => (particle_at(event, member.at), member.rest_mass()))
+internal spec fn gather(daughters: [Daughter], event: [Particle]) -> Several {
+  daughters.map(daughter => (particle_at(event, daughter.at), daughter.rest_mass()))
 }
 
 internal spec fn particle_at(event: [Particle], at: Int) -> Particle {
@@ -98,7 +100,7 @@ internal spec fn particle_at(event: [Particle], at: Int) -> Particle {
 // Whether `found` has just these ways, each with its mass.
 internal spec fn are_found(event: [Particle], found: [Candidate], ways: Ways) -> Bool {
   found.size == ways.size and every k, candidate in found {
-    candidate.positions == ways[k].map(member => member.at)
+    candidate.positions == ways[k].map(daughter => daughter.at)
       and identical(candidate.mass, combined_mass(particles_of(ways[k], event)))
   }
 }

@@ -2,30 +2,30 @@
 
 part proofs/combinations
 
-// The particle at a position, taken to have a rest mass. That's kept as its bits, so that members
-// can be sorted and looked up.
-internal data Member { at: Int, rest_mass_bits: u64 }
+// One of a decay's particles: its position, and the rest mass that it's taken to have. That's kept
+// as its bits, so that daughters can be sorted and looked up.
+internal data Daughter { at: Int, rest_mass_bits: u64 }
 
-pub Member is Ordered
+pub Daughter is Ordered
 
 // Adding 0 makes a rest mass of -0 the same as one of 0.
-internal fn Member.new(at: Int, rest_mass: F64) -> Member {
-  Member { at, rest_mass_bits: (rest_mass + 0.0).bits() }
+internal fn Daughter.new(at: Int, rest_mass: F64) -> Daughter {
+  Daughter { at, rest_mass_bits: (rest_mass + 0.0).bits() }
 }
 
-internal inline fn Member.rest_mass(self) -> F64 { F64.from_bits(@rest_mass_bits) }
+internal inline fn Daughter.rest_mass(self) -> F64 { F64.from_bits(@rest_mass_bits) }
 
-// The members are in the order that the decay names them.
-internal type Way = List<Member>
+// The daughters are in the order that the decay names them.
+internal type Way = List<Daughter>
 
-internal fn positions_of(way: [Member]) -> List<Int> { way.map(member => member.at) }
+internal fn positions_of(way: [Daughter]) -> List<Int> { way.map(daughter => daughter.at) }
 
 // The ways of filling one part. `twin` is the index of an earlier part that's just like it. Twins
 // are only filled in rising order, since swapping them would give the same candidate.
 internal data Slot { ways: List<Way>, twin: Int? }
 
 // A list of ways, in a claim.
-internal type Ways = [[Member]]
+internal type Ways = [[Daughter]]
 
 // Each way of filling the parts in turn, from one list for each.
 internal spec fn combinations(lists: [Ways], twins: [Int?]) -> Ways {
@@ -46,18 +46,18 @@ spec fn completions(lists: [Ways], twins: [Int?], chosen: Ways, next: Int) -> Wa
   }
 }
 
-spec fn can_follow(chosen: Ways, twins: [Int?], more: [Member]) -> Bool {
+spec fn can_follow(chosen: Ways, twins: [Int?], more: [Daughter]) -> Bool {
   (if chosen.size < twins.size
       and twins[chosen.size] is some(twin)
       and chosen.get(twin) is some(earlier) {
     (earlier.first()?.at else 0) < (more.first()?.at else 0)
   })
-    and every member in more {
-      every used in joined(chosen) { used.at != member.at }
+    and every daughter in more {
+      every used in joined(chosen) { used.at != daughter.at }
     }
 }
 
-spec fn joined(chosen: Ways) -> [Member] {
+spec fn joined(chosen: Ways) -> [Daughter] {
   last = chosen.last() else return []
   joined(chosen[..chosen.size - 1]) + last
 }
@@ -66,9 +66,9 @@ internal spec fn lists_in(slots: [Slot]) -> [Ways] { slots.map(slot => slot.ways
 
 internal spec fn twins_in(slots: [Slot]) -> [Int?] { slots.map(slot => slot.twin) }
 
-// Whether the members are all in an event of this size.
-internal spec fn is_inside(way: [Member], size: Int) -> Bool {
-  every member in way { 0 <= member.at < size }
+// Whether the daughters are all in an event of this size.
+internal spec fn is_inside(way: [Daughter], size: Int) -> Bool {
+  every daughter in way { 0 <= daughter.at < size }
 }
 
 internal spec fn are_inside(ways: Ways, size: Int) -> Bool {
@@ -135,7 +135,7 @@ internal fn Search.advance(edit self) -> Bool {
   }
 }
 
-inline fn Search.can_add(self, more: [Member]) -> Bool {
+inline fn Search.can_add(self, more: [Daughter]) -> Bool {
   proved require @picks.size < @slots.size
 
   claim result == can_follow(picked(lists_in(@slots), @picks), twins_in(@slots), more)
@@ -144,7 +144,7 @@ inline fn Search.can_add(self, more: [Member]) -> Bool {
     if start_of(more) <= start_of(@slots[twin].ways[@picks[twin]]) { return false }
   }
 
-  more.all(member => @way.all(used => used.at != member.at))
+  more.all(daughter => @way.all(used => used.at != daughter.at))
 }
 
-inline fn start_of(way: [Member]) -> Int { way.first()?.at else 0 }
+inline fn start_of(way: [Daughter]) -> Int { way.first()?.at else 0 }

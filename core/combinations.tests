@@ -1,5 +1,5 @@
 fn slot(ways: [List<Int>], twin: Int? = none) -> Slot {
-  Slot { ways: ways.map(way => way.map(at => Member(at, 0.0))), twin }
+  Slot { ways: ways.map(way => way.map(at => Daughter(at, 0.0))), twin }
 }
 
 fn singles(count: Int, twin: Int? = none) -> Slot { slot(List.filled_by(count, at => [at]), twin) }
@@ -29,4 +29,4 @@ test "nothing is tried if a part can't be filled" {
   expect combine(List.filled(5, singles(1000)) + [singles(0)]).is_empty()
 }
 
-expect Member(1, -0.0) == Member(1, 0.0) and Member(1, 0.14).rest_mass() == 0.14
+expect Daughter(1, -0.0) == Daughter(1, 0.0) and Daughter(1, 0.14).rest_mass() == 0.14

@@ -57,9 +57,9 @@ internal fn has_pairs(least: Size, pairs: Pairs, event: [Particle], formulas: Fo
       invariant shortfall.allows(least - pairs.listed_before(event, first, second).size)
 
       if shortfall.at_worst == 0 { continue }
-      candidate = is_candidate(pairs, event, first, second, is_first, formulas)
-      if candidate != :misses {
-        shortfall.count(candidate.both(passes_cuts(pairs, a, track, b, formulas)))
+      uncut = judge_uncut_pair(pairs, event, first, second, is_first, formulas)
+      if uncut != :misses {
+        shortfall.count(uncut.both(passes_cuts(pairs, a, track, b, formulas)))
       }
     }
   }
@@ -88,9 +88,9 @@ internal fn judge_pairs(
     for second, b in event {
       invariant has_each(judged, pairs.listed_before(event, first, second))
 
-      candidate = is_candidate(pairs, event, first, second, is_first, formulas)
-      if candidate == :misses { continue }
-      is_pair = candidate.both(passes_cuts(pairs, a, track, b, formulas))
+      uncut = judge_uncut_pair(pairs, event, first, second, is_first, formulas)
+      if uncut == :misses { continue }
+      is_pair = uncut.both(passes_cuts(pairs, a, track, b, formulas))
       if is_pair != :misses { judged.push((first, second, is_pair)) }
     }
   }
@@ -126,8 +126,9 @@ inline fn passes_cuts(
   formulas.judge_pair_cuts(pairs, track_a, Track.of(b))
 }
 
-// `is_first` is the verdict on the first particle's being in the first group.
-inline fn is_candidate(
+// The verdict on two particles' being a pair, before the pair's own cuts. `is_first` is that on
+// the first particle's being in the first group.
+inline fn judge_uncut_pair(
   pairs: Pairs,
   event: [Particle],
   first: Int,
@@ -138,7 +139,7 @@ inline fn is_candidate(
   proved require 0 <= first < event.size, 0 <= second < event.size
   proved require is_first.allows(pairs.first.includes(event[first]))
 
-  claim result.allows(pairs.is_candidate(event, first, second))
+  claim result.allows(pairs.could_pair(event, first, second))
 
   (a, b) = (event[first], event[second])
   if first == second or not pairs.signs.allow(a.charge, b.charge) { return :misses }

@@ -3,7 +3,7 @@
 import ./candidates { gather, in_order, particles_of, ways_of }
 import ./close_calls { Formulas, Leaning, Verdict, verdict }
 import ./combinations {
-  Member, Search, Slot, Way, Ways, are_among, are_inside, is_inside, lists_in, positions_of,
+  Daughter, Search, Slot, Way, Ways, are_among, are_inside, is_inside, lists_in, positions_of,
   twins_in,
 }
 import ./counts
@@ -106,14 +106,16 @@ fn without_repeats(take ways: List<Way>) -> List<Way> {
   firsts
 }
 
-// Callers sort the members first, so that all the ways of one candidate round alike.
-fn add_up(members: [Member], tracks: [Track], _event: [Particle]) -> Total {
-  proved require are_tracks_of(tracks, _event), is_inside(members, _event.size)
+// Callers sort the daughters first, so that all the ways of one candidate round alike.
+fn add_up(daughters: [Daughter], tracks: [Track], _event: [Particle]) -> Total {
+  proved require are_tracks_of(tracks, _event), is_inside(daughters, _event.size)
 
-  claim identical(result, total_of(gather(members, _event)))
+  claim identical(result, total_of(gather(daughters, _event)))
 
   var total = Total {}
-  for member in members { total = total.plus(tracks[member.at], member.rest_mass()) }
+  for daughter in daughters {
+    total = total.plus(tracks[daughter.at], daughter.rest_mass())
+  }
 
   total
 }
@@ -230,7 +232,7 @@ fn find_singles(group: Group, event: [Particle], leaning: Leaning) -> List<Way> 
         leaning.accepts(counts.is_member(group, particle, formulas))
     }
 
-    if is_member { ways.push([Member(at, group.rest_mass)]) }
+    if is_member { ways.push([Daughter(at, group.rest_mass)]) }
   }
 
   ways
@@ -257,20 +259,20 @@ fn find_pairs(pairs: Pairs, event: [Particle], leaning: Leaning) -> List<Way> {
 }
 
 fn pair_way(pairs: Pairs, first: Int, second: Int) -> Way {
-  [Member(first, pairs.first.rest_mass), Member(second, pairs.second.rest_mass)]
+  [Daughter(first, pairs.first.rest_mass), Daughter(second, pairs.second.rest_mass)]
 }
 
-internal fn Decay.allows_charge(self, way: [Member], event: [Particle]) -> Bool {
+internal fn Decay.allows_charge(self, way: [Daughter], event: [Particle]) -> Bool {
   proved require is_inside(way, event.size)
 
   claim result == candidates.has_charge(self, way, event)
 
-  @charges.is_empty() or @charges.has(way.sum(member => Int(event[member.at].charge)))
+  @charges.is_empty() or @charges.has(way.sum(daughter => Int(event[daughter.at].charge)))
 }
 
 internal fn Decay.passes_cuts(
   self,
-  way: [Member],
+  way: [Daughter],
   tracks: [Track],
   event: [Particle],
   leaning: Leaning,

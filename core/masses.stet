@@ -7,7 +7,7 @@
 import ./allocation { Allocation }
 import ./close_calls { Measurement }
 import ./codes
-import ./combinations { Member, is_inside, positions_of }
+import ./combinations { Daughter, is_inside, positions_of }
 import ./draft { Entry, max_steps }
 import ./kinematics { DecayQuantity, RestMasses, Total, Track, pair_mass }
 import ./margins { combined_mass, is_within, mass_of }
@@ -70,43 +70,43 @@ internal inline fn protect_mass(
 
 internal fn protect_decay_mass(
   edit allocation: Allocation,
-  members: [Member],
+  daughters: [Daughter],
   tolerance: Tolerance,
 ) {
-  proved require is_inside(members, allocation.draft.entries.size)
+  proved require is_inside(daughters, allocation.draft.entries.size)
 
   claim never panics
   claim terminates
   claim allocation.follows(old allocation)
   claim is_within(
     tolerance,
-    combined_mass(allocation.originals(members)),
-    combined_mass(allocation.copies(members)),
+    combined_mass(allocation.originals(daughters)),
+    combined_mass(allocation.copies(daughters)),
   )
 
-  total = allocation.original_total(members)
+  total = allocation.original_total(daughters)
   original = DecayQuantity.mass.measure(total)
   allowed = allowed_error(original, tolerance)
   loop {
     decreases allocation.draft.steps_left()
 
-    decoded = DecayQuantity.mass.measure(allocation.decoded_total(members))
+    decoded = DecayQuantity.mass.measure(allocation.decoded_total(daughters))
     proof margin_only_tightens(original, decoded, tolerance)
     if (decoded.value - original.value).abs() + decoded.margin <= allowed { return }
-    positions = positions_of(members)
+    positions = positions_of(daughters)
     if allocation.are_exact(positions, _ => true) {
-      prove allocation.has_exact_for(:mass, members)
+      prove allocation.has_exact_for(:mass, daughters)
       proof margins.exact_inputs_measure_alike(
         :mass,
-        allocation.originals(members),
-        allocation.copies(members),
+        allocation.originals(daughters),
+        allocation.copies(daughters),
       )
       return
     }
 
     room = allowed - original.margin
     if room > 0.0 {
-      refine_decay(edit allocation, members, total, original.value, room)
+      refine_decay(edit allocation, daughters, total, original.value, room)
     } else {
       allocation.make_exact(positions, _ => true)
     }
@@ -269,16 +269,16 @@ inline fn limits_on_shift(mass: F64, room: F64) -> (F64, F64) {
   )
 }
 
-// Does what `refine_pair` does, by taking each member as a pair with all the others combined.
+// Does what `refine_pair` does, by taking each daughter as a pair with all the others combined.
 fn refine_decay(
   edit allocation: Allocation,
-  members: [Member],
+  daughters: [Daughter],
   total: Total,
   mass: F64,
   room: F64,
 ) {
-  proved require is_inside(members, allocation.draft.entries.size)
-  proved require not allocation.has_exact_for(:mass, members)
+  proved require is_inside(daughters, allocation.draft.entries.size)
+  proved require not allocation.has_exact_for(:mass, daughters)
 
   claim never panics
   claim terminates
@@ -287,44 +287,44 @@ fn refine_decay(
 
   spec entries = allocation.draft.entries
   var inputs = List<Input>()
-  inputs.reserve(3 * members.size)
-  for _done, member in members {
+  inputs.reserve(3 * daughters.size)
+  for _done, daughter in daughters {
     invariant inputs.size == 3 * _done and every i, input in inputs {
       input.added == 0
-        and input.bits_to_exact == entries[members[i / 3].at].bits_to_exact(Field.all[i % 3])
+        and input.bits_to_exact == entries[daughters[i / 3].at].bits_to_exact(Field.all[i % 3])
     }
 
-    own = allocation.original_track(member.at)
-    energy = own.energy(member.rest_mass())
-    Total { energy: other_energy, px, py, pz, .. } = total.without(own, member.rest_mass())
+    own = allocation.original_track(daughter.at)
+    energy = own.energy(daughter.rest_mass())
+    Total { energy: other_energy, px, py, pz, .. } = total.without(own, daughter.rest_mass())
 
     // Only the bend reads `p`, and for it the others' energy stands in for their momentum.
     others = Track { ..own, px, py, pz, p: other_energy }
     inputs.extend(
       inputs_of(
         allocation,
-        member.at,
+        daughter.at,
         own,
-        member.rest_mass(),
+        daughter.rest_mass(),
         others,
         if energy > 0.0 { other_energy / energy } else { 0.0 },
       )
     )
   }
 
-  prove every k, member in members {
+  prove every k, daughter in daughters {
     inputs[3 * k].bits_to_exact + inputs[3 * k + 1].bits_to_exact + inputs[3 * k + 2].bits_to_exact
-      == entries[member.at].steps_left()
+      == entries[daughter.at].steps_left()
   }
 
   choose_decay_bits(edit inputs, mass, room)
-  for k, member in members {
+  for k, daughter in daughters {
     invariant allocation.draft.steps_left() < (old allocation).draft.steps_left()
       or (identical(allocation.draft, (old allocation).draft) and every i in 0..3 * k {
-        inputs[i].added == 0 or entries[members[i / 3].at].is_exact(Field.all[i % 3])
+        inputs[i].added == 0 or entries[daughters[i / 3].at].is_exact(Field.all[i % 3])
       })
 
-    allocation.refine_each(member.at, [
+    allocation.refine_each(daughter.at, [
       inputs[3 * k].added,
       inputs[3 * k + 1].added,
       inputs[3 * k + 2].added,

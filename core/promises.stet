@@ -5,7 +5,7 @@ part proofs/promises
 
 import ./candidates { has_charge, particles_of, ways_of }
 import ./codes
-import ./combinations { Member }
+import ./combinations { Daughter }
 import ./decays { Decay, DecayCut, Part }
 import ./draft { Draft }
 import ./format
@@ -18,8 +18,9 @@ import ./particle { Particle, is_just_outside }
 import ./plan { DecayRequest, MassRequest, Plan, Tolerance }
 import ./selection { Condition, Group, Pairs }
 
-// These are the first four rules in NOTES.md, in order, then its rule for phi's edges, and rules
-// 10 and 12.
+// The particles are the same ones. Each requested mass is within its tolerance, each selection
+// gives the same answer, and no value is rounded unsafely near a threshold. A phi that's just
+// outside its range is kept, and every value fits the plan's columns and its coarse precision.
 pub spec fn keeps_promises(plan: Plan, before: [Particle], after: [Particle]) -> Bool {
   opaque
   keeps_identities(before, after)
@@ -203,7 +204,7 @@ internal spec fn protects_pairs(
   opaque
   before.size == after.size and every i in 0..before.size {
     every j in 0..before.size {
-      if pairs.is_candidate(before, i, j) {
+      if pairs.could_pair(before, i, j) {
         protects_pair(pairs, tolerance, (before[i], before[j]), (after[i], after[j]))
       }
     }

@@ -132,7 +132,7 @@ inline fn Pairs.find_partners(self, event: [Particle], first: Int, edit pairs: L
     if is_repeat { continue }
 
     (track_a, track_b) = (Track.of(a), Track.of(b))
-    prove @is_candidate(event, first, second)
+    prove @could_pair(event, first, second)
     prove kinematics.is_track_of(track_a, a) and kinematics.is_track_of(track_b, b)
     prove every cut in @cuts {
       margins.pair_passes(cut, (a, b), @rest_masses())
@@ -149,7 +149,7 @@ inline fn Pairs.find_partners(self, event: [Particle], first: Int, edit pairs: L
 }
 
 // Whether the particles at two positions would be a pair, if they passed the pair's own cuts.
-internal spec fn Pairs.is_candidate(self, event: [Particle], first: Int, second: Int) -> Bool {
+internal spec fn Pairs.could_pair(self, event: [Particle], first: Int, second: Int) -> Bool {
   opaque
 
   claim if result { 0 <= first < event.size and 0 <= second < event.size }
@@ -164,7 +164,7 @@ internal spec fn Pairs.is_candidate(self, event: [Particle], first: Int, second:
 }
 
 internal spec fn Pairs.has_pair(self, event: [Particle], first: Int, second: Int) -> Bool {
-  @is_candidate(event, first, second)
+  @could_pair(event, first, second)
     and pair_passes_all(@cuts, (event[first], event[second]), @rest_masses())
 }
 

@@ -2,7 +2,7 @@
 
 import ./allocation { Allocation }
 import ./close_calls { Measurement, Verdict, verdict }
-import ./combinations { Member, is_inside, positions_of }
+import ./combinations { Daughter, is_inside, positions_of }
 import ./decays { DecayCut }
 import ./draft { Entry }
 import ./kinematics { PairQuantity, Quantity, RestMasses, Total, Track, is_track_of }
@@ -108,42 +108,44 @@ internal inline fn protect_pair_cuts(
   }
 }
 
-// The same again, for the members of a way of filling a decay.
+// The same again, for the daughters of a way of filling a decay.
 internal fn protect_decay_cuts(
   edit allocation: Allocation,
-  members: [Member],
+  daughters: [Daughter],
   cuts: [DecayCut],
 ) -> Bool {
-  proved require is_inside(members, allocation.draft.entries.size)
+  proved require is_inside(daughters, allocation.draft.entries.size)
 
   claim never panics
   claim terminates
   claim allocation.follows(old allocation)
-  claim keeps_decay_cuts(cuts, allocation.originals(members), allocation.copies(members))
-  claim result or not decay_passes_all(cuts, allocation.originals(members))
+  claim keeps_decay_cuts(cuts, allocation.originals(daughters), allocation.copies(daughters))
+  claim result or not decay_passes_all(cuts, allocation.originals(daughters))
 
   if cuts.is_empty() { return true }
-  original = allocation.original_total(members)
+  original = allocation.original_total(daughters)
   loop {
     invariant allocation.follows(old allocation)
     decreases allocation.draft.steps_left()
 
-    decoded = allocation.decoded_total(members)
-    standing = decay_standing(allocation, members, cuts, original, decoded)
+    decoded = allocation.decoded_total(daughters)
+    standing = decay_standing(allocation, daughters, cuts, original, decoded)
     :at_risk(index) = standing else return standing == :safely_in
     DecayCut { quantity, comparison, threshold } = cuts[index]
     measured = quantity.measure(original)
-    tracks = members.map(member => (member, allocation.original_track(member.at)))
+    tracks = daughters.map(daughter => (daughter, allocation.original_track(daughter.at)))
     refine_for_cut(
       edit allocation,
-      positions_of(members),
+      positions_of(daughters),
       verdict(measured, comparison, threshold),
       field => quantity.depends_on(field),
       (at, trial) => {
         var total = Total {}
-        for (member, track) in tracks {
-          total =
-            total.plus(if member.at == at { Track.of(trial) } else { track }, member.rest_mass())
+        for (daughter, track) in tracks {
+          total = total.plus(
+            if daughter.at == at { Track.of(trial) } else { track },
+            daughter.rest_mass(),
+          )
         }
 
         quantity.measure(total).value - measured.value
@@ -277,20 +279,20 @@ inline fn measure_both(
 
 fn decay_standing(
   allocation: Allocation,
-  members: [Member],
+  daughters: [Daughter],
   cuts: [DecayCut],
   original: Total,
   decoded: Total,
 ) -> Standing {
-  spec was = allocation.originals(members)
-  spec now = allocation.copies(members)
+  spec was = allocation.originals(daughters)
+  spec now = allocation.copies(daughters)
 
-  proved require is_inside(members, allocation.draft.entries.size)
+  proved require is_inside(daughters, allocation.draft.entries.size)
   proved require identical(original, total_of(was)), identical(decoded, total_of(now))
 
   claim never panics
   claim if result is :at_risk(index) {
-    0 <= index < cuts.size and not allocation.has_exact_for(cuts[index].quantity, members)
+    0 <= index < cuts.size and not allocation.has_exact_for(cuts[index].quantity, daughters)
   }
 
   claim result is :at_risk(_) or keeps_decay_cuts(cuts, was, now)
@@ -299,7 +301,7 @@ fn decay_standing(
   var risks = Risks {}
   for index, cut in cuts {
     invariant if risks.first() is some(k) {
-      0 <= k < index and not allocation.has_exact_for(cuts[k].quantity, members)
+      0 <= k < index and not allocation.has_exact_for(cuts[k].quantity, daughters)
     }
 
     invariant if risks.first() is none {
@@ -313,7 +315,7 @@ fn decay_standing(
     prove (after == :misses) == decay_clearly_gives(false, cut, now)
     prove (after == :passes) == decay_clearly_gives(true, cut, now)
     if before.is_kept_by(after)
-        or allocation.are_exact(positions_of(members), field => cut.quantity.depends_on(field)) {
+        or allocation.are_exact(positions_of(daughters), field => cut.quantity.depends_on(field)) {
       prove keeps_decay_cut(cut, was, now)
       if before == :misses { return :safely_out }
     } else {

@@ -18,7 +18,7 @@ spec fn pair_is_settled(
       and allocation.has(second)
       and allocation.is_still(first, lag)
       and allocation.is_still(second, lag)
-      and target.pairs.is_candidate(allocation.draft.original(), first, second) {
+      and target.pairs.could_pair(allocation.draft.original(), first, second) {
     (a, b) = (allocation.draft.entries[first], allocation.draft.entries[second])
     protects_pair(target.pairs, target.tolerance, (a.original, b.original), (a.decoded, b.decoded))
   }
@@ -49,14 +49,14 @@ spec fn all_pairs_are_settled(targets: Targets, allocation: Allocation, lag: Int
 
 spec fn way_is_settled(
   target: DecayTarget,
-  way: [Member],
+  way: [Daughter],
   allocation: Allocation,
   lag: Int,
 ) -> Bool {
   opaque
   (before, after) = (allocation.draft.original(), allocation.draft.decoded())
   if way.size > 0
-      and (every member in way { allocation.is_still(member.at, lag) })
+      and (every daughter in way { allocation.is_still(daughter.at, lag) })
       and has_charge(target.decay, way, before) {
     protects_several(
       target.decay.cuts,
@@ -194,7 +194,7 @@ proof fn same_decays_are_settled(before: Allocation, lag_before: Int, after: All
 
 proof fn same_way_is_settled(
   target: DecayTarget,
-  way: [Member],
+  way: [Daughter],
   before: Allocation,
   lag_before: Int,
   after: Allocation,
@@ -209,7 +209,7 @@ proof fn same_way_is_settled(
 }
 
 proof fn still_way_is_unmoved(
-  way: [Member],
+  way: [Daughter],
   before: Allocation,
   lag_before: Int,
   after: Allocation,
@@ -217,7 +217,7 @@ proof fn still_way_is_unmoved(
 ) {
   require has_stayed(before, lag_before, after, lag)
 
-  claim if every member in way { after.is_still(member.at, lag) } {
+  claim if every daughter in way { after.is_still(daughter.at, lag) } {
     identical(before.copies(in_order(way)), after.copies(in_order(way)))
   }
 }
@@ -322,7 +322,7 @@ proof fn still_pairs_are_protected(target: PairTarget, allocation: Allocation) {
 
   prove every i in 0..allocation.draft.entries.size {
     every j in 0..allocation.draft.entries.size {
-      if target.pairs.is_candidate(allocation.draft.original(), i, j) {
+      if target.pairs.could_pair(allocation.draft.original(), i, j) {
         pair_is_settled(target, i, j, allocation, 1)
       }
     }
@@ -347,7 +347,7 @@ proof fn partners_are_listed(
     start == 0 or (is_symmetric(target) and seconds[start - 1] == first)
 
   claim every second in 0..event.size {
-    if target.pairs.is_candidate(event, first, second) { seconds[start..].has(second) }
+    if target.pairs.could_pair(event, first, second) { seconds[start..].has(second) }
   }
 }
 

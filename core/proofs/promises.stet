@@ -55,7 +55,7 @@ proof fn pair_is_kept(
     )
   }
 
-  if pairs.is_candidate(before, i, j) {
+  if pairs.could_pair(before, i, j) {
     prove protects_pair(pairs, tolerance, (before[i], before[j]), (after[i], after[j]))
   }
 }
@@ -168,7 +168,7 @@ proof fn same_parts_keep_ways(
   )
 }
 
-proof fn charge_is_kept(decay: Decay, way: [Member], before: [Particle], after: [Particle]) {
+proof fn charge_is_kept(decay: Decay, way: [Daughter], before: [Particle], after: [Particle]) {
   require keeps_identities(before, after)
 
   claim has_charge(decay, way, before) == has_charge(decay, way, after)

@@ -6,7 +6,7 @@ import ./combinations { Daughter, is_inside }
 import ./draft { Draft, max_steps }
 import ./kinematics { DecayQuantity, Total, Track, is_track_of }
 import ./layout { CoarseBits }
-import ./margins { Several, has_exact_decay_inputs, total_of }
+import ./margins { Several, Two, has_exact_decay_inputs, total_of }
 import ./particle { Field, Particle }
 import ./targets { Cause, out_of_range }
 
@@ -194,6 +194,14 @@ internal inline fn Allocation.decoded_track(edit self, at: Int) -> Track {
   @decoded_tracks[at]
 }
 
+internal spec fn Allocation.original_pair(self, first: Int, second: Int) -> Two {
+  (@draft.entries[first].original, @draft.entries[second].original)
+}
+
+internal spec fn Allocation.decoded_pair(self, first: Int, second: Int) -> Two {
+  (@draft.entries[first].decoded, @draft.entries[second].decoded)
+}
+
 internal spec fn Allocation.originals(self, daughters: [Daughter]) -> Several {
   gather(daughters, @draft.original())
 }
@@ -253,6 +261,27 @@ internal fn Allocation.decoded_total(edit self, daughters: [Daughter]) -> Total 
   total
 }
 
+// The originals' total, with `trial` in place of the particle at a position.
+internal fn Allocation.trial_total(
+  edit self,
+  daughters: [Daughter],
+  at: Int,
+  trial: Particle,
+) -> Total {
+  proved require is_inside(daughters, @draft.entries.size)
+
+  claim never panics
+  claim @follows(old self) and identical(@draft, old @draft)
+
+  var total = Total {}
+  for daughter in daughters {
+    track = if daughter.at == at { Track.of(trial) } else { @original_track(daughter.at) }
+    total = total.plus(track, daughter.rest_mass())
+  }
+
+  total
+}
+
 internal inline fn Allocation.refine(edit self, at: Int, field: Field, bits: Size) {
   proved require @has(at)
 
@@ -300,33 +329,54 @@ internal inline fn Allocation.refine_each(edit self, at: Int, bits: [Size; 3]) {
   @refine(at, :phi, bits[2])
 }
 
-// In these two, `inputs` chooses fields of the particles at `positions`.
-internal fn Allocation.are_exact(self, positions: [Int], inputs: fn(Field) -> Bool) -> Bool {
-  proved require every at in positions { @has(at) }
+// A particle of the event, which is given by its position or as a decay's daughter.
+internal trait Placed { position(self) -> Int }
 
-  claim result == every at in positions {
-    @draft.entries[at].has_exact(inputs(:pt), inputs(:eta), inputs(:phi))
+Int is Placed {
+  inline fn position(self) -> Int { self }
+}
+
+Daughter is Placed {
+  inline fn position(self) -> Int { @at }
+}
+
+internal spec fn Allocation.has_all<P: Placed>(self, particles: [P]) -> Bool {
+  every each in particles { @has(each.position()) }
+}
+
+// In these two, `inputs` chooses fields of the particles.
+internal fn Allocation.are_exact<P: Placed>(
+  self,
+  particles: [P],
+  inputs: fn(Field) -> Bool,
+) -> Bool {
+  proved require @has_all(particles)
+
+  claim result == every each in particles {
+    @draft.entries[each.position()].has_exact(inputs(:pt), inputs(:eta), inputs(:phi))
   }
 
-  positions.all(
-    at => Field.all.all(field => not inputs(field) or @draft.entries[at].is_exact(field))
+  particles.all(
+    each => Field.all.all(
+      field => not inputs(field) or @draft.entries[each.position()].is_exact(field)
+    )
   )
 }
 
-internal fn Allocation.make_exact(edit self, positions: [Int], inputs: fn(Field) -> Bool) {
-  proved require every at in positions { @has(at) }
+internal fn Allocation.make_exact<P: Placed>(edit self, particles: [P], inputs: fn(Field) -> Bool) {
+  proved require @has_all(particles)
 
   claim never panics
   claim @follows(old self)
-  claim (old self).are_exact(positions, inputs) or @draft.steps_left() < (old @draft).steps_left()
+  claim (old self).are_exact(particles, inputs) or @draft.steps_left() < (old @draft).steps_left()
 
-  for _done, at in positions {
+  for _done, particle in particles {
     invariant @draft.steps_left() < (old @draft).steps_left()
-      or (identical(@draft, old @draft) and every each in positions[.._done] {
-        @draft.entries[each].has_exact(inputs(:pt), inputs(:eta), inputs(:phi))
+      or (identical(@draft, old @draft) and every each in particles[.._done] {
+        @draft.entries[each.position()].has_exact(inputs(:pt), inputs(:eta), inputs(:phi))
       })
 
-    @refine_each(at, [
+    @refine_each(particle.position(), [
       max_steps * Int(inputs(:pt)),
       max_steps * Int(inputs(:eta)),
       max_steps * Int(inputs(:phi)),

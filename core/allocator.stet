@@ -15,6 +15,7 @@ import ./combinations { Daughter, Search, Slot, Ways, is_inside, lists_in, twins
 import ./custom
 import ./decays
 import ./draft { max_steps }
+import ./margins
 import ./masses
 import ./membership { are_complete, are_in_range, are_positions, find_members, has_members }
 import ./particle { Particle }

@@ -162,9 +162,8 @@ internal inline fn Formulas.judge_pair_cuts(self, pairs: Pairs, a: Track, b: Tra
 
   var all = Verdict.passes
   for cut in pairs.cuts {
-    judged = @judge_pair_cut(cut, a, b, pairs.rest_masses())
-    if judged == :misses { return :misses }
-    all = all.both(judged)
+    all = all.both(@judge_pair_cut(cut, a, b, pairs.rest_masses()))
+    if all == :misses { break }
   }
 
   all

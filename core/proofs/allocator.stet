@@ -87,7 +87,8 @@ spec fn cut_is_settled(
   lag: Int,
 ) -> Bool {
   if 0 <= index < targets.groups.size and allocation.has(at) and allocation.is_still(at, lag) {
-    thresholds.keeps_cuts(targets.groups[index].group.cuts, allocation.draft.entries[at])
+    entry = allocation.draft.entries[at]
+    margins.keeps_cuts(targets.groups[index].group.cuts, entry.original, entry.decoded)
   }
 }
 

@@ -4,23 +4,15 @@
 // and the real mass is only worked out to see whether they were enough. A poor model would cost
 // bits and time, but it couldn't let a bad mass through.
 
-import ./allocation { Allocation }
+import ./allocation { Allocation, Placed }
 import ./close_calls { Measurement }
 import ./codes
-import ./combinations { Daughter, is_inside, positions_of }
-import ./draft { Entry, max_steps }
+import ./combinations { Daughter, is_inside }
+import ./draft { max_steps }
 import ./kinematics { DecayQuantity, RestMasses, Total, Track, pair_mass }
 import ./margins { combined_mass, is_within, mass_of }
 import ./particle { Field }
 import ./plan { Tolerance }
-
-internal spec fn keeps_mass(a: Entry, b: Entry, masses: RestMasses, tolerance: Tolerance) -> Bool {
-  is_within(
-    tolerance,
-    mass_of((a.original, b.original), masses),
-    mass_of((a.decoded, b.decoded), masses),
-  )
-}
 
 internal inline fn protect_mass(
   edit allocation: Allocation,
@@ -34,38 +26,32 @@ internal inline fn protect_mass(
   claim never panics
   claim terminates
   claim allocation.follows(old allocation)
-  claim keeps_mass(
-    allocation.draft.entries[first],
-    allocation.draft.entries[second],
-    rest_masses,
+  claim is_within(
     tolerance,
+    mass_of(allocation.original_pair(first, second), rest_masses),
+    mass_of(allocation.decoded_pair(first, second), rest_masses),
   )
 
   original =
     pair_mass(allocation.original_track(first), allocation.original_track(second), rest_masses)
-  allowed = allowed_error(original, tolerance)
-  loop {
-    decreases allocation.draft.steps_left()
-
-    decoded =
-      pair_mass(allocation.decoded_track(first), allocation.decoded_track(second), rest_masses)
-    proof {
-      (a, b) = (allocation.draft.entries[first], allocation.draft.entries[second])
-      prove a.is_sound(allocation.draft.coarse_bits) and b.is_sound(allocation.draft.coarse_bits)
-      prove identical(original.value, mass_of((a.original, b.original), rest_masses))
-      margin_only_tightens(original, decoded, tolerance)
-    }
-
-    if (decoded.value - original.value).abs() + decoded.margin <= allowed { return }
-    if allocation.are_exact([first, second], _ => true) { return }
-
-    room = allowed - original.margin
-    if room > 0.0 {
-      refine_pair(edit allocation, first, second, rest_masses, original.value, room)
-    } else {
-      allocation.make_exact([first, second], _ => true)
-    }
-  }
+  protect(
+    edit allocation,
+    [first, second],
+    original,
+    tolerance,
+    decode: (current, two) => pair_mass(
+      current.decoded_track(two[0]),
+      current.decoded_track(two[1]),
+      rest_masses,
+    ),
+    refine: (current, two, room) => refine_pair(
+      edit current,
+      two,
+      rest_masses,
+      original.value,
+      room,
+    ),
+  )
 }
 
 internal fn protect_decay_mass(
@@ -86,29 +72,51 @@ internal fn protect_decay_mass(
 
   total = allocation.original_total(daughters)
   original = DecayQuantity.mass.measure(total)
+  protect(
+    edit allocation,
+    daughters,
+    original,
+    tolerance,
+    decode: (current, all) => DecayQuantity.mass.measure(current.decoded_total(all)),
+    refine: (current, all, room) => refine_decay(edit current, all, total, original.value, room),
+  )
+  proof if allocation.has_exact_for(:mass, daughters) {
+    margins.exact_inputs_measure_alike(
+      :mass,
+      allocation.originals(daughters),
+      allocation.copies(daughters),
+    )
+  }
+}
+
+// Adds bits to the particles until their mass is within the tolerance, with room for both its
+// margins, or else they're all exact. `decode` measures the draft's mass, and `refine` adds at
+// least one bit, aiming to be within a distance of the original.
+inline fn protect<P: Placed>(
+  edit allocation: Allocation,
+  particles: [P],
+  original: Measurement,
+  tolerance: Tolerance,
+  decode: fn(edit Allocation, [P]) -> Measurement,
+  refine: fn(edit Allocation, [P], F64),
+) {
+  proved require allocation.has_all(particles), not (original.margin < 0.0)
+
   allowed = allowed_error(original, tolerance)
   loop {
+    invariant allocation.follows(old allocation)
     decreases allocation.draft.steps_left()
 
-    decoded = DecayQuantity.mass.measure(allocation.decoded_total(daughters))
+    decoded = decode(edit allocation, particles)
     proof margin_only_tightens(original, decoded, tolerance)
     if (decoded.value - original.value).abs() + decoded.margin <= allowed { return }
-    positions = positions_of(daughters)
-    if allocation.are_exact(positions, _ => true) {
-      prove allocation.has_exact_for(:mass, daughters)
-      proof margins.exact_inputs_measure_alike(
-        :mass,
-        allocation.originals(daughters),
-        allocation.copies(daughters),
-      )
-      return
-    }
+    if allocation.are_exact(particles, _ => true) { return }
 
     room = allowed - original.margin
     if room > 0.0 {
-      refine_decay(edit allocation, daughters, total, original.value, room)
+      refine(edit allocation, particles, room)
     } else {
-      allocation.make_exact(positions, _ => true)
+      allocation.make_exact(particles, _ => true)
     }
   }
 }
@@ -196,20 +204,20 @@ inline fn Input.add_bit(edit self) {
 // one.
 fn refine_pair(
   edit allocation: Allocation,
-  first: Int,
-  second: Int,
+  pair: [Int],
   rest_masses: RestMasses,
   mass: F64,
   room: F64,
 ) {
-  proved require allocation.has(first), allocation.has(second)
-  proved require not allocation.are_exact([first, second], _ => true)
+  require pair.size == 2
+  proved require allocation.has_all(pair), not allocation.are_exact(pair, _ => true)
 
   claim never panics
   claim terminates
   claim allocation.follows(old allocation)
   claim allocation.draft.steps_left() < (old allocation).draft.steps_left()
 
+  (first, second) = (pair[0], pair[1])
   a = allocation.original_track(first)
   b = allocation.original_track(second)
   energy_ratio = b.energy(rest_masses.1) / a.energy(rest_masses.0)
@@ -270,6 +278,7 @@ inline fn limits_on_shift(mass: F64, room: F64) -> (F64, F64) {
 }
 
 // Does what `refine_pair` does, by taking each daughter as a pair with all the others combined.
+// Pairs can't use it, since it allocates, and its slopes round differently.
 fn refine_decay(
   edit allocation: Allocation,
   daughters: [Daughter],
@@ -332,7 +341,9 @@ fn refine_decay(
   }
 }
 
-// This is `choose_bits` for any number of inputs, without its tuning for six.
+// This is `choose_bits` for any number of inputs. They stay apart because that one is tuned for
+// six, and because merging them would change the bytes: that one keeps running sums, which round
+// differently, and prefers the later of two inputs that matter equally.
 fn choose_decay_bits(edit inputs: [Input], mass: F64, room: F64) {
   proved require every input in inputs { input.added == 0 }
   proved require any input in inputs { input.bits_to_exact > 0 }

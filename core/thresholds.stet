@@ -153,8 +153,8 @@ DecayCut is AnyCut {
   inline fn has_quantity_of(self, other: DecayCut) -> Bool { @quantity == other.quantity }
 }
 
-// Adds bits to the particles until no cut is at risk, and returns whether they may
-// pass all the cuts. `Values` are what `measure` works a cut's quantity out from:
+// Adds bits to the particles until no cut is at risk, and returns whether they may pass all the
+// cuts. `Values` are what `measure` works a cut's quantity out from:
 // - `original` has those of the originals, and `decode` gets those of the draft.
 // - `with_trial` gets the originals' again, with another particle at one position.
 // Those two are passed the particles, since a proof knows nothing of what a closure has captured.

@@ -6,10 +6,12 @@ import ./margins { pair_passes_all }
 import ./particle { Particle }
 import ./selection { Group, Pairs }
 
-// How many more are needed, if every close call misses and if every one passes.
-data Shortfall { at_worst: Size, at_best: Size }
+// How many more are needed to have `least`, if every close call misses and if every one passes.
+data Shortfall { least: Size, at_worst: Size, at_best: Size }
 
-inline fn Shortfall.new(least: Size) -> Shortfall { Shortfall { at_worst: least, at_best: least } }
+inline fn Shortfall.new(least: Size) -> Shortfall {
+  Shortfall { least, at_worst: least, at_best: least }
+}
 
 inline fn Shortfall.count(edit self, item: Verdict) {
   if item == :passes and @at_worst > 0 { @at_worst -= 1 }
@@ -20,8 +22,10 @@ inline fn Shortfall.verdict(self) -> Verdict {
   if @at_worst == 0 { :passes } else if @at_best > 0 { :misses } else { :too_close }
 }
 
-// Whether the package's own shortfall lies between the two.
-spec fn Shortfall.allows(self, missing: Int) -> Bool { @at_best <= max(missing, 0) <= @at_worst }
+// Whether the package's own shortfall lies between the two, when it has found this many.
+spec fn Shortfall.allows(self, found: Int) -> Bool {
+  @at_best <= max(@least - found, 0) <= @at_worst
+}
 
 internal fn has_particles(
   least: Size,
@@ -33,7 +37,8 @@ internal fn has_particles(
 
   var shortfall = Shortfall(least)
   for _done, particle in event {
-    invariant shortfall.allows(least - event[.._done].count(each => group.includes(each)))
+    invariant shortfall.least == least
+      and shortfall.allows(event[.._done].count(each => group.includes(each)))
 
     if shortfall.at_worst > 0 { shortfall.count(is_member(group, particle, formulas)) }
   }
@@ -45,25 +50,7 @@ internal fn has_pairs(least: Size, pairs: Pairs, event: [Particle], formulas: Fo
   claim result.allows(pairs.listed(event).size >= least)
 
   var shortfall = Shortfall(least)
-  for first, a in event {
-    is_first = is_member(pairs.first, a, formulas)
-    if is_first == :misses {
-      proof selection.outsider_has_no_pairs(pairs, event, first, event.size)
-      continue
-    }
-
-    track = Track.of(a)
-    for second, b in event {
-      invariant shortfall.allows(least - pairs.listed_before(event, first, second).size)
-
-      if shortfall.at_worst == 0 { continue }
-      uncut = judge_uncut_pair(pairs, event, first, second, is_first, formulas)
-      if uncut != :misses {
-        shortfall.count(uncut.both(passes_cuts(pairs, a, track, b, formulas)))
-      }
-    }
-  }
-
+  search_pairs(pairs, event, formulas, edit shortfall)
   shortfall.verdict()
 }
 
@@ -76,7 +63,52 @@ internal fn judge_pairs(
   claim every (first, second, _) in result { 0 <= first < event.size and 0 <= second < event.size }
   claim has_each(result, pairs.listed(event))
 
-  var judged = List<(Int, Int, Verdict)>()
+  var list = PairList {}
+  search_pairs(pairs, event, formulas, edit list)
+  list.judged
+}
+
+// What `search_pairs` gives its pairs to.
+trait PairCollector {
+  is_full(self) -> Bool
+  add(edit self, first: Int, second: Int, verdict: Verdict)
+
+  // Whether it's right for an event of this size, in which the package's formulas list these.
+  spec accounts_for(self, listed: [(Int, Int)], size: Int) -> Bool
+}
+
+Shortfall is PairCollector {
+  inline fn is_full(self) -> Bool { @at_worst == 0 }
+  inline fn add(edit self, _first: Int, _second: Int, verdict: Verdict) { @count(verdict) }
+  spec fn accounts_for(self, listed: [(Int, Int)], _size: Int) -> Bool { @allows(listed.size) }
+}
+
+data PairList { judged: List<(Int, Int, Verdict)> = [] }
+
+PairList is PairCollector {
+  inline fn is_full(self) -> Bool { false }
+
+  inline fn add(edit self, first: Int, second: Int, verdict: Verdict) {
+    @judged.push((first, second, verdict))
+  }
+
+  spec fn accounts_for(self, listed: [(Int, Int)], size: Int) -> Bool {
+    has_each(@judged, listed)
+      and every (first, second, _) in @judged { 0 <= first < size and 0 <= second < size }
+  }
+}
+
+// Adds each pair that some formula could find, in order, until the collector is full.
+inline fn search_pairs(
+  pairs: Pairs,
+  event: [Particle],
+  formulas: Formulas,
+  edit collector: any PairCollector,
+) {
+  proved require collector.accounts_for([], event.size)
+
+  claim collector.accounts_for(pairs.listed(event), event.size)
+
   for first, a in event {
     is_first = is_member(pairs.first, a, formulas)
     if is_first == :misses {
@@ -86,16 +118,15 @@ internal fn judge_pairs(
 
     track = Track.of(a)
     for second, b in event {
-      invariant has_each(judged, pairs.listed_before(event, first, second))
+      invariant collector.accounts_for(pairs.listed_before(event, first, second), event.size)
 
+      if collector.is_full() { continue }
       uncut = judge_uncut_pair(pairs, event, first, second, is_first, formulas)
       if uncut == :misses { continue }
       is_pair = uncut.both(passes_cuts(pairs, a, track, b, formulas))
-      if is_pair != :misses { judged.push((first, second, is_pair)) }
+      if is_pair != :misses { collector.add(first, second, is_pair) }
     }
   }
-
-  judged
 }
 
 internal spec fn has_each(judged: [(Int, Int, Verdict)], positions: [(Int, Int)]) -> Bool {

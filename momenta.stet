@@ -107,7 +107,9 @@ pub fn unpack(bytes: [u8]) -> List<Particle> fails Damaged {
     }
   }
 
-  reading.read_whole(bytes)
+  var event = List<Particle>()
+  reading.read_whole(bytes, edit event)
+  event
 }
 
 // Reads the first of a run of packed events into `event`, and returns how many bytes it took. After

@@ -28,25 +28,13 @@ spec fn Header.is_of(self, draft: Draft) -> Bool {
     == (draft.as_f32, draft.coarse_bits, draft.frames, draft.entries.size)
 }
 
-pub fn read_whole(bytes: [u8]) -> List<Particle> fails Damaged {
-  claim terminates
-  claim every draft: Draft {
-    if has_event(bytes, draft) and bytes.size == packed_size(draft) {
-      succeeds and identical(result, draft.decoded())
-    }
-  }
-
-  var event = List<Particle>()
-  _ = read_event(bytes, edit event, is_whole: true)
-  event
-}
+// Whether the event has to be looked through for damage before it's stored.
+inline fn Header.is_long(self) -> Bool { @count > max_unchecked_particles }
 
 // Replaces `event` with the one at the start of the bytes, and returns how many bytes that took.
-// With `is_whole`, it has to take them all.
-pub fn read_event(bytes: [u8], edit event: List<Particle>, is_whole: Bool = false) -> Size
-    fails Damaged {
+pub fn read_event(bytes: [u8], edit event: List<Particle>) -> Size fails Damaged {
   claim every draft: Draft {
-    if has_event(bytes, draft) and (not is_whole or bytes.size == packed_size(draft)) {
+    if has_event(bytes, draft) {
       succeeds and result == packed_size(draft) and identical(event, draft.decoded())
     }
   }
@@ -61,32 +49,70 @@ pub fn read_event(bytes: [u8], edit event: List<Particle>, is_whole: Bool = fals
   event.clear()
   var reader = BitReader(bytes)
   header = read_header(edit reader)
-  Header { as_f32, coarse_bits, frames, count } = header
-  prove every draft: Draft {
-    if has_event(bytes, draft) {
-      reader.position + min_particle_bits * count <= 8 * bytes.size
+  if header.is_long() { _ = skip_particles(bytes, reader.position, header) }
+  read_particles(edit reader, header, edit event)
+  reader.bytes_read()
+}
+
+// The same, for an event that has to take all the bytes.
+pub fn read_whole(bytes: [u8], edit event: List<Particle>) fails Damaged {
+  claim terminates
+  claim every draft: Draft {
+    if has_event(bytes, draft) and bytes.size == packed_size(draft) {
+      succeeds and identical(event, draft.decoded())
     }
-  } by {
-    particles_take_room(bytes, draft, draft.entries.size)
   }
 
-  if count > reader.bits_left() / min_particle_bits { fail :truncated }
-  if count > max_unchecked_particles {
-    end = skip_particles(bytes, reader.position, header)
-    if is_whole and (end + 7) / 8 < bytes.size { fail :trailing_bytes }
+  claim every particle in event { particle.is_valid() }
+  claim event.size <= 2 * bytes.size
+  claim if fails { event.size <= max_unchecked_particles }
+
+  event.clear()
+  var reader = BitReader(bytes)
+  header = read_header(edit reader)
+  if header.is_long() {
+    check_end(bytes, skip_particles(bytes, reader.position, header))
   }
 
-  spec checked_end = end_of_particles(bytes, reader.position, header, count)
+  read_particles(edit reader, header, edit event)
+  check_end(bytes, reader.position)
+}
+
+// Fails unless the position is in the last byte.
+inline fn check_end(bytes: [u8], end: Size) fails Damaged {
+  if (end + 7) / 8 < bytes.size { fail :trailing_bytes }
+}
+
+// Fills an empty event. It's sure to succeed if `skip_particles` has, and ends where that did.
+inline fn read_particles(edit reader: BitReader, header: Header, edit event: List<Particle>)
+    fails Damaged {
+  spec bytes = (old reader).bytes
+  spec start = (old reader).position
+  spec checked_end = end_of_particles(bytes, start, header, header.count)
+
+  proved require event.is_empty()
+
+  claim event.size <= header.count and every particle in event { particle.is_valid() }
+  claim checked_end is none or (succeeds and reader.position == checked_end)
+  claim every draft: Draft {
+    if has_event(bytes, draft) and start == start_of(draft, 0) and header.is_of(draft) {
+      succeeds
+        and reader.position == start_of(draft, header.count)
+        and identical(event, draft.decoded())
+    }
+  }
+
+  Header { as_f32, coarse_bits, frames, count } = header
   event.reserve(count)
   for _done in 0..count {
     invariant event.size == _done and reader.bytes == bytes
-    invariant if count > max_unchecked_particles {
+    invariant if checked_end is not none {
       end_of_particles(bytes, reader.position, header, count - _done) == checked_end
         and every particle in event { not as_f32 or nearest_f32s(particle).is_valid() }
     }
 
     invariant every draft: Draft {
-      if has_event(bytes, draft) {
+      if has_event(bytes, draft) and start == start_of(draft, 0) and header.is_of(draft) {
         reader.position == start_of(draft, _done) and every i in 0.._done {
           identical(event[i], draft.entries[i].stored_particle(coarse_bits))
         }
@@ -97,7 +123,7 @@ pub fn read_event(bytes: [u8], edit event: List<Particle>, is_whole: Bool = fals
   }
 
   prove every draft: Draft {
-    if has_event(bytes, draft) {
+    if has_event(bytes, draft) and start == start_of(draft, 0) and header.is_of(draft) {
       every i, entry in draft.entries {
         identical(if as_f32 { nearest_f32s(event[i]) } else { event[i] }, entry.decoded)
       }
@@ -106,8 +132,6 @@ pub fn read_event(bytes: [u8], edit event: List<Particle>, is_whole: Bool = fals
 
   // Doing this in the loop would slow down the events that don't need it.
   if as_f32 { round_to_f32s(edit event) }
-  if is_whole and reader.bytes_read() < bytes.size { fail :trailing_bytes }
-  reader.bytes_read()
 }
 
 // Reads the event's particles without keeping them, and returns the position at which they end.
@@ -164,7 +188,7 @@ fn skip_particle(bytes: [u8], at: Size, header: Header) -> Size fails Damaged {
 
   var reader = BitReader(bytes, at)
   particle = read_particle(edit reader, header.coarse_bits, header.frames)
-  if header.as_f32 and not nearest_f32s(particle).is_valid() { fail :impossible_value }
+  if header.as_f32 { _ = read_as_f32s(particle) }
   reader.position
 }
 
@@ -189,11 +213,14 @@ fn round_to_f32s(edit event: [Particle]) fails Damaged {
     every i, particle in old event { identical(event[i], nearest_f32s(particle)) }
   }
 
-  for edit particle in event {
-    rounded = nearest_f32s(particle)
-    if not rounded.is_valid() { fail :impossible_value }
-    particle = rounded
-  }
+  for edit particle in event { particle = read_as_f32s(particle) }
+}
+
+// A value that's too large for an F32 is damage.
+inline fn read_as_f32s(particle: Particle) -> Particle fails Damaged {
+  rounded = nearest_f32s(particle)
+  if not rounded.is_valid() { fail :impossible_value }
+  rounded
 }
 
 inline fn nearest_f32s(particle: Particle) -> Particle {
@@ -201,6 +228,7 @@ inline fn nearest_f32s(particle: Particle) -> Particle {
 }
 
 inline fn read_header(edit reader: BitReader) -> Header fails Damaged {
+  claim if succeeds { min_particle_bits * result.count <= reader.bits_left() }
   claim every draft: Draft {
     if old reader.position == 0 and has_event(reader.bytes, draft) {
       succeeds and result.is_of(draft) and reader.position == start_of(draft, 0)
@@ -211,7 +239,17 @@ inline fn read_header(edit reader: BitReader) -> Header fails Damaged {
   if as_f32 and reader.read(variant_bits) != f32_variant { fail :unknown_format }
   coarse_bits = reader.read(coarse_level_bits)
   frames = [read_frame(edit reader), read_frame(edit reader), read_frame(edit reader)]
-  Header { as_f32, coarse_bits, frames, count: reader.read_number() }
+  count = reader.read_number()
+  prove every draft: Draft {
+    if has_event(reader.bytes, draft) {
+      start_of(draft, 0) + min_particle_bits * draft.entries.size <= 8 * reader.bytes.size
+    }
+  } by {
+    particles_take_room(reader.bytes, draft, draft.entries.size)
+  }
+
+  if count > reader.bits_left() / min_particle_bits { fail :truncated }
+  Header { as_f32, coarse_bits, frames, count }
 }
 
 inline fn read_frame(edit reader: BitReader) -> Frame fails Damaged {

@@ -193,7 +193,8 @@ test "however late the damage is, and whatever its kind, it's refused in little 
   (damage, last) = each(damages)
   bytes = long_event(true, each(1 << 20, (1 << 21) + 1, 1 << 22), last)
   var event = List<Particle>()
-  expect sim.bytes_allocated(() => { expect read_whole(bytes) fails damage }) < 100_000_000
+  expect sim.bytes_allocated(() => { expect read_whole(bytes, edit event) fails damage })
+    < 100_000_000
   if damage == :trailing_bytes { return }
   expect sim.bytes_allocated(() => { expect read_event(bytes, edit event) fails damage })
     < 100_000_000
@@ -203,7 +204,8 @@ test "a very long event that isn't damaged is read" {
   set_time_limit(120s)
   count = each(1 << 20, (1 << 20) + 1)
   bytes = long_event(each(false, true), count, [(3, 5)])
-  var event = List<Particle>()
+  var event = List<Particle>(), whole = List<Particle>()
   expect read_event(bytes + [0xff], edit event) == bytes.size
-  expect event.size == count and event[count - 1].kind == 13 and read_whole(bytes) == event
+  read_whole(bytes, edit whole)
+  expect event.size == count and event[count - 1].kind == 13 and whole == event
 }

@@ -1,11 +1,8 @@
-import momenta { MassRequest, Need, Packer, Pairs, Particle, Plan, Tolerance, pack, pack_all }
+import momenta { Need, Packer, Particle, Plan, Tolerance, pack, pack_all }
 import ../demo/collisions { simulate_events }
-import ./helpers { muon, muons }
+import ./helpers { dimuon_plan, muon }
 
-fn plan() -> Plan {
-  pairs = Pairs { first: muons(), second: muons() }
-  Plan([MassRequest { name: "dimuon", pairs, tolerance: Tolerance { relative: 1e-3 } }])
-}
+fn plan() -> Plan { dimuon_plan(Tolerance { relative: 1e-3 }) }
 
 test "a batch has the same bytes and breakdown as one packer, and each event can be read alone" {
   events = simulate_events(each(1, 1024, 2500), 9)

@@ -4,7 +4,8 @@ import momenta {
   Selection, Tolerance, pack,
 }
 import ../demo/collisions { simulate_events }
-import ./helpers { muon, muons, round_trip }
+import ./checks { round_trip }
+import ./helpers { muon, muons }
 
 fn packer_after(plan: Plan, events: [List<Particle>]) -> Packer {
   var packer = Packer(plan), bytes = List<u8>()
@@ -13,7 +14,7 @@ fn packer_after(plan: Plan, events: [List<Particle>]) -> Packer {
   packer
 }
 
-fn plan() -> Plan {
+fn mass_and_trigger() -> Plan {
   pairs = Pairs { first: muons(), second: muons() }
   Plan(
     [MassRequest { name: "dimuon", pairs, tolerance: Tolerance { relative: 1e-3 } }],
@@ -24,7 +25,7 @@ fn plan() -> Plan {
 test "a breakdown, worked by hand" {
   // Every frame has a width of 0, so a coarse value takes 4 bits, and an exact one 33 or 65.
   event = [muon(1, 20.0, 0.1, 0.1), Particle { kind: 22, charge: 0, pt: 17.0, eta: 99.9, phi: 0.2 }]
-  packer = packer_after(plan(), [event, event])
+  packer = packer_after(mass_and_trigger(), [event, event])
   expect packer.refinements() == [
     Refinement {
       position: 0,
@@ -58,7 +59,7 @@ test "a breakdown, worked by hand" {
 
 test "a mass's bits go only to its own particles" {
   for event in simulate_events(50, 7) {
-    for refinement in packer_after(plan(), [event]).refinements() {
+    for refinement in packer_after(mass_and_trigger(), [event]).refinements() {
       expect event[refinement.position].kind.abs() == 13 and refinement.bits > 0
     }
   }
@@ -67,9 +68,9 @@ test "a mass's bits go only to its own particles" {
 test "the breakdowns of two runs add up to that of both" {
   events = simulate_events(50, 8)
   var sum = Breakdown {}
-  sum.add(packer_after(plan(), events[..20]).breakdown)
-  sum.add(packer_after(plan(), events[20..]).breakdown)
-  expect sum == packer_after(plan(), events).breakdown
+  sum.add(packer_after(mass_and_trigger(), events[..20]).breakdown)
+  sum.add(packer_after(mass_and_trigger(), events[20..]).breakdown)
+  expect sum == packer_after(mass_and_trigger(), events).breakdown
   expect sum.events == 50 and sum.particles == events.sum(event => event.size)
   expect sum.needs.any(need => need.reason == :mass("dimuon") and need.bits > 0)
 }

@@ -1,15 +1,13 @@
 // Listing an event's candidates.
 
 import math { tau }
-import momenta {
-  BadPlan, Comparison, Cut, Decay, DecayCut, DecayRequest, Group, Pairs, Part, Plan, Tolerance,
-}
+import momenta { BadPlan, Comparison, Cut, Decay, DecayCut, Group, Pairs, Part, Tolerance }
 import ../demo/collisions { pion_mass, simulate_events }
 import ./decay_cases {
   as_kaon, as_pion, b_event, b_plus, busy_event, d0, four_muons, four_pions, kaon_and_two_pions,
-  photon, positions, resonance_and_pion, two_d0s, two_dimuons,
+  resonance_and_pion, two_d0s, two_dimuons,
 }
-import ./helpers { muon, muons }
+import ./helpers { muon, muons, photon, positions, requesting }
 
 test "a dimuon and a kaon" {
   found = b_plus().find(b_event())
@@ -92,20 +90,16 @@ test "a total charge counts each particle's whole charge" {
   expect positions(decay.find(event)) == [[0, 2], [1, 3]]
 }
 
-fn plan_with(take decay: Decay) -> Plan {
-  Plan(decays: [DecayRequest { name: "decay", decay, tolerance: Tolerance {} }])
-}
-
 test "a decay of one part lists its candidates, though a plan refuses it" {
   decay = Decay { parts: [:group(muons())] }
   found = decay.find([muon(-1, 44.0, 0.31, 1.2), muon(1, 39.7, -0.52, -1.8)])
   expect positions(found) == [[0], [1]] and found.all(each => each.mass.to_fixed(6) == "0.105658")
-  expect plan_with(decay) fails BadPlan { problem: :too_few_parts, .. }
+  expect requesting(decay, Tolerance {}) fails BadPlan { problem: :too_few_parts, .. }
 }
 
 test "a decay of seven particles lists its candidates, though a plan refuses it" {
   decay = Decay { parts: List.filled(7, :group(Group { kinds: [22], rest_mass: 0.0 })) }
   found = decay.find(List.filled_by(7, k => photon(10.0, 0.0, tau * F64(k) / 7.0 - 3.0)))
   expect positions(found) == [[0, 1, 2, 3, 4, 5, 6]] and found[0].mass.to_fixed(6) == "70.000000"
-  expect plan_with(decay) fails BadPlan { problem: :too_many_particles, .. }
+  expect requesting(decay, Tolerance {}) fails BadPlan { problem: :too_many_particles, .. }
 }

@@ -2,7 +2,8 @@
 
 import math { pi }
 import momenta { Condition, Cut, Group, PairCut, Pairs, Particle, Plan, Selection }
-import ./helpers { round_trip, selecting }
+import ./checks { round_trip }
+import ./helpers { has_total_pt_above, selecting }
 
 const event = [
   Particle { kind: 22, charge: 0, pt: 45.0, eta: 0.5, phi: 0.0 },
@@ -16,7 +17,7 @@ fn heavy_diphotons() -> Pairs {
 }
 
 // The coarse pts add up to 100.25.
-fn is_busy(particles: [Particle]) -> Bool { particles.sum(particle => particle.pt) > 100.2 }
+fn is_busy(particles: [Particle]) -> Bool { has_total_pt_above(particles, 100.2) }
 
 fn textbook_mass(a: Particle, b: Particle) -> F64 {
   (2.0 * a.pt * b.pt * ((a.eta - b.eta).cosh() - (a.phi - b.phi).cos())).sqrt()

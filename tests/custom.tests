@@ -1,14 +1,9 @@
 import momenta { Condition, Group, PairCut, Pairs, Particle, Plan, Selection, pack }
 import ../demo/collisions { pion_mass, simulate_events }
-import ./helpers { muon, muons, round_trip, selecting }
-
-fn total_pt(event: [Particle]) -> F64 { event.sum(particle => particle.pt) }
-
-fn has_total_pt_above(event: [Particle], threshold: F64) -> Bool { total_pt(event) > threshold }
-
-fn has_total_pt_of(event: [Particle], total: F64) -> Bool { total_pt(event) == total }
-
-fn first_leads(event: [Particle]) -> Bool { event[0].pt > event[1].pt }
+import ./checks { round_trip }
+import ./helpers {
+  first_leads, has_total_pt_above, has_total_pt_of, muon, muons, selecting, total_pt,
+}
 
 test "a function of the user's keeps its answer, however near its threshold is" {
   offset = each(0.0, 1e-15, -1e-15, 1e-6, -1e-6, 0.01, -0.01)

@@ -1,12 +1,13 @@
 import momenta {
   Comparison, Cut, Group, PairCut, PairQuantity, Pairs, Particle, Plan, Quantity, pack,
 }
-import ./helpers { muon, muons, round_trip, selecting }
-import ./plain { pair_value, particle_value }
 import ../demo/collisions { muon_mass }
+import ./checks { round_trip }
+import ./helpers { cutting, muon, muons, selecting }
+import ./plain { pair_value, particle_value }
 
 fn decoded_under(cuts: [Cut], particle: Particle) -> Particle {
-  round_trip(selecting(:particles(1, muons(cuts))), [particle])[0]
+  round_trip(cutting(cuts), [particle])[0]
 }
 
 test "a value stays on its side of a threshold, however near it is" {
@@ -44,7 +45,7 @@ test "a momentum that another formula could put on the other side is stored exac
 }
 
 test "no bits go to a particle that plainly misses another cut, or is of another kind" {
-  plan = selecting(:particles(1, muons([Cut(:pt, :above, 20.0), Cut(:abs_eta, :below, 2.4)])))
+  plan = cutting([Cut(:pt, :above, 20.0), Cut(:abs_eta, :below, 2.4)])
   event = [muon(1, 20.0, 3.0, 1.0), Particle { kind: 22, charge: 0, pt: 20.0, eta: 0.0, phi: 0.0 }]
   expect pack(plan, event) == pack(Plan(), event)
 }

@@ -1,20 +1,8 @@
 // The events and decays that several tests share.
 
-import momenta { Candidate, Decay, DecayCut, Group, PairCut, Pairs, Particle }
+import momenta { Decay, DecayCut, Group, PairCut, Pairs, Particle, Plan, Tolerance }
 import ../demo/collisions { kaon_mass, pion_mass }
-import ./helpers { muon, muons }
-
-pub fn pion(charge: i8, pt: F64, eta: F64, phi: F64) -> Particle {
-  Particle { kind: 211 * i32(charge), charge, pt, eta, phi }
-}
-
-pub fn photon(pt: F64, eta: F64, phi: F64) -> Particle {
-  Particle { kind: 22, charge: 0, pt, eta, phi }
-}
-
-pub fn positions(candidates: [Candidate]) -> List<List<Int>> {
-  candidates.map(candidate => candidate.positions)
-}
+import ./helpers { muon, muons, photon, pion, requesting }
 
 fn window(low: F64, high: F64) -> List<PairCut> {
   [PairCut(:mass, :above, low), PairCut(:mass, :below, high)]
@@ -37,6 +25,8 @@ pub fn b_plus(cuts: [DecayCut] = []) -> Decay {
   kaons = Group { kinds: [321, -321], rest_mass: kaon_mass }
   Decay { parts: [:pairs(dimuons(3.0, 3.2)), :group(kaons)], cuts }
 }
+
+pub fn b_plus_plan() -> Plan { requesting(b_plus(), Tolerance { absolute: 0.001 }, "B+") }
 
 pub fn four_muons() -> List<Particle> {
   [

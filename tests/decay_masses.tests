@@ -1,20 +1,17 @@
 // Requests for the masses of decays.
 
 import momenta {
-  Cut, Decay, DecayCut, DecayRequest, Group, MassRequest, Packer, Pairs, Particle, Plan, Refinement,
-  Tolerance, pack,
+  Cut, Decay, DecayCut, DecayRequest, Group, MassRequest, Packer, Pairs, Particle, Plan, Tolerance,
+  pack,
 }
 import ../demo/collisions { simulate_events }
+import ./checks { round_trip }
 import ./decay_cases {
-  as_kaon, as_pion, b_event, b_plus, busy_event, dimuons, four_muons, four_pions,
-  kaon_and_two_pions, photon, positions, resonance_and_pion, two_d0s, two_dimuons,
+  as_kaon, as_pion, b_event, b_plus, b_plus_plan, busy_event, dimuons, four_muons, four_pions,
+  kaon_and_two_pions, resonance_and_pion, two_d0s, two_dimuons,
 }
-import ./helpers { muon, muons, refinements, round_trip }
+import ./helpers { muon, muons, photon, positions, refinements, requesting }
 import ./plain
-
-fn requesting(decay: Decay, tolerance: Tolerance) -> Plan {
-  Plan(decays: [DecayRequest { name: "B+", decay, tolerance }])
-}
 
 // Returns the decoded event, once the plain version has found the same candidates and masses in it.
 fn kept(decay: Decay, tolerance: Tolerance, event: [Particle]) -> List<Particle> {
@@ -32,7 +29,7 @@ test "a B+ is held to 1 MeV, with no exact values and no bits for the photon" {
   decoded = kept(b_plus(), Tolerance { absolute: 0.001 }, b_event())
   expect positions(b_plus().find(decoded)) == [[0, 1, 2]] and decoded[3].pt == 20.5
 
-  var packer = Packer(requesting(b_plus(), Tolerance { absolute: 0.001 })), bytes = List<u8>()
+  var packer = Packer(b_plus_plan()), bytes = List<u8>()
   packer.pack(b_event(), edit bytes)
   expect packer.refinements()
     .all(each => each.position < 3 and each.reason == :mass("B+") and not each.made_exact)
@@ -41,7 +38,7 @@ test "a B+ is held to 1 MeV, with no exact values and no bits for the photon" {
 }
 
 test "the second opinion notices a candidate that has moved, gone or changed places" {
-  plan = requesting(b_plus(), Tolerance { absolute: 0.001 })
+  plan = b_plus_plan()
   var moved = b_event(), gone = b_event()
   moved[2].pt = 2.93
   gone[0].phi = 0.29

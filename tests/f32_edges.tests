@@ -2,25 +2,17 @@
 
 import math { pi, tau }
 import momenta {
-  BadParticle, CoarseBits, Condition, Cut, DecayRequest, Group, MassRequest, Pairs, Particle, Plan,
-  Selection, Tolerance, pack,
+  BadParticle, CoarseBits, Condition, Cut, Group, MassRequest, Pairs, Particle, Plan, Selection,
+  Tolerance, pack,
 }
 import random { Rng }
 import ../demo/analysis { analysis_plan }
 import ../demo/collisions { pion_mass, simulate_events }
-import ./decay_cases { b_plus, photon }
-import ./f32_values { are_f32s, narrowed }
-import ./helpers { muon, muons, round_trip }
+import ./checks { decoded_or_refused, round_trip }
+import ./decay_cases { b_plus_plan }
+import ./generators { pick, random_condition, random_count, random_event, random_pairs }
+import ./helpers { are_f32s, cutting, muon, narrowed, photon, with_f32s }
 import ./plain
-import ./random_f32s { decoded_or_refused, with_option }
-import ./random_plans { pick, random_condition, random_count, random_event, random_pairs }
-
-fn cutting(cut: Cut) -> Plan {
-  Plan(
-    selections: [Selection { name: "cut", condition: :particles(1, muons([cut])) }],
-    as_f32: true,
-  )
-}
 
 test "a phi that's just past an edge comes back as its nearest F32, or without the option as it is" {
   (phi, nearest) =
@@ -40,7 +32,7 @@ test "it's refused if that float is too far away, or would change a selection" {
   (plan, particle) = each(
     (Plan(as_f32: true), photon(0.0, 1e11, 0.0)),
     (Plan(as_f32: true), photon(1e300, 1.0, 0.0)),
-    (cutting(Cut(:phi, :at_least, 3.14165)), muon(-1, 44.0, 0.31, 3.14165)),
+    (with_f32s(cutting([Cut(:phi, :at_least, 3.14165)])), muon(-1, 44.0, 0.31, 3.14165)),
   )
   expect pack(plan, [particle]) fails BadParticle { position: 0, problem: :too_wide }
 }
@@ -114,8 +106,7 @@ test "ordinary events are accepted with a phi just past an edge, whatever depend
     tolerance: Tolerance { relative: 1e-4 },
   }
 
-  request = DecayRequest { name: "B+", decay: b_plus(), tolerance: Tolerance { absolute: 0.001 } }
-  plan = with_option(each(analysis_plan(), Plan([all]), Plan(decays: [request])))
+  plan = with_f32s(each(analysis_plan(), Plan([all]), b_plus_plan()))
   for event in simulate_events(500, 16) {
     // The whole event is turned, so that its hardest particle is just past pi.
     hardest = event.max_by(each => each.pt) else panic("it isn't empty")

@@ -3,31 +3,15 @@
 import codec
 import math { pi, tau }
 import momenta {
-  BadEvent, BadParticle, Cut, DecayRequest, MassRequest, Packer, Pairs, Particle, Plan, Selection,
-  Tolerance, pack, pack_all, unpack, unpack_first,
+  BadEvent, BadParticle, Cut, Packer, Particle, Plan, Tolerance, pack, pack_all, unpack,
+  unpack_first,
 }
-import ./decay_cases { b_event, b_plus, photon, pion }
-import ./helpers { muon, muons, round_trip }
-
-pub fn are_f32s(event: [Particle]) -> Bool {
-  event.all(each => [each.pt, each.eta, each.phi].all(value => F64(F32(value)) == value))
-}
-
-pub fn narrowed(particle: Particle) -> Particle {
-  Particle { ..particle, pt: F32(particle.pt), eta: F32(particle.eta), phi: F32(particle.phi) }
-}
+import ./checks { round_trip }
+import ./decay_cases { b_event, b_plus_plan }
+import ./helpers { are_f32s, cutting, dimuon_plan, muon, narrowed, photon, pion, with_f32s }
 
 fn three_particles() -> List<Particle> {
   [muon(-1, 44.0, 0.31, 1.2), muon(1, 39.7, -0.52, -1.8), pion(1, 0.83, 1.9, 0.4)]
-}
-
-fn cutting(cuts: [Cut]) -> Plan {
-  Plan(selections: [Selection { name: "cut", condition: :particles(1, muons(cuts)) }], as_f32: true)
-}
-
-fn dimuon_plan(relative: F64) -> Plan {
-  pairs = Pairs { first: muons(), second: muons() }
-  Plan([MassRequest { name: "dimuon", pairs, tolerance: Tolerance { relative } }], as_f32: true)
 }
 
 test "values come back as F32s, within the coarse precision" {
@@ -90,8 +74,7 @@ test "a run can mix events with the option and without it" {
 }
 
 test "a B+ is held to 1 MeV in F32s" {
-  request = DecayRequest { name: "B+", decay: b_plus(), tolerance: Tolerance { absolute: 0.001 } }
-  expect are_f32s(round_trip(Plan(decays: [request], as_f32: true), b_event()))
+  expect are_f32s(round_trip(with_f32s(b_plus_plan()), b_event()))
 }
 
 test "F32s that have no code come back as they are, and so does an empty event" {
@@ -103,7 +86,7 @@ test "F32s that have no code come back as they are, and so does an empty event" 
 fn too_wide_event() -> List<Particle> { [muon(-1, 44.0, 0.31, 1.2), photon(1e300, 0.0, 0.0)] }
 
 test "an event that needs more than 32 bits is refused, and leaves no trace" {
-  plan = each(Plan(as_f32: true), dimuon_plan(1e-3))
+  plan = each(Plan(as_f32: true), with_f32s(dimuon_plan(Tolerance { relative: 1e-3 })))
   var packer = Packer(plan), bytes = List<u8>()
   packer.pack(three_particles() + [photon(1.0, 40.0, 0.0)], edit bytes)
   before = (bytes, packer.breakdown, packer.refinements())
@@ -138,11 +121,11 @@ test "a value that has to come back exactly is refused, unless it's an F32" {
     (Plan(as_f32: true), muon(1, 1e-50, 0.5, 1.0)),
     (Plan(coarse_bits: 15, as_f32: true), muon(1, 20.0, 999.9, 1.0)),
     (Plan(as_f32: true), muon(1, 20.0, 0.5, 10_000_000.3)),
-    (dimuon_plan(0.0), muon(1, 20.0, 0.5, 3.1416)),
-    (dimuon_plan(0.0), muon(1, 20.1, 0.5, 1.0)),
-    (dimuon_plan(1e-12), muon(1, 20.1, 0.5, 1.0)),
+    (with_f32s(dimuon_plan(Tolerance {})), muon(1, 20.0, 0.5, 3.1416)),
+    (with_f32s(dimuon_plan(Tolerance {})), muon(1, 20.1, 0.5, 1.0)),
+    (with_f32s(dimuon_plan(Tolerance { relative: 1e-12 })), muon(1, 20.1, 0.5, 1.0)),
     (
-      cutting([Cut(:eta, :above, 0.3 - 1e-12), Cut(:eta, :below, 0.3 + 1e-12)]),
+      with_f32s(cutting([Cut(:eta, :above, 0.3 - 1e-12), Cut(:eta, :below, 0.3 + 1e-12)])),
       muon(1, 20.0, 0.3, 1.0),
     ),
   )
@@ -165,7 +148,7 @@ test "an invalid particle is named before one that needs more than 32 bits" {
 test "a value stays on its side of a threshold that's its nearest F32" {
   pt = each(20.0 - 1e-9, 20.0, 20.0 + 1e-9, 20.3)
   cut = Cut(:pt, each(momenta.Comparison.all), each(20.0, 20.3, F64(F32(20.3))))
-  expect are_f32s(round_trip(cutting([cut]), [muon(1, pt, 0.5, 1.0)]))
+  expect are_f32s(round_trip(with_f32s(cutting([cut])), [muon(1, pt, 0.5, 1.0)]))
 }
 
 test "phi stays in its range, though the nearest F32 to each edge is outside" {

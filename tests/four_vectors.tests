@@ -6,13 +6,15 @@ import momenta {
   Selection, Tolerance,
 }
 import random { Rng }
-import ./decay_cases { photon, pion }
-import ./f32_values { narrowed }
-import ./helpers { muon, muons, refinements, round_trip }
+import ./checks { decoded_or_refused, round_trip }
+import ./generators {
+  pick, random_condition, random_count, random_decay, random_event, random_size,
+}
+import ./helpers {
+  accepts, cutting, has_total_pt_above, muon, muons, narrowed, one_muon, photon, pion, refinements,
+  selecting, with_f32s,
+}
 import ./plain
-import ./random_decays { random_decay, random_size }
-import ./random_f32s { decoded_or_refused }
-import ./random_plans { accepts, pick, random_condition, random_count, random_event }
 
 // Returns the event as the analysis works it out again from its four-vectors.
 fn analyzed(event: [Particle]) -> List<Particle> {
@@ -34,16 +36,6 @@ fn analysis_accepts(condition: Condition, event: [Particle]) -> Bool {
   }
 }
 
-fn plan_for(condition: Condition, as_f32: Bool, coarse_bits: momenta.CoarseBits = 4) -> Plan {
-  Plan(
-    selections: [Selection { name: "selection", condition }],
-    coarse_bits: coarse_bits,
-    as_f32: as_f32,
-  )
-}
-
-fn one_muon(cut: Cut) -> Condition { :particles(1, muons([cut])) }
-
 fn close_photons() -> Condition {
   photons = Group { kinds: [22], rest_mass: 0.0 }
   :pairs(1, Pairs { first: photons, second: photons, cuts: [PairCut(:delta_phi, :below, 0.5)] })
@@ -54,21 +46,21 @@ test "a value isn't rounded onto its threshold" {
     (Cut(:pt, :above, 45.0), 4, muon(-1, 44.2, 0.31, 0.5)),
     (Cut(:eta, :above, 1.5), 0, muon(-1, 20.0, 1.2, 0.5)),
   )
-  decoded = round_trip(plan_for(one_muon(cut), each(false, true), coarse_bits), [particle])
-  expect not analysis_accepts(one_muon(cut), [particle])
-  expect not analysis_accepts(one_muon(cut), decoded)
+  decoded = round_trip(selecting(one_muon([cut]), coarse_bits, each(false, true)), [particle])
+  expect not analysis_accepts(one_muon([cut]), [particle])
+  expect not analysis_accepts(one_muon([cut]), decoded)
 }
 
 // Math libraries differ in an eta's last bit, so only unchanged inputs keep every analysis's
 // answer.
 test "an original that's on its threshold keeps the analysis's answer" {
   cases: List<(Condition, List<Particle>, Bool)> = [
-    (one_muon(Cut(:pt, :at_least, 25.0)), [muon(-1, 25.0, 0.31, 1.2)], false),
-    (one_muon(Cut(:abs_eta, :at_most, 1.5)), [muon(-1, 20.0, 1.5, 1.2)], true),
+    (one_muon([Cut(:pt, :at_least, 25.0)]), [muon(-1, 25.0, 0.31, 1.2)], false),
+    (one_muon([Cut(:abs_eta, :at_most, 1.5)]), [muon(-1, 20.0, 1.5, 1.2)], true),
     (close_photons(), [photon(10.0, 0.1, 0.25), photon(10.0, 0.2, 0.75)], false),
   ]
   (condition, event, needs_eta) = each(cases)
-  decoded = round_trip(plan_for(condition, false), event)
+  decoded = round_trip(selecting(condition), event)
   expect analysis_accepts(condition, decoded) == analysis_accepts(condition, event)
   for i, was in event {
     expect (decoded[i].pt, decoded[i].phi) == (was.pt, was.phi)
@@ -77,7 +69,7 @@ test "an original that's on its threshold keeps the analysis's answer" {
 }
 
 test "one that F32s can't hold is still accepted, and keeps the answer of its stored values" {
-  plan = plan_for(one_muon(Cut(:pt, :at_least, 25.0)), true)
+  plan = with_f32s(cutting([Cut(:pt, :at_least, 25.0)]))
   expect round_trip(plan, [muon(-1, 25.0, 0.31, 1.2)])[0].pt >= 25.0
 }
 
@@ -126,7 +118,7 @@ test "by four-vectors, every kind of selection and each function that it reaches
       (source, _) => drawn_count(edit source, event, coarse),
     )
     if not is_plan(strict) { continue }
-    decoded = round_trip(plan_for(strict, as_f32, coarse_bits), event)
+    decoded = round_trip(selecting(strict, coarse_bits, as_f32), event)
     for condition in steps + [lenient] {
       answer = analysis_accepts(condition, event)
       expect analysis_accepts(condition, decoded) == answer
@@ -139,7 +131,7 @@ test "by four-vectors, every kind of selection and each function that it reaches
 
 // A mass that overflows makes a threshold that isn't a number.
 fn is_plan(condition: Condition) -> Bool {
-  _ = plan_for(condition, false) catch _ { return false }
+  _ = selecting(condition) catch _ { return false }
   true
 }
 
@@ -157,16 +149,16 @@ test "F64s that are near a threshold, but not on it, keep the analysis's answer 
       else => particle.eta = factor * middle.eta
     }
 
-    condition = one_muon(
-      Cut(quantity, pick(edit rng, Comparison.all), plain.particle_value(quantity, middle))
-    )
+    condition = one_muon([
+      Cut(quantity, pick(edit rng, Comparison.all), plain.particle_value(quantity, middle)),
+    ])
 
     // The packer tries only its codes' F32s, and this near to a phi's middle none may be on the
     // right side. The event is then refused, or inside the margin keeps just its stored values'
     // answer.
     may_lack_code = quantity == :phi and F32(particle.phi) == F32(middle.phi)
     is_inside = (particle.phi - middle.phi).abs() < 1e-13 * (1.0 + middle.phi.abs())
-    decoded = decoded_or_refused(plan_for(condition, true, coarse_bits), [particle]) else {
+    decoded = decoded_or_refused(selecting(condition, coarse_bits, true), [particle]) else {
       expect may_lack_code
       expect not is_inside or accepts(condition, [middle]) != accepts(condition, [particle])
       continue
@@ -177,7 +169,7 @@ test "F64s that are near a threshold, but not on it, keep the analysis's answer 
   }
 }
 
-fn is_busy(event: [Particle]) -> Bool { event.sum(particle => particle.pt) > 55.2 }
+fn total_pt_function() -> Condition { :custom(has_total_pt_above(_, 55.2)) }
 
 // Without the option, each of these would have values stored exactly that aren't F32s.
 test "no event is refused for a tie that only four-vectors see" {
@@ -185,15 +177,18 @@ test "no event is refused for a tie that only four-vectors see" {
   (hard, soft) = (muons([Cut(:pt, :above, 25.0)]), muons([Cut(:pt, :at_most, 25.0)]))
   any_two = Pairs { first: muons(), second: muons() }
   condition = each(
-    Condition.all_of([:particles(2, hard), :custom(is_busy)]),
-    Condition.any_of([:particles(2, soft), :custom(is_busy)]),
-    Condition.any_of([:pairs(1, Pairs { ..any_two, first: hard, second: hard }), :custom(is_busy)]),
+    Condition.all_of([:particles(2, hard), total_pt_function()]),
+    Condition.any_of([:particles(2, soft), total_pt_function()]),
+    Condition.any_of([
+      :pairs(1, Pairs { ..any_two, first: hard, second: hard }),
+      total_pt_function(),
+    ]),
     Condition.all_of([
       :candidates(1, momenta.Decay { parts: [:group(hard), :group(hard)] }),
-      :custom(is_busy),
+      total_pt_function(),
     ]),
     Condition.pairs(1, Pairs { ..any_two, cuts: [PairCut(:delta_phi, :below, 0.5)] }),
-    one_muon(Cut(:phi, :above, 1.0)),
+    one_muon([Cut(:phi, :above, 1.0)]),
   )
   exact = MassRequest {
     name: "exact",
@@ -208,8 +203,8 @@ test "no event is refused for a tie that only four-vectors see" {
 test "a tie that F32s can hold keeps the analysis's answer, whatever the other values are" {
   phi = F64(each(0..100)) / 32.0
   event = [muon(-1, 25.0, 0.31, phi), muon(1, 20.0, 0.3, 0.3)]
-  tied = one_muon(Cut(:pt, each(Comparison.above, :at_least), 25.0))
-  unheld = Condition.all_of([:particles(1, muons([Cut(:pt, :below, 20.0)])), :custom(is_busy)])
+  tied = one_muon([Cut(:pt, each(Comparison.above, :at_least), 25.0)])
+  unheld = Condition.all_of([:particles(1, muons([Cut(:pt, :below, 20.0)])), total_pt_function()])
   selections = [tied, each(tied, unheld)].map(condition => Selection { name: "part", condition })
   decoded = round_trip(Plan(selections: selections, as_f32: true), event)
   expect analysis_accepts(tied, decoded) == analysis_accepts(tied, event)
@@ -227,13 +222,11 @@ test "a particle along the beam costs nothing more if a cut keeps it out of the 
   expect momenta.pack(Plan([request]), event) == momenta.pack(Plan(), event)
 }
 
-fn has_total_pt_above_50(event: [Particle]) -> Bool { event.sum(particle => particle.pt) > 50.0 }
-
 test "a close call before a function keeps the event exactly, unless the stored values reach it" {
   event = [muon(-1, 25.0, 0.31, 1.2), muon(1, 30.1, -0.7, 0.75), pion(1, 0.83, 1.9, 0.4)]
   comparison = each(Comparison.above, :at_least)
   two_hard = Condition.particles(2, muons([Cut(:pt, comparison, 25.0)]))
-  decoded = round_trip(plan_for(:all_of([two_hard, :custom(has_total_pt_above_50)]), false), event)
+  decoded = round_trip(selecting(:all_of([two_hard, :custom(has_total_pt_above(_, 50.0))])), event)
   if comparison == :above {
     expect decoded == event
   } else {
@@ -251,7 +244,7 @@ test "a particle along the beam is a close call for a cut on phi, or one on eta 
     (Cut(:eta, :below, 2.0), 0.31, 1.2),
     (Cut(:eta, :above, 2.0), 0.28125, coarse_phi),
   )
-  plan = plan_for(one_muon(cut), false)
+  plan = cutting([cut])
   expect coarse_phi != 1.2 and round_trip(plan, event) == [muon(-1, 0.0, eta, phi)]
   expect refinements(plan, event).all(each => each.reason == :out_of_range) == (phi == coarse_phi)
 }

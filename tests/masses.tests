@@ -1,18 +1,9 @@
 import math { pi }
 import momenta { Cut, Group, MassRequest, PairCut, Pairs, Particle, Plan, Tolerance, pack }
 import ../demo/collisions { kaon_mass, muon_mass, pion_mass, simulate_events }
-import ./helpers { muon, muons, round_trip }
+import ./checks { round_trip }
+import ./helpers { dimuon_plan, muon, muons }
 import ./plain { pair_value, particle_value }
-
-fn dimuon_plan(tolerance: Tolerance, cuts: [PairCut] = []) -> Plan {
-  Plan([
-    MassRequest {
-      name: "dimuon",
-      pairs: Pairs { first: muons(), second: muons(), cuts },
-      tolerance,
-    },
-  ])
-}
 
 fn dimuon_mass(event: [Particle]) -> F64 {
   pair_value(:mass, event[0], muon_mass, event[1], muon_mass)

@@ -4,12 +4,10 @@ import momenta {
   BadPlan, Condition, Packer, Pairs, Particle, Plan, Selection, pack, pack_all, unpack,
 }
 import random
-import ./helpers { muon, muons }
+import ./helpers { first_leads, muon, muons }
 
 // The coarse codes tie these two pts.
 fn event() -> List<Particle> { [muon(-1, 20.3, 0.1, 0.2), muon(1, 20.2, 0.3, 0.4)] }
-
-fn first_leads(particles: [Particle]) -> Bool { particles[0].pt > particles[1].pt }
 
 fn inside_all_ofs(depth: Int) -> Condition {
   var condition = Condition.custom(first_leads)

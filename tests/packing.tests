@@ -1,6 +1,7 @@
 import momenta { BadParticle, CoarseBits, Packer, Particle, Plan, pack, unpack, unpack_first }
 import ../demo/collisions { simulate_events }
-import ./helpers { muon, round_trip }
+import ./checks { round_trip }
+import ./helpers { muon }
 
 test "counts, kinds and charges are exact" (drawn: List<Particle>, coarse_bits: CoarseBits) {
   event = drawn.filter(particle => particle.is_valid())

@@ -3,7 +3,8 @@
 import codec
 import math { pi, tau }
 import momenta { Cut, Need, Particle, Plan, pack, pack_all, unpack }
-import ./helpers { muon, muons, round_trip, selecting }
+import ./checks { round_trip }
+import ./helpers { cutting, muon }
 
 fn event_at(phi: F64) -> List<Particle> { [muon(-1, 20.0, 0.5, phi)] }
 
@@ -30,11 +31,11 @@ test "just the phis that are up to 0.0001 past an edge come back exactly, under 
   (edge, outward) = each((pi, 1.0), (-pi, -1.0), (tau, 1.0))
   limit = edge + outward * 0.0001
   plan = Plan(coarse_bits: each(0..=15))
-  cutting = selecting(:particles(1, muons([Cut(:phi, :above, edge + outward * 0.00005)])))
+  with_cut = cutting([Cut(:phi, :above, edge + outward * 0.00005)])
   past = List.filled_by(37, n => edge + outward * 0.0001 * 0.5.powi(n))
   for phi in past + [edge.nextafter(limit)] {
     expect round_trip(plan, event_at(phi))[0].phi == phi
-    expect round_trip(cutting, event_at(phi))[0].phi == phi
+    expect round_trip(with_cut, event_at(phi))[0].phi == phi
   }
 
   for phi in [edge, limit.nextafter(2.0 * limit)] {

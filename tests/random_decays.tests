@@ -1,62 +1,15 @@
 // Random decays, judged by the plain version.
 
 import momenta {
-  Comparison, Condition, Decay, DecayCut, DecayQuantity, DecayRequest, Group, Packer, Pairs, Part,
-  Particle, Plan, Tolerance,
+  Condition, Decay, DecayCut, DecayRequest, Group, Packer, Pairs, Part, Particle, Plan, Tolerance,
 }
-import random { Rng }
-import ./decay_cases { positions }
-import ./helpers { round_trip, selecting }
+import random
+import ./checks { round_trip }
+import ./generators {
+  pick, random_candidate_count, random_condition, random_decay, random_event, random_size,
+}
+import ./helpers { accepts, positions, selecting }
 import ./plain
-import ./random_plans {
-  accepts, nudged, pick, random_condition, random_event, random_group, random_pairs,
-}
-
-// Half the groups and pairs have no cuts, or few decays of six would have a candidate.
-fn random_part(edit rng: Rng, event: [Particle], size: Int) -> Part {
-  open = Group { rest_mass: pick(edit rng, [0.0, 0.1]) }
-  is_open = rng.chance(0.5)
-  if size == 1 {
-    return :group(if is_open { open } else { random_group(edit rng, event) })
-  }
-
-  if size > 2 or rng.chance(0.4) { return :decay(random_decay(edit rng, event, size)) }
-  :pairs(if is_open { Pairs { first: open, second: open } } else { random_pairs(edit rng, event) })
-}
-
-// Some parts repeat an earlier one. Each threshold is on or beside the value of a way that's there.
-pub fn random_decay(edit rng: Rng, event: [Particle], size: Int) -> Decay {
-  var parts = List<(Part, Int)>(), left = size
-  while left > 0 {
-    part_size = 1 + rng.below(min(left, size - 1))
-    twin = parts.first_where(each => each.1 == part_size)?.0
-    part = if rng.chance(0.4) and twin is some(same) {
-      same
-    } else {
-      random_part(edit rng, event, part_size)
-    }
-
-    parts.push((part, part_size))
-    left -= part_size
-  }
-
-  charges = List.filled_by(pick(edit rng, [0, 0, 3]), _ => rng.below(5) - 2)
-  uncut = Decay { parts: parts.map(each => each.0), charges }
-  fillings = plain.fillings(:decay(uncut), event)
-  if fillings.is_empty() { return uncut }
-  Decay {
-    ..uncut,
-    cuts: List.filled_by(rng.below(3), _ => {
-      quantity = pick(edit rng, DecayQuantity.all)
-      value = plain.decay_value(quantity, pick(edit rng, fillings), event)
-      DecayCut(quantity, pick(edit rng, Comparison.all), nudged(edit rng, value))
-    }),
-  }
-}
-
-pub fn random_size(edit rng: Rng, event: [Particle]) -> Int {
-  2 + rng.below(min(event.size, 6) - 1)
-}
 
 // Returns the part and those inside it, once for each of their cuts.
 fn with_single_cuts(part: Part) -> List<Part> {
@@ -152,13 +105,6 @@ test "by any sound formulas, a requested decay keeps its candidates and their ma
   expect masses_checked > 2000 and close_calls > 20
 }
 
-fn random_count(edit rng: Rng, event: [Particle]) -> Condition {
-  :candidates(
-    pick(edit rng, [1, 1, 2, 3]),
-    random_decay(edit rng, event, random_size(edit rng, event)),
-  )
-}
-
 // Each function panics if it's called where its selection wouldn't call it.
 test "by any sound formulas, counts of candidates and the functions after them keep their answers" {
   set_time_limit(120s)
@@ -166,7 +112,7 @@ test "by any sound formulas, counts of candidates and the functions after them k
   for _ in 0..4000 {
     event = random_event(edit rng).first_items(5)
     var steps = List<Condition>()
-    (strict, lenient) = random_condition(edit rng, event, 2, [], edit steps, random_count)
+    (strict, lenient) = random_condition(edit rng, event, 2, [], edit steps, random_candidate_count)
     decoded = round_trip(selecting(strict), event)
     answers_checked += steps.count(step => accepts(step, event))
     for condition in steps + [lenient] {

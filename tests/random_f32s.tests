@@ -2,39 +2,20 @@
 
 import math { pi }
 import momenta {
-  BadParticle, Condition, Cut, DecayRequest, MassRequest, Packer, Pairs, Particle, Plan, Selection,
-  Tolerance,
+  Condition, Cut, DecayRequest, MassRequest, Pairs, Particle, Plan, Selection, Tolerance,
 }
 import random { Rng }
 import ../demo/analysis { analysis_plan }
 import ../demo/collisions { simulate_events }
-import ./decay_cases { b_plus, positions }
-import ./f32_values { are_f32s, narrowed }
-import ./helpers { muon, muons, round_trip }
+import ./checks { decoded_or_refused, round_trip }
+import ./decay_cases { b_plus_plan }
+import ./generators {
+  random_condition, random_count, random_decay, random_event, random_pairs, random_size,
+}
+import ./helpers {
+  are_f32s, has_total_pt_above, muon, muons, narrowed, positions, total_pt, with_f32s,
+}
 import ./plain
-import ./random_decays { random_decay, random_size }
-import ./random_plans { nudged, pick, random_condition, random_count, random_event, random_pairs }
-
-pub fn with_option(plan: Plan) -> Plan {
-  Plan(plan.masses, plan.selections, plan.coarse_bits, plan.decays, as_f32: true)
-}
-
-// Returns none if the event is refused, which has to be for a particle that isn't all F32s.
-pub fn decoded_or_refused(plan: Plan, event: [Particle]) -> List<Particle>? {
-  var packer = Packer(plan), bytes = List<u8>()
-  packer.pack(event, edit bytes) catch e {
-    expect e.problem == :too_wide and not are_f32s([event[e.position]])
-    expect bytes.is_empty()
-      and packer.breakdown.total_bits() == 0
-      and packer.refinements().is_empty()
-    return none
-  }
-
-  decoded = momenta.unpack(bytes)
-  expect are_f32s(decoded) and plan.is_faithful(event, decoded)
-  expect packer.breakdown.total_bits() == 8 * bytes.size
-  decoded
-}
 
 // Each function panics if it's called where its selection wouldn't call it.
 test "a random plan is kept in F32s, or else a particle that isn't F32s is refused" {
@@ -119,14 +100,13 @@ fn widened(edit rng: Rng, particle: Particle) -> Particle {
 }
 
 test "ordinary events are accepted, F32s or not, and take under a byte more" {
-  request = DecayRequest { name: "B+", decay: b_plus(), tolerance: Tolerance { absolute: 0.001 } }
-  plan = each(Plan(), analysis_plan(), Plan(decays: [request]))
+  plan = each(Plan(), analysis_plan(), b_plus_plan())
   var rng = random.new(1), events = simulate_events(2000, 14)
   if each(false, true) {
     events = events.map(event => event.map(each => widened(edit rng, each)))
   }
 
-  narrow = with_option(plan)
+  narrow = with_f32s(plan)
   (before, after) = (momenta.pack_all(plan, events), momenta.pack_all(narrow, events))
   expect after.bytes.size <= before.bytes.size + events.size / 2
   for i, event in events {
@@ -136,16 +116,12 @@ test "ordinary events are accepted, F32s or not, and take under a byte more" {
   }
 }
 
-fn has_total_pt_above(event: [Particle], threshold: F64) -> Bool {
-  event.sum(particle => particle.pt) > threshold
-}
-
 test "a function whose threshold is near doesn't get an event refused" {
   var rng = random.new(2)
   offset = each(1e-2, -1e-2, 1e-4, -1e-4, 1e-6, -1e-6)
   for simulated in simulate_events(200, 15) {
     event = simulated.map(each => widened(edit rng, each))
-    threshold = event.sum(particle => particle.pt) * (1.0 + offset)
+    threshold = total_pt(event) * (1.0 + offset)
     busy = Selection { name: "busy", condition: :custom(has_total_pt_above(_, threshold)) }
     expect are_f32s(round_trip(Plan(selections: [busy], as_f32: true), event))
   }

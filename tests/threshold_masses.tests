@@ -3,10 +3,10 @@
 import momenta { Decay, DecayRequest, Group, MassRequest, Pairs, Particle, Plan, Tolerance }
 import random
 import ../demo/collisions { kaon_mass, pion_mass }
-import ./decay_cases { pion }
-import ./helpers { refinements, round_trip }
+import ./checks { round_trip }
+import ./generators { pick }
+import ./helpers { pion, refinements }
 import ./plain
-import ./random_plans { pick }
 
 // The particle at each position has the rest mass at that position, and a kind of its own.
 fn expect_ordinary(event: [Particle], rest_masses: [F64], relative: F64, as_pair: Bool) {

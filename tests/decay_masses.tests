@@ -5,7 +5,7 @@ import momenta {
   pack,
 }
 import ../demo/collisions { simulate_events }
-import ./checks { round_trip }
+import ./checks { expect_candidates_kept, round_trip }
 import ./decay_cases {
   as_kaon, as_pion, b_event, b_plus, b_plus_plan, busy_event, dimuons, four_muons, four_pions,
   kaon_and_two_pions, resonance_and_pion, two_d0s, two_dimuons,
@@ -16,12 +16,8 @@ import ./plain
 // Returns the decoded event, once the plain version has found the same candidates and masses in it.
 fn kept(decay: Decay, tolerance: Tolerance, event: [Particle]) -> List<Particle> {
   decoded = round_trip(requesting(decay, tolerance), event)
-  (before, after) = (plain.candidates(decay, event), plain.candidates(decay, decoded))
-  expect not before.is_empty() and positions(after) == positions(before)
-  for k, was in before {
-    expect (after[k].mass - was.mass).abs() <= tolerance.absolute + tolerance.relative * was.mass
-  }
-
+  found = expect_candidates_kept(decay, tolerance, event, decoded)
+  expect not found.is_empty()
   decoded
 }
 

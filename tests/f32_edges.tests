@@ -8,11 +8,10 @@ import momenta {
 import random { Rng }
 import ../demo/analysis { analysis_plan }
 import ../demo/collisions { pion_mass, simulate_events }
-import ./checks { decoded_or_refused, round_trip }
+import ./checks { decoded_or_refused, expect_answers_kept, round_trip }
 import ./decay_cases { b_plus_plan }
 import ./generators { pick, random_condition, random_count, random_event, random_pairs }
 import ./helpers { are_f32s, cutting, muon, narrowed, photon, with_f32s }
-import ./plain
 
 test "a phi that's just past an edge comes back as its nearest F32, or without the option as it is" {
   (phi, nearest) =
@@ -89,9 +88,7 @@ test "a nearest F32 keeps a random plan, or else the event is refused" {
     }
 
     accepted += Int(not are_f32s(event))
-    for condition in steps + [lenient] {
-      expect plain.accepts(condition, decoded, 1.0) == plain.accepts(condition, event, 1.0)
-    }
+    _ = expect_answers_kept(steps + [lenient], event, decoded)
   }
 
   expect accepted > 500 and refused > 100

@@ -1,7 +1,7 @@
 import math { pi }
 import momenta { Cut, Group, MassRequest, PairCut, Pairs, Particle, Plan, Tolerance, pack }
 import ../demo/collisions { kaon_mass, muon_mass, pion_mass, simulate_events }
-import ./checks { round_trip }
+import ./checks { expect_pairs_kept, round_trip }
 import ./helpers { dimuon_plan, muon, muons }
 import ./plain { pair_value, particle_value }
 
@@ -62,20 +62,11 @@ test "a pair that's far outside the requested window costs nothing" {
 
 test "every pair is within tolerance when each particle is in many, as a kaon and as a pion" {
   pairs = Pairs { first: Group { rest_mass: kaon_mass }, second: Group { rest_mass: pion_mass } }
-  plan = Plan(
-    [MassRequest { name: "all", pairs, tolerance: Tolerance { absolute: 0.001 } }],
-    coarse_bits: each(0, 4),
-  )
+  tolerance = Tolerance { absolute: 0.001 }
+  plan = Plan([MassRequest { name: "all", pairs, tolerance }], coarse_bits: each(0, 4))
   for event in simulate_events(20, 5) {
-    decoded = round_trip(plan, event)
-    for i in 0..event.size {
-      for j in 0..event.size {
-        if i == j { continue }
-        before = pair_value(:mass, event[i], kaon_mass, event[j], pion_mass)
-        expect (pair_value(:mass, decoded[i], kaon_mass, decoded[j], pion_mass) - before).abs()
-          <= 0.001
-      }
-    }
+    count = expect_pairs_kept(pairs, tolerance, event, round_trip(plan, event))
+    expect count == event.size * (event.size - 1)
   }
 }
 

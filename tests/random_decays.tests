@@ -4,7 +4,7 @@ import momenta {
   Condition, Decay, DecayCut, DecayRequest, Group, Packer, Pairs, Part, Particle, Plan, Tolerance,
 }
 import random
-import ./checks { round_trip }
+import ./checks { biases, expect_answers_kept, expect_candidates_kept, round_trip }
 import ./generators {
   pick, random_candidate_count, random_condition, random_decay, random_event, random_size,
 }
@@ -52,9 +52,6 @@ test "a decay lists the candidates that the plain version does" {
   expect sizes[2..].min() is some(fewest) and fewest > 20
 }
 
-// These are well within the margins, and call the closest cuts both ways.
-const biases = [1.0, 1.0 - 1e-14, 1.0 + 1e-14]
-
 fn groups_in(part: Part) -> List<Group> {
   match part {
     :group(group) => [group]
@@ -89,14 +86,7 @@ test "by any sound formulas, a requested decay keeps its candidates and their ma
     }
 
     for bias in biases {
-      (before, after) =
-        (plain.candidates(decay, event, bias), plain.candidates(decay, decoded, bias))
-      expect positions(after) == positions(before)
-      for k, was in before {
-        expect (after[k].mass - was.mass).abs()
-          <= tolerance.absolute + tolerance.relative * was.mass
-      }
-
+      before = expect_candidates_kept(decay, tolerance, event, decoded, bias)
       masses_checked += before.size
       close_calls += Int(positions(before) != positions(decay.find(event)))
     }
@@ -115,12 +105,8 @@ test "by any sound formulas, counts of candidates and the functions after them k
     (strict, lenient) = random_condition(edit rng, event, 2, [], edit steps, random_candidate_count)
     decoded = round_trip(selecting(strict), event)
     answers_checked += steps.count(step => accepts(step, event))
-    for condition in steps + [lenient] {
-      for bias in biases {
-        answer = plain.accepts(condition, event, bias)
-        expect plain.accepts(condition, decoded, bias) == answer
-        close_calls += Int(answer != accepts(condition, event))
-      }
+    for bias in biases {
+      close_calls += expect_answers_kept(steps + [lenient], event, decoded, bias)
     }
   }
 

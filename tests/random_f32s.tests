@@ -7,15 +7,14 @@ import momenta {
 import random { Rng }
 import ../demo/analysis { analysis_plan }
 import ../demo/collisions { simulate_events }
-import ./checks { decoded_or_refused, round_trip }
+import ./checks {
+  decoded_or_refused, expect_answers_kept, expect_candidates_kept, expect_pairs_kept, round_trip,
+}
 import ./decay_cases { b_plus_plan }
 import ./generators {
   random_condition, random_count, random_decay, random_event, random_pairs, random_size,
 }
-import ./helpers {
-  are_f32s, has_total_pt_above, muon, muons, narrowed, positions, total_pt, with_f32s,
-}
-import ./plain
+import ./helpers { are_f32s, has_total_pt_above, muon, muons, narrowed, total_pt, with_f32s }
 
 // Each function panics if it's called where its selection wouldn't call it.
 test "a random plan is kept in F32s, or else a particle that isn't F32s is refused" {
@@ -43,23 +42,9 @@ test "a random plan is kept in F32s, or else a particle that isn't F32s is refus
     }
 
     wide_accepted += Int(not are_f32s(event))
-    for condition in steps + [lenient] {
-      expect plain.accepts(condition, decoded, 1.0) == plain.accepts(condition, event, 1.0)
-    }
-
-    (before, after) = (plain.ordered_pairs(pairs, event), plain.ordered_pairs(pairs, decoded))
-    (was, now) = (plain.candidates(decay, event), plain.candidates(decay, decoded))
-    expect after.map(each => each.0) == before.map(each => each.0)
-      and positions(now) == positions(was)
-    for i, (_, mass) in before {
-      expect (after[i].1 - mass).abs() <= tolerance.relative * mass
-    }
-
-    for i, each in was {
-      expect (now[i].mass - each.mass).abs() <= tolerance.relative * each.mass
-    }
-
-    masses_checked += before.size + was.size
+    _ = expect_answers_kept(steps + [lenient], event, decoded)
+    masses_checked += expect_pairs_kept(pairs, tolerance, event, decoded)
+    masses_checked += expect_candidates_kept(decay, tolerance, event, decoded).size
   }
 
   expect wide_accepted > 200 and refused > 200 and masses_checked > 1000

@@ -4,7 +4,7 @@ import momenta {
   Condition, Cut, Group, MassRequest, Packer, PairCut, Pairs, Particle, Plan, Selection, Tolerance,
 }
 import random
-import ./checks { round_trip }
+import ./checks { biases, expect_answers_kept, expect_pairs_kept, round_trip }
 import ./generators {
   nudged, pick, random_condition, random_count, random_event, random_group, random_pairs,
 }
@@ -43,15 +43,7 @@ test "random plans keep their promises, by the textbook formulas" {
       == event.map(each => plain.is_member(group, each))
     expect plain.ordered_pairs(pairs, decoded).map(each => each.0)
       == plain.ordered_pairs(pairs, event).map(each => each.0)
-
-    before = plain.ordered_pairs(request.pairs, event)
-    after = plain.ordered_pairs(request.pairs, decoded)
-    expect after.map(each => each.0) == before.map(each => each.0)
-    for i, (_, mass) in before {
-      expect (after[i].1 - mass).abs() <= tolerance.absolute + tolerance.relative * mass
-    }
-
-    masses_checked += before.size
+    masses_checked += expect_pairs_kept(request.pairs, tolerance, event, decoded)
   }
 
   expect masses_checked > 2000
@@ -72,7 +64,6 @@ test "a function is only called where its selection would call it, and keeps its
   expect answers_checked > 200
 }
 
-// The biases are well within the margins, and call the closest cuts both ways.
 test "by any sound formulas, a selection and each function that it reaches keep their answers" {
   set_time_limit(120s)
   var rng = random.new(each(0..4)), close_calls = 0
@@ -81,12 +72,9 @@ test "by any sound formulas, a selection and each function that it reaches keep 
     var steps = List<Condition>()
     (strict, lenient) = random_condition(edit rng, event, 3, [], edit steps, random_count)
     decoded = round_trip(selecting(strict), event)
-    for bias in [1.0, 1.0 - 1e-14, 1.0 + 1e-14] {
-      expect plain.accepts(lenient, decoded, bias) == plain.accepts(lenient, event, bias)
-      for step in steps {
-        expect plain.accepts(step, decoded, bias) == plain.accepts(step, event, bias)
-        close_calls += Int(plain.accepts(step, event, bias) != accepts(step, event))
-      }
+    for bias in biases {
+      _ = expect_answers_kept([lenient], event, decoded, bias)
+      close_calls += expect_answers_kept(steps, event, decoded, bias)
     }
   }
 

@@ -1,11 +1,11 @@
 // Particles that have the same velocity, so that their mass is the least that it can be.
 
-import momenta { Decay, DecayRequest, Group, MassRequest, Pairs, Particle, Plan, Tolerance }
+import momenta { Decay, Group, MassRequest, Pairs, Particle, Plan, Tolerance }
 import random
 import ../demo/collisions { kaon_mass, pion_mass }
-import ./checks { round_trip }
+import ./checks { expect_candidates_kept, round_trip }
 import ./generators { pick }
-import ./helpers { pion, refinements }
+import ./helpers { pion, refinements, requesting, with_f32s }
 import ./plain
 
 // The particle at each position has the rest mass at that position, and a kind of its own.
@@ -13,27 +13,17 @@ fn expect_ordinary(event: [Particle], rest_masses: [F64], relative: F64, as_pair
   groups =
     List.filled_by(event.size, i => Group { kinds: [event[i].kind], rest_mass: rest_masses[i] })
   tolerance = Tolerance { relative }
-  var masses = List<MassRequest>(), decays = List<DecayRequest>()
-  if as_pair {
-    masses.push(MassRequest {
-      name: "pair",
-      pairs: Pairs { first: groups[0], second: groups[1] },
-      tolerance,
-    })
+  decay = Decay { parts: groups.map(group => :group(group)) }
+  pairs = Pairs { first: groups[0], second: groups[1] }
+  wide = if as_pair {
+    Plan([MassRequest { name: "pair", pairs, tolerance }])
   } else {
-    decays.push(DecayRequest {
-      name: "decay",
-      decay: Decay { parts: groups.map(group => :group(group)) },
-      tolerance,
-    })
+    requesting(decay, tolerance)
   }
 
-  filling = List.filled_by(event.size, i => (i, rest_masses[i]))
-  mass = plain.decay_value(:mass, filling, event)
-  for as_f32 in [false, true] {
-    plan = Plan(masses, decays: decays, as_f32: as_f32)
-    expect (plain.decay_value(:mass, filling, round_trip(plan, event)) - mass).abs()
-      <= relative * mass
+  for plan in [wide, with_f32s(wide)] {
+    found = expect_candidates_kept(decay, tolerance, event, round_trip(plan, event))
+    expect found.size == 1
     expect refinements(plan, event).all(each => not each.made_exact)
   }
 }

@@ -1,4 +1,4 @@
-// A cut that's too close to call decides whether a selection gets as far as a function.
+// A close call decides whether a selection gets as far as a function.
 
 import math { pi }
 import momenta { Condition, Cut, Group, PairCut, Pairs, Particle, Plan, Selection }
@@ -59,7 +59,7 @@ test "an event is stored exactly if a close call decides whether a function is r
   expect round_trip(selecting(condition), event) == event[..]
 }
 
-test "a close call that doesn't decide that leaves other particles coarse" {
+test "a close call that doesn't decide whether a function is reached leaves others coarse" {
   (yes, no, function) = (Condition.all_of([]), Condition.any_of([]), Condition.custom(is_busy))
   conditions: List<Condition> = each(
     [close_call(), function],

@@ -50,7 +50,7 @@ test "no bits go to a particle that plainly misses another cut, or is of another
   expect pack(plan, event) == pack(Plan(), event)
 }
 
-test "a cut protects an uncommon kind too" {
+test "a cut protects a particle of an uncommon kind" {
   group = Group { kinds: [15], rest_mass: 1.777, cuts: [Cut(:pt, :above, 20.0)] }
   event = [Particle { kind: 15, charge: -1, pt: 20.0, eta: 0.0, phi: 0.0 }]
   expect round_trip(selecting(:particles(1, group)), event)[0].pt == 20.0
@@ -88,7 +88,7 @@ test "a pair stays on its side of a threshold by another formula, however near i
   }
 }
 
-test "a pair that's on a threshold has just what four-vectors need for that quantity stored exactly" {
+test "a pair that's a close call has just what four-vectors need for it stored exactly" {
   event = [muon(1, 23.7, -1.234, 2.1), muon(-1, 41.3, 0.3, -0.7)]
   (quantity, expected) = each(
     (PairQuantity.mass, [true, true, true]),

@@ -13,7 +13,7 @@ import ./decay_cases { b_plus_plan }
 import ./generators { pick, random_condition, random_count, random_event, random_pairs }
 import ./helpers { are_f32s, cutting, muon, narrowed, photon, with_f32s }
 
-test "a phi that's just past an edge comes back as its nearest F32, or without the option as it is" {
+test "a phi that's just past an edge is its nearest F32 with as_f32, and exact without it" {
   (phi, nearest) =
     each((3.14165, 3.1416499614715576), (-3.1416, -3.1415998935699463), (6.2832, 6.283199787139893))
   event = [muon(-1, 44.0, 0.31, phi)]
@@ -21,13 +21,13 @@ test "a phi that's just past an edge comes back as its nearest F32, or without t
   expect round_trip(Plan(), event)[0].phi == phi
 }
 
-test "so does a value that's outside the codes' range" {
+test "a value that's outside the codes' range comes back as its nearest F32" {
   proton = Particle { kind: 2212, charge: 1, pt: 0.0, eta: 999.9, phi: 0.0 }
   expect round_trip(Plan(as_f32: true), [proton])[0].eta == 999.9000244140625
   expect round_trip(Plan(as_f32: true), [photon(5_000_000_000.1, 1.0, 0.0)])[0].pt == 5e9
 }
 
-test "it's refused if that float is too far away, or would change a selection" {
+test "a value without a code is refused if its nearest F32 is too far, or changes a selection" {
   (plan, particle) = each(
     (Plan(as_f32: true), photon(0.0, 1e11, 0.0)),
     (Plan(as_f32: true), photon(1e300, 1.0, 0.0)),

@@ -33,14 +33,14 @@ test "values come back as F32s, within the coarse precision" {
   }
 }
 
-test "the option takes at most one more byte" {
+test "as_f32 costs at most one byte" {
   (coarse_bits, most) = each((4, 15), (15, 28))
   plan = Plan(coarse_bits: coarse_bits, as_f32: true)
   expect pack(plan, three_particles()).size <= most
     and are_f32s(round_trip(plan, three_particles()))
 }
 
-test "without the option the bytes are as they were, and only a plan with it rejects them" {
+test "an event that's packed without as_f32 has F64s, which a plan with it finds unfaithful" {
   bytes = pack(Plan(), three_particles())
   decoded = unpack(bytes)
   expect codec.hex(bytes) == "e8dba76e64982924191f8ba27071" and decoded[0].phi == 1.2026409377023428
@@ -61,7 +61,7 @@ test "the check of faithfulness looks at every value" {
   expect not plan.is_faithful(three_particles(), decoded)
 }
 
-test "a run can mix events with the option and without it" {
+test "a run can mix events with as_f32 and without it" {
   plans = [Plan(as_f32: true), Plan(), Plan(as_f32: true)]
   bytes = plans.flat_map(plan => pack(plan, three_particles()))
   var decoded = List<Particle>(), at = 0

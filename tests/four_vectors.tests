@@ -53,7 +53,7 @@ test "a value isn't rounded onto its threshold" {
 
 // Math libraries differ in an eta's last bit, so only unchanged inputs keep every analysis's
 // answer.
-test "an original that's on its threshold keeps the analysis's answer" {
+test "a close call keeps the analysis's answer" {
   cases: List<(Condition, List<Particle>, Bool)> = [
     (one_muon([Cut(:pt, :at_least, 25.0)]), [muon(-1, 25.0, 0.31, 1.2)], false),
     (one_muon([Cut(:abs_eta, :at_most, 1.5)]), [muon(-1, 20.0, 1.5, 1.2)], true),
@@ -68,7 +68,7 @@ test "an original that's on its threshold keeps the analysis's answer" {
   }
 }
 
-test "one that F32s can't hold is still accepted, and keeps the answer of its stored values" {
+test "a close call that F32s can't hold is accepted, and keeps its stored values' answer" {
   plan = with_f32s(cutting([Cut(:pt, :at_least, 25.0)]))
   expect round_trip(plan, [muon(-1, 25.0, 0.31, 1.2)])[0].pt >= 25.0
 }
@@ -135,7 +135,7 @@ fn is_plan(condition: Condition) -> Bool {
   true
 }
 
-test "F64s that are near a threshold, but not on it, keep the analysis's answer as F32s" {
+test "F64s that are near a threshold, but outside its margin, keep the analysis's answer as F32s" {
   var rng = random.new(each(0..4))
   for _ in 0..5000 {
     coarse_bits = rng.below(6)
@@ -171,8 +171,8 @@ test "F64s that are near a threshold, but not on it, keep the analysis's answer 
 
 fn total_pt_function() -> Condition { :custom(has_total_pt_above(_, 55.2)) }
 
-// Without the option, each of these would have values stored exactly that aren't F32s.
-test "no event is refused for a tie that only four-vectors see" {
+// Without `as_f32`, each of these would have values stored exactly that aren't F32s.
+test "no event is refused for a close call that only four-vectors see" {
   event = [muon(-1, 25.0, 0.31, each(1.2, 1.25)), muon(1, 30.1, -0.7, 0.75), muon(1, 0.0, 0.3, 0.3)]
   (hard, soft) = (muons([Cut(:pt, :above, 25.0)]), muons([Cut(:pt, :at_most, 25.0)]))
   any_two = Pairs { first: muons(), second: muons() }
@@ -200,14 +200,14 @@ test "no event is refused for a tie that only four-vectors see" {
   expect accepts(condition, round_trip(plan, event)) == accepts(condition, event)
 }
 
-test "a tie that F32s can hold keeps the analysis's answer, whatever the other values are" {
+test "a close call that F32s can hold keeps the analysis's answer, whatever the other values are" {
   phi = F64(each(0..100)) / 32.0
   event = [muon(-1, 25.0, 0.31, phi), muon(1, 20.0, 0.3, 0.3)]
-  tied = one_muon([Cut(:pt, each(Comparison.above, :at_least), 25.0)])
+  held = one_muon([Cut(:pt, each(Comparison.above, :at_least), 25.0)])
   unheld = Condition.all_of([:particles(1, muons([Cut(:pt, :below, 20.0)])), total_pt_function()])
-  selections = [tied, each(tied, unheld)].map(condition => Selection { name: "part", condition })
+  selections = [held, each(held, unheld)].map(condition => Selection { name: "part", condition })
   decoded = round_trip(Plan(selections: selections, as_f32: true), event)
-  expect analysis_accepts(tied, decoded) == analysis_accepts(tied, event)
+  expect analysis_accepts(held, decoded) == analysis_accepts(held, event)
 }
 
 test "a particle along the beam costs nothing more if a cut keeps it out of the group" {

@@ -72,7 +72,7 @@ internal inline fn Allocator.allocate(edit self, event: [Particle]) -> Int? {
   @attempt(event, :four_vectors)
   if not @allocation.draft.as_f32 or @allocation.draft.find_wider_than_f32() is none { return none }
 
-  // No event is refused for a close call that only four-vectors have.
+  // No event is refused for a close call that only four-vectors have. See close_calls.stet.
   @attempt(event, :stored_values)
   @allocation.draft.find_wider_than_f32()
 }

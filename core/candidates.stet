@@ -1,10 +1,10 @@
 // What a decay's candidates are, in words for claims.
 
-import ./combinations { Daughter, Ways, are_inside, is_inside }
+import ./combinations { Daughter, Ways, are_inside }
 import ./decays { Candidate, Decay, Part }
 import ./margins { Several, combined_mass, decay_passes_all }
 import ./particle { Particle }
-import ./selection { Group, Pairs }
+import ./selection { Group }
 
 // The first way of each candidate, in order.
 internal spec fn listed(decay: Decay, event: [Particle]) -> Ways {

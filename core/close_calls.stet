@@ -22,8 +22,8 @@
 import ./allocation { Allocation }
 import ./kinematics { PairQuantity, RestMasses, Track }
 import ./layout { fits_f32 }
-import ./margins { is_clearly, pair_passes_all }
-import ./particle { Field, Particle }
+import ./margins { is_clearly }
+import ./particle { Particle }
 import ./selection { Comparison, Cut, PairCut, Pairs }
 
 // About 450 times the precision of an F64. The usual formulas for a quantity agree far better than

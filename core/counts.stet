@@ -1,4 +1,4 @@
-// Whether an event has enough particles or pairs, whichever way its closest cuts are called.
+// Whether an event has enough particles or pairs, whichever way its close calls go.
 
 import ./close_calls { Formulas, Verdict }
 import ./kinematics { Track, is_track_of }

@@ -46,7 +46,7 @@ pub fn Decay.find(self, event: [Particle]) -> List<Candidate> {
   })
 }
 
-// Whether an event has enough candidates, whichever way its closest cuts are called.
+// Whether an event has enough candidates, whichever way its close calls go.
 internal fn Decay.has_candidates(
   self,
   least: Size,

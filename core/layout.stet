@@ -102,7 +102,7 @@ internal spec fn Frame.covers(self, code: Code) -> Bool {
   @lowest <= code >> fraction_bits < @lowest + (1 << @width)
 }
 
-// Most experiments keep their values as F32s, which can be stored exactly in half the space.
+// Most experiments keep their values as F32s, which can be written in half the space.
 internal inline fn fits_f32(value: F64) -> Bool {
   claim result == is_f32(value)
 

@@ -34,7 +34,7 @@ internal inline fn protect_mass(
 
   original =
     pair_mass(allocation.original_track(first), allocation.original_track(second), rest_masses)
-  protect(
+  refine_until_within(
     edit allocation,
     [first, second],
     original,
@@ -72,7 +72,7 @@ internal fn protect_decay_mass(
 
   total = allocation.original_total(daughters)
   original = DecayQuantity.mass.measure(total)
-  protect(
+  refine_until_within(
     edit allocation,
     daughters,
     original,
@@ -92,7 +92,7 @@ internal fn protect_decay_mass(
 // Adds bits to the particles until their mass is within the tolerance, with room for both its
 // margins, or else they're all exact. `decode` measures the draft's mass, and `refine` adds at
 // least one bit, aiming to be within a distance of the original.
-inline fn protect<P: Placed>(
+inline fn refine_until_within<P: Placed>(
   edit allocation: Allocation,
   particles: [P],
   original: Measurement,
@@ -169,7 +169,8 @@ inline fn Input.of(allocation: Allocation, at: Int, field: Field, slope: F64, be
       bits_to_exact,
     }
 
-    // A float has no cell to halve, so the model gives it no effect.
+    // A float has no cell to halve, so it has no effect. That puts a narrowed value after every
+    // code that has one.
     :narrowed | :exact => Input { slope: 0.0, bend: 0.0, error: 0.0, half_cell: 0.0, bits_to_exact }
   }
 }

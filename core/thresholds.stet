@@ -1,6 +1,6 @@
 // Keeps particles, pairs and candidates on their own side of each cut.
 //
-// `protect` does the work for all three. Each just tells it how its quantities are worked out.
+// `refine_until_safe` does the work for all three, once it's told how to work out their quantities.
 
 import ./allocation { Allocation, Placed }
 import ./close_calls { Measurement, Verdict, verdict }
@@ -29,7 +29,7 @@ internal inline fn protect_cuts(edit allocation: Allocation, at: Int, cuts: [Cut
 
   close_calls.hold_particle(edit allocation, at, cuts)
   (original, formulas) = (allocation.draft.entries[at].original, allocation.formulas)
-  _ = protect(
+  _ = refine_until_safe(
     edit allocation,
     [at],
     cuts,
@@ -71,7 +71,7 @@ internal inline fn protect_pair_cuts(
     close_calls.hold_pair(edit allocation, first, second, pairs, a, b)
   }
 
-  protect(
+  refine_until_safe(
     edit allocation,
     [first, second],
     pairs.cuts,
@@ -104,7 +104,7 @@ internal fn protect_decay_cuts(
 
   if cuts.is_empty() { return true }
   original = allocation.original_total(daughters)
-  may_pass = protect(
+  may_pass = refine_until_safe(
     edit allocation,
     daughters,
     cuts,
@@ -161,7 +161,7 @@ DecayCut is AnyCut {
 //
 // `judge` turns the verdict by the stored values into the allocation's Formulas' own, and
 // `keeps_distance` says whether the decoded values respect the four-vector margin.
-inline fn protect<P: Placed, C: AnyCut, Values>(
+inline fn refine_until_safe<P: Placed, C: AnyCut, Values>(
   edit allocation: Allocation,
   particles: [P],
   cuts: [C],
@@ -206,7 +206,11 @@ type Standing = safely_in | safely_out | at_risk(Int)
 
 const unmeasured = Measurement { value: 0.0, margin: 0.0 }
 
-spec fn has_exact_inputs(allocation: Allocation, particles: [any Placed], cut: any AnyCut) -> Bool {
+spec fn stores_inputs_exactly(
+  allocation: Allocation,
+  particles: [any Placed],
+  cut: any AnyCut,
+) -> Bool {
   allocation.has_all(particles) and every each in particles {
     allocation.draft.entries[each.position()].has_exact(
       cut.depends_on(:pt),
@@ -225,7 +229,7 @@ spec fn is_safe(
   keeps_distance: Bool,
 ) -> Bool {
   (cut.verdict_on(measured.0).is_kept_by(cut.verdict_on(measured.1)) and keeps_distance)
-    or has_exact_inputs(allocation, particles, cut)
+    or stores_inputs_exactly(allocation, particles, cut)
 }
 
 // What passes every cut has to go on passing each of them, but what misses only has to go on
@@ -242,7 +246,7 @@ inline fn find_standing<C: AnyCut>(
 
   claim never panics
   claim if result is :at_risk(index) {
-    0 <= index < cuts.size and not has_exact_inputs(allocation, particles, cuts[index])
+    0 <= index < cuts.size and not stores_inputs_exactly(allocation, particles, cuts[index])
   }
 
   claim if result == :safely_in {
@@ -262,7 +266,7 @@ inline fn find_standing<C: AnyCut>(
   for index, cut in cuts {
     invariant index == 0 or identical(measured, measure_both(cuts[index - 1]))
     invariant if (missed else other) is some(k) {
-      0 <= k < index and not has_exact_inputs(allocation, particles, cuts[k])
+      0 <= k < index and not stores_inputs_exactly(allocation, particles, cuts[k])
     } else {
       every each in cuts[..index] {
         is_safe(allocation, particles, each, measure_both(each), keeps_distance(each))
@@ -285,6 +289,10 @@ inline fn find_standing<C: AnyCut>(
 
   if (missed else other) is some(index) { :at_risk(index) } else { :safely_in }
 }
+
+// A narrowed value's effect, which puts it after every code, even one that has none. A mass's model
+// lets those two tie, and making either rule the other's would change which events are refused.
+const last_resort = -1.0
 
 // Gives a bit to the input whose rounding moves the cut's quantity most, or makes them all exact if
 // the original is a close call. `shift` says how far the quantity moves if the particle at a
@@ -325,15 +333,15 @@ fn refine_for_cut<P: Placed>(
     at = particle.position()
     entry = allocation.draft.entries[at]
     for field in Field.all {
-      if not inputs(field) or entry.is_exact(field) { continue }
-      var trial = copy entry.original
-      trial.set(field, entry.decoded.get(field))
-
-      // A bit for a narrowed value gets the event refused, so it's the last to be chosen.
-      effect = if entry.is_coded(field) {
-        shift(edit allocation, particles, at, trial).abs()
-      } else {
-        -1.0
+      if not inputs(field) { continue }
+      effect = match entry.storage(field) {
+        :coded(_) => {
+          var trial = copy entry.original
+          trial.set(field, entry.decoded.get(field))
+          shift(edit allocation, particles, at, trial).abs()
+        }
+        :narrowed => last_resort
+        :exact => continue
       }
 
       if chosen is none or effect > largest { (chosen, largest) = ((at, field), effect) }
@@ -352,7 +360,7 @@ proof fn safe_decay_cuts_are_kept(allocation: Allocation, daughters: [Daughter])
     measured = (cut.quantity.measure(total_of(was)), cut.quantity.measure(total_of(now)))
     if is_safe(allocation, daughters, cut, measured, true) { keeps_decay_cut(cut, was, now) }
   } by {
-    if has_exact_inputs(allocation, daughters, cut) {
+    if stores_inputs_exactly(allocation, daughters, cut) {
       prove allocation.has_exact_for(cut.quantity, daughters)
     }
   }

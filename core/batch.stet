@@ -111,6 +111,8 @@ fn pack_part(plan: Plan, events: [List<Particle>], first_index: Size) -> Batch f
     }
 
     batch.ends.push(batch.bytes.size)
+
+    // Appending leaves the earlier events' bytes where they were.
     proof earlier_events_stay(before, batch, plan, events[..i])
   }
 

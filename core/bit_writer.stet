@@ -58,6 +58,8 @@ internal inline fn BitWriter.put(edit self, edit buffer: [u8], value: Int, width
     word_holds_both(@pending, @pending_bits, value, width)
 
     low_bits.field_is_number(word, buffer, 8 * @full_bytes, @pending_bits, width)
+
+    // Any bytes that agree up to the field's end hold the value, whatever is written later.
     prove every bytes: List<u8> {
       if every i in 0..@position() + width { bit_at(bytes, i) == bit_at(buffer, i) } {
         low_bits.number_at(bytes, @position(), width) == value

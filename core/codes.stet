@@ -255,6 +255,7 @@ proof fn cell_avoids_zero(field: Field, code: Code, level: Level) {
   claim lowest_in_cell(field, code, level) > 0.0 or highest_in_cell(field, code, level) < 0.0
 
   if first_in_cell(code, level) >= 0 {
+    // The codes from 0 up all read as more than 0.
     finest_are_in_order(field, 0, first_in_cell(code, level))
   } else {
     finest_are_in_order(field, last_in_cell(code, level), -1)

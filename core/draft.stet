@@ -224,6 +224,7 @@ inline fn Draft.fill(edit self, event: [Particle], as_f32: Bool) {
   @entries.truncate(event.size)
   @entries.grow_to(event.size, blank_entry)
   for at, particle in event {
+    // The entries so far are this event's, and the rest may be left from the last one.
     invariant every i in 0..at {
       identical(@entries[i].original, event[i]) and @entries[i].is_sound(coarse_bits)
     }

@@ -132,17 +132,14 @@ inline fn Pairs.find_partners(self, event: [Particle], first: Int, edit pairs: L
     if is_repeat { continue }
 
     (track_a, track_b) = (Track.of(a), Track.of(b))
-    prove @could_pair(event, first, second)
     prove kinematics.is_track_of(track_a, a) and kinematics.is_track_of(track_b, b)
     prove every cut in @cuts {
       margins.pair_passes(cut, (a, b), @rest_masses())
         == cut.passes(track_a, track_b, @rest_masses())
     }
 
-    prove @has_pair(event, first, second) == @passes_cuts(track_a, track_b)
     if @passes_cuts(track_a, track_b) {
       mass = kinematics.pair_mass(track_a, track_b, @rest_masses()).value
-      prove identical(mass, mass_of((a, b), @rest_masses()))
       pairs.push(Pair { first, second, mass })
     }
   }

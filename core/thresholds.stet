@@ -320,8 +320,6 @@ fn refine_for_cut<P: Placed>(
 
   var chosen: (Int, Field)? = none, largest = 0.0
   for _done, particle in particles {
-    invariant allocation.follows(old allocation)
-      and identical(allocation.draft, (old allocation).draft)
     invariant if chosen is some((position, field)) {
       allocation.has(position) and not allocation.draft.entries[position].is_exact(field)
     } else {

@@ -174,7 +174,8 @@ internal inline fn Allocation.original_track(edit self, at: Int) -> Track {
   claim never panics
   claim @follows(old self) and is_track_of(result, @draft.entries[at].original)
 
-  if not replace(edit @progress[at].has_original, true) {
+  if not @progress[at].has_original {
+    @progress[at].has_original = true
     @original_tracks[at] = Track.of(@draft.entries[at].original)
   }
 
@@ -187,7 +188,8 @@ internal inline fn Allocation.decoded_track(edit self, at: Int) -> Track {
   claim never panics
   claim @follows(old self) and is_track_of(result, @draft.entries[at].decoded)
 
-  if not replace(edit @progress[at].has_decoded, true) {
+  if not @progress[at].has_decoded {
+    @progress[at].has_decoded = true
     @decoded_tracks[at] = Track.of(@draft.entries[at].decoded)
   }
 

@@ -217,13 +217,22 @@ internal fn hold_pair(
   claim never panics
   claim allocation.follows(old allocation)
 
+  masses = pairs.rest_masses()
+
+  // Folding these two tests into the loop makes a cut on an angle about 15% slower, as the compiler
+  // then works out every pair's mass in advance.
+  if not pairs.cuts.any(cut => is_close_angle(cut, a, b, masses)) { return }
+  if Formulas.four_vectors.judge_pair_cuts(pairs, a, b) == :misses { return }
   for cut in pairs.cuts {
-    if cut.quantity.is_angle()
-        and Formulas.four_vectors.judge_pair_cut(cut, a, b, pairs.rest_masses()) == :too_close
-        and Formulas.four_vectors.judge_pair_cuts(pairs, a, b) != :misses {
+    if is_close_angle(cut, a, b, masses) {
       hold(edit allocation, [first, second], cut.quantity.depends_on(:eta))
     }
   }
+}
+
+// Whether four-vectors could call a cut on an angle either way.
+inline fn is_close_angle(cut: PairCut, a: Track, b: Track, masses: RestMasses) -> Bool {
+  cut.quantity.is_angle() and Formulas.four_vectors.judge_pair_cut(cut, a, b, masses) == :too_close
 }
 
 // Stores exactly all that four-vectors work a quantity out from, unless that would get the event
